@@ -1,0 +1,16 @@
+# Notes
+
+## Open questions
+- **Which symmetries?** The spec says "a symmetry that fits a square pixel grid". We take that to be any set of mirrors (upright, level or at 45°), half and quarter turns, glides, and slides by a fraction of the repeat. Turns of a third or a sixth don't map pixels to pixels, so they can't be asked for.
+- **What is the "nearest" size?** We take the least straight-line distance between (width, height) pairs. A tie goes to the larger size, which has room for all that was planned.
+- **How large can things be?** The spec gives no limits, but exact arithmetic needs some. A repeat's side and a brush's radius go up to 32,768, and a coordinate to ±16,777,216. A sheet's size is limited only by memory.
+
+## Rules that must always hold
+1. Pixels that the symmetry relates are exactly equal, on every sheet and after any drawing.
+2. Only the smallest patch is stored: one color for each set of matching pixels. No two pixels are tied together unless the symmetry says so.
+3. A translucent mark tints each pixel once, even where it lies on a mirror line or overlaps its own copies.
+4. A mark changes the pixels under it and their copies, and no others.
+5. A fill reaches all of its region, across mirrors and the edges of the repeat, and never leaks past an outline.
+6. A repeat size is refused exactly when it can't support the symmetry, and the size that's suggested works and is the nearest that does.
+
+## Other rules
