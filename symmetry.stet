@@ -4,6 +4,7 @@
 pub module
 
 import ./core/moves
+import ./core/presets
 import ./core/sizes
 
 pub type Axis = moves.Axis
@@ -12,6 +13,7 @@ pub type Fraction = moves.Fraction
 pub type Layout = moves.Layout
 pub type Move = moves.Move
 pub type Numerator = moves.Numerator
+pub type Preset = presets.Preset
 pub type RepeatSize = sizes.RepeatSize
 pub type Side = moves.Side
 pub type SizeRule = moves.SizeRule
