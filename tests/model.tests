@@ -1,0 +1,69 @@
+// A slow and obvious version of the package, which keeps every pixel of a repeat. It's written from
+// the spec and README.md, and shares only the types that describe its input.
+
+import ../core/moves { Axis, Fraction, Layout, Move }
+
+// Returns where one move takes a pixel of the repeat, or none if that isn't a pixel of the repeat.
+pub fn moved(move: Move, width: Int, height: Int, x: Int, y: Int) -> (Int, Int)? {
+  // These are measured from the middle of the repeat, in half pixels.
+  u = 2 * x + 1 - width
+  v = 2 * y + 1 - height
+  (new_u, new_v) = match move {
+    :mirror(axis) | :glide(axis, _, _) => reflected(axis, u, v)
+    :half_turn => (-u, -v)
+    :quarter_turn => (-v, u)
+    :slide(_, _) => (u, v)
+  }
+
+  if new_u.abs() >= width or new_v.abs() >= height { return none }
+  if (new_u + width) % 2 != 1 or (new_v + height) % 2 != 1 { return none }
+  (across, down) = match move {
+    :slide(a, d) | :glide(_, a, d) => (try part_of(a, width), try part_of(d, height))
+    else => (0, 0)
+  }
+
+  (((new_u + width) / 2 + across).floor_mod(width), ((new_v + height) / 2 + down).floor_mod(height))
+}
+
+fn reflected(axis: Axis, u: Int, v: Int) -> (Int, Int) {
+  match axis {
+    :vertical => (-u, v)
+    :horizontal => (u, -v)
+    :diagonal => (v, u)
+    :antidiagonal => (-v, -u)
+  }
+}
+
+fn part_of(part: Fraction, side: Int) -> Int? {
+  if side * part.numerator % part.denominator != 0 { return none }
+  side * part.numerator / part.denominator
+}
+
+// Whether each move takes each pixel of such a repeat to a pixel.
+pub fn supports(moves: [Move], width: Int, height: Int) -> Bool {
+  (width * height).all_below(at => {
+    moves.all(move => moved(move, width, height, at % width, at / width) is not none)
+  })
+}
+
+// Gives the same number to pixels that have to match. Both the result and the numbers are in
+// reading order.
+pub fn classes(moves: [Move], width: Int, height: Int) -> List<Int> {
+  var found = List.filled(width * height, -1), count = 0
+  for first in 0..found.size {
+    if found[first] >= 0 { continue }
+    var pending: List<Int> = [first]
+    while pending.pop() is some(at) {
+      if found[at] >= 0 { continue }
+      found[at] = count
+      for move in moves {
+        (x, y) = moved(move, width, height, at % width, at / width) else panic("unworkable size")
+        pending.push(y * width + x)
+      }
+    }
+
+    count += 1
+  }
+
+  found
+}
