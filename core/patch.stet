@@ -1,0 +1,87 @@
+// Chooses the pixels that are stored. Of each set that has to match, that's the first in reading
+// order, and its index in the patch is its rank among those.
+
+import ./group { Group, Lattice, Vector }
+
+// Pixels of one row of the cell, from `x` on. The stored pixels that they match lie in a straight
+// line, which starts at `source` and goes in `direction`.
+pub data Stretch { x: Int, size: Int, source: Vector, direction: Vector }
+
+// Splits a row of the cell into stretches, from left to right.
+pub fn each_stretch(group: Group, y: Int, visit: fn(Stretch)) {
+  var x = 0
+  while x < group.lattice.width {
+    stretch = stretch_at(group, Vector { x, y })
+    visit(stretch)
+    x += stretch.size
+  }
+}
+
+// As we walk along a row, each of the pixel's images walks in a straight line until it leaves the
+// cell. So we can work out how long the first in reading order stays first, without taking the
+// steps. A tie goes to the earlier motion, so a pixel on a mirror line is its own source.
+fn stretch_at(group: Group, pixel: Vector) -> Stretch {
+  lattice = group.lattice
+  var images = [pixel; 8], best = 0
+  for i, motion in group.motions {
+    images[i] = lattice.reduce(motion.apply(pixel))
+    if rank(lattice, images[i]) < rank(lattice, images[best]) { best = i }
+  }
+
+  direction = group.motions[best].right
+  var size: Int = lattice.width
+  for i, motion in group.motions {
+    size = min(size, steps_in_cell(lattice, images[i], motion.right))
+    lead = rank(lattice, images[i]) - rank(lattice, images[best])
+    gain = rank(lattice, direction) - rank(lattice, motion.right)
+    if gain > 0 {
+      size = min(size, if i < best { lead.ceil_div(gain) } else { lead / gain + 1 })
+    }
+  }
+
+  Stretch { x: pixel.x, size, source: images[best], direction }
+}
+
+// Returns a pixel's place in reading order, or how much a step changes that.
+fn rank(lattice: Lattice, pixel: Vector) -> Int { pixel.y * lattice.width + pixel.x }
+
+fn steps_in_cell(lattice: Lattice, from: Vector, direction: Vector) -> Int {
+  if direction.x != 0 {
+    if direction.x > 0 { lattice.width - from.x } else { from.x + 1 }
+  } else {
+    if direction.y > 0 { lattice.height - from.y } else { from.y + 1 }
+  }
+}
+
+// Stored pixels that lie side by side in a row. `first` is the leftmost one's index in the patch.
+pub data Span { x: Int, y: Int, size: Int, first: Int }
+
+// The shape of the stored patch. Row y has the spans from row_starts[y] up to row_starts[y + 1].
+pub type Patch { spans: List<Span>, row_starts: List<Int>, pub readonly size: Size }
+
+pub fn Patch.new(group: Group) -> Patch {
+  var spans = List<Span>(), row_starts: List<Int> = [0], size: Size = 0
+  for y in 0..group.lattice.height {
+    each_stretch(group, y, stretch => {
+      if stretch.source != (Vector { x: stretch.x, y }) { return }
+      if edit spans.last() is some(last) and last.y == y and last.x + last.size == stretch.x {
+        last.size += stretch.size
+      } else {
+        spans.push(Span { x: stretch.x, y, size: stretch.size, first: size })
+      }
+
+      size += stretch.size
+    })
+
+    row_starts.push(spans.size)
+  }
+
+  Patch { spans, row_starts, size }
+}
+
+// Returns the index of a pixel that's stored.
+pub fn Patch.index_of(self, pixel: Vector) -> Int {
+  row = @spans[@row_starts[pixel.y]..@row_starts[pixel.y + 1]]
+  span = row[row.partition_point(other => other.x <= pixel.x) - 1]
+  span.first + pixel.x - span.x
+}
