@@ -1,0 +1,99 @@
+// Folds the whole plane onto the stored patch. Drawing, filling and expanding all go through this
+// one table of runs, so they can't disagree about which pixels match.
+
+import ./group { Group, Lattice, Vector }
+import ./moves { Layout, Symmetry }
+import ./patch { Patch, Stretch }
+import ./runs { Run }
+import ./sizes { RepeatSize }
+
+// Row y of the lattice's cell has the runs from row_starts[y] up to row_starts[y + 1]. There are
+// only a few for each row, so the table grows with the repeat's side, and not with its area.
+pub type Folding {
+  pub readonly layout: Layout,
+  pub readonly size: RepeatSize,
+  pub readonly lattice: Lattice,
+  pub readonly patch: Patch,
+  runs: List<Run>,
+  row_starts: List<Int>,
+}
+
+pub fn Folding.new(symmetry: Symmetry, width: Int, height: Int) -> Folding
+    fails sizes.UnworkableSize {
+  size = sizes.check(symmetry.size_rule, width, height)
+  motions = Group(symmetry.moves, size)
+  stored = Patch(motions)
+  var table = List<Run>(), row_starts: List<Int> = [0]
+  for y in 0..motions.lattice.height {
+    patch.each_stretch(motions, y, stretch => add_runs(edit table, stored, stretch))
+    row_starts.push(table.size)
+  }
+
+  Folding {
+    layout: symmetry.layout,
+    size,
+    lattice: motions.lattice,
+    patch: stored,
+    runs: table,
+    row_starts,
+  }
+}
+
+fn add_runs(edit table: List<Run>, stored: Patch, stretch: Stretch) {
+  Stretch { x, size, source, direction } = stretch
+  first = stored.index_of(source)
+  if direction.y == 0 {
+    table.push(Run { x, size, first, step: direction.x })
+    return
+  }
+
+  var run = Run { x, size: 1, first, step: 1 }
+  for offset in 1..size {
+    index = stored.index_of(Vector { x: source.x, y: source.y + offset * direction.y })
+    if not run.try_to_add(index) {
+      table.push(run)
+      run = Run { x: x + offset, size: 1, first: index, step: 1 }
+    }
+  }
+
+  table.push(run)
+}
+
+// Returns the part of a row, from `left` up to `right`, that isn't beyond the edge of a border or
+// a medallion. If there's none, the two ends are equal.
+pub fn Folding.clip(self, y: Int, left: Int, right: Int) -> (Int, Int) {
+  if not @layout.repeats_down and not 0 <= y < @size.height { return (left, left) }
+  if @layout.repeats_across { return (left, right) }
+  start = max(left, 0)
+  end = min(right, @size.width)
+  if start < end { (start, end) } else { (left, left) }
+}
+
+// Returns the index in the patch of any pixel, or none if it's beyond the pattern's edge.
+pub fn Folding.index_at(self, x: Int, y: Int) -> Int? {
+  (left, right) = @clip(y, x, x + 1)
+  if left == right { return none }
+  pixel = @lattice.reduce(Vector { x, y })
+  run = @runs[@run_at(pixel)]
+  run.index(pixel.x - run.x)
+}
+
+// Visits the runs that make up `size` pixels of a row, from left to right. They start at a pixel
+// of the cell, and may carry on past its right edge, so each run's x counts from `start`.
+pub inline fn Folding.each_run(self, start: Vector, size: Int, visit: fn(Run)) {
+  var at = @run_at(start), x = start.x, done = 0
+  while done < size {
+    part = @runs[at].between(x, x + size - done)
+    visit(Run { ..part, x: done })
+    done += part.size
+    x += part.size
+    at += 1
+    if x == @lattice.width { (at, x) = (@row_starts[start.y], 0) }
+  }
+}
+
+// Returns the position in the table of the run that holds a pixel of the cell.
+fn Folding.run_at(self, pixel: Vector) -> Int {
+  first = @row_starts[pixel.y]
+  first + @runs[first + 1..@row_starts[pixel.y + 1]].partition_point(run => run.x <= pixel.x)
+}

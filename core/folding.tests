@@ -1,0 +1,47 @@
+import ../tests/model
+import ../tests/setups { Recipe }
+import ./moves { Fraction }
+import ./presets { Preset }
+
+test "a mirror makes a forward run and a reversed one" {
+  expect Folding(Preset.pm.symmetry(), 7, 1).runs
+    == [Run { x: 0, size: 4, first: 0, step: 1 }, Run { x: 4, size: 3, first: 2, step: -1 }]
+}
+
+test "each row has only a few runs, however wide it is" {
+  expect Folding(each(Preset.all).symmetry(), 300, 300).runs.size <= 8 * 300
+}
+
+test "a symmetry with a million copies needs only a tiny table" {
+  tiny = Fraction { numerator: 1, denominator: 1000 }
+  folding = Folding(Symmetry(:wallpaper, [:slide(tiny, moves.zero), :quarter_turn]), 2000, 2000)
+  expect folding.patch.size == 1 and folding.runs.size <= 4
+}
+
+test "a border and a medallion end at their edges" {
+  border = Folding(Preset.hop.symmetry(), 4, 3)
+  expect [(-1, 0), (4, 2), (0, -1), (0, 3)].map(((x, y)) => border.index_at(x, y))
+    == [3, 8, none, none]
+  medallion = Folding(Preset.c1.symmetry(), 4, 3)
+  expect [(3, 2), (-1, 0), (4, 0)].map(((x, y)) => medallion.index_at(x, y)) == [11, none, none]
+}
+
+test "two pixels share an index just when they have to match" (recipe: Recipe) {
+  setup = recipe.setup()
+  folding = Folding(setup.symmetry, setup.width, setup.height)
+  for at, class in model.classes(setup.symmetry.moves, setup.width, setup.height) {
+    expect folding.index_at(at % setup.width, at / setup.width) == class
+  }
+}
+
+test "the runs of a row have the indexes of its pixels" (recipe: Recipe, x: i8, y: i8, size: u8) {
+  setup = recipe.setup()
+  folding = Folding(Symmetry(:wallpaper, setup.symmetry.moves), setup.width, setup.height)
+  var indexes = List<Int?>()
+  folding.each_run(folding.lattice.reduce(Vector { x, y }), size, run => {
+    expect run.x == indexes.size
+    for offset in 0..run.size { indexes.push(run.index(offset)) }
+  })
+
+  expect indexes == List.filled_by(size, offset => folding.index_at(x + offset, y))
+}

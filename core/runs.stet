@@ -1,0 +1,39 @@
+// A run is a piece of one row of the pattern, given as indexes into the stored patch.
+
+// The pixel at `x` has the index `first`, and the next has `first + step`. So a forward run has a
+// step of 1, and one that's been mirrored has -1.
+//
+// After a quarter turn, a run goes along a column of the patch, and its step is the length of a
+// row. Where the patch is a triangle, those lengths change as it goes, by `bend` each time.
+pub data Run { x: Int, size: Int, first: Int, step: Int, bend: Int = 0 }
+
+// Returns the index of the pixel that's this far along the run.
+pub fn Run.index(self, offset: Int) -> Int {
+  @first + offset * @step + offset * (offset - 1) / 2 * @bend
+}
+
+// Returns the part of the run that's from `left` up to `right`.
+pub fn Run.between(self, left: Int, right: Int) -> Run {
+  skipped = max(left - @x, 0)
+  Run {
+    x: @x + skipped,
+    size: min(@size, right - @x) - skipped,
+    first: @index(skipped),
+    step: @step + skipped * @bend,
+    bend: @bend,
+  }
+}
+
+// Adds a pixel at the end, unless its index doesn't carry on from the others.
+pub fn Run.try_to_add(edit self, index: Int) -> Bool {
+  if @size == 1 {
+    @step = index - @first
+  } else if @size == 2 {
+    @bend = index - @first - 2 * @step
+  } else if index != @index(@size) {
+    return false
+  }
+
+  @size += 1
+  true
+}
