@@ -3,12 +3,14 @@
 
 pub module
 
+import ./core/color
 import ./core/moves
 import ./core/presets
 import ./core/sizes
 
 pub type Axis = moves.Axis
 pub type BadSymmetry = moves.BadSymmetry
+pub type Color = color.Color
 pub type Fraction = moves.Fraction
 pub type Layout = moves.Layout
 pub type Move = moves.Move
@@ -20,6 +22,7 @@ pub type SizeRule = moves.SizeRule
 pub type Symmetry = moves.Symmetry
 pub type UnworkableSize = sizes.UnworkableSize
 
+pub const clear: Color = color.clear
 pub const max_side = moves.max_side
 pub const zero: Fraction = moves.zero
 pub const half: Fraction = moves.half
