@@ -14,3 +14,4 @@
 6. A repeat size is refused exactly when it can't support the symmetry, and the size that's suggested works and is the nearest that does.
 
 ## Other rules
+- Mirrors and turns go through the middle of the repeat. So on an odd side a mirror runs through a line of pixels, and on an even side it runs between two.

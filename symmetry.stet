@@ -4,17 +4,23 @@
 pub module
 
 import ./core/color
+import ./core/folding { Folding }
 import ./core/moves
+import ./core/plane
 import ./core/presets
+import ./core/sheet
 import ./core/sizes
 
+pub type Area = plane.Area
 pub type Axis = moves.Axis
 pub type BadSymmetry = moves.BadSymmetry
 pub type Color = color.Color
+pub type Coordinate = plane.Coordinate
 pub type Fraction = moves.Fraction
 pub type Layout = moves.Layout
 pub type Move = moves.Move
 pub type Numerator = moves.Numerator
+pub type Point = plane.Point
 pub type Preset = presets.Preset
 pub type RepeatSize = sizes.RepeatSize
 pub type Side = moves.Side
@@ -23,6 +29,7 @@ pub type Symmetry = moves.Symmetry
 pub type UnworkableSize = sizes.UnworkableSize
 
 pub const clear: Color = color.clear
+pub const max_coordinate = plane.max_coordinate
 pub const max_side = moves.max_side
 pub const zero: Fraction = moves.zero
 pub const half: Fraction = moves.half
@@ -30,4 +37,66 @@ pub const half: Fraction = moves.half
 // Returns the workable repeat size that's nearest to this one, which is itself if it's workable.
 pub fn nearest_size(symmetry: Symmetry, width: Int, height: Int) -> RepeatSize {
   sizes.nearest(symmetry.size_rule, width, height)
+}
+
+// A pattern that can be drawn on. It stores one color for each set of pixels that have to match.
+pub type Canvas { folding: Folding, colors: List<Color> }
+
+// A saved patch doesn't have as many colors as its symmetry and size call for.
+pub data WrongPatchSize { expected: Size, found: Size }
+
+WrongPatchSize is Shown {
+  fn text(self) -> Text {
+    "the patch should have {@expected} colors, but it has {@found}"
+  }
+}
+
+// The width and the height are those of one repeat.
+pub fn Canvas.new(symmetry: Symmetry, width: Int, height: Int, background: Color = clear) -> Canvas
+    fails UnworkableSize {
+  folded = Folding(symmetry, width, height)
+  Canvas { colors: List.filled(folded.patch.size, background), folding: folded }
+}
+
+// Restores a canvas from what `patch` returned, given the same symmetry and size.
+pub fn Canvas.from_patch(
+  symmetry: Symmetry,
+  width: Int,
+  height: Int,
+  take colors: List<Color>,
+) -> Canvas fails UnworkableSize | WrongPatchSize {
+  folded = Folding(symmetry, width, height)
+  if colors.size != folded.patch.size {
+    fail WrongPatchSize { expected: folded.patch.size, found: colors.size }
+  }
+
+  Canvas { folding: folded, colors }
+}
+
+pub fn Canvas.repeat_size(self) -> RepeatSize { @folding.size }
+
+// Returns the stored colors: those of the repeat in reading order, leaving out each pixel that has
+// to match an earlier one.
+pub fn Canvas.patch(self) -> [Color] { @colors }
+
+// Returns where a pixel is stored in the patch, or none if it's beyond the edge of a border or a
+// medallion. Two pixels have to match exactly when they're stored in the same place.
+pub fn Canvas.patch_index(self, point: Point) -> Int? { @folding.index_at(point.x, point.y) }
+
+// Returns none for a pixel that's beyond the edge of a border or a medallion.
+pub fn Canvas.color_at(self, point: Point) -> Color? { @colors[try @patch_index(point)] }
+
+// Returns an area's pixels, a row at a time. Any beyond the pattern's edge are clear.
+pub fn Canvas.expand(self, area: Area) -> List<Color> {
+  var pixels = List.filled(area.width * area.height, clear)
+  @expand_into(area, edit pixels, area.width)
+  pixels
+}
+
+// Writes the same into a buffer whose rows begin `stride` pixels apart, such as a part of a larger
+// picture. It allocates nothing, and leaves alone whatever is between the rows.
+pub fn Canvas.expand_into(self, area: Area, edit pixels: [Color], stride: Size) {
+  require sheet.has_room(pixels.size, area, stride)
+
+  sheet.expand(@folding, @colors, area, edit pixels, stride)
 }

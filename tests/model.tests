@@ -1,7 +1,8 @@
 // A slow and obvious version of the package, which keeps every pixel of a repeat. It's written from
 // the spec and README.md, and shares only the types that describe its input.
 
-import ../core/moves { Axis, Fraction, Layout, Move }
+import ../core/color { Color }
+import ../core/moves { Axis, Fraction, Layout, Move, Symmetry }
 
 // Returns where one move takes a pixel of the repeat, or none if that isn't a pixel of the repeat.
 pub fn moved(move: Move, width: Int, height: Int, x: Int, y: Int) -> (Int, Int)? {
@@ -67,3 +68,31 @@ pub fn classes(moves: [Move], width: Int, height: Int) -> List<Int> {
 
   found
 }
+
+pub data Picture {
+  layout: Layout,
+  width: Int,
+  height: Int,
+  classes: List<Int>,
+  pixels: List<Color>,
+}
+
+// Gives each set of matching pixels the color that's chosen for its number.
+pub fn Picture.new(
+  symmetry: Symmetry,
+  width: Int,
+  height: Int,
+  choose: fn(Int) -> Color,
+) -> Picture {
+  found = classes(symmetry.moves, width, height)
+  Picture { layout: symmetry.layout, width, height, pixels: found.map(choose), classes: found }
+}
+
+// Returns which pixel of the repeat is shown at a place, if any.
+fn Picture.locate(self, x: Int, y: Int) -> Int? {
+  if @layout is :upright_border | :medallion and not 0 <= x < @width { return none }
+  if @layout is :border | :medallion and not 0 <= y < @height { return none }
+  y.floor_mod(@height) * @width + x.floor_mod(@width)
+}
+
+pub fn Picture.color_at(self, x: Int, y: Int) -> Color? { @pixels[try @locate(x, y)] }

@@ -1,0 +1,83 @@
+import symmetry { Area, Canvas, Color, Point, Preset, UnworkableSize, WrongPatchSize, clear }
+import ./model { Picture }
+import ./setups { Recipe, Setup }
+
+fn numbered(n: Int) -> Color { Color.hex(u32(n)) }
+
+// Returns a canvas whose stored pixels all differ.
+fn numbered_canvas(setup: Setup) -> Canvas {
+  count = Canvas(setup.symmetry, setup.width, setup.height).patch().size
+  Canvas.from_patch(setup.symmetry, setup.width, setup.height, List.filled_by(count, numbered))
+}
+
+fn expect_sheet_like_model(setup: Setup, area: Area) {
+  canvas = numbered_canvas(setup)
+  picture = Picture(setup.symmetry, setup.width, setup.height, numbered)
+  pixels = canvas.expand(area)
+  expect pixels.size == area.width * area.height
+  for at, pixel in pixels {
+    expect pixel
+      == (picture.color_at(area.x + at % area.width, area.y + at / area.width) else clear)
+  }
+
+  expect canvas.color_at(Point(area.x, area.y)) == picture.color_at(area.x, area.y)
+}
+
+test "a new canvas is all background, and stores only its patch" {
+  canvas = Canvas(Preset.p4m.symmetry(), 8, 8, numbered(7))
+  expect canvas.patch().size == 10 and canvas.repeat_size().width == 8
+  expect canvas.expand(Area { width: 20, height: 20 }) == List.filled(400, numbered(7))
+}
+
+test "a canvas of an unworkable size is refused, and one of the suggested size isn't" {
+  pattern = Preset.p4g.symmetry()
+  nearest = symmetry.nearest_size(pattern, 31, 35)
+  expect Canvas(pattern, 31, 35) fails UnworkableSize { width: 31, height: 35, .. }
+  expect Canvas(pattern, nearest.width, nearest.height).repeat_size().width == 34
+}
+
+test "a patch of the wrong size is refused" {
+  expect Canvas.from_patch(Preset.pm.symmetry(), 3, 1, [clear]) fails WrongPatchSize {
+    expected: 2,
+    found: 1,
+  }
+}
+
+test "a stepping border, worked by hand" {
+  canvas = numbered_canvas(Setup { symmetry: Preset.step.symmetry(), width: 4, height: 2 })
+  expect canvas.expand(Area { x: -1, width: 6, height: 3 })
+    == [3, 0, 1, 2, 3, 0, 1, 2, 3, 0, 1, 2].map(numbered) + List.filled(6, clear)
+}
+
+test "expanding into a larger picture leaves the rest of it alone" {
+  canvas = numbered_canvas(Setup { symmetry: Preset.pm.symmetry(), width: 3, height: 2 })
+  var picture = List.filled(9, numbered(9))
+  canvas.expand_into(Area { width: 3, height: 2 }, edit picture[1..], 5)
+  expect picture == [9, 0, 1, 0, 9, 9, 2, 3, 2].map(numbered)
+}
+
+test "an empty area takes no time, however long it is" {
+  canvas = Canvas(Preset.p1.symmetry(), 1, 1)
+  expect canvas.expand(Area { width: 0, height: 1 << 50 }).is_empty()
+  expect canvas.expand(Area { width: 1 << 50, height: 0 }).is_empty()
+}
+
+test "every preset expands as the model does, near the origin and far from it" {
+  setup = Setup { symmetry: each(Preset.all).symmetry(), width: 42, height: 42 }
+  corner = each(-9, symmetry.max_coordinate, -symmetry.max_coordinate)
+  expect_sheet_like_model(setup, Area { x: corner, y: -3, width: 100, height: 48 })
+  expect_sheet_like_model(setup, Area { x: 5, y: corner, width: 30, height: 90 })
+}
+
+type Near = Int where -40 <= it <= 40
+type Extent = Int where 0 <= it <= 50
+
+test "any area expands as the model does" (
+  recipe: Recipe,
+  x: Near,
+  y: Near,
+  width: Extent,
+  height: Extent,
+) {
+  expect_sheet_like_model(recipe.setup(), Area { x, y, width, height })
+}
