@@ -3,6 +3,7 @@
 
 import ../core/color { Color }
 import ../core/moves { Axis, Fraction, Layout, Move, Symmetry }
+import ../core/plane { Point }
 
 // Returns where one move takes a pixel of the repeat, or none if that isn't a pixel of the repeat.
 pub fn moved(move: Move, width: Int, height: Int, x: Int, y: Int) -> (Int, Int)? {
@@ -96,3 +97,17 @@ fn Picture.locate(self, x: Int, y: Int) -> Int? {
 }
 
 pub fn Picture.color_at(self, x: Int, y: Int) -> Color? { @pixels[try @locate(x, y)] }
+
+// Whether a pixel's center is within radius + 1/2 of the line between two points.
+pub fn is_under_brush(from: Point, to: Point, radius: Int, x: Int, y: Int) -> Bool {
+  limit = i128(2 * radius + 1) * i128(2 * radius + 1)
+  (dx, dy) = (i128(to.x - from.x), i128(to.y - from.y))
+  (px, py) = (i128(x - from.x), i128(y - from.y))
+  along = px * dx + py * dy
+  if along <= 0 { return 4 * (px * px + py * py) <= limit }
+  if along >= dx * dx + dy * dy {
+    return 4 * ((px - dx) * (px - dx) + (py - dy) * (py - dy)) <= limit
+  }
+
+  4 * (px * dy - py * dx) * (px * dy - py * dx) <= limit * (dx * dx + dy * dy)
+}
