@@ -3,7 +3,9 @@
 
 pub module
 
+import ./core/brush { Sweep }
 import ./core/color
+import ./core/coverage { Coverage }
 import ./core/folding { Folding }
 import ./core/moves
 import ./core/plane
@@ -22,6 +24,7 @@ pub type Move = moves.Move
 pub type Numerator = moves.Numerator
 pub type Point = plane.Point
 pub type Preset = presets.Preset
+pub type Radius = brush.Radius
 pub type RepeatSize = sizes.RepeatSize
 pub type Side = moves.Side
 pub type SizeRule = moves.SizeRule
@@ -40,7 +43,7 @@ pub fn nearest_size(symmetry: Symmetry, width: Int, height: Int) -> RepeatSize {
 }
 
 // A pattern that can be drawn on. It stores one color for each set of pixels that have to match.
-pub type Canvas { folding: Folding, colors: List<Color> }
+pub type Canvas { folding: Folding, colors: List<Color>, coverage: Coverage }
 
 // A saved patch doesn't have as many colors as its symmetry and size call for.
 pub data WrongPatchSize { expected: Size, found: Size }
@@ -55,7 +58,11 @@ WrongPatchSize is Shown {
 pub fn Canvas.new(symmetry: Symmetry, width: Int, height: Int, background: Color = clear) -> Canvas
     fails UnworkableSize {
   folded = Folding(symmetry, width, height)
-  Canvas { colors: List.filled(folded.patch.size, background), folding: folded }
+  Canvas {
+    colors: List.filled(folded.patch.size, background),
+    coverage: Coverage(folded),
+    folding: folded,
+  }
 }
 
 // Restores a canvas from what `patch` returned, given the same symmetry and size.
@@ -70,7 +77,7 @@ pub fn Canvas.from_patch(
     fail WrongPatchSize { expected: folded.patch.size, found: colors.size }
   }
 
-  Canvas { folding: folded, colors }
+  Canvas { colors, coverage: Coverage(folded), folding: folded }
 }
 
 pub fn Canvas.repeat_size(self) -> RepeatSize { @folding.size }
@@ -85,6 +92,26 @@ pub fn Canvas.patch_index(self, point: Point) -> Int? { @folding.index_at(point.
 
 // Returns none for a pixel that's beyond the edge of a border or a medallion.
 pub fn Canvas.color_at(self, point: Point) -> Color? { @colors[try @patch_index(point)] }
+
+// Paints the pixels whose centers are within radius + 1/2 of this one's, and all their copies.
+pub fn Canvas.disk(edit self, center: Point, radius: Radius, paint: Color) {
+  @stroke([center], radius, paint)
+}
+
+// Drags a disk from one point to the other, so the line is 2 * radius + 1 wide, with round ends.
+pub fn Canvas.line(edit self, from: Point, to: Point, radius: Radius, paint: Color) {
+  @stroke([from, to], radius, paint)
+}
+
+// Draws lines through the points as one mark, so translucent paint doesn't build up at the joints.
+pub fn Canvas.stroke(edit self, points: [Point], radius: Radius, paint: Color) {
+  if points is [only] { @coverage.add_sweep(@folding, Sweep(only, only, radius)) }
+  for i in 1..points.size {
+    @coverage.add_sweep(@folding, Sweep(points[i - 1], points[i], radius))
+  }
+
+  @coverage.tint(edit @colors, paint)
+}
 
 // Returns an area's pixels, a row at a time. Any beyond the pattern's edge are clear.
 pub fn Canvas.expand(self, area: Area) -> List<Color> {

@@ -59,6 +59,12 @@ fn add_runs(edit table: List<Run>, stored: Patch, stretch: Stretch) {
   table.push(run)
 }
 
+// Returns the rows from `top` up to `bottom` that aren't beyond the edge of a border or a
+// medallion.
+pub fn Folding.clip_rows(self, top: Int, bottom: Int) -> (Int, Int) {
+  if @layout.repeats_down { (top, bottom) } else { (max(top, 0), min(bottom, @size.height)) }
+}
+
 // Returns the part of a row, from `left` up to `right`, that isn't beyond the edge of a border or
 // a medallion. If there's none, the two ends are equal.
 pub fn Folding.clip(self, y: Int, left: Int, right: Int) -> (Int, Int) {

@@ -12,6 +12,23 @@ pub fn Run.index(self, offset: Int) -> Int {
   @first + offset * @step + offset * (offset - 1) / 2 * @bend
 }
 
+// If the run goes along a row of the patch, either way, returns the index at which that part of the
+// row begins.
+pub fn Run.lowest_index(self) -> Int? {
+  if @bend != 0 or @step.abs() != 1 { return none }
+  if @step > 0 { @first } else { @first + 1 - @size }
+}
+
+// Visits each pixel's offset in the run, and its index.
+pub inline fn Run.each_index(self, visit: fn(Int, Int)) {
+  var index = @first, step = @step
+  for offset in 0..@size {
+    visit(offset, index)
+    index += step
+    step += @bend
+  }
+}
+
 // Returns the part of the run that's from `left` up to `right`.
 pub fn Run.between(self, left: Int, right: Int) -> Run {
   skipped = max(left - @x, 0)

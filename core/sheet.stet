@@ -43,17 +43,11 @@ fn expand_row(folding: Folding, colors: [Color], start: Vector, edit row: [Color
 }
 
 fn copy_run(colors: [Color], run: Run, edit out: [Color]) {
-  if run.bend == 0 and run.step == 1 {
-    out.copy_from(colors[run.first..run.first + out.size])
-  } else if run.bend == 0 and run.step == -1 {
-    copy_reversed(colors[run.first + 1 - out.size..run.first + 1], edit out)
+  if run.lowest_index() is some(start) {
+    from = colors[start..start + run.size]
+    if run.step > 0 { out.copy_from(from) } else { copy_reversed(from, edit out) }
   } else {
-    var index = run.first, step = run.step
-    for edit pixel in out {
-      pixel = colors[index]
-      index += step
-      step += run.bend
-    }
+    run.each_index((offset, index) => { out[offset] = colors[index] })
   }
 }
 

@@ -98,6 +98,28 @@ fn Picture.locate(self, x: Int, y: Int) -> Int? {
 
 pub fn Picture.color_at(self, x: Int, y: Int) -> Color? { @pixels[try @locate(x, y)] }
 
+// Lays paint over these pixels of the repeat, and over all that have to match them.
+fn Picture.paint(edit self, places: [Int], paint: Color) {
+  reached = Set.of(places.map(at => @classes[at]))
+  for at, class in @classes {
+    if reached.has(class) { @pixels[at] = paint.over(@pixels[at]) }
+  }
+}
+
+pub fn Picture.stroke(edit self, points: [Point], radius: Int, paint: Color) {
+  var places = List<Int>()
+  for i, to in points {
+    from = points[max(i - 1, 0)]
+    for y in min(from.y, to.y) - radius - 1..=max(from.y, to.y) + radius + 1 {
+      for x in min(from.x, to.x) - radius - 1..=max(from.x, to.x) + radius + 1 {
+        if is_under_brush(from, to, radius, x, y) and @locate(x, y) is some(at) { places.push(at) }
+      }
+    }
+  }
+
+  @paint(places, paint)
+}
+
 // Whether a pixel's center is within radius + 1/2 of the line between two points.
 pub fn is_under_brush(from: Point, to: Point, radius: Int, x: Int, y: Int) -> Bool {
   limit = i128(2 * radius + 1) * i128(2 * radius + 1)

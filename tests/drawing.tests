@@ -1,0 +1,142 @@
+import symmetry { Area, Canvas, Color, Point, Preset, max_coordinate, max_side }
+import ./model { Picture }
+import ./setups { Recipe, Setup }
+
+const white = Color.hex(0xffffff)
+const black = Color.hex(0x000000)
+const rose = Color.hex(0xff0000, 128)
+
+// Rose, laid once over white.
+const pink = Color.hex(0xff7f7f)
+
+fn rows_of(canvas: Canvas, width: Int, height: Int) -> List<Text> {
+  pixels = canvas.expand(Area { width, height })
+  pixels.chunks(width).map(row => row.map(symbol_for).join(""))
+}
+
+fn symbol_for(pixel: Color) -> Text {
+  if pixel == white {
+    "."
+  } else if pixel == black {
+    "#"
+  } else if pixel == pink {
+    "o"
+  } else {
+    "?"
+  }
+}
+
+test "one mark is turned four ways, and repeated" {
+  var canvas = Canvas(Preset.p4.symmetry(), 5, 5, white)
+  canvas.line(Point(0, 0), Point(1, 0), 0, black)
+  expect rows_of(canvas, 10, 5) == [
+    "##..###..#",
+    "....#....#",
+    "..........",
+    "#....#....",
+    "#..###..##",
+  ]
+}
+
+test "a translucent disk on a mirror line is blended once" {
+  var canvas = Canvas(Preset.d1.symmetry(), 7, 5, white)
+  canvas.disk(Point(3, 2), 2, rose)
+  expect rows_of(canvas, 7, 5) == ["..ooo..", ".ooooo.", ".ooooo.", ".ooooo.", "..ooo.."]
+}
+
+test "a translucent stroke is blended once where it crosses mirrors, its copies and itself" {
+  side = each(40, 42)
+  var canvas = Canvas(each(Preset.all).symmetry(), side, side, white)
+  canvas.stroke([Point(0, 0), Point(50, 50), Point(20, 50), Point(20, -9), Point(0, 0)], 2, rose)
+  expect canvas.patch().has(pink) and canvas.patch().all(pixel => pixel == white or pixel == pink)
+}
+
+test "two marks are blended twice" {
+  var canvas = Canvas(Preset.p4m.symmetry(), 9, 9, white)
+  for _ in 0..2 { canvas.disk(Point(4, 4), 1, rose) }
+  expect canvas.color_at(Point(4, 4)) == Color.hex(0xff3f3f)
+}
+
+test "a stroke with no points, or beyond a medallion's edge, changes nothing" {
+  var canvas = Canvas(Preset.c4.symmetry(), 9, 9, white)
+  canvas.stroke([], 5, black)
+  canvas.disk(Point(-3, 4), 2, black)
+  canvas.line(Point(0, -max_coordinate), Point(0, -1), 0, black)
+  expect canvas.patch().all(pixel => pixel == white)
+}
+
+test "the largest disk covers a small repeat once" {
+  var canvas = Canvas(Preset.p4g.symmetry(), 10, 10, white)
+  canvas.disk(Point(max_coordinate, -max_coordinate), max_side, rose)
+  expect canvas.patch().all(pixel => pixel == pink)
+}
+
+type Near = Int where -25 <= it <= 25
+type Small = Int where 0 <= it <= 7
+type Spot = (Near, Near)
+type Paint = ink | wash | any_color(Color)
+
+type Mark =
+  | disk(Spot, Small, Paint)
+  | line(Spot, Spot, Small, Paint)
+  | stroke(List<Spot>, Small, Paint)
+
+fn point_at(spot: Spot) -> Point { Point(spot.0, spot.1) }
+
+fn Paint.color(self) -> Color {
+  match self {
+    :ink => black
+    :wash => rose
+    :any_color(color) => color
+  }
+}
+
+fn draw_on_both(edit canvas: Canvas, edit picture: Picture, mark: Mark) {
+  match mark {
+    :disk(center, radius, paint) => {
+      canvas.disk(point_at(center), radius, paint.color())
+      picture.stroke([point_at(center)], radius, paint.color())
+    }
+    :line(from, to, radius, paint) => {
+      canvas.line(point_at(from), point_at(to), radius, paint.color())
+      picture.stroke([point_at(from), point_at(to)], radius, paint.color())
+    }
+    :stroke(spots, radius, paint) => {
+      canvas.stroke(spots.map(point_at), radius, paint.color())
+      picture.stroke(spots.map(point_at), radius, paint.color())
+    }
+  }
+}
+
+fn expect_drawing_like_model(setup: Setup, background: Color, marks: [Mark]) {
+  var canvas = Canvas(setup.symmetry, setup.width, setup.height, background)
+  var picture = Picture(setup.symmetry, setup.width, setup.height, _ => background)
+  for mark in marks {
+    draw_on_both(edit canvas, edit picture, mark)
+    expect canvas.expand(Area { width: setup.width, height: setup.height }) == picture.pixels
+  }
+}
+
+test "any marks come out as they do in the model" (
+  recipe: Recipe,
+  background: Color,
+  marks: List<Mark>,
+) {
+  expect_drawing_like_model(recipe.setup(), background, marks)
+}
+
+// Generated repeats are small, so their runs seldom fill a word of the coverage or a vector.
+test "so do wide marks in a large repeat" {
+  setup = Setup { symmetry: each(Preset.all).symmetry(), width: 150, height: 150 }
+  var canvas = Canvas(setup.symmetry, 150, 150, white)
+  var picture = Picture(setup.symmetry, 150, 150, _ => white)
+  for (points, radius, paint) in [
+    ([Point(-30, 10), Point(170, 31), Point(60, 160)], 3, black),
+    ([Point(70, 20), Point(72, 21), Point(69, 24)], 45, rose),
+    ([Point(0, 0), Point(5, 0), Point(149, 140)], 80, Color.hex(0x2080c0, 77)),
+  ] {
+    canvas.stroke(points, radius, paint)
+    picture.stroke(points, radius, paint)
+    expect canvas.expand(Area { width: 150, height: 150 }) == picture.pixels
+  }
+}
