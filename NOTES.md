@@ -15,3 +15,4 @@
 
 ## Other rules
 - Mirrors and turns go through the middle of the repeat. So on an odd side a mirror runs through a line of pixels, and on an even side it runs between two.
+- A translucent fill may come out in the same color as a neighboring region. It still stops at the edge of the region that it started in.

@@ -6,6 +6,7 @@ pub module
 import ./core/brush { Sweep }
 import ./core/color
 import ./core/coverage { Coverage }
+import ./core/flood
 import ./core/folding { Folding }
 import ./core/moves
 import ./core/plane
@@ -111,6 +112,13 @@ pub fn Canvas.stroke(edit self, points: [Point], radius: Radius, paint: Color) {
   }
 
   @coverage.tint(edit @colors, paint)
+}
+
+// Paints the region of one color that this pixel is in, and all its copies. The region spreads
+// left, right, up and down, as far as it would on an endless sheet. Beyond the edge of a border or
+// a medallion, there's nothing to fill.
+pub fn Canvas.fill(edit self, start: Point, paint: Color) {
+  if @patch_index(start) is some(index) { flood.fill(@folding, edit @colors, index, paint) }
 }
 
 // Returns an area's pixels, a row at a time. Any beyond the pattern's edge are clear.

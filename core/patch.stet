@@ -85,3 +85,8 @@ pub fn Patch.index_of(self, pixel: Vector) -> Int {
   span = row[row.partition_point(other => other.x <= pixel.x) - 1]
   span.first + pixel.x - span.x
 }
+
+// Returns the span that has the stored pixel with this index.
+pub fn Patch.span_holding(self, index: Int) -> Span {
+  @spans[@spans.partition_point(span => span.first <= index) - 1]
+}

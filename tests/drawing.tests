@@ -1,3 +1,4 @@
+import random
 import symmetry { Area, Canvas, Color, Point, Preset, max_coordinate, max_side }
 import ./model { Picture }
 import ./setups { Recipe, Setup }
@@ -71,6 +72,39 @@ test "the largest disk covers a small repeat once" {
   expect canvas.patch().all(pixel => pixel == pink)
 }
 
+test "a fill stays inside an outline that only its mirror images close" {
+  var canvas = Canvas(Preset.pmm.symmetry(), 7, 7, white)
+  canvas.line(Point(3, 0), Point(0, 3), 0, black)
+  canvas.fill(Point(4, 4), rose)
+  expect rows_of(canvas, 7, 7)
+    == ["...#...", "..#o#..", ".#ooo#.", "#ooooo#", ".#ooo#.", "..#o#..", "...#..."]
+}
+
+test "a fill leaves the patch by one edge, and comes back in by another" {
+  // The wall cuts the patch in two, and the halves only meet where the glide joins them.
+  var canvas = Canvas(Preset.step.symmetry(), 6, 3, white)
+  canvas.line(Point(1, 0), Point(1, 2), 0, black)
+  canvas.disk(Point(0, 1), 0, black)
+  canvas.disk(Point(2, 1), 0, black)
+  canvas.fill(Point(2, 0), rose)
+  expect rows_of(canvas, 6, 3) == [".#oo#.", "######", "o#..#o"]
+}
+
+test "a fill wraps around a wallpaper's repeat, but not around a border's edge" {
+  (preset, bottom) = each((Preset.p1, "oo"), (Preset.hop, ".."))
+  var canvas = Canvas(preset.symmetry(), 2, 3, white)
+  canvas.line(Point(0, 1), Point(1, 1), 0, black)
+  canvas.fill(Point(0, 0), rose)
+  expect rows_of(canvas, 2, 3) == ["oo", "##", bottom]
+}
+
+test "a fill that changes no color, or starts beyond the edge, does nothing" {
+  var canvas = Canvas(Preset.d4.symmetry(), 9, 9, white)
+  canvas.fill(Point(0, 0), each(white, symmetry.clear, Color.hex(0xfefefe, 1)))
+  canvas.fill(Point(9, 0), black)
+  expect canvas.patch().all(pixel => pixel == white)
+}
+
 type Near = Int where -25 <= it <= 25
 type Small = Int where 0 <= it <= 7
 type Spot = (Near, Near)
@@ -80,6 +114,7 @@ type Mark =
   | disk(Spot, Small, Paint)
   | line(Spot, Spot, Small, Paint)
   | stroke(List<Spot>, Small, Paint)
+  | fill(Spot, Paint)
 
 fn point_at(spot: Spot) -> Point { Point(spot.0, spot.1) }
 
@@ -104,6 +139,10 @@ fn draw_on_both(edit canvas: Canvas, edit picture: Picture, mark: Mark) {
     :stroke(spots, radius, paint) => {
       canvas.stroke(spots.map(point_at), radius, paint.color())
       picture.stroke(spots.map(point_at), radius, paint.color())
+    }
+    :fill(start, paint) => {
+      canvas.fill(point_at(start), paint.color())
+      picture.fill(start.0, start.1, paint.color())
     }
   }
 }
@@ -139,4 +178,28 @@ test "so do wide marks in a large repeat" {
     picture.stroke(points, radius, paint)
     expect canvas.expand(Area { width: 150, height: 150 }) == picture.pixels
   }
+}
+
+// With about a third of the pixels as walls, regions wind far, and split at each kind of edge.
+fn expect_maze_like_model(setup: Setup, seed: u64, wall_percent: Int) {
+  var rng = random.new(seed)
+  count = Canvas(setup.symmetry, setup.width, setup.height).patch().size
+  maze = List.filled_by(count, _ => if rng.below(100) < wall_percent { black } else { white })
+  var canvas = Canvas.from_patch(setup.symmetry, setup.width, setup.height, maze)
+  var picture = Picture(setup.symmetry, setup.width, setup.height, class => maze[class])
+  for _ in 0..4 {
+    (x, y) = (rng.below(setup.width), rng.below(setup.height))
+    canvas.fill(Point(x, y), rose)
+    picture.fill(x, y, rose)
+    expect canvas.expand(Area { width: setup.width, height: setup.height }) == picture.pixels
+  }
+}
+
+test "a fill finds its way through any maze as the model's does" (recipe: Recipe, seed: u64) {
+  expect_maze_like_model(recipe.setup(), seed, 38)
+}
+
+test "and through a large one, whether it's open or dense" {
+  setup = Setup { symmetry: each(Preset.all).symmetry(), width: 100, height: 100 }
+  expect_maze_like_model(setup, 1, each(1, 38))
 }

@@ -120,6 +120,19 @@ pub fn Picture.stroke(edit self, points: [Point], radius: Int, paint: Color) {
   @paint(places, paint)
 }
 
+pub fn Picture.fill(edit self, x: Int, y: Int, paint: Color) {
+  target = @color_at(x, y) else return
+  var region = Set<Int>(), pending: List<(Int, Int)> = [(x, y)]
+  while pending.pop() is some((a, b)) {
+    at = @locate(a, b) else continue
+    if @pixels[at] != target or region.has(at) { continue }
+    region.add(at)
+    pending.extend([(a - 1, b), (a + 1, b), (a, b - 1), (a, b + 1)])
+  }
+
+  @paint(region.keys(), paint)
+}
+
 // Whether a pixel's center is within radius + 1/2 of the line between two points.
 pub fn is_under_brush(from: Point, to: Point, radius: Int, x: Int, y: Int) -> Bool {
   limit = i128(2 * radius + 1) * i128(2 * radius + 1)
