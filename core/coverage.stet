@@ -5,6 +5,7 @@ import ./brush { Sweep }
 import ./color { Color }
 import ./folding { Folding }
 import ./group { Vector }
+import ./pixels
 import ./runs { Run }
 
 // It's empty between marks, and is kept so that a small mark costs little in a large patch.
@@ -63,9 +64,14 @@ pub fn Coverage.tint(edit self, edit colors: [Color], paint: Color) {
   for at in @touched {
     var bits = replace(edit @words[at], 0)
     while bits != 0 {
-      index = Int(at) * 64 + bits.trailing_zeros()
-      colors[index] = paint.over(colors[index])
-      bits &= bits - 1
+      // Adding the lowest bit that's set carries through the whole group that it begins.
+      carried = bits +% (bits & (0 -% bits))
+      first = Int(at) * 64
+      pixels.tint(
+        edit colors[first + bits.trailing_zeros()..first + carried.trailing_zeros()],
+        paint,
+      )
+      bits &= carried
     }
   }
 

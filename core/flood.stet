@@ -7,6 +7,7 @@
 import ./color { Color }
 import ./folding { Folding }
 import ./group { Vector }
+import ./pixels { find_color, is_same, skip_color }
 
 // Lays paint over the stored pixel at `start`, and over each of the same color that's joined to it
 // by their sides.
@@ -19,12 +20,12 @@ pub fn fill(folding: Folding, edit colors: [Color], start: Int, paint: Color) {
 
   var seeds: List<Int> = [start]
   while seeds.pop() is some(seed) {
-    if colors[seed] != target { continue }
+    if not is_same(colors[seed], target) { continue }
     span = folding.patch.span_holding(seed)
     edit row = colors[span.first..span.first + span.size]
-    var left = seed - span.first, right = left + 1
-    while left > 0 and row[left - 1] == target { left -= 1 }
-    while right < row.size and row[right] == target { right += 1 }
+    var left = seed - span.first
+    right = skip_color(row, left + 1, target)
+    while left > 0 and is_same(row[left - 1], target) { left -= 1 }
     row[left..right].fill(filled)
 
     look = Search { folding, colors, target }
@@ -38,16 +39,26 @@ pub fn fill(folding: Folding, edit colors: [Color], start: Int, paint: Color) {
 
 type Search { folding: read Folding, colors: [Color], target: Color }
 
-// Looks at `size` pixels of a row from (x, y) on. Those that need filling come in unbroken groups,
-// and one seed is enough for each, since the fill spreads from it to the rest.
+// Looks at `size` pixels of a row from (x, y) on, and adds seeds for those that need filling.
 fn Search.add_seeds(self, x: Int, y: Int, size: Int, edit seeds: List<Int>) {
   (left, right) = @folding.clip(y, x, x + size)
-  var is_in_group = false
   @folding.each_run(@folding.lattice.reduce(Vector { x: left, y }), right - left, run => {
-    run.each_index((_, index) => {
-      is_target = @colors[index] == @target
-      if is_target and not is_in_group { seeds.push(index) }
-      is_in_group = is_target
-    })
+    if run.lowest_index() is some(start) {
+      @add_seeds_between(start, start + run.size, edit seeds)
+    } else {
+      run.each_index((_, index) => {
+        if is_same(@colors[index], @target) { seeds.push(index) }
+      })
+    }
   })
+}
+
+// One seed is enough for each unbroken group, since the fill spreads from it to the rest.
+fn Search.add_seeds_between(self, start: Size, end: Size, edit seeds: List<Int>) {
+  row = @colors[..end]
+  var at = find_color(row, start, @target)
+  while at < end {
+    seeds.push(at)
+    at = find_color(row, skip_color(row, at + 1, @target), @target)
+  }
 }

@@ -4,6 +4,7 @@
 import ./color { Color, clear }
 import ./folding { Folding }
 import ./group { Vector }
+import ./pixels
 import ./plane { Area }
 import ./runs { Run }
 
@@ -45,16 +46,10 @@ fn expand_row(folding: Folding, colors: [Color], start: Vector, edit row: [Color
 fn copy_run(colors: [Color], run: Run, edit out: [Color]) {
   if run.lowest_index() is some(start) {
     from = colors[start..start + run.size]
-    if run.step > 0 { out.copy_from(from) } else { copy_reversed(from, edit out) }
+    if run.step > 0 { out.copy_from(from) } else { pixels.copy_reversed(from, edit out) }
   } else {
     run.each_index((offset, index) => { out[offset] = colors[index] })
   }
-}
-
-simd fn copy_reversed(from: [Color], edit to: [Color]) {
-  require from.size == to.size
-
-  for i in 0..to.size { to[i] = from[from.size - 1 - i] }
 }
 
 // Fills a row with copies of its first `period` pixels, doubling what's done at each step.

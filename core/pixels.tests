@@ -1,0 +1,32 @@
+const base = Color.hex(0x102030, 0x40)
+
+test "a search stops at a pixel that differs in any one channel, wherever it is" {
+  odd = each(
+    Color { ..base, red: 0 },
+    Color { ..base, green: 0 },
+    Color { ..base, blue: 0 },
+    Color { ..base, alpha: 0 },
+  )
+
+  for at in 0..=50 {
+    row = List.filled_by(50, i => if i == at { odd } else { base })
+    for start in 0..=50 {
+      expect skip_color(row, start, base) == if start <= at { at } else { 50 }
+      expect find_color(row, start, odd) == if start <= at { at } else { 50 }
+    }
+  }
+}
+
+test "a reversed copy of any length" {
+  row = List.filled_by(each(0..70), i => Color.hex(u32(i) * 0x010203, u8(i)))
+  var out = List.filled(row.size, base)
+  copy_reversed(row, edit out)
+  expect out == row.reversed()
+}
+
+test "tinting a row is blending each of its pixels" (stretches: List<(Color, u8)>, paint: Color) {
+  row = stretches.flat_map(((color, size)) => List.filled(size % 40, color))
+  var tinted = copy row
+  tint(edit tinted, paint)
+  expect row.map(pixel => paint.over(pixel)) == tinted
+}
