@@ -8,6 +8,8 @@ import ./group { Vector }
 import ./pixels
 import ./runs { Run }
 
+const all_bits: u64 = 0xffff_ffff_ffff_ffff
+
 // It's empty between marks, and is kept so that a small mark costs little in a large patch.
 pub type Coverage {
   // One bit for each pixel of the patch.
@@ -15,10 +17,21 @@ pub type Coverage {
 
   // The position of each word that isn't 0.
   touched: List<u32>,
+
+  // How many marks have been tinted, and the latest piece of each row of the cell to be covered.
+  mark_number: Int = 0,
+  latest: List<Piece>,
 }
 
+// Pixels of a row of the cell that a mark has covered. They may wrap around its right edge.
+data Piece { mark_number: Int, x: Int, size: Int }
+
 pub fn Coverage.new(folding: Folding) -> Coverage {
-  Coverage { words: List.filled(folding.patch.size.ceil_div(64), u64(0)), touched: [] }
+  Coverage {
+    words: List.filled(folding.patch.size.ceil_div(64), u64(0)),
+    touched: [],
+    latest: List.filled(folding.lattice.height, Piece { mark_number: -1, x: 0, size: 0 }),
+  }
 }
 
 pub fn Coverage.add_sweep(edit self, folding: Folding, sweep: Sweep) {
@@ -26,11 +39,54 @@ pub fn Coverage.add_sweep(edit self, folding: Folding, sweep: Sweep) {
   for y in top..bottom {
     covered = sweep.row(y)
     (left, right) = folding.clip(y, covered.left, covered.right)
+    if left == right { continue }
 
     // More than one period of a row would only cover the same pixels again.
     size = min(right - left, folding.lattice.width)
-    folding.each_run(folding.lattice.reduce(Vector { x: left, y }), size, run => @add_run(run))
+    @add_row(folding, folding.lattice.reduce(Vector { x: left, y }), size)
   }
+}
+
+// Each step of a freehand stroke mostly covers what the last one did. So if these pixels meet the
+// row's latest piece, only those that stick out of it are folded, and the piece grows.
+fn Coverage.add_row(edit self, folding: Folding, start: Vector, size: Int) {
+  width = folding.lattice.width
+  known = @latest[start.y]
+
+  // These are measured from the start of the known piece.
+  var left = wrapped(start.x - known.x, width)
+  if left > known.size { left -= width }
+  right = left + size
+
+  if known.mark_number != @mark_number or right < 0 {
+    @fold(folding, start, size)
+    @latest[start.y] = Piece { mark_number: @mark_number, x: start.x, size }
+    return
+  }
+
+  before = max(-left, 0)
+  after = min(right, width - before) - known.size
+  if before > 0 { @fold(folding, start, before) }
+  if after > 0 {
+    @fold(folding, Vector { ..start, x: wrapped(known.x + known.size - width, width) }, after)
+  }
+
+  @latest[start.y] = Piece {
+    mark_number: @mark_number,
+    x: if before > 0 { start.x } else { known.x },
+    size: before + known.size + max(after, 0),
+  }
+}
+
+// This is `x.floor_mod(width)`, without a division.
+fn wrapped(x: Int, width: Int) -> Int {
+  require -width <= x < width
+
+  if x < 0 { x + width } else { x }
+}
+
+fn Coverage.fold(edit self, folding: Folding, start: Vector, size: Int) {
+  folding.each_run(start, size, run => @add_run(run))
 }
 
 fn Coverage.add_run(edit self, run: Run) {
@@ -51,8 +107,6 @@ fn Coverage.add_range(edit self, start: Int, end: Int) {
 
   @add_bits(last, bits & (all_bits >> (63 - ((end - 1) & 63))))
 }
-
-const all_bits: u64 = 0xffff_ffff_ffff_ffff
 
 fn Coverage.add_bits(edit self, at: Int, bits: u64) {
   if @words[at] == 0 { @touched.push(u32(at)) }
@@ -76,4 +130,5 @@ pub fn Coverage.tint(edit self, edit colors: [Color], paint: Color) {
   }
 
   @touched.clear()
+  @mark_number += 1
 }
