@@ -1,0 +1,63 @@
+// Runs each call at the package's limits, where the model would be too slow. It checks that the
+// symmetry's moves leave the expanded pixels as they are.
+
+import symmetry { Area, Canvas, Color, Point, Preset, max_coordinate, max_side }
+
+const white = Color.hex(0xffffff)
+const black = Color.hex(0x000000)
+const rose = Color.hex(0xff0000, 128)
+const pink = Color.hex(0xff7f7f)
+
+fn check(is_true: Bool, what: Str) {
+  if not is_true { panic("it isn't so that {what}") }
+}
+
+fn largest_repeat() {
+  var canvas = Canvas(Preset.p4m.symmetry(), max_side, max_side, white)
+  check(canvas.patch().size == 16_384 * 16_385 / 2, "only a triangle is stored")
+
+  middle = Point(max_side / 2, max_side / 2)
+  canvas.line(Point(16_384, 100), Point(100, 16_384), 2, black)
+  canvas.fill(middle, rose)
+  check(canvas.color_at(Point(16_000, 1000)) == pink, "the fill reached the diamond's tip")
+  check(canvas.color_at(Point(0, 0)) == white, "the fill stayed in the diamond")
+
+  canvas.stroke([Point(7, 900), Point(30_000, 200), Point(-5000, 40_000)], 300, rose)
+  last = max_side - 1
+  for y in 0..max_side by 1021 {
+    row = canvas.expand(Area { y, width: max_side, height: 1 })
+    check(row == row.reversed(), "a row is its own mirror image")
+    check(
+      row == canvas.expand(Area { x: last - y, width: 1, height: max_side }),
+      "it can be turned",
+    )
+  }
+
+  corner = canvas.patch()[0]
+  canvas.disk(middle, max_side, rose)
+  check(canvas.patch()[0] == rose.over(corner), "the largest disk is blended once")
+}
+
+fn longest_line() {
+  var canvas = Canvas(Preset.pgg.symmetry(), 512, 256, white)
+  far = max_coordinate
+  canvas.line(Point(-far, -far), Point(far, far - 12_345), max_side, rose)
+  check(canvas.patch().all(pixel => pixel == pink), "the longest line is blended once")
+}
+
+fn large_sheet() {
+  var canvas = Canvas(Preset.p4g.symmetry(), 250, 250, white)
+  canvas.stroke([Point(3, 9), Point(120, 40), Point(60, 200)], 4, rose)
+  side = 8000
+  sheet = canvas.expand(Area { x: -max_coordinate, y: max_coordinate, width: side, height: side })
+  for at in 0..sheet.size by 997 {
+    (x, y) = (at % side - max_coordinate, at / side + max_coordinate)
+    check(sheet[at] == canvas.color_at(Point(x % 250, y % 250)), "a far sheet repeats the pattern")
+  }
+}
+
+fn main() {
+  largest_repeat()
+  longest_line()
+  large_sheet()
+}
