@@ -58,6 +58,11 @@ WrongPatchSize is Shown {
 // The width and the height are those of one repeat.
 pub fn Canvas.new(symmetry: Symmetry, width: Int, height: Int, background: Color = clear) -> Canvas
     fails UnworkableSize {
+  claim succeeds == sizes.is_workable(symmetry.size_rule, width, height)
+  claim if fails UnworkableSize(refusal) {
+    refusal.nearest == nearest_size(symmetry, width, height)
+  }
+
   folded = Folding(symmetry, width, height)
   Canvas {
     colors: List.filled(folded.patch.size, background),
@@ -132,6 +137,7 @@ pub fn Canvas.expand(self, area: Area) -> List<Color> {
 // picture. It allocates nothing, and leaves alone whatever is between the rows.
 pub fn Canvas.expand_into(self, area: Area, edit pixels: [Color], stride: Size) {
   require sheet.has_room(pixels.size, area, stride)
+  claim never allocates
 
   sheet.expand(@folding, @colors, area, edit pixels, stride)
 }

@@ -25,7 +25,7 @@ UnworkableSize is Shown {
   }
 }
 
-spec fn is_workable(rule: SizeRule, width: Int, height: Int) -> Bool {
+pub spec fn is_workable(rule: SizeRule, width: Int, height: Int) -> Bool {
   1 <= width <= max_side
     and 1 <= height <= max_side
     and width % rule.width_step == 0
