@@ -1,6 +1,6 @@
 import ../tests/model
 import ../tests/setups { Recipe }
-import ./moves { Fraction }
+import ./moves { Axis, Fraction, Move, Side }
 import ./presets { Preset }
 
 test "a mirror makes a forward run and a reversed one" {
@@ -26,12 +26,45 @@ test "a border and a medallion end at their edges" {
   expect [(3, 2), (-1, 0), (4, 0)].map(((x, y)) => medallion.index_at(x, y)) == [11, none, none]
 }
 
+fn expect_indexes_like_model(symmetry: Symmetry, width: Int, height: Int) {
+  folding = Folding(symmetry, width, height)
+  for at, class in model.classes(symmetry.moves, width, height) {
+    expect folding.index_at(at % width, at / width) == class
+  }
+}
+
 test "two pixels share an index just when they have to match" (recipe: Recipe) {
   setup = recipe.setup()
-  folding = Folding(setup.symmetry, setup.width, setup.height)
-  for at, class in model.classes(setup.symmetry.moves, setup.width, setup.height) {
-    expect folding.index_at(at % setup.width, at / setup.width) == class
+  expect_indexes_like_model(setup.symmetry, setup.width, setup.height)
+}
+
+// Returns the turns, and each slide and glide by a whole number of these parts.
+fn moves_in_steps_of(parts: Side) -> List<Move> {
+  var all: List<Move> = [:half_turn, :quarter_turn]
+  for at in 0..parts * parts {
+    across = Fraction { numerator: at % parts, denominator: parts }
+    down = Fraction { numerator: at / parts, denominator: parts }
+    all.push(:slide(across, down))
+    for axis in Axis.all { all.push(:glide(axis, across, down)) }
   }
+
+  all
+}
+
+test "they do for every pair of moves by halves, thirds or quarters" {
+  (parts, side) = each((2, 10), (3, 9), (4, 8))
+  all = moves_in_steps_of(parts)
+  for i, first in all {
+    for second in all[i..] {
+      expect_indexes_like_model(Symmetry(:wallpaper, [first, second]), side, side)
+    }
+  }
+}
+
+// Such a lattice can have a long, thin cell, which cuts the patch into many pieces.
+test "and for a quarter turn on every leaning lattice of thirteenths" {
+  slide = each(moves_in_steps_of(13).filter(move => move is :slide(_, _)))
+  expect_indexes_like_model(Symmetry(:wallpaper, [:quarter_turn, slide]), 39, 39)
 }
 
 test "the runs of a row have the indexes of its pixels" (recipe: Recipe, x: i8, y: i8, size: u8) {

@@ -43,3 +43,9 @@ test "slides that no repeat could support are refused" {
   expect rule_of([:slide(part(1, max_side), zero), :slide(part(1, 3), zero)]) fails :too_fine
   expect rule_of([:slide(part(1, 200), part(1, 201)), :quarter_turn]) fails :too_fine
 }
+
+test "a refusal names the move that's at fault" {
+  expect "{BadSymmetry.turns_border(2)}" == "move 2 would turn the border on its side"
+  expect "{BadSymmetry.slides_off_edge(0)}".starts_with("move 0 slides")
+  expect "{BadSymmetry.too_fine}".contains("32768")
+}

@@ -1,5 +1,5 @@
 import random
-import symmetry { Area, Canvas, Color, Point, Preset, max_coordinate, max_side }
+import symmetry { Area, Canvas, Color, Fraction, Point, Preset, Symmetry, max_coordinate, max_side }
 import ./model { Picture }
 import ./setups { Recipe, Setup }
 
@@ -202,4 +202,11 @@ test "a fill finds its way through any maze as the model's does" (recipe: Recipe
 test "and through a large one, whether it's open or dense" {
   setup = Setup { symmetry: each(Preset.all).symmetry(), width: 100, height: 100 }
   expect_maze_like_model(setup, 1, each(1, 38))
+}
+
+test "and through one whose patch is in many pieces" {
+  across = Fraction { numerator: 1, denominator: 13 }
+  down = Fraction { numerator: 5, denominator: 13 }
+  satin = Symmetry(:wallpaper, [:quarter_turn, :slide(across, down)])
+  expect_maze_like_model(Setup { symmetry: satin, width: 130, height: 130 }, u64(each(1..6)), 38)
 }
