@@ -1,3 +1,99 @@
 # symmetry
 
-A Stet package that repeats every mark through a chosen set of mirrors, turns and slides, and stores only the smallest unique patch of the pattern.
+A Stet package for drawing patterns. It repeats every mark through a chosen set of mirrors, turns and slides, and stores only the smallest unique patch. Draw one flower, and expand it into a whole border.
+
+Add it to a program with `stet add PATH/TO/THIS/FOLDER patterns/symmetry`.
+
+```stet
+import patterns/symmetry { Area, Canvas, Color, Point, Preset }
+
+fn main() {
+  // A border that repeats every 24 pixels, with a mirror down the middle of each repeat.
+  paper = Color.hex(0xfdf4dc)
+  var canvas = Canvas(Preset.sidle.symmetry(), 24, 9, paper)
+
+  // Half an outline is enough, since the mirror closes it.
+  canvas.stroke([Point(11, 0), Point(4, 4), Point(11, 8)], 0, Color.hex(0x16305c))
+  canvas.fill(Point(11, 4), Color.hex(0xd23455, alpha: 128))
+  canvas.disk(Point(0, 4), 1, Color.hex(0xf5b62e))
+
+  for row in canvas.expand(Area { width: 72, height: 9 }).chunks(72) {
+    Console.print(row.map(pixel => if pixel == paper { " " } else { "#" }).join(""))
+  }
+}
+```
+
+demo/main.stet makes a whole Nowruz card, and saves it as card.png: `stet build demo/main.stet -o tmp/demo && tmp/demo`.
+
+## Choosing a symmetry
+`Preset.NAME.symmetry()` gives one of the classics.
+
+| Layout | Presets |
+|-|-|
+| `:wallpaper` repeats across and down | `p1 p2 pm pg cm pmm pmg pgg cmm p4 p4m p4g` |
+| `:border` repeats across | `hop step sidle jump spinning_hop spinning_sidle spinning_jump` |
+| `:upright_border` repeats down | None, so choose its moves |
+| `:medallion` doesn't repeat | `c1 c2 c4 d1 d2 d4` |
+
+Or choose a layout and any moves: `:mirror(axis)`, `:half_turn`, `:quarter_turn`, `:slide(across, down)` and `:glide(axis, across, down)`. An axis is `:vertical`, `:horizontal`, `:diagonal` or `:antidiagonal`, and a slide is a `Fraction` of the repeat. The package works out whatever follows from them.
+
+A slide has to be a whole number of pixels, and a quarter turn or a diagonal mirror needs a square. Any other size is refused, with the nearest that works:
+
+```stet
+import patterns/symmetry { Canvas, Symmetry, half }
+
+fn main() {
+  pinwheels = Symmetry(:wallpaper, [:quarter_turn, :slide(half, half)])
+  canvas = Canvas(pinwheels, 30, 41) catch refusal {
+    // a 30 x 41 repeat can't support this symmetry, since it has to be square; the nearest size
+    // that works is 36 x 36
+    Console.print("{refusal}")
+    Canvas(pinwheels, refusal.nearest.width, refusal.nearest.height)
+  }
+
+  Console.print("{canvas.patch().size} of its {36 * 36} pixels are stored")  // 162 of its 1296
+}
+```
+
+## Using a canvas
+| Call | What it does |
+|-|-|
+| `Canvas(symmetry, width, height, background)` | Makes a canvas with a repeat of this size. The background is clear if it's left out. |
+| `nearest_size(symmetry, width, height)` | Suggests a size without making a canvas. |
+| `disk(center, radius, color)` | Paints a disk that's 2 × radius + 1 pixels across. |
+| `line(from, to, radius, color)` | Drags that disk along a line. A radius of 0 makes a hairline. |
+| `stroke(points, radius, color)` | Draws joined lines as one mark, so that a translucent one has no darker joints. |
+| `fill(start, color)` | Paints the region of exactly one color around a pixel. It doesn't spread diagonally. |
+| `expand(area)` | Returns the pixels of any rectangle, a row at a time. |
+| `expand_into(area, edit pixels, stride)` | Writes them into a buffer of yours. A huge sheet can be made in bands. |
+| `color_at(point)`, `patch_index(point)` | Return a pixel's color, and where it's stored. Pixels with the same index always match. |
+| `patch()`, `Canvas.from_patch(…)` | Return the stored colors, and make a canvas from them again. |
+
+Colors have 8-bit red, green, blue and alpha, and aren't premultiplied. Edges aren't antialiased. Beyond the edge of a border or a medallion, marks are cut off and a sheet is clear.
+
+A repeat's side and a radius can be up to 32,768, and a coordinate within ±16,777,216. Passing a larger radius or coordinate panics, so check outside input with `Radius.of(n)` and `Coordinate.of(n)`. So does a buffer that's too small for its area.
+
+## Speed
+A canvas takes 4 bytes and a bit for each stored pixel, and a few hundred bytes for each row of its repeat. A mark's time grows with its area, and not with its number of copies. These times are from bench/main.stet, for `p4m` on one core of a Xeon server.
+
+| Side of the repeat | Create | A disk of radius 8 | Fill it all | Expand to 8192 × 8192 |
+|-|-|-|-|-|
+| 256 | 1 ms | 3 µs | 0.06 ms | 44 ms |
+| 4,096 | 60 ms | 3 µs | 1.5 ms | 65 ms |
+| 32,768 | 3.8 s | 5 µs | 100 ms | 190 ms |
+
+Just setting a sheet of that size to one color takes about 43 ms.
+
+## What's proved, and what's tested
+Proved:
+- A repeat size is accepted exactly when it meets the symmetry's size rule. Otherwise the size that's suggested meets the rule, and no other that does is nearer. Working out the rule from the moves is only tested.
+- `expand_into` never allocates.
+- Laying an opaque color over another replaces it, and a fully clear one changes nothing. A blend is never less opaque than either color, and its red, green and blue lie between theirs. Its exact value is only tested.
+
+Only tested, against a plain model that keeps every pixel (tests/model.tests), on the presets and on generated sets of moves:
+- Related pixels are exactly equal, and one color is stored for each set of them.
+- A mark covers the right pixels, and blends each of them once.
+- A fill reaches all of its region and nothing else.
+- A sheet shows the right pixels, wherever it starts.
+
+Indexes and sums that aren't proved safe are checked at run time.
