@@ -105,7 +105,4 @@ proof fn nearer_to_mean_is_nearer(near: Int, far: Int, a: Int, b: Int) {
   claim if (2 * near - a - b).abs() <= (2 * far - a - b).abs() {
     squared_distance(near - a, near - b) <= squared_distance(far - a, far - b)
   }
-
-  prove squared_distance(far - a, far - b) - squared_distance(near - a, near - b)
-    == 2 * (far - near) * (far + near - a - b)
 }
