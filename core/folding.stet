@@ -48,11 +48,17 @@ fn add_runs(edit table: List<Run>, stored: Patch, stretch: Stretch) {
   }
 
   var run = Run { x, size: 1, first, step: 1 }
-  for offset in 1..size {
-    index = stored.index_of(Vector { x: source.x, y: source.y + offset * direction.y })
+  while run.x + run.size < x + size {
+    offset = run.x + run.size - x
+    y = source.y + offset * direction.y
+    index = stored.index_of(Vector { ..source, y })
     if not run.try_to_add(index) {
       table.push(run)
       run = Run { x: x + offset, size: 1, first: index, step: 1 }
+    } else if run.size >= 3 and size - offset > 8 {
+      // If the last three pixels are in one trapezoid, the rest of their column there follows them.
+      steady = stored.steady_rows(Vector { ..source, y: y - 2 * direction.y }, direction.y)
+      run.size += (steady - 3).clamp(0, size - offset - 1)
     }
   }
 

@@ -67,6 +67,17 @@ test "and for a quarter turn on every leaning lattice of thirteenths" {
   expect_indexes_like_model(Symmetry(:wallpaper, [:quarter_turn, slide]), 39, 39)
 }
 
+// Only a long column is found a trapezoid at a time.
+test "and in a large repeat that's turned or mirrored on its diagonal" {
+  turn: Move = each(:quarter_turn, :mirror(:diagonal), :mirror(:antidiagonal))
+  (parts, side) = each((2, 62), (3, 63), (5, 125))
+  for at, move in moves_in_steps_of(parts) {
+    if at % 3 == 0 {
+      expect_indexes_like_model(Symmetry(:wallpaper, [turn, move]), side, side)
+    }
+  }
+}
+
 test "the runs of a row have the indexes of its pixels" (recipe: Recipe, x: i8, y: i8, size: u8) {
   setup = recipe.setup()
   folding = Folding(Symmetry(:wallpaper, setup.symmetry.moves), setup.width, setup.height)

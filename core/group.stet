@@ -36,7 +36,8 @@ fn Motion.after(self, first: Motion) -> Motion {
 pub data Lattice { width: Side, height: Side, shift: Int } where 0 <= shift < width
 
 // Returns the pixel of the cell at the origin that slides onto this one.
-pub fn Lattice.reduce(self, pixel: Vector) -> Vector {
+pub inline fn Lattice.reduce(self, pixel: Vector) -> Vector {
+  if 0 <= pixel.x < @width and 0 <= pixel.y < @height { return pixel }
   course = pixel.y.floor_div(@height)
   Vector { x: (pixel.x - course * @shift).floor_mod(@width), y: pixel.y - course * @height }
 }

@@ -57,7 +57,15 @@ fn steps_in_cell(lattice: Lattice, from: Vector, direction: Vector) -> Int {
 pub data Span { x: Int, y: Int, size: Int, first: Int }
 
 // The shape of the stored patch. Row y has the spans from row_starts[y] up to row_starts[y + 1].
-pub type Patch { spans: List<Span>, row_starts: List<Int>, pub readonly size: Size }
+pub type Patch {
+  spans: List<Span>,
+  row_starts: List<Int>,
+  pub readonly size: Size,
+
+  // The rows at which the outline has a corner, in order, including the first and the last.
+  // Between two of them, the patch is made of trapezoids.
+  corners: List<Int>,
+}
 
 pub fn Patch.new(group: Group) -> Patch {
   var spans = List<Span>(), row_starts: List<Int> = [0], size: Size = 0
@@ -76,14 +84,50 @@ pub fn Patch.new(group: Group) -> Patch {
     row_starts.push(spans.size)
   }
 
-  Patch { spans, row_starts, size }
+  var patch = Patch { spans, row_starts, size, corners: [] }
+  last = group.lattice.height - 1
+  for y in 0..=last {
+    if y == 0 or y == last or not patch.is_straight_at(y) { patch.corners.push(y) }
+  }
+
+  patch
+}
+
+// Returns the spans of a row of the cell, from left to right.
+pub inline fn Patch.row(self, y: Int) -> [Span] { @spans[@row_starts[y]..@row_starts[y + 1]] }
+
+// Whether each edge carries straight on from the row above this one to the row below.
+fn Patch.is_straight_at(self, y: Int) -> Bool {
+  (above, here, below) = (@row(y - 1), @row(y), @row(y + 1))
+  above.size == here.size and below.size == here.size and here.size.all_below(at => {
+    above[at].x + below[at].x == 2 * here[at].x
+      and above[at].size + below[at].size == 2 * here[at].size
+  })
+}
+
+// Returns which of its row's spans has a pixel that's stored.
+fn Patch.slot_of(self, pixel: Vector) -> Int {
+  @row(pixel.y).partition_point(span => span.x <= pixel.x) - 1
 }
 
 // Returns the index of a pixel that's stored.
 pub fn Patch.index_of(self, pixel: Vector) -> Int {
-  row = @spans[@row_starts[pixel.y]..@row_starts[pixel.y + 1]]
-  span = row[row.partition_point(other => other.x <= pixel.x) - 1]
+  span = @row(pixel.y)[@slot_of(pixel)]
   span.first + pixel.x - span.x
+}
+
+// Counts the pixels of a column that are in one trapezoid, starting at a stored pixel and going
+// down (1) or up (-1). A trapezoid's rows change in length evenly, so those pixels make one run.
+pub fn Patch.steady_rows(self, pixel: Vector, direction: Int) -> Int {
+  before = @corners.partition_point(y => if direction > 0 { y <= pixel.y } else { y < pixel.y })
+  corner = @corners.get(if direction > 0 { before } else { before - 1 }) else return 1
+
+  // The corner's own row is left out, since it may have other spans.
+  slot = @slot_of(pixel)
+  (corner - pixel.y).abs().partition_point(offset => {
+    span = @row(pixel.y + offset * direction)[slot]
+    span.x <= pixel.x < span.x + span.size
+  })
 }
 
 // Returns the span that has the stored pixel with this index.
