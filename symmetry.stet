@@ -3,6 +3,7 @@
 
 pub module
 
+import ./core/blocks { Blocks }
 import ./core/brush { Sweep }
 import ./core/color
 import ./core/coverage { Coverage }
@@ -44,7 +45,7 @@ pub fn nearest_size(symmetry: Symmetry, width: Int, height: Int) -> RepeatSize {
 }
 
 // A pattern that can be drawn on. It stores one color for each set of pixels that have to match.
-pub type Canvas { folding: Folding, colors: List<Color>, coverage: Coverage }
+pub type Canvas { folding: Folding, blocks: Blocks, colors: List<Color>, coverage: Coverage }
 
 // A saved patch doesn't have as many colors as its symmetry and size call for.
 pub data WrongPatchSize { expected: Size, found: Size }
@@ -66,6 +67,7 @@ pub fn Canvas.new(symmetry: Symmetry, width: Int, height: Int, background: Color
   folded = Folding(symmetry, width, height)
   Canvas {
     colors: List.filled(folded.patch.size, background),
+    blocks: Blocks(folded),
     coverage: Coverage(folded),
     folding: folded,
   }
@@ -83,7 +85,7 @@ pub fn Canvas.from_patch(
     fail WrongPatchSize { expected: folded.patch.size, found: colors.size }
   }
 
-  Canvas { colors, coverage: Coverage(folded), folding: folded }
+  Canvas { colors, blocks: Blocks(folded), coverage: Coverage(folded), folding: folded }
 }
 
 pub fn Canvas.repeat_size(self) -> RepeatSize { @folding.size }
@@ -139,5 +141,9 @@ pub fn Canvas.expand_into(self, area: Area, edit pixels: [Color], stride: Size) 
   require sheet.has_room(pixels.size, area, stride)
   claim never allocates
 
-  sheet.expand(@folding, @colors, area, edit pixels, stride)
+  @pattern().expand_into(area, edit pixels, stride)
+}
+
+fn Canvas.pattern(self) -> sheet.Pattern {
+  sheet.Pattern { folding: @folding, blocks: @blocks, colors: @colors }
 }

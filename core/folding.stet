@@ -4,7 +4,7 @@
 import ./group { Group, Lattice, Vector }
 import ./moves { Layout, Symmetry }
 import ./patch { Patch, Stretch }
-import ./runs { Run }
+import ./runs { PackedRun, Run }
 import ./sizes { RepeatSize }
 
 // Row y of the lattice's cell has the runs from row_starts[y] up to row_starts[y + 1]. There are
@@ -14,8 +14,8 @@ pub type Folding {
   pub readonly size: RepeatSize,
   pub readonly lattice: Lattice,
   pub readonly patch: Patch,
-  runs: List<Run>,
-  row_starts: List<Int>,
+  runs: List<PackedRun>,
+  row_starts: List<u32>,
 }
 
 pub fn Folding.new(symmetry: Symmetry, width: Int, height: Int) -> Folding
@@ -23,10 +23,10 @@ pub fn Folding.new(symmetry: Symmetry, width: Int, height: Int) -> Folding
   size = sizes.check(symmetry.size_rule, width, height)
   motions = Group(symmetry.moves, size)
   stored = Patch(motions)
-  var table = List<Run>(), row_starts: List<Int> = [0]
+  var table = List<PackedRun>(), row_starts: List<u32> = [0]
   for y in 0..motions.lattice.height {
     patch.each_stretch(motions, y, stretch => add_runs(edit table, stored, stretch))
-    row_starts.push(table.size)
+    row_starts.push(u32(table.size))
   }
 
   Folding {
@@ -39,11 +39,11 @@ pub fn Folding.new(symmetry: Symmetry, width: Int, height: Int) -> Folding
   }
 }
 
-fn add_runs(edit table: List<Run>, stored: Patch, stretch: Stretch) {
+fn add_runs(edit table: List<PackedRun>, stored: Patch, stretch: Stretch) {
   Stretch { x, size, source, direction } = stretch
   first = stored.index_of(source)
   if direction.y == 0 {
-    table.push(Run { x, size, first, step: direction.x })
+    table.push(Run { x, size, first, step: direction.x }.packed())
     return
   }
 
@@ -53,7 +53,7 @@ fn add_runs(edit table: List<Run>, stored: Patch, stretch: Stretch) {
     y = source.y + offset * direction.y
     index = stored.index_of(Vector { ..source, y })
     if not run.try_to_add(index) {
-      table.push(run)
+      table.push(run.packed())
       run = Run { x: x + offset, size: 1, first: index, step: 1 }
     } else if run.size >= 3 and size - offset > 8 {
       // If the last three pixels are in one trapezoid, the rest of their column there follows them.
@@ -62,7 +62,7 @@ fn add_runs(edit table: List<Run>, stored: Patch, stretch: Stretch) {
     }
   }
 
-  table.push(run)
+  table.push(run.packed())
 }
 
 // Returns the rows from `top` up to `bottom` that aren't beyond the edge of a border or a
@@ -86,26 +86,29 @@ pub fn Folding.index_at(self, x: Int, y: Int) -> Int? {
   (left, right) = @clip(y, x, x + 1)
   if left == right { return none }
   pixel = @lattice.reduce(Vector { x, y })
-  run = @runs[@run_at(pixel)]
+  run = @run_holding(pixel)
   run.index(pixel.x - run.x)
 }
+
+// Returns the whole of the run that has a pixel of the cell.
+pub fn Folding.run_holding(self, pixel: Vector) -> Run { @runs[@run_at(pixel)].unpacked() }
 
 // Visits the runs that make up `size` pixels of a row, from left to right. They start at a pixel
 // of the cell, and may carry on past its right edge, so each run's x counts from `start`.
 pub inline fn Folding.each_run(self, start: Vector, size: Int, visit: fn(Run)) {
   var at = @run_at(start), x = start.x, done = 0
   while done < size {
-    part = @runs[at].between(x, x + size - done)
+    part = @runs[at].unpacked().between(x, x + size - done)
     visit(Run { ..part, x: done })
     done += part.size
     x += part.size
     at += 1
-    if x == @lattice.width { (at, x) = (@row_starts[start.y], 0) }
+    if x == @lattice.width { (at, x) = (Int(@row_starts[start.y]), 0) }
   }
 }
 
 // Returns the position in the table of the run that holds a pixel of the cell.
 fn Folding.run_at(self, pixel: Vector) -> Int {
-  first = @row_starts[pixel.y]
+  first: Int = @row_starts[pixel.y]
   first + @runs[first + 1..@row_starts[pixel.y + 1]].partition_point(run => run.x <= pixel.x)
 }

@@ -4,7 +4,7 @@ import ./moves { Axis, Fraction, Move, Side }
 import ./presets { Preset }
 
 test "a mirror makes a forward run and a reversed one" {
-  expect Folding(Preset.pm.symmetry(), 7, 1).runs
+  expect Folding(Preset.pm.symmetry(), 7, 1).runs.map(run => run.unpacked())
     == [Run { x: 0, size: 4, first: 0, step: 1 }, Run { x: 4, size: 3, first: 2, step: -1 }]
 }
 

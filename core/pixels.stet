@@ -3,13 +3,68 @@
 
 import ./color { Color }
 
-pub simd fn copy_reversed(from: [Color], edit to: [Color]) {
+// How many pixels the loops take at once. With fewer, the compiler stores them a byte at a time.
+pub const lanes = 16
+
+// Pixels as 32-bit numbers, with red in the low byte.
+pub type Lanes = [u32; lanes]
+
+pub inline fn load(pixels: [Color], at: Int) -> Lanes {
+  part = pixels[at..at + lanes]
+  var row = [u32(0); lanes]
+  for k in 0..lanes { row[k] = packed(part[k]) }
+  row
+}
+
+pub inline fn load_reversed(pixels: [Color], at: Int) -> Lanes {
+  row = load(pixels, at)
+  var reversed = row
+  for k in 0..lanes { reversed[k] = row[lanes - 1 - k] }
+  reversed
+}
+
+pub inline fn store(edit pixels: [Color], at: Int, row: Lanes) {
+  edit part = pixels[at..at + lanes]
+  for k in 0..lanes { part[k] = unpacked(row[k]) }
+}
+
+// How far ahead of a store its memory is asked for, in pixels.
+const prefetch_distance = 64
+
+// Writes at least `lanes` pixels, given those that go at each position. If they don't come out
+// even, the last ones overlap those before.
+inline fn write_all(edit to: [Color], row_at: fn(Size) -> Lanes) {
+  require to.size >= lanes
+
+  var at: Size = 0
+  while at + lanes < to.size {
+    to.prefetch(at + prefetch_distance)
+    store(edit to, at, row_at(at))
+    at += lanes
+  }
+
+  store(edit to, to.size - lanes, row_at(to.size - lanes))
+}
+
+pub simd fn set_all(edit to: [Color], color: Color) {
+  if to.size < lanes { to.fill(color) } else { write_all(edit to, _ => [packed(color); lanes]) }
+}
+
+pub inline fn copy_forward(from: [Color], edit to: [Color]) {
   require from.size == to.size
 
-  for i in 0..to.size {
-    Color { red, green, blue, alpha } = from[from.size - 1 - i]
-    to[i] = Color { red, green, blue, alpha }
+  if to.size < lanes { to.copy_from(from) } else { write_all(edit to, at => load(from, at)) }
+}
+
+pub inline fn copy_reversed(from: [Color], edit to: [Color]) {
+  require from.size == to.size
+
+  if to.size < lanes {
+    for at in 0..to.size { to[at] = from[from.size - 1 - at] }
+    return
   }
+
+  write_all(edit to, at => load_reversed(from, from.size - lanes - at))
 }
 
 // Lays paint over each pixel. A drawing is mostly flat, so each stretch of one color is blended
@@ -65,4 +120,13 @@ pub inline fn is_same(a: Color, b: Color) -> Bool { packed(a) == packed(b) }
 
 inline fn packed(pixel: Color) -> u32 {
   u32(pixel.red) | (u32(pixel.green) << 8) | (u32(pixel.blue) << 16) | (u32(pixel.alpha) << 24)
+}
+
+inline fn unpacked(bits: u32) -> Color {
+  Color {
+    red: u8.wrap(bits),
+    green: u8.wrap(bits >> 8),
+    blue: u8.wrap(bits >> 16),
+    alpha: u8(bits >> 24),
+  }
 }

@@ -17,11 +17,15 @@ test "a search stops at a pixel that differs in any one channel, wherever it is"
   }
 }
 
-test "a reversed copy of any length" {
+test "a copy of any length, forward and reversed" {
   row = List.filled_by(each(0..70), i => Color.hex(u32(i) * 0x010203, u8(i)))
   var out = List.filled(row.size, base)
   copy_reversed(row, edit out)
   expect out == row.reversed()
+  copy_forward(row, edit out)
+  expect out == row
+  set_all(edit out, base)
+  expect out == List.filled(row.size, base)
 }
 
 test "tinting a row is blending each of its pixels" (stretches: List<(Color, u8)>, paint: Color) {

@@ -30,7 +30,7 @@ pub inline fn Run.each_index(self, visit: fn(Int, Int)) {
 }
 
 // Returns the part of the run that's from `left` up to `right`.
-pub fn Run.between(self, left: Int, right: Int) -> Run {
+pub inline fn Run.between(self, left: Int, right: Int) -> Run {
   skipped = max(left - @x, 0)
   Run {
     x: @x + skipped,
@@ -53,4 +53,15 @@ pub fn Run.try_to_add(edit self, index: Int) -> Bool {
 
   @size += 1
   true
+}
+
+// A run as it's kept in a table. Its narrow fields also show that sums of them can't overflow.
+pub data PackedRun { x: u16, size: u16, first: i32, step: i32, bend: i32 }
+
+pub fn Run.packed(self) -> PackedRun {
+  PackedRun { x: u16(@x), size: u16(@size), first: i32(@first), step: i32(@step), bend: i32(@bend) }
+}
+
+pub inline fn PackedRun.unpacked(self) -> Run {
+  Run { x: @x, size: @size, first: @first, step: @step, bend: @bend }
 }

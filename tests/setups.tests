@@ -27,13 +27,18 @@ pub data Recipe { source: Source, width: Wish, height: Wish }
 
 pub data Setup { symmetry: Symmetry, width: Int, height: Int }
 
-pub fn Recipe.setup(self) -> Setup {
+pub fn Recipe.setup(self) -> Setup { @scaled_setup(1) }
+
+// Its rows are long enough for the loops that take many pixels at once.
+pub fn Recipe.large_setup(self) -> Setup { @scaled_setup(9) }
+
+fn Recipe.scaled_setup(self, scale: Int) -> Setup {
   symmetry = match @source {
     :preset(preset) => preset.symmetry()
     :chosen(layout, a, b, c) => symmetry_of(layout, [a, b, c].filter_map(choice => choice))
   }
 
-  size = sizes.nearest(symmetry.size_rule, @width, @height)
+  size = sizes.nearest(symmetry.size_rule, scale * @width, scale * @height)
   Setup { symmetry, width: size.width, height: size.height }
 }
 

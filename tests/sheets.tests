@@ -69,6 +69,26 @@ test "every preset expands as the model does, near the origin and far from it" {
   expect_sheet_like_model(setup, Area { x: 5, y: corner, width: 30, height: 90 })
 }
 
+type Wide = Int where 0 <= it <= 170
+
+// Only a large repeat has blocks, which are transposed.
+test "so does any area of a large repeat" (
+  recipe: Recipe,
+  x: i8,
+  y: i8,
+  width: Wide,
+  height: Extent,
+) {
+  expect_sheet_like_model(recipe.large_setup(), Area { x, y, width, height })
+}
+
+test "a turned repeat does, whichever row of a band the area starts or ends at" {
+  preset = each(Preset.p4, Preset.p4m, Preset.p4g, Preset.c4, Preset.d4)
+  side = if preset == :p4g { 150 } else { 99 }
+  setup = Setup { symmetry: preset.symmetry(), width: side, height: side }
+  expect_sheet_like_model(setup, Area { x: -7, y: each(0, 5, 14), width: 170, height: side + 1 })
+}
+
 type Near = Int where -40 <= it <= 40
 type Extent = Int where 0 <= it <= 50
 
