@@ -1,7 +1,7 @@
 // Folds the whole plane onto the stored patch. Drawing, filling and expanding all go through this
 // one table of runs, so they can't disagree about which pixels match.
 
-import ./group { Group, Lattice, Vector }
+import ./group { Group, Lattice, Motion, Vector }
 import ./moves { Layout, Symmetry }
 import ./patch { Patch, Stretch }
 import ./runs { PackedRun, Run }
@@ -14,6 +14,9 @@ pub type Folding {
   pub readonly size: RepeatSize,
   pub readonly lattice: Lattice,
   pub readonly patch: Patch,
+
+  // The motions that take rows to rows. There are at most four.
+  pub readonly row_motions: List<Motion>,
   runs: List<PackedRun>,
   row_starts: List<u32>,
 }
@@ -34,6 +37,7 @@ pub fn Folding.new(symmetry: Symmetry, width: Int, height: Int) -> Folding
     size,
     lattice: motions.lattice,
     patch: stored,
+    row_motions: motions.motions.filter(motion => motion.keeps_rows()),
     runs: table,
     row_starts,
   }

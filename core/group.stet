@@ -25,6 +25,8 @@ const identity = Motion {
 
 pub fn Motion.apply(self, pixel: Vector) -> Vector { @origin.plus(@turn(pixel)) }
 
+pub fn Motion.keeps_rows(self) -> Bool { @right.y == 0 }
+
 fn Motion.turn(self, step: Vector) -> Vector { @right.times(step.x).plus(@down.times(step.y)) }
 
 fn Motion.after(self, first: Motion) -> Motion {

@@ -4,7 +4,7 @@
 import ./blocks { Band, Block, Blocks }
 import ./color { Color, clear }
 import ./folding { Folding }
-import ./group { Vector }
+import ./group { Motion, Vector }
 import ./pixels { Lanes, lanes }
 import ./plane { Area }
 import ./runs { Run }
@@ -22,27 +22,109 @@ pub fn Pattern.expand_into(self, area: Area, edit sheet: [Color], stride: Size) 
   require has_room(sheet.size, area, stride)
 
   if area.width == 0 { return }
+  inside = @inside(area)
+  if inside.width < area.width or inside.height < area.height {
+    for row in 0..area.height {
+      edit line = sheet[row * stride..][..area.width]
+      width = if inside.y <= area.y + row < inside.y + inside.height { inside.width } else { 0 }
+      pixels.set_all(edit line[..inside.x - area.x], clear)
+      pixels.set_all(edit line[inside.x - area.x + width..], clear)
+    }
+  }
+
+  if inside.height > 0 {
+    @copy_rows(inside, edit sheet[(inside.y - area.y) * stride + inside.x - area.x..], stride)
+  }
+}
+
+// A rectangle of the plane. Unlike an Area, it may start beyond the largest coordinate.
+data Window { x: Int, y: Int, width: Int, height: Int }
+
+// Returns the part of an area that isn't beyond the pattern's edge.
+fn Pattern.inside(self, area: Area) -> Window {
+  (top, bottom) = @folding.clip_rows(area.y, area.y + area.height)
+  (left, right) = @folding.clip(top, area.x, area.x + area.width)
+  Window {
+    x: left,
+    y: top,
+    width: right - left,
+    height: if left < right { max(bottom - top, 0) } else { 0 },
+  }
+}
+
+// Reading the patch costs more than copying a row that's still in the cache. So if the window holds
+// a whole period of each row, the first of each set of twins is copied to the others at once.
+fn Pattern.copy_rows(self, window: Window, edit sheet: [Color], stride: Size) {
+  lattice = @folding.lattice
+  has_twins = window.width >= lattice.width
+  period = min(window.width, lattice.width)
+  height = if has_twins { min(window.height, lattice.height) } else { window.height }
   var row = 0
-  while row < area.height {
-    (left, right) = @folding.clip(area.y + row, area.x, area.x + area.width)
-    start = @folding.lattice.reduce(Vector { x: left, y: area.y + row })
+  while row < height {
+    start = lattice.reduce(Vector { x: window.x, y: window.y + row })
     band = @blocks.band_at(start.y)
-    is_alone = left == right or band.blocks.is_empty()
-    count = if is_alone { 1 } else { min(band.top + lanes - start.y, area.height - row) }
-    period = min(@folding.lattice.width, right - left)
-    if left < right {
-      rows = Rows { y: start.y, count, stride }
-      @copy_period(band, rows, start.x, period, edit sheet[row * stride + left - area.x..])
+    most = if band.blocks.is_empty() { 1 } else { min(band.top + lanes - start.y, height - row) }
+    var count = 0
+    while count < most and not (has_twins and @has_twin_above(window, row + count)) { count += 1 }
+
+    rows = Rows { y: start.y, count, stride }
+    if count > 0 {
+      @copy_period(band, rows, start.x, period, edit sheet[row * stride..])
     }
 
     for at in row..row + count {
-      edit line = sheet[at * stride..][..area.width]
-      pixels.set_all(edit line[..left - area.x], clear)
-      repeat_start(edit line[left - area.x..right - area.x], period)
-      pixels.set_all(edit line[right - area.x..], clear)
+      repeat_start(edit sheet[at * stride..][..window.width], period)
+      if has_twins { @copy_to_twins(window, at, edit sheet, stride) }
     }
 
-    row += count
+    row += max(count, 1)
+  }
+}
+
+// Two rows are twins if a symmetry takes one to the other. This returns where a motion takes the
+// start of a row, slid to the highest such place in the window, and measured from its corner.
+inline fn Pattern.twin(self, motion: Motion, window: Window, row: Int) -> Vector {
+  image = motion.apply(Vector { x: window.x, y: window.y + row })
+  @folding.lattice.reduce(Vector { x: image.x - window.x, y: image.y - window.y })
+}
+
+fn Pattern.has_twin_above(self, window: Window, row: Int) -> Bool {
+  @folding.row_motions.any(motion => @twin(motion, window, row).y < row)
+}
+
+simd fn Pattern.copy_to_twins(self, window: Window, row: Int, edit sheet: [Color], stride: Size) {
+  lattice = @folding.lattice
+  var seen = [-1; 4]
+  for i, motion in @folding.row_motions {
+    Vector { x: first_x, y: first_y } = @twin(motion, window, row)
+    if seen.has(first_y) { continue }
+    seen[i] = first_y
+
+    var x = first_x
+    for y in first_y..window.height by lattice.height {
+      if y > row {
+        sheet.edit_split(y * stride, (above, below) => {
+          from = above[row * stride..][..window.width]
+          copy_slid(from, edit below[..window.width], x, motion.right.x, lattice.width)
+        })
+      }
+
+      x += lattice.shift
+      if x >= lattice.width { x -= lattice.width }
+    }
+  }
+}
+
+// Copies a row that repeats every `period` pixels, so that its first pixel lands at `x`, and the
+// others follow in a direction of 1 or -1.
+inline fn copy_slid(from: [Color], edit to: [Color], x: Int, direction: Int, period: Int) {
+  if direction > 0 {
+    pixels.copy_forward(from[period - x..period], edit to[..x])
+    pixels.copy_forward(from[..to.size - x], edit to[x..])
+  } else {
+    end = x + 1 + (to.size - x - 1).round_down(period)
+    pixels.copy_reversed(from[..end], edit to[..end])
+    pixels.copy_reversed(from[period - (to.size - end)..period], edit to[end..])
   }
 }
 
