@@ -128,12 +128,9 @@ pub fn Canvas.fill(edit self, start: Point, paint: Color) {
   if @patch_index(start) is some(index) { flood.fill(@folding, edit @colors, index, paint) }
 }
 
-// Returns an area's pixels, a row at a time. Any beyond the pattern's edge are clear.
-pub fn Canvas.expand(self, area: Area) -> List<Color> {
-  var pixels = List.filled(area.width * area.height, clear)
-  @expand_into(area, edit pixels, area.width)
-  pixels
-}
+// Returns an area's pixels, a row at a time. Any beyond the pattern's edge are clear. A large area
+// is shared among the cores.
+pub fn Canvas.expand(self, area: Area) -> List<Color> { @pattern().expand(area) }
 
 // Writes the same into a buffer whose rows begin `stride` pixels apart, such as a part of a larger
 // picture. It allocates nothing, and leaves alone whatever is between the rows.

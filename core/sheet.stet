@@ -37,6 +37,32 @@ pub fn Pattern.expand_into(self, area: Area, edit sheet: [Color], stride: Size) 
   }
 }
 
+// Makes a new sheet, in parts of about `part_size` pixels that can be done on different cores. Most
+// of its time goes on the first write to each page, so what's to stay clear isn't written at all.
+pub fn Pattern.expand(self, area: Area, part_size: Size = 1 << 21) -> List<Color> {
+  var sheet = List.filled(area.width * area.height, clear)
+  inside = @inside(area)
+  if inside.height == 0 { return sheet }
+
+  edit rows = sheet[(inside.y - area.y) * area.width..][..inside.height * area.width]
+  margin = inside.x - area.x
+  if rows.size <= part_size {
+    @copy_rows(inside, edit rows[margin..], area.width)
+  } else {
+    rows.parallel_chunks(part_size.round_up(area.width), (start, edit chunk) => {
+      window = Window {
+        ..inside,
+        y: inside.y + start / area.width,
+        height: chunk.size / area.width,
+      }
+
+      @copy_rows(window, edit chunk[margin..], area.width)
+    })
+  }
+
+  sheet
+}
+
 // A rectangle of the plane. Unlike an Area, it may start beyond the largest coordinate.
 data Window { x: Int, y: Int, width: Int, height: Int }
 

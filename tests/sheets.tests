@@ -20,6 +20,14 @@ fn expect_sheet_like_model(setup: Setup, area: Area) {
       == (picture.color_at(area.x + at % area.width, area.y + at / area.width) else clear)
   }
 
+  // A buffer gets the same pixels, whatever it held, and the gaps between its rows are left alone.
+  (stale, stride) = (Color.hex(0xffffff, 7), area.width + 3)
+  var buffer = List.filled(stride * area.height, stale)
+  canvas.expand_into(area, edit buffer, stride)
+  for row in 0..area.height {
+    expect buffer.chunk(row, stride) == pixels[row * area.width..][..area.width] + [stale; 3]
+  }
+
   expect canvas.color_at(Point(area.x, area.y)) == picture.color_at(area.x, area.y)
 }
 
@@ -60,6 +68,10 @@ test "an empty area takes no time, however long it is" {
   canvas = Canvas(Preset.p1.symmetry(), 1, 1)
   expect canvas.expand(Area { width: 0, height: 1 << 50 }).is_empty()
   expect canvas.expand(Area { width: 1 << 50, height: 0 }).is_empty()
+
+  var nothing = List<Color>()
+  canvas.expand_into(Area { width: 0, height: 1 << 50 }, edit nothing, 0)
+  canvas.expand_into(Area { width: 1 << 50, height: 0 }, edit nothing, 0)
 }
 
 test "every preset expands as the model does, near the origin and far from it" {
