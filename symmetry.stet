@@ -4,11 +4,12 @@
 pub module
 
 import ./core/blocks { Blocks }
-import ./core/brush { Sweep }
+import ./core/brush { Brush }
 import ./core/color
 import ./core/coverage { Coverage }
 import ./core/flood
 import ./core/folding { Folding }
+import ./core/group
 import ./core/moves
 import ./core/plane
 import ./core/presets
@@ -45,7 +46,13 @@ pub fn nearest_size(symmetry: Symmetry, width: Int, height: Int) -> RepeatSize {
 }
 
 // A pattern that can be drawn on. It stores one color for each set of pixels that have to match.
-pub type Canvas { folding: Folding, blocks: Blocks, colors: List<Color>, coverage: Coverage }
+pub type Canvas {
+  folding: Folding,
+  blocks: Blocks,
+  colors: List<Color>,
+  brush: Brush = Brush(),
+  coverage: Coverage,
+}
 
 // A saved patch doesn't have as many colors as its symmetry and size call for.
 pub data WrongPatchSize { expected: Size, found: Size }
@@ -113,10 +120,12 @@ pub fn Canvas.line(edit self, from: Point, to: Point, radius: Radius, paint: Col
 
 // Draws lines through the points as one mark, so translucent paint doesn't build up at the joints.
 pub fn Canvas.stroke(edit self, points: [Point], radius: Radius, paint: Color) {
-  if points is [only] { @coverage.add_sweep(@folding, Sweep(only, only, radius)) }
-  for i in 1..points.size {
-    @coverage.add_sweep(@folding, Sweep(points[i - 1], points[i], radius))
-  }
+  @brush.set_radius(radius)
+  (top, bottom) = @folding.clip_rows(Int.min_value(), Int.max_value())
+  @brush.each_strip(points, group.identity, top, bottom, strip => {
+    @coverage.add_strip(@folding, strip)
+    true
+  })
 
   @coverage.tint(edit @colors, paint)
 }

@@ -1,102 +1,149 @@
-// Works out which pixels a round brush covers as it's dragged along a line, a row at a time.
+// Works out which pixels a round brush covers as it's dragged along a path.
 //
-// A pixel is covered if its center is within radius + 1/2 of the line. That's decided in whole
+// A pixel is covered if its center is within radius + 1/2 of the path. That's decided in whole
 // numbers, so a line is the same from either end, and the same when it's mirrored or turned.
+//
+// The path is cut into chains that only go down or only go up. A chain covers one unbroken piece of
+// each row, which ends either on the disk around one of its points, or on the straight edge beside
+// one of its steps. So each row is found once for a chain, however many steps overlap there.
 
+import ./edges { EdgeCache }
+import ./group { Motion, Vector }
 import ./moves { max_side }
-import ./plane { Point }
+import ./pixels { lanes }
+import ./plane { Point, max_coordinate }
 
 // A brush is 2 * radius + 1 pixels across.
 pub type Radius = Int where 0 <= it <= max_side
 
-// The pixels of a row from `left` up to `right`. There are none unless left < right.
-pub data Interval { left: Int, right: Int }
+// The most rows that are worked on at once.
+const strip_height = 1024
 
-const nothing = Interval { left: 0, right: 0 }
+// This is further than any pixel is from any point of a path.
+const far = 1 << 30
 
-pub fn Interval.is_empty(self) -> Bool { @left >= @right }
+// A coordinate of a point that a motion may have moved by a few repeats.
+type Moved = i32 where -2 * max_coordinate <= it <= 2 * max_coordinate
+type Inset = i32 where -max_side <= it <= far
+data Joint { x: Moved, y: Moved }
 
-fn Interval.overlap(self, other: Interval) -> Interval {
-  Interval { left: max(@left, other.left), right: min(@right, other.right) }
+// Rows from `top` on. Row i is covered from lefts[i] to -rights[i], and both ends are included. The
+// right ends are negated so that they can be found as the left ends of the mirror image.
+pub data Strip { top: Int, lefts: [i32], rights: [i32] }
+
+// It keeps its lists between marks, so that a mark seldom allocates.
+pub type Brush {
+  radius: Radius = 0,
+
+  // Where each row of the disk begins, measured from its center. Before those are `lanes` items
+  // that are far, and after them are twice as many.
+  disk: List<Inset> = [],
+  edges: EdgeCache = EdgeCache(),
+  chain: List<Joint> = [],
+  lefts: List<i32> = [],
+  rights: List<i32> = [],
 }
 
-fn Interval.hull(self, other: Interval) -> Interval {
-  if @is_empty() { return other }
-  if other.is_empty() { return self }
-  Interval { left: min(@left, other.left), right: max(@right, other.right) }
-}
+pub fn Brush.new() -> Brush { Brush {} }
 
-// The shape that the brush leaves: a disk at each end, and a band between them. It covers the rows
-// from `top` up to `bottom`.
-pub type Sweep {
-  from: Point,
-  to: Point,
-  radius: Radius,
-
-  // The largest cross product with the line that a pixel in the band has.
-  reach: Int,
-  pub readonly top: Int,
-  pub readonly bottom: Int,
-}
-
-pub fn Sweep.new(from: Point, to: Point, radius: Radius) -> Sweep {
-  squared_length = (to.x - from.x) * (to.x - from.x) + (to.y - from.y) * (to.y - from.y)
-  Sweep {
-    from,
-    to,
-    radius,
-    reach: scaled_root(2 * radius + 1, squared_length) / 2,
-    top: min(from.y, to.y) - radius,
-    bottom: max(from.y, to.y) + radius + 1,
+pub fn Brush.set_radius(edit self, radius: Radius) {
+  if radius == @radius and not @disk.is_empty() { return }
+  @radius = radius
+  @disk.clear()
+  @disk.grow_by(2 * radius + 1 + 3 * lanes, far)
+  for down in 0..=radius {
+    // A whole number is at most (r + 1/2)^2 just when it's at most r * (r + 1).
+    left: Inset = i32(-(radius * (radius + 1) - down * down).isqrt())
+    @disk[lanes + radius - down] = left
+    @disk[lanes + radius + down] = left
   }
 }
 
-// Returns scale * sqrt(n), rounded down. Its square may be too large for an Int.
-fn scaled_root(scale: Int, n: Int) -> Int {
-  require 1 <= scale <= 1 << 17, 0 <= n <= 1 << 52
+// Visits strips that together cover the path's image under a motion, as far as it's in the rows
+// from `top` up to `bottom`. It stops early if `visit` returns false.
+pub inline fn Brush.each_strip(
+  edit self,
+  path: [Point],
+  motion: Motion,
+  top: Int,
+  bottom: Int,
+  visit: fn(Strip) -> Bool,
+) {
+  if path.is_empty() { return }
+  var done = 0
+  loop {
+    done += @start_chain(path[done..], motion)
+    (first, last) = (Int(@chain[0].y), Int(@chain[@chain.size - 1].y))
+    end = min(max(first, last) + @radius + 1, bottom)
+    for y in max(min(first, last) - @radius, top)..end by strip_height {
+      size = min(end - y, strip_height)
+      @trace_chain(y, size)
+      if not visit(Strip { top: y, lefts: @lefts[..size], rights: @rights[..size] }) { return }
+    }
 
-  square = i128(scale * scale) * i128(n)
-  least = scale * n.isqrt()
-  least + scale.partition_point(more => i128(least + more + 1) * i128(least + more + 1) <= square)
+    if done == path.size - 1 { return }
+  }
 }
 
-// The shape is convex, so the pixels that it covers in a row are all side by side.
-pub fn Sweep.row(self, y: Int) -> Interval {
-  start = disk_row(@from, @radius, y)
-  if @from == @to { start } else { start.hull(disk_row(@to, @radius, y)).hull(@band_row(y)) }
+// Makes a chain from the start of a path, and returns its number of steps. Each strip looks at all
+// of those, so a chain is only taller than a strip if it has just one.
+fn Brush.start_chain(edit self, path: [Point], motion: Motion) -> Int {
+  @chain.clear()
+  first = moved(path[0], motion)
+  @chain.push(first)
+  var y: Int = first.y
+  for point in path[1..min(path.size, strip_height)] {
+    next = moved(point, motion)
+    turns_back = (next.y - y) * (y - first.y) < 0
+    if turns_back or (@chain.size > 1 and (next.y - first.y).abs() > strip_height) { break }
+    @chain.push(next)
+    y = next.y
+  }
+
+  @chain.size - 1
 }
 
-fn disk_row(center: Point, radius: Radius, y: Int) -> Interval {
-  down = y - center.y
-  if down.abs() > radius { return nothing }
-
-  // A whole number is at most (r + 1/2)^2 just when it's at most r * (r + 1).
-  across = (radius * (radius + 1) - down * down).isqrt()
-  Interval { left: center.x - across, right: center.x + across + 1 }
+inline fn moved(point: Point, motion: Motion) -> Joint {
+  Vector { x, y } = motion.apply(Vector { x: point.x, y: point.y })
+  Joint { x: i32(x), y: i32(y) }
 }
 
-// A pixel is in the band if it's between the two ends, by its dot product with the line, and near
-// enough to the line, by its cross product.
-fn Sweep.band_row(self, y: Int) -> Interval {
-  dx = @to.x - @from.x
-  dy = @to.y - @from.y
-  down = y - @from.y
-  between = solutions(dx, -dy * down, dx * dx + dy * (dy - down))
-  near = solutions(dy, dx * down - @reach, dx * down + @reach)
-  both = between.overlap(near)
-  if both.is_empty() { return nothing }
-  Interval { left: @from.x + both.left, right: @from.x + both.right }
+// Finds the ends of `size` rows of the chain, from `top` on.
+simd fn Brush.trace_chain(edit self, top: Int, size: Size) {
+  room = size.round_up(lanes)
+  @lefts.grow_to(room, far)
+  @rights.grow_to(room, far)
+  edit lefts = @lefts[..room]
+  edit rights = @rights[..room]
+  lefts.fill(far)
+  rights.fill(far)
+
+  for joint in @chain {
+    add_disk(@disk, joint.x, joint.y - @radius - top, edit lefts, edit rights)
+  }
+
+  for at in 1..@chain.size {
+    (a, b) = (@chain[at - 1], @chain[at])
+    if a.y == b.y { continue }
+    (upper, lower) = if a.y < b.y { (a, b) } else { (b, a) }
+    (across, down) = (Int(lower.x - upper.x), Int(lower.y - upper.y))
+    @edges.left_of(across, down, @radius).add_to(edit lefts, upper.x, upper.y - top)
+    @edges.left_of(-across, down, @radius).add_to(edit rights, -upper.x, upper.y - top)
+  }
 }
 
-// Returns each x for which low <= factor * x <= high.
-fn solutions(factor: Int, low: Int, high: Int) -> Interval {
-  if factor > 0 {
-    Interval { left: low.ceil_div(factor), right: high.floor_div(factor) + 1 }
-  } else if factor < 0 {
-    Interval { left: (-high).ceil_div(-factor), right: (-low).floor_div(-factor) + 1 }
-  } else if low <= 0 <= high {
-    Interval { left: Int.min_value(), right: Int.max_value() }
-  } else {
-    nothing
+// The rows are taken in aligned groups, since a load that straddled the last disk's stores would
+// have to wait for them. Every disk takes as many groups, so that the loop's end is predicted.
+inline fn add_disk(disk: [Inset], x: Moved, top: Int, edit lefts: [i32], edit rights: [i32]) {
+  require lefts.size == rights.size
+
+  first = top & -lanes
+  end = min(first + disk.size - 2 * lanes - 1, lefts.size)
+  for row in max(first, 0)..end by lanes {
+    insets = disk[row - top + lanes..][..lanes]
+    edit left = lefts[row..row + lanes]
+    edit right = rights[row..row + lanes]
+    for k in 0..lanes { left[k] = min(left[k], insets[k] + x) }
+    for k in 0..lanes { right[k] = min(right[k], insets[k] - x) }
   }
 }

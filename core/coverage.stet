@@ -1,7 +1,7 @@
 // Gathers the stored pixels that a mark covers, and then tints each of them once. That's what keeps
 // a translucent mark even where it lies on a mirror, or overlaps itself or one of its copies.
 
-import ./brush { Sweep }
+import ./brush { Strip }
 import ./color { Color }
 import ./folding { Folding }
 import ./group { Vector }
@@ -34,11 +34,10 @@ pub fn Coverage.new(folding: Folding) -> Coverage {
   }
 }
 
-pub fn Coverage.add_sweep(edit self, folding: Folding, sweep: Sweep) {
-  (top, bottom) = folding.clip_rows(sweep.top, sweep.bottom)
-  for y in top..bottom {
-    covered = sweep.row(y)
-    (left, right) = folding.clip(y, covered.left, covered.right)
+pub fn Coverage.add_strip(edit self, folding: Folding, strip: Strip) {
+  for row in 0..strip.lefts.size {
+    y = strip.top + row
+    (left, right) = folding.clip(y, strip.lefts[row], 1 - strip.rights[row])
     if left == right { continue }
 
     // More than one period of a row would only cover the same pixels again.

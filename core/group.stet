@@ -17,7 +17,7 @@ fn Vector.times(self, n: Int) -> Vector { Vector { x: @x * n, y: @y * n } }
 // Takes pixel (0, 0) to `origin`, a step right to `right`, and a step down to `down`.
 pub data Motion { right: Vector, down: Vector, origin: Vector }
 
-const identity = Motion {
+pub const identity = Motion {
   right: Vector { x: 1, y: 0 },
   down: Vector { x: 0, y: 1 },
   origin: Vector { x: 0, y: 0 },
