@@ -4,13 +4,12 @@
 pub module
 
 import ./core/blocks { Blocks }
-import ./core/brush { Brush }
+import ./core/brush
 import ./core/color
-import ./core/coverage { Coverage }
 import ./core/flood
 import ./core/folding { Folding }
-import ./core/group
 import ./core/moves
+import ./core/painter { Painter }
 import ./core/plane
 import ./core/presets
 import ./core/sheet
@@ -46,13 +45,7 @@ pub fn nearest_size(symmetry: Symmetry, width: Int, height: Int) -> RepeatSize {
 }
 
 // A pattern that can be drawn on. It stores one color for each set of pixels that have to match.
-pub type Canvas {
-  folding: Folding,
-  blocks: Blocks,
-  colors: List<Color>,
-  brush: Brush = Brush(),
-  coverage: Coverage,
-}
+pub type Canvas { folding: Folding, blocks: Blocks, colors: List<Color>, painter: Painter }
 
 // A saved patch doesn't have as many colors as its symmetry and size call for.
 pub data WrongPatchSize { expected: Size, found: Size }
@@ -75,7 +68,7 @@ pub fn Canvas.new(symmetry: Symmetry, width: Int, height: Int, background: Color
   Canvas {
     colors: List.filled(folded.patch.size, background),
     blocks: Blocks(folded),
-    coverage: Coverage(folded),
+    painter: Painter(folded),
     folding: folded,
   }
 }
@@ -92,7 +85,7 @@ pub fn Canvas.from_patch(
     fail WrongPatchSize { expected: folded.patch.size, found: colors.size }
   }
 
-  Canvas { colors, blocks: Blocks(folded), coverage: Coverage(folded), folding: folded }
+  Canvas { colors, blocks: Blocks(folded), painter: Painter(folded), folding: folded }
 }
 
 pub fn Canvas.repeat_size(self) -> RepeatSize { @folding.size }
@@ -120,14 +113,7 @@ pub fn Canvas.line(edit self, from: Point, to: Point, radius: Radius, paint: Col
 
 // Draws lines through the points as one mark, so translucent paint doesn't build up at the joints.
 pub fn Canvas.stroke(edit self, points: [Point], radius: Radius, paint: Color) {
-  @brush.set_radius(radius)
-  (top, bottom) = @folding.clip_rows(Int.min_value(), Int.max_value())
-  @brush.each_strip(points, group.identity, top, bottom, strip => {
-    @coverage.add_strip(@folding, strip)
-    true
-  })
-
-  @coverage.tint(edit @colors, paint)
+  @painter.stroke(@folding, edit @colors, points, radius, paint)
 }
 
 // Paints the region of one color that this pixel is in, and all its copies. The region spreads

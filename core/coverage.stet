@@ -1,56 +1,102 @@
-// Gathers the stored pixels that a mark covers, and then tints each of them once. That's what keeps
-// a translucent mark even where it lies on a mirror, or overlaps itself or one of its copies.
+// Folds the rows that a mark covers onto the patch.
+//
+// Only the runs that go along a row of the patch are folded, since each of those is one range of
+// it. Where a mark meets a run that goes along a column, it has to be turned by a symmetry and
+// folded again. Its copy has the same stored pixels, and there they lie along rows.
 
+import hint
 import ./brush { Strip }
-import ./color { Color }
 import ./folding { Folding }
 import ./group { Vector }
-import ./pixels
-import ./runs { Run }
+import ./pixels { Range }
+import ./runs { PackedRun }
 
-const all_bits: u64 = 0xffff_ffff_ffff_ffff
+// From this size on, it pays to look at what a row has had already.
+const wide = 256
 
-// It's empty between marks, and is kept so that a small mark costs little in a large patch.
+// This is further than any mark reaches.
+const far = 1 << 30
+
 pub type Coverage {
-  // One bit for each pixel of the patch.
-  words: List<u64>,
+  // The stored pixels that the latest strip covered.
+  pub readonly ranges: List<Range> = [],
 
-  // The position of each word that isn't 0.
-  touched: List<u32>,
+  // The parts of the mark that have to be turned are all in the columns from one to the other.
+  pub readonly turned_left: Int = far,
+  pub readonly turned_right: Int = -far,
 
-  // How many marks have been tinted, and the latest piece of each row of the cell to be covered.
+  // How many marks have begun, and the latest wide piece of each row of the cell to be covered.
+  // The list is empty until there's been one.
   mark_number: Int = 0,
-  latest: List<Piece>,
+  latest: List<Piece> = [],
 }
 
 // Pixels of a row of the cell that a mark has covered. They may wrap around its right edge.
-data Piece { mark_number: Int, x: Int, size: Int }
+data Piece { mark_number: Int, x: u16, size: u16 }
 
-pub fn Coverage.new(folding: Folding) -> Coverage {
-  Coverage {
-    words: List.filled(folding.patch.size.ceil_div(64), u64(0)),
-    touched: [],
-    latest: List.filled(folding.lattice.height, Piece { mark_number: -1, x: 0, size: 0 }),
-  }
+pub fn Coverage.new() -> Coverage { Coverage {} }
+
+pub fn Coverage.begin_mark(edit self) {
+  @mark_number += 1
+  (@turned_left, @turned_right) = (far, -far)
 }
 
-pub fn Coverage.add_strip(edit self, folding: Folding, strip: Strip) {
+pub fn Coverage.fold_strip(edit self, folding: Folding, strip: Strip) {
+  require strip.lefts.size == strip.rights.size
+
+  hint.no_inline()
+  @ranges.clear()
+  lattice = folding.lattice
+  (least, most) = folding.clip(strip.top, -far, far)
+
+  // Adding `slide` to a row's x takes it into the cell. That, and which of the row's runs it starts
+  // in, are nearly always as they were for the row above.
+  corner = lattice.reduce(Vector { x: strip.lefts[0], y: strip.top })
+  var y = corner.y, slide = corner.x - strip.lefts[0], slot: Size = 0
   for row in 0..strip.lefts.size {
-    y = strip.top + row
-    (left, right) = folding.clip(y, strip.lefts[row], 1 - strip.rights[row])
-    if left == right { continue }
+    left = max(Int(strip.lefts[row]), least)
+    right = min(1 - Int(strip.rights[row]), most)
+    runs = folding.row(y)
+    x = left + slide
+    var needs_turn = false
+    if slot < runs.size
+        and runs[slot].x <= x
+        and x + right - left <= Int(runs[slot].x) + runs[slot].size
+        and 0 < right - left < wide {
+      needs_turn = @fold_run(runs[slot], u16(x - runs[slot].x), u16(right - left))
+    } else if left < right {
+      start = if 0 <= x < lattice.width { x } else { x.floor_mod(lattice.width) }
+      slide = start - left
+      if not (slot < runs.size and runs[slot].holds(start)) { slot = slot_of(runs, start) }
 
-    // More than one period of a row would only cover the same pixels again.
-    size = min(right - left, folding.lattice.width)
-    @add_row(folding, folding.lattice.reduce(Vector { x: left, y }), size)
+      // More than one period of a row would only cover the same pixels again.
+      size = min(right - left, lattice.width)
+      needs_turn = if size < wide {
+        @fold(runs, slot, start, size)
+      } else {
+        @add_row(folding, Vector { x: start, y }, size)
+      }
+    }
+
+    if needs_turn {
+      (@turned_left, @turned_right) = (min(@turned_left, left), max(@turned_right, right - 1))
+    }
+
+    y += 1
+    if y == lattice.height { (y, slide) = (0, slide - lattice.shift) }
   }
 }
 
-// Each step of a freehand stroke mostly covers what the last one did. So if these pixels meet the
-// row's latest piece, only those that stick out of it are folded, and the piece grows.
-fn Coverage.add_row(edit self, folding: Folding, start: Vector, size: Int) {
+fn slot_of(runs: [PackedRun], x: Int) -> Size { runs[1..].partition_point(run => run.x <= x) }
+
+// A stroke that wavers covers the same rows again and again. So if these pixels meet the row's
+// latest piece, only those that stick out of it are folded, and the piece grows.
+fn Coverage.add_row(edit self, folding: Folding, start: Vector, size: Int) -> Bool {
+  hint.no_inline()
   width = folding.lattice.width
+  @latest.grow_to(folding.lattice.height, Piece { mark_number: -1, x: 0, size: 0 })
   known = @latest[start.y]
+  runs = folding.row(start.y)
 
   // These are measured from the start of the known piece.
   var left = wrapped(start.x - known.x, width)
@@ -58,23 +104,22 @@ fn Coverage.add_row(edit self, folding: Folding, start: Vector, size: Int) {
   right = left + size
 
   if known.mark_number != @mark_number or right < 0 {
-    @fold(folding, start, size)
-    @latest[start.y] = Piece { mark_number: @mark_number, x: start.x, size }
-    return
+    @latest[start.y] = Piece { mark_number: @mark_number, x: u16(start.x), size: u16(size) }
+    return @fold(runs, slot_of(runs, start.x), start.x, size)
   }
 
   before = max(-left, 0)
-  after = min(right, width - before) - known.size
-  if before > 0 { @fold(folding, start, before) }
-  if after > 0 {
-    @fold(folding, Vector { ..start, x: wrapped(known.x + known.size - width, width) }, after)
-  }
-
+  after = max(min(right, width - before) - known.size, 0)
   @latest[start.y] = Piece {
     mark_number: @mark_number,
-    x: if before > 0 { start.x } else { known.x },
-    size: before + known.size + max(after, 0),
+    x: if before > 0 { u16(start.x) } else { known.x },
+    size: u16(before + known.size + after),
   }
+
+  end = wrapped(Int(known.x) + known.size - width, width)
+  turns_before = before > 0 and @fold(runs, slot_of(runs, start.x), start.x, before)
+  turns_after = after > 0 and @fold(runs, slot_of(runs, end), end, after)
+  turns_before or turns_after
 }
 
 // This is `x.floor_mod(width)`, without a division.
@@ -84,50 +129,24 @@ fn wrapped(x: Int, width: Int) -> Int {
   if x < 0 { x + width } else { x }
 }
 
-fn Coverage.fold(edit self, folding: Folding, start: Vector, size: Int) {
-  folding.each_run(start, size, run => @add_run(run))
-}
-
-fn Coverage.add_run(edit self, run: Run) {
-  if run.lowest_index() is some(start) {
-    @add_range(start, start + run.size)
-  } else {
-    run.each_index((_, index) => @add_bits(index >> 6, u64(1) << (index & 63)))
-  }
-}
-
-fn Coverage.add_range(edit self, start: Int, end: Int) {
-  var bits = all_bits <<% (start & 63)
-  last = (end - 1) >> 6
-  for at in (start >> 6)..last {
-    @add_bits(at, bits)
-    bits = all_bits
+// Folds `size` pixels of a row from `x` on, which is in the run at `slot`. Like the other folds, it
+// returns whether it left out any that have to be turned.
+inline fn Coverage.fold(edit self, runs: [PackedRun], slot: Size, x: Int, size: Int) -> Bool {
+  var at = slot, skipped = u16(x - runs[slot].x), rest = u16(size), needs_turn = false
+  while rest > 0 {
+    part = min(runs[at].size - skipped, rest)
+    if @fold_run(runs[at], skipped, part) { needs_turn = true }
+    rest -= part
+    (at, skipped) = (if at + 1 == runs.size { 0 } else { at + 1 }, 0)
   }
 
-  @add_bits(last, bits & (all_bits >> (63 - ((end - 1) & 63))))
+  needs_turn
 }
 
-fn Coverage.add_bits(edit self, at: Int, bits: u64) {
-  if @words[at] == 0 { @touched.push(u32(at)) }
-  @words[at] |= bits
-}
-
-// Lays the paint over each pixel that's been covered, and empties the coverage.
-pub fn Coverage.tint(edit self, edit colors: [Color], paint: Color) {
-  for at in @touched {
-    var bits = replace(edit @words[at], 0)
-    while bits != 0 {
-      // Adding the lowest bit that's set carries through the whole group that it begins.
-      carried = bits +% (bits & (0 -% bits))
-      first = Int(at) * 64
-      pixels.tint(
-        edit colors[first + bits.trailing_zeros()..first + carried.trailing_zeros()],
-        paint,
-      )
-      bits &= carried
-    }
-  }
-
-  @touched.clear()
-  @mark_number += 1
+inline fn Coverage.fold_run(edit self, run: PackedRun, skipped: u16, size: u16) -> Bool {
+  if run.bend != 0 or Int(run.step).abs() != 1 { return true }
+  first: Int = run.first
+  start = if run.step > 0 { first + skipped } else { first - skipped - size + 1 }
+  @ranges.push(Range { start: u32(start), size: u32(size) })
+  false
 }

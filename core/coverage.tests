@@ -4,20 +4,21 @@ type Start = Int where 0 <= it < 9
 type Length = Int where 1 <= it <= 9
 
 fn expect_just_these_covered(edit coverage: Coverage, folding: Folding, pieces: [(Int, Int)]) {
-  paint = Color.hex(0x336699, 100)
-  var expected = List.filled(9, color.clear), colors = List.filled(9, color.clear)
+  var expected = List.filled(9, false), covered = List.filled(9, false)
+  coverage.begin_mark()
+  coverage.ranges.clear()
   for (x, size) in pieces {
-    coverage.add_row(folding, Vector { x, y: 0 }, size)
-    for offset in 0..size { expected[(x + offset) % 9] = paint }
+    expect not coverage.add_row(folding, Vector { x, y: 0 }, size)
+    for offset in 0..size { expected[(x + offset) % 9] = true }
   }
 
-  coverage.tint(edit colors, paint)
-  expect colors == expected
+  for range in coverage.ranges { covered[range.start..range.start + range.size].fill(true) }
+  expect covered == expected
 }
 
 test "any two pieces of a row cover their union, whether they meet, nest or wrap" {
   folding = Folding(Preset.p1.symmetry(), 9, 1)
-  var coverage = Coverage(folding)
+  var coverage = Coverage()
   for a in 0..81 {
     for b in 0..81 {
       expect_just_these_covered(edit coverage, folding, [(a / 9, a % 9 + 1), (b / 9, b % 9 + 1)])
@@ -29,7 +30,7 @@ test "so do more, and one mark's pieces are forgotten by the next" (
   marks: List<List<(Start, Length)>>,
 ) {
   folding = Folding(Preset.p1.symmetry(), 9, 1)
-  var coverage = Coverage(folding)
+  var coverage = Coverage()
   for pieces in marks {
     expect_just_these_covered(
       edit coverage,

@@ -17,6 +17,9 @@ pub type Folding {
 
   // The motions that take rows to rows. There are at most four.
   pub readonly row_motions: List<Motion>,
+
+  // A motion that takes rows to columns, if there is one.
+  pub readonly turn: Motion?,
   runs: List<PackedRun>,
   row_starts: List<u32>,
 }
@@ -38,6 +41,7 @@ pub fn Folding.new(symmetry: Symmetry, width: Int, height: Int) -> Folding
     lattice: motions.lattice,
     patch: stored,
     row_motions: motions.motions.filter(motion => motion.keeps_rows()),
+    turn: motions.motions.first_where(motion => not motion.keeps_rows()),
     runs: table,
     row_starts,
   }
@@ -93,6 +97,9 @@ pub fn Folding.index_at(self, x: Int, y: Int) -> Int? {
   run = @run_holding(pixel)
   run.index(pixel.x - run.x)
 }
+
+// Returns the runs of a row of the cell, from left to right.
+pub inline fn Folding.row(self, y: Int) -> [PackedRun] { @runs[@row_starts[y]..@row_starts[y + 1]] }
 
 // Returns the whole of the run that has a pixel of the cell.
 pub fn Folding.run_holding(self, pixel: Vector) -> Run { @runs[@run_at(pixel)].unpacked() }

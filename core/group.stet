@@ -60,7 +60,8 @@ fn Lattice.including(self, slide: Vector) -> Lattice {
 }
 
 // Every symmetry of the pattern is one of the motions, followed by one of the lattice's slides.
-// The first motion is the identity.
+// The first motion is the identity, and those that keep rows come before the others. Each takes
+// pixel (0, 0) to a pixel of the cell.
 pub data Group { lattice: Lattice, motions: List<Motion> }
 
 // The size has to be workable for these moves.
@@ -82,6 +83,8 @@ pub fn Group.new(moves: [Move], size: RepeatSize) -> Group {
     }
   }
 
+  motions.sort_by(motion => not motion.keeps_rows())
+  for edit motion in motions { motion.origin = lattice.reduce(motion.origin) }
   Group { lattice, motions }
 }
 

@@ -19,7 +19,8 @@ pub fn each_stretch(group: Group, y: Int, visit: fn(Stretch)) {
 
 // As we walk along a row, each of the pixel's images walks in a straight line until it leaves the
 // cell. So we can work out how long the first in reading order stays first, without taking the
-// steps. A tie goes to the earlier motion, so a pixel on a mirror line is its own source.
+// steps. A tie goes to the earlier motion, so a pixel on a mirror line is its own source, and a
+// stretch only goes along a column of the patch if it can't go along a row.
 fn stretch_at(group: Group, pixel: Vector) -> Stretch {
   lattice = group.lattice
   var images = [pixel; 8], best = 0

@@ -28,6 +28,16 @@ pub inline fn store(edit pixels: [Color], at: Int, row: Lanes) {
   for k in 0..lanes { part[k] = unpacked(row[k]) }
 }
 
+// Takes the lanes whose bits are set from the first row, and the others from the second.
+pub inline fn select(mask: u16, chosen: Lanes, others: Lanes) -> Lanes {
+  var row = others
+  for k in 0..lanes {
+    row[k] = if (mask >> k) & 1 != 0 { chosen[k] } else { others[k] }
+  }
+
+  row
+}
+
 // How far ahead of a store its memory is asked for, in pixels.
 const prefetch_distance = 64
 
@@ -50,6 +60,45 @@ pub simd fn set_all(edit to: [Color], color: Color) {
   if to.size < lanes { to.fill(color) } else { write_all(edit to, _ => [packed(color); lanes]) }
 }
 
+// Pixels that lie side by side in the patch.
+pub data Range { start: u32, size: u32 }
+
+// A mark's rows are far apart in memory, so each is asked for this many ranges ahead of its turn.
+const ranges_ahead = 8
+
+pub simd fn set_ranges(edit colors: [Color], ranges: [Range], color: Color) {
+  row = [packed(color); lanes]
+  for at in 0..min(ranges_ahead, ranges.size) { prefetch_range(colors, ranges[at]) }
+  for at, range in ranges {
+    if at + ranges_ahead < ranges.size { prefetch_range(colors, ranges[at + ranges_ahead]) }
+    (start, size) = (Int(range.start), Int(range.size))
+    if size >= lanes {
+      edit part = colors[start..start + size]
+      var done: Size = 0
+      while done + lanes < part.size {
+        store(edit part, done, row)
+        done += lanes
+      }
+
+      store(edit part, part.size - lanes, row)
+    } else if start + lanes <= colors.size {
+      var mixed = load(colors, start)
+      for k in 0..lanes {
+        mixed[k] = if u32(k) < range.size { row[k] } else { mixed[k] }
+      }
+
+      store(edit colors, start, mixed)
+    } else {
+      colors[start..start + size].fill(color)
+    }
+  }
+}
+
+inline fn prefetch_range(colors: [Color], range: Range) {
+  (start, last) = (Int(range.start), Int(range.size) - 1)
+  for k in 0..4 { colors.prefetch(start + last * k / 3) }
+}
+
 pub inline fn copy_forward(from: [Color], edit to: [Color]) {
   require from.size == to.size
 
@@ -65,23 +114,6 @@ pub inline fn copy_reversed(from: [Color], edit to: [Color]) {
   }
 
   write_all(edit to, at => load_reversed(from, from.size - lanes - at))
-}
-
-// Lays paint over each pixel. A drawing is mostly flat, so each stretch of one color is blended
-// just once.
-pub fn tint(edit pixels: [Color], paint: Color) {
-  if paint.alpha == 255 {
-    pixels.fill(paint)
-    return
-  }
-
-  var start = 0
-  while start < pixels.size {
-    end = skip_color(pixels, start + 1, pixels[start])
-    blend = paint.over(pixels[start])
-    pixels[start..end].fill(blend)
-    start = end
-  }
 }
 
 // Returns the position of the first pixel from `start` on that isn't this color, or else the size.
@@ -118,7 +150,7 @@ simd fn skip_while(pixels: [Color], start: Size, color: Color, matches: Bool) ->
 // This is `==`, as one comparison of 32 bits.
 pub inline fn is_same(a: Color, b: Color) -> Bool { packed(a) == packed(b) }
 
-inline fn packed(pixel: Color) -> u32 {
+pub inline fn packed(pixel: Color) -> u32 {
   u32(pixel.red) | (u32(pixel.green) << 8) | (u32(pixel.blue) << 16) | (u32(pixel.alpha) << 24)
 }
 

@@ -28,9 +28,12 @@ test "a copy of any length, forward and reversed" {
   expect out == List.filled(row.size, base)
 }
 
-test "tinting a row is blending each of its pixels" (stretches: List<(Color, u8)>, paint: Color) {
-  row = stretches.flat_map(((color, size)) => List.filled(size % 40, color))
-  var tinted = copy row
-  tint(edit tinted, paint)
-  expect row.map(pixel => paint.over(pixel)) == tinted
+test "setting a range changes just its pixels, wherever it ends" {
+  paint = Color.hex(0xabcdef)
+  start = each(0..50)
+  for end in start + 1..=50 {
+    var row = List.filled(50, base)
+    set_ranges(edit row, [Range { start: u32(start), size: u32(end - start) }], paint)
+    expect row == List.filled_by(50, at => if start <= at < end { paint } else { base })
+  }
 }

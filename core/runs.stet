@@ -65,3 +65,5 @@ pub fn Run.packed(self) -> PackedRun {
 pub inline fn PackedRun.unpacked(self) -> Run {
   Run { x: @x, size: @size, first: @first, step: @step, bend: @bend }
 }
+
+pub inline fn PackedRun.holds(self, x: Int) -> Bool { @x <= x < Int(@x) + @size }

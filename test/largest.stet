@@ -56,7 +56,26 @@ fn large_sheet() {
   }
 }
 
+// Tests run vector code a lane at a time, so this tries the real instructions: paint of each alpha,
+// over each value of a channel with each alpha.
+fn every_alpha() {
+  below = List.filled_by(256 * 256, at => {
+    value = u8(at % 256)
+    Color { red: value, green: 255 - value, blue: value, alpha: u8(at / 256) }
+  })
+
+  for alpha in 0..256 {
+    for rgb in [0x00ff01, 0xfe807f, alpha * 0x010101, alpha * 0x9e3779 % 0x1000000] {
+      paint = Color.hex(u32(rgb), u8(alpha))
+      var canvas = Canvas.from_patch(Preset.p1.symmetry(), 256, 256, below)
+      canvas.disk(Point(0, 0), 256, paint)
+      check(canvas.patch() == below.map(pixel => paint.over(pixel))[..], "a tint is an exact blend")
+    }
+  }
+}
+
 fn main() {
+  every_alpha()
   largest_repeat()
   longest_line()
   large_sheet()

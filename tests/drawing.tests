@@ -180,6 +180,42 @@ test "so do wide marks in a large repeat" {
   }
 }
 
+// Opaque paint skips the stencil in a large patch, and only a large mark has wide rows.
+test "and marks that cross the edges of any large repeat" (recipe: Recipe, marks: [Mark; 3]) {
+  expect_drawing_like_model(recipe.large_setup(), white, marks)
+}
+
+test "and a wide stroke that wavers" {
+  set_time_limit(120s)
+  setup = Setup {
+    symmetry: each(Preset.p1, Preset.p4, Preset.d4).symmetry(),
+    width: 300,
+    height: 300,
+  }
+
+  var canvas = Canvas(setup.symmetry, 300, 300, white)
+  var picture = Picture(setup.symmetry, 300, 300, _ => white)
+  for (y, paint) in [(40, black), (170, rose)] {
+    points = [Point(-20, y), Point(250, y + 1), Point(-5, y - 1), Point(270, y + 2), Point(0, y)]
+    canvas.stroke(points, 4, paint)
+    picture.stroke(points, 4, paint)
+    expect canvas.expand(Area { width: 300, height: 300 }) == picture.pixels
+  }
+}
+
+test "a turn that slides by thousands of repeats draws as one that doesn't" {
+  far = Fraction { numerator: max_side, denominator: 1 }
+  var canvases = [
+    Canvas(Symmetry(:wallpaper, [:glide(:diagonal, far, far)]), 2000, 2000, white),
+    Canvas(Symmetry(:wallpaper, [:mirror(:diagonal)]), 2000, 2000, white),
+  ]
+  for edit canvas in canvases {
+    canvas.disk(Point(max_coordinate, -max_coordinate + 900), 9, rose)
+  }
+
+  expect canvases[0].patch().has(pink) and canvases[0].patch() == canvases[1].patch()
+}
+
 // With about a third of the pixels as walls, regions wind far, and split at each kind of edge.
 fn expect_maze_like_model(setup: Setup, seed: u64, wall_percent: Int) {
   var rng = random.new(seed)

@@ -1,0 +1,63 @@
+// Paints a mark on the patch: the brush traces its rows, those are folded into ranges of stored
+// pixels, and the ranges are painted.
+
+import ./brush { Brush, Radius }
+import ./color { Color }
+import ./coverage { Coverage }
+import ./folding { Folding }
+import ./group { Motion, Vector }
+import ./pixels
+import ./plane { Point }
+import ./stencil { Stencil }
+
+// A mark often covers a patch of up to this size many times over.
+const small_patch = 4096
+
+// This is all scratch space, which is kept so that a mark seldom allocates.
+pub type Painter { brush: Brush, coverage: Coverage, stencil: Stencil }
+
+pub fn Painter.new(folding: Folding) -> Painter {
+  Painter { brush: Brush(), coverage: Coverage(), stencil: Stencil(folding.patch.size) }
+}
+
+pub fn Painter.stroke(
+  edit self,
+  folding: Folding,
+  edit colors: [Color],
+  path: [Point],
+  radius: Radius,
+  paint: Color,
+) {
+  if paint.alpha == 0 { return }
+  @brush.set_radius(radius)
+  @coverage.begin_mark()
+
+  // Painting a pixel twice does no harm if the paint is opaque.
+  is_direct = paint.alpha == 255 and colors.size > small_patch
+  var motion = group.identity, rows = (Int.min_value(), Int.max_value())
+  for _ in 0..2 {
+    (top, bottom) = folding.clip_rows(rows.0, rows.1)
+    @brush.each_strip(path, motion, top, bottom, strip => {
+      @coverage.fold_strip(folding, strip)
+      if is_direct {
+        pixels.set_ranges(edit colors, @coverage.ranges, paint)
+        return true
+      }
+
+      @stencil.add(@coverage.ranges)
+      not @stencil.is_full()
+    })
+
+    if @coverage.turned_left > @coverage.turned_right or @stencil.is_full() { break }
+    motion = folding.turn else panic("only a turn makes a run along a column")
+    rows = turned_rows(motion, @coverage.turned_left, @coverage.turned_right)
+  }
+
+  if not is_direct { @stencil.tint(edit colors, paint) }
+}
+
+// Returns the rows, from one up to the other, that a turn takes these columns to.
+fn turned_rows(turn: Motion, left: Int, right: Int) -> (Int, Int) {
+  (a, b) = (turn.apply(Vector { x: left, y: 0 }).y, turn.apply(Vector { x: right, y: 0 }).y)
+  (min(a, b), max(a, b) + 1)
+}

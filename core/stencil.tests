@@ -1,0 +1,57 @@
+import random
+
+const wash = Color.hex(0x336699, 100)
+const paper = Color.hex(0xffffff)
+
+fn expect_tinted_once(edit stencil: Stencil, ranges: [Range]) {
+  var expected = List.filled(stencil.size, paper), colors = List.filled(stencil.size, paper)
+  for range in ranges {
+    stencil.add([range])
+    expected[range.start..range.start + range.size].fill(wash.over(paper))
+  }
+
+  expect stencil.is_full() == not expected.has(paper)
+  stencil.tint(edit colors, wash)
+  expect colors == expected
+}
+
+fn any_ranges(edit rng: random.Rng, count: Int, longest: Int, size: Int) -> List<Range> {
+  List.filled_by(count, _ => {
+    start = rng.below(size)
+    Range { start: u32(start), size: u32(1 + rng.below(min(longest, size - start))) }
+  })
+}
+
+test "each pixel that's added is tinted once, and one mark's are forgotten by the next" (
+  size: u8,
+  marks: List<(u8, u8)>,
+  seed: u64,
+) {
+  var stencil = Stencil(3 * Int(size) + 1), rng = random.new(seed)
+  for (count, longest) in marks {
+    expect_tinted_once(
+      edit stencil,
+      any_ranges(edit rng, count % 40, Int(longest) + 1, stencil.size),
+    )
+  }
+}
+
+test "that holds whether or not there are too many groups to list" {
+  var stencil = Stencil(200_003), rng = random.new(1)
+  for count in [100, 9000, 100] {
+    expect_tinted_once(edit stencil, any_ranges(edit rng, count, 40, stencil.size))
+  }
+}
+
+test "a stencil isn't full while any one pixel is missing" {
+  size = each(1, 63, 64, 65, 128, 130)
+  var stencil = Stencil(size)
+  for at in 0..size {
+    around = [
+      Range { start: 0, size: u32(at) },
+      Range { start: u32(at + 1), size: u32(size - at - 1) },
+    ]
+    expect_tinted_once(edit stencil, around)
+    expect_tinted_once(edit stencil, [Range { start: 0, size: u32(size) }])
+  }
+}
