@@ -1,13 +1,31 @@
 // Fills a region, working only in the patch.
 //
 // Every symmetry takes neighbors to neighbors, so the pixels beside any copy of a stored pixel are
-// copies of those beside the stored one. At the patch's edge, folding a neighbor finds where the
-// fill comes back in, whether that edge is a mirror, a glide, a turn or the end of the repeat.
+// copies of those beside the stored one. Inside the patch, this is a scanline fill. At its edge,
+// folding a neighbor finds where the fill comes back in, whether that edge is a mirror, a glide, a
+// turn or the end of the repeat.
 
+import hint
 import ./color { Color }
 import ./folding { Folding }
 import ./group { Vector }
-import ./pixels { find_color, is_same, skip_color }
+import ./patch { Span }
+import ./pixels { is_same }
+
+// Pixels of row y, from `left` up to `right`, that are next to the region. The fill got there going
+// down (1) or up (-1), so the ones behind them are filled. A heading of 0 says nothing of those.
+data Probe { y: i32, left: u16, right: u16, heading: i8 }
+
+type Flood {
+  folding: read Folding,
+  target: Color,
+  filled: Color,
+  probes: List<Probe> = [],
+
+  // Indexes at which the fill has come back into the patch. They wait until there are no probes,
+  // since by then most have been filled, and needn't be located.
+  seeds: List<u32>,
+}
 
 // Lays paint over the stored pixel at `start`, and over each of the same color that's joined to it
 // by their sides.
@@ -18,47 +36,101 @@ pub fn fill(folding: Folding, edit colors: [Color], start: Int, paint: Color) {
   filled = paint.over(target)
   if filled == target { return }
 
-  var seeds: List<Int> = [start]
-  while seeds.pop() is some(seed) {
+  var flood = Flood { folding, target, filled, seeds: [u32(start)] }
+  while flood.seeds.pop() is some(seed) {
     if not is_same(colors[seed], target) { continue }
     span = folding.patch.span_holding(seed)
-    edit row = colors[span.first..span.first + span.size]
-    var left = seed - span.first
-    right = skip_color(row, left + 1, target)
-    while left > 0 and is_same(row[left - 1], target) { left -= 1 }
-    row[left..right].fill(filled)
-
-    look = Search { folding, colors, target }
-    (x, y, size) = (span.x + left, span.y, right - left)
-    if left == 0 { look.add_seeds(x - 1, y, 1, edit seeds) }
-    if right == span.size { look.add_seeds(x + size, y, 1, edit seeds) }
-    look.add_seeds(x, y - 1, size, edit seeds)
-    look.add_seeds(x, y + 1, size, edit seeds)
+    x = Int(seed) - span.first + span.x
+    flood.add_probe(span.y, x, x + 1, 0)
+    flood.spread(edit colors)
   }
 }
 
-type Search { folding: read Folding, colors: [Color], target: Color }
+inline fn Flood.add_probe(edit self, y: Int, left: Int, right: Int, heading: i8) {
+  @probes.push(Probe { y: i32(y), left: u16(left), right: u16(right), heading })
+}
 
-// Looks at `size` pixels of a row from (x, y) on, and adds seeds for those that need filling.
-fn Search.add_seeds(self, x: Int, y: Int, size: Int, edit seeds: List<Int>) {
+simd fn Flood.spread(edit self, edit colors: [Color]) {
+  while @probes.pop() is some(probe) {
+    var done: Int = probe.left
+    if 0 <= probe.y < @folding.lattice.height {
+      for span in @folding.patch.spans_from(Vector { x: done, y: probe.y }) {
+        if span.x >= probe.right { break }
+        if span.x > done { @look_outside(colors, done, probe.y, span.x - done) }
+        end = min(span.end(), probe.right)
+        @fill_in_span(edit colors, span, max(done, span.x), end, probe.heading)
+        done = end
+      }
+    }
+
+    if done < probe.right { @look_outside(colors, done, probe.y, probe.right - done) }
+  }
+}
+
+// Fills each stretch of the region that has a pixel from `left` up to `right`.
+inline fn Flood.fill_in_span(
+  edit self,
+  edit colors: [Color],
+  span: Span,
+  left: Int,
+  right: Int,
+  heading: i8,
+) {
+  // Adding this to an x gives its index.
+  base = Int(span.first) - span.x
+  (y, span_end) = (Int(span.y), span.end())
+  var x = left
+  loop {
+    x = pixels.find_color(colors, base + x, base + right, @target) - base
+    if x >= right { return }
+    start = if x > left {
+      x
+    } else {
+      pixels.recolor_before(edit colors, span.first, base + x, @target, @filled) - base
+    }
+
+    x = pixels.recolor_from(
+      edit colors,
+      base + x,
+      base + span_end,
+      @target,
+      @filled,
+      heading * Int(span.size),
+    ) - base
+
+    if start == span.x { @look_outside(colors, start - 1, y, 1) }
+    if x == span_end { @look_outside(colors, x, y, 1) }
+    if heading == 0 {
+      @add_probe(y - 1, start, x, -1)
+      @add_probe(y + 1, start, x, 1)
+    } else {
+      @add_probe(y + heading, start, x, heading)
+      if start < left { @add_probe(y - heading, start, left, -heading) }
+      if x > right { @add_probe(y - heading, right, x, -heading) }
+    }
+
+    if x >= right { return }
+  }
+}
+
+// Looks at `size` pixels of a row from (x, y) on, which aren't stored there, and adds seeds for
+// those that need filling.
+fn Flood.look_outside(edit self, colors: [Color], x: Int, y: Int, size: Int) {
+  hint.no_inline()
+  if size == 1 {
+    index = @folding.index_at(x, y) else return
+    if is_same(colors[index], @target) { @seeds.push(u32(index)) }
+    return
+  }
+
   (left, right) = @folding.clip(y, x, x + size)
   @folding.each_run(@folding.lattice.reduce(Vector { x: left, y }), right - left, run => {
-    if run.lowest_index() is some(start) {
-      @add_seeds_between(start, start + run.size, edit seeds)
-    } else {
-      run.each_index((_, index) => {
-        if is_same(@colors[index], @target) { seeds.push(index) }
-      })
-    }
+    // These pixels are neighbors, so the fill spreads from the first of each group to the rest.
+    var was_target = false
+    run.each_index((_, index) => {
+      is_target = is_same(colors[index], @target)
+      if is_target and not was_target { @seeds.push(u32(index)) }
+      was_target = is_target
+    })
   })
-}
-
-// One seed is enough for each unbroken group, since the fill spreads from it to the rest.
-fn Search.add_seeds_between(self, start: Size, end: Size, edit seeds: List<Int>) {
-  row = @colors[..end]
-  var at = find_color(row, start, @target)
-  while at < end {
-    seeds.push(at)
-    at = find_color(row, skip_color(row, at + 1, @target), @target)
-  }
 }

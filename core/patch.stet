@@ -55,12 +55,14 @@ fn steps_in_cell(lattice: Lattice, from: Vector, direction: Vector) -> Int {
 }
 
 // Stored pixels that lie side by side in a row. `first` is the leftmost one's index in the patch.
-pub data Span { x: Int, y: Int, size: Int, first: Int }
+pub data Span { x: u16, y: u16, size: u16, first: u32 }
+
+pub inline fn Span.end(self) -> Int { Int(@x) + @size }
 
 // The shape of the stored patch. Row y has the spans from row_starts[y] up to row_starts[y + 1].
 pub type Patch {
   spans: List<Span>,
-  row_starts: List<Int>,
+  row_starts: List<u32>,
   pub readonly size: Size,
 
   // The rows at which the outline has a corner, in order, including the first and the last.
@@ -69,20 +71,20 @@ pub type Patch {
 }
 
 pub fn Patch.new(group: Group) -> Patch {
-  var spans = List<Span>(), row_starts: List<Int> = [0], size: Size = 0
+  var spans = List<Span>(), row_starts: List<u32> = [0], size: Size = 0
   for y in 0..group.lattice.height {
     each_stretch(group, y, stretch => {
       if stretch.source != (Vector { x: stretch.x, y }) { return }
-      if edit spans.last() is some(last) and last.y == y and last.x + last.size == stretch.x {
-        last.size += stretch.size
+      if edit spans.last() is some(last) and last.y == y and last.end() == stretch.x {
+        last.size += u16(stretch.size)
       } else {
-        spans.push(Span { x: stretch.x, y, size: stretch.size, first: size })
+        spans.push(Span { x: u16(stretch.x), y: u16(y), size: u16(stretch.size), first: u32(size) })
       }
 
       size += stretch.size
     })
 
-    row_starts.push(spans.size)
+    row_starts.push(u32(spans.size))
   }
 
   var patch = Patch { spans, row_starts, size, corners: [] }
@@ -95,14 +97,20 @@ pub fn Patch.new(group: Group) -> Patch {
 }
 
 // Returns the spans of a row of the cell, from left to right.
-pub inline fn Patch.row(self, y: Int) -> [Span] { @spans[@row_starts[y]..@row_starts[y + 1]] }
+inline fn Patch.row(self, y: Int) -> [Span] { @spans[@row_starts[y]..@row_starts[y + 1]] }
+
+// Returns the spans of a pixel's row, leaving out those that are all to its left.
+pub inline fn Patch.spans_from(self, pixel: Vector) -> [Span] {
+  spans = @row(pixel.y)
+  spans[spans.partition_point(span => span.end() <= pixel.x)..]
+}
 
 // Whether each edge carries straight on from the row above this one to the row below.
 fn Patch.is_straight_at(self, y: Int) -> Bool {
   (above, here, below) = (@row(y - 1), @row(y), @row(y + 1))
   above.size == here.size and below.size == here.size and here.size.all_below(at => {
-    above[at].x + below[at].x == 2 * here[at].x
-      and above[at].size + below[at].size == 2 * here[at].size
+    Int(above[at].x) + below[at].x == 2 * Int(here[at].x)
+      and Int(above[at].size) + below[at].size == 2 * Int(here[at].size)
   })
 }
 
@@ -127,7 +135,7 @@ pub fn Patch.steady_rows(self, pixel: Vector, direction: Int) -> Int {
   slot = @slot_of(pixel)
   (corner - pixel.y).abs().partition_point(offset => {
     span = @row(pixel.y + offset * direction)[slot]
-    span.x <= pixel.x < span.x + span.size
+    span.x <= pixel.x < span.end()
   })
 }
 

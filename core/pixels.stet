@@ -1,6 +1,7 @@
 // The inner loops over pixels that lie side by side. They name each channel, since a loop that
 // moves or compares whole records isn't vectorized.
 
+import masks
 import ./color { Color }
 
 // How many pixels the loops take at once. With fewer, the compiler stores them a byte at a time.
@@ -116,34 +117,82 @@ pub inline fn copy_reversed(from: [Color], edit to: [Color]) {
   write_all(edit to, at => load_reversed(from, from.size - lanes - at))
 }
 
-// Returns the position of the first pixel from `start` on that isn't this color, or else the size.
-pub inline fn skip_color(pixels: [Color], start: Size, color: Color) -> Size {
-  require start <= pixels.size
-
-  // Testing one pixel here saves a call in a noisy picture.
-  if start == pixels.size or not is_same(pixels[start], color) { return start }
-  skip_while(pixels, start, color, true)
+inline fn matches(row: Lanes, color: Color) -> u16 {
+  masks.bitmask_x16(k => row[k] == packed(color))
 }
 
-// Returns the position of the first pixel from `start` on that is this color, or else the size.
-pub inline fn find_color(pixels: [Color], start: Size, color: Color) -> Size {
-  require start <= pixels.size
-
-  skip_while(pixels, start, color, false)
-}
-
-simd fn skip_while(pixels: [Color], start: Size, color: Color, matches: Bool) -> Size {
-  require start <= pixels.size
-
+// Returns the position of the first pixel from `start` up to `end` that's this color, or else
+// `end`.
+pub inline fn find_color(pixels: [Color], start: Int, end: Int, color: Color) -> Int {
   var at = start
-  while at + 16 <= pixels.size {
-    var count: u32 = 0
-    for k in 0..16 { count += u32(is_same(pixels[at + k], color)) }
-    if count != (if matches { 16 } else { 0 }) { break }
-    at += 16
+  while at < end and at + lanes <= pixels.size {
+    found = matches(load(pixels, at), color)
+    if found != 0 { return min(at + found.trailing_zeros(), end) }
+    at += lanes
   }
 
-  while at < pixels.size and is_same(pixels[at], color) == matches { at += 1 }
+  while at < end and not is_same(pixels[at], color) { at += 1 }
+  min(at, end)
+}
+
+// Changes pixels from one color to another, going right from `start` until one is of another color
+// or is at `end`. It returns that position. What's `next_row` pixels on is likely to be needed
+// next.
+pub inline fn recolor_from(
+  edit pixels: [Color],
+  start: Int,
+  end: Int,
+  from: Color,
+  to: Color,
+  next_row: Int,
+) -> Int {
+  var at = start
+  while at + lanes <= pixels.size {
+    pixels.prefetch(at + next_row)
+    row = load(pixels, at)
+    found = matches(row, from)
+    if found != 0xffff or at + lanes >= end {
+      count = min((~found).trailing_zeros(), end - at)
+      store(edit pixels, at, select(u16((1 << count) - 1), [packed(to); lanes], row))
+      return at + count
+    }
+
+    store(edit pixels, at, [packed(to); lanes])
+    at += lanes
+  }
+
+  while at < end and is_same(pixels[at], from) {
+    pixels[at] = to
+    at += 1
+  }
+
+  at
+}
+
+// Does the same going left from the pixel before `end`, no further than `start`. It returns the
+// position of the last one that it changed, or else `end`.
+pub inline fn recolor_before(
+  edit pixels: [Color],
+  start: Int,
+  end: Int,
+  from: Color,
+  to: Color,
+) -> Int {
+  var at = end
+  while at >= lanes {
+    row = load(pixels, at - lanes)
+    count = min((~matches(row, from)).leading_zeros(), at - start)
+    if count == 0 { return at }
+    store(edit pixels, at - lanes, select(u16.wrap(0xffff_0000 >> count), [packed(to); lanes], row))
+    at -= count
+    if count < lanes { return at }
+  }
+
+  while at > start and is_same(pixels[at - 1], from) {
+    pixels[at - 1] = to
+    at -= 1
+  }
+
   at
 }
 

@@ -1,4 +1,5 @@
 const base = Color.hex(0x102030, 0x40)
+const paint = Color.hex(0xabcdef)
 
 test "a search stops at a pixel that differs in any one channel, wherever it is" {
   odd = each(
@@ -11,10 +12,25 @@ test "a search stops at a pixel that differs in any one channel, wherever it is"
   for at in 0..=50 {
     row = List.filled_by(50, i => if i == at { odd } else { base })
     for start in 0..=50 {
-      expect skip_color(row, start, base) == if start <= at { at } else { 50 }
-      expect find_color(row, start, odd) == if start <= at { at } else { 50 }
+      for end in [start, (start + 50) / 2, 50] {
+        stop = if start <= at < end { at } else { end }
+        expect find_color(row, start, end, odd) == stop
+
+        var changed = copy row
+        expect recolor_from(edit changed, start, end, base, paint, 0) == stop
+        expect changed == painted(row, start, stop)
+
+        changed = copy row
+        first = if start <= at < end { at + 1 } else { start }
+        expect recolor_before(edit changed, start, end, base, paint) == first
+        expect changed == painted(row, first, end)
+      }
     }
   }
+}
+
+fn painted(row: [Color], start: Int, end: Int) -> List<Color> {
+  List.filled_by(row.size, at => if start <= at < end { paint } else { row[at] })
 }
 
 test "a copy of any length, forward and reversed" {
@@ -29,11 +45,10 @@ test "a copy of any length, forward and reversed" {
 }
 
 test "setting a range changes just its pixels, wherever it ends" {
-  paint = Color.hex(0xabcdef)
   start = each(0..50)
   for end in start + 1..=50 {
     var row = List.filled(50, base)
     set_ranges(edit row, [Range { start: u32(start), size: u32(end - start) }], paint)
-    expect row == List.filled_by(50, at => if start <= at < end { paint } else { base })
+    expect row == painted(List.filled(50, base), start, end)
   }
 }

@@ -235,6 +235,10 @@ test "a fill finds its way through any maze as the model's does" (recipe: Recipe
   expect_maze_like_model(recipe.setup(), seed, 38)
 }
 
+test "and through a maze in any large repeat" (recipe: Recipe, seed: u64, wall_percent: u8) {
+  expect_maze_like_model(recipe.large_setup(), seed, wall_percent % 45)
+}
+
 test "and through a large one, whether it's open or dense" {
   setup = Setup { symmetry: each(Preset.all).symmetry(), width: 100, height: 100 }
   expect_maze_like_model(setup, 1, each(1, 38))
