@@ -7,7 +7,7 @@
 // each row, which ends either on the disk around one of its points, or on the straight edge beside
 // one of its steps. So each row is found once for a chain, however many steps overlap there.
 
-import ./edges { EdgeCache }
+import ./edges { Edges }
 import ./group { Motion, Vector }
 import ./moves { max_side }
 import ./pixels { lanes }
@@ -20,11 +20,11 @@ pub type Radius = Int where 0 <= it <= max_side
 const strip_height = 1024
 
 // This is further than any pixel is from any point of a path.
-const far = 1 << 30
+pub const far = 1 << 30
 
 // A coordinate of a point that a motion may have moved by a few repeats.
-type Moved = i32 where -2 * max_coordinate <= it <= 2 * max_coordinate
-type Inset = i32 where -max_side <= it <= far
+pub type Moved = i32 where -2 * max_coordinate <= it <= 2 * max_coordinate
+pub type Inset = i32 where -2 * max_side <= it <= far
 data Joint { x: Moved, y: Moved }
 
 // Rows from `top` on. Row i is covered from lefts[i] to -rights[i], and both ends are included. The
@@ -38,7 +38,7 @@ pub type Brush {
   // Where each row of the disk begins, measured from its center. Before those are `lanes` items
   // that are far, and after them are twice as many.
   disk: List<Inset> = [],
-  edges: EdgeCache = EdgeCache(),
+  edges: Edges = Edges(),
   chain: List<Joint> = [],
   lefts: List<i32> = [],
   rights: List<i32> = [],
@@ -110,7 +110,7 @@ inline fn moved(point: Point, motion: Motion) -> Joint {
 
 // Finds the ends of `size` rows of the chain, from `top` on.
 simd fn Brush.trace_chain(edit self, top: Int, size: Size) {
-  room = size.round_up(lanes)
+  room = size.round_up(lanes) + lanes
   @lefts.grow_to(room, far)
   @rights.grow_to(room, far)
   edit lefts = @lefts[..room]
@@ -127,8 +127,8 @@ simd fn Brush.trace_chain(edit self, top: Int, size: Size) {
     if a.y == b.y { continue }
     (upper, lower) = if a.y < b.y { (a, b) } else { (b, a) }
     (across, down) = (Int(lower.x - upper.x), Int(lower.y - upper.y))
-    @edges.left_of(across, down, @radius).add_to(edit lefts, upper.x, upper.y - top)
-    @edges.left_of(-across, down, @radius).add_to(edit rights, -upper.x, upper.y - top)
+    @edges.add(edit lefts, upper.x, upper.y - top, across, down, @radius)
+    @edges.add(edit rights, -upper.x, upper.y - top, -across, down, @radius)
   }
 }
 

@@ -1,13 +1,14 @@
 // The straight edge on the left of a round brush's track, as it takes one step down and across. The
 // edge touches the disks at both ends of the step, and has as many rows as the step goes down.
 
-import ./brush { Radius }
+import hint
+import ./brush { Inset, Moved, Radius, far }
 
 // It's measured from the start of the step. The leftmost pixel of row `top` is at `x`. Each row
 // adds `slope` to that and `excess` to the remainder, which carries when it reaches the height.
-pub type Edge { top: i32, height: i32, x: i32, remainder: i32, slope: i32, excess: i32 }
+type Edge { top: i32, height: i32, x: i32, remainder: i32, slope: i32, excess: i32 }
 
-pub fn Edge.new(across: Int, down: Int, radius: Radius) -> Edge {
+fn Edge.new(across: Int, down: Int, radius: Radius) -> Edge {
   require -(1 << 25) <= across <= 1 << 25, 0 < down <= 1 << 25
 
   // A pixel is on the track if its cross product with the step is at most `reach`.
@@ -40,7 +41,7 @@ fn half_root(above: i128, below: Int) -> Int {
 }
 
 // Moves the left ends of rows out to this edge, for a step that starts at (x, y).
-pub inline fn Edge.add_to(self, edit lefts: [i32], x: i32, y: Int) {
+fn Edge.add_to(self, edit lefts: [i32], x: i32, y: Int) {
   top = y + @top
   var left = Int(x) + @x, remainder: Int = @remainder
   if top < 0 {
@@ -51,34 +52,60 @@ pub inline fn Edge.add_to(self, edit lefts: [i32], x: i32, y: Int) {
   for row in max(top, 0)..min(top + @height, lefts.size) {
     lefts[row] = i32(min(Int(lefts[row]), left))
     remainder += @excess
-    carries = remainder >= @height
-    left += @slope + Int(carries)
-    remainder -= Int(carries) * @height
+
+    // This is -1 if the remainder carries, and otherwise 0. A branch couldn't be predicted.
+    carry = (Int(@height) - 1 - remainder) >> 63
+    left += @slope - carry
+    remainder -= carry & @height
   }
 }
 
 // The steps of a freehand stroke are short, so the same few come up again and again.
 const short = 8
 
-data Known { radius: i32, edge: Edge }
+// A short step's edge, worked out for each row from `top` on. Rows beyond its end are far.
+data Known { radius: i32, top: i32, lefts: [Inset; short] }
 
-pub type EdgeCache { known: List<Known> }
+pub type Edges { known: List<Known> }
 
-pub fn EdgeCache.new() -> EdgeCache { EdgeCache { known: [] } }
+pub fn Edges.new() -> Edges { Edges { known: [] } }
 
-pub inline fn EdgeCache.left_of(edit self, across: Int, down: Int, radius: Radius) -> Edge {
+// Moves the left ends of rows out to the edge of a step that starts at (x, y).
+pub inline fn Edges.add(
+  edit self,
+  edit lefts: [i32],
+  x: Moved,
+  y: Int,
+  across: Int,
+  down: Int,
+  radius: Radius,
+) {
   require down > 0
 
-  if not (-short <= across < short and down <= short) { return Edge(across, down, radius) }
-  at = (down - 1) * 2 * short + across + short
-  if at >= @known.size or @known[at].radius != radius {
-    @learn(at, Edge(across, down, radius), radius)
+  if -short <= across < short and down <= short {
+    at = (down - 1) * 2 * short + across + short
+    if at >= @known.size or @known[at].radius != radius {
+      @learn(at, Edge(across, down, radius), radius)
+    }
+
+    known = @known[at]
+    top = y + known.top
+    if 0 <= top and top + short <= lefts.size {
+      edit rows = lefts[top..top + short]
+      for k in 0..short { rows[k] = min(rows[k], known.lefts[k] + x) }
+      return
+    }
   }
 
-  @known[at].edge
+  Edge(across, down, radius).add_to(edit lefts, x, y)
 }
 
-fn EdgeCache.learn(edit self, at: Int, edge: Edge, radius: Radius) {
-  @known.grow_to(at + 1, Known { radius: -1, edge })
-  @known[at] = Known { radius: i32(radius), edge }
+fn Edges.learn(edit self, at: Int, edge: Edge, radius: Radius) {
+  hint.no_inline()
+  var lefts = [i32(far); short]
+  edge.add_to(edit lefts, 0, -edge.top)
+  var known = Known { radius: -1, top: edge.top, lefts: [far; short] }
+  @known.grow_to(at + 1, known)
+  for k in 0..short { known.lefts[k] = lefts[k] }
+  @known[at] = Known { ..known, radius: i32(radius) }
 }

@@ -108,21 +108,24 @@ fn Pattern.copy_rows(self, window: Window, edit sheet: [Color], stride: Size) {
 }
 
 // Two rows are twins if a symmetry takes one to the other. This returns where a motion takes the
-// start of a row, slid to the highest such place in the window, and measured from its corner.
-inline fn Pattern.twin(self, motion: Motion, window: Window, row: Int) -> Vector {
-  image = motion.apply(Vector { x: window.x, y: window.y + row })
-  @folding.lattice.reduce(Vector { x: image.x - window.x, y: image.y - window.y })
+// start of a row, measured from the window's corner.
+inline fn Window.image(self, motion: Motion, row: Int) -> Vector {
+  image = motion.apply(Vector { x: @x, y: @y + row })
+  Vector { x: image.x - @x, y: image.y - @y }
 }
 
+// It's only asked of the rows in the window's first period, so the identity needn't be tried.
 fn Pattern.has_twin_above(self, window: Window, row: Int) -> Bool {
-  @folding.row_motions.any(motion => @twin(motion, window, row).y < row)
+  @folding.row_motions[1..].any(
+    motion => window.image(motion, row).y.floor_mod(@folding.lattice.height) < row
+  )
 }
 
 simd fn Pattern.copy_to_twins(self, window: Window, row: Int, edit sheet: [Color], stride: Size) {
   lattice = @folding.lattice
   var seen = [-1; 4]
   for i, motion in @folding.row_motions {
-    Vector { x: first_x, y: first_y } = @twin(motion, window, row)
+    Vector { x: first_x, y: first_y } = lattice.reduce(window.image(motion, row))
     if seen.has(first_y) { continue }
     seen[i] = first_y
 
