@@ -35,9 +35,11 @@ pub data Strip { top: Int, lefts: [i32], rights: [i32] }
 pub type Brush {
   radius: Radius = 0,
 
-  // Where each row of the disk begins, measured from its center. Before those are `lanes` items
-  // that are far, and after them are twice as many.
+  // Where the disk's rows from `disk_top` up to `disk_bottom` begin, all measured from its center.
+  // Before those are `lanes` items that are far, and after them are twice as many.
   disk: List<Inset> = [],
+  disk_top: Int = 0,
+  disk_bottom: Int = 0,
   edges: Edges = Edges(),
   chain: List<Joint> = [],
   lefts: List<i32> = [],
@@ -47,15 +49,29 @@ pub type Brush {
 pub fn Brush.new() -> Brush { Brush {} }
 
 pub fn Brush.set_radius(edit self, radius: Radius) {
-  if radius == @radius and not @disk.is_empty() { return }
-  @radius = radius
+  if radius != @radius { (@radius, @disk_top, @disk_bottom) = (radius, 0, 0) }
+}
+
+// Works out the disk's rows from `top` up to `bottom`, and the rest too unless that's far more.
+fn Brush.learn_disk(edit self, top: Int, bottom: Int) {
+  if @disk_top <= top and bottom <= @disk_bottom { return }
+  radius = @radius
+  (@disk_top, @disk_bottom) = if 4 * (bottom - top) < radius {
+    (top, bottom)
+  } else {
+    (-radius, radius + 1)
+  }
+
   @disk.clear()
-  @disk.grow_by(2 * radius + 1 + 3 * lanes, far)
-  for down in 0..=radius {
+  @disk.grow_by(@disk_bottom - @disk_top + 3 * lanes, far)
+  center = lanes - @disk_top
+  for down in @disk_top..@disk_bottom {
     // A whole number is at most (r + 1/2)^2 just when it's at most r * (r + 1).
-    left: Inset = i32(-(radius * (radius + 1) - down * down).isqrt())
-    @disk[lanes + radius - down] = left
-    @disk[lanes + radius + down] = left
+    @disk[center + down] = if 0 < down <= -@disk_top {
+      @disk[center - down]
+    } else {
+      i32(-(radius * (radius + 1) - down * down).isqrt())
+    }
   }
 }
 
@@ -74,9 +90,11 @@ pub inline fn Brush.each_strip(
   loop {
     done += @start_chain(path[done..], motion)
     (first, last) = (Int(@chain[0].y), Int(@chain[@chain.size - 1].y))
-    end = min(max(first, last) + @radius + 1, bottom)
-    for y in max(min(first, last) - @radius, top)..end by strip_height {
+    (highest, lowest) = (min(first, last), max(first, last))
+    end = min(lowest + @radius + 1, bottom)
+    for y in max(highest - @radius, top)..end by strip_height {
       size = min(end - y, strip_height)
+      @learn_disk(max(y - lowest, -@radius), min(y + size - highest, @radius + 1))
       @trace_chain(y, size)
       if not visit(Strip { top: y, lefts: @lefts[..size], rights: @rights[..size] }) { return }
     }
@@ -119,7 +137,7 @@ simd fn Brush.trace_chain(edit self, top: Int, size: Size) {
   rights.fill(far)
 
   for joint in @chain {
-    add_disk(@disk, joint.x, joint.y - @radius - top, edit lefts, edit rights)
+    add_disk(@disk, joint.x, joint.y + @disk_top - top, edit lefts, edit rights)
   }
 
   for at in 1..@chain.size {

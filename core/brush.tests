@@ -118,6 +118,16 @@ test "so does one from corner to corner of the plane" {
   expect_exact_line(Point(-edge, -edge), to, each(0, max_side))
 }
 
+test "a large brush is exact when it's only asked for a few rows at a time" {
+  path = [Point(0, 0), Point(7, 3), Point(5, 9)]
+  var brush = Brush()
+  for top in [-1003, -500, -504, -3, 0, 700, 1005] {
+    found = brush.pieces(path, 1000, top, top + 8)
+    expect found.size == min(top + 8, 1010) - max(top, -1000)
+    for piece in found { expect_exact_edges(path, 1000, piece) }
+  }
+}
+
 test "a path that's taller than a strip, or has more points, covers what its steps do" {
   (count, down) = each((4, 1500), (1100, 1), (2100, 0), (30, -70))
   path = List.filled_by(count, at => Point(at * 2 + at % 3, at * down))

@@ -125,12 +125,21 @@ fn Flood.look_outside(edit self, colors: [Color], x: Int, y: Int, size: Int) {
 
   (left, right) = @folding.clip(y, x, x + size)
   @folding.each_run(@folding.lattice.reduce(Vector { x: left, y }), right - left, run => {
-    // These pixels are neighbors, so the fill spreads from the first of each group to the rest.
-    var was_target = false
-    run.each_index((_, index) => {
-      is_target = is_same(colors[index], @target)
-      if is_target and not was_target { @seeds.push(u32(index)) }
-      was_target = is_target
-    })
+    if run.lowest_index() is some(start) {
+      @add_seeds_between(colors, start, start + run.size)
+    } else {
+      run.each_index((_, index) => {
+        if is_same(colors[index], @target) { @seeds.push(u32(index)) }
+      })
+    }
   })
+}
+
+// One seed is enough for each unbroken group, since the fill spreads from it to the rest.
+simd fn Flood.add_seeds_between(edit self, colors: [Color], start: Int, end: Int) {
+  var at = pixels.find_color(colors, start, end, @target)
+  while at < end {
+    @seeds.push(u32(at))
+    at = pixels.find_color(colors, pixels.skip_color(colors, at, end, @target), end, @target)
+  }
 }

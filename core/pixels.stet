@@ -124,14 +124,24 @@ inline fn matches(row: Lanes, color: Color) -> u16 {
 // Returns the position of the first pixel from `start` up to `end` that's this color, or else
 // `end`.
 pub inline fn find_color(pixels: [Color], start: Int, end: Int, color: Color) -> Int {
+  search(pixels, start, end, color, true)
+}
+
+// Does the same for the first that isn't this color.
+pub inline fn skip_color(pixels: [Color], start: Int, end: Int, color: Color) -> Int {
+  search(pixels, start, end, color, false)
+}
+
+inline fn search(pixels: [Color], start: Int, end: Int, color: Color, is_wanted: Bool) -> Int {
   var at = start
   while at < end and at + lanes <= pixels.size {
-    found = matches(load(pixels, at), color)
+    same = matches(load(pixels, at), color)
+    found = if is_wanted { same } else { ~same }
     if found != 0 { return min(at + found.trailing_zeros(), end) }
     at += lanes
   }
 
-  while at < end and not is_same(pixels[at], color) { at += 1 }
+  while at < end and is_same(pixels[at], color) != is_wanted { at += 1 }
   min(at, end)
 }
 

@@ -15,6 +15,7 @@ test "a search stops at a pixel that differs in any one channel, wherever it is"
       for end in [start, (start + 50) / 2, 50] {
         stop = if start <= at < end { at } else { end }
         expect find_color(row, start, end, odd) == stop
+        expect skip_color(row, start, end, base) == stop
 
         var changed = copy row
         expect recolor_from(edit changed, start, end, base, paint, 0) == stop

@@ -234,22 +234,19 @@ simd fn transpose(colors: [Color], block: Block, skipped: Int, rows: Rows, edit 
   }
 }
 
-// Returns a block's rows, from its column `at` on. The pixels that the next band will need are just
-// beyond the ones that are read, so those are prefetched.
+// Returns a block's rows, from its column `at` on.
 inline fn square_at(colors: [Color], block: Block, at: u16) -> [Lanes; lanes] {
   run = block.run.unpacked()
   var index = run.index(at), step = run.step + at * run.bend
   var columns = [[u32(0); lanes]; lanes]
   if block.lean > 0 {
     for i in 0..lanes {
-      colors.prefetch(index + 31)
       columns[i] = pixels.load(colors, index)
       index += step
       step += run.bend
     }
   } else {
     for i in 0..lanes {
-      colors.prefetch(index - 31)
       columns[i] = pixels.load_reversed(colors, index + 1 - lanes)
       index += step
       step += run.bend
