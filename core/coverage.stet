@@ -4,7 +4,6 @@
 // it. Where a mark meets a run that goes along a column, it has to be turned by a symmetry and
 // folded again. Its copy has the same stored pixels, and there they lie along rows.
 
-import hint
 import ./brush { Strip }
 import ./folding { Folding }
 import ./group { Vector }
@@ -44,7 +43,6 @@ pub fn Coverage.begin_mark(edit self) {
 pub fn Coverage.fold_strip(edit self, folding: Folding, strip: Strip) {
   require strip.lefts.size == strip.rights.size
 
-  hint.no_inline()
   @ranges.clear()
   lattice = folding.lattice
   (least, most) = folding.clip(strip.top, -far, far)
@@ -92,7 +90,6 @@ fn slot_of(runs: [PackedRun], x: Int) -> Size { runs[1..].partition_point(run =>
 // A stroke that wavers covers the same rows again and again. So if these pixels meet the row's
 // latest piece, only those that stick out of it are folded, and the piece grows.
 fn Coverage.add_row(edit self, folding: Folding, start: Vector, size: Int) -> Bool {
-  hint.no_inline()
   width = folding.lattice.width
   @latest.grow_to(folding.lattice.height, Piece { mark_number: -1, x: 0, size: 0 })
   known = @latest[start.y]

@@ -1,7 +1,6 @@
 // The straight edge on the left of a round brush's track, as it takes one step down and across. The
 // edge touches the disks at both ends of the step, and has as many rows as the step goes down.
 
-import hint
 import ./brush { Inset, Moved, Radius, far }
 
 // It's measured from the start of the step. The leftmost pixel of row `top` is at `x`. Each row
@@ -101,7 +100,6 @@ pub inline fn Edges.add(
 }
 
 fn Edges.learn(edit self, at: Int, edge: Edge, radius: Radius) {
-  hint.no_inline()
   var lefts = [i32(far); short]
   edge.add_to(edit lefts, 0, -edge.top)
   var known = Known { radius: -1, top: edge.top, lefts: [far; short] }

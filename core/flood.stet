@@ -5,7 +5,6 @@
 // folding a neighbor finds where the fill comes back in, whether that edge is a mirror, a glide, a
 // turn or the end of the repeat.
 
-import hint
 import ./color { Color }
 import ./folding { Folding }
 import ./group { Vector }
@@ -116,7 +115,6 @@ inline fn Flood.fill_in_span(
 // Looks at `size` pixels of a row from (x, y) on, which aren't stored there, and adds seeds for
 // those that need filling.
 fn Flood.look_outside(edit self, colors: [Color], x: Int, y: Int, size: Int) {
-  hint.no_inline()
   if size == 1 {
     index = @folding.index_at(x, y) else return
     if is_same(colors[index], @target) { @seeds.push(u32(index)) }

@@ -2,7 +2,6 @@
 // added. That's what keeps a translucent mark even where it lies on a mirror, or overlaps itself or
 // one of its copies.
 
-import hint
 import ./color { Color }
 import ./pixels { Range, lanes }
 import ./tints
@@ -64,7 +63,6 @@ pub simd fn Stencil.add(edit self, ranges: [Range]) {
 // Returns false if the list is so long that reading all the bits costs little beside the work so
 // far.
 fn Stencil.make_room(edit self) -> Bool {
-  hint.no_inline()
   total = @size / lanes
   if @groups.size >= max(total / 8, min(total, 8192)) + batch {
     @has_overflowed = true
@@ -127,7 +125,6 @@ simd fn tint_groups(groups: [u32], edit bits: [u8], edit colors: [Color], paint:
 }
 
 fn tint_last_group(edit colors: [Color], mask: u16, paint: Color) {
-  hint.no_inline()
   for k, edit pixel in colors {
     if (mask >> k) & 1 != 0 { pixel = paint.over(pixel) }
   }
