@@ -43,6 +43,16 @@ fn longest_line() {
   far = max_coordinate
   canvas.line(Point(-far, -far), Point(far, far - 12_345), max_side, rose)
   check(canvas.patch().all(pixel => pixel == pink), "the longest line is blended once")
+
+  // This one never covers the whole patch, so it's traced to its end.
+  canvas = Canvas(Preset.p4.symmetry(), 512, 512, white)
+  canvas.line(Point(100, -far), Point(100, far), 3, rose)
+  for x in 0..512 {
+    is_on_line = (x - 100).abs() <= 3 or (x - 411).abs() <= 3
+    expected = if is_on_line { pink } else { white }
+    check(canvas.color_at(Point(x, 7)) == expected, "a long, thin line is blended once")
+    check(canvas.color_at(Point(7, x)) == expected, "so is its turned copy")
+  }
 }
 
 fn large_sheet() {

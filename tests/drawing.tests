@@ -203,6 +203,45 @@ test "and a wide stroke that wavers" {
   }
 }
 
+// This is bench/session.stet, made small enough for the model.
+test "and a drawing app's session" {
+  set_time_limit(120s)
+  (preset, width, height) = each(
+    (Preset.p4m, 150, 150),
+    (Preset.p4g, 200, 200),
+    (Preset.p4, 256, 256),
+    (Preset.pgg, 150, 120),
+    (Preset.cmm, 96, 64),
+    (Preset.step, 200, 50),
+    (Preset.d4, 201, 201),
+  )
+
+  background = each(white, symmetry.clear)
+  var canvas = Canvas(preset.symmetry(), width, height, background), rng = random.new(width)
+  var picture = Picture(preset.symmetry(), width, height, _ => background)
+  for turn in 0..24 {
+    var at = Point(rng.below(width), rng.below(height))
+    paint = Color.hex(u32(rng.below(1 << 24)), if rng.chance(0.5) { 255 } else { 90 })
+    if turn % 4 == 0 {
+      canvas.fill(at, paint)
+      picture.fill(at.x, at.y, paint)
+    } else {
+      // These are a freehand stroke, a line and a disk.
+      (count, step, largest) = [(30, 3, 12), (2, width / 2, 8), (1, 0, 40)][turn % 4 - 1]
+      points = List.filled_by(count, _ => {
+        at = Point(at.x + rng.between(-step / 2, step), at.y + rng.between(-step, step))
+        at
+      })
+
+      radius = rng.between(0, largest)
+      canvas.stroke(points, radius, paint)
+      picture.stroke(points, radius, paint)
+    }
+
+    expect canvas.expand(Area { width, height }) == picture.pixels
+  }
+}
+
 test "a turn that slides by thousands of repeats draws as one that doesn't" {
   far = Fraction { numerator: max_side, denominator: 1 }
   var canvases = [
