@@ -4,6 +4,7 @@
 - **Which symmetries?** The spec says "a symmetry that fits a square pixel grid". We take that to be any set of mirrors (upright, level or at 45°), half and quarter turns, glides, and slides by a fraction of the repeat. Turns of a third or a sixth don't map pixels to pixels, so they can't be asked for.
 - **What is the "nearest" size?** We take the least straight-line distance between (width, height) pairs. A tie goes to the larger size, which has room for all that was planned.
 - **How large can things be?** The spec gives no limits, but exact arithmetic needs some. A repeat's side and a brush's radius go up to 32,768, and a coordinate to ±16,777,216. A sheet's size is limited only by memory.
+- **May `expand_into` use several cores?** It promises not to allocate, and a parallel loop does, so it stays on one. On four cores a view would take half the time, and a long drawing session about 15% less. A caller who wants that can expand bands of its buffer in a parallel loop.
 
 ## Rules that must always hold
 1. Pixels that the symmetry relates are exactly equal, on every sheet and after any drawing.

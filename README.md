@@ -64,8 +64,8 @@ fn main() {
 | `line(from, to, radius, color)` | Drags that disk along a line. A radius of 0 makes a hairline. |
 | `stroke(points, radius, color)` | Draws joined lines as one mark, so that a translucent one has no darker joints. |
 | `fill(start, color)` | Paints the region of exactly one color around a pixel. It doesn't spread diagonally. |
-| `expand(area)` | Returns the pixels of any rectangle, a row at a time. |
-| `expand_into(area, edit pixels, stride)` | Writes them into a buffer of yours. A huge sheet can be made in bands. |
+| `expand(area)` | Returns the pixels of any rectangle, a row at a time. Above about two million pixels, it uses all the cores. |
+| `expand_into(area, edit pixels, stride)` | Writes them into a buffer of yours, on one core. A huge sheet can be made in bands. |
 | `color_at(point)`, `patch_index(point)` | Return a pixel's color, and where it's stored. Pixels with the same index always match. |
 | `patch()`, `Canvas.from_patch(…)` | Return the stored colors, and make a canvas from them again. |
 
@@ -74,26 +74,30 @@ Colors have 8-bit red, green, blue and alpha, and aren't premultiplied. Edges ar
 A repeat's side and a radius can be up to 32,768, and a coordinate within ±16,777,216. Passing a larger radius or coordinate panics, so check outside input with `Radius.of(n)` and `Coordinate.of(n)`. So does a buffer that's too small for its area.
 
 ## Speed
-A canvas takes 4 bytes and a bit for each stored pixel, and a few hundred bytes for each row of its repeat. A mark's time grows with its area, and not with its number of copies. These times are from bench/main.stet, for `p4m` on one core of a Xeon server.
+A canvas takes 4 bytes and a bit for each stored pixel, one or two hundred bytes for each row of its repeat, and some scratch space once it's drawn on. A mark's time grows with its area, and not with its number of copies. These times are from bench/main.stet, for `p4m` on one core of a Xeon server.
 
-| Side of the repeat | Create | A disk of radius 8 | Fill it all | Expand to 8192 × 8192 |
+| Side of the repeat | Create | A disk of radius 8 | Fill it all | `expand_into` 8192 × 8192 |
 |-|-|-|-|-|
-| 256 | 1 ms | 3 µs | 0.06 ms | 44 ms |
-| 4,096 | 60 ms | 3 µs | 1.5 ms | 65 ms |
-| 32,768 | 3.8 s | 5 µs | 100 ms | 190 ms |
+| 256 | 0.2 ms | 0.5 µs | 0.01 ms | 25 ms |
+| 4,096 | 6 ms | 0.5 µs | 0.5 ms | 30 ms |
+| 32,768 | 180 ms | 0.7 µs | 60 ms | 70 ms |
 
-Just setting a sheet of that size to one color takes about 43 ms.
+Just setting a sheet of that size to one color with `fill` takes about 45 ms.
+
+bench/session.stet plays a drawing app's long session with each of seven patterns: `stet build bench/session.stet -o tmp/session && tmp/session`. Its 91,000 marks and fills take about 0.6 s in all. A 1920 × 1080 view takes 0.45 to 0.9 ms, and just setting that many pixels takes 0.45.
 
 ## What's proved, and what's tested
 Proved:
 - A repeat size is accepted exactly when it meets the symmetry's size rule. Otherwise the size that's suggested meets the rule, and no other that does is nearer. Working out the rule from the moves is only tested.
 - `expand_into` never allocates.
-- Laying an opaque color over another replaces it, and a fully clear one changes nothing. A blend is never less opaque than either color, and its red, green and blue lie between theirs. Its exact value is only tested.
+- With `Color.over`, laying an opaque color over another replaces it, and a fully clear one changes nothing. A blend is never less opaque than either color, and its red, green and blue lie between theirs. Its exact value is only tested. Fills call it, but disks, lines and strokes blend with vector code of their own, which is only tested to give the same colors.
 
 Only tested, against a plain model that keeps every pixel (tests/model.tests), on the presets and on generated sets of moves:
 - Related pixels are exactly equal, and one color is stored for each set of them.
 - A mark covers the right pixels, and blends each of them once.
 - A fill reaches all of its region and nothing else.
 - A sheet shows the right pixels, wherever it starts.
+
+test/largest.stet also runs a built program at the package's limits, which tries the real vector instructions and several cores.
 
 Indexes and sums that aren't proved safe are checked at run time.

@@ -40,6 +40,8 @@ pub fn Coverage.begin_mark(edit self) {
   (@turned_left, @turned_right) = (far, -far)
 }
 
+// Replaces the ranges with this strip's. They may leave out pixels that an earlier strip of the
+// same mark has covered.
 pub fn Coverage.fold_strip(edit self, folding: Folding, strip: Strip) {
   require strip.lefts.size == strip.rights.size
 

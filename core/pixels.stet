@@ -1,5 +1,5 @@
-// The inner loops over pixels that lie side by side. They name each channel, since a loop that
-// moves or compares whole records isn't vectorized.
+// The inner loops over pixels that lie side by side. They work on pixels as numbers, since a loop
+// that moves or compares whole records isn't vectorized.
 
 import masks
 import ./color { Color }
@@ -67,6 +67,7 @@ pub data Range { start: u32, size: u32 }
 // A mark's rows are far apart in memory, so each is asked for this many ranges ahead of its turn.
 const ranges_ahead = 8
 
+// A short range is stored together with the pixels after it, so that it needs no loop.
 pub simd fn set_ranges(edit colors: [Color], ranges: [Range], color: Color) {
   row = [packed(color); lanes]
   for at in 0..min(ranges_ahead, ranges.size) { prefetch_range(colors, ranges[at]) }
