@@ -13,8 +13,9 @@ pub fn Color.hex(rgb: u32, alpha: u8 = 255) -> Color {
 }
 
 // Returns what's seen when this color is laid over another ("source over"). Each channel is rounded
-// to the nearest value.
+// to the nearest value, and a half is rounded up.
 pub fn Color.over(self, below: Color) -> Color {
+  claim if @alpha > 0 { is_blend(result, self, below) }
   claim if @alpha == 255 { result == self }
   claim if @alpha == 0 { result == below }
 
@@ -35,10 +36,27 @@ pub fn Color.over(self, below: Color) -> Color {
   }
 }
 
+// The textbook's rule, in exact fractions. Of 255 * 255 parts, the color above takes its share, and
+// the one below takes its share of the rest. Only one color meets it, unless both are clear.
+pub spec fn is_blend(blend: Color, above: Color, below: Color) -> Bool {
+  top = 255 * Int(above.alpha)
+  bottom = Int(below.alpha) * (255 - Int(above.alpha))
+  is_nearest(blend.alpha, top + bottom, 255)
+    and is_nearest(blend.red, top * above.red + bottom * below.red, top + bottom)
+    and is_nearest(blend.green, top * above.green + bottom * below.green, top + bottom)
+    and is_nearest(blend.blue, top * above.blue + bottom * below.blue, top + bottom)
+}
+
+// Whether the fraction is from value - 1/2 up to value + 1/2.
+pub spec fn is_nearest(value: Int, numerator: Int, denominator: Int) -> Bool {
+  (2 * value - 1) * denominator <= 2 * numerator < (2 * value + 1) * denominator
+}
+
 spec fn is_between(value: u8, a: u8, b: u8) -> Bool { min(a, b) <= value <= max(a, b) }
 
 fn mix(a: u8, a_weight: u32, b: u8, b_weight: u32) -> u8 {
   require 0 < a_weight <= 255 * 255, b_weight <= 255 * 255
+  claim is_nearest(result, a_weight * a + b_weight * b, a_weight + b_weight)
   claim is_between(result, a, b)
   claim if b_weight == 0 { result == a }
 

@@ -1,3 +1,5 @@
+import ../tests/model
+
 test "a color is written as it is on the web" {
   expect Color.hex(0x123456) == Color { red: 0x12, green: 0x34, blue: 0x56, alpha: 255 }
   expect Color.hex(0xffffff, 7).alpha == 7
@@ -24,4 +26,13 @@ test "a blend is the nearest to the textbook's" (above: Color, below: Color) {
   ] {
     expect (F64(got) - (F64(a) * top + F64(b) * bottom) / (top + bottom)).abs() <= 0.500001
   }
+}
+
+test "a blend is the model's" (above: Color, below: Color) {
+  expect above.over(below) == model.blend(above, below)
+}
+
+// With these alphas, the two colors have equal shares.
+test "a half is rounded up, whichever color is above" {
+  expect Color.hex(0x010000, 102).over(Color.hex(0x000100, 170)) == Color.hex(0x010100, 204)
 }

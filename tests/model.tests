@@ -98,11 +98,27 @@ fn Picture.locate(self, x: Int, y: Int) -> Int? {
 
 pub fn Picture.color_at(self, x: Int, y: Int) -> Color? { @pixels[try @locate(x, y)] }
 
+// Lays one color over another. The paint takes its share of a pixel's 255 * 255 parts, and what's
+// below shows through the rest.
+pub fn blend(paint: Color, below: Color) -> Color {
+  if paint.alpha == 0 { return below }
+  painted = 255 * Int(paint.alpha)
+  showing = (255 * 255 - painted) * below.alpha / 255
+  Color {
+    red: rounded(painted * paint.red + showing * below.red, painted + showing),
+    green: rounded(painted * paint.green + showing * below.green, painted + showing),
+    blue: rounded(painted * paint.blue + showing * below.blue, painted + showing),
+    alpha: rounded(painted + showing, 255),
+  }
+}
+
+fn rounded(above: Int, below: Int) -> u8 { u8(above / below + Int(2 * (above % below) >= below)) }
+
 // Lays paint over these pixels of the repeat, and over all that have to match them.
 fn Picture.paint(edit self, places: [Int], paint: Color) {
   reached = Set.of(places.map(at => @classes[at]))
   for at, class in @classes {
-    if reached.has(class) { @pixels[at] = paint.over(@pixels[at]) }
+    if reached.has(class) { @pixels[at] = blend(paint, @pixels[at]) }
   }
 }
 
