@@ -41,6 +41,15 @@ pub const half: Fraction = moves.half
 
 // Returns the workable repeat size that's nearest to this one, which is itself if it's workable.
 pub fn nearest_size(symmetry: Symmetry, width: Int, height: Int) -> RepeatSize {
+  claim moves.supports(symmetry.moves, result.width, result.height)
+
+  // No size that works is nearer, and a tie goes to the larger.
+  claim every other: RepeatSize {
+    if moves.supports(symmetry.moves, other.width, other.height) {
+      result.beats(other, width, height)
+    }
+  }
+
   sizes.nearest(symmetry.size_rule, width, height)
 }
 
@@ -59,7 +68,13 @@ WrongPatchSize is Shown {
 // The width and the height are those of one repeat.
 pub fn Canvas.new(symmetry: Symmetry, width: Int, height: Int, background: Color = clear) -> Canvas
     fails UnworkableSize {
-  claim succeeds == sizes.is_workable(symmetry.size_rule, width, height)
+  claim succeeds == moves.supports(symmetry.moves, width, height)
+  claim if succeeds {
+    result.repeat_size().width == width
+      and result.repeat_size().height == height
+      and every color in result.patch() { color == background }
+  }
+
   claim if fails UnworkableSize(refusal) {
     refusal.nearest == nearest_size(symmetry, width, height)
   }
@@ -80,6 +95,22 @@ pub fn Canvas.from_patch(
   height: Int,
   take colors: List<Color>,
 ) -> Canvas fails UnworkableSize | WrongPatchSize {
+  claim (fails UnworkableSize) == not moves.supports(symmetry.moves, width, height)
+  claim if fails UnworkableSize(refusal) {
+    refusal.nearest == nearest_size(symmetry, width, height)
+  }
+
+  // It takes just as many colors as a new canvas stores, and keeps them as they are.
+  claim if Canvas.new(symmetry, width, height) returns blank {
+    succeeds == (old colors.size == blank.patch().size)
+  }
+
+  claim if succeeds {
+    result.repeat_size().width == width
+      and result.repeat_size().height == height
+      and result.patch() == old colors
+  }
+
   folded = Folding(symmetry, width, height)
   if colors.size != folded.patch.size {
     fail WrongPatchSize { expected: folded.patch.size, found: colors.size }

@@ -1,5 +1,7 @@
 // The mirrors, turns and slides that a caller chooses from, and what they ask of a repeat's size.
 
+import ./proofs/divisors
+
 // The longest side of a repeat. It keeps the number of pixels in one within 2^30.
 pub const max_side = 32_768
 
@@ -56,10 +58,55 @@ pub type Symmetry {
   pub readonly moves: List<Move>,
   pub readonly size_rule: SizeRule,
 }
+  // The rule allows just the sizes in which each move takes pixels to pixels.
+  claim every width: Side, height: Side {
+    @size_rule.allows(width, height) == supports(@moves, width, height)
+  }
+
+pub spec fn SizeRule.allows(self, width: Int, height: Int) -> Bool {
+  width % @width_step == 0 and height % @height_step == 0 and (width == height or not @is_square)
+}
+
+// Whether a repeat of this size can support these moves.
+pub spec fn supports(moves: [Move], width: Int, height: Int) -> Bool {
+  1 <= width <= max_side
+    and 1 <= height <= max_side
+    and every move in moves { move.fits(width, height) }
+}
+
+// Whether the move takes each pixel of such a repeat to a pixel.
+pub spec fn Move.fits(self, width: Int, height: Int) -> Bool {
+  match self {
+    :mirror(axis) => axis is :vertical | :horizontal or width == height
+    :half_turn => true
+    :quarter_turn => width == height
+    :slide(across, down) => across.is_whole_in(width) and down.is_whole_in(height)
+    :glide(axis, across, down) => {
+      (axis is :vertical | :horizontal or width == height)
+        and across.is_whole_in(width)
+        and down.is_whole_in(height)
+    }
+  }
+}
+
+pub spec fn Fraction.is_whole_in(self, side: Int) -> Bool { side * @numerator % @denominator == 0 }
 
 // The pattern also has each symmetry that follows from these moves. For example, two mirrors at
 // right angles make a half turn.
 pub fn Symmetry.new(layout: Layout, moves: [Move]) -> Symmetry fails BadSymmetry {
+  claim if succeeds { result.layout == layout and result.moves == moves }
+
+  // It's only refused for a reason that's true.
+  claim if fails :slides_off_edge(at) { 0 <= at < moves.size and moves[at].leaves(layout) }
+  claim if fails :turns_border(at) { 0 <= at < moves.size and moves[at].upends(layout) }
+  claim if fails :too_fine {
+    every width: Side, height: Side { not supports(moves, width, height) }
+  }
+
+  claim if succeeds {
+    every move in moves { not move.leaves(layout) and not move.upends(layout) }
+  }
+
   for at, move in moves {
     (across, down) = move.offset()
     if across.numerator != 0 and not layout.repeats_across { fail :slides_off_edge(at) }
@@ -68,6 +115,25 @@ pub fn Symmetry.new(layout: Layout, moves: [Move]) -> Symmetry fails BadSymmetry
   }
 
   Symmetry { layout, moves: copy moves, size_rule: size_rule_for(moves) }
+}
+
+// Whether the move slides in a direction in which the layout ends.
+pub spec fn Move.leaves(self, layout: Layout) -> Bool {
+  match self {
+    :slide(across, down) | :glide(_, across, down) => {
+      (across.numerator != 0 and layout is :upright_border | :medallion)
+        or (down.numerator != 0 and layout is :border | :medallion)
+    }
+    else => false
+  }
+}
+
+// Whether the layout is a border, and the move would turn it on its side.
+pub spec fn Move.upends(self, layout: Layout) -> Bool {
+  layout is :border | :upright_border and match self {
+    :mirror(axis) | :glide(axis, _, _) => axis is :diagonal | :antidiagonal
+    else => self is :quarter_turn
+  }
 }
 
 // Returns how far the move slides, across and down.
@@ -89,8 +155,17 @@ fn Move.swaps_axes(self) -> Bool {
 
 // Each slide has to be a whole number of pixels, and only a square can be turned onto itself.
 fn size_rule_for(moves: [Move]) -> SizeRule fails BadSymmetry {
+  claim every width: Side, height: Side {
+    supports(moves, width, height) == (succeeds and result.allows(width, height))
+  }
+
   var width_step: Side = 1, height_step: Side = 1
-  for move in moves {
+  for at, move in moves {
+    invariant every width: Side, height: Side {
+      (width % width_step == 0 and height % height_step == 0)
+        == every i in 0..at { moves[i].slides_whole(width, height) }
+    }
+
     (across, down) = move.offset()
     width_step = common_step(width_step, across.step())
     height_step = common_step(height_step, down.step())
@@ -104,9 +179,32 @@ fn size_rule_for(moves: [Move]) -> SizeRule fails BadSymmetry {
   SizeRule { width_step, height_step, is_square: false }
 }
 
+spec fn Move.slides_whole(self, width: Int, height: Int) -> Bool {
+  @offset().0.is_whole_in(width) and @offset().1.is_whole_in(height)
+}
+
 // Returns the shortest side of which this fraction is a whole number of pixels.
-fn Fraction.step(self) -> Side { @denominator / @denominator.gcd(@numerator) }
+fn Fraction.step(self) -> Side {
+  claim every side: Side { @is_whole_in(side) == (side % result == 0) }
+
+  prove every side: Side {
+    @is_whole_in(side) == (side % (@denominator / @denominator.gcd(@numerator)) == 0)
+  } by {
+    divisors.divides_product(@denominator, @numerator, side)
+  }
+
+  @denominator / @denominator.gcd(@numerator)
+}
 
 fn common_step(a: Side, b: Side) -> Side fails BadSymmetry {
-  Side.of(a / a.gcd(b) * b) else fail :too_fine
+  claim every side: Side {
+    (side % a == 0 and side % b == 0) == (succeeds and side % result == 0)
+  }
+
+  least = a / a.gcd(b) * b
+  prove every side: Side { (side % a == 0 and side % b == 0) == (side % least == 0) } by {
+    divisors.common_multiple(a, b, side)
+  }
+
+  Side.of(least) else fail :too_fine
 }

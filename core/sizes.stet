@@ -26,14 +26,18 @@ UnworkableSize is Shown {
 }
 
 pub spec fn is_workable(rule: SizeRule, width: Int, height: Int) -> Bool {
-  1 <= width <= max_side
-    and 1 <= height <= max_side
-    and width % rule.width_step == 0
-    and height % rule.height_step == 0
-    and (width == height or not rule.is_square)
+  1 <= width <= max_side and 1 <= height <= max_side and rule.allows(width, height)
 }
 
 spec fn squared_distance(across: Int, down: Int) -> Int { across * across + down * down }
+
+// Whether a suggestion is nearer than another size to the one that's wanted, or is as near and at
+// least as large each way.
+pub spec fn RepeatSize.beats(self, other: RepeatSize, width: Int, height: Int) -> Bool {
+  ours = squared_distance(@width - width, @height - height)
+  theirs = squared_distance(other.width - width, other.height - height)
+  ours < theirs or (ours == theirs and @width >= other.width and @height >= other.height)
+}
 
 // Returns the size if it's workable, and otherwise fails with the nearest one that is.
 pub fn check(rule: SizeRule, width: Int, height: Int) -> RepeatSize fails UnworkableSize {
@@ -52,11 +56,8 @@ pub fn check(rule: SizeRule, width: Int, height: Int) -> RepeatSize fails Unwork
 // Returns the workable size that's nearest to this one. A tie goes to the larger.
 pub fn nearest(rule: SizeRule, width: Int, height: Int) -> RepeatSize {
   claim is_workable(rule, result.width, result.height)
-  claim every w: Side, h: Side {
-    if is_workable(rule, w, h) {
-      squared_distance(result.width - width, result.height - height)
-        <= squared_distance(w - width, h - height)
-    }
+  claim every other: RepeatSize {
+    if is_workable(rule, other.width, other.height) { result.beats(other, width, height) }
   }
 
   if rule.is_square {
@@ -75,9 +76,7 @@ pub fn nearest(rule: SizeRule, width: Int, height: Int) -> RepeatSize {
 fn nearest_side(step: Side, a: Int, b: Int) -> Side {
   claim result % step == 0
   claim every side: Side {
-    if side % step == 0 {
-      squared_distance(result - a, result - b) <= squared_distance(side - a, side - b)
-    }
+    if side % step == 0 { is_better_side(result, side, a, b) }
   }
 
   longest = max_side.round_down(step)
@@ -91,9 +90,7 @@ fn nearest_side(step: Side, a: Int, b: Int) -> Side {
   }
 
   prove every side: Side {
-    if side % step == 0 {
-      squared_distance(best - a, best - b) <= squared_distance(side - a, side - b)
-    }
+    if side % step == 0 { is_better_side(best, side, a, b) }
   } by {
     nearer_to_mean_is_nearer(best, side, a, b)
   }
@@ -101,8 +98,13 @@ fn nearest_side(step: Side, a: Int, b: Int) -> Side {
   best
 }
 
+spec fn is_better_side(side: Int, other: Int, a: Int, b: Int) -> Bool {
+  (ours, theirs) = (squared_distance(side - a, side - b), squared_distance(other - a, other - b))
+  if other > side { ours < theirs } else { ours <= theirs }
+}
+
 proof fn nearer_to_mean_is_nearer(near: Int, far: Int, a: Int, b: Int) {
-  claim if (2 * near - a - b).abs() <= (2 * far - a - b).abs() {
-    squared_distance(near - a, near - b) <= squared_distance(far - a, far - b)
+  claim if (far <= near and near + far <= a + b) or (far > near and near + far > a + b) {
+    is_better_side(near, far, a, b)
   }
 }

@@ -49,6 +49,18 @@ test "a patch of the wrong size is refused" {
     expected: 2,
     found: 1,
   }
+
+  expect Canvas.from_patch(Preset.pm.symmetry(), 3, 1, [clear, clear, clear]) fails WrongPatchSize {
+    expected: 2,
+    found: 3,
+  }
+
+  expect "{WrongPatchSize { expected: 2, found: 3 }}"
+    == "the patch should have 2 colors, but it has 3"
+}
+
+test "so is a patch for an unworkable size, though it has the colors for the nearest" {
+  expect Canvas.from_patch(Preset.p4.symmetry(), 1, 2, [clear]) fails UnworkableSize { .. }
 }
 
 test "a stepping border, worked by hand" {
