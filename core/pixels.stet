@@ -11,6 +11,8 @@ pub const lanes = 16
 pub type Lanes = [u32; lanes]
 
 pub inline fn load(pixels: [Color], at: Int) -> Lanes {
+  claim every k in 0..lanes { unpacked(result[k]) == pixels[at + k] }
+
   part = pixels[at..at + lanes]
   var row = [u32(0); lanes]
   for k in 0..lanes { row[k] = packed(part[k]) }
@@ -25,12 +27,20 @@ pub inline fn load_reversed(pixels: [Color], at: Int) -> Lanes {
 }
 
 pub inline fn store(edit pixels: [Color], at: Int, row: Lanes) {
+  claim every i in 0..pixels.size {
+    pixels[i] == if at <= i < at + lanes { unpacked(row[i - at]) } else { (old pixels)[i] }
+  }
+
   edit part = pixels[at..at + lanes]
   for k in 0..lanes { part[k] = unpacked(row[k]) }
 }
 
 // Takes the lanes whose bits are set from the first row, and the others from the second.
 pub inline fn select(mask: u16, chosen: Lanes, others: Lanes) -> Lanes {
+  claim every k in 0..lanes {
+    result[k] == if (mask >> k) & 1 != 0 { chosen[k] } else { others[k] }
+  }
+
   var row = others
   for k in 0..lanes {
     row[k] = if (mask >> k) & 1 != 0 { chosen[k] } else { others[k] }
@@ -208,13 +218,19 @@ pub inline fn recolor_before(
 }
 
 // This is `==`, as one comparison of 32 bits.
-pub inline fn is_same(a: Color, b: Color) -> Bool { packed(a) == packed(b) }
+pub inline fn is_same(a: Color, b: Color) -> Bool {
+  claim result == (a == b)
+
+  packed(a) == packed(b)
+}
 
 pub inline fn packed(pixel: Color) -> u32 {
+  claim unpacked(result) == pixel
+
   u32(pixel.red) | (u32(pixel.green) << 8) | (u32(pixel.blue) << 16) | (u32(pixel.alpha) << 24)
 }
 
-inline fn unpacked(bits: u32) -> Color {
+pub inline fn unpacked(bits: u32) -> Color {
   Color {
     red: u8.wrap(bits),
     green: u8.wrap(bits >> 8),

@@ -81,6 +81,8 @@ pub fn Stencil.is_full(edit self) -> Bool {
 
 // Lays the paint over each pixel that's been added, and empties the stencil.
 pub fn Stencil.tint(edit self, edit colors: [Color], paint: Color) {
+  proved require paint.alpha > 0
+
   if @has_overflowed {
     // The list is used again, for a part of the patch at a time.
     var count = 0
@@ -109,6 +111,8 @@ const prefetch_distance = 16
 
 // A group's bits are cleared as it's tinted, so nothing happens if it comes up again.
 simd fn tint_groups(groups: [u32], edit bits: [u8], edit colors: [Color], paint: Color) {
+  proved require paint.alpha > 0
+
   for group in groups.first_items(prefetch_distance) { colors.prefetch(Int(group) * lanes) }
   for at, group in groups {
     colors.prefetch(Int(groups[min(at + prefetch_distance, groups.size - 1)]) * lanes + lanes - 1)
