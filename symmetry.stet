@@ -55,6 +55,7 @@ pub fn nearest_size(symmetry: Symmetry, width: Int, height: Int) -> RepeatSize {
 
 // A pattern that can be drawn on. It stores one color for each set of pixels that have to match.
 pub type Canvas { folding: Folding, blocks: Blocks, colors: List<Color>, painter: Painter }
+  claim @colors.size == @folding.patch.size and @colors.size == @painter.patch_size()
 
 // A saved patch doesn't have as many colors as its symmetry and size call for.
 pub data WrongPatchSize { expected: Size, found: Size }
@@ -134,16 +135,22 @@ pub fn Canvas.color_at(self, point: Point) -> Color? { @colors[try @patch_index(
 
 // Paints the pixels whose centers are within radius + 1/2 of this one's, and all their copies.
 pub fn Canvas.disk(edit self, center: Point, radius: Radius, paint: Color) {
+  claim color.is_painted_at_most_once(@patch(), (old self).patch(), paint)
+
   @stroke([center], radius, paint)
 }
 
 // Drags a disk from one point to the other, so the line is 2 * radius + 1 wide, with round ends.
 pub fn Canvas.line(edit self, from: Point, to: Point, radius: Radius, paint: Color) {
+  claim color.is_painted_at_most_once(@patch(), (old self).patch(), paint)
+
   @stroke([from, to], radius, paint)
 }
 
 // Draws lines through the points as one mark, so translucent paint doesn't build up at the joints.
 pub fn Canvas.stroke(edit self, points: [Point], radius: Radius, paint: Color) {
+  claim color.is_painted_at_most_once(@patch(), (old self).patch(), paint)
+
   @painter.stroke(@folding, edit @colors, points, radius, paint)
 }
 

@@ -52,6 +52,12 @@ pub spec fn is_nearest(value: Int, numerator: Int, denominator: Int) -> Bool {
   (2 * value - 1) * denominator <= 2 * numerator < (2 * value + 1) * denominator
 }
 
+// Whether each pixel is as it was before, or has had the paint laid over it just once.
+pub spec fn is_painted_at_most_once(after: [Color], before: [Color], paint: Color) -> Bool {
+  after.size == before.size
+    and every i in 0..after.size { after[i] == before[i] or after[i] == paint.over(before[i]) }
+}
+
 spec fn is_between(value: u8, a: u8, b: u8) -> Bool { min(a, b) <= value <= max(a, b) }
 
 fn mix(a: u8, a_weight: u32, b: u8, b_weight: u32) -> u8 {

@@ -15,8 +15,14 @@ const small_patch = 4096
 
 // This is all scratch space, which is kept so that a mark seldom allocates.
 pub type Painter { brush: Brush, coverage: Coverage, stencil: Stencil }
+  // Nothing of one mark is left for the next to paint.
+  claim @stencil.is_empty()
+
+pub spec fn Painter.patch_size(self) -> Int { @stencil.size }
 
 pub fn Painter.new(folding: Folding) -> Painter {
+  claim result.patch_size() == folding.patch.size
+
   Painter { brush: Brush(), coverage: Coverage(), stencil: Stencil(folding.patch.size) }
 }
 
@@ -28,6 +34,10 @@ pub fn Painter.stroke(
   radius: Radius,
   paint: Color,
 ) {
+  proved require colors.size == @patch_size()
+  claim @patch_size() == old @patch_size()
+  claim color.is_painted_at_most_once(colors, old colors, paint)
+
   if paint.alpha == 0 { return }
   @brush.set_radius(radius)
   @coverage.begin_mark()
@@ -36,8 +46,12 @@ pub fn Painter.stroke(
   is_direct = paint.alpha == 255 and colors.size > small_patch
   var motion = group.identity, rows = (Int.min_value(), Int.max_value())
   for _ in 0..2 {
+    invariant is_under_way(@stencil, colors, old colors, paint, is_direct)
+
     (top, bottom) = folding.clip_rows(rows.0, rows.1)
     @brush.each_strip(path, motion, top, bottom, strip => {
+      invariant is_under_way(@stencil, colors, old colors, paint, is_direct)
+
       @coverage.fold_strip(folding, strip)
       if is_direct {
         pixels.set_ranges(edit colors, @coverage.ranges, paint)
@@ -54,6 +68,22 @@ pub fn Painter.stroke(
   }
 
   if not is_direct { @stencil.tint(edit colors, paint) }
+}
+
+// A mark goes either straight to the pixels or into the stencil, and never to both.
+spec fn is_under_way(
+  stencil: Stencil,
+  colors: [Color],
+  before: [Color],
+  paint: Color,
+  is_direct: Bool,
+) -> Bool {
+  stencil.size == colors.size
+    and if is_direct {
+      stencil.is_empty() and color.is_painted_at_most_once(colors, before, paint)
+    } else {
+      colors == before
+    }
 }
 
 // Returns the rows, from one up to the other, that a turn takes these columns to.

@@ -35,10 +35,14 @@ pub inline fn store(edit pixels: [Color], at: Int, row: Lanes) {
   for k in 0..lanes { part[k] = unpacked(row[k]) }
 }
 
+pub spec fn is_chosen(mask: u16, lane: Int) -> Bool {
+  0 <= lane < lanes and (mask >> lane) & 1 != 0
+}
+
 // Takes the lanes whose bits are set from the first row, and the others from the second.
 pub inline fn select(mask: u16, chosen: Lanes, others: Lanes) -> Lanes {
   claim every k in 0..lanes {
-    result[k] == if (mask >> k) & 1 != 0 { chosen[k] } else { others[k] }
+    result[k] == if is_chosen(mask, k) { chosen[k] } else { others[k] }
   }
 
   var row = others
@@ -74,35 +78,57 @@ pub simd fn set_all(edit to: [Color], color: Color) {
 // Pixels that lie side by side in the patch.
 pub data Range { start: u32, size: u32 }
 
+pub spec fn covers(ranges: [Range], pixel: Int) -> Bool {
+  any range in ranges { range.start <= pixel < range.start + range.size }
+}
+
 // A mark's rows are far apart in memory, so each is asked for this many ranges ahead of its turn.
 const ranges_ahead = 8
 
-// A short range is stored together with the pixels after it, so that it needs no loop.
 pub simd fn set_ranges(edit colors: [Color], ranges: [Range], color: Color) {
-  row = [packed(color); lanes]
+  claim every i in 0..colors.size {
+    colors[i] == if covers(ranges, i) { color } else { (old colors)[i] }
+  }
+
   for at in 0..min(ranges_ahead, ranges.size) { prefetch_range(colors, ranges[at]) }
   for at, range in ranges {
-    if at + ranges_ahead < ranges.size { prefetch_range(colors, ranges[at + ranges_ahead]) }
-    (start, size) = (Int(range.start), Int(range.size))
-    if size >= lanes {
-      edit part = colors[start..start + size]
-      var done: Size = 0
-      while done + lanes < part.size {
-        store(edit part, done, row)
-        done += lanes
-      }
-
-      store(edit part, part.size - lanes, row)
-    } else if start + lanes <= colors.size {
-      var mixed = load(colors, start)
-      for k in 0..lanes {
-        mixed[k] = if u32(k) < range.size { row[k] } else { mixed[k] }
-      }
-
-      store(edit colors, start, mixed)
-    } else {
-      colors[start..start + size].fill(color)
+    invariant every i in 0..colors.size {
+      colors[i] == if covers(ranges[..at], i) { color } else { (old colors)[i] }
     }
+
+    if at + ranges_ahead < ranges.size { prefetch_range(colors, ranges[at + ranges_ahead]) }
+    set_range(edit colors, range, color)
+  }
+}
+
+// A short range is stored together with the pixels after it, so that it needs no loop.
+inline fn set_range(edit colors: [Color], range: Range, color: Color) {
+  claim every i in 0..colors.size {
+    colors[i] == if range.start <= i < range.start + range.size { color } else { (old colors)[i] }
+  }
+
+  row = [packed(color); lanes]
+  (start, size) = (Int(range.start), Int(range.size))
+  if size >= lanes {
+    edit part = colors[start..start + size]
+    var done: Size = 0
+    while done + lanes < part.size {
+      invariant done <= part.size and every i in 0..done { part[i] == color }
+
+      store(edit part, done, row)
+      done += lanes
+    }
+
+    store(edit part, part.size - lanes, row)
+  } else if start + lanes <= colors.size {
+    var mixed = load(colors, start)
+    for k in 0..lanes {
+      mixed[k] = if u32(k) < range.size { row[k] } else { mixed[k] }
+    }
+
+    store(edit colors, start, mixed)
+  } else {
+    colors[start..start + size].fill(color)
   }
 }
 

@@ -3,8 +3,10 @@
 // one of its copies.
 
 import ./color { Color }
-import ./pixels { Range, lanes }
+import ./pixels { Range, is_chosen, lanes }
 import ./tints
+
+part proofs/stencil
 
 const all_bits: u64 = 0xffff_ffff_ffff_ffff
 
@@ -14,7 +16,7 @@ const batch = 8
 // It's empty between marks, and is kept so that a small mark costs little in a large patch. A
 // *group* is `lanes` pixels that are tinted together.
 pub type Stencil {
-  size: Size,
+  pub readonly size: Size,
 
   // One bit for each pixel of the patch, and then a spare word.
   bits: List<u8>,
@@ -28,31 +30,55 @@ pub type Stencil {
   // Every bit is set in this many words at the start.
   full_words: Size = 0,
 }
+  claim @bits.size == (@size.ceil_div(64) + 1) * 8 and @count <= @groups.size
+  claim @has_overflowed or lists_all(@groups[..@count], @bits, 0, @size)
+  claim every i in 0..@full_words * 64 { is_set(@bits, i) }
+
+pub spec fn Stencil.has(self, pixel: Int) -> Bool { 0 <= pixel < @size and is_set(@bits, pixel) }
+
+pub spec fn Stencil.is_empty(self) -> Bool {
+  every i in 0..@size { not @has(i) }
+}
 
 pub fn Stencil.new(size: Size) -> Stencil {
+  claim result.size == size and result.is_empty()
+
   Stencil { size, bits: List.filled((size.ceil_div(64) + 1) * 8, u8(0)) }
 }
 
 pub simd fn Stencil.add(edit self, ranges: [Range]) {
+  claim @size == old @size
+  claim every i in 0..@size { @has(i) == ((old self).has(i) or pixels.covers(ranges, i)) }
+
   var count = @count
-  for range in ranges {
+  for done, range in ranges {
+    invariant @bits.size == old @bits.size and count <= @groups.size
+    invariant @has_overflowed or lists_all(@groups[..count], @bits, 0, @size)
+    invariant every i in 0..@bits.size * 8 {
+      is_set(@bits, i) == (is_set(old @bits, i) or pixels.covers(ranges[..done], i))
+    }
+
     var at: Int = range.start
     end = at + range.size
 
     // Up to 64 pixels take no branches, since where they end can't be predicted.
     while at < end {
-      part = min(end - at, 64)
-      ones = all_bits >> (64 - part)
-      word = (at >> 6) * 8
-      edit words = @bits[word..word + 16]
-      words.store_le64(0, words.load_le64(0) | (ones <<% (at & 63)))
-      words.store_le64(8, words.load_le64(8) | ((ones >> 1) >> (63 - (at & 63))))
+      invariant @bits.size == old @bits.size and count <= @groups.size and at >= range.start
+      invariant @has_overflowed or lists_all(@groups[..count], @bits, 0, @size)
+      invariant every i in 0..@bits.size * 8 {
+        is_set(@bits, i)
+          == (is_set(old @bits, i)
+            or pixels.covers(ranges[..done], i)
+            or range.start <= i < min(at, end))
+      }
 
-      if count + batch > @groups.size and not @make_room() { count = 0 }
-      edit listed = @groups[count..count + batch]
-      first = u32(at >> 4)
-      for k in 0..batch { listed[k] = first + u32(k) }
-      count += ((at & 15) + part + 15) >> 4
+      part = min(end - at, 64)
+      set_bits(edit @bits, at, part)
+      if count + batch > @groups.size and not make_room(edit @groups, @size) {
+        (@has_overflowed, count) = (true, 0)
+      }
+
+      count = list_groups(edit @groups, count, at, part)
       at += 64
     }
   }
@@ -60,42 +86,101 @@ pub simd fn Stencil.add(edit self, ranges: [Range]) {
   @count = count
 }
 
-// Returns false if the list is so long that reading all the bits costs little beside the work so
-// far.
-fn Stencil.make_room(edit self) -> Bool {
-  total = @size / lanes
-  if @groups.size >= max(total / 8, min(total, 8192)) + batch {
-    @has_overflowed = true
-    return false
+inline fn set_bits(edit bits: [u8], at: Int, count: Int) {
+  proved require at >= 0, 1 <= count <= 64
+  claim every i in 0..bits.size * 8 {
+    is_set(bits, i) == (is_set(old bits, i) or at <= i < at + count)
   }
 
-  @groups.grow_by(@groups.size / 2 + batch, 0)
+  ones = all_bits >> (64 - count)
+  word = (at >> 6) * 8
+  (low, high) = (ones <<% (at & 63), (ones >> 1) >> (63 - (at & 63)))
+  prove every k in 0..64 { has_bit(low, k) == (at % 64 <= k < at % 64 + count) }
+  prove every k in 0..64 { has_bit(high, k) == (k + 64 < at % 64 + count) }
+  edit words = bits[word..word + 16]
+  add_word(edit words, 0, low)
+  add_word(edit words, 8, high)
+}
+
+inline fn add_word(edit bits: [u8], at: Size, word: u64) {
+  claim every i in 0..bits.size * 8 {
+    is_set(bits, i) == (is_set(old bits, i) or (0 <= i - at * 8 < 64 and has_bit(word, i - at * 8)))
+  }
+
+  bits.store_le64(at, bits.load_le64(at) | word)
+  proof word_has_bits(old bits, at)
+  proof word_has_bits(bits, at)
+}
+
+// Adds the groups that have `size` pixels from `at` on to a list of `count`, and returns its new
+// count.
+inline fn list_groups(edit groups: [u32], count: Size, at: Int, size: Int) -> Size {
+  proved require at >= 0, 1 <= size <= 64
+  claim count <= result <= groups.size and groups[..count] == (old groups)[..count]
+  claim every i in at..at + size {
+    any group in groups[..result] { group == i / lanes }
+  }
+
+  edit listed = groups[count..count + batch]
+  first = u32(at >> 4)
+  for k in 0..batch { listed[k] = first + u32(k) }
+  end = count + (((at & 15) + size + 15) >> 4)
+  prove every i in at..at + size { groups[..end][count + i / lanes - first] == i / lanes }
+  end
+}
+
+// Returns false if the list is so long that reading all the bits costs little beside the work so
+// far.
+fn make_room(edit groups: List<u32>, pixel_count: Size) -> Bool {
+  claim (old groups).is_prefix_of(groups)
+
+  total = pixel_count / lanes
+  if groups.size >= max(total / 8, min(total, 8192)) + batch { return false }
+  groups.grow_by(groups.size / 2 + batch, 0)
   true
 }
 
 // Whether every pixel has been added. Over a whole mark, this reads each word about once.
 pub fn Stencil.is_full(edit self) -> Bool {
-  while @bits.load_le64(@full_words * 8) == all_bits { @full_words += 1 }
-  @full_words * 64 + (~@bits.load_le64(@full_words * 8)).trailing_zeros() == @size
+  claim @size == old @size and every i in 0..@size { @has(i) == (old self).has(i) }
+  claim if result {
+    every i in 0..@size { @has(i) }
+  }
+
+  while @bits.load_le64(@full_words * 8) == all_bits {
+    invariant every i in 0..@full_words * 64 { is_set(@bits, i) }
+    decreases @bits.size - @full_words
+
+    proof word_has_bits(@bits, @full_words * 8)
+    @full_words += 1
+  }
+
+  word = @bits.load_le64(@full_words * 8)
+  proof word_has_bits(@bits, @full_words * 8)
+  prove every k in 0..(~word).trailing_zeros() { has_bit(word, k) }
+  @full_words * 64 + (~word).trailing_zeros() == @size
 }
 
 // Lays the paint over each pixel that's been added, and empties the stencil.
 pub fn Stencil.tint(edit self, edit colors: [Color], paint: Color) {
-  proved require paint.alpha > 0
+  proved require paint.alpha > 0, colors.size == @size
+  claim @size == old @size and @is_empty()
+  claim every i in 0..@size {
+    colors[i] == if (old self).has(i) { paint.over((old colors)[i]) } else { (old colors)[i] }
+  }
 
   if @has_overflowed {
     // The list is used again, for a part of the patch at a time.
-    var count = 0
-    for at in 0..@bits.size - 8 by 8 {
-      word = @bits.load_le64(at)
-      if word == 0 { continue }
-      for k in 0..4 {
-        @groups[count] = u32(at / 2 + k)
-        count += Int(u16.wrap(word >> (16 * k)) != 0)
-      }
+    var count: Size = 0
+    for word in 0..@bits.size / 8 - 1 {
+      invariant @bits.size == old @bits.size and count <= @groups.size
+      invariant is_tinted(colors, @bits, old colors, old @bits, paint)
+      invariant lists_all(@groups[..count], @bits, 0, word * 64)
 
+      count = list_word(edit @groups, count, @bits, word)
       if count + 4 > @groups.size {
-        tint_groups(@groups[..replace(edit count, 0)], edit @bits, edit colors, paint)
+        tint_groups(@groups[..count], edit @bits, edit colors, paint)
+        count = 0
       }
     }
 
@@ -106,29 +191,113 @@ pub fn Stencil.tint(edit self, edit colors: [Color], paint: Color) {
   (@count, @has_overflowed, @full_words) = (0, false, 0)
 }
 
+// Adds those of a word's groups that have a bit set to a list of `count`, and returns its new
+// count.
+inline fn list_word(edit groups: [u32], count: Size, bits: [u8], at: Size) -> Size {
+  proved require count <= groups.size, lists_all(groups[..count], bits, 0, at * 64)
+  claim result <= groups.size and lists_all(groups[..result], bits, 0, at * 64 + 64)
+
+  word = bits.load_le64(at * 8)
+  proof word_has_bits(bits, at * 8)
+  if word == 0 { return count }
+  var end = count
+  for k in 0..4 {
+    invariant end <= groups.size and lists_all(groups[..end], bits, 0, at * 64 + k * lanes)
+
+    spec before = groups[..end]
+    groups[end] = u32(at * 4 + k)
+    is_used = u16.wrap(word >> (16 * k)) != 0
+    prove every j in 16 * k..16 * k + 16 { is_used or not has_bit(word, j) }
+    end += Int(is_used)
+    prove groups[..end] == if is_used { before + [u32(at * 4 + k)] } else { before }
+  }
+
+  end
+}
+
+// Whether no bit has been set, and the pixels that have been tinted, once each, are those whose
+// bits have been cleared.
+spec fn is_tinted(
+  colors: [Color],
+  bits: [u8],
+  old_colors: [Color],
+  old_bits: [u8],
+  paint: Color,
+) -> Bool {
+  colors.size == old_colors.size
+    and (every i in 0..bits.size * 8 { is_set(old_bits, i) or not is_set(bits, i) })
+    and every i in 0..colors.size {
+      is_done = is_set(old_bits, i) and not is_set(bits, i)
+      colors[i] == if is_done { paint.over(old_colors[i]) } else { old_colors[i] }
+    }
+}
+
 // How many groups ahead of its turn one is asked for.
 const prefetch_distance = 16
 
 // A group's bits are cleared as it's tinted, so nothing happens if it comes up again.
 simd fn tint_groups(groups: [u32], edit bits: [u8], edit colors: [Color], paint: Color) {
   proved require paint.alpha > 0
+  claim is_tinted(colors, bits, old colors, old bits, paint)
+  claim every i in 0..bits.size * 8 {
+    if is_set(bits, i) {
+      every group in groups { group != i / lanes }
+    }
+  }
 
   for group in groups.first_items(prefetch_distance) { colors.prefetch(Int(group) * lanes) }
   for at, group in groups {
-    colors.prefetch(Int(groups[min(at + prefetch_distance, groups.size - 1)]) * lanes + lanes - 1)
-    mask = bits.load_le16(Int(group) * 2)
-    bits.store_le16(Int(group) * 2, 0)
-    start = Int(group) * lanes
-    if start + lanes <= colors.size {
-      below = pixels.load(colors, start)
-      pixels.store(edit colors, start, pixels.select(mask, tints.over(paint, below), below))
-    } else {
-      tint_last_group(edit colors[start..], mask, paint)
+    invariant is_tinted(colors, bits, old colors, old bits, paint)
+    invariant every i in 0..bits.size * 8 {
+      if is_set(bits, i) {
+        every k in 0..at { groups[k] != i / lanes }
+      }
     }
+
+    colors.prefetch(Int(groups[min(at + prefetch_distance, groups.size - 1)]) * lanes + lanes - 1)
+    mask = take_group(edit bits, group)
+    tint_group(edit colors, Int(group) * lanes, mask, paint)
+  }
+}
+
+// Clears a group's bits, and returns what they were.
+inline fn take_group(edit bits: [u8], group: u32) -> u16 {
+  claim every i in 0..bits.size * 8 {
+    is_set(bits, i) == (is_set(old bits, i) and i / lanes != group)
+  }
+
+  claim every i in group * lanes..group * lanes + lanes {
+    is_set(old bits, i) == is_chosen(result, i - group * lanes)
+  }
+
+  mask = bits.load_le16(Int(group) * 2)
+  proof group_has_bits(bits, group)
+  bits.store_le16(Int(group) * 2, 0)
+  proof group_has_bits(bits, group)
+  mask
+}
+
+inline fn tint_group(edit colors: [Color], start: Size, mask: u16, paint: Color) {
+  proved require paint.alpha > 0
+  claim every i in 0..colors.size {
+    colors[i]
+      == if is_chosen(mask, i - start) { paint.over((old colors)[i]) } else { (old colors)[i] }
+  }
+
+  if start + lanes <= colors.size {
+    below = pixels.load(colors, start)
+    pixels.store(edit colors, start, pixels.select(mask, tints.over(paint, below), below))
+  } else {
+    tint_last_group(edit colors[start..], mask, paint)
   }
 }
 
 fn tint_last_group(edit colors: [Color], mask: u16, paint: Color) {
+  require colors.size < lanes
+  claim every i in 0..colors.size {
+    colors[i] == if is_chosen(mask, i) { paint.over((old colors)[i]) } else { (old colors)[i] }
+  }
+
   for k, edit pixel in colors {
     if (mask >> k) & 1 != 0 { pixel = paint.over(pixel) }
   }

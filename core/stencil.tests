@@ -43,6 +43,16 @@ test "that holds whether or not there are too many groups to list" {
   }
 }
 
+// It then has more groups than its list has room for, so they're tinted in several batches.
+test "and when a mark covers nearly all of a large patch" {
+  var stencil = Stencil(400_003)
+  expect_tinted_once(edit stencil, [
+    Range { start: 5, size: 399_990 },
+    Range { start: 9, size: 900 },
+  ])
+  expect_tinted_once(edit stencil, [Range { start: 70, size: 3 }])
+}
+
 test "a stencil isn't full while any one pixel is missing" {
   size = each(1, 63, 64, 65, 128, 130)
   var stencil = Stencil(size)
