@@ -4,11 +4,17 @@
 // motions: one for each way in which a square can be turned or flipped. So no step here, or in the
 // code that uses it, takes longer for a symmetry with more copies.
 
-import ./moves { Axis, Fraction, Move, Side }
+import ./moves { Axis, Fraction, Move, Side, supports }
+import ./proofs/divisors
 import ./sizes { RepeatSize }
+import ./tiling { Spot, Tiling, spot }
+
+part proofs/group, proofs/lattice
 
 // A position or a displacement in pixels. y grows downward.
 pub data Vector { x: Int, y: Int }
+
+pub spec fn Vector.spot(self) -> Spot { spot(@x, @y) }
 
 fn Vector.plus(self, other: Vector) -> Vector { Vector { x: @x + other.x, y: @y + other.y } }
 fn Vector.minus(self, other: Vector) -> Vector { Vector { x: @x - other.x, y: @y - other.y } }
@@ -23,13 +29,19 @@ pub const identity = Motion {
   origin: Vector { x: 0, y: 0 },
 }
 
-pub fn Motion.apply(self, pixel: Vector) -> Vector { @origin.plus(@turn(pixel)) }
+pub fn Motion.apply(self, pixel: Vector) -> Vector {
+  claim if @is_rigid() { result.spot() == @image(pixel.spot()) }
+
+  @origin.plus(@turn(pixel))
+}
 
 pub fn Motion.keeps_rows(self) -> Bool { @right.y == 0 }
 
 fn Motion.turn(self, step: Vector) -> Vector { @right.times(step.x).plus(@down.times(step.y)) }
 
 fn Motion.after(self, first: Motion) -> Motion {
+  claim if @is_rigid() and first.is_rigid() { result.is_product(self, first) }
+
   Motion { right: @turn(first.right), down: @turn(first.down), origin: @apply(first.origin) }
 }
 
@@ -39,56 +51,119 @@ pub data Lattice { width: Side, height: Side, shift: Int } where 0 <= shift < wi
 
 // Returns the pixel of the cell at the origin that slides onto this one.
 pub inline fn Lattice.reduce(self, pixel: Vector) -> Vector {
-  if 0 <= pixel.x < @width and 0 <= pixel.y < @height { return pixel }
+  claim 0 <= result.x < @width and 0 <= result.y < @height
+  claim result.spot() == @reduced(pixel.spot())
+
+  if 0 <= pixel.x < @width and 0 <= pixel.y < @height {
+    proof cell_is_reduced(self, pixel.spot())
+    return pixel
+  }
+
   course = pixel.y.floor_div(@height)
+  proof reduced_by(self, pixel.spot(), (pixel.x - course * @shift).floor_div(@width), course)
   Vector { x: (pixel.x - course * @shift).floor_mod(@width), y: pixel.y - course * @height }
 }
 
 // Returns the lattice that also has this slide. It's Euclid's algorithm, on the slides' heights.
-fn Lattice.including(self, slide: Vector) -> Lattice {
+fn Lattice.including(self, slide: Vector, pattern: ProofOnly<Tiling>) -> Lattice {
+  proved require @suits(pattern) and pattern.has_slide(slide.spot())
+  claim result.includes(self) and result.has(slide.spot()) and result.suits(pattern)
+
   var tall = Vector { x: @shift, y: @height }, short = @reduce(slide)
+  proof euclid_starts(self, slide.spot(), pattern)
   while short.y != 0 {
+    invariant 0 <= short.x < @width and 0 <= short.y < tall.y <= @height
+    invariant still_give(tall.spot(), short.spot(), self, slide.spot())
+    invariant pattern.has_slide(tall.spot()) and pattern.has_slide(short.spot())
     decreases short.y
 
     rest = tall.minus(short.times(tall.y / short.y))
-    tall = short
-    short = Vector { x: rest.x.floor_mod(@width), y: rest.y }
+    next = Vector { x: rest.x.floor_mod(@width), y: rest.y }
+    proof euclid_steps(tall.spot(), short.spot(), next.spot(), self, slide.spot(), pattern)
+    (tall, short) = (short, next)
   }
 
   width = @width.gcd(short.x)
-  Lattice { width, height: tall.y, shift: tall.x.floor_mod(width) }
+  finer = Lattice { width, height: tall.y, shift: tall.x.floor_mod(width) }
+  proof euclid_ends(tall.spot(), short.spot(), finer, self, slide.spot(), pattern)
+  finer
 }
 
 // Every symmetry of the pattern is one of the motions, followed by one of the lattice's slides.
 // The first motion is the identity, and those that keep rows come before the others. Each takes
 // pixel (0, 0) to a pixel of the cell.
-pub data Group { lattice: Lattice, motions: List<Motion> }
+pub type Group {
+  pub readonly lattice: Lattice,
+  pub readonly motions: List<Motion>,
+  pub readonly pattern: ProofOnly<Tiling>,
+}
+  claim @lattice.suits(@pattern) and every motion in @motions { motion.suits(@pattern) }
 
-// The size has to be workable for these moves.
 pub fn Group.new(moves: [Move], size: RepeatSize) -> Group {
+  spec pattern = Tiling { moves, width: size.width, height: size.height }
+  proved require supports(moves, size.width, size.height)
+  claim result.pattern == pattern
+
   var lattice = Lattice { width: size.width, height: size.height, shift: 0 }
   var motions: List<Motion> = [identity]
+  proof tiling.repeats_slide(pattern)
+  proof identity_suits(pattern)
   for done in 0..8 {
+    invariant lattice.suits(pattern) and every motion in motions { motion.suits(pattern) }
+
     if done == motions.size { break }
     for move in moves {
-      // Two motions that face the same way differ by a slide. By Schreier's lemma, the slides
-      // that are found in this way give all the others.
-      next = motions[done].after(motion_of(move, size))
-      if motions.first_where(seen => seen.right == next.right and seen.down == next.down)
-          is some(twin) {
-        lattice = lattice.including(next.origin.minus(twin.origin))
-      } else {
-        motions.push(next)
-      }
+      invariant lattice.suits(pattern) and every motion in motions { motion.suits(pattern) }
+
+      first = motion_of(move, size, proof_only(pattern))
+      next = motions[done].after(first)
+      proof product_suits(next, motions[done], first, pattern, move)
+      include(edit lattice, edit motions, next, proof_only(pattern))
     }
   }
 
   motions.sort_by(motion => not motion.keeps_rows())
-  for edit motion in motions { motion.origin = lattice.reduce(motion.origin) }
-  Group { lattice, motions }
+  spec found = motions
+  reduce_origins(edit motions, lattice)
+  prove every i in 0..motions.size { motions[i].suits(pattern) } by {
+    reduced_motion_suits(motions[i], found[i], lattice, pattern)
+  }
+
+  Group { lattice, motions, pattern: proof_only(pattern) }
 }
 
-fn motion_of(move: Move, size: RepeatSize) -> Motion {
+// Two motions that face the same way differ by a slide. By Schreier's lemma, the slides that are
+// found in this way give all the others.
+fn include(
+  edit lattice: Lattice,
+  edit motions: List<Motion>,
+  next: Motion,
+  pattern: ProofOnly<Tiling>,
+) {
+  proved require lattice.suits(pattern), next.suits(pattern)
+  proved require every motion in motions { motion.suits(pattern) }
+  claim lattice.suits(pattern) and every motion in motions { motion.suits(pattern) }
+
+  if motions.first_where(seen => seen.right == next.right and seen.down == next.down)
+      is some(twin) {
+    proof twins_differ_by_slide(next, twin, pattern)
+    lattice = lattice.including(next.origin.minus(twin.origin), pattern)
+  } else {
+    motions.push(next)
+  }
+}
+
+fn reduce_origins(edit motions: [Motion], lattice: Lattice) {
+  claim every i in 0..motions.size { motions[i].is_reduced_from((old motions)[i], lattice) }
+
+  for edit motion in motions { motion.origin = lattice.reduce(motion.origin) }
+}
+
+fn motion_of(move: Move, size: RepeatSize, pattern: ProofOnly<Tiling>) -> Motion {
+  proved require pattern.width == size.width, pattern.height == size.height
+  proved require move.fits(size.width, size.height)
+  claim result.is_move(pattern, move)
+
   turned = match move {
     :mirror(axis) | :glide(axis, _, _) => mirror_in(axis, size)
     :half_turn => mirror_in(:vertical, size).after(mirror_in(:horizontal, size))
