@@ -7,9 +7,9 @@
 import ./moves { Axis, Fraction, Move, Side, supports }
 import ./proofs/divisors
 import ./sizes { RepeatSize }
-import ./tiling { Spot, Tiling, spot }
+import ./tiling { Chain, Spot, Tiling, spot }
 
-part proofs/group, proofs/lattice
+part proofs/closure, proofs/group, proofs/lattice
 
 // A position or a displacement in pixels. y grows downward.
 pub data Vector { x: Int, y: Int }
@@ -98,6 +98,8 @@ pub type Group {
   pub readonly pattern: ProofOnly<Tiling>,
 }
   claim @lattice.suits(@pattern) and every motion in @motions { motion.suits(@pattern) }
+  claim is_complete(@motions, @lattice, @pattern)
+  claim 1 <= @motions.size <= 8 and @motions[0] == identity
 
 pub fn Group.new(moves: [Move], size: RepeatSize) -> Group {
   spec pattern = Tiling { moves, width: size.width, height: size.height }
@@ -108,28 +110,50 @@ pub fn Group.new(moves: [Move], size: RepeatSize) -> Group {
   var motions: List<Motion> = [identity]
   proof tiling.repeats_slide(pattern)
   proof identity_suits(pattern)
+  proof includes_itself(lattice)
   for done in 0..8 {
     invariant lattice.suits(pattern) and every motion in motions { motion.suits(pattern) }
+    invariant are_distinct(motions) and done <= motions.size
+    invariant is_closed_up_to(done, 0, motions, lattice, pattern)
 
     if done == motions.size { break }
-    for move in moves {
+    for tried, move in moves {
       invariant lattice.suits(pattern) and every motion in motions { motion.suits(pattern) }
+      invariant are_distinct(motions) and done < motions.size
+      invariant is_closed_up_to(done, tried, motions, lattice, pattern)
 
       first = motion_of(move, size, proof_only(pattern))
       next = motions[done].after(first)
       proof product_suits(next, motions[done], first, pattern, move)
+      spec fewer = motions
+      spec coarser = lattice
       include(edit lattice, edit motions, next, proof_only(pattern))
+      proof closure_grows(done, tried, motions, lattice, fewer, coarser, next, first, pattern)
     }
   }
 
-  motions.sort_by(motion => not motion.keeps_rows())
+  proof at_most_eight(motions)
+  proof closed_is_complete(motions, lattice, pattern)
+  put_rows_first(edit motions)
   spec found = motions
+  prove is_complete(found, lattice, pattern)
   reduce_origins(edit motions, lattice)
+  proof reduced_is_complete(motions, found, lattice, pattern)
+  proof cell_is_reduced(lattice, spot(0, 0))
   prove every i in 0..motions.size { motions[i].suits(pattern) } by {
     reduced_motion_suits(motions[i], found[i], lattice, pattern)
   }
 
   Group { lattice, motions, pattern: proof_only(pattern) }
+}
+
+fn put_rows_first(edit motions: [Motion]) {
+  proved require motions.size > 0 and motions[0] == identity
+  claim motions[0] == identity
+  claim every motion in motions { (old motions).has(motion) }
+  claim every motion in old motions { motions.has(motion) }
+
+  motions.sort_by(motion => not motion.keeps_rows())
 }
 
 // Two motions that face the same way differ by a slide. By Schreier's lemma, the slides that are
@@ -142,7 +166,14 @@ fn include(
 ) {
   proved require lattice.suits(pattern), next.suits(pattern)
   proved require every motion in motions { motion.suits(pattern) }
+  proved require are_distinct(motions)
   claim lattice.suits(pattern) and every motion in motions { motion.suits(pattern) }
+  claim are_distinct(motions)
+    and (old motions).is_prefix_of(motions)
+    and lattice.includes(old lattice)
+  claim any twin in motions {
+    twin.faces_as(next) and lattice.has(next.origin.spot().minus(twin.origin.spot()))
+  }
 
   if motions.first_where(seen => seen.right == next.right and seen.down == next.down)
       is some(twin) {
@@ -150,6 +181,8 @@ fn include(
     lattice = lattice.including(next.origin.minus(twin.origin), pattern)
   } else {
     motions.push(next)
+    proof includes_itself(lattice)
+    proof cell_is_reduced(lattice, spot(0, 0))
   }
 }
 

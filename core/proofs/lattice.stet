@@ -85,6 +85,13 @@ spec fn Lattice.includes(self, other: Lattice) -> Bool {
   @has(other.across()) and @has(other.down())
 }
 
+proof fn includes_itself(lattice: Lattice) {
+  claim lattice.includes(lattice)
+
+  reduced_by(lattice, lattice.across(), 1, 0)
+  reduced_by(lattice, lattice.down(), 0, 1)
+}
+
 proof fn finer_reduces_too(fine: Lattice, coarse: Lattice, pixel: Spot) {
   require fine.includes(coarse)
   claim fine.reduced(coarse.reduced(pixel)) == fine.reduced(pixel)
@@ -94,6 +101,14 @@ proof fn finer_reduces_too(fine: Lattice, coarse: Lattice, pixel: Spot) {
   prove coarse.reduced(pixel) == between.plus(coarse.down().times(-courses))
   slides_are_ignored(fine, pixel, coarse.across(), -cells)
   slides_are_ignored(fine, between, coarse.down(), -courses)
+}
+
+proof fn finer_has_slide(fine: Lattice, coarse: Lattice, slide: Spot) {
+  require fine.includes(coarse), coarse.has(slide)
+  claim fine.has(slide)
+
+  finer_reduces_too(fine, coarse, slide)
+  cell_is_reduced(fine, spot(0, 0))
 }
 
 // Whether each of the lattice's slides leaves the pattern as it is.
