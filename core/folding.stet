@@ -31,7 +31,13 @@ pub fn Folding.new(symmetry: Symmetry, width: Int, height: Int) -> Folding
   stored = Patch(motions)
   var table = List<PackedRun>(), row_starts: List<u32> = [0]
   for y in 0..motions.lattice.height {
-    patch.each_stretch(motions, y, stretch => add_runs(edit table, stored, stretch))
+    var x = 0
+    while x < motions.lattice.width {
+      stretch = patch.stretch_at(motions, Vector { x, y })
+      add_runs(edit table, stored, stretch)
+      x += stretch.size
+    }
+
     row_starts.push(u32(table.size))
   }
 

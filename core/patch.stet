@@ -1,46 +1,103 @@
 // Chooses the pixels that are stored. Of each set that has to match, that's the first in reading
 // order, and its index in the patch is its rank among those.
 
-import ./group { Group, Lattice, Vector }
+import ./group as groups { Group, Lattice, Vector, signed }
+import ./tiling { Spot, spot }
+
+part proofs/sources
 
 // Pixels of one row of the cell, from `x` on. The stored pixels that they match lie in a straight
 // line, which starts at `source` and goes in `direction`.
 pub data Stretch { x: Int, size: Int, source: Vector, direction: Vector }
 
-// Splits a row of the cell into stretches, from left to right.
-pub fn each_stretch(group: Group, y: Int, visit: fn(Stretch)) {
-  var x = 0
-  while x < group.lattice.width {
-    stretch = stretch_at(group, Vector { x, y })
-    visit(stretch)
-    x += stretch.size
-  }
+// Whether this is what's true of those pixels of row y. They're either all stored, or none is.
+pub spec fn Stretch.is_right(self, group: Group, y: Int) -> Bool {
+  @x >= 0
+    and 1 <= @size <= group.lattice.width - @x
+    and is_direction(@direction)
+    and every k in 0..@size {
+      source_of(group, spot(@x + k, y)) == along(@source.spot(), @direction, k)
+        and is_stored(group, spot(@x + k, y)) == (@source.spot() == spot(@x, y))
+    }
 }
 
 // As we walk along a row, each of the pixel's images walks in a straight line until it leaves the
 // cell. So we can work out how long the first in reading order stays first, without taking the
 // steps. A tie goes to the earlier motion, so a pixel on a mirror line is its own source, and a
 // stretch only goes along a column of the patch if it can't go along a row.
-fn stretch_at(group: Group, pixel: Vector) -> Stretch {
+pub fn stretch_at(group: Group, pixel: Vector) -> Stretch {
+  proved require group.lattice.holds(pixel.spot())
+  claim result.x == pixel.x and result.is_right(group, pixel.y)
+
   lattice = group.lattice
   var images = [pixel; 8], best = 0
   for i, motion in group.motions {
+    invariant 0 <= best < max(i, 1)
+    invariant every j in 0..i {
+      images[j].spot() == image_of(group, j, pixel.spot())
+        and rank_of(lattice, images[best].spot()) + Int(j < best)
+          <= rank_of(lattice, images[j].spot())
+    }
+
+    prove motion.suits(group.pattern)
     images[i] = lattice.reduce(motion.apply(pixel))
     if rank(lattice, images[i]) < rank(lattice, images[best]) { best = i }
   }
 
   direction = group.motions[best].right
+  prove group.motions[best].suits(group.pattern)
   var size: Int = lattice.width
   for i, motion in group.motions {
-    size = min(size, steps_in_cell(lattice, images[i], motion.right))
-    lead = rank(lattice, images[i]) - rank(lattice, images[best])
-    gain = rank(lattice, direction) - rank(lattice, motion.right)
-    if gain > 0 {
-      size = min(size, if i < best { lead.ceil_div(gain) } else { lead / gain + 1 })
-    }
+    invariant size >= 1 and every j in 0..i { stays_ahead(group, images, best, j, size) }
+
+    prove motion.suits(group.pattern)
+    size =
+      min(size, steps_ahead(lattice, images[best], direction, images[i], motion.right, i < best))
+    prove stays_ahead(group, images, best, i, size)
+  }
+
+  proof stretch_has_sources(group, pixel.spot(), images, best, size, 0)
+  proof stretch_has_sources(group, pixel.spot(), images, best, size, size - 1)
+  prove every k in 0..size {
+    source_of(group, spot(pixel.x + k, pixel.y)) == along(images[best].spot(), direction, k)
+      and is_stored(group, spot(pixel.x + k, pixel.y)) == (best == 0)
+  } by {
+    stretch_has_sources(group, pixel.spot(), images, best, size, k)
   }
 
   Stretch { x: pixel.x, size, source: images[best], direction }
+}
+
+// Returns for how many steps another image stays in the cell, and doesn't take the lead.
+inline fn steps_ahead(
+  lattice: Lattice,
+  leader: Vector,
+  direction: Vector,
+  other: Vector,
+  other_direction: Vector,
+  wins_ties: Bool,
+) -> Int {
+  proved require lattice.holds(other.spot()), is_direction(direction), is_direction(other_direction)
+  proved require rank_of(lattice, leader.spot()) + Int(wins_ties) <= rank_of(lattice, other.spot())
+  claim result >= 1
+  claim every k in 0..result {
+    theirs = along(other.spot(), other_direction, k)
+    lattice.holds(theirs)
+      and rank_of(lattice, along(leader.spot(), direction, k)) + Int(wins_ties)
+        <= rank_of(lattice, theirs)
+  }
+
+  steps = steps_in_cell(lattice, other, other_direction)
+  lead = rank(lattice, other) - rank(lattice, leader)
+  gain = rank(lattice, direction) - rank(lattice, other_direction)
+  prove every k in 0..steps {
+    rank_of(lattice, along(other.spot(), other_direction, k))
+        - rank_of(lattice, along(leader.spot(), direction, k))
+      == lead - k * gain
+  }
+
+  if gain <= 0 { return steps }
+  min(steps, if wins_ties { lead.ceil_div(gain) } else { lead / gain + 1 })
 }
 
 // Returns a pixel's place in reading order, or how much a step changes that.
@@ -73,16 +130,21 @@ pub type Patch {
 pub fn Patch.new(group: Group) -> Patch {
   var spans = List<Span>(), row_starts: List<u32> = [0], size: Size = 0
   for y in 0..group.lattice.height {
-    each_stretch(group, y, stretch => {
-      if stretch.source != (Vector { x: stretch.x, y }) { return }
-      if edit spans.last() is some(last) and last.y == y and last.end() == stretch.x {
-        last.size += u16(stretch.size)
-      } else {
-        spans.push(Span { x: u16(stretch.x), y: u16(y), size: u16(stretch.size), first: u32(size) })
+    var x = 0
+    while x < group.lattice.width {
+      stretch = stretch_at(group, Vector { x, y })
+      if stretch.source == (Vector { x, y }) {
+        if edit spans.last() is some(last) and last.y == y and last.end() == x {
+          last.size += u16(stretch.size)
+        } else {
+          spans.push(Span { x: u16(x), y: u16(y), size: u16(stretch.size), first: u32(size) })
+        }
+
+        size += stretch.size
       }
 
-      size += stretch.size
-    })
+      x += stretch.size
+    }
 
     row_starts.push(u32(spans.size))
   }
