@@ -3,9 +3,10 @@
 
 import ./group { Group, Lattice, Motion, Vector }
 import ./moves { Layout, Symmetry }
-import ./patch { Patch, Stretch }
+import ./patch { Patch, Stretch, along, is_stored }
 import ./runs { PackedRun, Run }
 import ./sizes { RepeatSize }
+import ./tiling { spot }
 
 // Row y of the lattice's cell has the runs from row_starts[y] up to row_starts[y + 1]. There are
 // only a few for each row, so the table grows with the repeat's side, and not with its area.
@@ -34,7 +35,7 @@ pub fn Folding.new(symmetry: Symmetry, width: Int, height: Int) -> Folding
     var x = 0
     while x < motions.lattice.width {
       stretch = patch.stretch_at(motions, Vector { x, y })
-      add_runs(edit table, stored, stretch)
+      add_runs(edit table, stored, stretch, y)
       x += stretch.size
     }
 
@@ -53,8 +54,15 @@ pub fn Folding.new(symmetry: Symmetry, width: Int, height: Int) -> Folding
   }
 }
 
-fn add_runs(edit table: List<PackedRun>, stored: Patch, stretch: Stretch) {
+fn add_runs(edit table: List<PackedRun>, stored: Patch, stretch: Stretch, row: Int) {
+  proved require stretch.is_right(stored.group, row)
+
   Stretch { x, size, source, direction } = stretch
+  prove every k in 0..size { is_stored(stored.group, along(source.spot(), direction, k)) } by {
+    patch.source_is_stored(stored.group, spot(x + k, row))
+  }
+
+  prove is_stored(stored.group, along(source.spot(), direction, 0))
   first = stored.index_of(source)
   if direction.y == 0 {
     table.push(Run { x, size, first, step: direction.x }.packed())
@@ -63,7 +71,10 @@ fn add_runs(edit table: List<PackedRun>, stored: Patch, stretch: Stretch) {
 
   var run = Run { x, size: 1, first, step: 1 }
   while run.x + run.size < x + size {
+    invariant run.x >= x and run.size >= 1
+
     offset = run.x + run.size - x
+    prove is_stored(stored.group, along(source.spot(), direction, offset))
     y = source.y + offset * direction.y
     index = stored.index_of(Vector { ..source, y })
     if not run.try_to_add(index) {
@@ -71,6 +82,7 @@ fn add_runs(edit table: List<PackedRun>, stored: Patch, stretch: Stretch) {
       run = Run { x: x + offset, size: 1, first: index, step: 1 }
     } else if run.size >= 3 and size - offset > 8 {
       // If the last three pixels are in one trapezoid, the rest of their column there follows them.
+      prove is_stored(stored.group, along(source.spot(), direction, offset - 2))
       steady = stored.steady_rows(Vector { ..source, y: y - 2 * direction.y }, direction.y)
       run.size += (steady - 3).clamp(0, size - offset - 1)
     }

@@ -4,7 +4,7 @@
 import ./group as groups { Group, Lattice, Vector, signed }
 import ./tiling { Spot, spot }
 
-part proofs/sources
+part proofs/places, proofs/sources
 
 // Pixels of one row of the cell, from `x` on. The stored pixels that they match lie in a straight
 // line, which starts at `source` and goes in `direction`.
@@ -125,37 +125,90 @@ pub type Patch {
   // The rows at which the outline has a corner, in order, including the first and the last.
   // Between two of them, the patch is made of trapezoids.
   corners: List<Int>,
+  pub readonly group: ProofOnly<Group>,
 }
+  claim @size == place(@group, 0, @group.lattice.height)
+  claim are_spans_before(@spans, @group, 0, @group.lattice.height)
+  claim @row_starts.size == @group.lattice.height + 1 and are_row_starts(@row_starts, @spans)
 
 pub fn Patch.new(group: Group) -> Patch {
+  claim identical(result.group, group)
+
   var spans = List<Span>(), row_starts: List<u32> = [0], size: Size = 0
   for y in 0..group.lattice.height {
+    invariant are_spans_before(spans, group, 0, y) and size == place(group, 0, y)
+    invariant row_starts.size == y + 1 and are_row_starts(row_starts, spans)
+
     var x = 0
     while x < group.lattice.width {
-      stretch = stretch_at(group, Vector { x, y })
-      if stretch.source == (Vector { x, y }) {
-        if edit spans.last() is some(last) and last.y == y and last.end() == x {
-          last.size += u16(stretch.size)
-        } else {
-          spans.push(Span { x: u16(x), y: u16(y), size: u16(stretch.size), first: u32(size) })
-        }
+      invariant 0 <= x <= group.lattice.width
+      invariant are_spans_before(spans, group, x, y) and size == place(group, x, y)
+      invariant are_row_starts(row_starts, spans)
 
+      stretch = stretch_at(group, Vector { x, y })
+      proof stretch_is_stored_or_not(stretch, group, y)
+      if stretch.source == (Vector { x, y }) {
+        span = Span { x: u16(x), y: u16(y), size: u16(stretch.size), first: u32(size) }
+        add_span(edit spans, span, proof_only(group))
         size += stretch.size
       }
 
       x += stretch.size
     }
 
+    prove place(group, 0, y + 1) == place(group, group.lattice.width, y)
     row_starts.push(u32(spans.size))
   }
 
-  var patch = Patch { spans, row_starts, size, corners: [] }
-  last = group.lattice.height - 1
-  for y in 0..=last {
-    if y == 0 or y == last or not patch.is_straight_at(y) { patch.corners.push(y) }
+  corners = corners_of(spans, row_starts)
+  Patch { spans, row_starts, size, corners, group: proof_only(group) }
+}
+
+// It joins the last span if that ends where it begins.
+inline fn add_span(edit spans: List<Span>, span: Span, group: ProofOnly<Group>) {
+  proved require are_spans_before(spans, group, span.x, span.y), span.is_right(group)
+  claim are_spans_before(spans, group, span.x + span.size, span.y)
+  claim spans.size >= old spans.size and every at in 0..spans.size {
+    spans[at].y == if at < old spans.size { (old spans)[at].y } else { span.y }
   }
 
-  patch
+  proof places_along_row(group, span.x, span.x + span.size, span.y, true)
+  if edit spans.last() is some(last) and last.y == span.y and last.end() == span.x {
+    last.size += span.size
+  } else {
+    spans.push(span)
+  }
+
+  prove every pixel: Spot {
+    if span.holds(pixel) { spans[spans.size - 1].holds(pixel) }
+  }
+
+  prove every pixel: Spot {
+    every at in 0..old spans.size {
+      if (old spans)[at].holds(pixel) { spans[at].holds(pixel) }
+    }
+  }
+}
+
+fn corners_of(spans: [Span], row_starts: [u32]) -> List<Int> {
+  var corners = List<Int>()
+  last = row_starts.size - 2
+  for y in 0..last + 1 {
+    if y == 0 or y == last or not is_straight_at(spans, row_starts, y) { corners.push(y) }
+  }
+
+  corners
+}
+
+// Whether each edge carries straight on from the row above this one to the row below.
+fn is_straight_at(spans: [Span], row_starts: [u32], y: Int) -> Bool {
+  above = spans[row_starts[y - 1]..row_starts[y]]
+  here = spans[row_starts[y]..row_starts[y + 1]]
+  below = spans[row_starts[y + 1]..row_starts[y + 2]]
+  above.size == here.size and below.size == here.size and here.size.all_below(at => {
+    Int(above[at].x) + below[at].x == 2 * Int(here[at].x)
+      and Int(above[at].size) + below[at].size == 2 * Int(here[at].size)
+  })
 }
 
 // Returns the spans of a row of the cell, from left to right.
@@ -167,29 +220,37 @@ pub inline fn Patch.spans_from(self, pixel: Vector) -> [Span] {
   spans[spans.partition_point(span => span.end() <= pixel.x)..]
 }
 
-// Whether each edge carries straight on from the row above this one to the row below.
-fn Patch.is_straight_at(self, y: Int) -> Bool {
-  (above, here, below) = (@row(y - 1), @row(y), @row(y + 1))
-  above.size == here.size and below.size == here.size and here.size.all_below(at => {
-    Int(above[at].x) + below[at].x == 2 * Int(here[at].x)
-      and Int(above[at].size) + below[at].size == 2 * Int(here[at].size)
-  })
-}
-
 // Returns which of its row's spans has a pixel that's stored.
 fn Patch.slot_of(self, pixel: Vector) -> Int {
+  proved require is_stored(@group, pixel.spot())
+  claim 0 <= result < @row_starts[pixel.y + 1] - @row_starts[pixel.y]
+  claim @spans[@row_starts[pixel.y] + result].holds(pixel.spot())
+
+  proof rows_are_in_order(self, pixel.y)
+  spec at = @spans.find_where(span => span.holds(pixel.spot())) else 0
+  prove @spans[at].holds(pixel.spot()) and @row_starts[pixel.y] <= at < @row_starts[pixel.y + 1]
+  prove every slot in 0..@row_starts[pixel.y + 1] - @row_starts[pixel.y] {
+    (@spans[@row_starts[pixel.y] + slot].x <= pixel.x) == (@row_starts[pixel.y] + slot <= at)
+  }
+
   @row(pixel.y).partition_point(span => span.x <= pixel.x) - 1
 }
 
 // Returns the index of a pixel that's stored.
 pub fn Patch.index_of(self, pixel: Vector) -> Int {
+  proved require is_stored(@group, pixel.spot())
+  claim result == place(@group, pixel.x, pixel.y)
+
   span = @row(pixel.y)[@slot_of(pixel)]
+  proof span_has_index(span, @group, pixel.spot())
   span.first + pixel.x - span.x
 }
 
 // Counts the pixels of a column that are in one trapezoid, starting at a stored pixel and going
 // down (1) or up (-1). A trapezoid's rows change in length evenly, so those pixels make one run.
 pub fn Patch.steady_rows(self, pixel: Vector, direction: Int) -> Int {
+  proved require is_stored(@group, pixel.spot())
+
   before = @corners.partition_point(y => if direction > 0 { y <= pixel.y } else { y < pixel.y })
   corner = @corners.get(if direction > 0 { before } else { before - 1 }) else return 1
 

@@ -1,0 +1,159 @@
+// Where each stored pixel goes in the patch, and how the spans record that.
+
+part of patch
+
+// Counts the stored pixels that come before (x, y) in reading order.
+pub spec fn place(group: Group, x: Int, y: Int) -> Int {
+  opaque
+
+  claim result >= 0
+  decreases (max(y, 0), max(x, 0))
+
+  if x > 0 {
+    return place(group, x - 1, y) + Int(is_stored(group, spot(x - 1, y)))
+  }
+
+  if y > 0 { place(group, group.lattice.width, y - 1) } else { 0 }
+}
+
+// Returns where any pixel of the plane is stored.
+pub spec fn index_for(group: Group, pixel: Spot) -> Int {
+  place(group, source_of(group, pixel).x, source_of(group, pixel).y)
+}
+
+pub proof fn places_along_row(group: Group, left: Int, right: Int, y: Int, are_stored: Bool) {
+  require 0 <= left <= right, every x in left..right { is_stored(group, spot(x, y)) == are_stored }
+  claim place(group, right, y) == place(group, left, y) + if are_stored { right - left } else { 0 }
+  decreases right - left
+
+  if left < right { places_along_row(group, left, right - 1, y, are_stored) }
+}
+
+proof fn places_grow(group: Group, x: Int, y: Int, later_x: Int, later_y: Int) {
+  require 0 <= x <= group.lattice.width, 0 <= y, 0 <= later_x
+  require y < later_y or (y == later_y and x <= later_x)
+  claim place(group, x, y) <= place(group, later_x, later_y)
+  decreases (later_y, later_x)
+
+  if x != later_x or y != later_y {
+    if later_x > 0 {
+      places_grow(group, x, y, later_x - 1, later_y)
+    } else {
+      places_grow(group, x, y, group.lattice.width, later_y - 1)
+    }
+  }
+}
+
+proof fn stored_is_passed(group: Group, pixel: Spot, x: Int, y: Int) {
+  require is_stored(group, pixel), precedes(pixel, spot(x, y)), x >= 0
+  claim place(group, pixel.x, pixel.y) < place(group, x, y)
+
+  prove place(group, pixel.x + 1, pixel.y) == place(group, pixel.x, pixel.y) + 1
+
+  places_grow(group, pixel.x + 1, pixel.y, x, y)
+}
+
+pub proof fn related_share_an_index(group: Group, a: Spot, b: Spot) {
+  claim group.pattern.relates(a, b) == (index_for(group, a) == index_for(group, b))
+
+  (first, second) = (source_of(group, a), source_of(group, b))
+  related_share_a_source(group, a, b)
+  source_is_stored(group, a)
+  source_is_stored(group, b)
+  if precedes(first, second) { stored_is_passed(group, first, second.x, second.y) }
+  if precedes(second, first) { stored_is_passed(group, second, first.x, first.y) }
+}
+
+pub proof fn index_is_in_patch(group: Group, pixel: Spot) {
+  claim 0 <= index_for(group, pixel) < place(group, 0, group.lattice.height)
+
+  source_is_stored(group, pixel)
+  stored_is_passed(group, source_of(group, pixel), 0, group.lattice.height)
+}
+
+pub spec fn Span.holds(self, pixel: Spot) -> Bool { pixel.y == @y and @x <= pixel.x < @x + @size }
+
+// Whether its pixels are all stored, from its first index on.
+pub spec fn Span.is_right(self, group: Group) -> Bool {
+  @size > 0
+    and @x + @size <= group.lattice.width
+    and @y < group.lattice.height
+    and @first == place(group, @x, @y)
+    and every x in @x..@x + @size { is_stored(group, spot(x, @y)) }
+}
+
+pub proof fn span_has_index(span: Span, group: Group, pixel: Spot) {
+  require span.is_right(group), span.holds(pixel)
+  claim is_stored(group, pixel) and index_for(group, pixel) == span.first + pixel.x - span.x
+
+  places_along_row(group, span.x, pixel.x, pixel.y, true)
+  prove is_stored(group, spot(pixel.x, span.y))
+}
+
+spec fn Span.ends_by(self, x: Int, y: Int) -> Bool { @y < y or (@y == y and @x + @size <= x) }
+
+// Returns the index at which a span starts, or would if there were one more.
+spec fn start_of(spans: [Span], at: Int) -> Int {
+  if 0 < at <= spans.size { spans[at - 1].first + spans[at - 1].size } else { 0 }
+}
+
+// Whether these are the spans of all that comes before (x, y), in order.
+spec fn are_spans_before(spans: [Span], group: Group, x: Int, y: Int) -> Bool {
+  start_of(spans, spans.size) == place(group, x, y)
+    and (every span in spans { span.is_right(group) and span.ends_by(x, y) })
+    and (every at, span in spans { span.first == start_of(spans, at) })
+    and are_in_order(spans)
+    and have_all_before(spans, group, x, y)
+}
+
+spec fn are_in_order(spans: [Span]) -> Bool {
+  every j in 0..spans.size {
+    every i in 0..j { spans[i].ends_by(spans[j].x, spans[j].y) }
+  }
+}
+
+spec fn have_all_before(spans: [Span], group: Group, x: Int, y: Int) -> Bool {
+  every pixel: Spot {
+    if is_stored(group, pixel) and precedes(pixel, spot(x, y)) {
+      any at in 0..spans.size { spans[at].holds(pixel) }
+    }
+  }
+}
+
+spec fn are_row_starts(row_starts: [u32], spans: [Span]) -> Bool {
+  every y, start in row_starts {
+    start <= spans.size and every at, span in spans { (at < start) == (span.y < y) }
+  }
+}
+
+proof fn stretch_is_stored_or_not(stretch: Stretch, group: Group, y: Int) {
+  require stretch.is_right(group, y)
+
+  spec are_stored = stretch.source.spot() == spot(stretch.x, y)
+  claim every x in stretch.x..stretch.x + stretch.size {
+    is_stored(group, spot(x, y)) == are_stored
+  }
+
+  claim place(group, stretch.x + stretch.size, y)
+    == place(group, stretch.x, y) + if are_stored { stretch.size } else { 0 }
+
+  prove every x in stretch.x..stretch.x + stretch.size {
+    is_stored(group, spot(x, y)) == are_stored
+  } by {
+    prove is_stored(group, spot(stretch.x + (x - stretch.x), y)) == are_stored
+  }
+
+  places_along_row(group, stretch.x, stretch.x + stretch.size, y, are_stored)
+}
+
+proof fn rows_are_in_order(patch: Patch, y: Int) {
+  require 0 <= y < patch.group.lattice.height
+  claim patch.row_starts[y] <= patch.row_starts[y + 1] <= patch.spans.size
+  claim every at, span in patch.spans {
+    (span.y == y) == (patch.row_starts[y] <= at < patch.row_starts[y + 1])
+  }
+
+  if patch.row_starts[y + 1] < patch.row_starts[y] {
+    prove patch.spans[patch.row_starts[y + 1]].y < y
+  }
+}
