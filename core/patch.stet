@@ -4,7 +4,7 @@
 import ./group as groups { Group, Lattice, Vector, signed }
 import ./tiling { Spot, spot }
 
-part proofs/places, proofs/sources
+part proofs/places, proofs/sources, proofs/trapezoids
 
 // Pixels of one row of the cell, from `x` on. The stored pixels that they match lie in a straight
 // line, which starts at `source` and goes in `direction`.
@@ -130,6 +130,7 @@ pub type Patch {
   claim @size == place(@group, 0, @group.lattice.height)
   claim are_spans_before(@spans, @group, 0, @group.lattice.height)
   claim @row_starts.size == @group.lattice.height + 1 and are_row_starts(@row_starts, @spans)
+  claim are_corners(@corners, @spans, @row_starts) and @corners.last() == @group.lattice.height - 1
 
 pub fn Patch.new(group: Group) -> Patch {
   claim identical(result.group, group)
@@ -191,9 +192,19 @@ inline fn add_span(edit spans: List<Span>, span: Span, group: ProofOnly<Group>) 
 }
 
 fn corners_of(spans: [Span], row_starts: [u32]) -> List<Int> {
+  proved require row_starts.size >= 2
+  claim are_corners(result, spans, row_starts) and result.last() == row_starts.size - 2
+
   var corners = List<Int>()
   last = row_starts.size - 2
   for y in 0..last + 1 {
+    invariant are_corners(corners, spans, row_starts) and (corners.size > 0) == (y > 0)
+    invariant if corners.last() is some(corner) {
+      corner < y
+        and (y <= last or corner == last)
+        and every row in corner + 1..y { is_straight(spans, row_starts, row) }
+    }
+
     if y == 0 or y == last or not is_straight_at(spans, row_starts, y) { corners.push(y) }
   }
 
@@ -202,6 +213,8 @@ fn corners_of(spans: [Span], row_starts: [u32]) -> List<Int> {
 
 // Whether each edge carries straight on from the row above this one to the row below.
 fn is_straight_at(spans: [Span], row_starts: [u32], y: Int) -> Bool {
+  claim if result { is_straight(spans, row_starts, y) }
+
   above = spans[row_starts[y - 1]..row_starts[y]]
   here = spans[row_starts[y]..row_starts[y + 1]]
   below = spans[row_starts[y + 1]..row_starts[y + 2]]
@@ -249,17 +262,42 @@ pub fn Patch.index_of(self, pixel: Vector) -> Int {
 // Counts the pixels of a column that are in one trapezoid, starting at a stored pixel and going
 // down (1) or up (-1). A trapezoid's rows change in length evenly, so those pixels make one run.
 pub fn Patch.steady_rows(self, pixel: Vector, direction: Int) -> Int {
-  proved require is_stored(@group, pixel.spot())
+  proved require is_stored(@group, pixel.spot()), direction.abs() == 1
+  claim every k in 0..result - 3 {
+    is_steady_column(@group, pixel.x, pixel.y + signed(direction, k), direction)
+  }
 
   before = @corners.partition_point(y => if direction > 0 { y <= pixel.y } else { y < pixel.y })
   corner = @corners.get(if direction > 0 { before } else { before - 1 }) else return 1
+  prove if direction > 0 { corner > pixel.y } else { corner < pixel.y }
+  prove @is_trapezoid(min(pixel.y, corner), max(pixel.y, corner))
 
   // The corner's own row is left out, since it may have other spans.
   slot = @slot_of(pixel)
-  (corner - pixel.y).abs().partition_point(offset => {
-    span = @row(pixel.y + offset * direction)[slot]
-    span.x <= pixel.x < span.end()
-  })
+  count = (corner - pixel.y).abs()
+    .partition_point(offset => { @has_column(pixel.x, pixel.y + offset * direction, slot) })
+
+  spec last = pixel.y + signed(direction, count - 1)
+  prove count == 0 or @span(last, slot).has_column(pixel.x)
+  prove @span(pixel.y, slot).has_column(pixel.x) and 0 <= slot < count_in(@row_starts, pixel.y)
+  prove every k in 0..count - 3 {
+    is_steady_column(@group, pixel.x, pixel.y + signed(direction, k), direction)
+  } by {
+    if direction > 0 {
+      trapezoid_is_steady(self, pixel.x, pixel.y, last, pixel.y + k, slot)
+    } else {
+      trapezoid_is_steady(self, pixel.x, last, pixel.y, pixel.y - k - 3, slot)
+    }
+  }
+
+  count
+}
+
+inline fn Patch.has_column(self, x: Int, y: Int, slot: Int) -> Bool {
+  claim result == @span(y, slot).has_column(x)
+
+  span = @row(y)[slot]
+  span.x <= x < span.end()
 }
 
 // Returns the span that has the stored pixel with this index.
