@@ -1,12 +1,14 @@
 // Folds the whole plane onto the stored patch. Drawing, filling and expanding all go through this
 // one table of runs, so they can't disagree about which pixels match.
 
-import ./group { Group, Lattice, Motion, Vector }
-import ./moves { Layout, Symmetry }
-import ./patch { Patch, Stretch, along, is_stored }
+import ./group as groups { Group, Lattice, Motion, Vector, signed }
+import ./moves { Layout, Symmetry, supports }
+import ./patch { Patch, Stretch, along, index_for, is_steady_column, is_stored, place }
 import ./runs { PackedRun, Run }
 import ./sizes { RepeatSize }
-import ./tiling { spot }
+import ./tiling { Spot, Tiling, spot }
+
+part proofs/folding
 
 // Row y of the lattice's cell has the runs from row_starts[y] up to row_starts[y + 1]. There are
 // only a few for each row, so the table grows with the repeat's side, and not with its area.
@@ -24,19 +26,37 @@ pub type Folding {
   runs: List<PackedRun>,
   row_starts: List<u32>,
 }
+  claim @lattice == @patch.group.lattice
+  claim @row_starts.size == @lattice.height + 1 and are_rows(@runs, @row_starts, @patch.group)
+
+// Whether a pixel isn't beyond the edge of a border or a medallion.
+pub spec fn Folding.has(self, x: Int, y: Int) -> Bool {
+  (@layout is :wallpaper | :border or 0 <= x < @size.width)
+    and (@layout is :wallpaper | :upright_border or 0 <= y < @size.height)
+}
 
 pub fn Folding.new(symmetry: Symmetry, width: Int, height: Int) -> Folding
     fails sizes.UnworkableSize {
+  claim succeeds == supports(symmetry.moves, width, height)
+  claim if succeeds {
+    result.layout == symmetry.layout
+      and result.size.width == width
+      and result.size.height == height
+      and result.patch.group.pattern == Tiling { moves: symmetry.moves, width, height }
+  }
+
   size = sizes.check(symmetry.size_rule, width, height)
   motions = Group(symmetry.moves, size)
   stored = Patch(motions)
   var table = List<PackedRun>(), row_starts: List<u32> = [0]
   for y in 0..motions.lattice.height {
-    var x = 0
-    while x < motions.lattice.width {
-      stretch = patch.stretch_at(motions, Vector { x, y })
-      add_runs(edit table, stored, stretch, y)
-      x += stretch.size
+    invariant row_starts.size == y + 1 and row_starts[y] == table.size
+    invariant are_rows(table, row_starts, motions)
+
+    spec before = table
+    add_row(edit table, motions, stored, y)
+    prove every row in 0..y {
+      table[row_starts[row]..row_starts[row + 1]] == before[row_starts[row]..row_starts[row + 1]]
     }
 
     row_starts.push(u32(table.size))
@@ -54,41 +74,81 @@ pub fn Folding.new(symmetry: Symmetry, width: Int, height: Int) -> Folding
   }
 }
 
-fn add_runs(edit table: List<PackedRun>, stored: Patch, stretch: Stretch, row: Int) {
-  proved require stretch.is_right(stored.group, row)
+fn add_row(edit table: List<PackedRun>, group: Group, stored: Patch, y: Int) {
+  proved require identical(stored.group, group), 0 <= y < group.lattice.height
+  claim (old table).is_prefix_of(table)
+  claim is_row(table[old table.size..], group, y, group.lattice.width)
+
+  var x = 0
+  while x < group.lattice.width {
+    invariant 0 <= x <= group.lattice.width and (old table).is_prefix_of(table)
+    invariant is_row(table[old table.size..], group, y, x)
+
+    stretch = patch.stretch_at(group, Vector { x, y })
+    add_runs(edit table, stored, stretch, proof_only(Row { y, start: old table.size }))
+    x += stretch.size
+  }
+}
+
+// Which row of the cell is being added to the table, and where its runs start.
+spec data Row { y: Int, start: Size }
+
+fn add_runs(edit table: List<PackedRun>, stored: Patch, stretch: Stretch, row: ProofOnly<Row>) {
+  spec group = stored.group
+  proved require stretch.is_right(group, row.y)
+  proved require row.start <= table.size and is_row(table[row.start..], group, row.y, stretch.x)
+  claim (old table).is_prefix_of(table)
+  claim is_row(table[row.start..], group, row.y, stretch.x + stretch.size)
 
   Stretch { x, size, source, direction } = stretch
-  prove every k in 0..size { is_stored(stored.group, along(source.spot(), direction, k)) } by {
-    patch.source_is_stored(stored.group, spot(x + k, row))
-  }
-
-  prove is_stored(stored.group, along(source.spot(), direction, 0))
+  proof stretch_has_index(stretch, group, row.y, 0)
   first = stored.index_of(source)
   if direction.y == 0 {
-    table.push(Run { x, size, first, step: direction.x }.packed())
+    level = Run { x, size, first, step: direction.x }
+    proof level_stretch_is_a_run(stretch, level, group, row.y)
+    add_run(edit table, level, row, proof_only(group))
     return
   }
 
   var run = Run { x, size: 1, first, step: 1 }
   while run.x + run.size < x + size {
-    invariant run.x >= x and run.size >= 1
+    invariant x <= run.x and 1 <= run.size <= x + size - run.x and shows(run, group, row.y)
+    invariant (old table).is_prefix_of(table) and is_row(table[row.start..], group, row.y, run.x)
+    decreases x + size - run.x - run.size
 
     offset = run.x + run.size - x
-    prove is_stored(stored.group, along(source.spot(), direction, offset))
+    proof stretch_has_index(stretch, group, row.y, offset)
     y = source.y + offset * direction.y
     index = stored.index_of(Vector { ..source, y })
     if not run.try_to_add(index) {
-      table.push(run.packed())
+      add_run(edit table, run, row, proof_only(group))
       run = Run { x: x + offset, size: 1, first: index, step: 1 }
     } else if run.size >= 3 and size - offset > 8 {
       // If the last three pixels are in one trapezoid, the rest of their column there follows them.
-      prove is_stored(stored.group, along(source.spot(), direction, offset - 2))
+      proof stretch_has_index(stretch, group, row.y, offset - 2)
       steady = stored.steady_rows(Vector { ..source, y: y - 2 * direction.y }, direction.y)
-      run.size += (steady - 3).clamp(0, size - offset - 1)
+      more = (steady - 3).clamp(0, size - offset - 1)
+      proof run_carries_on(stretch, run, group, row.y, offset, more)
+      run.size += more
     }
   }
 
+  add_run(edit table, run, row, proof_only(group))
+}
+
+inline fn add_run(
+  edit table: List<PackedRun>,
+  run: Run,
+  row: ProofOnly<Row>,
+  group: ProofOnly<Group>,
+) {
+  proved require run.size > 0, shows(run, group, row.y)
+  proved require row.start <= table.size and is_row(table[row.start..], group, row.y, run.x)
+  claim (old table).is_prefix_of(table)
+  claim is_row(table[row.start..], group, row.y, run.x + run.size)
+
   table.push(run.packed())
+  prove table[row.start..] == (old table)[row.start..] + [run.packed()]
 }
 
 // Returns the rows from `top` up to `bottom` that aren't beyond the edge of a border or a
@@ -100,6 +160,12 @@ pub fn Folding.clip_rows(self, top: Int, bottom: Int) -> (Int, Int) {
 // Returns the part of a row, from `left` up to `right`, that isn't beyond the edge of a border or
 // a medallion. If there's none, the two ends are equal.
 pub fn Folding.clip(self, y: Int, left: Int, right: Int) -> (Int, Int) {
+  claim every x in min(left, result.0)..max(right, result.1) {
+    (result.0 <= x < result.1) == (left <= x < right and @has(x, y))
+  }
+
+  claim left > right or result.0 <= result.1
+
   if not @layout.repeats_down and not 0 <= y < @size.height { return (left, left) }
   if @layout.repeats_across { return (left, right) }
   start = max(left, 0)
@@ -109,9 +175,16 @@ pub fn Folding.clip(self, y: Int, left: Int, right: Int) -> (Int, Int) {
 
 // Returns the index in the patch of any pixel, or none if it's beyond the pattern's edge.
 pub fn Folding.index_at(self, x: Int, y: Int) -> Int? {
+  claim (result is not none) == @has(x, y)
+  claim if result is some(index) {
+    index == index_for(@patch.group, spot(x, y)) and 0 <= index < @patch.size
+  }
+
   (left, right) = @clip(y, x, x + 1)
   if left == right { return none }
   pixel = @lattice.reduce(Vector { x, y })
+  proof reduced_has_same_index(@patch.group, spot(x, y))
+  proof patch.index_is_in_patch(@patch.group, spot(x, y))
   run = @run_holding(pixel)
   run.index(pixel.x - run.x)
 }
@@ -120,7 +193,13 @@ pub fn Folding.index_at(self, x: Int, y: Int) -> Int? {
 pub inline fn Folding.row(self, y: Int) -> [PackedRun] { @runs[@row_starts[y]..@row_starts[y + 1]] }
 
 // Returns the whole of the run that has a pixel of the cell.
-pub fn Folding.run_holding(self, pixel: Vector) -> Run { @runs[@run_at(pixel)].unpacked() }
+pub fn Folding.run_holding(self, pixel: Vector) -> Run {
+  claim if @lattice.holds(pixel.spot()) {
+    result.x <= pixel.x < result.x + result.size and shows(result, @patch.group, pixel.y)
+  }
+
+  @runs[@run_at(pixel)].unpacked()
+}
 
 // Visits the runs that make up `size` pixels of a row, from left to right. They start at a pixel
 // of the cell, and may carry on past its right edge, so each run's x counts from `start`.
@@ -138,6 +217,12 @@ pub inline fn Folding.each_run(self, start: Vector, size: Int, visit: fn(Run)) {
 
 // Returns the position in the table of the run that holds a pixel of the cell.
 fn Folding.run_at(self, pixel: Vector) -> Int {
+  claim if @lattice.holds(pixel.spot()) {
+    @row_starts[pixel.y] <= result < @row_starts[pixel.y + 1]
+      and @runs[result].holds(pixel.x)
+      and shows(@runs[result].unpacked(), @patch.group, pixel.y)
+  }
+
   first: Int = @row_starts[pixel.y]
   first + @runs[first + 1..@row_starts[pixel.y + 1]].partition_point(run => run.x <= pixel.x)
 }

@@ -9,7 +9,28 @@ pub data Run { x: Int, size: Int, first: Int, step: Int, bend: Int = 0 }
 
 // Returns the index of the pixel that's this far along the run.
 pub fn Run.index(self, offset: Int) -> Int {
+  claim result == @index_for(offset)
+
   @first + offset * @step + offset * (offset - 1) / 2 * @bend
+}
+
+// The same, for numbers of any size.
+pub spec fn Run.index_for(self, offset: Int) -> Int {
+  @first + offset * @step + pairs_in(offset) * @bend
+}
+
+spec fn pairs_in(n: Int) -> Int {
+  claim 2 * result == n * (n - 1)
+
+  n * (n - 1) / 2
+}
+
+// Any three of a run's indexes give the next.
+pub proof fn run_is_steady(run: Run, k: Int) {
+  claim run.index_for(k)
+    == 3 * run.index_for(k - 1) - 3 * run.index_for(k - 2) + run.index_for(k - 3)
+
+  prove pairs_in(k) == 3 * pairs_in(k - 1) - 3 * pairs_in(k - 2) + pairs_in(k - 3)
 }
 
 // If the run goes along a row of the patch, either way, returns the index at which that part of the
@@ -43,6 +64,11 @@ pub inline fn Run.between(self, left: Int, right: Int) -> Run {
 
 // Adds a pixel at the end, unless its index doesn't carry on from the others.
 pub fn Run.try_to_add(edit self, index: Int) -> Bool {
+  proved require @size >= 1
+  claim @x == old @x and @size == old @size + Int(result)
+  claim every k in 0..old @size { @index_for(k) == (old self).index_for(k) }
+  claim if result { @index_for(old @size) == index }
+
   if @size == 1 {
     @step = index - @first
   } else if @size == 2 {
@@ -59,6 +85,8 @@ pub fn Run.try_to_add(edit self, index: Int) -> Bool {
 pub data PackedRun { x: u16, size: u16, first: i32, step: i32, bend: i32 }
 
 pub fn Run.packed(self) -> PackedRun {
+  claim result.unpacked() == self
+
   PackedRun { x: u16(@x), size: u16(@size), first: i32(@first), step: i32(@step), bend: i32(@bend) }
 }
 
