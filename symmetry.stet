@@ -14,6 +14,7 @@ import ./core/plane
 import ./core/presets
 import ./core/sheet
 import ./core/sizes
+import ./core/tiling { Tiling }
 
 pub type Area = plane.Area
 pub type Axis = moves.Axis
@@ -56,6 +57,24 @@ pub fn nearest_size(symmetry: Symmetry, width: Int, height: Int) -> RepeatSize {
 // A pattern that can be drawn on. It stores one color for each set of pixels that have to match.
 pub type Canvas { folding: Folding, blocks: Blocks, colors: List<Color>, painter: Painter }
   claim @colors.size == @folding.patch.size and @colors.size == @painter.patch_size()
+  // Drawing only ever changes the stored colors, and not where a pixel is stored.
+  claim every method { identical(@folding, old @folding) }
+
+// These are for claims. proved.stet has the main ones.
+internal spec fn Canvas.folded(self) -> Folding { @folding }
+internal spec fn Canvas.tiling(self) -> Tiling { @folding.patch.group.pattern }
+internal spec fn Canvas.has(self, point: Point) -> Bool { @folding.has(point.x, point.y) }
+
+internal spec fn Canvas.relates(self, a: Point, b: Point) -> Bool {
+  @tiling().relates(plane.spot_of(a), plane.spot_of(b))
+}
+
+spec fn Canvas.is_made_for(self, symmetry: Symmetry, width: Int, height: Int) -> Bool {
+  @folding.layout == symmetry.layout
+    and @tiling().moves == symmetry.moves
+    and @tiling().width == width
+    and @tiling().height == height
+}
 
 // A saved patch doesn't have as many colors as its symmetry and size call for.
 pub data WrongPatchSize { expected: Size, found: Size }
@@ -71,8 +90,7 @@ pub fn Canvas.new(symmetry: Symmetry, width: Int, height: Int, background: Color
     fails UnworkableSize {
   claim succeeds == moves.supports(symmetry.moves, width, height)
   claim if succeeds {
-    result.repeat_size().width == width
-      and result.repeat_size().height == height
+    result.is_made_for(symmetry, width, height)
       and every color in result.patch() { color == background }
   }
 
@@ -107,9 +125,7 @@ pub fn Canvas.from_patch(
   }
 
   claim if succeeds {
-    result.repeat_size().width == width
-      and result.repeat_size().height == height
-      and result.patch() == old colors
+    result.is_made_for(symmetry, width, height) and result.patch() == old colors
   }
 
   folded = Folding(symmetry, width, height)
@@ -120,7 +136,11 @@ pub fn Canvas.from_patch(
   Canvas { colors, blocks: Blocks(folded), painter: Painter(folded), folding: folded }
 }
 
-pub fn Canvas.repeat_size(self) -> RepeatSize { @folding.size }
+pub fn Canvas.repeat_size(self) -> RepeatSize {
+  claim result.width == @tiling().width and result.height == @tiling().height
+
+  @folding.size
+}
 
 // Returns the stored colors: those of the repeat in reading order, leaving out each pixel that has
 // to match an earlier one.
@@ -128,10 +148,20 @@ pub fn Canvas.patch(self) -> [Color] { @colors }
 
 // Returns where a pixel is stored in the patch, or none if it's beyond the edge of a border or a
 // medallion. Two pixels have to match exactly when they're stored in the same place.
-pub fn Canvas.patch_index(self, point: Point) -> Int? { @folding.index_at(point.x, point.y) }
+pub fn Canvas.patch_index(self, point: Point) -> Int? {
+  claim never panics
+  claim (result is not none) == @has(point)
+  claim if result is some(index) { 0 <= index < @patch().size }
+
+  @folding.index_at(point.x, point.y)
+}
 
 // Returns none for a pixel that's beyond the edge of a border or a medallion.
-pub fn Canvas.color_at(self, point: Point) -> Color? { @colors[try @patch_index(point)] }
+pub fn Canvas.color_at(self, point: Point) -> Color? {
+  claim never panics
+
+  @colors[try @patch_index(point)]
+}
 
 // Paints the pixels whose centers are within radius + 1/2 of this one's, and all their copies.
 pub fn Canvas.disk(edit self, center: Point, radius: Radius, paint: Color) {

@@ -27,6 +27,11 @@ pub type Folding {
   row_starts: List<u32>,
 }
   claim @lattice == @patch.group.lattice
+  claim @size.width == @patch.group.pattern.width and @size.height == @patch.group.pattern.height
+  claim supports(@patch.group.pattern.moves, @size.width, @size.height)
+  claim every move in @patch.group.pattern.moves {
+    not move.leaves(@layout) and not move.upends(@layout)
+  }
   claim @row_starts.size == @lattice.height + 1 and are_rows(@runs, @row_starts, @patch.group)
 
 // Whether a pixel isn't beyond the edge of a border or a medallion.

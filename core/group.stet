@@ -100,6 +100,7 @@ pub type Group {
   claim @lattice.suits(@pattern) and every motion in @motions { motion.suits(@pattern) }
   claim is_complete(@motions, @lattice, @pattern)
   claim 1 <= @motions.size <= 8 and @motions[0] == identity
+  claim @lattice.width <= @pattern.width and @lattice.height <= @pattern.height
 
 pub fn Group.new(moves: [Move], size: RepeatSize) -> Group {
   spec pattern = Tiling { moves, width: size.width, height: size.height }
@@ -133,6 +134,7 @@ pub fn Group.new(moves: [Move], size: RepeatSize) -> Group {
   }
 
   proof at_most_eight(motions)
+  proof cell_is_no_larger(lattice, size.width, size.height)
   proof closed_is_complete(motions, lattice, pattern)
   put_rows_first(edit motions)
   spec found = motions

@@ -63,7 +63,9 @@ pub type Symmetry {
     @size_rule.allows(width, height) == supports(@moves, width, height)
   }
 
-pub spec fn SizeRule.allows(self, width: Int, height: Int) -> Bool {
+  claim every move in @moves { not move.leaves(@layout) and not move.upends(@layout) }
+
+internal spec fn SizeRule.allows(self, width: Int, height: Int) -> Bool {
   width % @width_step == 0 and height % @height_step == 0 and (width == height or not @is_square)
 }
 
@@ -75,7 +77,7 @@ pub spec fn supports(moves: [Move], width: Int, height: Int) -> Bool {
 }
 
 // Whether the move takes each pixel of such a repeat to a pixel.
-pub spec fn Move.fits(self, width: Int, height: Int) -> Bool {
+internal spec fn Move.fits(self, width: Int, height: Int) -> Bool {
   match self {
     :mirror(axis) => axis is :vertical | :horizontal or width == height
     :half_turn => true
@@ -89,7 +91,9 @@ pub spec fn Move.fits(self, width: Int, height: Int) -> Bool {
   }
 }
 
-pub spec fn Fraction.is_whole_in(self, side: Int) -> Bool { side * @numerator % @denominator == 0 }
+internal spec fn Fraction.is_whole_in(self, side: Int) -> Bool {
+  side * @numerator % @denominator == 0
+}
 
 // The pattern also has each symmetry that follows from these moves. For example, two mirrors at
 // right angles make a half turn.
@@ -103,10 +107,6 @@ pub fn Symmetry.new(layout: Layout, moves: [Move]) -> Symmetry fails BadSymmetry
     every width: Side, height: Side { not supports(moves, width, height) }
   }
 
-  claim if succeeds {
-    every move in moves { not move.leaves(layout) and not move.upends(layout) }
-  }
-
   for at, move in moves {
     (across, down) = move.offset()
     if across.numerator != 0 and not layout.repeats_across { fail :slides_off_edge(at) }
@@ -118,7 +118,7 @@ pub fn Symmetry.new(layout: Layout, moves: [Move]) -> Symmetry fails BadSymmetry
 }
 
 // Whether the move slides in a direction in which the layout ends.
-pub spec fn Move.leaves(self, layout: Layout) -> Bool {
+internal spec fn Move.leaves(self, layout: Layout) -> Bool {
   match self {
     :slide(across, down) | :glide(_, across, down) => {
       (across.numerator != 0 and layout is :upright_border | :medallion)
@@ -129,7 +129,7 @@ pub spec fn Move.leaves(self, layout: Layout) -> Bool {
 }
 
 // Whether the layout is a border, and the move would turn it on its side.
-pub spec fn Move.upends(self, layout: Layout) -> Bool {
+internal spec fn Move.upends(self, layout: Layout) -> Bool {
   layout is :border | :upright_border and match self {
     :mirror(axis) | :glide(axis, _, _) => axis is :diagonal | :antidiagonal
     else => self is :quarter_turn

@@ -16,6 +16,11 @@ pub spec fn Spot.times(self, n: Int) -> Spot { spot(@x * n, @y * n) }
 // Some moves, and the size of the repeat that they're made in.
 pub spec data Tiling { moves: List<Move>, width: Side, height: Side }
 
+// Whether a pixel is in the repeat at the origin.
+pub spec fn Tiling.holds(self, pixel: Spot) -> Bool {
+  0 <= pixel.x < @width and 0 <= pixel.y < @height
+}
+
 // Returns where a move takes a pixel.
 pub spec fn Tiling.moved(self, move: Move, pixel: Spot) -> Spot {
   match move {

@@ -137,3 +137,16 @@ pub proof fn reduced_has_same_index(group: Group, pixel: Spot) {
   groups.reduced_is_related(group.lattice, group.pattern, pixel)
   patch.related_share_an_index(group, pixel, group.lattice.reduced(pixel))
 }
+
+pub proof fn move_stays_inside(folding: Folding, at: Int, pixel: Spot) {
+  spec pattern = folding.patch.group.pattern
+
+  require 0 <= at < pattern.moves.size
+
+  spec moved = pattern.moved(pattern.moves[at], pixel)
+  claim folding.has(moved.x, moved.y) == folding.has(pixel.x, pixel.y)
+
+  move = pattern.moves[at]
+  prove move.fits(pattern.width, pattern.height)
+  prove not move.leaves(folding.layout) and not move.upends(folding.layout)
+}

@@ -111,6 +111,24 @@ proof fn finer_has_slide(fine: Lattice, coarse: Lattice, slide: Spot) {
   cell_is_reduced(fine, spot(0, 0))
 }
 
+proof fn cell_is_no_larger(lattice: Lattice, width: Int, height: Int) {
+  require width > 0, height > 0, lattice.has(spot(width, 0)), lattice.has(spot(0, height))
+  claim lattice.width <= width and lattice.height <= height
+
+  if lattice.width > width { cell_is_reduced(lattice, spot(width, 0)) }
+  if lattice.height > height { cell_is_reduced(lattice, spot(0, height)) }
+}
+
+// Reducing a pixel that's below and to the right of the origin never makes it later.
+pub proof fn reduced_is_no_later(lattice: Lattice, pixel: Spot) {
+  require pixel.x >= 0, pixel.y >= 0
+
+  spec reduced = lattice.reduced(pixel)
+  claim reduced.y < pixel.y or (reduced.y == pixel.y and reduced.x <= pixel.x)
+
+  if pixel.y < lattice.height { reduced_by(lattice, pixel, pixel.x / lattice.width, 0) }
+}
+
 // Whether each of the lattice's slides leaves the pattern as it is.
 pub spec fn Lattice.suits(self, pattern: Tiling) -> Bool {
   pattern.has_slide(@across()) and pattern.has_slide(@down())

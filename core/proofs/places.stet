@@ -71,6 +71,59 @@ pub proof fn index_is_in_patch(group: Group, pixel: Spot) {
   stored_is_passed(group, source_of(group, pixel), 0, group.lattice.height)
 }
 
+// Searches back from (x, y) for the stored pixel that has this index.
+pub spec fn stored_at(group: Group, index: Int, x: Int, y: Int) -> Spot {
+  decreases (max(y, 0), max(x, 0))
+
+  if x > 0 {
+    if place(group, x - 1, y) <= index { spot(x - 1, y) } else { stored_at(group, index, x - 1, y) }
+  } else {
+    if y > 0 { stored_at(group, index, group.lattice.width, y - 1) } else { spot(0, 0) }
+  }
+}
+
+pub proof fn place_is_used(group: Group, index: Int, x: Int, y: Int) {
+  require 0 <= index < place(group, x, y)
+
+  spec pixel = stored_at(group, index, x, y)
+  claim is_stored(group, pixel) and index_for(group, pixel) == index
+
+  decreases (max(y, 0), max(x, 0))
+
+  if x <= 0 {
+    place_is_used(group, index, group.lattice.width, y - 1)
+  } else if place(group, x - 1, y) > index {
+    place_is_used(group, index, x - 1, y)
+  }
+}
+
+pub proof fn first_of_set_is_stored_later(group: Group, earlier: Spot, pixel: Spot) {
+  spec pattern = group.pattern
+
+  require pattern.holds(earlier), pattern.holds(pixel), precedes(earlier, pixel)
+  require every other: Spot {
+    if pattern.holds(other) and precedes(other, pixel) { not pattern.relates(pixel, other) }
+  }
+
+  claim index_for(group, earlier) < index_for(group, pixel)
+
+  source_is_no_later(group, earlier)
+  source_is_no_later(group, pixel)
+  source_is_related(group, pixel)
+  prove source_of(group, pixel) == pixel
+  source_is_stored(group, earlier)
+  stored_is_passed(group, source_of(group, earlier), pixel.x, pixel.y)
+}
+
+proof fn source_is_no_later(group: Group, pixel: Spot) {
+  require pixel.x >= 0, pixel.y >= 0
+  claim not precedes(pixel, source_of(group, pixel))
+
+  groups.reduced_is_related(group.lattice, group.pattern, pixel)
+  groups.reduced_is_no_later(group.lattice, pixel)
+  source_is_first(group, pixel, group.lattice.reduced(pixel))
+}
+
 pub spec fn Span.holds(self, pixel: Spot) -> Bool { pixel.y == @y and @x <= pixel.x < @x + @size }
 
 // Whether its pixels are all stored, from its first index on.

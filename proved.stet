@@ -1,0 +1,64 @@
+// The package's first promises, for every canvas, whatever has been drawn on it.
+// core/tiling.stet says which pixels a symmetry relates.
+
+import ./core/folding
+import ./core/patch { precedes }
+import ./core/plane { spot_of }
+import ./core/tiling { Spot }
+import ./symmetry { Canvas, Point }
+
+pub proof fn related_pixels_are_equal(canvas: Canvas, a: Point, b: Point) {
+  require canvas.has(a), canvas.has(b), canvas.relates(a, b)
+  claim canvas.color_at(a) is not none and canvas.color_at(a) == canvas.color_at(b)
+
+  stored_together_just_if_related(canvas, a, b)
+}
+
+// The same for a single move, which also never takes a pixel over the edge of the pattern.
+pub proof fn each_move_keeps_colors(canvas: Canvas, at: Int, from: Point, to: Point) {
+  spec pattern = canvas.tiling()
+
+  require 0 <= at < pattern.moves.size,
+    spot_of(to) == pattern.moved(pattern.moves[at], spot_of(from))
+
+  claim canvas.color_at(from) == canvas.color_at(to)
+
+  tiling.step_relates(pattern, spot_of(from), spot_of(to))
+  folding.move_stays_inside(canvas.folded(), at, spot_of(from))
+  if canvas.has(from) { related_pixels_are_equal(canvas, from, to) }
+}
+
+pub proof fn stored_together_just_if_related(canvas: Canvas, a: Point, b: Point) {
+  require canvas.has(a), canvas.has(b)
+  claim (canvas.patch_index(a) == canvas.patch_index(b)) == canvas.relates(a, b)
+
+  patch.related_share_an_index(canvas.folded().patch.group, spot_of(a), spot_of(b))
+}
+
+// So the patch is as small as it can be, with one color for each set of related pixels.
+pub proof fn every_stored_color_is_shown(canvas: Canvas, index: Int) {
+  require 0 <= index < canvas.patch().size
+  claim any point: Point { canvas.patch_index(point) == index }
+
+  group = canvas.folded().patch.group
+  pixel = patch.stored_at(group, index, 0, group.lattice.height)
+  patch.place_is_used(group, index, 0, group.lattice.height)
+  prove canvas.patch_index(Point { x: pixel.x, y: pixel.y }) == index
+}
+
+// A pixel of the repeat that needn't match an earlier one is stored after all the earlier ones.
+pub proof fn patch_is_in_reading_order(canvas: Canvas, earlier: Point, point: Point) {
+  spec pattern = canvas.tiling()
+
+  require pattern.holds(spot_of(earlier)), pattern.holds(spot_of(point))
+  require precedes(spot_of(earlier), spot_of(point))
+  require every other: Spot {
+    if pattern.holds(other) and precedes(other, spot_of(point)) {
+      not pattern.relates(spot_of(point), other)
+    }
+  }
+
+  claim canvas.patch_index(earlier) is some(a) and canvas.patch_index(point) is some(b) and a < b
+
+  patch.first_of_set_is_stored_later(canvas.folded().patch.group, spot_of(earlier), spot_of(point))
+}
