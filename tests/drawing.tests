@@ -203,6 +203,37 @@ test "and a wide stroke that wavers" {
   }
 }
 
+// Returns a stroke that sweeps to and fro over a few rows, or over a few columns, which a turn
+// makes into rows. Each sweep may meet the last, lie inside it, or wrap around the repeat.
+fn sweeps(edit rng: random.Rng, setup: Setup) -> List<Point> {
+  is_level = rng.chance(0.7)
+  (x, y) = (rng.between(-20, setup.width + 20), rng.between(-3, setup.height + 3))
+  List.filled_by(rng.between(2, 6), _ => {
+    (long, short) = (rng.between(-setup.width / 2 - 150, setup.width / 2 + 150), rng.between(-2, 2))
+    if is_level { Point(x + long, y + short) } else { Point(x + short, y + long) }
+  })
+}
+
+test "and wide marks in any wide repeat" (recipe: Recipe, background: Color, seed: u64) {
+  set_time_limit(120s)
+  setup = recipe.wide_setup()
+  var canvas = Canvas(setup.symmetry, setup.width, setup.height, background), rng = random.new(seed)
+  var picture = Picture(setup.symmetry, setup.width, setup.height, _ => background)
+  for turn in 0..4 {
+    paint = Color.hex(u32(rng.below(1 << 24)), if rng.chance(0.4) { 255 } else { 90 })
+    path = sweeps(edit rng, setup)
+    (points, radius) = if turn == 1 {
+      (path[..1], rng.between(128, 140))
+    } else {
+      (path[..], rng.below(5))
+    }
+
+    canvas.stroke(points, radius, paint)
+    picture.stroke(points, radius, paint)
+    expect canvas.expand(Area { width: setup.width, height: setup.height }) == picture.pixels
+  }
+}
+
 // This is bench/session.stet, made small enough for the model.
 test "and a drawing app's session" {
   set_time_limit(120s)
@@ -276,6 +307,11 @@ test "a fill finds its way through any maze as the model's does" (recipe: Recipe
 
 test "and through a maze in any large repeat" (recipe: Recipe, seed: u64, wall_percent: u8) {
   expect_maze_like_model(recipe.large_setup(), seed, wall_percent % 45)
+}
+
+test "and in any wide one" (recipe: Recipe, seed: u64, wall_percent: u8) {
+  set_time_limit(120s)
+  expect_maze_like_model(recipe.wide_setup(), seed, wall_percent % 45)
 }
 
 test "and through a large one, whether it's open or dense" {

@@ -1,4 +1,4 @@
-// Generates symmetries with small repeats that suit them.
+// Generates symmetries with repeats that suit them.
 
 import ../core/moves { Axis, Fraction, Layout, Move, Symmetry }
 import ../core/presets { Preset }
@@ -21,7 +21,11 @@ pub type Choice =
   | slide(Offset, Offset)
   | glide(Axis, Offset, Offset)
 
-pub type Source = preset(Preset) | chosen(Layout, Choice?, Choice?, Choice?)
+pub type Source =
+  | preset(Preset)
+  | chosen(Layout, Choice?, Choice?, Choice?)
+  | many(Layout, [Choice; 7])
+
 pub type Wish = Int where 1 <= it <= 14
 pub data Recipe { source: Source, width: Wish, height: Wish }
 
@@ -32,13 +36,31 @@ pub fn Recipe.setup(self) -> Setup { @scaled_setup(1) }
 // Its rows are long enough for the loops that take many pixels at once.
 pub fn Recipe.large_setup(self) -> Setup { @scaled_setup(9) }
 
-fn Recipe.scaled_setup(self, scale: Int) -> Setup {
-  symmetry = match @source {
-    :preset(preset) => preset.symmetry()
-    :chosen(layout, a, b, c) => symmetry_of(layout, [a, b, c].filter_map(choice => choice))
+// Its rows can hold a piece of a mark that's 256 or more wide, which is folded in another way. It's
+// low unless it has to be square, to spare the model.
+pub fn Recipe.wide_setup(self) -> Setup {
+  symmetry = @symmetry()
+  if symmetry.size_rule.is_square {
+    return setup_near(symmetry, 260 + 5 * @width, 260 + 5 * @height)
   }
 
-  size = sizes.nearest(symmetry.size_rule, scale * @width, scale * @height)
+  setup_near(symmetry, 230 + 53 * @width, 3 * @height)
+}
+
+fn Recipe.scaled_setup(self, scale: Int) -> Setup {
+  setup_near(@symmetry(), scale * @width, scale * @height)
+}
+
+fn Recipe.symmetry(self) -> Symmetry {
+  match @source {
+    :preset(preset) => preset.symmetry()
+    :chosen(layout, a, b, c) => symmetry_of(layout, [a, b, c].filter_map(choice => choice))
+    :many(layout, choices) => symmetry_of(layout, choices)
+  }
+}
+
+fn setup_near(symmetry: Symmetry, width: Int, height: Int) -> Setup {
+  size = sizes.nearest(symmetry.size_rule, width, height)
   Setup { symmetry, width: size.width, height: size.height }
 }
 

@@ -106,6 +106,12 @@ test "so does any area of a large repeat" (
   expect_sheet_like_model(recipe.large_setup(), Area { x, y, width, height })
 }
 
+test "and any area of a wide one" (recipe: Recipe, x: i16, y: i16, width: u8, height: Wide) {
+  set_time_limit(120s)
+  area = Area { x: x / 64, y: y / 64, width: 4 * Int(width), height }
+  expect_sheet_like_model(recipe.wide_setup(), area)
+}
+
 test "a turned repeat does, whichever row of a band the area starts or ends at" {
   preset = each(Preset.p4, Preset.p4m, Preset.p4g, Preset.c4, Preset.d4)
   side = if preset == :p4g { 150 } else { 99 }
