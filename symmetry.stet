@@ -12,6 +12,7 @@ import ./core/moves
 import ./core/painter { Painter }
 import ./core/plane
 import ./core/presets
+import ./core/region { Region }
 import ./core/sheet
 import ./core/sizes
 import ./core/tiling { Tiling }
@@ -188,7 +189,12 @@ pub fn Canvas.stroke(edit self, points: [Point], radius: Radius, paint: Color) {
 // left, right, up and down, as far as it would on an endless sheet. Beyond the edge of a border or
 // a medallion, there's nothing to fill.
 pub fn Canvas.fill(edit self, start: Point, paint: Color) {
-  if @patch_index(start) is some(index) { flood.fill(@folding, edit @colors, index, paint) }
+  spec region = Region { folding: old @folding, colors: old @colors, start: plane.spot_of(start) }
+  claim every i, pixel in @colors {
+    pixel == region.colors[i] or (region.has(i) and pixel == paint.over(region.colors[i]))
+  }
+
+  flood.fill(@folding, edit @colors, start, paint)
 }
 
 // Returns an area's pixels, a row at a time. Any beyond the pattern's edge are clear. A large area

@@ -206,6 +206,23 @@ pub fn Folding.run_holding(self, pixel: Vector) -> Run {
   @runs[@run_at(pixel)].unpacked()
 }
 
+// Returns the run that starts at any pixel of the plane, and is at most this long.
+pub inline fn Folding.run_from(self, x: Int, y: Int, most: Int) -> Run {
+  proved require most > 0
+  claim result.x == x and 0 < result.size <= most and shows(result, @patch.group, y)
+
+  pixel = @lattice.reduce(Vector { x, y })
+  part = @run_holding(pixel).between(pixel.x, pixel.x + most)
+  prove every at in x..x + part.size {
+    part.index_for(at - x) == index_for(@patch.group, spot(at, y))
+  } by {
+    prove part.index_for(at - x) == index_for(@patch.group, spot(pixel.x + at - x, pixel.y))
+    slid_has_same_index(@patch.group, spot(x, y), spot(at - x, 0))
+  }
+
+  Run { ..part, x }
+}
+
 // Visits the runs that make up `size` pixels of a row, from left to right. They start at a pixel
 // of the cell, and may carry on past its right edge, so each run's x counts from `start`.
 pub inline fn Folding.each_run(self, start: Vector, size: Int, visit: fn(Run)) {

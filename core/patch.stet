@@ -229,7 +229,16 @@ inline fn Patch.row(self, y: Int) -> [Span] { @spans[@row_starts[y]..@row_starts
 
 // Returns the spans of a pixel's row, leaving out those that are all to its left.
 pub inline fn Patch.spans_from(self, pixel: Vector) -> [Span] {
+  proved require 0 <= pixel.y < @group.lattice.height
+  claim every span in result {
+    span.is_right(@group) and span.y == pixel.y and span.end() > pixel.x
+  }
+
+  claim are_in_order(result)
+
   spans = @row(pixel.y)
+  proof rows_are_in_order(self, pixel.y)
+  prove are_in_order(spans) and every span in spans { span.is_right(@group) and span.y == pixel.y }
   spans[spans.partition_point(span => span.end() <= pixel.x)..]
 }
 
@@ -302,5 +311,8 @@ inline fn Patch.has_column(self, x: Int, y: Int, slot: Int) -> Bool {
 
 // Returns the span that has the stored pixel with this index.
 pub fn Patch.span_holding(self, index: Int) -> Span {
+  proved require 0 <= index < @size
+  claim result.is_right(@group) and result.first <= index < result.first + result.size
+
   @spans[@spans.partition_point(span => span.first <= index) - 1]
 }

@@ -155,31 +155,80 @@ pub inline fn copy_reversed(from: [Color], edit to: [Color]) {
 }
 
 inline fn matches(row: Lanes, color: Color) -> u16 {
+  claim every k in 0..lanes { is_chosen(result, k) == (unpacked(row[k]) == color) }
+
+  prove every k in 0..lanes { packed(unpacked(row[k])) == row[k] }
   masks.bitmask_x16(k => row[k] == packed(color))
 }
 
 // Returns the position of the first pixel from `start` up to `end` that's this color, or else
 // `end`.
 pub inline fn find_color(pixels: [Color], start: Int, end: Int, color: Color) -> Int {
+  proved require 0 <= start <= end <= pixels.size
+
   search(pixels, start, end, color, true)
 }
 
 // Does the same for the first that isn't this color.
 pub inline fn skip_color(pixels: [Color], start: Int, end: Int, color: Color) -> Int {
+  proved require 0 <= start <= end <= pixels.size
+
   search(pixels, start, end, color, false)
 }
 
 inline fn search(pixels: [Color], start: Int, end: Int, color: Color, is_wanted: Bool) -> Int {
+  proved require 0 <= start <= end <= pixels.size
+  claim start <= result <= end and (result == end or (pixels[result] == color) == is_wanted)
+  claim every i in start..result { (pixels[i] == color) != is_wanted }
+
   var at = start
   while at < end and at + lanes <= pixels.size {
+    invariant start <= at <= pixels.size
+      and every i in start..at { (pixels[i] == color) != is_wanted }
+
     same = matches(load(pixels, at), color)
     found = if is_wanted { same } else { ~same }
+    prove every i in at..at + lanes {
+      is_chosen(found, i - at) == ((pixels[i] == color) == is_wanted)
+    }
+
+    proof zeros_at_the_ends(found)
     if found != 0 { return min(at + found.trailing_zeros(), end) }
     at += lanes
   }
 
-  while at < end and is_same(pixels[at], color) != is_wanted { at += 1 }
+  while at < end and is_same(pixels[at], color) != is_wanted {
+    invariant start <= at <= pixels.size
+      and every i in start..at { (pixels[i] == color) != is_wanted }
+
+    at += 1
+  }
+
   min(at, end)
+}
+
+proof fn zeros_at_the_ends(mask: u16) {
+  claim every k in 0..mask.trailing_zeros() { not is_chosen(mask, k) }
+  claim every k in lanes - mask.leading_zeros()..lanes { not is_chosen(mask, k) }
+  claim (mask == 0) == (mask.trailing_zeros() == lanes)
+    and (mask == 0) == (mask.leading_zeros() == lanes)
+  claim mask == 0 or is_chosen(mask, mask.trailing_zeros())
+  claim mask == 0 or is_chosen(mask, lanes - 1 - mask.leading_zeros())
+}
+
+// Whether the pixels from `start` up to `end` have gone from one color to another, and no others
+// have changed.
+pub spec fn is_recolored(
+  after: [Color],
+  before: [Color],
+  start: Int,
+  end: Int,
+  from: Color,
+  to: Color,
+) -> Bool {
+  after.size == before.size and every i in 0..after.size {
+    if start <= i < end { before[i] == from and after[i] == to } else { after[i] == before[i] }
+  }
 }
 
 // Changes pixels from one color to another, going right from `start` until one is of another color
@@ -193,13 +242,22 @@ pub inline fn recolor_from(
   to: Color,
   next_row: Int,
 ) -> Int {
+  proved require 0 <= start <= end <= pixels.size
+  claim start <= result <= end and (result == end or pixels[result] != from)
+  claim is_recolored(pixels, old pixels, start, result, from, to)
+
   var at = start
   while at + lanes <= pixels.size {
+    invariant start <= at <= end and is_recolored(pixels, old pixels, start, at, from, to)
+
     pixels.prefetch(at + next_row)
     row = load(pixels, at)
     found = matches(row, from)
+    prove every i in at..at + lanes { is_chosen(~found, i - at) == (pixels[i] != from) }
+    proof zeros_at_the_ends(~found)
     if found != 0xffff or at + lanes >= end {
       count = min((~found).trailing_zeros(), end - at)
+      prove every k in 0..lanes { is_chosen(u16((1 << count) - 1), k) == (k < count) }
       store(edit pixels, at, select(u16((1 << count) - 1), [packed(to); lanes], row))
       return at + count
     }
@@ -209,6 +267,8 @@ pub inline fn recolor_from(
   }
 
   while at < end and is_same(pixels[at], from) {
+    invariant start <= at <= end and is_recolored(pixels, old pixels, start, at, from, to)
+
     pixels[at] = to
     at += 1
   }
@@ -225,17 +285,33 @@ pub inline fn recolor_before(
   from: Color,
   to: Color,
 ) -> Int {
+  proved require 0 <= start <= end <= pixels.size
+  claim start <= result <= end and (result == start or pixels[result - 1] != from)
+  claim is_recolored(pixels, old pixels, result, end, from, to)
+
   var at = end
   while at >= lanes {
+    invariant start <= at <= end and is_recolored(pixels, old pixels, at, end, from, to)
+    decreases at
+
     row = load(pixels, at - lanes)
-    count = min((~matches(row, from)).leading_zeros(), at - start)
+    others = ~matches(row, from)
+    prove every i in at - lanes..at { is_chosen(others, i - at + lanes) == (pixels[i] != from) }
+    proof zeros_at_the_ends(others)
+    count = min(others.leading_zeros(), at - start)
     if count == 0 { return at }
+    prove every k in 0..lanes {
+      is_chosen(u16.wrap(0xffff_0000 >> count), k) == (k >= lanes - count)
+    }
+
     store(edit pixels, at - lanes, select(u16.wrap(0xffff_0000 >> count), [packed(to); lanes], row))
     at -= count
     if count < lanes { return at }
   }
 
   while at > start and is_same(pixels[at - 1], from) {
+    invariant start <= at <= end and is_recolored(pixels, old pixels, at, end, from, to)
+
     pixels[at - 1] = to
     at -= 1
   }

@@ -52,6 +52,9 @@ pub inline fn Run.each_index(self, visit: fn(Int, Int)) {
 
 // Returns the part of the run that's from `left` up to `right`.
 pub inline fn Run.between(self, left: Int, right: Int) -> Run {
+  claim result.x == max(@x, left) and result.x + result.size == min(@x + @size, right)
+  claim every k in 0..result.size { result.index_for(k) == @index_for(k + result.x - @x) }
+
   skipped = max(left - @x, 0)
   Run {
     x: @x + skipped,

@@ -138,6 +138,15 @@ pub proof fn reduced_has_same_index(group: Group, pixel: Spot) {
   patch.related_share_an_index(group, pixel, group.lattice.reduced(pixel))
 }
 
+proof fn slid_has_same_index(group: Group, pixel: Spot, step: Spot) {
+  claim index_for(group, group.lattice.reduced(pixel).plus(step))
+    == index_for(group, pixel.plus(step))
+
+  groups.reduced_first(group.lattice, pixel, step)
+  reduced_has_same_index(group, group.lattice.reduced(pixel).plus(step))
+  reduced_has_same_index(group, pixel.plus(step))
+}
+
 pub proof fn move_stays_inside(folding: Folding, at: Int, pixel: Spot) {
   spec pattern = folding.patch.group.pattern
 

@@ -159,7 +159,7 @@ spec fn are_spans_before(spans: [Span], group: Group, x: Int, y: Int) -> Bool {
     and have_all_before(spans, group, x, y)
 }
 
-spec fn are_in_order(spans: [Span]) -> Bool {
+pub spec fn are_in_order(spans: [Span]) -> Bool {
   every j in 0..spans.size {
     every i in 0..j { spans[i].ends_by(spans[j].x, spans[j].y) }
   }
