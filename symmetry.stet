@@ -191,7 +191,7 @@ pub fn Canvas.stroke(edit self, points: [Point], radius: Radius, paint: Color) {
 pub fn Canvas.fill(edit self, start: Point, paint: Color) {
   spec region = Region { folding: old @folding, colors: old @colors, start: plane.spot_of(start) }
   claim every i, pixel in @colors {
-    pixel == region.colors[i] or (region.has(i) and pixel == paint.over(region.colors[i]))
+    pixel == if region.has(i) { paint.over(region.colors[i]) } else { region.colors[i] }
   }
 
   flood.fill(@folding, edit @colors, start, paint)

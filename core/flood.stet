@@ -8,14 +8,14 @@
 import ./color { Color }
 import ./folding { Folding }
 import ./group { Vector }
-import ./patch { Span }
+import ./patch { Span, is_stored }
 import ./pixels { is_same }
 import ./plane { Point, spot_of }
 import ./region as regions { Region, are_neighbors }
 import ./runs { Run }
-import ./tiling { Spot, spot }
+import ./tiling { Chain, Spot, spot }
 
-part proofs/flood
+part proofs/flood, proofs/reach
 
 // Pixels of row y, from `left` up to `right`, that are next to the region. The fill got there going
 // down (1) or up (-1), so the ones behind them are filled. A heading of 0 says nothing of those.
@@ -41,7 +41,7 @@ pub fn fill(folding: Folding, edit colors: [Color], start: Point, paint: Color) 
   spec region = Region { folding, colors: old colors, start: spot_of(start) }
   proved require colors.size == folding.patch.size
   claim every i in 0..colors.size {
-    colors[i] == (old colors)[i] or (region.has(i) and colors[i] == paint.over((old colors)[i]))
+    colors[i] == if region.has(i) { paint.over((old colors)[i]) } else { (old colors)[i] }
   }
 
   // The region is all one color, so one blend serves for all of it. A pixel that's been filled no
@@ -54,17 +54,28 @@ pub fn fill(folding: Folding, edit colors: [Color], start: Point, paint: Color) 
 
   proof regions.region_has_start(region)
   var flood = Flood { folding, target, filled, seeds: [u32(first)], region: proof_only(region) }
-  while flood.seeds.pop() is some(seed) {
+  prove flood.progress(colors).is_enclosed(no_gap())
+  while flood.seeds.last() is some(seed) {
     invariant identical(flood.region, region) and flood.filled == filled and flood.is_sound(colors)
+    invariant flood.probes.is_empty() and flood.progress(colors).is_enclosed(no_gap())
 
-    if not is_same(colors[seed], target) { continue }
+    spec before = flood.progress(colors)
+    if not is_same(colors[seed], target) {
+      _ = flood.seeds.pop()
+      proof enclosure_stays(flood.progress(colors), no_gap(), before, no_gap())
+      continue
+    }
+
     span = folding.patch.span_holding(seed)
     x = Int(seed) - span.first + span.x
     proof span_is_laid_out(region, span)
     prove region.index(spot(x, span.y)) == seed
     flood.add_probe(span.y, x, x + 1, 0)
+    proof enclosure_stays(flood.progress(colors), no_gap(), before, no_gap())
     flood.spread(edit colors)
   }
+
+  proof region_is_done(flood.progress(colors))
 }
 
 inline fn Flood.add_probe(edit self, y: Int, left: Int, right: Int, heading: i8) {
@@ -72,38 +83,58 @@ inline fn Flood.add_probe(edit self, y: Int, left: Int, right: Int, heading: i8)
 }
 
 simd fn Flood.spread(edit self, edit colors: [Color]) {
-  proved require @is_sound(colors)
-  claim @is_sound(colors)
+  proved require @is_sound(colors), @progress(colors).is_enclosed(no_gap())
+  claim @is_sound(colors) and @progress(colors).is_enclosed(no_gap()) and @probes.is_empty()
 
-  while @probes.pop() is some(probe) {
-    invariant @is_sound(colors)
+  while @probes.last() is some(probe) {
+    invariant @is_sound(colors) and @progress(colors).is_enclosed(no_gap())
 
+    spec before = @progress(colors)
+    _ = @probes.pop()
+    proof enclosure_stays(@progress(colors), probe.rest(probe.left), before, no_gap())
     @follow(edit colors, probe)
   }
 }
 
+spec fn Probe.rest(self, left: Int) -> Gap { Gap { y: @y, left, right: @right } }
+
 // Fills the probe's pixels that are stored where they are, and looks at the others.
 inline fn Flood.follow(edit self, edit colors: [Color], probe: Probe) {
-  proved require @is_sound(colors), are_fair_probes(@region, [probe])
-  claim @is_sound(colors)
+  proved require @is_sound(colors), @progress(colors).is_enclosed(probe.rest(probe.left))
+  proved require are_fair_probes(@region, [probe]), have_come_from_filled(@region, colors, [probe])
+  claim @is_sound(colors) and @progress(colors).is_enclosed(no_gap())
 
   var done: Int = probe.left
   if 0 <= probe.y < @folding.lattice.height {
     spans = @folding.patch.spans_from(Vector { x: done, y: probe.y })
     for at, span in spans {
-      invariant @is_sound(colors) and probe.left <= done <= probe.right
+      invariant @is_sound(colors) and @progress(colors).is_enclosed(probe.rest(done))
+      invariant probe.left <= done <= probe.right and only_fills(@region, colors, old colors)
       invariant every later in at..spans.size { done < spans[later].end() }
 
       if span.x >= probe.right { break }
-      if span.x > done { @look_outside(colors, done, probe.y, span.x - done) }
-      end = min(span.end(), probe.right)
+      start = max(done, span.x)
+      @skip_gap(colors, probe, done, start)
+      done = min(span.end(), probe.right)
       proof span_is_laid_out(@region, span)
-      @fill_in_span(edit colors, span, max(done, span.x), end, probe.heading)
-      done = end
+      @fill_in_span(edit colors, span, start, done, probe.heading, proof_only(probe.rest(start)))
+      proof gap_shrinks(@progress(colors), @progress(colors), probe.rest(start), done)
     }
   }
 
-  if done < probe.right { @look_outside(colors, done, probe.y, probe.right - done) }
+  @skip_gap(colors, probe, done, probe.right)
+  proof enclosure_stays(@progress(colors), no_gap(), @progress(colors), probe.rest(probe.right))
+}
+
+// Deals with a part of a probe that isn't stored where it is, and may be empty.
+inline fn Flood.skip_gap(edit self, colors: [Color], probe: Probe, left: Int, right: Int) {
+  proved require @is_sound(colors), @progress(colors).is_enclosed(probe.rest(left))
+  proved require left <= right, are_fair(@region, probe.y, left, right)
+  claim @is_sound(colors) and @progress(colors).is_enclosed(probe.rest(right))
+
+  if left == right { return }
+  @look_outside(colors, left, probe.y, right - left)
+  proof gap_shrinks(@progress(colors), (old self).progress(colors), probe.rest(left), right)
 }
 
 // Fills each stretch of the region that has a pixel from `left` up to `right`.
@@ -114,27 +145,50 @@ inline fn Flood.fill_in_span(
   left: Int,
   right: Int,
   heading: i8,
+  gap: ProofOnly<Gap>,
 ) {
-  proved require @is_sound(colors), is_laid_out(@region, span), heading.abs() <= 1
+  proved require @is_sound(colors), @progress(colors).is_enclosed(gap), is_laid_out(@region, span)
   proved require span.x <= left <= right <= span.end(), are_fair(@region, span.y, left, right)
-  claim @is_sound(colors)
+  proved require heading == 0
+    or (heading.abs() == 1 and are_done(@region, colors, span.y - heading, left, right))
+  claim @is_sound(colors) and @progress(colors).is_enclosed(gap)
+  claim only_fills(@region, colors, old colors) and are_done(@region, colors, span.y, left, right)
 
   // Adding this to an x gives its index.
   base = Int(span.first) - span.x
   var x = left
-  loop {
-    invariant @is_sound(colors) and left <= x <= right
-    decreases right - x
+  while x < right {
+    invariant @is_sound(colors) and @progress(colors).is_enclosed(gap)
+    invariant left <= x <= span.end() and only_fills(@region, colors, old colors)
+    invariant every i in base + left..base + x { colors[i] != @target }
+    decreases max(right - x, 0)
 
     x = pixels.find_color(colors, base + x, base + right, @target) - base
-    if x >= right { return }
+    if x == right { return }
+    spec before = @progress(colors)
     (start, end) = @fill_stretch(edit colors, span, x, x > left, heading)
-    if start == span.x { @look_outside(colors, start - 1, span.y, 1) }
-    if end == span.end() { @look_outside(colors, end, span.y, 1) }
-    @probe_around(span.y, start, end, left, right, heading)
-    if end >= right { return }
+    @look_at_ends(colors, span, start, end)
+    spec looked = @progress(colors)
+    @probe_around(span.y, start, end, left, right, heading, proof_only(colors))
+    proof trails_stay(@progress(colors), looked)
+    proof stretch_is_enclosed(@progress(colors), before, gap, span, start, end)
     x = end
   }
+}
+
+// A stretch that stops short of an end of its span stops at another color.
+inline fn Flood.look_at_ends(edit self, colors: [Color], span: Span, start: Int, end: Int) {
+  spec base = span.first - span.x
+  proved require @stays_inside(colors), are_fair_seeds(@region, @seeds), is_laid_out(@region, span)
+  proved require span.x <= start < end <= span.end(), has_fair_border(@region, span.y, start, end)
+  proved require start == span.x or colors[base + start - 1] != @target
+  proved require end == span.end() or colors[base + end] != @target
+  claim are_fair_seeds(@region, @seeds) and (old @seeds).is_prefix_of(@seeds)
+  claim @progress(colors).has_seen_pixel(spot(start - 1, span.y))
+  claim @progress(colors).has_seen_pixel(spot(end, span.y))
+
+  if start == span.x { @look_at(colors, start - 1, span.y) }
+  if end == span.end() { @look_at(colors, end, span.y) }
 }
 
 // Fills the span's stretch of the region that has column x, and returns its two ends.
@@ -148,6 +202,19 @@ inline fn Flood.fill_stretch(
 ) -> (Int, Int) {
   proved require @stays_inside(colors), is_laid_out(@region, span), span.x <= x < span.end()
   proved require colors[span.first - span.x + x] == @target, is_fair(@region, spot(x, span.y))
+  proved require not starts_here or (x > span.x and colors[span.first - span.x + x - 1] != @target)
+  claim pixels.is_recolored(
+    colors,
+    old colors,
+    span.first - span.x + result.0,
+    span.first - span.x + result.1,
+    @target,
+    @filled,
+  )
+  claim result.0 == span.x or colors[span.first - span.x + result.0 - 1] != @target
+  claim result.1 == span.end() or colors[span.first - span.x + result.1] != @target
+  claim only_fills(@region, colors, old colors)
+    and are_done(@region, colors, span.y, result.0, result.1)
   claim @stays_inside(colors) and span.x <= result.0 <= x < result.1 <= span.end()
   claim has_fair_border(@region, span.y, result.0, result.1)
 
@@ -176,10 +243,17 @@ inline fn Flood.probe_around(
   left: Int,
   right: Int,
   heading: i8,
+  colors: ProofOnly<List<Color>>,
 ) {
   proved require are_fair_probes(@region, @probes), has_fair_border(@region, y, start, end)
   proved require start < end, start < right, left < end, heading.abs() <= 1
-  claim are_fair_probes(@region, @probes)
+  proved require have_come_from_filled(@region, colors, @probes),
+    are_done(@region, colors, y, start, end)
+  proved require heading == 0 or are_done(@region, colors, y - heading, left, right)
+  claim are_fair_probes(@region, @probes) and have_come_from_filled(@region, colors, @probes)
+  claim (old @probes).is_prefix_of(@probes) and every x in start..end {
+    @progress(colors).minds(spot(x, y - 1)) and @progress(colors).minds(spot(x, y + 1))
+  }
 
   if heading == 0 {
     @add_probe(y - 1, start, end, -1)
@@ -191,35 +265,50 @@ inline fn Flood.probe_around(
   }
 }
 
-// Looks at `size` pixels of a row from (x, y) on, which aren't stored there, and adds seeds for
-// those that need filling.
+// Adds a seed for a pixel that isn't stored where it is, if it needs filling.
+fn Flood.look_at(edit self, colors: [Color], x: Int, y: Int) {
+  proved require @stays_inside(colors),
+    are_fair_seeds(@region, @seeds),
+    is_fair(@region, spot(x, y))
+  claim are_fair_seeds(@region, @seeds) and (old @seeds).is_prefix_of(@seeds)
+  claim not @region.shows(spot(x, y)) or @progress(colors).is_seeded(@region.index(spot(x, y)))
+
+  index = @folding.index_at(x, y) else return
+  if is_same(colors[index], @target) { @seeds.push(u32(index)) }
+}
+
+// Does the same for `size` pixels of a row, from (x, y) on.
 fn Flood.look_outside(edit self, colors: [Color], x: Int, y: Int, size: Int) {
   proved require @stays_inside(colors), are_fair_seeds(@region, @seeds)
   proved require size > 0, are_fair(@region, y, x, x + size)
-  claim are_fair_seeds(@region, @seeds)
+  claim are_fair_seeds(@region, @seeds) and (old @seeds).is_prefix_of(@seeds)
+  claim @progress(colors).has_seen_row(y, x, x + size)
 
   if size == 1 {
-    index = @folding.index_at(x, y) else return
-    prove is_fair(@region, spot(x, y))
-    if is_same(colors[index], @target) { @seeds.push(u32(index)) }
+    @look_at(colors, x, y)
     return
   }
 
   (left, right) = @folding.clip(y, x, x + size)
   var done = left
   while done < right {
-    invariant left <= done and are_fair_seeds(@region, @seeds)
+    invariant left <= done <= right and @progress(colors).has_seen_row(y, left, done)
+    invariant are_fair_seeds(@region, @seeds) and (old @seeds).is_prefix_of(@seeds)
     decreases right - done
 
+    spec before = @progress(colors)
     run = @folding.run_from(done, y, right - done)
     prove is_run_at(@region, run, y) and are_fair(@region, y, run.x, run.x + run.size)
     if run.lowest_index() is some(start) {
       proof level_run_is_fair(@region, run, y, start)
+      proof level_run_is_unbroken(@region, run, y, start)
       @add_seeds_between(colors, start, start + run.size)
     } else {
       @add_seeds_along(colors, run, y)
     }
 
+    prove @progress(colors).has_seen_row(y, done, done + run.size)
+    proof seen_stays(@progress(colors), before)
     done += run.size
   }
 }
@@ -227,12 +316,14 @@ fn Flood.look_outside(edit self, colors: [Color], x: Int, y: Int, size: Int) {
 inline fn Flood.add_seeds_along(edit self, colors: [Color], run: Run, y: Int) {
   proved require @stays_inside(colors), are_fair_seeds(@region, @seeds)
   proved require is_run_at(@region, run, y), are_fair(@region, y, run.x, run.x + run.size)
-  claim are_fair_seeds(@region, @seeds)
+  claim are_fair_seeds(@region, @seeds) and (old @seeds).is_prefix_of(@seeds)
+  claim @progress(colors).has_seen_row(y, run.x, run.x + run.size)
 
   var index = run.first, step = run.step
   for x in run.x..run.x + run.size {
     invariant index == run.index_for(x - run.x) and step == run.step + (x - run.x) * run.bend
-    invariant are_fair_seeds(@region, @seeds)
+    invariant are_fair_seeds(@region, @seeds) and (old @seeds).is_prefix_of(@seeds)
+    invariant every seen in run.x..x { @progress(colors).is_seeded(@region.index(spot(seen, y))) }
 
     prove @region.shows(spot(x, y))
       and @region.index(spot(x, y)) == index
@@ -251,15 +342,22 @@ simd fn Flood.add_seeds_between(edit self, colors: [Color], start: Int, end: Int
     @region.colors.get(i) != @region.color() or @region.has(i)
   }
 
-  claim are_fair_seeds(@region, @seeds)
+  proved require is_unbroken(@region, start, end)
+  claim are_fair_seeds(@region, @seeds) and (old @seeds).is_prefix_of(@seeds)
+  claim every i in start..end { @progress(colors).has_seen(i) }
 
   var at = pixels.find_color(colors, start, end, @target)
   while at < end {
     invariant start <= at <= end and (at == end or colors[at] == @target)
-    invariant are_fair_seeds(@region, @seeds)
+    invariant are_fair_seeds(@region, @seeds) and (old @seeds).is_prefix_of(@seeds)
+    invariant every i in start..at { @progress(colors).has_seen(i) }
     decreases end - at
 
+    spec before = @progress(colors)
     @seeds.push(u32(at))
-    at = pixels.find_color(colors, pixels.skip_color(colors, at, end, @target), end, @target)
+    group_end = pixels.skip_color(colors, at, end, @target)
+    proof trails_stay(@progress(colors), before)
+    proof group_is_seen(@progress(colors), at, group_end)
+    at = pixels.find_color(colors, group_end, end, @target)
   }
 }

@@ -32,13 +32,18 @@ spec fn are_fair_probes(region: Region, probes: [Probe]) -> Bool {
 
 // Whether nothing outside the region has been filled, or is waiting to be.
 spec fn Flood.is_sound(self, colors: [Color]) -> Bool {
-  @stays_inside(colors) and are_fair_seeds(@region, @seeds) and are_fair_probes(@region, @probes)
+  have_come_from_filled(@region, colors, @probes)
+    and @stays_inside(colors)
+    and are_fair_seeds(@region, @seeds)
+    and are_fair_probes(@region, @probes)
 }
 
 // Whether each pixel of a span has the index that its place there gives it.
 spec fn is_laid_out(region: Region, span: Span) -> Bool {
   span.first + span.size <= region.colors.size and every x in span.x..span.x + span.size {
-    region.shows(spot(x, span.y)) and region.index(spot(x, span.y)) == span.first + x - span.x
+    is_stored(region.folding.patch.group, spot(x, span.y))
+      and region.shows(spot(x, span.y))
+      and region.index(spot(x, span.y)) == span.first + x - span.x
   }
 }
 
