@@ -27,6 +27,8 @@ pub type Folding {
   row_starts: List<u32>,
 }
   claim @lattice == @patch.group.lattice
+  claim every motion in @row_motions { motion.right.y == 0 and motion.suits(@patch.group.pattern) }
+  claim @row_motions.has(groups.identity) and groups.are_rows_closed(@row_motions, @lattice)
   claim @size.width == @patch.group.pattern.width and @size.height == @patch.group.pattern.height
   claim supports(@patch.group.pattern.moves, @size.width, @size.height)
   claim every move in @patch.group.pattern.moves {
@@ -67,12 +69,14 @@ pub fn Folding.new(symmetry: Symmetry, width: Int, height: Int) -> Folding
     row_starts.push(u32(table.size))
   }
 
+  row_motions = motions.motions.filter(motion => motion.keeps_rows())
+  proof groups.same_rows_are_closed(row_motions, motions.motions, motions.lattice)
   Folding {
     layout: symmetry.layout,
     size,
     lattice: motions.lattice,
     patch: stored,
-    row_motions: motions.motions.filter(motion => motion.keeps_rows()),
+    row_motions,
     turn: motions.motions.first_where(motion => not motion.keeps_rows()),
     runs: table,
     row_starts,

@@ -9,7 +9,7 @@ import ./proofs/divisors
 import ./sizes { RepeatSize }
 import ./tiling { Chain, Spot, Tiling, spot }
 
-part proofs/closure, proofs/group, proofs/lattice
+part proofs/closure, proofs/group, proofs/lattice, proofs/rows
 
 // A position or a displacement in pixels. y grows downward.
 pub data Vector { x: Int, y: Int }
@@ -98,7 +98,7 @@ pub type Group {
   pub readonly pattern: ProofOnly<Tiling>,
 }
   claim @lattice.suits(@pattern) and every motion in @motions { motion.suits(@pattern) }
-  claim is_complete(@motions, @lattice, @pattern)
+  claim is_complete(@motions, @lattice, @pattern) and are_rows_closed(@motions, @lattice)
   claim 1 <= @motions.size <= 8 and @motions[0] == identity
   claim @lattice.width <= @pattern.width and @lattice.height <= @pattern.height
 
@@ -114,18 +114,19 @@ pub fn Group.new(moves: [Move], size: RepeatSize) -> Group {
   proof includes_itself(lattice)
   for done in 0..8 {
     invariant lattice.suits(pattern) and every motion in motions { motion.suits(pattern) }
-    invariant are_distinct(motions) and done <= motions.size
+    invariant are_distinct(motions) and are_products(motions, pattern) and done <= motions.size
     invariant is_closed_up_to(done, 0, motions, lattice, pattern)
 
     if done == motions.size { break }
     for tried, move in moves {
       invariant lattice.suits(pattern) and every motion in motions { motion.suits(pattern) }
-      invariant are_distinct(motions) and done < motions.size
+      invariant are_distinct(motions) and are_products(motions, pattern) and done < motions.size
       invariant is_closed_up_to(done, tried, motions, lattice, pattern)
 
       first = motion_of(move, size, proof_only(pattern))
       next = motions[done].after(first)
       proof product_suits(next, motions[done], first, pattern, move)
+      proof product_is_after(next, motions[done], first, move, pattern)
       spec fewer = motions
       spec coarser = lattice
       include(edit lattice, edit motions, next, proof_only(pattern))
@@ -136,11 +137,15 @@ pub fn Group.new(moves: [Move], size: RepeatSize) -> Group {
   proof at_most_eight(motions)
   proof cell_is_no_larger(lattice, size.width, size.height)
   proof closed_is_complete(motions, lattice, pattern)
+  proof closed_has_closed_rows(motions, lattice, pattern)
+  spec unsorted = motions
   put_rows_first(edit motions)
   spec found = motions
+  proof same_rows_are_closed(found, unsorted, lattice)
   prove is_complete(found, lattice, pattern)
   reduce_origins(edit motions, lattice)
   proof reduced_is_complete(motions, found, lattice, pattern)
+  proof reduced_rows_are_closed(motions, found, lattice)
   proof cell_is_reduced(lattice, spot(0, 0))
   prove every i in 0..motions.size { motions[i].suits(pattern) } by {
     reduced_motion_suits(motions[i], found[i], lattice, pattern)
@@ -173,6 +178,7 @@ fn include(
   claim are_distinct(motions)
     and (old motions).is_prefix_of(motions)
     and lattice.includes(old lattice)
+  claim motions == old motions or motions == old motions + [next]
   claim any twin in motions {
     twin.faces_as(next) and lattice.has(next.origin.spot().minus(twin.origin.spot()))
   }

@@ -123,8 +123,7 @@ proof fn closure_grows(
   }
 
   move = pattern.moves[tried]
-  move_turns(first, move, pattern)
-  prove next.origin.spot() == next.image(spot(0, 0))
+  product_is_after(next, fewer[done], first, move, pattern)
   prove next.origin.spot() == fewer[done].image(pattern.moved(move, spot(0, 0)))
   prove next.faces_after(fewer[done], move)
   prove has_twin(motions, fewer[done], move, lattice, pattern)
