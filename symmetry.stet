@@ -58,6 +58,7 @@ pub fn nearest_size(symmetry: Symmetry, width: Int, height: Int) -> RepeatSize {
 // A pattern that can be drawn on. It stores one color for each set of pixels that have to match.
 pub type Canvas { folding: Folding, blocks: Blocks, colors: List<Color>, painter: Painter }
   claim @colors.size == @folding.patch.size and @colors.size == @painter.patch_size()
+  claim identical(@blocks.group, @folding.patch.group)
   // Drawing only ever changes the stored colors, and not where a pixel is stored.
   claim every method { identical(@folding, old @folding) }
 

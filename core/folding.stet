@@ -227,20 +227,6 @@ pub inline fn Folding.run_from(self, x: Int, y: Int, most: Int) -> Run {
   Run { ..part, x }
 }
 
-// Visits the runs that make up `size` pixels of a row, from left to right. They start at a pixel
-// of the cell, and may carry on past its right edge, so each run's x counts from `start`.
-pub inline fn Folding.each_run(self, start: Vector, size: Int, visit: fn(Run)) {
-  var at = @run_at(start), x = start.x, done = 0
-  while done < size {
-    part = @runs[at].unpacked().between(x, x + size - done)
-    visit(Run { ..part, x: done })
-    done += part.size
-    x += part.size
-    at += 1
-    if x == @lattice.width { (at, x) = (Int(@row_starts[start.y]), 0) }
-  }
-}
-
 // Returns the position in the table of the run that holds a pixel of the cell.
 fn Folding.run_at(self, pixel: Vector) -> Int {
   claim if @lattice.holds(pixel.spot()) {

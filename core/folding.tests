@@ -82,10 +82,11 @@ test "the runs of a row have the indexes of its pixels" (recipe: Recipe, x: i8, 
   setup = recipe.setup()
   folding = Folding(Symmetry(:wallpaper, setup.symmetry.moves), setup.width, setup.height)
   var indexes = List<Int?>()
-  folding.each_run(folding.lattice.reduce(Vector { x, y }), size, run => {
-    expect run.x == indexes.size
+  while indexes.size < size {
+    run = folding.run_from(Int(x) + indexes.size, y, size - indexes.size)
+    expect run.x == Int(x) + indexes.size
     for offset in 0..run.size { indexes.push(run.index(offset)) }
-  })
+  }
 
   expect indexes == List.filled_by(size, offset => folding.index_at(x + offset, y))
 }

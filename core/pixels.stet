@@ -11,6 +11,7 @@ pub const lanes = 16
 pub type Lanes = [u32; lanes]
 
 pub inline fn load(pixels: [Color], at: Int) -> Lanes {
+  claim 0 <= at <= pixels.size - lanes
   claim every k in 0..lanes { unpacked(result[k]) == pixels[at + k] }
 
   part = pixels[at..at + lanes]
@@ -20,6 +21,8 @@ pub inline fn load(pixels: [Color], at: Int) -> Lanes {
 }
 
 pub inline fn load_reversed(pixels: [Color], at: Int) -> Lanes {
+  claim every k in 0..lanes { unpacked(result[k]) == pixels[at + lanes - 1 - k] }
+
   row = load(pixels, at)
   var reversed = row
   for k in 0..lanes { reversed[k] = row[lanes - 1 - k] }
@@ -63,6 +66,10 @@ inline fn write_all(edit to: [Color], row_at: fn(Size) -> Lanes) {
 
   var at: Size = 0
   while at + lanes < to.size {
+    invariant at <= to.size
+      and every i in 0..at { to[i] == unpacked(row_at(i - i % lanes)[i % lanes]) }
+    invariant at % lanes == 0
+
     to.prefetch(at + prefetch_distance)
     store(edit to, at, row_at(at))
     at += lanes
@@ -72,6 +79,8 @@ inline fn write_all(edit to: [Color], row_at: fn(Size) -> Lanes) {
 }
 
 pub simd fn set_all(edit to: [Color], color: Color) {
+  claim every pixel in to { pixel == color }
+
   if to.size < lanes { to.fill(color) } else { write_all(edit to, _ => [packed(color); lanes]) }
 }
 
@@ -139,12 +148,14 @@ inline fn prefetch_range(colors: [Color], range: Range) {
 
 pub inline fn copy_forward(from: [Color], edit to: [Color]) {
   require from.size == to.size
+  claim to == from
 
   if to.size < lanes { to.copy_from(from) } else { write_all(edit to, at => load(from, at)) }
 }
 
 pub inline fn copy_reversed(from: [Color], edit to: [Color]) {
   require from.size == to.size
+  claim every i in 0..to.size { to[i] == from[from.size - 1 - i] }
 
   if to.size < lanes {
     for at in 0..to.size { to[at] = from[from.size - 1 - at] }

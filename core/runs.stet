@@ -40,16 +40,6 @@ pub fn Run.lowest_index(self) -> Int? {
   if @step > 0 { @first } else { @first + 1 - @size }
 }
 
-// Visits each pixel's offset in the run, and its index.
-pub inline fn Run.each_index(self, visit: fn(Int, Int)) {
-  var index = @first, step = @step
-  for offset in 0..@size {
-    visit(offset, index)
-    index += step
-    step += @bend
-  }
-}
-
 // Returns the part of the run that's from `left` up to `right`.
 pub inline fn Run.between(self, left: Int, right: Int) -> Run {
   claim result.x == max(@x, left) and result.x + result.size == min(@x + @size, right)

@@ -4,10 +4,12 @@
 import ./blocks { Band, Block, Blocks }
 import ./color { Color, clear }
 import ./folding { Folding }
-import ./group { Motion, Vector }
-import ./pixels { Lanes, lanes }
+import ./group { Motion, Vector, signed }
+import ./patch { index_for }
+import ./pixels { Lanes, lanes, unpacked }
 import ./plane { Area }
 import ./runs { Run }
+import ./tiling { spot }
 
 // Whether a buffer of this size holds the area, with its rows `stride` pixels apart.
 pub fn has_room(size: Size, area: Area, stride: Size) -> Bool {
@@ -17,6 +19,15 @@ pub fn has_room(size: Size, area: Area, stride: Size) -> Bool {
 
 // All that a sheet is made from.
 pub data Pattern { folding: read Folding, blocks: read Blocks, colors: [Color] }
+
+spec fn Pattern.color(self, x: Int, y: Int) -> Color? {
+  @colors.get(index_for(@folding.patch.group, spot(x, y)))
+}
+
+// Whether `size` pixels from position `at` on are those of the pattern from (x, y) on.
+spec fn Pattern.shows_row(self, sheet: [Color], at: Int, x: Int, y: Int, size: Int) -> Bool {
+  every i in at..at + size { 0 <= i < sheet.size and sheet[i] == @color(x + i - at, y) }
+}
 
 pub fn Pattern.expand_into(self, area: Area, edit sheet: [Color], stride: Size) {
   require has_room(sheet.size, area, stride)
@@ -192,14 +203,28 @@ fn Pattern.copy_part(self, band: Band, rows: Rows, left: Int, right: Int, edit s
 simd fn Pattern.copy_runs(self, rows: Rows, left: Int, right: Int, edit sheet: [Color]) {
   if left == right { return }
   for row in 0..rows.count {
-    edit line = sheet[row * rows.stride..]
-    @folding.each_run(Vector { x: left, y: rows.y + row }, right - left, run => {
-      copy_run(@colors, run, edit line[run.x..run.x + run.size])
-    })
+    @copy_line(left, rows.y + row, edit sheet[row * rows.stride..][..right - left])
+  }
+}
+
+// Copies the pixels from (x, y) on.
+inline fn Pattern.copy_line(self, x: Int, y: Int, edit line: [Color]) {
+  claim @shows_row(line, 0, x, y, line.size)
+
+  var done: Size = 0
+  while done < line.size {
+    invariant done <= line.size and @shows_row(line, 0, x, y, done)
+
+    run = @folding.run_from(x + done, y, line.size - done)
+    copy_run(@colors, run, edit line[done..done + run.size])
+    done += run.size
   }
 }
 
 inline fn copy_run(colors: [Color], run: Run, edit out: [Color]) {
+  proved require out.size == run.size
+  claim every k in 0..out.size { colors.get(run.index_for(k)) == out[k] }
+
   if run.lowest_index() is some(start) {
     from = colors[start..start + run.size]
     if run.step > 0 {
@@ -207,8 +232,17 @@ inline fn copy_run(colors: [Color], run: Run, edit out: [Color]) {
     } else {
       pixels.copy_reversed(from, edit out)
     }
-  } else {
-    run.each_index((offset, index) => { out[offset] = colors[index] })
+
+    return
+  }
+
+  var index = run.first, step = run.step
+  for at in 0..out.size {
+    invariant index == run.index_for(at) and step == run.step + at * run.bend
+    invariant every k in 0..at { colors.get(run.index_for(k)) == out[k] }
+
+    out[at] = colors[index]
+    (index, step) = (index + step, step + run.bend)
   }
 }
 
@@ -236,29 +270,56 @@ simd fn transpose(colors: [Color], block: Block, skipped: Int, rows: Rows, edit 
 
 // Returns a block's rows, from its column `at` on.
 inline fn square_at(colors: [Color], block: Block, at: u16) -> [Lanes; lanes] {
+  claim every i in 0..lanes {
+    every k in 0..lanes {
+      colors.get(block.run.unpacked().index_for(at + k) + if block.lean > 0 { i } else { -i })
+        == unpacked(result[i][k])
+    }
+  }
+
   run = block.run.unpacked()
-  var index = run.index(at), step = run.step + at * run.bend
-  var columns = [[u32(0); lanes]; lanes]
-  if block.lean > 0 {
-    for i in 0..lanes {
-      columns[i] = pixels.load(colors, index)
-      index += step
-      step += run.bend
-    }
+  columns = if block.lean > 0 {
+    columns_at(colors, run, at, 1)
   } else {
-    for i in 0..lanes {
-      columns[i] = pixels.load_reversed(colors, index + 1 - lanes)
-      index += step
-      step += run.bend
-    }
+    columns_at(colors, run, at, -1)
   }
 
   var square = [[u32(0); lanes]; lanes]
   for i in 0..lanes {
+    invariant every done in 0..i {
+      every k in 0..lanes { square[done][k] == columns[k][done] }
+    }
+
     for k in 0..lanes { square[i][k] = columns[k][i] }
   }
 
   square
+}
+
+inline fn columns_at(colors: [Color], run: Run, at: u16, lean: Int) -> [Lanes; lanes] {
+  proved require lean.abs() == 1
+  claim every k in 0..lanes { is_column(result[k], colors, run.index_for(at + k), lean) }
+
+  var index = run.index(at), step = run.step + at * run.bend
+  var columns = [[u32(0); lanes]; lanes]
+  for i in 0..lanes {
+    invariant index == run.index_for(at + i) and step == run.step + (at + i) * run.bend
+    invariant every k in 0..i { is_column(columns[k], colors, run.index_for(at + k), lean) }
+
+    columns[i] = if lean > 0 {
+      pixels.load(colors, index)
+    } else {
+      pixels.load_reversed(colors, index + 1 - lanes)
+    }
+
+    (index, step) = (index + step, step + run.bend)
+  }
+
+  columns
+}
+
+spec fn is_column(column: Lanes, colors: [Color], index: Int, lean: Int) -> Bool {
+  every i in 0..lanes { colors.get(index + signed(lean, i)) == unpacked(column[i]) }
 }
 
 // Fills a row with copies of its first `period` pixels, doubling what's done at each step.
