@@ -14,6 +14,16 @@ pub proof fn related_pixels_are_equal(canvas: Canvas, a: Point, b: Point) {
   stored_together_just_if_related(canvas, a, b)
 }
 
+// `expand` and `expand_into` claim that each pixel they write is the canvas's `seen_at`.
+pub proof fn related_pixels_are_equal_on_sheets(canvas: Canvas, a: Spot, b: Spot) {
+  require canvas.folded().has(a.x, a.y),
+    canvas.folded().has(b.x, b.y),
+    canvas.tiling().relates(a, b)
+  claim canvas.seen_at(a.x, a.y) == canvas.seen_at(b.x, b.y)
+
+  patch.related_share_an_index(canvas.folded().patch.group, a, b)
+}
+
 // The same for a single move, which also never takes a pixel over the edge of the pattern.
 pub proof fn each_move_keeps_colors(canvas: Canvas, at: Int, from: Point, to: Point) {
   spec pattern = canvas.tiling()

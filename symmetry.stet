@@ -10,12 +10,13 @@ import ./core/flood
 import ./core/folding { Folding }
 import ./core/moves
 import ./core/painter { Painter }
+import ./core/patch
 import ./core/plane
 import ./core/presets
 import ./core/region { Region }
 import ./core/sheet
 import ./core/sizes
-import ./core/tiling { Tiling }
+import ./core/tiling { Tiling, spot }
 
 pub type Area = plane.Area
 pub type Axis = moves.Axis
@@ -69,6 +70,12 @@ internal spec fn Canvas.has(self, point: Point) -> Bool { @folding.has(point.x, 
 
 internal spec fn Canvas.relates(self, a: Point, b: Point) -> Bool {
   @tiling().relates(plane.spot_of(a), plane.spot_of(b))
+}
+
+// Returns what a sheet shows at any pixel, even one that's beyond the largest coordinate.
+internal spec fn Canvas.seen_at(self, x: Int, y: Int) -> Color? {
+  if not @folding.has(x, y) { return clear }
+  @colors.get(patch.index_for(@folding.patch.group, spot(x, y)))
 }
 
 spec fn Canvas.is_made_for(self, symmetry: Symmetry, width: Int, height: Int) -> Bool {
@@ -161,6 +168,7 @@ pub fn Canvas.patch_index(self, point: Point) -> Int? {
 // Returns none for a pixel that's beyond the edge of a border or a medallion.
 pub fn Canvas.color_at(self, point: Point) -> Color? {
   claim never panics
+  claim (result is not none) == @has(point) and (result else clear) == @seen_at(point.x, point.y)
 
   @colors[try @patch_index(point)]
 }
@@ -200,13 +208,26 @@ pub fn Canvas.fill(edit self, start: Point, paint: Color) {
 
 // Returns an area's pixels, a row at a time. Any beyond the pattern's edge are clear. A large area
 // is shared among the cores.
-pub fn Canvas.expand(self, area: Area) -> List<Color> { @pattern().expand(area) }
+pub fn Canvas.expand(self, area: Area) -> List<Color> {
+  claim result.size == area.width * area.height and every i, pixel in result {
+    pixel == @seen_at(area.x + i % area.width, area.y + i / area.width)
+  }
+
+  @pattern().expand(area)
+}
 
 // Writes the same into a buffer whose rows begin `stride` pixels apart, such as a part of a larger
 // picture. It allocates nothing, and leaves alone whatever is between the rows.
 pub fn Canvas.expand_into(self, area: Area, edit pixels: [Color], stride: Size) {
   require sheet.has_room(pixels.size, area, stride)
   claim never allocates
+  claim every i, pixel in pixels {
+    if stride > 0 and i / stride < area.height and i % stride < area.width {
+      pixel == @seen_at(area.x + i % stride, area.y + i / stride)
+    } else {
+      pixel == (old pixels)[i]
+    }
+  }
 
   @pattern().expand_into(area, edit pixels, stride)
 }

@@ -34,7 +34,7 @@ pub type Blocks {
   height: Side,
   pub readonly group: ProofOnly<Group>,
 }
-  claim are_bands(@blocks, @band_starts, @group, @height)
+  claim @height == @group.lattice.height and are_bands(@blocks, @band_starts, @group, @height)
 
 spec fn are_bands(blocks: [Block], band_starts: [u32], group: Group, height: Int) -> Bool {
   every band in 0..band_starts.size - 1 {
@@ -68,7 +68,8 @@ fn band_top(y: Int, height: Side) -> Int { min(y.round_down(lanes), height - lan
 
 // Returns a band that has this row of the cell.
 pub fn Blocks.band_at(self, y: Size) -> Band {
-  claim result.top <= y and every block in result.blocks { block.is_right(@group, result.top) }
+  claim result.top <= y and (y >= @group.lattice.height or y < result.top + lanes)
+  claim every block in result.blocks { block.is_right(@group, result.top) }
 
   Band {
     top: band_top(y, @height),

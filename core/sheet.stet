@@ -4,12 +4,15 @@
 import ./blocks { Band, Block, Blocks }
 import ./color { Color, clear }
 import ./folding { Folding }
-import ./group { Motion, Vector, signed }
+import ./group as groups { Lattice, Motion, Vector, signed }
+import ./moves { Side }
 import ./patch { index_for }
 import ./pixels { Lanes, lanes, unpacked }
 import ./plane { Area }
 import ./runs { Run }
-import ./tiling { spot }
+import ./tiling { Spot, spot }
+
+part proofs/sheet, proofs/twins, proofs/windows
 
 // Whether a buffer of this size holds the area, with its rows `stride` pixels apart.
 pub fn has_room(size: Size, area: Area, stride: Size) -> Bool {
@@ -20,58 +23,153 @@ pub fn has_room(size: Size, area: Area, stride: Size) -> Bool {
 // All that a sheet is made from.
 pub data Pattern { folding: read Folding, blocks: read Blocks, colors: [Color] }
 
-spec fn Pattern.color(self, x: Int, y: Int) -> Color? {
-  @colors.get(index_for(@folding.patch.group, spot(x, y)))
+// Whether the blocks are those of this folding.
+pub spec fn Pattern.is_whole(self) -> Bool {
+  identical(@blocks.group, @folding.patch.group) and @colors.size == @folding.patch.size
 }
 
-// Whether `size` pixels from position `at` on are those of the pattern from (x, y) on.
-spec fn Pattern.shows_row(self, sheet: [Color], at: Int, x: Int, y: Int, size: Int) -> Bool {
-  every i in at..at + size { 0 <= i < sheet.size and sheet[i] == @color(x + i - at, y) }
+// Returns what a sheet shows at any pixel of the plane.
+pub spec fn Pattern.seen_at(self, x: Int, y: Int) -> Color? {
+  if @folding.has(x, y) { @color(x, y) } else { clear }
+}
+
+// Whether each of the area's pixels has been written where it goes, and nothing else has changed.
+pub spec fn Pattern.is_expanded(
+  self,
+  after: [Color],
+  before: [Color],
+  area: Area,
+  stride: Int,
+) -> Bool {
+  after.size == before.size and every i in 0..after.size {
+    if stride > 0 and i / stride < area.height and i % stride < area.width {
+      after[i] == @seen_at(area.x + i % stride, area.y + i / stride)
+    } else {
+      after[i] == before[i]
+    }
+  }
 }
 
 pub fn Pattern.expand_into(self, area: Area, edit sheet: [Color], stride: Size) {
   require has_room(sheet.size, area, stride)
+  proved require @is_whole()
+  claim @is_expanded(sheet, old sheet, area, stride)
 
-  if area.width == 0 { return }
+  if area.width == 0 or area.height == 0 { return }
   inside = @inside(area)
   if inside.width < area.width or inside.height < area.height {
-    for row in 0..area.height {
-      edit line = sheet[row * stride..][..area.width]
-      width = if inside.y <= area.y + row < inside.y + inside.height { inside.width } else { 0 }
-      pixels.set_all(edit line[..inside.x - area.x], clear)
-      pixels.set_all(edit line[inside.x - area.x + width..], clear)
-    }
+    clear_margins(area, inside, edit sheet, stride)
   }
 
-  if inside.height > 0 {
-    @copy_rows(inside, edit sheet[(inside.y - area.y) * stride + inside.x - area.x..], stride)
+  if inside.height == 0 { return }
+  spec cleared = sheet
+  skipped = inside.y - area.y
+  prove (area.height - 1) * stride + area.width <= sheet.size
+  prove (skipped + inside.height - 1) * stride <= (area.height - 1) * stride
+  @copy_window(inside, inside.x - area.x, edit sheet[skipped * stride..], stride)
+  proof rows_are_written(self, sheet, cleared, inside, area, skipped, sheet.size, stride)
+}
+
+// Clears those of an area's pixels that aren't in a window.
+fn clear_margins(area: Area, inside: Window, edit sheet: [Color], stride: Size) {
+  proved require 0 < area.width <= stride,
+    inside.width >= 0,
+    area.x <= inside.x <= area.x + area.width - inside.width
+  claim has_clear_margins(sheet, old sheet, area, inside, stride, area.height)
+
+  for row in 0..area.height {
+    invariant has_clear_margins(sheet, old sheet, area, inside, stride, row)
+
+    spec before = sheet
+    at = row * stride
+    margin = inside.x - area.x
+    width = if inside.y <= area.y + row < inside.y + inside.height { inside.width } else { 0 }
+    pixels.set_all(edit sheet[at..at + margin], clear)
+    pixels.set_all(edit sheet[at + margin + width..at + area.width], clear)
+    prove every i in 0..sheet.size {
+      sheet[i]
+        == if i / stride == row and is_margin(area, inside, i % stride, row) {
+          clear
+        } else {
+          before[i]
+        }
+    } by {
+      position_in_row(i, row, stride)
+    }
   }
 }
 
 // Makes a new sheet, in parts of about `part_size` pixels that can be done on different cores. Most
 // of its time goes on the first write to each page, so what's to stay clear isn't written at all.
 pub fn Pattern.expand(self, area: Area, part_size: Size = 1 << 21) -> List<Color> {
+  proved require @is_whole()
+  claim result.size == area.width * area.height and every i, pixel in result {
+    pixel == @seen_at(area.x + i % area.width, area.y + i / area.width)
+  }
+
   var sheet = List.filled(area.width * area.height, clear)
   inside = @inside(area)
   if inside.height == 0 { return sheet }
 
-  edit rows = sheet[(inside.y - area.y) * area.width..][..inside.height * area.width]
-  margin = inside.x - area.x
-  if rows.size <= part_size {
-    @copy_rows(inside, edit rows[margin..], area.width)
-  } else {
-    rows.parallel_chunks(part_size.round_up(area.width), (start, edit chunk) => {
-      window = Window {
-        ..inside,
-        y: inside.y + start / area.width,
-        height: chunk.size / area.width,
-      }
-
-      @copy_rows(window, edit chunk[margin..], area.width)
-    })
+  spec cleared = sheet
+  skipped = inside.y - area.y
+  (start, end) = (skipped * area.width, (skipped + inside.height) * area.width)
+  @copy_in_parts(inside, inside.x - area.x, edit sheet[start..end], area.width, part_size)
+  proof rows_are_written(self, sheet, cleared, inside, area, skipped, end, area.width)
+  prove every i in 0..sheet.size { i / area.width < area.height } by {
+    position_in_row(i, area.height, area.width)
   }
 
   sheet
+}
+
+inline fn Pattern.copy_in_parts(
+  self,
+  window: Window,
+  margin: Int,
+  edit sheet: [Color],
+  stride: Size,
+  part_size: Size,
+) {
+  proved require @is_whole(), window.fits(margin, stride), sheet.size == window.height * stride
+  claim @has_written(sheet, old sheet, window, margin, stride)
+
+  if sheet.size <= part_size {
+    @copy_window(window, margin, edit sheet, stride)
+    return
+  }
+
+  sheet.parallel_chunks(part_size.round_up(stride), (start, edit chunk) => {
+    @copy_chunk(window, margin, start, edit chunk, stride)
+  })
+}
+
+// Writes the whole rows of a sheet that are from position `start` on.
+fn Pattern.copy_chunk(
+  self,
+  window: Window,
+  margin: Int,
+  start: Int,
+  edit chunk: [Color],
+  stride: Size,
+) {
+  proved require @is_whole(), window.fits(margin, stride), start >= 0, chunk.size > 0
+  proved require start % stride == 0,
+    chunk.size % stride == 0,
+    start + chunk.size <= window.height * stride
+  claim every i in start..start + chunk.size {
+    @is_written(chunk[i - start], (old chunk)[i - start], window, margin, stride, i)
+  }
+
+  rows = Window { ..window, y: window.y + start / stride, height: chunk.size / stride }
+  @copy_window(rows, margin, edit chunk, stride)
+  prove every i in start..start + chunk.size {
+    @is_written(chunk[i - start], (old chunk)[i - start], window, margin, stride, i)
+  } by {
+    position_after_rows(i - start, start / stride, stride)
+    position_in_row(i - start, rows.height, stride)
+    position_in_row(i, window.height, stride)
+  }
 }
 
 // A rectangle of the plane. Unlike an Area, it may start beyond the largest coordinate.
@@ -79,6 +177,15 @@ data Window { x: Int, y: Int, width: Int, height: Int }
 
 // Returns the part of an area that isn't beyond the pattern's edge.
 fn Pattern.inside(self, area: Area) -> Window {
+  claim result.width >= 0 and area.x <= result.x <= area.x + area.width - result.width
+  claim result.height == 0
+    or (result.width > 0
+      and result.height > 0
+      and area.y <= result.y <= area.y + area.height - result.height)
+  claim every x in area.x..area.x + area.width {
+    every y in area.y..area.y + area.height { @folding.has(x, y) == result.holds(x, y) }
+  }
+
   (top, bottom) = @folding.clip_rows(area.y, area.y + area.height)
   (left, right) = @folding.clip(top, area.x, area.x + area.width)
   Window {
@@ -89,82 +196,353 @@ fn Pattern.inside(self, area: Area) -> Window {
   }
 }
 
+// Writes a window, whose rows begin `margin` pixels into the sheet's.
+inline fn Pattern.copy_window(
+  self,
+  window: Window,
+  margin: Int,
+  edit sheet: [Color],
+  stride: Size,
+) {
+  proved require @is_whole(), window.fits(margin, stride)
+  proved require (window.height - 1) * stride + margin + window.width <= sheet.size
+  claim @has_written(sheet, old sheet, window, margin, stride)
+
+  spec goal = @goal(sheet, window, margin, stride)
+  proof goal_shows_window(self, sheet, window, margin, stride)
+  @copy_rows(window, edit sheet[margin..], stride, proof_only(goal[margin..]))
+  proof tail_nears(sheet, old sheet, goal, margin)
+  prove every i in 0..sheet.size {
+    if window.has(margin, stride, i) {
+      sheet[i] == @color(window.x + i % stride - margin, window.y + i / stride)
+    }
+  } by {
+    window_is_written(self, sheet, window, margin, stride, i)
+  }
+}
+
 // Reading the patch costs more than copying a row that's still in the cache. So if the window holds
 // a whole period of each row, the first of each set of twins is copied to the others at once.
-fn Pattern.copy_rows(self, window: Window, edit sheet: [Color], stride: Size) {
+fn Pattern.copy_rows(
+  self,
+  window: Window,
+  edit sheet: [Color],
+  stride: Size,
+  goal: ProofOnly<Goal>,
+) {
+  proved require @is_whole(),
+    window.width > 0,
+    sheet.size == goal.size,
+    @shows_window(goal, window, stride)
+  claim nears(sheet, old sheet, goal) and @shows_window(sheet, window, stride)
+
   lattice = @folding.lattice
   has_twins = window.width >= lattice.width
-  period = min(window.width, lattice.width)
   height = if has_twins { min(window.height, lattice.height) } else { window.height }
   var row = 0
   while row < height {
-    start = lattice.reduce(Vector { x: window.x, y: window.y + row })
-    band = @blocks.band_at(start.y)
-    most = if band.blocks.is_empty() { 1 } else { min(band.top + lanes - start.y, height - row) }
-    var count = 0
-    while count < most and not (has_twins and @has_twin_above(window, row + count)) { count += 1 }
+    invariant row >= 0 and nears(sheet, old sheet, goal) and @has_done(sheet, window, stride, row)
+    decreases height - row
 
-    rows = Rows { y: start.y, count, stride }
-    if count > 0 {
-      @copy_period(band, rows, start.x, period, edit sheet[row * stride..])
+    if has_twins and @has_twin_above(window, row) {
+      proof twin_is_done(self, sheet, window, stride, row)
+      row += 1
+      continue
     }
 
-    for at in row..row + count {
-      repeat_start(edit sheet[at * stride..][..window.width], period)
-      if has_twins { @copy_to_twins(window, at, edit sheet, stride) }
+    spec before = sheet
+    end = @start_rows(window, row, height, edit sheet, stride, goal)
+    proof done_stays(self, sheet, before, goal, window, stride, row)
+    spec started = sheet
+    for at in row..end {
+      invariant nears(sheet, old sheet, goal)
+        and nears(sheet, started, goal)
+        and @has_done(sheet, window, stride, at)
+
+      prove @shows_line(goal, window, stride, at)
+      prove @shows_row(
+        started,
+        at * stride,
+        window.x,
+        window.y + at,
+        min(window.width, lattice.width),
+      )
+      @finish_row(window, at, edit sheet, stride, goal)
     }
 
-    row += max(count, 1)
+    row = end
   }
+
+  proof all_are_done(self, sheet, window, stride, row)
+}
+
+// Reads the first period of a row from the patch, along with those of the next rows before `end`
+// that are in its band and have no twin above. It returns the row after those.
+inline fn Pattern.start_rows(
+  self,
+  window: Window,
+  row: Int,
+  end: Int,
+  edit sheet: [Color],
+  stride: Size,
+  goal: ProofOnly<Goal>,
+) -> Int {
+  proved require @is_whole(), window.width > 0, 0 <= row < end <= window.height
+  proved require sheet.size == goal.size, @shows_window(goal, window, stride)
+  claim row < result <= end and nears(sheet, old sheet, goal)
+  claim every at in row..result {
+    @shows_row(
+      sheet,
+      at * stride,
+      window.x,
+      window.y + at,
+      min(window.width, @folding.lattice.width),
+    )
+  }
+
+  lattice = @folding.lattice
+  has_twins = window.width >= lattice.width
+  start = lattice.reduce(Vector { x: window.x, y: window.y + row })
+  band = @blocks.band_at(start.y)
+  most = if band.blocks.is_empty() { 1 } else { min(band.top + lanes - start.y, end - row) }
+  var count = 1
+  while count < most and not (has_twins and @has_twin_above(window, row + count)) { count += 1 }
+
+  (rows, period) = (Rows { y: start.y, count, stride }, min(window.width, lattice.width))
+  edit rest = sheet[row * stride..]
+  proof groups.cell_is_reduced(lattice, start.spot())
+  proof reduced_is_slid(self, start.spot(), spot(window.x, window.y + row))
+  prove every at in row..row + count {
+    @shows_row(goal, at * stride, window.x, window.y + at, period)
+  } by {
+    prove @shows_line(goal, window, stride, at)
+  }
+
+  proof window_has_rows(self, goal, window, row, rows, start.x, period)
+  @copy_period(band, rows, start.x, period, edit rest, proof_only(goal[row * stride..]))
+  proof window_has_rows(self, sheet, window, row, rows, start.x, period)
+  proof tail_nears(sheet, old sheet, goal, row * stride)
+  row + count
+}
+
+// Repeats a row's first period along it, and copies it to its twins.
+inline fn Pattern.finish_row(
+  self,
+  window: Window,
+  row: Int,
+  edit sheet: [Color],
+  stride: Size,
+  goal: ProofOnly<Goal>,
+) {
+  proved require 0 <= row < window.height, window.width > 0, @has_done(sheet, window, stride, row)
+  proved require sheet.size == goal.size, @shows_window(goal, window, stride)
+  proved require @shows_row(
+    sheet,
+    row * stride,
+    window.x,
+    window.y + row,
+    min(window.width, @folding.lattice.width),
+  )
+  claim nears(sheet, old sheet, goal) and @has_done(sheet, window, stride, row + 1)
+
+  (at, period) = (row * stride, @folding.lattice.width)
+  edit line = sheet[at..at + window.width]
+  spec wanted = goal[at..at + window.width]
+  prove @shows_line(goal, window, stride, row)
+  proof line_has_period(self, wanted, window.x, window.y + row)
+  repeat_start(edit line, period, proof_only(wanted))
+  prove nears(sheet, old sheet, goal) and @shows_line(sheet, window, stride, row)
+  spec repeated = sheet
+  if window.width >= period { @copy_to_twins(window, row, edit sheet, stride, goal) }
+  proof lines_stay(self, sheet, repeated, goal, window, stride)
+  proof done_stays(self, sheet, old sheet, goal, window, stride, row)
 }
 
 // Two rows are twins if a symmetry takes one to the other. This returns where a motion takes the
 // start of a row, measured from the window's corner.
 inline fn Window.image(self, motion: Motion, row: Int) -> Vector {
+  claim if motion.is_rigid() {
+    result.spot() == motion.image(spot(@x, @y + row)).minus(spot(@x, @y))
+  }
+
   image = motion.apply(Vector { x: @x, y: @y + row })
   Vector { x: image.x - @x, y: image.y - @y }
 }
 
 // It's only asked of the rows in the window's first period, so the identity needn't be tried.
 fn Pattern.has_twin_above(self, window: Window, row: Int) -> Bool {
-  @folding.row_motions[1..].any(
-    motion => window.image(motion, row).y.floor_mod(@folding.lattice.height) < row
-  )
+  claim if result {
+    any motion in @folding.row_motions { @twin(motion, window, row) < row }
+  }
+
+  height = @folding.lattice.height
+  for motion in @folding.row_motions[1..] {
+    prove motion.suits(@folding.patch.group.pattern) and motion.right.y == 0
+    y = window.image(motion, row).y
+    proof groups.row_is_remainder(@folding.lattice, y, y.floor_div(height))
+    if y.floor_mod(height) < row { return true }
+  }
+
+  false
 }
 
-simd fn Pattern.copy_to_twins(self, window: Window, row: Int, edit sheet: [Color], stride: Size) {
-  lattice = @folding.lattice
+simd fn Pattern.copy_to_twins(
+  self,
+  window: Window,
+  row: Int,
+  edit sheet: [Color],
+  stride: Size,
+  goal: ProofOnly<Goal>,
+) {
+  proved require 0 <= row < window.height,
+    window.width >= @folding.lattice.width,
+    @shows_line(sheet, window, stride, row)
+  proved require sheet.size == goal.size, @shows_window(goal, window, stride)
+  claim nears(sheet, old sheet, goal) and every motion in @folding.row_motions {
+    @shows_courses(sheet, window, stride, row, window.height, @twin(motion, window, row))
+  }
+
   var seen = [-1; 4]
   for i, motion in @folding.row_motions {
-    Vector { x: first_x, y: first_y } = lattice.reduce(window.image(motion, row))
-    if seen.has(first_y) { continue }
-    seen[i] = first_y
-
-    var x = first_x
-    for y in first_y..window.height by lattice.height {
-      if y > row {
-        sheet.edit_split(y * stride, (above, below) => {
-          from = above[row * stride..][..window.width]
-          copy_slid(from, edit below[..window.width], x, motion.right.x, lattice.width)
-        })
-      }
-
-      x += lattice.shift
-      if x >= lattice.width { x -= lattice.width }
+    invariant nears(sheet, old sheet, goal)
+    invariant every y in seen { @shows_courses(sheet, window, stride, row, window.height, y) }
+    invariant every k in 0..i {
+      @shows_courses(
+        sheet,
+        window,
+        stride,
+        row,
+        window.height,
+        @twin(@folding.row_motions[k], window, row),
+      )
     }
+
+    prove motion.suits(@folding.patch.group.pattern) and motion.right.y == 0
+    image = window.image(motion, row)
+    first = @folding.lattice.reduce(image)
+    proof groups.reduced_row(@folding.lattice, image.spot())
+    prove first.y == @twin(motion, window, row)
+    if seen.has(first.y) { continue }
+    seen[i] = first.y
+    spec before = sheet
+    proof lines_stay(self, sheet, old sheet, goal, window, stride)
+    @copy_to_courses(window, row, motion, first, edit sheet, stride, goal)
+    proof lines_stay(self, sheet, before, goal, window, stride)
   }
+}
+
+// Copies a row to the one that a motion takes it to, at `first`, and to that one's later periods.
+inline fn Pattern.copy_to_courses(
+  self,
+  window: Window,
+  row: Int,
+  motion: Motion,
+  first: Vector,
+  edit sheet: [Color],
+  stride: Size,
+  goal: ProofOnly<Goal>,
+) {
+  spec offset = motion.image(spot(window.x, window.y + row)).minus(spot(window.x, window.y))
+  proved require @folding.row_motions.has(motion), first.spot() == @folding.lattice.reduced(offset)
+  proved require 0 <= row < window.height,
+    window.width >= @folding.lattice.width,
+    @shows_line(sheet, window, stride, row)
+  proved require sheet.size == goal.size, @shows_window(goal, window, stride)
+  claim nears(sheet, old sheet, goal)
+    and @shows_courses(sheet, window, stride, row, window.height, first.y)
+
+  lattice = @folding.lattice
+  var x = first.x, y = first.y
+  proof groups.cell_is_reduced(lattice, first.spot())
+  while y < window.height {
+    invariant 0 <= x < lattice.width and y >= 0 and lattice.reduced(spot(x, y)) == first.spot()
+    invariant nears(sheet, old sheet, goal)
+      and @shows_courses(sheet, window, stride, row, y, first.y)
+
+    spec before = sheet
+    proof lines_stay(self, sheet, old sheet, goal, window, stride)
+    if y > row {
+      @copy_twin(window, row, motion, x, y, edit sheet, stride, goal)
+    }
+
+    proof lines_stay(self, sheet, before, goal, window, stride)
+    slid = x + lattice.shift
+    next_x = if slid < lattice.width { slid } else { slid - lattice.width }
+    proof next_course(lattice, x, y, next_x)
+    proof groups.reduced_row(lattice, spot(x, y))
+    (x, y) = (next_x, y + lattice.height)
+  }
+}
+
+// Copies a row to row y, where the motion takes its first pixel to column x.
+inline fn Pattern.copy_twin(
+  self,
+  window: Window,
+  row: Int,
+  motion: Motion,
+  x: Int,
+  y: Int,
+  edit sheet: [Color],
+  stride: Size,
+  goal: ProofOnly<Goal>,
+) {
+  spec offset = motion.image(spot(window.x, window.y + row)).minus(spot(window.x, window.y))
+  proved require @folding.row_motions.has(motion),
+    @folding.lattice.reduced(spot(x, y)) == @folding.lattice.reduced(offset)
+  proved require 0 <= row < y < window.height,
+    0 <= x < @folding.lattice.width <= window.width,
+    @shows_line(sheet, window, stride, row)
+  proved require sheet.size == goal.size, @shows_window(goal, window, stride)
+  claim nears(sheet, old sheet, goal) and @shows_line(sheet, window, stride, y)
+
+  (start, at) = (row * stride, y * stride)
+  prove @shows_line(goal, window, stride, y) and motion.suits(@folding.patch.group.pattern)
+  spec wanted = goal[at..at + window.width]
+  proof twin_is_slid_copy(
+    self,
+    wanted,
+    sheet[start..start + window.width],
+    window,
+    motion,
+    row,
+    x,
+    y,
+  )
+  sheet.edit_split(at, (above, below) => {
+    from = above[start..start + window.width]
+    copy_slid(from, edit below[..window.width], x, motion.right.x, @folding.lattice.width)
+  })
+
+  prove sheet[at..at + window.width] == wanted
 }
 
 // Copies a row that repeats every `period` pixels, so that its first pixel lands at `x`, and the
 // others follow in a direction of 1 or -1.
-inline fn copy_slid(from: [Color], edit to: [Color], x: Int, direction: Int, period: Int) {
+inline fn copy_slid(from: [Color], edit to: [Color], x: Int, direction: Int, period: Side) {
+  claim every goal: Goal {
+    if is_slid_copy(goal, from, x, direction, period)
+        and direction.abs() == 1
+        and from.size == to.size
+        and goal.size == to.size
+        and 0 <= x < period <= to.size {
+      to == goal
+    }
+  }
+
   if direction > 0 {
     pixels.copy_forward(from[period - x..period], edit to[..x])
     pixels.copy_forward(from[..to.size - x], edit to[x..])
+    prove every i in 0..to.size {
+      to[i] == from[if i < x { period - x + i } else { i - x }]
+    }
   } else {
     end = x + 1 + (to.size - x - 1).round_down(period)
     pixels.copy_reversed(from[..end], edit to[..end])
     pixels.copy_reversed(from[period - (to.size - end)..period], edit to[end..])
+    prove (end - 1 - x) % period == 0 and (end - 1 - x + period) % period == 0
+    prove every i in 0..to.size {
+      to[i] == from[if i < end { end - 1 - i } else { end - 1 - i + period }]
+    }
   }
 }
 
@@ -172,38 +550,125 @@ inline fn copy_slid(from: [Color], edit to: [Color], x: Int, direction: Int, per
 data Rows { y: Int, count: Int, stride: Size }
 
 // Copies `size` pixels of each row, from `x` on. They may wrap around the cell's right edge.
-fn Pattern.copy_period(self, band: Band, rows: Rows, x: Int, size: Int, edit sheet: [Color]) {
+fn Pattern.copy_period(
+  self,
+  band: Band,
+  rows: Rows,
+  x: Int,
+  size: Int,
+  edit sheet: [Color],
+  goal: ProofOnly<Goal>,
+) {
+  proved require @has_band(band, rows), sheet.size == goal.size, @shows(goal, rows, x, size)
+  proved require size >= 0, x < @folding.lattice.width
+  claim nears(sheet, old sheet, goal) and @shows(sheet, rows, x, size)
+
   first_part = min(size, @folding.lattice.width - x)
-  @copy_part(band, rows, x, x + first_part, edit sheet)
+  @copy_part(band, rows, x, x + first_part, edit sheet, goal)
   if first_part < size {
-    @copy_part(band, rows, 0, size - first_part, edit sheet[first_part..])
+    spec before = sheet
+    edit rest = sheet[first_part..]
+    proof right_part_shows(self, goal, rows, x, size, first_part, size - first_part)
+    proof next_period_is_alike(self, goal[first_part..], rows, size - first_part)
+    @copy_part(band, rows, 0, size - first_part, edit rest, proof_only(goal[first_part..]))
+    proof next_period_is_alike(self, sheet[first_part..], rows, size - first_part)
+    proof right_part_is_written(
+      self,
+      sheet,
+      before,
+      goal,
+      rows,
+      x,
+      size,
+      first_part,
+      size - first_part,
+    )
   }
+}
+
+// Whether the band's blocks, if it has any, have all these rows.
+spec fn Pattern.has_band(self, band: Band, rows: Rows) -> Bool {
+  every block in band.blocks { @has_block(block, band.top, rows) }
+}
+
+spec fn Pattern.has_block(self, block: Block, top: Int, rows: Rows) -> Bool {
+  block.is_right(@folding.patch.group, top) and top <= rows.y and rows.y + rows.count <= top + lanes
 }
 
 // Transposes what's in the band's blocks, and copies the rest by runs.
-fn Pattern.copy_part(self, band: Band, rows: Rows, left: Int, right: Int, edit sheet: [Color]) {
+fn Pattern.copy_part(
+  self,
+  band: Band,
+  rows: Rows,
+  left: Int,
+  right: Int,
+  edit sheet: [Color],
+  goal: ProofOnly<Goal>,
+) {
+  proved require @has_band(band, rows),
+    sheet.size == goal.size,
+    @shows(goal, rows, left, right - left)
+  proved require left <= right
+  claim nears(sheet, old sheet, goal) and @shows(sheet, rows, left, right - left)
+
   var done = left
   for block in band.blocks {
+    invariant left <= done <= right
+      and nears(sheet, old sheet, goal)
+      and @shows(sheet, rows, left, done - left)
+
     run = block.run.unpacked().between(left, right)
     if run.size < lanes or rows.count < 3 { continue }
-    @copy_runs(rows, done, run.x, edit sheet[done - left..])
-    transpose(
-      @colors,
-      Block { ..block, run: run.packed() },
-      rows.y - band.top,
-      rows,
-      edit sheet[run.x - left..],
-    )
+    @copy_runs(rows, left, done, run.x, edit sheet, goal)
+    part = Block { ..block, run: run.packed() }
+    prove @has_block(part, band.top, rows)
     done = run.x + run.size
+    @transpose(part, band.top, rows, left, edit sheet, goal)
   }
 
-  @copy_runs(rows, done, right, edit sheet[done - left..])
+  @copy_runs(rows, left, done, right, edit sheet, goal)
 }
 
-simd fn Pattern.copy_runs(self, rows: Rows, left: Int, right: Int, edit sheet: [Color]) {
-  if left == right { return }
+// Copies the columns from `start` up to `end` to a sheet that begins at `left`.
+simd fn Pattern.copy_runs(
+  self,
+  rows: Rows,
+  left: Int,
+  start: Int,
+  end: Int,
+  edit sheet: [Color],
+  goal: ProofOnly<Goal>,
+) {
+  proved require left <= start, sheet.size == goal.size
+  proved require @shows(goal, rows, left, max(start, end) - left),
+    @shows(sheet, rows, left, start - left)
+  claim nears(sheet, old sheet, goal) and @shows(sheet, rows, left, end - left)
+
+  if start >= end { return }
   for row in 0..rows.count {
-    @copy_line(left, rows.y + row, edit sheet[row * rows.stride..][..right - left])
+    invariant nears(sheet, old sheet, goal)
+    invariant every done in 0..row {
+      @shows_row(sheet, done * rows.stride, left, rows.y + done, end - left)
+    }
+
+    spec before = sheet
+    at = row * rows.stride + start - left
+    prove @shows_row(goal, row * rows.stride, left, rows.y + row, end - left)
+    prove @shows_row(old sheet, row * rows.stride, left, rows.y + row, start - left)
+    @copy_line(start, rows.y + row, edit sheet[at..at + end - start])
+    prove @shows_row(sheet, at, start, rows.y + row, end - start)
+    prove nears(sheet, before, goal)
+    prove @shows_row(sheet, row * rows.stride, left, rows.y + row, end - left)
+    proof rows_stay(
+      self,
+      sheet,
+      before,
+      goal,
+      Rows { ..rows, count: row },
+      left,
+      end - left,
+      end - left,
+    )
   }
 }
 
@@ -246,23 +711,85 @@ inline fn copy_run(colors: [Color], run: Run, edit out: [Color]) {
   }
 }
 
-// Copies a block's rows, apart from the first `skipped`, a square at a time.
-simd fn transpose(colors: [Color], block: Block, skipped: Int, rows: Rows, edit sheet: [Color]) {
-  (size, stride) = (Int(block.run.size), rows.stride)
-  for next in 0..size by lanes {
-    at = min(next, size - lanes)
-    square = square_at(colors, block, u16(at))
-    if rows.count == lanes {
-      edit part = sheet[at..][..(lanes - 1) * stride + lanes]
-      for i in 0..lanes {
-        part.prefetch(i * stride + 2 * lanes)
-        pixels.store(edit part, i * stride, square[i])
-      }
-    } else {
-      for i in 0..lanes {
-        if skipped <= i < skipped + rows.count {
-          pixels.store(edit sheet, (i - skipped) * stride + at, square[i])
-        }
+// Copies some rows of a block whose first is `top`, a square at a time, to a sheet that begins at
+// `left`.
+simd fn Pattern.transpose(
+  self,
+  block: Block,
+  top: Int,
+  rows: Rows,
+  left: Int,
+  edit sheet: [Color],
+  goal: ProofOnly<Goal>,
+) {
+  spec width = block.run.x + block.run.size - left
+  proved require @has_block(block, top, rows),
+    block.run.size >= lanes,
+    left <= block.run.x,
+    rows.count > 0
+  proved require sheet.size == goal.size,
+    @shows(goal, rows, left, width),
+    @shows(sheet, rows, left, block.run.x - left)
+  claim nears(sheet, old sheet, goal) and @shows(sheet, rows, left, width)
+
+  (size, margin) = (Int(block.run.size), block.run.x - left)
+  var done = 0
+  while done < size {
+    invariant 0 <= done <= size
+      and nears(sheet, old sheet, goal)
+      and @shows(sheet, rows, left, margin + done)
+
+    at = min(done, size - lanes)
+    square = square_at(@colors, block, u16(at))
+    spec before = sheet
+    edit part = sheet[margin + at..]
+    proof right_part_shows(self, goal, rows, left, width, margin + at, lanes)
+    proof square_is_in_goal(self, goal[margin + at..], square, block, top, rows, at)
+    store_square(square, rows.y - top, rows, edit part, proof_only(goal[margin + at..]))
+    proof square_is_written(
+      self,
+      sheet[margin + at..],
+      goal[margin + at..],
+      square,
+      rows.y - top,
+      rows,
+      block.run.x + at,
+    )
+    proof right_part_is_written(self, sheet, before, goal, rows, left, width, margin + at, lanes)
+    done = at + lanes
+  }
+}
+
+// Stores a square's rows, apart from the first `skipped`.
+inline fn store_square(
+  square: [Lanes; lanes],
+  skipped: Int,
+  rows: Rows,
+  edit sheet: [Color],
+  goal: ProofOnly<Goal>,
+) {
+  proved require skipped >= 0, 0 < rows.count <= lanes - skipped, sheet.size == goal.size
+  proved require has_square(goal, square, skipped, rows.stride, rows.count)
+  claim nears(sheet, old sheet, goal)
+    and has_square(sheet, square, skipped, rows.stride, rows.count)
+
+  stride = rows.stride
+  if rows.count == lanes {
+    edit part = sheet[..(lanes - 1) * stride + lanes]
+    for i in 0..lanes {
+      invariant nears(part, (old sheet)[..part.size], goal[..part.size])
+        and has_square(part, square, 0, stride, i)
+
+      part.prefetch(i * stride + 2 * lanes)
+      pixels.store(edit part, i * stride, square[i])
+    }
+  } else {
+    for i in 0..lanes {
+      invariant nears(sheet, old sheet, goal)
+        and has_square(sheet, square, skipped, stride, min(i - skipped, rows.count))
+
+      if skipped <= i < skipped + rows.count {
+        pixels.store(edit sheet, (i - skipped) * stride, square[i])
       }
     }
   }
@@ -270,12 +797,7 @@ simd fn transpose(colors: [Color], block: Block, skipped: Int, rows: Rows, edit 
 
 // Returns a block's rows, from its column `at` on.
 inline fn square_at(colors: [Color], block: Block, at: u16) -> [Lanes; lanes] {
-  claim every i in 0..lanes {
-    every k in 0..lanes {
-      colors.get(block.run.unpacked().index_for(at + k) + if block.lean > 0 { i } else { -i })
-        == unpacked(result[i][k])
-    }
-  }
+  claim is_square(result, colors, block, at)
 
   run = block.run.unpacked()
   columns = if block.lean > 0 {
@@ -323,9 +845,17 @@ spec fn is_column(column: Lanes, colors: [Color], index: Int, lean: Int) -> Bool
 }
 
 // Fills a row with copies of its first `period` pixels, doubling what's done at each step.
-simd fn repeat_start(edit row: [Color], period: Int) {
-  var done = period
+simd fn repeat_start(edit row: [Color], period: Side, goal: ProofOnly<Goal>) {
+  proved require row.size == goal.size,
+    has_period(goal, period),
+    every i in 0..min(period, row.size) { row[i] == goal[i] }
+  claim row == goal
+
+  var done: Int = period
   while done < row.size {
+    invariant has_period(goal, done) and every i in 0..min(done, row.size) { row[i] == goal[i] }
+    decreases row.size - done
+
     count = min(done, row.size - done)
     pixels.copy_forward(row[..done][..count], edit row[done..][..count])
     done += count

@@ -138,7 +138,7 @@ pub proof fn reduced_has_same_index(group: Group, pixel: Spot) {
   patch.related_share_an_index(group, pixel, group.lattice.reduced(pixel))
 }
 
-proof fn slid_has_same_index(group: Group, pixel: Spot, step: Spot) {
+pub proof fn slid_has_same_index(group: Group, pixel: Spot, step: Spot) {
   claim index_for(group, group.lattice.reduced(pixel).plus(step))
     == index_for(group, pixel.plus(step))
 

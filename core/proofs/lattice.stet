@@ -50,7 +50,7 @@ pub proof fn cell_is_reduced(lattice: Lattice, pixel: Spot) {
   reduced_by(lattice, pixel, 0, 0)
 }
 
-proof fn slide_is_ignored(lattice: Lattice, pixel: Spot, cells: Int, courses: Int) {
+pub proof fn slide_is_ignored(lattice: Lattice, pixel: Spot, cells: Int, courses: Int) {
   claim lattice.reduced(pixel.plus(lattice.slide(cells, courses))) == lattice.reduced(pixel)
 
   (across, down) = (lattice.cells_to(pixel), lattice.courses_to(pixel))

@@ -1,0 +1,271 @@
+// A sheet is written in no simple order, and some pixels twice. So each step is given the finished
+// sheet as its goal, and shows that it only writes what that has.
+
+part of sheet
+
+type Goal = List<Color>
+
+// Whether each pixel is as it was, or as it should end up.
+spec fn nears(after: [Color], before: [Color], goal: [Color]) -> Bool {
+  after.size == before.size
+    and after.size == goal.size
+    and every i in 0..after.size { after[i] == before[i] or after[i] == goal[i] }
+}
+
+spec fn Pattern.color(self, x: Int, y: Int) -> Color? {
+  @colors.get(index_for(@folding.patch.group, spot(x, y)))
+}
+
+// Whether `size` pixels from position `at` on are those of the pattern from (x, y) on.
+spec fn Pattern.shows_row(self, sheet: [Color], at: Int, x: Int, y: Int, size: Int) -> Bool {
+  every i in at..at + size { 0 <= i < sheet.size and sheet[i] == @color(x + i - at, y) }
+}
+
+// Whether the sheet starts with `size` pixels of each of these rows, from column x on.
+spec fn Pattern.shows(self, sheet: [Color], rows: Rows, x: Int, size: Int) -> Bool {
+  every row in 0..rows.count { @shows_row(sheet, row * rows.stride, x, rows.y + row, size) }
+}
+
+spec fn Pattern.shows_line(self, sheet: [Color], window: Window, stride: Int, row: Int) -> Bool {
+  @shows_row(sheet, row * stride, window.x, window.y + row, window.width)
+}
+
+spec fn Pattern.shows_window(self, sheet: [Color], window: Window, stride: Int) -> Bool {
+  every row in 0..window.height { @shows_line(sheet, window, stride, row) }
+}
+
+proof fn rows_stay(
+  pattern: Pattern,
+  after: [Color],
+  before: [Color],
+  goal: [Color],
+  rows: Rows,
+  x: Int,
+  size: Int,
+  whole: Int,
+) {
+  require nears(after, before, goal), pattern.shows(before, rows, x, size)
+  require pattern.shows(goal, rows, x, whole), size <= whole
+  claim pattern.shows(after, rows, x, size)
+
+  prove every row in 0..rows.count {
+    pattern.shows_row(after, row * rows.stride, x, rows.y + row, size)
+  } by {
+    prove pattern.shows_row(before, row * rows.stride, x, rows.y + row, size)
+    prove pattern.shows_row(goal, row * rows.stride, x, rows.y + row, whole)
+  }
+}
+
+// The part of a goal that's `skipped` pixels to the right is a goal too.
+proof fn right_part_shows(
+  pattern: Pattern,
+  goal: [Color],
+  rows: Rows,
+  x: Int,
+  whole: Int,
+  skipped: Int,
+  size: Int,
+) {
+  require pattern.shows(goal, rows, x, whole), 0 <= skipped <= goal.size, skipped + size <= whole
+  claim pattern.shows(goal[skipped..], rows, x + skipped, size)
+
+  prove every row in 0..rows.count {
+    pattern.shows_row(goal[skipped..], row * rows.stride, x + skipped, rows.y + row, size)
+  } by {
+    prove pattern.shows_row(goal, row * rows.stride, x, rows.y + row, whole)
+  }
+}
+
+// Writing that part adds its columns to those on its left.
+proof fn right_part_is_written(
+  pattern: Pattern,
+  after: [Color],
+  before: [Color],
+  goal: [Color],
+  rows: Rows,
+  x: Int,
+  whole: Int,
+  skipped: Int,
+  size: Int,
+) {
+  require 0 <= skipped <= goal.size,
+    after.size == goal.size,
+    before.size == goal.size,
+    skipped <= whole
+  require after[..skipped] == before[..skipped],
+    nears(after[skipped..], before[skipped..], goal[skipped..])
+  require pattern.shows(goal, rows, x, whole), pattern.shows(before, rows, x, skipped)
+  require pattern.shows(after[skipped..], rows, x + skipped, size)
+  claim nears(after, before, goal) and pattern.shows(after, rows, x, skipped + size)
+
+  tail_nears(after, before, goal, skipped)
+  rows_stay(pattern, after, before, goal, rows, x, skipped, whole)
+  prove every row in 0..rows.count {
+    pattern.shows_row(after, row * rows.stride, x, rows.y + row, skipped + size)
+  } by {
+    prove pattern.shows_row(after, row * rows.stride, x, rows.y + row, skipped)
+    prove pattern.shows_row(after[skipped..], row * rows.stride, x + skipped, rows.y + row, size)
+    tail_shows(pattern, after, skipped, row * rows.stride, x + skipped, rows.y + row, size)
+  }
+}
+
+proof fn tail_nears(after: [Color], before: [Color], goal: [Color], skipped: Int) {
+  require 0 <= skipped <= goal.size, after.size == goal.size, before.size == goal.size
+  require after[..skipped] == before[..skipped],
+    nears(after[skipped..], before[skipped..], goal[skipped..])
+  claim nears(after, before, goal)
+}
+
+proof fn tail_shows(
+  pattern: Pattern,
+  sheet: [Color],
+  skipped: Int,
+  at: Int,
+  x: Int,
+  y: Int,
+  size: Int,
+) {
+  require 0 <= skipped <= sheet.size, at >= 0
+  claim pattern.shows_row(sheet[skipped..], at, x, y, size)
+    == pattern.shows_row(sheet, skipped + at, x, y, size)
+}
+
+// Whether two stretches of the pattern's rows have the same colors, as far as they go.
+spec fn Pattern.is_slid(self, x: Int, y: Int, other_x: Int, other_y: Int) -> Bool {
+  every step: Spot {
+    @color(x + step.x, y + step.y) == @color(other_x + step.x, other_y + step.y)
+  }
+}
+
+proof fn reduced_is_slid(pattern: Pattern, a: Spot, b: Spot) {
+  spec group = pattern.folding.patch.group
+
+  require group.lattice.reduced(a) == group.lattice.reduced(b)
+
+  claim pattern.is_slid(a.x, a.y, b.x, b.y)
+
+  prove every step: Spot {
+    index_for(group, a.plus(step)) == index_for(group, b.plus(step))
+  } by {
+    folding.slid_has_same_index(group, a, step)
+    folding.slid_has_same_index(group, b, step)
+  }
+}
+
+proof fn row_repeats(pattern: Pattern, x: Int, y: Int, periods: Int) {
+  spec lattice = pattern.folding.lattice
+  claim pattern.color(x + periods * lattice.width, y) == pattern.color(x, y)
+
+  groups.slide_is_ignored(lattice, spot(x, y), periods, 0)
+  folding.reduced_has_same_index(pattern.folding.patch.group, spot(x, y))
+  folding.reduced_has_same_index(pattern.folding.patch.group, spot(x + periods * lattice.width, y))
+}
+
+proof fn slid_rows_are_alike(
+  pattern: Pattern,
+  sheet: [Color],
+  at: Int,
+  x: Int,
+  y: Int,
+  other_x: Int,
+  other_y: Int,
+  row: Int,
+  size: Int,
+) {
+  require pattern.is_slid(x, y, other_x, other_y)
+  claim pattern.shows_row(sheet, at, x, y + row, size)
+    == pattern.shows_row(sheet, at, other_x, other_y + row, size)
+
+  prove every i in at..at + size {
+    pattern.color(x + i - at, y + row) == pattern.color(other_x + i - at, other_y + row)
+  } by {
+    step = spot(i - at, row)
+    prove pattern.color(x + step.x, y + step.y) == pattern.color(other_x + step.x, other_y + step.y)
+  }
+}
+
+proof fn next_period_is_alike(pattern: Pattern, sheet: [Color], rows: Rows, size: Int) {
+  spec width = pattern.folding.lattice.width
+  claim pattern.shows(sheet, rows, 0, size) == pattern.shows(sheet, rows, width, size)
+
+  groups.slide_is_ignored(pattern.folding.lattice, spot(0, rows.y), 1, 0)
+  reduced_is_slid(pattern, spot(0, rows.y), spot(width, rows.y))
+  prove every row in 0..rows.count {
+    pattern.shows_row(sheet, row * rows.stride, 0, rows.y + row, size)
+      == pattern.shows_row(sheet, row * rows.stride, width, rows.y + row, size)
+  } by {
+    slid_rows_are_alike(pattern, sheet, row * rows.stride, 0, rows.y, width, rows.y, row, size)
+  }
+}
+
+// Whether the goal starts with the square's rows, apart from the first `skipped`.
+spec fn has_square(
+  goal: [Color],
+  square: [Lanes; lanes],
+  skipped: Int,
+  stride: Int,
+  count: Int,
+) -> Bool {
+  every row in 0..count {
+    0 <= skipped + row < lanes and every i in row * stride..row * stride + lanes {
+      goal.get(i) == unpacked(square[skipped + row][i - row * stride])
+    }
+  }
+}
+
+spec fn is_square(square: [Lanes; lanes], colors: [Color], block: Block, at: Int) -> Bool {
+  every i in 0..lanes {
+    every k in 0..lanes {
+      colors.get(block.run.unpacked().index_for(at + k) + if block.lean > 0 { i } else { -i })
+        == unpacked(square[i][k])
+    }
+  }
+}
+
+proof fn square_is_in_goal(
+  pattern: Pattern,
+  goal: [Color],
+  square: [Lanes; lanes],
+  block: Block,
+  top: Int,
+  rows: Rows,
+  at: Int,
+) {
+  require pattern.has_block(block, top, rows), 0 <= at <= block.run.size - lanes
+  require is_square(square, pattern.colors, block, at),
+    pattern.shows(goal, rows, block.run.x + at, lanes)
+  claim has_square(goal, square, rows.y - top, rows.stride, rows.count)
+
+  prove every row in 0..rows.count {
+    every i in row * rows.stride..row * rows.stride + lanes {
+      goal.get(i) == unpacked(square[rows.y - top + row][i - row * rows.stride])
+    }
+  } by {
+    (k, down) = (i - row * rows.stride, rows.y - top + row)
+    index = block.run.unpacked().index_for(at + k) + signed(block.lean, down)
+    prove pattern.shows_row(goal, row * rows.stride, block.run.x + at, rows.y + row, lanes)
+    prove index_for(pattern.folding.patch.group, spot(block.run.x + at + k, rows.y + row)) == index
+    prove pattern.colors.get(index) == unpacked(square[down][k])
+  }
+}
+
+proof fn square_is_written(
+  pattern: Pattern,
+  sheet: [Color],
+  goal: [Color],
+  square: [Lanes; lanes],
+  skipped: Int,
+  rows: Rows,
+  x: Int,
+) {
+  require has_square(goal, square, skipped, rows.stride, rows.count)
+  require has_square(sheet, square, skipped, rows.stride, rows.count)
+  require pattern.shows(goal, rows, x, lanes)
+  claim pattern.shows(sheet, rows, x, lanes)
+
+  prove every row in 0..rows.count {
+    pattern.shows_row(sheet, row * rows.stride, x, rows.y + row, lanes)
+  } by {
+    prove pattern.shows_row(goal, row * rows.stride, x, rows.y + row, lanes)
+  }
+}
