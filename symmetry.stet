@@ -97,6 +97,7 @@ WrongPatchSize is Shown {
 // The width and the height are those of one repeat.
 pub fn Canvas.new(symmetry: Symmetry, width: Int, height: Int, background: Color = clear) -> Canvas
     fails UnworkableSize {
+  claim terminates
   claim succeeds == moves.supports(symmetry.moves, width, height)
   claim if succeeds {
     result.is_made_for(symmetry, width, height)
@@ -123,6 +124,7 @@ pub fn Canvas.from_patch(
   height: Int,
   take colors: List<Color>,
 ) -> Canvas fails UnworkableSize | WrongPatchSize {
+  claim terminates
   claim (fails UnworkableSize) == not moves.supports(symmetry.moves, width, height)
   claim if fails UnworkableSize(refusal) {
     refusal.nearest == nearest_size(symmetry, width, height)
@@ -190,6 +192,7 @@ pub fn Canvas.line(edit self, from: Point, to: Point, radius: Radius, paint: Col
 // Draws lines through the points as one mark, so translucent paint doesn't build up at the joints.
 pub fn Canvas.stroke(edit self, points: [Point], radius: Radius, paint: Color) {
   claim color.is_painted_at_most_once(@patch(), (old self).patch(), paint)
+  claim terminates
 
   @painter.stroke(@folding, edit @colors, points, radius, paint)
 }
@@ -199,6 +202,7 @@ pub fn Canvas.stroke(edit self, points: [Point], radius: Radius, paint: Color) {
 // a medallion, there's nothing to fill.
 pub fn Canvas.fill(edit self, start: Point, paint: Color) {
   spec region = Region { folding: old @folding, colors: old @colors, start: plane.spot_of(start) }
+  claim terminates
   claim every i, pixel in @colors {
     pixel == if region.has(i) { paint.over(region.colors[i]) } else { region.colors[i] }
   }
@@ -221,6 +225,7 @@ pub fn Canvas.expand(self, area: Area) -> List<Color> {
 pub fn Canvas.expand_into(self, area: Area, edit pixels: [Color], stride: Size) {
   require sheet.has_room(pixels.size, area, stride)
   claim never allocates
+  claim terminates
   claim every i, pixel in pixels {
     if stride > 0 and i / stride < area.height and i % stride < area.width {
       pixel == @seen_at(area.x + i % stride, area.y + i / stride)

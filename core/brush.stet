@@ -88,6 +88,9 @@ pub inline fn Brush.each_strip(
   if path.is_empty() { return }
   var done = 0
   loop {
+    invariant 0 <= done < path.size
+    decreases path.size - done
+
     done += @start_chain(path[done..], motion)
     (first, last) = (Int(@chain[0].y), Int(@chain[@chain.size - 1].y))
     (highest, lowest) = (min(first, last), max(first, last))
@@ -106,11 +109,16 @@ pub inline fn Brush.each_strip(
 // Makes a chain from the start of a path, and returns its number of steps. Each strip looks at all
 // of those, so a chain is only taller than a strip if it has just one.
 fn Brush.start_chain(edit self, path: [Point], motion: Motion) -> Int {
+  require path.size > 0
+  claim result == @chain.size - 1 and min(1, path.size - 1) <= result < path.size
+
   @chain.clear()
   first = moved(path[0], motion)
   @chain.push(first)
   var y: Int = first.y
-  for point in path[1..min(path.size, strip_height)] {
+  for at, point in path[1..min(path.size, strip_height)] {
+    invariant @chain.size == at + 1 and (at > 0 or y == first.y)
+
     next = moved(point, motion)
     turns_back = (next.y - y) * (y - first.y) < 0
     if turns_back or (@chain.size > 1 and (next.y - first.y).abs() > strip_height) { break }

@@ -133,6 +133,8 @@ fn wrapped(x: Int, width: Int) -> Int {
 inline fn Coverage.fold(edit self, runs: [PackedRun], slot: Size, x: Int, size: Int) -> Bool {
   var at = slot, skipped = u16(x - runs[slot].x), rest = u16(size), needs_turn = false
   while rest > 0 {
+    decreases 2 * Int(rest) + Int(skipped > 0)
+
     part = min(runs[at].size - skipped, rest)
     if @fold_run(runs[at], skipped, part) { needs_turn = true }
     rest -= part

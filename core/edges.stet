@@ -33,9 +33,25 @@ fn Edge.new(across: Int, down: Int, radius: Radius) -> Edge {
 
 // Returns sqrt(above / below) / 2, rounded down. Floats only make the first guess.
 fn half_root(above: i128, below: Int) -> Int {
-  var root = ((F64(above) / F64(below)).sqrt() / 2.0).to_int() else panic("the root is an Int")
-  while i128(2 * root) * i128(2 * root) * i128(below) > above { root -= 1 }
-  while i128(2 * root + 2) * i128(2 * root + 2) * i128(below) <= above { root += 1 }
+  require above >= 0, below > 0
+  claim result >= 0
+    and 4 * result * result * below <= above < 4 * (result + 1) * (result + 1) * below
+
+  var root = ((F64(above) / F64(below)).sqrt() / 2.0).to_int_clamped(0)
+  while i128(2 * root) * i128(2 * root) * i128(below) > above {
+    invariant root >= 0
+    decreases root
+
+    root -= 1
+  }
+
+  while i128(2 * root + 2) * i128(2 * root + 2) * i128(below) <= above {
+    invariant root >= 0 and 4 * root * root * below <= above
+    decreases above - root
+
+    root += 1
+  }
+
   root
 }
 

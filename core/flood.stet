@@ -58,6 +58,7 @@ pub fn fill(folding: Folding, edit colors: [Color], start: Point, paint: Color) 
   while flood.seeds.last() is some(seed) {
     invariant identical(flood.region, region) and flood.filled == filled and flood.is_sound(colors)
     invariant flood.probes.is_empty() and flood.progress(colors).is_enclosed(no_gap())
+    decreases (count_of(colors, target), flood.seeds.size)
 
     spec before = flood.progress(colors)
     if not is_same(colors[seed], target) {
@@ -73,6 +74,8 @@ pub fn fill(folding: Folding, edit colors: [Color], start: Point, paint: Color) 
     flood.add_probe(span.y, x, x + 1, 0)
     proof enclosure_stays(flood.progress(colors), no_gap(), before, no_gap())
     flood.spread(edit colors)
+    prove is_done(region, colors, seed)
+    proof fewer_are_left(region, colors, before.colors, target)
   }
 
   proof region_is_done(flood.progress(colors))
@@ -85,14 +88,23 @@ inline fn Flood.add_probe(edit self, y: Int, left: Int, right: Int, heading: i8)
 simd fn Flood.spread(edit self, edit colors: [Color]) {
   proved require @is_sound(colors), @progress(colors).is_enclosed(no_gap())
   claim @is_sound(colors) and @progress(colors).is_enclosed(no_gap()) and @probes.is_empty()
+  claim only_fills(@region, colors, old colors)
+  claim if (old @probes).last() is some(first) { has_filled_start(@region, colors, first) }
 
   while @probes.last() is some(probe) {
     invariant @is_sound(colors) and @progress(colors).is_enclosed(no_gap())
+    invariant only_fills(@region, colors, old colors)
+    invariant if (old @probes).last() is some(first) {
+      @probes == old @probes or has_filled_start(@region, colors, first)
+    }
+
+    decreases (count_of(colors, @target), @probes.size)
 
     spec before = @progress(colors)
     _ = @probes.pop()
     proof enclosure_stays(@progress(colors), probe.rest(probe.left), before, no_gap())
     @follow(edit colors, probe)
+    proof fewer_are_left(@region, colors, before.colors, @target)
   }
 }
 
@@ -103,6 +115,8 @@ inline fn Flood.follow(edit self, edit colors: [Color], probe: Probe) {
   proved require @is_sound(colors), @progress(colors).is_enclosed(probe.rest(probe.left))
   proved require are_fair_probes(@region, [probe]), have_come_from_filled(@region, colors, [probe])
   claim @is_sound(colors) and @progress(colors).is_enclosed(no_gap())
+  claim only_fills(@region, colors, old colors) and has_filled_start(@region, colors, probe)
+  claim @probes == old @probes or has_filled_any(@region, colors, old colors)
 
   var done: Int = probe.left
   if 0 <= probe.y < @folding.lattice.height {
@@ -111,6 +125,8 @@ inline fn Flood.follow(edit self, edit colors: [Color], probe: Probe) {
       invariant @is_sound(colors) and @progress(colors).is_enclosed(probe.rest(done))
       invariant probe.left <= done <= probe.right and only_fills(@region, colors, old colors)
       invariant every later in at..spans.size { done < spans[later].end() }
+      invariant @probes == old @probes or has_filled_any(@region, colors, old colors)
+      invariant if at == 0 { done == probe.left } else { has_filled_start(@region, colors, probe) }
 
       if span.x >= probe.right { break }
       start = max(done, span.x)
@@ -153,6 +169,7 @@ inline fn Flood.fill_in_span(
     or (heading.abs() == 1 and are_done(@region, colors, span.y - heading, left, right))
   claim @is_sound(colors) and @progress(colors).is_enclosed(gap)
   claim only_fills(@region, colors, old colors) and are_done(@region, colors, span.y, left, right)
+  claim @probes == old @probes or has_filled_any(@region, colors, old colors)
 
   // Adding this to an x gives its index.
   base = Int(span.first) - span.x
@@ -161,6 +178,7 @@ inline fn Flood.fill_in_span(
     invariant @is_sound(colors) and @progress(colors).is_enclosed(gap)
     invariant left <= x <= span.end() and only_fills(@region, colors, old colors)
     invariant every i in base + left..base + x { colors[i] != @target }
+    invariant @probes == old @probes or has_filled_any(@region, colors, old colors)
     decreases max(right - x, 0)
 
     x = pixels.find_color(colors, base + x, base + right, @target) - base

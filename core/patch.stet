@@ -27,7 +27,8 @@ pub spec fn Stretch.is_right(self, group: Group, y: Int) -> Bool {
 // stretch only goes along a column of the patch if it can't go along a row.
 pub fn stretch_at(group: Group, pixel: Vector) -> Stretch {
   proved require group.lattice.holds(pixel.spot())
-  claim result.x == pixel.x and result.is_right(group, pixel.y)
+  claim result.x == pixel.x and result.size >= 1
+  claim result.is_right(group, pixel.y)
 
   lattice = group.lattice
   var images = [pixel; 8], best = 0
@@ -235,10 +236,12 @@ pub inline fn Patch.spans_from(self, pixel: Vector) -> [Span] {
   }
 
   claim are_in_order(result)
+  claim if is_stored(@group, pixel.spot()) { result.size > 0 and result[0].holds(pixel.spot()) }
 
   spans = @row(pixel.y)
   proof rows_are_in_order(self, pixel.y)
   prove are_in_order(spans) and every span in spans { span.is_right(@group) and span.y == pixel.y }
+  prove not is_stored(@group, pixel.spot()) or any span in spans { span.holds(pixel.spot()) }
   spans[spans.partition_point(span => span.end() <= pixel.x)..]
 }
 

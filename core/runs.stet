@@ -75,7 +75,7 @@ pub fn Run.try_to_add(edit self, index: Int) -> Bool {
 }
 
 // A run as it's kept in a table. Its narrow fields also show that sums of them can't overflow.
-pub data PackedRun { x: u16, size: u16, first: i32, step: i32, bend: i32 }
+pub data PackedRun { x: u16, size: u16, first: i32, step: i32, bend: i32 } where size > 0
 
 pub fn Run.packed(self) -> PackedRun {
   claim result.unpacked() == self

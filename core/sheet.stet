@@ -206,6 +206,7 @@ inline fn Pattern.copy_window(
 ) {
   proved require @is_whole(), window.fits(margin, stride)
   proved require (window.height - 1) * stride + margin + window.width <= sheet.size
+  claim terminates
   claim @has_written(sheet, old sheet, window, margin, stride)
 
   spec goal = @goal(sheet, window, margin, stride)

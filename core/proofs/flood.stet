@@ -170,3 +170,32 @@ proof fn level_run_is_fair(region: Region, run: Run, y: Int, start: Int) {
   prove 0 <= start < region.colors.size by { prove region.colors.get(start) is not none }
   prove region.colors.get(start + run.size - 1) is not none
 }
+
+spec fn count_of(colors: [Color], color: Color) -> Int {
+  claim result >= 0
+
+  last = colors.last() else return 0
+  count_of(colors[..colors.size - 1], color) + Int(last == color)
+}
+
+spec fn has_filled_any(region: Region, after: [Color], before: [Color]) -> Bool {
+  any i in 0..after.size { is_done(region, after, i) and not is_done(region, before, i) }
+}
+
+// A probe that starts at a stored pixel fills it, and doesn't just add a seed.
+spec fn has_filled_start(region: Region, colors: [Color], probe: Probe) -> Bool {
+  start = spot(probe.left, probe.y)
+  not is_stored(region.folding.patch.group, start) or is_done(region, colors, region.index(start))
+}
+
+// So a fill ends, since it only adds to its work when it has filled something.
+proof fn fewer_are_left(region: Region, after: [Color], before: [Color], target: Color) {
+  require region.color() == target, only_fills(region, after, before)
+  claim count_of(after, target) + Int(has_filled_any(region, after, before))
+    <= count_of(before, target)
+  decreases after.size
+
+  if after.size > 0 {
+    fewer_are_left(region, after[..after.size - 1], before[..after.size - 1], target)
+  }
+}
