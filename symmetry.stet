@@ -203,6 +203,7 @@ pub fn Canvas.stroke(edit self, points: [Point], radius: Radius, paint: Color) {
 pub fn Canvas.fill(edit self, start: Point, paint: Color) {
   spec region = Region { folding: old @folding, colors: old @colors, start: plane.spot_of(start) }
   claim terminates
+  claim never panics
   claim every i, pixel in @colors {
     pixel == if region.has(i) { paint.over(region.colors[i]) } else { region.colors[i] }
   }

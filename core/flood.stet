@@ -6,7 +6,7 @@
 // turn or the end of the repeat.
 
 import ./color { Color }
-import ./folding { Folding }
+import ./folding { Folding, is_near }
 import ./group { Vector }
 import ./patch { Span, is_stored }
 import ./pixels { is_same }
@@ -145,7 +145,7 @@ inline fn Flood.follow(edit self, edit colors: [Color], probe: Probe) {
 // Deals with a part of a probe that isn't stored where it is, and may be empty.
 inline fn Flood.skip_gap(edit self, colors: [Color], probe: Probe, left: Int, right: Int) {
   proved require @is_sound(colors), @progress(colors).is_enclosed(probe.rest(left))
-  proved require left <= right, are_fair(@region, probe.y, left, right)
+  proved require 0 <= left <= right <= probe.right, are_fair(@region, probe.y, left, right)
   claim @is_sound(colors) and @progress(colors).is_enclosed(probe.rest(right))
 
   if left == right { return }
@@ -285,10 +285,12 @@ inline fn Flood.probe_around(
 
 // Adds a seed for a pixel that isn't stored where it is, if it needs filling.
 fn Flood.look_at(edit self, colors: [Color], x: Int, y: Int) {
+  proved require is_near(x, y)
   proved require @stays_inside(colors),
     are_fair_seeds(@region, @seeds),
     is_fair(@region, spot(x, y))
   claim are_fair_seeds(@region, @seeds) and (old @seeds).is_prefix_of(@seeds)
+  claim never panics
   claim not @region.shows(spot(x, y)) or @progress(colors).is_seeded(@region.index(spot(x, y)))
 
   index = @folding.index_at(x, y) else return
@@ -298,7 +300,8 @@ fn Flood.look_at(edit self, colors: [Color], x: Int, y: Int) {
 // Does the same for `size` pixels of a row, from (x, y) on.
 fn Flood.look_outside(edit self, colors: [Color], x: Int, y: Int, size: Int) {
   proved require @stays_inside(colors), are_fair_seeds(@region, @seeds)
-  proved require size > 0, are_fair(@region, y, x, x + size)
+  proved require size > 0, is_near(x, y), is_near(x + size, y), are_fair(@region, y, x, x + size)
+  claim never panics
   claim are_fair_seeds(@region, @seeds) and (old @seeds).is_prefix_of(@seeds)
   claim @progress(colors).has_seen_row(y, x, x + size)
 
@@ -315,6 +318,7 @@ fn Flood.look_outside(edit self, colors: [Color], x: Int, y: Int, size: Int) {
     decreases right - done
 
     spec before = @progress(colors)
+    prove x <= done and right <= x + size
     run = @folding.run_from(done, y, right - done)
     prove is_run_at(@region, run, y) and are_fair(@region, y, run.x, run.x + run.size)
     if run.lowest_index() is some(start) {
@@ -333,8 +337,11 @@ fn Flood.look_outside(edit self, colors: [Color], x: Int, y: Int, size: Int) {
 
 inline fn Flood.add_seeds_along(edit self, colors: [Color], run: Run, y: Int) {
   proved require @stays_inside(colors), are_fair_seeds(@region, @seeds)
-  proved require is_run_at(@region, run, y), are_fair(@region, y, run.x, run.x + run.size)
+  proved require run.is_small(),
+    is_run_at(@region, run, y),
+    are_fair(@region, y, run.x, run.x + run.size)
   claim are_fair_seeds(@region, @seeds) and (old @seeds).is_prefix_of(@seeds)
+  claim never panics
   claim @progress(colors).has_seen_row(y, run.x, run.x + run.size)
 
   var index = run.first, step = run.step
@@ -346,6 +353,7 @@ inline fn Flood.add_seeds_along(edit self, colors: [Color], run: Run, y: Int) {
     prove @region.shows(spot(x, y))
       and @region.index(spot(x, y)) == index
       and is_fair(@region, spot(x, y))
+    proof patch.index_is_in_patch(@folding.patch.group, spot(x, y))
     if is_same(colors[index], @target) { @seeds.push(u32(index)) }
     (index, step) = (index + step, step + run.bend)
   }

@@ -182,8 +182,15 @@ pub fn Folding.clip(self, y: Int, left: Int, right: Int) -> (Int, Int) {
   if start < end { (start, end) } else { (left, left) }
 }
 
+// The sums that fold a pixel can't overflow if it's this near the origin.
+const nearby = 1 << 40
+
+pub spec fn is_near(x: Int, y: Int) -> Bool { x.abs() <= nearby and y.abs() <= nearby }
+
 // Returns the index in the patch of any pixel, or none if it's beyond the pattern's edge.
 pub fn Folding.index_at(self, x: Int, y: Int) -> Int? {
+  proved require is_near(x, y)
+  claim never panics
   claim (result is not none) == @has(x, y)
   claim if result is some(index) {
     index == index_for(@patch.group, spot(x, y)) and 0 <= index < @patch.size
@@ -203,16 +210,19 @@ pub inline fn Folding.row(self, y: Int) -> [PackedRun] { @runs[@row_starts[y]..@
 
 // Returns the whole of the run that has a pixel of the cell.
 pub fn Folding.run_holding(self, pixel: Vector) -> Run {
-  claim if @lattice.holds(pixel.spot()) {
-    result.x <= pixel.x < result.x + result.size and shows(result, @patch.group, pixel.y)
-  }
+  proved require @lattice.holds(pixel.spot())
+  claim never panics
+  claim result.is_in_cell() and result.x <= pixel.x < result.x + result.size
+  claim shows(result, @patch.group, pixel.y)
 
   @runs[@run_at(pixel)].unpacked()
 }
 
 // Returns the run that starts at any pixel of the plane, and is at most this long.
 pub inline fn Folding.run_from(self, x: Int, y: Int, most: Int) -> Run {
-  proved require most > 0
+  require -nearby <= x <= nearby, -nearby <= y <= nearby, 0 < most <= 2 * nearby
+  claim never panics
+  claim result.is_small()
   claim result.x == x and 0 < result.size <= most and shows(result, @patch.group, y)
 
   pixel = @lattice.reduce(Vector { x, y })
@@ -229,11 +239,11 @@ pub inline fn Folding.run_from(self, x: Int, y: Int, most: Int) -> Run {
 
 // Returns the position in the table of the run that holds a pixel of the cell.
 fn Folding.run_at(self, pixel: Vector) -> Int {
-  claim if @lattice.holds(pixel.spot()) {
-    @row_starts[pixel.y] <= result < @row_starts[pixel.y + 1]
-      and @runs[result].holds(pixel.x)
-      and shows(@runs[result].unpacked(), @patch.group, pixel.y)
-  }
+  proved require @lattice.holds(pixel.spot())
+  claim never panics
+  claim 0 <= result < @runs.size and @runs[result].holds(pixel.x)
+  claim @runs[result].x + @runs[result].size <= @lattice.width
+  claim shows(@runs[result].unpacked(), @patch.group, pixel.y)
 
   first: Int = @row_starts[pixel.y]
   first + @runs[first + 1..@row_starts[pixel.y + 1]].partition_point(run => run.x <= pixel.x)

@@ -128,7 +128,7 @@ pub type Patch {
   corners: List<Int>,
   pub readonly group: ProofOnly<Group>,
 }
-  claim @size == place(@group, 0, @group.lattice.height)
+  claim @size == place(@group, 0, @group.lattice.height) and @size <= 1 << 30
   claim are_spans_before(@spans, @group, 0, @group.lattice.height)
   claim @row_starts.size == @group.lattice.height + 1 and are_row_starts(@row_starts, @spans)
   claim are_corners(@corners, @spans, @row_starts) and @corners.last() == @group.lattice.height - 1

@@ -19,6 +19,16 @@ pub spec fn Run.index_for(self, offset: Int) -> Int {
   @first + offset * @step + pairs_in(offset) * @bend
 }
 
+// Whether it's a part of a row of the cell, with numbers that a table can hold.
+pub spec fn Run.is_in_cell(self) -> Bool {
+  0 <= @x < @x + @size <= 1 << 15 and max(@first.abs(), max(@step.abs(), @bend.abs())) <= 1 << 31
+}
+
+// Whether its numbers are small enough to walk along it.
+pub spec fn Run.is_small(self) -> Bool {
+  @x.abs() <= 1 << 48 and 0 < @size <= 1 << 15 and @step.abs() <= 1 << 47 and @bend.abs() <= 1 << 31
+}
+
 spec fn pairs_in(n: Int) -> Int {
   claim 2 * result == n * (n - 1)
 

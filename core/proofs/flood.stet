@@ -19,7 +19,7 @@ spec fn Flood.stays_inside(self, colors: [Color]) -> Bool {
 }
 
 spec fn are_fair_seeds(region: Region, seeds: [u32]) -> Bool {
-  every seed in seeds { region.has(seed) }
+  every seed in seeds { seed < region.colors.size and region.has(seed) }
 }
 
 spec fn are_fair_probes(region: Region, probes: [Probe]) -> Bool {

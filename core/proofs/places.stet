@@ -6,7 +6,7 @@ part of patch
 pub spec fn place(group: Group, x: Int, y: Int) -> Int {
   opaque
 
-  claim result >= 0
+  claim 0 <= result <= max(y, 0) * group.lattice.width + max(x, 0)
   decreases (max(y, 0), max(x, 0))
 
   if x > 0 {
