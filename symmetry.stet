@@ -98,6 +98,7 @@ WrongPatchSize is Shown {
 pub fn Canvas.new(symmetry: Symmetry, width: Int, height: Int, background: Color = clear) -> Canvas
     fails UnworkableSize {
   claim terminates
+  claim never panics
   claim succeeds == moves.supports(symmetry.moves, width, height)
   claim if succeeds {
     result.is_made_for(symmetry, width, height)
@@ -125,6 +126,7 @@ pub fn Canvas.from_patch(
   take colors: List<Color>,
 ) -> Canvas fails UnworkableSize | WrongPatchSize {
   claim terminates
+  claim never panics
   claim (fails UnworkableSize) == not moves.supports(symmetry.moves, width, height)
   claim if fails UnworkableSize(refusal) {
     refusal.nearest == nearest_size(symmetry, width, height)

@@ -1,7 +1,7 @@
 // Finds where neighboring rows of the pattern come from neighboring columns of the patch, as they
 // do after a quarter turn. Such rows can be expanded together, by transposing squares of pixels.
 
-import ./folding { Folding, shows }
+import ./folding as foldings { Folding, shows }
 import ./group { Group, Vector, signed }
 import ./moves { Side }
 import ./patch { index_for }
@@ -48,12 +48,15 @@ pub data Band { top: Int, blocks: [Block] }
 
 pub fn Blocks.new(folding: Folding) -> Blocks {
   spec group = folding.patch.group
+  claim never panics
   claim identical(result.group, group)
 
   height = folding.lattice.height
   var blocks = List<Block>(), band_starts: List<u32> = [0]
   for band in 0..height.ceil_div(lanes) {
-    invariant band_starts.size == band + 1 and band_starts[band] == blocks.size
+    invariant band_starts.size == band + 1
+      and band_starts[band] == blocks.size
+      and blocks.size <= band << 15
     invariant are_bands(blocks, band_starts, group, height)
 
     top = band_top(band * lanes, height)
@@ -80,11 +83,13 @@ pub fn Blocks.band_at(self, y: Size) -> Band {
 fn add_blocks(edit blocks: List<Block>, folding: Folding, top: Int) {
   spec group = folding.patch.group
   proved require 0 <= top <= folding.lattice.height - lanes
-  claim (old blocks).is_prefix_of(blocks)
+  claim never panics
+  claim (old blocks).is_prefix_of(blocks) and blocks.size <= old blocks.size + folding.lattice.width
   claim every at in old blocks.size..blocks.size { blocks[at].is_right(group, top) }
 
   var x = 0
   while x < folding.lattice.width {
+    invariant 0 <= x <= folding.lattice.width and blocks.size <= old blocks.size + x
     invariant (old blocks).is_prefix_of(blocks)
     invariant every at in old blocks.size..blocks.size { blocks[at].is_right(group, top) }
 
@@ -101,22 +106,44 @@ fn block_below(folding: Folding, top_run: Run, top: Int) -> Block? {
     top_run.x >= 0,
     top_run.x + top_run.size <= folding.lattice.width
   proved require 0 <= top <= folding.lattice.height - lanes
+  claim never panics
   claim if result is some(block) { block.is_right(group, top) }
 
   if top_run.size < lanes or top_run.lowest_index() is not none { return none }
   var run = top_run, lean = 0
+  proof foldings.shown_run_fits(run, folding, top)
   for down in 1..lanes {
     invariant run.size >= lanes and run.x >= 0 and run.x + run.size <= folding.lattice.width
+    invariant shows(run, group, top) and run.is_in_cell() and run.has_patch_numbers()
     invariant (down == 1 or lean.abs() == 1) and shows_rows(run, lean, group, top, down)
 
     below = folding.run_holding(Vector { x: run.x + run.size / 2, y: top + down })
-    run = run.between(below.x, below.x + below.size)
-    beside = below.between(run.x, run.x + run.size)
+    run = overlap(run, below)
+    if run.size < lanes { return none }
+    proof foldings.shown_run_fits(run, folding, top)
+    beside = overlap(below, run)
+    proof foldings.shown_run_fits(beside, folding, top + down)
+    prove run.has_patch_numbers() and beside.has_patch_numbers()
     if down == 1 { lean = beside.first - run.first }
-    if run.size < lanes or lean.abs() != 1 { return none }
+    if lean.abs() != 1 { return none }
     if beside != (Run { ..run, first: run.first + down * lean }) { return none }
-    prove shows(beside, group, top + down)
   }
 
   Block { run: run.packed(), lean: i8(lean) }
+}
+
+// Returns the part of a run that's in the same columns as another.
+fn overlap(run: Run, other: Run) -> Run {
+  proved require run.is_in_cell(), other.is_in_cell()
+  proved require run.x < other.x + other.size, other.x < run.x + run.size
+  claim never panics
+  claim result.x == max(run.x, other.x)
+  claim result.x + result.size == min(run.x + run.size, other.x + other.size)
+  claim every k in 0..result.size { result.index_for(k) == run.index_for(k + result.x - run.x) }
+
+  spec skipped = max(other.x - run.x, 0)
+  prove 0 <= skipped * (skipped - 1) / 2 <= 1 << 29
+  prove -(1 << 60) <= skipped * (skipped - 1) / 2 * run.bend <= 1 << 60
+  prove -(1 << 46) <= skipped * run.step <= 1 << 46
+  run.between(other.x, other.x + other.size)
 }

@@ -44,6 +44,7 @@ pub spec fn Folding.has(self, x: Int, y: Int) -> Bool {
 
 pub fn Folding.new(symmetry: Symmetry, width: Int, height: Int) -> Folding
     fails sizes.UnworkableSize {
+  claim never panics
   claim succeeds == supports(symmetry.moves, width, height)
   claim if succeeds {
     result.layout == symmetry.layout
@@ -57,7 +58,7 @@ pub fn Folding.new(symmetry: Symmetry, width: Int, height: Int) -> Folding
   stored = Patch(motions)
   var table = List<PackedRun>(), row_starts: List<u32> = [0]
   for y in 0..motions.lattice.height {
-    invariant row_starts.size == y + 1 and row_starts[y] == table.size
+    invariant row_starts.size == y + 1 and row_starts[y] == table.size and table.size <= y << 15
     invariant are_rows(table, row_starts, motions)
 
     spec before = table
@@ -85,13 +86,14 @@ pub fn Folding.new(symmetry: Symmetry, width: Int, height: Int) -> Folding
 
 fn add_row(edit table: List<PackedRun>, group: Group, stored: Patch, y: Int) {
   proved require identical(stored.group, group), 0 <= y < group.lattice.height
-  claim (old table).is_prefix_of(table)
+  claim never panics
+  claim (old table).is_prefix_of(table) and table.size <= old table.size + group.lattice.width
   claim is_row(table[old table.size..], group, y, group.lattice.width)
 
   var x = 0
   while x < group.lattice.width {
     invariant 0 <= x <= group.lattice.width and (old table).is_prefix_of(table)
-    invariant is_row(table[old table.size..], group, y, x)
+    invariant is_row(table[old table.size..], group, y, x) and table.size <= old table.size + x
 
     stretch = patch.stretch_at(group, Vector { x, y })
     add_runs(edit table, stored, stretch, proof_only(Row { y, start: old table.size }))
@@ -106,7 +108,8 @@ fn add_runs(edit table: List<PackedRun>, stored: Patch, stretch: Stretch, row: P
   spec group = stored.group
   proved require stretch.is_right(group, row.y)
   proved require row.start <= table.size and is_row(table[row.start..], group, row.y, stretch.x)
-  claim (old table).is_prefix_of(table)
+  claim never panics
+  claim (old table).is_prefix_of(table) and table.size <= old table.size + stretch.size
   claim is_row(table[row.start..], group, row.y, stretch.x + stretch.size)
 
   Stretch { x, size, source, direction } = stretch
@@ -123,6 +126,7 @@ fn add_runs(edit table: List<PackedRun>, stored: Patch, stretch: Stretch, row: P
   while run.x + run.size < x + size {
     invariant x <= run.x and 1 <= run.size <= x + size - run.x and shows(run, group, row.y)
     invariant (old table).is_prefix_of(table) and is_row(table[row.start..], group, row.y, run.x)
+    invariant run.has_patch_numbers() and table.size <= old table.size + run.x - x
     decreases x + size - run.x - run.size
 
     offset = run.x + run.size - x
@@ -153,7 +157,7 @@ inline fn add_run(
 ) {
   proved require run.size > 0, shows(run, group, row.y)
   proved require row.start <= table.size and is_row(table[row.start..], group, row.y, run.x)
-  claim (old table).is_prefix_of(table)
+  claim (old table).is_prefix_of(table) and table.size == old table.size + 1
   claim is_row(table[row.start..], group, row.y, run.x + run.size)
 
   table.push(run.packed())

@@ -16,6 +16,8 @@ pub data Vector { x: Int, y: Int }
 
 pub spec fn Vector.spot(self) -> Spot { spot(@x, @y) }
 
+pub spec fn Vector.is_within(self, limit: Int) -> Bool { @x.abs() <= limit and @y.abs() <= limit }
+
 fn Vector.plus(self, other: Vector) -> Vector { Vector { x: @x + other.x, y: @y + other.y } }
 fn Vector.minus(self, other: Vector) -> Vector { Vector { x: @x - other.x, y: @y - other.y } }
 fn Vector.times(self, n: Int) -> Vector { Vector { x: @x * n, y: @y * n } }
@@ -66,13 +68,14 @@ pub inline fn Lattice.reduce(self, pixel: Vector) -> Vector {
 
 // Returns the lattice that also has this slide. It's Euclid's algorithm, on the slides' heights.
 fn Lattice.including(self, slide: Vector, pattern: ProofOnly<Tiling>) -> Lattice {
-  proved require @suits(pattern) and pattern.has_slide(slide.spot())
+  proved require @suits(pattern) and pattern.has_slide(slide.spot()), slide.is_within(1 << 40)
+  claim never panics
   claim result.includes(self) and result.has(slide.spot()) and result.suits(pattern)
 
   var tall = Vector { x: @shift, y: @height }, short = @reduce(slide)
   proof euclid_starts(self, slide.spot(), pattern)
   while short.y != 0 {
-    invariant 0 <= short.x < @width and 0 <= short.y < tall.y <= @height
+    invariant 0 <= tall.x < @width and 0 <= short.x < @width and 0 <= short.y < tall.y <= @height
     invariant still_give(tall.spot(), short.spot(), self, slide.spot())
     invariant pattern.has_slide(tall.spot()) and pattern.has_slide(short.spot())
     decreases short.y
@@ -99,12 +102,14 @@ pub type Group {
 }
   claim @lattice.suits(@pattern) and every motion in @motions { motion.suits(@pattern) }
   claim is_complete(@motions, @lattice, @pattern) and are_rows_closed(@motions, @lattice)
+  claim every motion in @motions { @lattice.holds(motion.origin.spot()) }
   claim 1 <= @motions.size <= 8 and @motions[0] == identity
   claim @lattice.width <= @pattern.width and @lattice.height <= @pattern.height
 
 pub fn Group.new(moves: [Move], size: RepeatSize) -> Group {
   spec pattern = Tiling { moves, width: size.width, height: size.height }
   proved require supports(moves, size.width, size.height)
+  claim never panics
   claim result.pattern == pattern
 
   var lattice = Lattice { width: size.width, height: size.height, shift: 0 }
@@ -115,14 +120,15 @@ pub fn Group.new(moves: [Move], size: RepeatSize) -> Group {
   for done in 0..8 {
     invariant lattice.suits(pattern) and every motion in motions { motion.suits(pattern) }
     invariant are_distinct(motions) and are_products(motions, pattern) and done <= motions.size
-    invariant is_closed_up_to(done, 0, motions, lattice, pattern)
+    invariant is_closed_up_to(done, 0, motions, lattice, pattern) and are_near(motions)
 
     if done == motions.size { break }
     for tried, move in moves {
       invariant lattice.suits(pattern) and every motion in motions { motion.suits(pattern) }
       invariant are_distinct(motions) and are_products(motions, pattern) and done < motions.size
-      invariant is_closed_up_to(done, tried, motions, lattice, pattern)
+      invariant is_closed_up_to(done, tried, motions, lattice, pattern) and are_near(motions)
 
+      proof at_most_eight(motions)
       first = motion_of(move, size, proof_only(pattern))
       next = motions[done].after(first)
       proof product_suits(next, motions[done], first, pattern, move)
@@ -173,7 +179,11 @@ fn include(
 ) {
   proved require lattice.suits(pattern), next.suits(pattern)
   proved require every motion in motions { motion.suits(pattern) }
-  proved require are_distinct(motions)
+  proved require are_distinct(motions),
+    motions.size <= 8,
+    are_near(motions),
+    next.origin.is_within(8 << 31)
+  claim never panics
   claim lattice.suits(pattern) and every motion in motions { motion.suits(pattern) }
   claim are_distinct(motions)
     and (old motions).is_prefix_of(motions)
@@ -195,6 +205,8 @@ fn include(
 }
 
 fn reduce_origins(edit motions: [Motion], lattice: Lattice) {
+  proved require every motion in motions { motion.origin.is_within(8 << 31) }
+  claim never panics
   claim every i in 0..motions.size { motions[i].is_reduced_from((old motions)[i], lattice) }
 
   for edit motion in motions { motion.origin = lattice.reduce(motion.origin) }
@@ -203,7 +215,8 @@ fn reduce_origins(edit motions: [Motion], lattice: Lattice) {
 fn motion_of(move: Move, size: RepeatSize, pattern: ProofOnly<Tiling>) -> Motion {
   proved require pattern.width == size.width, pattern.height == size.height
   proved require move.fits(size.width, size.height)
-  claim result.is_move(pattern, move)
+  claim never panics
+  claim result.is_move(pattern, move) and result.origin.is_within(1 << 31)
 
   turned = match move {
     :mirror(axis) | :glide(axis, _, _) => mirror_in(axis, size)
@@ -231,6 +244,7 @@ fn mirror_in(axis: Axis, size: RepeatSize) -> Motion {
 
 fn pixels_in(part: Fraction, side: Side) -> Int {
   require side * part.numerator % part.denominator == 0
+  claim result.abs() <= 1 << 30
 
   side * part.numerator / part.denominator
 }

@@ -27,6 +27,7 @@ pub spec fn Stretch.is_right(self, group: Group, y: Int) -> Bool {
 // stretch only goes along a column of the patch if it can't go along a row.
 pub fn stretch_at(group: Group, pixel: Vector) -> Stretch {
   proved require group.lattice.holds(pixel.spot())
+  claim never panics
   claim result.x == pixel.x and result.size >= 1
   claim result.is_right(group, pixel.y)
 
@@ -78,7 +79,10 @@ inline fn steps_ahead(
   other_direction: Vector,
   wins_ties: Bool,
 ) -> Int {
-  proved require lattice.holds(other.spot()), is_direction(direction), is_direction(other_direction)
+  proved require lattice.holds(leader.spot()),
+    lattice.holds(other.spot()),
+    is_direction(direction),
+    is_direction(other_direction)
   proved require rank_of(lattice, leader.spot()) + Int(wins_ties) <= rank_of(lattice, other.spot())
   claim result >= 1
   claim every k in 0..result {
@@ -134,18 +138,19 @@ pub type Patch {
   claim are_corners(@corners, @spans, @row_starts) and @corners.last() == @group.lattice.height - 1
 
 pub fn Patch.new(group: Group) -> Patch {
+  claim never panics
   claim identical(result.group, group)
 
   var spans = List<Span>(), row_starts: List<u32> = [0], size: Size = 0
   for y in 0..group.lattice.height {
     invariant are_spans_before(spans, group, 0, y) and size == place(group, 0, y)
-    invariant row_starts.size == y + 1 and are_row_starts(row_starts, spans)
+    invariant row_starts.size == y + 1 and are_row_starts(row_starts, spans) and spans.size <= size
 
     var x = 0
     while x < group.lattice.width {
       invariant 0 <= x <= group.lattice.width
       invariant are_spans_before(spans, group, x, y) and size == place(group, x, y)
-      invariant are_row_starts(row_starts, spans)
+      invariant are_row_starts(row_starts, spans) and spans.size <= size
 
       stretch = stretch_at(group, Vector { x, y })
       proof stretch_is_stored_or_not(stretch, group, y)
@@ -170,7 +175,7 @@ pub fn Patch.new(group: Group) -> Patch {
 inline fn add_span(edit spans: List<Span>, span: Span, group: ProofOnly<Group>) {
   proved require are_spans_before(spans, group, span.x, span.y), span.is_right(group)
   claim are_spans_before(spans, group, span.x + span.size, span.y)
-  claim spans.size >= old spans.size and every at in 0..spans.size {
+  claim old spans.size <= spans.size <= old spans.size + 1 and every at in 0..spans.size {
     spans[at].y == if at < old spans.size { (old spans)[at].y } else { span.y }
   }
 
@@ -193,7 +198,8 @@ inline fn add_span(edit spans: List<Span>, span: Span, group: ProofOnly<Group>) 
 }
 
 fn corners_of(spans: [Span], row_starts: [u32]) -> List<Int> {
-  proved require row_starts.size >= 2
+  proved require row_starts.size >= 2, are_row_starts(row_starts, spans)
+  claim never panics
   claim are_corners(result, spans, row_starts) and result.last() == row_starts.size - 2
 
   var corners = List<Int>()
@@ -214,8 +220,11 @@ fn corners_of(spans: [Span], row_starts: [u32]) -> List<Int> {
 
 // Whether each edge carries straight on from the row above this one to the row below.
 fn is_straight_at(spans: [Span], row_starts: [u32], y: Int) -> Bool {
+  proved require 0 < y < row_starts.size - 2, are_row_starts(row_starts, spans)
+  claim never panics
   claim if result { is_straight(spans, row_starts, y) }
 
+  proof row_starts_grow(row_starts, spans)
   above = spans[row_starts[y - 1]..row_starts[y]]
   here = spans[row_starts[y]..row_starts[y + 1]]
   below = spans[row_starts[y + 1]..row_starts[y + 2]]
@@ -264,7 +273,8 @@ fn Patch.slot_of(self, pixel: Vector) -> Int {
 // Returns the index of a pixel that's stored.
 pub fn Patch.index_of(self, pixel: Vector) -> Int {
   proved require is_stored(@group, pixel.spot())
-  claim result == place(@group, pixel.x, pixel.y)
+  claim never panics
+  claim result == place(@group, pixel.x, pixel.y) and 0 <= result < 1 << 30
 
   span = @row(pixel.y)[@slot_of(pixel)]
   proof span_has_index(span, @group, pixel.spot())
@@ -275,6 +285,8 @@ pub fn Patch.index_of(self, pixel: Vector) -> Int {
 // down (1) or up (-1). A trapezoid's rows change in length evenly, so those pixels make one run.
 pub fn Patch.steady_rows(self, pixel: Vector, direction: Int) -> Int {
   proved require is_stored(@group, pixel.spot()), direction.abs() == 1
+  claim never panics
+  claim 0 <= result <= @group.lattice.height
   claim every k in 0..result - 3 {
     is_steady_column(@group, pixel.x, pixel.y + signed(direction, k), direction)
   }
@@ -286,6 +298,7 @@ pub fn Patch.steady_rows(self, pixel: Vector, direction: Int) -> Int {
 
   // The corner's own row is left out, since it may have other spans.
   slot = @slot_of(pixel)
+  proof counts_are_equal(self, min(pixel.y, corner), max(pixel.y, corner))
   count = (corner - pixel.y).abs()
     .partition_point(offset => { @has_column(pixel.x, pixel.y + offset * direction, slot) })
 

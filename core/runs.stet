@@ -29,6 +29,13 @@ pub spec fn Run.is_small(self) -> Bool {
   @x.abs() <= 1 << 48 and 0 < @size <= 1 << 15 and @step.abs() <= 1 << 47 and @bend.abs() <= 1 << 31
 }
 
+// Whether its first three indexes are as those of a patch can be. Then it fits in a table.
+pub spec fn Run.has_patch_numbers(self) -> Bool {
+  0 <= @first < 1 << 30
+    and (if @size == 1 { @step.abs() < 1 << 30 } else { 0 <= @first + @step < 1 << 30 })
+    and @bend.abs() < 1 << 31
+}
+
 spec fn pairs_in(n: Int) -> Int {
   claim 2 * result == n * (n - 1)
 
@@ -67,7 +74,9 @@ pub inline fn Run.between(self, left: Int, right: Int) -> Run {
 
 // Adds a pixel at the end, unless its index doesn't carry on from the others.
 pub fn Run.try_to_add(edit self, index: Int) -> Bool {
-  proved require @size >= 1
+  proved require 1 <= @size <= 1 << 15, @has_patch_numbers(), 0 <= index < 1 << 30
+  claim never panics
+  claim @has_patch_numbers()
   claim @x == old @x and @size == old @size + Int(result)
   claim every k in 0..old @size { @index_for(k) == (old self).index_for(k) }
   claim if result { @index_for(old @size) == index }

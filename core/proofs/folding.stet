@@ -147,6 +147,22 @@ pub proof fn slid_has_same_index(group: Group, pixel: Spot, step: Spot) {
   reduced_has_same_index(group, pixel.plus(step))
 }
 
+pub proof fn shown_run_fits(run: Run, folding: Folding, y: Int) {
+  spec group = folding.patch.group
+
+  require shows(run, group, y), run.size >= 3
+
+  claim run.has_patch_numbers()
+
+  prove every k in 0..3 { 0 <= run.index_for(k) < 1 << 30 } by {
+    prove run.index_for(k) == index_for(group, spot(run.x + k, y))
+    patch.index_is_in_patch(group, spot(run.x + k, y))
+  }
+
+  prove run.index_for(0) == run.first and run.index_for(1) == run.first + run.step
+  prove run.index_for(2) == run.first + 2 * run.step + run.bend
+}
+
 pub proof fn move_stays_inside(folding: Folding, at: Int, pixel: Spot) {
   spec pattern = folding.patch.group.pattern
 

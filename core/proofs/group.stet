@@ -46,6 +46,11 @@ spec fn Motion.is_product(self, second: Motion, first: Motion) -> Bool {
     and every pixel: Spot { @image(pixel) == second.image(first.image(pixel)) }
 }
 
+// Each motion is at most one move further from the origin than an earlier one.
+spec fn are_near(motions: [Motion]) -> Bool {
+  every at, motion in motions { motion.origin.is_within(at << 31) }
+}
+
 proof fn identity_suits(pattern: Tiling) {
   claim identity.suits(pattern)
 

@@ -199,6 +199,15 @@ proof fn stretch_is_stored_or_not(stretch: Stretch, group: Group, y: Int) {
   places_along_row(group, stretch.x, stretch.x + stretch.size, y, are_stored)
 }
 
+proof fn row_starts_grow(row_starts: [u32], spans: [Span]) {
+  require are_row_starts(row_starts, spans)
+  claim every y in 1..row_starts.size { row_starts[y - 1] <= row_starts[y] }
+
+  prove every y in 1..row_starts.size { row_starts[y - 1] <= row_starts[y] } by {
+    if row_starts[y] < row_starts[y - 1] { prove spans[row_starts[y]].y < y - 1 }
+  }
+}
+
 proof fn rows_are_in_order(patch: Patch, y: Int) {
   require 0 <= y < patch.group.lattice.height
   claim patch.row_starts[y] <= patch.row_starts[y + 1] <= patch.spans.size

@@ -47,9 +47,11 @@ spec fn is_straight(spans: [Span], row_starts: [u32], y: Int) -> Bool {
 
 // Whether they begin at the first row, and the outline is straight between each and the next.
 spec fn are_corners(corners: [Int], spans: [Span], row_starts: [u32]) -> Bool {
-  (corners.size == 0 or corners[0] == 0) and every i in 1..corners.size {
-    every y in corners[i - 1] + 1..corners[i] { is_straight(spans, row_starts, y) }
-  }
+  (every y in corners { 0 <= y < row_starts.size - 1 })
+    and (corners.size == 0 or corners[0] == 0)
+    and every i in 1..corners.size {
+      every y in corners[i - 1] + 1..corners[i] { is_straight(spans, row_starts, y) }
+    }
 }
 
 spec fn Patch.span(self, y: Int, slot: Int) -> Span { span_in(@spans, @row_starts, y, slot) }
@@ -145,15 +147,17 @@ spec fn Patch.is_trapezoid(self, top: Int, bottom: Int) -> Bool {
 }
 
 proof fn counts_are_equal(patch: Patch, top: Int, y: Int) {
-  require patch.is_trapezoid(top, y), top + 2 <= y
-  claim every row in top..y + 1 {
+  require patch.is_trapezoid(top, y)
+  claim y < top + 2 or every row in top..y + 1 {
     count_in(patch.row_starts, row) == count_in(patch.row_starts, top)
   }
 
-  decreases y - top
+  decreases max(y - top, 0)
 
-  straight_counts(patch, y - 1)
-  if y > top + 2 { counts_are_equal(patch, top, y - 1) }
+  if y >= top + 2 {
+    straight_counts(patch, y - 1)
+    counts_are_equal(patch, top, y - 1)
+  }
 }
 
 proof fn edges_are_lines(patch: Patch, top: Int, bottom: Int, y: Int, slot: Int) {
