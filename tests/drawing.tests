@@ -1,5 +1,7 @@
 import random
-import symmetry { Area, Canvas, Color, Fraction, Point, Preset, Symmetry, max_coordinate, max_side }
+import symmetry {
+  Area, Canvas, Color, Fraction, Point, Preset, Radius, Symmetry, max_coordinate, max_side,
+}
 import ./model { Picture }
 import ./setups { Recipe, Setup }
 
@@ -232,6 +234,52 @@ test "and wide marks in any wide repeat" (recipe: Recipe, background: Color, see
     picture.stroke(points, radius, paint)
     expect canvas.expand(Area { width: setup.width, height: setup.height }) == picture.pixels
   }
+}
+
+fn expect_stroke_like_model(setup: Setup, points: [Point], radius: Radius, paint: Color) {
+  var canvas = Canvas(setup.symmetry, setup.width, setup.height, white)
+  var picture = Picture(setup.symmetry, setup.width, setup.height, _ => white)
+  canvas.stroke(points, radius, paint)
+  picture.stroke(points, radius, paint)
+  expect canvas.expand(Area { width: setup.width, height: setup.height }) == picture.pixels
+}
+
+fn clamped_point(x: Int, y: Int) -> Point {
+  Point(x.clamp(-max_coordinate, max_coordinate), y.clamp(-max_coordinate, max_coordinate))
+}
+
+test "and a stroke anywhere on the plane" (
+  recipe: Recipe,
+  near: Point,
+  spots: [Spot; 3],
+  radius: Small,
+  paint: Paint,
+) {
+  points = spots.map(((x, y)) => clamped_point(near.x + x, near.y + y))
+  expect_stroke_like_model(recipe.large_setup(), points, radius, paint.color())
+}
+
+test "and the edge of a huge one, where it crosses a medallion" (radius: Radius, seed: u64) {
+  var rng = random.new(seed)
+  preset = rng.choice([Preset.c1, Preset.c4, Preset.d1, Preset.d4]) else panic("there are some")
+  (angle, side) = (rng.float() * 6.283, rng.between(20, 90))
+
+  // The path passes about a radius from the medallion, and may end there or go on a long way.
+  points = [-1.0, 1.0].map(direction => {
+    along = direction * F64(rng.below(1 << rng.below(24)))
+    x = F64(radius) * angle.cos() + along * angle.sin()
+    y = F64(radius) * angle.sin() - along * angle.cos()
+    clamped_point(x.to_int_clamped() + side / 4, y.to_int_clamped() + side / 4)
+  })
+
+  setup = Setup { symmetry: preset.symmetry(), width: side, height: side }
+  expect_stroke_like_model(setup, points, radius, each(black, rose))
+}
+
+// The brush works on 1,024 rows at a time, and the cell's rows wrap around within a strip.
+test "and a thin line across many repeats" (recipe: Recipe, x: i8, height: u16, paint: Paint) {
+  points = [Point(3, -700), Point(x / 4, height / 32), Point(-2, height / 64)]
+  expect_stroke_like_model(recipe.large_setup(), points, 0, paint.color())
 }
 
 // This is bench/session.stet, made small enough for the model.

@@ -126,8 +126,17 @@ pub fn Picture.stroke(edit self, points: [Point], radius: Int, paint: Color) {
   var places = List<Int>()
   for i, to in points {
     from = points[max(i - 1, 0)]
-    for y in min(from.y, to.y) - radius - 1..=max(from.y, to.y) + radius + 1 {
-      for x in min(from.x, to.x) - radius - 1..=max(from.x, to.x) + radius + 1 {
+    var left = min(from.x, to.x) - radius - 1, right = max(from.x, to.x) + radius + 1
+    var top = min(from.y, to.y) - radius - 1, bottom = max(from.y, to.y) + radius + 1
+
+    // Nothing is drawn beyond a medallion, so a huge mark on one needn't be slow.
+    if @layout == :medallion {
+      (left, right, top, bottom) =
+        (max(left, 0), min(right, @width), max(top, 0), min(bottom, @height))
+    }
+
+    for y in top..=bottom {
+      for x in left..=right {
         if is_under_brush(from, to, radius, x, y) and @locate(x, y) is some(at) { places.push(at) }
       }
     }
