@@ -39,3 +39,24 @@ test "so do more, and one mark's pieces are forgotten by the next" (
     )
   }
 }
+
+// A piece that meets the last one is folded as two ends, and either may be the one that's turned.
+test "each pixel of a second piece is covered, or it's said to need a turn" {
+  folding = Folding(Preset.p4.symmetry(), 9, 9)
+  y = each(0..9)
+  var coverage = Coverage()
+  for a in 0..81 {
+    for b in 0..81 {
+      coverage.begin_mark()
+      coverage.ranges.clear()
+      first_turns = coverage.add_row(folding, Vector { x: a / 9, y }, a % 9 + 1)
+      second_turns = coverage.add_row(folding, Vector { x: b / 9, y }, b % 9 + 1)
+      for x in b / 9..b / 9 + b % 9 + 1 {
+        index = folding.index_at(x, y) else panic("a wallpaper has no edge")
+        is_covered = coverage.ranges.any(range => range.start <= index < range.start + range.size)
+        is_in_first = (x - a / 9).floor_mod(9) <= a % 9
+        expect is_covered or second_turns or (is_in_first and first_turns)
+      }
+    }
+  }
+}
