@@ -24,7 +24,7 @@ pub proof fn related_pixels_are_equal_on_sheets(canvas: Canvas, a: Spot, b: Spot
   patch.related_share_an_index(canvas.folded().patch.group, a, b)
 }
 
-// The same for a single move, which also never takes a pixel over the edge of the pattern.
+// Each of the chosen moves takes a pixel to one of the same color, and never over the edge.
 pub proof fn each_move_keeps_colors(canvas: Canvas, at: Int, from: Point, to: Point) {
   spec pattern = canvas.tiling()
 
@@ -34,6 +34,8 @@ pub proof fn each_move_keeps_colors(canvas: Canvas, at: Int, from: Point, to: Po
   claim canvas.color_at(from) == canvas.color_at(to)
 
   tiling.step_relates(pattern, spot_of(from), spot_of(to))
+
+  // Either both pixels are on the sheet, or neither is and both colors are none.
   folding.move_stays_inside(canvas.folded(), at, spot_of(from))
   if canvas.has(from) { related_pixels_are_equal(canvas, from, to) }
 }

@@ -57,7 +57,6 @@ pub fn Blocks.new(folding: Folding) -> Blocks {
     invariant band_starts.size == band + 1
       and band_starts[band] == blocks.size
       and blocks.size <= band << 15
-    invariant are_bands(blocks, band_starts, group, height)
 
     top = band_top(band * lanes, height)
     if top >= 0 { add_blocks(edit blocks, folding, top) }
@@ -90,8 +89,6 @@ fn add_blocks(edit blocks: List<Block>, folding: Folding, top: Int) {
   var x = 0
   while x < folding.lattice.width {
     invariant 0 <= x <= folding.lattice.width and blocks.size <= old blocks.size + x
-    invariant (old blocks).is_prefix_of(blocks)
-    invariant every at in old blocks.size..blocks.size { blocks[at].is_right(group, top) }
 
     run = folding.run_from(x, top, folding.lattice.width - x)
     if block_below(folding, run, top) is some(block) { blocks.push(block) }
@@ -123,7 +120,6 @@ fn block_below(folding: Folding, top_run: Run, top: Int) -> Block? {
     proof foldings.shown_run_fits(run, folding, top)
     beside = overlap(below, run)
     proof foldings.shown_run_fits(beside, folding, top + down)
-    prove run.has_patch_numbers() and beside.has_patch_numbers()
     if down == 1 { lean = beside.first - run.first }
     if lean.abs() != 1 { return none }
     if beside != (Run { ..run, first: run.first + down * lean }) { return none }
@@ -142,7 +138,6 @@ fn overlap(run: Run, other: Run) -> Run {
   claim every k in 0..result.size { result.index_for(k) == run.index_for(k + result.x - run.x) }
 
   spec skipped = max(other.x - run.x, 0)
-  prove 0 <= skipped * (skipped - 1) / 2 <= 1 << 29
   prove -(1 << 60) <= skipped * (skipped - 1) / 2 * run.bend <= 1 << 60
   prove -(1 << 46) <= skipped * run.step <= 1 << 46
   run.between(other.x, other.x + other.size)

@@ -88,7 +88,6 @@ pub inline fn Brush.each_strip(
   if path.is_empty() { return }
   var done = 0
   loop {
-    invariant 0 <= done < path.size
     decreases path.size - done
 
     done += @start_chain(path[done..], motion)

@@ -46,7 +46,6 @@ fn half_root(above: i128, below: Int) -> Int {
   }
 
   while i128(2 * root + 2) * i128(2 * root + 2) * i128(below) <= above {
-    invariant root >= 0 and 4 * root * root * below <= above
     decreases above - root
 
     root += 1

@@ -4,6 +4,8 @@
 // copies of those beside the stored one. Inside the patch, this is a scanline fill. At its edge,
 // folding a neighbor finds where the fill comes back in, whether that edge is a mirror, a glide, a
 // turn or the end of the repeat.
+//
+// proofs/flood shows that it never leaves its region, and proofs/reach that it reaches all of it.
 
 import ./color { Color }
 import ./folding { Folding, is_near }
@@ -44,17 +46,19 @@ pub fn fill(folding: Folding, edit colors: [Color], start: Point, paint: Color) 
     colors[i] == if region.has(i) { paint.over((old colors)[i]) } else { (old colors)[i] }
   }
 
-  // The region is all one color, so one blend serves for all of it. A pixel that's been filled no
-  // longer has that color, and so can't be filled again.
   proof regions.region_is_one_color(region)
   first = folding.index_at(start.x, start.y) else return
+
+  // The region is all one color, so one blend serves for all of it. A pixel that's been filled no
+  // longer has that color, and so can't be filled again.
   target = colors[first]
   filled = paint.over(target)
   if filled == target { return }
 
   proof regions.region_has_start(region)
   var flood = Flood { folding, target, filled, seeds: [u32(first)], region: proof_only(region) }
-  prove flood.progress(colors).is_enclosed(no_gap())
+
+  // A seed stays on the list until it's filled, and is dropped when it comes up again.
   while flood.seeds.last() is some(seed) {
     invariant identical(flood.region, region) and flood.filled == filled and flood.is_sound(colors)
     invariant flood.probes.is_empty() and flood.progress(colors).is_enclosed(no_gap())
@@ -74,7 +78,6 @@ pub fn fill(folding: Folding, edit colors: [Color], start: Point, paint: Color) 
     flood.add_probe(span.y, x, x + 1, 0)
     proof enclosure_stays(flood.progress(colors), no_gap(), before, no_gap())
     flood.spread(edit colors)
-    prove is_done(region, colors, seed)
     proof fewer_are_left(region, colors, before.colors, target)
   }
 
@@ -93,7 +96,6 @@ simd fn Flood.spread(edit self, edit colors: [Color]) {
 
   while @probes.last() is some(probe) {
     invariant @is_sound(colors) and @progress(colors).is_enclosed(no_gap())
-    invariant only_fills(@region, colors, old colors)
     invariant if (old @probes).last() is some(first) {
       @probes == old @probes or has_filled_start(@region, colors, first)
     }
@@ -314,13 +316,10 @@ fn Flood.look_outside(edit self, colors: [Color], x: Int, y: Int, size: Int) {
   var done = left
   while done < right {
     invariant left <= done <= right and @progress(colors).has_seen_row(y, left, done)
-    invariant are_fair_seeds(@region, @seeds) and (old @seeds).is_prefix_of(@seeds)
     decreases right - done
 
     spec before = @progress(colors)
-    prove x <= done and right <= x + size
     run = @folding.run_from(done, y, right - done)
-    prove is_run_at(@region, run, y) and are_fair(@region, y, run.x, run.x + run.size)
     if run.lowest_index() is some(start) {
       proof level_run_is_fair(@region, run, y, start)
       proof level_run_is_unbroken(@region, run, y, start)
@@ -329,7 +328,6 @@ fn Flood.look_outside(edit self, colors: [Color], x: Int, y: Int, size: Int) {
       @add_seeds_along(colors, run, y)
     }
 
-    prove @progress(colors).has_seen_row(y, done, done + run.size)
     proof seen_stays(@progress(colors), before)
     done += run.size
   }
@@ -347,7 +345,6 @@ inline fn Flood.add_seeds_along(edit self, colors: [Color], run: Run, y: Int) {
   var index = run.first, step = run.step
   for x in run.x..run.x + run.size {
     invariant index == run.index_for(x - run.x) and step == run.step + (x - run.x) * run.bend
-    invariant are_fair_seeds(@region, @seeds) and (old @seeds).is_prefix_of(@seeds)
     invariant every seen in run.x..x { @progress(colors).is_seeded(@region.index(spot(seen, y))) }
 
     prove @region.shows(spot(x, y))
@@ -375,7 +372,6 @@ simd fn Flood.add_seeds_between(edit self, colors: [Color], start: Int, end: Int
   var at = pixels.find_color(colors, start, end, @target)
   while at < end {
     invariant start <= at <= end and (at == end or colors[at] == @target)
-    invariant are_fair_seeds(@region, @seeds) and (old @seeds).is_prefix_of(@seeds)
     invariant every i in start..at { @progress(colors).has_seen(i) }
     decreases end - at
 

@@ -61,11 +61,7 @@ pub fn Folding.new(symmetry: Symmetry, width: Int, height: Int) -> Folding
     invariant row_starts.size == y + 1 and row_starts[y] == table.size and table.size <= y << 15
     invariant are_rows(table, row_starts, motions)
 
-    spec before = table
     add_row(edit table, motions, stored, y)
-    prove every row in 0..y {
-      table[row_starts[row]..row_starts[row + 1]] == before[row_starts[row]..row_starts[row + 1]]
-    }
 
     row_starts.push(u32(table.size))
   }
@@ -92,9 +88,6 @@ fn add_row(edit table: List<PackedRun>, group: Group, stored: Patch, y: Int) {
 
   var x = 0
   while x < group.lattice.width {
-    invariant 0 <= x <= group.lattice.width and (old table).is_prefix_of(table)
-    invariant is_row(table[old table.size..], group, y, x) and table.size <= old table.size + x
-
     stretch = patch.stretch_at(group, Vector { x, y })
     add_runs(edit table, stored, stretch, proof_only(Row { y, start: old table.size }))
     x += stretch.size

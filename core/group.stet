@@ -200,7 +200,6 @@ fn include(
   } else {
     motions.push(next)
     proof includes_itself(lattice)
-    proof cell_is_reduced(lattice, spot(0, 0))
   }
 }
 

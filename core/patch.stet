@@ -41,13 +41,11 @@ pub fn stretch_at(group: Group, pixel: Vector) -> Stretch {
           <= rank_of(lattice, images[j].spot())
     }
 
-    prove motion.suits(group.pattern)
     images[i] = lattice.reduce(motion.apply(pixel))
     if rank(lattice, images[i]) < rank(lattice, images[best]) { best = i }
   }
 
   direction = group.motions[best].right
-  prove group.motions[best].suits(group.pattern)
   var size: Int = lattice.width
   for i, motion in group.motions {
     invariant size >= 1 and every j in 0..i { stays_ahead(group, images, best, j, size) }
@@ -55,7 +53,6 @@ pub fn stretch_at(group: Group, pixel: Vector) -> Stretch {
     prove motion.suits(group.pattern)
     size =
       min(size, steps_ahead(lattice, images[best], direction, images[i], motion.right, i < best))
-    prove stays_ahead(group, images, best, i, size)
   }
 
   proof stretch_has_sources(group, pixel.spot(), images, best, size, 0)
@@ -185,16 +182,6 @@ inline fn add_span(edit spans: List<Span>, span: Span, group: ProofOnly<Group>) 
   } else {
     spans.push(span)
   }
-
-  prove every pixel: Spot {
-    if span.holds(pixel) { spans[spans.size - 1].holds(pixel) }
-  }
-
-  prove every pixel: Spot {
-    every at in 0..old spans.size {
-      if (old spans)[at].holds(pixel) { spans[at].holds(pixel) }
-    }
-  }
 }
 
 fn corners_of(spans: [Span], row_starts: [u32]) -> List<Int> {
@@ -224,7 +211,6 @@ fn is_straight_at(spans: [Span], row_starts: [u32], y: Int) -> Bool {
   claim never panics
   claim if result { is_straight(spans, row_starts, y) }
 
-  proof row_starts_grow(row_starts, spans)
   above = spans[row_starts[y - 1]..row_starts[y]]
   here = spans[row_starts[y]..row_starts[y + 1]]
   below = spans[row_starts[y + 1]..row_starts[y + 2]]
@@ -248,8 +234,6 @@ pub inline fn Patch.spans_from(self, pixel: Vector) -> [Span] {
   claim if is_stored(@group, pixel.spot()) { result.size > 0 and result[0].holds(pixel.spot()) }
 
   spans = @row(pixel.y)
-  proof rows_are_in_order(self, pixel.y)
-  prove are_in_order(spans) and every span in spans { span.is_right(@group) and span.y == pixel.y }
   prove not is_stored(@group, pixel.spot()) or any span in spans { span.holds(pixel.spot()) }
   spans[spans.partition_point(span => span.end() <= pixel.x)..]
 }
@@ -259,13 +243,6 @@ fn Patch.slot_of(self, pixel: Vector) -> Int {
   proved require is_stored(@group, pixel.spot())
   claim 0 <= result < @row_starts[pixel.y + 1] - @row_starts[pixel.y]
   claim @spans[@row_starts[pixel.y] + result].holds(pixel.spot())
-
-  proof rows_are_in_order(self, pixel.y)
-  spec at = @spans.find_where(span => span.holds(pixel.spot())) else 0
-  prove @spans[at].holds(pixel.spot()) and @row_starts[pixel.y] <= at < @row_starts[pixel.y + 1]
-  prove every slot in 0..@row_starts[pixel.y + 1] - @row_starts[pixel.y] {
-    (@spans[@row_starts[pixel.y] + slot].x <= pixel.x) == (@row_starts[pixel.y] + slot <= at)
-  }
 
   @row(pixel.y).partition_point(span => span.x <= pixel.x) - 1
 }

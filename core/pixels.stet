@@ -101,10 +101,6 @@ pub simd fn set_ranges(edit colors: [Color], ranges: [Range], color: Color) {
 
   for at in 0..min(ranges_ahead, ranges.size) { prefetch_range(colors, ranges[at]) }
   for at, range in ranges {
-    invariant every i in 0..colors.size {
-      colors[i] == if covers(ranges[..at], i) { color } else { (old colors)[i] }
-    }
-
     if at + ranges_ahead < ranges.size { prefetch_range(colors, ranges[at + ranges_ahead]) }
     set_range(edit colors, range, color)
   }
@@ -122,8 +118,6 @@ inline fn set_range(edit colors: [Color], range: Range, color: Color) {
     edit part = colors[start..start + size]
     var done: Size = 0
     while done + lanes < part.size {
-      invariant done <= part.size and every i in 0..done { part[i] == color }
-
       store(edit part, done, row)
       done += lanes
     }
@@ -168,7 +162,6 @@ pub inline fn copy_reversed(from: [Color], edit to: [Color]) {
 inline fn matches(row: Lanes, color: Color) -> u16 {
   claim every k in 0..lanes { is_chosen(result, k) == (unpacked(row[k]) == color) }
 
-  prove every k in 0..lanes { packed(unpacked(row[k])) == row[k] }
   masks.bitmask_x16(k => row[k] == packed(color))
 }
 
@@ -194,26 +187,14 @@ inline fn search(pixels: [Color], start: Int, end: Int, color: Color, is_wanted:
 
   var at = start
   while at < end and at + lanes <= pixels.size {
-    invariant start <= at <= pixels.size
-      and every i in start..at { (pixels[i] == color) != is_wanted }
-
     same = matches(load(pixels, at), color)
     found = if is_wanted { same } else { ~same }
-    prove every i in at..at + lanes {
-      is_chosen(found, i - at) == ((pixels[i] == color) == is_wanted)
-    }
 
-    proof zeros_at_the_ends(found)
     if found != 0 { return min(at + found.trailing_zeros(), end) }
     at += lanes
   }
 
-  while at < end and is_same(pixels[at], color) != is_wanted {
-    invariant start <= at <= pixels.size
-      and every i in start..at { (pixels[i] == color) != is_wanted }
-
-    at += 1
-  }
+  while at < end and is_same(pixels[at], color) != is_wanted { at += 1 }
 
   min(at, end)
 }

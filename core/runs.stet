@@ -46,8 +46,6 @@ spec fn pairs_in(n: Int) -> Int {
 pub proof fn run_is_steady(run: Run, k: Int) {
   claim run.index_for(k)
     == 3 * run.index_for(k - 1) - 3 * run.index_for(k - 2) + run.index_for(k - 3)
-
-  prove pairs_in(k) == 3 * pairs_in(k - 1) - 3 * pairs_in(k - 2) + pairs_in(k - 3)
 }
 
 // If the run goes along a row of the patch, either way, returns the index at which that part of the

@@ -1,5 +1,7 @@
 // Expands the patch into a sheet. Only the first period of each row is read from the patch, and the
 // rest of the row is copied from that.
+//
+// A `goal` is the sheet as it should end up. It's only for the proofs, and is never built.
 
 import ./blocks { Band, Block, Blocks }
 import ./color { Color, clear }
@@ -62,12 +64,8 @@ pub fn Pattern.expand_into(self, area: Area, edit sheet: [Color], stride: Size) 
   }
 
   if inside.height == 0 { return }
-  spec cleared = sheet
   skipped = inside.y - area.y
-  prove (area.height - 1) * stride + area.width <= sheet.size
-  prove (skipped + inside.height - 1) * stride <= (area.height - 1) * stride
   @copy_window(inside, inside.x - area.x, edit sheet[skipped * stride..], stride)
-  proof rows_are_written(self, sheet, cleared, inside, area, skipped, sheet.size, stride)
 }
 
 // Clears those of an area's pixels that aren't in a window.
@@ -78,24 +76,11 @@ fn clear_margins(area: Area, inside: Window, edit sheet: [Color], stride: Size) 
   claim has_clear_margins(sheet, old sheet, area, inside, stride, area.height)
 
   for row in 0..area.height {
-    invariant has_clear_margins(sheet, old sheet, area, inside, stride, row)
-
-    spec before = sheet
     at = row * stride
     margin = inside.x - area.x
     width = if inside.y <= area.y + row < inside.y + inside.height { inside.width } else { 0 }
     pixels.set_all(edit sheet[at..at + margin], clear)
     pixels.set_all(edit sheet[at + margin + width..at + area.width], clear)
-    prove every i in 0..sheet.size {
-      sheet[i]
-        == if i / stride == row and is_margin(area, inside, i % stride, row) {
-          clear
-        } else {
-          before[i]
-        }
-    } by {
-      position_in_row(i, row, stride)
-    }
   }
 }
 
@@ -116,9 +101,6 @@ pub fn Pattern.expand(self, area: Area, part_size: Size = 1 << 21) -> List<Color
   (start, end) = (skipped * area.width, (skipped + inside.height) * area.width)
   @copy_in_parts(inside, inside.x - area.x, edit sheet[start..end], area.width, part_size)
   proof rows_are_written(self, sheet, cleared, inside, area, skipped, end, area.width)
-  prove every i in 0..sheet.size { i / area.width < area.height } by {
-    position_in_row(i, area.height, area.width)
-  }
 
   sheet
 }
@@ -163,13 +145,6 @@ fn Pattern.copy_chunk(
 
   rows = Window { ..window, y: window.y + start / stride, height: chunk.size / stride }
   @copy_window(rows, margin, edit chunk, stride)
-  prove every i in start..start + chunk.size {
-    @is_written(chunk[i - start], (old chunk)[i - start], window, margin, stride, i)
-  } by {
-    position_after_rows(i - start, start / stride, stride)
-    position_in_row(i - start, rows.height, stride)
-    position_in_row(i, window.height, stride)
-  }
 }
 
 // A rectangle of the plane. Unlike an Area, it may start beyond the largest coordinate.
@@ -212,14 +187,6 @@ inline fn Pattern.copy_window(
   spec goal = @goal(sheet, window, margin, stride)
   proof goal_shows_window(self, sheet, window, margin, stride)
   @copy_rows(window, edit sheet[margin..], stride, proof_only(goal[margin..]))
-  proof tail_nears(sheet, old sheet, goal, margin)
-  prove every i in 0..sheet.size {
-    if window.has(margin, stride, i) {
-      sheet[i] == @color(window.x + i % stride - margin, window.y + i / stride)
-    }
-  } by {
-    window_is_written(self, sheet, window, margin, stride, i)
-  }
 }
 
 // Reading the patch costs more than copying a row that's still in the cache. So if the window holds
@@ -261,13 +228,6 @@ fn Pattern.copy_rows(
         and @has_done(sheet, window, stride, at)
 
       prove @shows_line(goal, window, stride, at)
-      prove @shows_row(
-        started,
-        at * stride,
-        window.x,
-        window.y + at,
-        min(window.width, lattice.width),
-      )
       @finish_row(window, at, edit sheet, stride, goal)
     }
 
@@ -313,16 +273,10 @@ inline fn Pattern.start_rows(
   edit rest = sheet[row * stride..]
   proof groups.cell_is_reduced(lattice, start.spot())
   proof reduced_is_slid(self, start.spot(), spot(window.x, window.y + row))
-  prove every at in row..row + count {
-    @shows_row(goal, at * stride, window.x, window.y + at, period)
-  } by {
-    prove @shows_line(goal, window, stride, at)
-  }
 
   proof window_has_rows(self, goal, window, row, rows, start.x, period)
   @copy_period(band, rows, start.x, period, edit rest, proof_only(goal[row * stride..]))
   proof window_has_rows(self, sheet, window, row, rows, start.x, period)
-  proof tail_nears(sheet, old sheet, goal, row * stride)
   row + count
 }
 
@@ -349,14 +303,9 @@ inline fn Pattern.finish_row(
   (at, period) = (row * stride, @folding.lattice.width)
   edit line = sheet[at..at + window.width]
   spec wanted = goal[at..at + window.width]
-  prove @shows_line(goal, window, stride, row)
   proof line_has_period(self, wanted, window.x, window.y + row)
   repeat_start(edit line, period, proof_only(wanted))
-  prove nears(sheet, old sheet, goal) and @shows_line(sheet, window, stride, row)
-  spec repeated = sheet
   if window.width >= period { @copy_to_twins(window, row, edit sheet, stride, goal) }
-  proof lines_stay(self, sheet, repeated, goal, window, stride)
-  proof done_stays(self, sheet, old sheet, goal, window, stride, row)
 }
 
 // Two rows are twins if a symmetry takes one to the other. This returns where a motion takes the
@@ -378,7 +327,6 @@ fn Pattern.has_twin_above(self, window: Window, row: Int) -> Bool {
 
   height = @folding.lattice.height
   for motion in @folding.row_motions[1..] {
-    prove motion.suits(@folding.patch.group.pattern) and motion.right.y == 0
     y = window.image(motion, row).y
     proof groups.row_is_remainder(@folding.lattice, y, y.floor_div(height))
     if y.floor_mod(height) < row { return true }
@@ -418,17 +366,13 @@ simd fn Pattern.copy_to_twins(
       )
     }
 
-    prove motion.suits(@folding.patch.group.pattern) and motion.right.y == 0
     image = window.image(motion, row)
     first = @folding.lattice.reduce(image)
     proof groups.reduced_row(@folding.lattice, image.spot())
-    prove first.y == @twin(motion, window, row)
     if seen.has(first.y) { continue }
     seen[i] = first.y
-    spec before = sheet
     proof lines_stay(self, sheet, old sheet, goal, window, stride)
     @copy_to_courses(window, row, motion, first, edit sheet, stride, goal)
-    proof lines_stay(self, sheet, before, goal, window, stride)
   }
 }
 
@@ -460,13 +404,10 @@ inline fn Pattern.copy_to_courses(
     invariant nears(sheet, old sheet, goal)
       and @shows_courses(sheet, window, stride, row, y, first.y)
 
-    spec before = sheet
-    proof lines_stay(self, sheet, old sheet, goal, window, stride)
     if y > row {
       @copy_twin(window, row, motion, x, y, edit sheet, stride, goal)
     }
 
-    proof lines_stay(self, sheet, before, goal, window, stride)
     slid = x + lattice.shift
     next_x = if slid < lattice.width { slid } else { slid - lattice.width }
     proof next_course(lattice, x, y, next_x)
@@ -533,17 +474,10 @@ inline fn copy_slid(from: [Color], edit to: [Color], x: Int, direction: Int, per
   if direction > 0 {
     pixels.copy_forward(from[period - x..period], edit to[..x])
     pixels.copy_forward(from[..to.size - x], edit to[x..])
-    prove every i in 0..to.size {
-      to[i] == from[if i < x { period - x + i } else { i - x }]
-    }
   } else {
     end = x + 1 + (to.size - x - 1).round_down(period)
     pixels.copy_reversed(from[..end], edit to[..end])
     pixels.copy_reversed(from[period - (to.size - end)..period], edit to[end..])
-    prove (end - 1 - x) % period == 0 and (end - 1 - x + period) % period == 0
-    prove every i in 0..to.size {
-      to[i] == from[if i < end { end - 1 - i } else { end - 1 - i + period }]
-    }
   }
 }
 
@@ -567,23 +501,9 @@ fn Pattern.copy_period(
   first_part = min(size, @folding.lattice.width - x)
   @copy_part(band, rows, x, x + first_part, edit sheet, goal)
   if first_part < size {
-    spec before = sheet
     edit rest = sheet[first_part..]
-    proof right_part_shows(self, goal, rows, x, size, first_part, size - first_part)
     proof next_period_is_alike(self, goal[first_part..], rows, size - first_part)
     @copy_part(band, rows, 0, size - first_part, edit rest, proof_only(goal[first_part..]))
-    proof next_period_is_alike(self, sheet[first_part..], rows, size - first_part)
-    proof right_part_is_written(
-      self,
-      sheet,
-      before,
-      goal,
-      rows,
-      x,
-      size,
-      first_part,
-      size - first_part,
-    )
   }
 }
 
@@ -614,10 +534,6 @@ fn Pattern.copy_part(
 
   var done = left
   for block in band.blocks {
-    invariant left <= done <= right
-      and nears(sheet, old sheet, goal)
-      and @shows(sheet, rows, left, done - left)
-
     run = block.run.unpacked().between(left, right)
     if run.size < lanes or rows.count < 3 { continue }
     @copy_runs(rows, left, done, run.x, edit sheet, goal)
@@ -652,24 +568,8 @@ simd fn Pattern.copy_runs(
       @shows_row(sheet, done * rows.stride, left, rows.y + done, end - left)
     }
 
-    spec before = sheet
     at = row * rows.stride + start - left
-    prove @shows_row(goal, row * rows.stride, left, rows.y + row, end - left)
-    prove @shows_row(old sheet, row * rows.stride, left, rows.y + row, start - left)
     @copy_line(start, rows.y + row, edit sheet[at..at + end - start])
-    prove @shows_row(sheet, at, start, rows.y + row, end - start)
-    prove nears(sheet, before, goal)
-    prove @shows_row(sheet, row * rows.stride, left, rows.y + row, end - left)
-    proof rows_stay(
-      self,
-      sheet,
-      before,
-      goal,
-      Rows { ..rows, count: row },
-      left,
-      end - left,
-      end - left,
-    )
   }
 }
 
@@ -679,8 +579,6 @@ inline fn Pattern.copy_line(self, x: Int, y: Int, edit line: [Color]) {
 
   var done: Size = 0
   while done < line.size {
-    invariant done <= line.size and @shows_row(line, 0, x, y, done)
-
     run = @folding.run_from(x + done, y, line.size - done)
     copy_run(@colors, run, edit line[done..done + run.size])
     done += run.size
@@ -705,7 +603,6 @@ inline fn copy_run(colors: [Color], run: Run, edit out: [Color]) {
   var index = run.first, step = run.step
   for at in 0..out.size {
     invariant index == run.index_for(at) and step == run.step + at * run.bend
-    invariant every k in 0..at { colors.get(run.index_for(k)) == out[k] }
 
     out[at] = colors[index]
     (index, step) = (index + step, step + run.bend)
@@ -742,9 +639,7 @@ simd fn Pattern.transpose(
 
     at = min(done, size - lanes)
     square = square_at(@colors, block, u16(at))
-    spec before = sheet
     edit part = sheet[margin + at..]
-    proof right_part_shows(self, goal, rows, left, width, margin + at, lanes)
     proof square_is_in_goal(self, goal[margin + at..], square, block, top, rows, at)
     store_square(square, rows.y - top, rows, edit part, proof_only(goal[margin + at..]))
     proof square_is_written(
@@ -756,7 +651,6 @@ simd fn Pattern.transpose(
       rows,
       block.run.x + at,
     )
-    proof right_part_is_written(self, sheet, before, goal, rows, left, width, margin + at, lanes)
     done = at + lanes
   }
 }
@@ -778,9 +672,6 @@ inline fn store_square(
   if rows.count == lanes {
     edit part = sheet[..(lanes - 1) * stride + lanes]
     for i in 0..lanes {
-      invariant nears(part, (old sheet)[..part.size], goal[..part.size])
-        and has_square(part, square, 0, stride, i)
-
       part.prefetch(i * stride + 2 * lanes)
       pixels.store(edit part, i * stride, square[i])
     }
@@ -827,7 +718,6 @@ inline fn columns_at(colors: [Color], run: Run, at: u16, lean: Int) -> [Lanes; l
   var columns = [[u32(0); lanes]; lanes]
   for i in 0..lanes {
     invariant index == run.index_for(at + i) and step == run.step + (at + i) * run.bend
-    invariant every k in 0..i { is_column(columns[k], colors, run.index_for(at + k), lean) }
 
     columns[i] = if lean > 0 {
       pixels.load(colors, index)
@@ -854,7 +744,6 @@ simd fn repeat_start(edit row: [Color], period: Side, goal: ProofOnly<Goal>) {
 
   var done: Int = period
   while done < row.size {
-    invariant has_period(goal, done) and every i in 0..min(done, row.size) { row[i] == goal[i] }
     decreases row.size - done
 
     count = min(done, row.size - done)

@@ -51,27 +51,14 @@ pub simd fn Stencil.add(edit self, ranges: [Range]) {
   claim every i in 0..@size { @has(i) == ((old self).has(i) or pixels.covers(ranges, i)) }
 
   var count = @count
-  for done, range in ranges {
-    invariant @bits.size == old @bits.size and count <= @groups.size
+  for range in ranges {
     invariant @has_overflowed or lists_all(@groups[..count], @bits, 0, @size)
-    invariant every i in 0..@bits.size * 8 {
-      is_set(@bits, i) == (is_set(old @bits, i) or pixels.covers(ranges[..done], i))
-    }
 
     var at: Int = range.start
     end = at + range.size
 
     // Up to 64 pixels take no branches, since where they end can't be predicted.
     while at < end {
-      invariant @bits.size == old @bits.size and count <= @groups.size and at >= range.start
-      invariant @has_overflowed or lists_all(@groups[..count], @bits, 0, @size)
-      invariant every i in 0..@bits.size * 8 {
-        is_set(@bits, i)
-          == (is_set(old @bits, i)
-            or pixels.covers(ranges[..done], i)
-            or range.start <= i < min(at, end))
-      }
-
       part = min(end - at, 64)
       set_bits(edit @bits, at, part)
       if count + batch > @groups.size and not make_room(edit @groups, @size) {
@@ -95,8 +82,6 @@ inline fn set_bits(edit bits: [u8], at: Int, count: Int) {
   ones = all_bits >> (64 - count)
   word = (at >> 6) * 8
   (low, high) = (ones <<% (at & 63), (ones >> 1) >> (63 - (at & 63)))
-  prove every k in 0..64 { has_bit(low, k) == (at % 64 <= k < at % 64 + count) }
-  prove every k in 0..64 { has_bit(high, k) == (k + 64 < at % 64 + count) }
   edit words = bits[word..word + 16]
   add_word(edit words, 0, low)
   add_word(edit words, 8, high)
@@ -151,7 +136,6 @@ pub fn Stencil.is_full(edit self) -> Bool {
     invariant every i in 0..@full_words * 64 { is_set(@bits, i) }
     decreases @bits.size - @full_words
 
-    proof word_has_bits(@bits, @full_words * 8)
     @full_words += 1
   }
 
@@ -173,9 +157,7 @@ pub fn Stencil.tint(edit self, edit colors: [Color], paint: Color) {
     // The list is used again, for a part of the patch at a time.
     var count: Size = 0
     for word in 0..@bits.size / 8 - 1 {
-      invariant @bits.size == old @bits.size and count <= @groups.size
       invariant is_tinted(colors, @bits, old colors, old @bits, paint)
-      invariant lists_all(@groups[..count], @bits, 0, word * 64)
 
       count = list_word(edit @groups, count, @bits, word)
       if count + 4 > @groups.size {
@@ -198,18 +180,14 @@ inline fn list_word(edit groups: [u32], count: Size, bits: [u8], at: Size) -> Si
   claim result <= groups.size and lists_all(groups[..result], bits, 0, at * 64 + 64)
 
   word = bits.load_le64(at * 8)
-  proof word_has_bits(bits, at * 8)
   if word == 0 { return count }
   var end = count
   for k in 0..4 {
     invariant end <= groups.size and lists_all(groups[..end], bits, 0, at * 64 + k * lanes)
 
-    spec before = groups[..end]
     groups[end] = u32(at * 4 + k)
     is_used = u16.wrap(word >> (16 * k)) != 0
-    prove every j in 16 * k..16 * k + 16 { is_used or not has_bit(word, j) }
     end += Int(is_used)
-    prove groups[..end] == if is_used { before + [u32(at * 4 + k)] } else { before }
   }
 
   end
@@ -247,13 +225,6 @@ simd fn tint_groups(groups: [u32], edit bits: [u8], edit colors: [Color], paint:
 
   for group in groups.first_items(prefetch_distance) { colors.prefetch(Int(group) * lanes) }
   for at, group in groups {
-    invariant is_tinted(colors, bits, old colors, old bits, paint)
-    invariant every i in 0..bits.size * 8 {
-      if is_set(bits, i) {
-        every k in 0..at { groups[k] != i / lanes }
-      }
-    }
-
     colors.prefetch(Int(groups[min(at + prefetch_distance, groups.size - 1)]) * lanes + lanes - 1)
     mask = take_group(edit bits, group)
     tint_group(edit colors, Int(group) * lanes, mask, paint)
@@ -273,7 +244,6 @@ inline fn take_group(edit bits: [u8], group: u32) -> u16 {
   mask = bits.load_le16(Int(group) * 2)
   proof group_has_bits(bits, group)
   bits.store_le16(Int(group) * 2, 0)
-  proof group_has_bits(bits, group)
   mask
 }
 

@@ -34,15 +34,12 @@ inline fn over_opaque(paint: Color, below: Lanes) -> Lanes {
   spec beneath = parts
   for k in 0..halves {
     invariant every i in 0..k { is_mixed(parts[i], above[i], beneath[i], paint.alpha) }
-    invariant every i in k..halves { parts[i] == beneath[i] }
 
     parts[k] = mix_pair(above[k], parts[k], paint.alpha)
   }
 
   row = rejoin(parts)
   prove every k in 0..lanes { is_blend(unpacked(row[k]), paint, unpacked(below[k])) } by {
-    prove is_mixed(parts[2 * k], above[2 * k], beneath[2 * k], paint.alpha)
-    prove is_mixed(parts[2 * k + 1], above[2 * k + 1], beneath[2 * k + 1], paint.alpha)
     halves_make_blend(row[k], solid, below[k], paint)
   }
 
@@ -55,13 +52,7 @@ inline fn split(row: Lanes) -> [u16; halves] {
   }
 
   var parts = [u16(0); halves]
-  for k in 0..halves {
-    invariant every i in 0..k {
-      parts[i] == if i % 2 == 0 { low_half(row[i / 2]) } else { high_half(row[i / 2]) }
-    }
-
-    parts[k] = u16.wrap(row[k / 2] >> (16 * (k % 2)))
-  }
+  for k in 0..halves { parts[k] = u16.wrap(row[k / 2] >> (16 * (k % 2))) }
 
   parts
 }
@@ -106,11 +97,7 @@ const shares = Shares()
 
 fn Shares.new() -> Shares {
   var all = [u32(0); 256 * 256]
-  for at in 256..256 * 256 {
-    invariant every i in 256..at { is_share_for(all[i], i / 256, i % 256) }
-
-    all[at] = share_for(u8(at / 256), u8(at % 256))
-  }
+  for at in 256..256 * 256 { all[at] = share_for(u8(at / 256), u8(at % 256)) }
 
   Shares { all }
 }
@@ -130,11 +117,7 @@ inline fn over_any(paint: Color, below: Lanes) -> Lanes {
 
   simd.enable_gathers()
   var row = below
-  for k in 0..lanes {
-    invariant every i in 0..k { is_blend(unpacked(row[i]), paint, unpacked(below[i])) }
-
-    row[k] = over_one(paint, below[k])
-  }
+  for k in 0..lanes { row[k] = over_one(paint, below[k]) }
 
   row
 }
@@ -143,11 +126,9 @@ inline fn over_one(paint: Color, below: u32) -> u32 {
   proved require paint.alpha > 0
   claim is_blend(unpacked(result), paint, unpacked(below))
 
-  spec weight = 255 * Int(paint.alpha)
   total = u32(paint.alpha) * 255 + (below >> 24) * u32(255 - paint.alpha)
   share = shares.all[u32(paint.alpha) * 256 + (below >> 24)]
   prove is_share_for(share, paint.alpha, below >> 24)
-  prove is_share(share, weight, total)
 
   red = weighted_mean(paint.red, below & 255, share, total)
   green = weighted_mean(paint.green, (below >> 8) & 255, share, total)

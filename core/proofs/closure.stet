@@ -113,19 +113,14 @@ proof fn closure_grows(
   claim is_closed_up_to(done, tried + 1, motions, lattice, pattern)
 
   finer_has_slide(lattice, coarser, spot(pattern.width, 0))
-  finer_has_slide(lattice, coarser, spot(0, pattern.height))
   prove every motion: Motion, move: Move {
     if has_twin(fewer, motion, move, coarser, pattern) {
       has_twin(motions, motion, move, lattice, pattern)
     }
-  } by {
-    twin_stays(motions, lattice, fewer, coarser, motion, move, pattern)
   }
 
   move = pattern.moves[tried]
   product_is_after(next, fewer[done], first, move, pattern)
-  prove next.origin.spot() == fewer[done].image(pattern.moved(move, spot(0, 0)))
-  prove next.faces_after(fewer[done], move)
   prove has_twin(motions, fewer[done], move, lattice, pattern)
 }
 
@@ -137,29 +132,6 @@ proof fn move_turns(motion: Motion, move: Move, pattern: Tiling) {
   prove motion.image(spot(0, 0)) == pattern.moved(move, spot(0, 0))
   prove motion.image(spot(1, 0)) == pattern.moved(move, spot(1, 0))
   prove motion.image(spot(0, 1)) == pattern.moved(move, spot(0, 1))
-}
-
-proof fn twin_stays(
-  motions: [Motion],
-  lattice: Lattice,
-  fewer: [Motion],
-  coarser: Lattice,
-  motion: Motion,
-  move: Move,
-  pattern: Tiling,
-) {
-  require has_twin(fewer, motion, move, coarser, pattern)
-  require fewer.is_prefix_of(motions), lattice.includes(coarser)
-  claim has_twin(motions, motion, move, lattice, pattern)
-
-  prove every i, twin in fewer {
-    if is_twin(twin, motion, move, coarser, pattern) {
-      is_twin(motions[i], motion, move, lattice, pattern)
-    }
-  } by {
-    start = motion.image(pattern.moved(move, spot(0, 0)))
-    finer_has_slide(lattice, coarser, start.minus(twin.origin.spot()))
-  }
 }
 
 spec fn is_closed(motions: [Motion], lattice: Lattice, pattern: Tiling) -> Bool {
@@ -191,8 +163,6 @@ proof fn twin_agrees(
   claim lattice.reduced(moved) == lattice.reduced(motions[twin].image(pixel))
 
   move = pattern.moves[k]
-  prove has_twin(motions, motions[at], move, lattice, pattern)
-  prove is_twin(motions[twin], motions[at], move, lattice, pattern)
   slide = motions[at].image(pattern.moved(move, spot(0, 0))).minus(motions[twin].origin.spot())
   twin_is_slid(motions[twin], motions[at], move, pixel, pattern)
   slides_are_ignored(lattice, motions[twin].image(pixel), slide, 1)
@@ -259,7 +229,6 @@ proof fn move_keeps_reach(
       motions[e],
       pattern.moves[k],
     )
-    prove e == a
   }
 }
 
@@ -311,9 +280,7 @@ proof fn chain_is_reached(
   claim reaches(lattice, motions, from, to)
   decreases chain.pixels.size
 
-  if chain.pixels.size == 1 {
-    prove motions[0].image(from) == to
-  } else {
+  if chain.pixels.size > 1 {
     next = chain.pixels[1]
     chain_is_reached(Chain { pixels: chain.pixels[1..] }, next, to, motions, lattice, pattern)
     if pattern.is_step(from, next) {

@@ -12,11 +12,6 @@ pub proof fn divides_product(d: Int, n: Int, side: Int) {
 
   common = d.gcd(n)
   rest = d / common
-  prove d == common * rest and n == common * (n / common) and rest > 0
-  if side % rest == 0 {
-    prove side == rest * (side / rest)
-    is_multiple(side * n, d, side / rest * (n / common))
-  }
 
   if side * n % d == 0 {
     (a, b) = bezout(d, n)
@@ -24,7 +19,6 @@ pub proof fn divides_product(d: Int, n: Int, side: Int) {
     times = side * n / d
     prove side * n == d * times
     prove common * side == common * (rest * (a * side + b * times))
-    is_multiple(side, rest, a * side + b * times)
   }
 }
 
@@ -35,16 +29,10 @@ pub proof fn common_multiple(a: Int, b: Int, n: Int) {
   claim (n % a == 0 and n % b == 0) == (n % (a / a.gcd(b) * b) == 0)
 
   rest = a / a.gcd(b)
-  prove rest > 0
-  if n % b == 0 {
-    prove n == n / b * b
-    divides_product(a, b, n / b)
-    if n % a == 0 { is_multiple(n, rest * b, n / b / rest) }
-  }
+  if n % b == 0 { divides_product(a, b, n / b) }
 
   if n % (rest * b) == 0 {
     times = n / (rest * b)
-    is_multiple(n, b, rest * times)
     is_multiple(n / b, rest, times)
   }
 }
@@ -73,11 +61,7 @@ proof fn euclid_divides(a: Int, b: Int) {
   claim euclid(a, b) == bezout(a, b).0 * a + bezout(a, b).1 * b
   decreases b.abs()
 
-  if b != 0 {
-    euclid_divides(b, a % b)
-    d = euclid(a, b)
-    is_multiple(a, d, a / b * (b / d) + a % b / d)
-  }
+  if b != 0 { euclid_divides(b, a % b) }
 }
 
 pub proof fn is_combination(a: Int, b: Int) {
@@ -86,7 +70,5 @@ pub proof fn is_combination(a: Int, b: Int) {
 
   euclid_divides(a, b)
   (d, common) = (euclid(a, b), a.gcd(b))
-  prove d <= a
-  prove common % d == 0
   is_multiple(d, common, bezout(a, b).0 * (a / common) + bezout(a, b).1 * (b / common))
 }

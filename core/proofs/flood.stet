@@ -56,11 +56,8 @@ proof fn span_is_laid_out(region: Region, span: Span) {
 
   prove every x in span.x..span.x + span.size {
     region.index(spot(x, span.y)) == span.first + x - span.x
-  } by {
-    patch.span_has_index(span, group, spot(x, span.y))
   }
 
-  patch.span_has_index(span, group, spot(span.x + span.size - 1, span.y))
   patch.index_is_in_patch(group, spot(span.x + span.size - 1, span.y))
 }
 
@@ -77,7 +74,6 @@ proof fn stretch_is_in_region(region: Region, y: Int, left: Int, right: Int, fro
   if x != from {
     nearer = if x > from { x - 1 } else { x + 1 }
     stretch_is_in_region(region, y, left, right, from, nearer)
-    prove region.is_open(spot(nearer, y)) and region.is_open(spot(x, y))
     regions.region_spreads(region, spot(nearer, y), spot(x, y))
   }
 }
@@ -103,7 +99,6 @@ proof fn beside_stretch_is_fair(
   claim is_fair(region, beside)
 
   stretch_is_in_region(region, y, left, right, from, x)
-  prove region.is_open(spot(x, y))
   if region.is_open(beside) { regions.region_spreads(region, spot(x, y), beside) }
 }
 
@@ -119,14 +114,9 @@ proof fn stretch_is_fair(region: Region, span: Span, left: Int, right: Int, from
   claim has_fair_border(region, span.y, left, right)
 
   y = Int(span.y)
-  prove every x in left..right { region.is_open(spot(x, y)) } by {
-    prove region.index(spot(x, y)) == base + x
-  }
 
-  prove region.is_open(spot(from, y))
   prove every i in base + left..base + right { region.has(i) } by {
     stretch_is_in_region(region, y, left, right, from, i - base)
-    prove region.index(spot(i - base, y)) == i
   }
 
   prove every x in left..right {
@@ -163,12 +153,8 @@ proof fn level_run_is_fair(region: Region, run: Run, y: Int, start: Int) {
     0 <= i < region.colors.size and (region.colors.get(i) != region.color() or region.has(i))
   } by {
     pixel = spot(column_of(run, i), y)
-    prove region.shows(pixel) and region.index(pixel) == i and is_fair(region, pixel)
     patch.index_is_in_patch(region.folding.patch.group, pixel)
   }
-
-  prove 0 <= start < region.colors.size by { prove region.colors.get(start) is not none }
-  prove region.colors.get(start + run.size - 1) is not none
 }
 
 spec fn count_of(colors: [Color], color: Color) -> Int {

@@ -58,16 +58,7 @@ proof fn level_stretch_counts(stretch: Stretch, group: Group, y: Int, k: Int) {
   decreases k
 
   stretch_has_index(stretch, group, y, k)
-  if k > 0 {
-    level_stretch_counts(stretch, group, y, k - 1)
-    stretch_has_index(stretch, group, y, k - 1)
-    left = along(
-      stretch.source.spot(),
-      stretch.direction,
-      if stretch.direction.x > 0 { k - 1 } else { k },
-    )
-    patch.places_along_row(group, left.x, left.x + 1, left.y, true)
-  }
+  if k > 0 { level_stretch_counts(stretch, group, y, k - 1) }
 }
 
 // A run that has reached pixel `last` of a stretch carries on for as long as the column is steady.
@@ -104,10 +95,6 @@ proof fn run_carries_on(stretch: Stretch, run: Run, group: Group, y: Int, last: 
     )
     column_is_steady(stretch, group, y, last + more - 3)
     runs.run_is_steady(run, x - run.x)
-    prove run.index_for(x - 3 - run.x) == index_for(group, spot(x - 3, y))
-    prove run.index_for(x - 2 - run.x) == index_for(group, spot(x - 2, y))
-    prove run.index_for(x - 1 - run.x) == index_for(group, spot(x - 1, y))
-    prove run.index_for(x - run.x) == index_for(group, spot(x, y))
   }
 }
 
@@ -124,11 +111,6 @@ proof fn column_is_steady(stretch: Stretch, group: Group, y: Int, k: Int) {
     index_for(group, spot(stretch.x + k + 2, y)),
     index_for(group, spot(stretch.x + k + 3, y)),
   )
-
-  stretch_has_index(stretch, group, y, k)
-  stretch_has_index(stretch, group, y, k + 1)
-  stretch_has_index(stretch, group, y, k + 2)
-  stretch_has_index(stretch, group, y, k + 3)
 }
 
 pub proof fn reduced_has_same_index(group: Group, pixel: Spot) {
@@ -144,7 +126,6 @@ pub proof fn slid_has_same_index(group: Group, pixel: Spot, step: Spot) {
 
   groups.reduced_first(group.lattice, pixel, step)
   reduced_has_same_index(group, group.lattice.reduced(pixel).plus(step))
-  reduced_has_same_index(group, pixel.plus(step))
 }
 
 pub proof fn shown_run_fits(run: Run, folding: Folding, y: Int) {
@@ -154,13 +135,7 @@ pub proof fn shown_run_fits(run: Run, folding: Folding, y: Int) {
 
   claim run.has_patch_numbers()
 
-  prove every k in 0..3 { 0 <= run.index_for(k) < 1 << 30 } by {
-    prove run.index_for(k) == index_for(group, spot(run.x + k, y))
-    patch.index_is_in_patch(group, spot(run.x + k, y))
-  }
-
-  prove run.index_for(0) == run.first and run.index_for(1) == run.first + run.step
-  prove run.index_for(2) == run.first + 2 * run.step + run.bend
+  prove every k in 0..3 { 0 <= run.index_for(k) < 1 << 30 }
 }
 
 pub proof fn move_stays_inside(folding: Folding, at: Int, pixel: Spot) {
@@ -170,8 +145,4 @@ pub proof fn move_stays_inside(folding: Folding, at: Int, pixel: Spot) {
 
   spec moved = pattern.moved(pattern.moves[at], pixel)
   claim folding.has(moved.x, moved.y) == folding.has(pixel.x, pixel.y)
-
-  move = pattern.moves[at]
-  prove move.fits(pattern.width, pattern.height)
-  prove not move.leaves(folding.layout) and not move.upends(folding.layout)
 }

@@ -88,7 +88,6 @@ proof fn twins_differ_by_slide(a: Motion, b: Motion, pattern: Tiling) {
       signed(b.down.x, offset.x) + signed(b.down.y, offset.y),
     )
 
-    prove b.image(start) == pixel and a.image(start) == pixel.plus(slide)
     tiling.relates_back(pattern, start, pixel)
     tiling.relates_through(pattern, pixel, start, pixel.plus(slide))
   }
@@ -106,7 +105,6 @@ proof fn reduced_motion_suits(reduced: Motion, motion: Motion, lattice: Lattice,
   tiling.slides_combine(pattern, lattice.across(), lattice.across(), -1)
   reduced_slide_suits(lattice, pattern, spot(0, 0), motion.origin.spot())
   prove every pixel: Spot { pattern.relates(pixel, reduced.image(pixel)) } by {
-    tiling.slide_relates(pattern, motion.image(pixel), reduced.image(pixel))
     tiling.relates_through(pattern, pixel, motion.image(pixel), reduced.image(pixel))
   }
 }

@@ -40,21 +40,17 @@ proof fn reduced_by(lattice: Lattice, pixel: Spot, cells: Int, courses: Int) {
   claim lattice.reduced(pixel) == pixel.minus(lattice.slide(cells, courses))
 
   prove lattice.courses_to(pixel) == courses
-  prove lattice.cells_to(pixel) == cells
 }
 
 pub proof fn cell_is_reduced(lattice: Lattice, pixel: Spot) {
   require lattice.holds(pixel)
   claim lattice.reduced(pixel) == pixel
-
-  reduced_by(lattice, pixel, 0, 0)
 }
 
 pub proof fn slide_is_ignored(lattice: Lattice, pixel: Spot, cells: Int, courses: Int) {
   claim lattice.reduced(pixel.plus(lattice.slide(cells, courses))) == lattice.reduced(pixel)
 
   (across, down) = (lattice.cells_to(pixel), lattice.courses_to(pixel))
-  prove lattice.reduced(pixel) == pixel.minus(lattice.slide(across, down))
   reduced_by(lattice, pixel.plus(lattice.slide(cells, courses)), cells + across, courses + down)
 }
 
@@ -63,7 +59,6 @@ pub proof fn reduced_first(lattice: Lattice, pixel: Spot, step: Spot) {
   claim lattice.reduced(lattice.reduced(pixel).plus(step)) == lattice.reduced(pixel.plus(step))
 
   (cells, courses) = (lattice.cells_to(pixel), lattice.courses_to(pixel))
-  prove lattice.reduced(pixel).plus(step).plus(lattice.slide(cells, courses)) == pixel.plus(step)
   slide_is_ignored(lattice, lattice.reduced(pixel).plus(step), cells, courses)
 }
 
@@ -72,7 +67,6 @@ proof fn slides_are_ignored(lattice: Lattice, pixel: Spot, slide: Spot, times: I
   claim lattice.reduced(pixel.plus(slide.times(times))) == lattice.reduced(pixel)
 
   (cells, courses) = (lattice.cells_to(slide), lattice.courses_to(slide))
-  prove slide == lattice.slide(cells, courses)
   prove slide.times(times) == lattice.slide(cells * times, courses * times)
   slide_is_ignored(lattice, pixel, cells * times, courses * times)
 }
@@ -85,12 +79,7 @@ spec fn Lattice.includes(self, other: Lattice) -> Bool {
   @has(other.across()) and @has(other.down())
 }
 
-proof fn includes_itself(lattice: Lattice) {
-  claim lattice.includes(lattice)
-
-  reduced_by(lattice, lattice.across(), 1, 0)
-  reduced_by(lattice, lattice.down(), 0, 1)
-}
+proof fn includes_itself(lattice: Lattice) { claim lattice.includes(lattice) }
 
 proof fn finer_reduces_too(fine: Lattice, coarse: Lattice, pixel: Spot) {
   require fine.includes(coarse)
@@ -100,7 +89,6 @@ proof fn finer_reduces_too(fine: Lattice, coarse: Lattice, pixel: Spot) {
   between = pixel.plus(coarse.across().times(-cells))
   prove coarse.reduced(pixel) == between.plus(coarse.down().times(-courses))
   slides_are_ignored(fine, pixel, coarse.across(), -cells)
-  slides_are_ignored(fine, between, coarse.down(), -courses)
 }
 
 proof fn finer_has_slide(fine: Lattice, coarse: Lattice, slide: Spot) {
@@ -108,15 +96,11 @@ proof fn finer_has_slide(fine: Lattice, coarse: Lattice, slide: Spot) {
   claim fine.has(slide)
 
   finer_reduces_too(fine, coarse, slide)
-  cell_is_reduced(fine, spot(0, 0))
 }
 
 proof fn cell_is_no_larger(lattice: Lattice, width: Int, height: Int) {
   require width > 0, height > 0, lattice.has(spot(width, 0)), lattice.has(spot(0, height))
   claim lattice.width <= width and lattice.height <= height
-
-  if lattice.width > width { cell_is_reduced(lattice, spot(width, 0)) }
-  if lattice.height > height { cell_is_reduced(lattice, spot(0, height)) }
 }
 
 // Reducing a pixel that's below and to the right of the origin never makes it later.
@@ -125,8 +109,6 @@ pub proof fn reduced_is_no_later(lattice: Lattice, pixel: Spot) {
 
   spec reduced = lattice.reduced(pixel)
   claim reduced.y < pixel.y or (reduced.y == pixel.y and reduced.x <= pixel.x)
-
-  if pixel.y < lattice.height { reduced_by(lattice, pixel, pixel.x / lattice.width, 0) }
 }
 
 // Whether each of the lattice's slides leaves the pattern as it is.
@@ -143,7 +125,6 @@ proof fn reduced_slide_suits(lattice: Lattice, pattern: Tiling, slide: Spot, pix
   prove slide.plus(lattice.reduced(pixel).minus(pixel))
     == between.plus(lattice.down().times(-courses))
   tiling.slides_combine(pattern, slide, lattice.across(), -cells)
-  tiling.slides_combine(pattern, between, lattice.down(), -courses)
 }
 
 pub proof fn reduced_is_related(lattice: Lattice, pattern: Tiling, pixel: Spot) {
@@ -199,11 +180,9 @@ proof fn euclid_steps(
   claim still_give(short, next, first, added) and pattern.has_slide(next)
 
   tiling.slides_combine(pattern, tall, short, -(tall.y / short.y))
-  tiling.slides_combine(pattern, rest, first.across(), -cells)
   prove every other: Lattice {
     if other.has(first.across()) and other.has(short) and other.has(next) { other.has(tall) }
   } by {
-    slides_are_ignored(other, tall, short, -(tall.y / short.y))
     slides_are_ignored(other, rest, first.across(), -cells)
   }
 }
@@ -235,6 +214,5 @@ proof fn euclid_ends(
   most = first.across().plus(first.across().times(a - 1))
   prove last.across() == most.plus(short.times(b))
   tiling.slides_combine(pattern, first.across(), first.across(), a - 1)
-  tiling.slides_combine(pattern, most, short, b)
   tiling.slides_combine(pattern, tall, last.across(), -cells)
 }

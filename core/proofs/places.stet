@@ -29,28 +29,9 @@ pub proof fn places_along_row(group: Group, left: Int, right: Int, y: Int, are_s
   if left < right { places_along_row(group, left, right - 1, y, are_stored) }
 }
 
-proof fn places_grow(group: Group, x: Int, y: Int, later_x: Int, later_y: Int) {
-  require 0 <= x <= group.lattice.width, 0 <= y, 0 <= later_x
-  require y < later_y or (y == later_y and x <= later_x)
-  claim place(group, x, y) <= place(group, later_x, later_y)
-  decreases (later_y, later_x)
-
-  if x != later_x or y != later_y {
-    if later_x > 0 {
-      places_grow(group, x, y, later_x - 1, later_y)
-    } else {
-      places_grow(group, x, y, group.lattice.width, later_y - 1)
-    }
-  }
-}
-
 proof fn stored_is_passed(group: Group, pixel: Spot, x: Int, y: Int) {
   require is_stored(group, pixel), precedes(pixel, spot(x, y)), x >= 0
   claim place(group, pixel.x, pixel.y) < place(group, x, y)
-
-  prove place(group, pixel.x + 1, pixel.y) == place(group, pixel.x, pixel.y) + 1
-
-  places_grow(group, pixel.x + 1, pixel.y, x, y)
 }
 
 pub proof fn related_share_an_index(group: Group, a: Spot, b: Spot) {
@@ -59,8 +40,6 @@ pub proof fn related_share_an_index(group: Group, a: Spot, b: Spot) {
   (first, second) = (source_of(group, a), source_of(group, b))
   related_share_a_source(group, a, b)
   source_is_stored(group, a)
-  source_is_stored(group, b)
-  if precedes(first, second) { stored_is_passed(group, first, second.x, second.y) }
   if precedes(second, first) { stored_is_passed(group, second, first.x, first.y) }
 }
 
@@ -108,9 +87,7 @@ pub proof fn first_of_set_is_stored_later(group: Group, earlier: Spot, pixel: Sp
   claim index_for(group, earlier) < index_for(group, pixel)
 
   source_is_no_later(group, earlier)
-  source_is_no_later(group, pixel)
   source_is_related(group, pixel)
-  prove source_of(group, pixel) == pixel
   source_is_stored(group, earlier)
   stored_is_passed(group, source_of(group, earlier), pixel.x, pixel.y)
 }
@@ -120,8 +97,6 @@ proof fn source_is_no_later(group: Group, pixel: Spot) {
   claim not precedes(pixel, source_of(group, pixel))
 
   groups.reduced_is_related(group.lattice, group.pattern, pixel)
-  groups.reduced_is_no_later(group.lattice, pixel)
-  source_is_first(group, pixel, group.lattice.reduced(pixel))
 }
 
 pub spec fn Span.holds(self, pixel: Spot) -> Bool { pixel.y == @y and @x <= pixel.x < @x + @size }
@@ -140,7 +115,6 @@ pub proof fn span_has_index(span: Span, group: Group, pixel: Spot) {
   claim is_stored(group, pixel) and index_for(group, pixel) == span.first + pixel.x - span.x
 
   places_along_row(group, span.x, pixel.x, pixel.y, true)
-  prove is_stored(group, spot(pixel.x, span.y))
 }
 
 spec fn Span.ends_by(self, x: Int, y: Int) -> Bool { @y < y or (@y == y and @x + @size <= x) }
@@ -190,32 +164,5 @@ proof fn stretch_is_stored_or_not(stretch: Stretch, group: Group, y: Int) {
   claim place(group, stretch.x + stretch.size, y)
     == place(group, stretch.x, y) + if are_stored { stretch.size } else { 0 }
 
-  prove every x in stretch.x..stretch.x + stretch.size {
-    is_stored(group, spot(x, y)) == are_stored
-  } by {
-    prove is_stored(group, spot(stretch.x + (x - stretch.x), y)) == are_stored
-  }
-
   places_along_row(group, stretch.x, stretch.x + stretch.size, y, are_stored)
-}
-
-proof fn row_starts_grow(row_starts: [u32], spans: [Span]) {
-  require are_row_starts(row_starts, spans)
-  claim every y in 1..row_starts.size { row_starts[y - 1] <= row_starts[y] }
-
-  prove every y in 1..row_starts.size { row_starts[y - 1] <= row_starts[y] } by {
-    if row_starts[y] < row_starts[y - 1] { prove spans[row_starts[y]].y < y - 1 }
-  }
-}
-
-proof fn rows_are_in_order(patch: Patch, y: Int) {
-  require 0 <= y < patch.group.lattice.height
-  claim patch.row_starts[y] <= patch.row_starts[y + 1] <= patch.spans.size
-  claim every at, span in patch.spans {
-    (span.y == y) == (patch.row_starts[y] <= at < patch.row_starts[y + 1])
-  }
-
-  if patch.row_starts[y + 1] < patch.row_starts[y] {
-    prove patch.spans[patch.row_starts[y + 1]].y < y
-  }
 }

@@ -138,8 +138,6 @@ proof fn enclosure_stays(now: Progress, gap: Gap, before: Progress, old_gap: Gap
         or now.is_probing(beside)
         or gap.holds(beside)
     }
-  } by {
-    if before.is_filled(now.region.index(pixel)) { prove before.is_edge(pixel, beside) }
   }
 }
 
@@ -161,8 +159,6 @@ proof fn seen_stays(now: Progress, before: Progress) {
   claim every pixel: Spot {
     now.has_seen_pixel(pixel) or not before.has_seen_pixel(pixel)
   }
-
-  trails_stay(now, before)
 }
 
 proof fn gap_shrinks(now: Progress, before: Progress, gap: Gap, done: Int) {
@@ -170,7 +166,6 @@ proof fn gap_shrinks(now: Progress, before: Progress, gap: Gap, done: Int) {
   require now.has_seen_row(gap.y, gap.left, done)
   claim now.is_enclosed(Gap { ..gap, left: done })
 
-  seen_stays(now, before)
   prove every pixel: Spot {
     if gap.holds(pixel) and pixel.x < done { now.has_seen_pixel(pixel) }
   } by {
@@ -222,8 +217,6 @@ proof fn stretch_is_enclosed(
   claim now.is_enclosed(gap)
 
   region = now.region
-  prove now.follows(before)
-  prove every pixel: Spot { now.is_probing(pixel) or not before.is_probing(pixel) }
   prove every pixel: Spot, beside: Spot {
     if now.is_edge(pixel, beside) and not before.is_filled(region.index(pixel)) {
       now.minds(beside)
@@ -255,9 +248,7 @@ proof fn level_run_is_unbroken(region: Region, run: Run, y: Int, start: Int) {
     is_done(region, region.colors, i) or is_linked(region, i)
   } by {
     (pixel, next) = (spot(column_of(run, i), y), spot(column_of(run, i + 1), y))
-    prove region.shows(pixel) and region.index(pixel) == i
     prove region.shows(next) and region.index(next) == i + 1 and are_neighbors(pixel, next)
-    prove region.is_beside(pixel, i + 1)
   }
 }
 
@@ -265,8 +256,6 @@ proof fn group_is_seen(now: Progress, seed: Int, end: Int) {
   require now.is_seeded(seed), seed >= 0, are_linked(now.region, seed, end - 1)
   require every i in seed..end { not is_done(now.region, now.colors, i) }
   claim every i in seed..end { now.has_seen(i) }
-
-  prove every i in seed + 1..end { now.trails(i) } by { prove are_linked(now.region, seed, i) }
 }
 
 spec fn Progress.is_finished(self) -> Bool {
@@ -285,13 +274,6 @@ proof fn edge_is_crossed(now: Progress, pixel: Spot, beside: Spot) {
   stored = patch.source_of(group, pixel)
   patch.source_is_stored(group, pixel)
   regions.copies_have_same_neighbors(region, pixel, beside, stored)
-  prove every other: Spot {
-    if are_neighbors(stored, other) and region.shows(other) {
-      now.will_cross(region.index(pixel), region.index(other))
-    }
-  } by {
-    prove now.is_edge(stored, other)
-  }
 }
 
 proof fn group_is_done(now: Progress, seed: Int, index: Int) {
@@ -333,7 +315,6 @@ proof fn path_is_done(now: Progress, path: Chain, pixel: Spot) {
   if count > 1 {
     (last, index) = (path.pixels[count - 2], region.index(pixel))
     path_is_done(now, Chain { pixels: path.pixels[..count - 1] }, last)
-    prove region.is_open(last) and region.is_open(pixel)
     edge_is_crossed(now, last, pixel)
     prove every seed in 0..index {
       if now.is_seeded(seed) and are_linked(region, seed, index) {

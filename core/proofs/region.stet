@@ -23,14 +23,6 @@ spec fn has_like_neighbor(folding: Folding, from: Spot, beside: Spot, to: Spot) 
 proof fn mirrored_multiple(n: Int, side: Int) {
   require side > 0
   claim ((side - n) % side == 0) == (n % side == 0) and ((n + side) % side == 0) == (n % side == 0)
-
-  if n % side == 0 {
-    divisors.is_multiple(side - n, side, 1 - n / side)
-    divisors.is_multiple(n + side, side, 1 + n / side)
-  }
-
-  if (side - n) % side == 0 { divisors.is_multiple(n, side, 1 - (side - n) / side) }
-  if (n + side) % side == 0 { divisors.is_multiple(n, side, (n + side) / side - 1) }
 }
 
 proof fn move_keeps_walls(folding: Folding, at: Int, a: Spot, b: Spot) {
@@ -72,7 +64,6 @@ proof fn like_neighbor(folding: Folding, from: Spot, beside: Spot, to: Spot, oth
   if pattern.is_step(beside, other) {
     tiling.step_relates(pattern, beside, other)
   } else {
-    tiling.step_relates(pattern, other, beside)
     tiling.relates_back(pattern, other, beside)
   }
 }
@@ -86,7 +77,6 @@ proof fn step_keeps_neighbors(folding: Folding, from: Spot, beside: Spot, to: Sp
 
   if pattern.moves.find_where(move => to == pattern.moved(move, from)) is some(at) {
     move_keeps_walls(folding, at, from, beside)
-    like_neighbor(folding, from, beside, to, pattern.moved(pattern.moves[at], beside))
   } else if pattern.moves.find_where(move => from == pattern.moved(move, to)) is some(at) {
     other = neighbor_moved_to(pattern, pattern.moves[at], to, beside)
     move_keeps_walls(folding, at, to, other)
@@ -109,9 +99,7 @@ proof fn chain_keeps_neighbors(folding: Folding, chain: Chain, from: Spot, besid
   decreases chain.pixels.size
 
   count = chain.pixels.size
-  if count == 1 {
-    tiling.relates_itself(pattern, beside)
-  } else {
+  if count > 1 {
     last = chain.pixels[count - 2]
     chain_keeps_neighbors(folding, Chain { pixels: chain.pixels[..count - 1] }, from, beside, last)
     prove every near: Spot {
@@ -160,16 +148,6 @@ pub proof fn copies_have_same_neighbors(region: Region, pixel: Spot, beside: Spo
   }
 
   prove has_like_neighbor(folding, pixel, beside, twin)
-  prove every other: Spot {
-    if are_neighbors(twin, other)
-        and group.pattern.relates(beside, other)
-        and not is_wall(folding, twin, other) {
-      region.shows(other) and region.index(other) == region.index(beside)
-    }
-  } by {
-    only_walls_end_the_sheet(folding, twin, other)
-    patch.related_share_an_index(group, beside, other)
-  }
 }
 
 proof fn path_is_in_region(region: Region, path: Chain, pixel: Spot) {

@@ -19,8 +19,6 @@ pub proof fn reduced_row(lattice: Lattice, pixel: Spot) {
 pub proof fn row_is_remainder(lattice: Lattice, y: Int, courses: Int) {
   require 0 <= y - courses * lattice.height < lattice.height
   claim lattice.row_of(y) == y - courses * lattice.height
-
-  prove floor_quotient(y, lattice.height) == courses
 }
 
 pub proof fn like_rows_move_alike(lattice: Lattice, a: Int, b: Int, sign: Int, down: Int) {
@@ -28,7 +26,6 @@ pub proof fn like_rows_move_alike(lattice: Lattice, a: Int, b: Int, sign: Int, d
   claim lattice.row_of(down + signed(sign, a)) == lattice.row_of(down + signed(sign, b))
 
   apart = floor_quotient(a, lattice.height) - floor_quotient(b, lattice.height)
-  prove a == b + apart * lattice.height
   courses = floor_quotient(down + signed(sign, b), lattice.height)
   row_is_remainder(lattice, down + signed(sign, a), courses + signed(sign, apart))
 }
@@ -86,8 +83,6 @@ proof fn product_is_after(
 
   move_turns(first, move, pattern)
   prove next.origin.spot() == next.image(spot(0, 0))
-  prove next.origin.spot() == earlier.image(pattern.moved(move, spot(0, 0)))
-  prove next.faces_after(earlier, move)
 }
 
 // Whether it's the other two together, apart from a slide.
@@ -111,9 +106,7 @@ proof fn has_product(
   claim any both in motions { both.stands_for(motions[second], motions[first], lattice) }
   decreases first
 
-  if first == 0 {
-    prove motions[second].stands_for(motions[second], motions[0], lattice)
-  } else {
+  if first > 0 {
     prove every i in 0..first {
       every k in 0..pattern.moves.size {
         if motions[first].is_after(motions[i], pattern.moves[k], pattern) {
@@ -144,7 +137,6 @@ proof fn twin_stands_for(
   claim any both in motions { both.stands_for(second, first, lattice) }
 
   move = pattern.moves[k]
-  twin_agrees(at, k, spot(0, 0), motions, lattice, pattern)
   twin = motions[twin_of(at, k, motions, lattice, pattern)]
   prove first.faces_after(earlier, move)
   turns_compose(motions[at], second, earlier, turned_by(move, spot(1, 0)))
@@ -156,8 +148,6 @@ proof fn twin_stands_for(
     twin_is_slid(first, earlier, move, pixel, pattern)
     prove first.image(pixel) == earlier.image(pattern.moved(move, pixel))
   }
-
-  prove twin.stands_for(second, first, lattice)
 }
 
 proof fn turns_compose(both: Motion, second: Motion, first: Motion, step: Spot) {
@@ -174,9 +164,6 @@ proof fn product_moves_rows(both: Motion, second: Motion, first: Motion, lattice
 
   prove lattice.reduced(both.image(spot(0, 0)))
     == lattice.reduced(second.image(first.image(spot(0, 0))))
-
-  reduced_row(lattice, both.image(spot(0, 0)))
-  reduced_row(lattice, second.image(first.image(spot(0, 0))))
 }
 
 proof fn rows_have_product(
@@ -197,7 +184,6 @@ proof fn rows_have_product(
   has_product(second, first, motions, lattice, pattern)
   at = motions.find_where(both => both.stands_for(motions[second], motions[first], lattice)) else 0
   product_moves_rows(motions[at], motions[second], motions[first], lattice)
-  if second == first { prove motions[0].faces_as(motions[at]) and at == 0 }
 }
 
 proof fn closed_has_closed_rows(motions: [Motion], lattice: Lattice, pattern: Tiling) {
@@ -237,7 +223,6 @@ proof fn reduced_moves_rows(reduced: Motion, motion: Motion, y: Int, lattice: La
   claim lattice.row_of(reduced.origin.y) == lattice.row_of(motion.origin.y)
   claim lattice.row_of(reduced.row(lattice.row_of(y))) == lattice.row_of(motion.row(y))
 
-  reduced_row(lattice, motion.origin.spot())
   like_rows_move_alike(lattice, lattice.row_of(y), y, motion.down.y, reduced.origin.y)
   like_rows_move_alike(lattice, reduced.origin.y, motion.origin.y, 1, signed(motion.down.y, y))
 }
@@ -255,18 +240,13 @@ proof fn reduced_rows_are_closed(reduced: [Motion], motions: [Motion], lattice: 
     }
   } by {
     prove any both in motions { both.moves_rows_as(motions[j], motions[i], lattice) }
-    at = motions.find_where(both => both.moves_rows_as(motions[j], motions[i], lattice)) else 0
     reduced_row(lattice, motions[i].origin.spot())
     reduced_moves_rows(second, motions[j], motions[i].origin.y, lattice)
-    reduced_moves_rows(reduced[at], motions[at], 0, lattice)
-    prove reduced[at].moves_rows_as(second, first, lattice)
   }
 
   prove every i, motion in reduced {
     if motion.right.y == 0 { lattice.row_of(motion.row(motion.origin.y)) == 0 }
   } by {
-    prove lattice.row_of(motions[i].row(motions[i].origin.y)) == 0
-    reduced_row(lattice, motions[i].origin.spot())
     reduced_moves_rows(motion, motions[i], motions[i].origin.y, lattice)
   }
 }
@@ -294,7 +274,6 @@ pub proof fn twins_of_twins(
   prove any both in motions { both.moves_rows_as(second, first, lattice) }
 
   both = motions.first_where(motion => motion.moves_rows_as(second, first, lattice)) else first
-  prove lattice.row_of(second.row(second.origin.y)) == 0
   (there, back) = (first.row(top + from) - top, second.row(top + to) - top)
   like_rows_move_alike(lattice, there, back, second.down.y, second.row(top) - top)
   like_rows_move_alike(lattice, second.row(second.origin.y), 0, 1, to)
@@ -305,5 +284,4 @@ pub proof fn twins_of_twins(
     1,
     signed(both.down.y, top + from) - top,
   )
-  prove twin_row(both, lattice, top, from) == lattice.row_of(to)
 }

@@ -34,102 +34,6 @@ spec fn Pattern.shows_window(self, sheet: [Color], window: Window, stride: Int) 
   every row in 0..window.height { @shows_line(sheet, window, stride, row) }
 }
 
-proof fn rows_stay(
-  pattern: Pattern,
-  after: [Color],
-  before: [Color],
-  goal: [Color],
-  rows: Rows,
-  x: Int,
-  size: Int,
-  whole: Int,
-) {
-  require nears(after, before, goal), pattern.shows(before, rows, x, size)
-  require pattern.shows(goal, rows, x, whole), size <= whole
-  claim pattern.shows(after, rows, x, size)
-
-  prove every row in 0..rows.count {
-    pattern.shows_row(after, row * rows.stride, x, rows.y + row, size)
-  } by {
-    prove pattern.shows_row(before, row * rows.stride, x, rows.y + row, size)
-    prove pattern.shows_row(goal, row * rows.stride, x, rows.y + row, whole)
-  }
-}
-
-// The part of a goal that's `skipped` pixels to the right is a goal too.
-proof fn right_part_shows(
-  pattern: Pattern,
-  goal: [Color],
-  rows: Rows,
-  x: Int,
-  whole: Int,
-  skipped: Int,
-  size: Int,
-) {
-  require pattern.shows(goal, rows, x, whole), 0 <= skipped <= goal.size, skipped + size <= whole
-  claim pattern.shows(goal[skipped..], rows, x + skipped, size)
-
-  prove every row in 0..rows.count {
-    pattern.shows_row(goal[skipped..], row * rows.stride, x + skipped, rows.y + row, size)
-  } by {
-    prove pattern.shows_row(goal, row * rows.stride, x, rows.y + row, whole)
-  }
-}
-
-// Writing that part adds its columns to those on its left.
-proof fn right_part_is_written(
-  pattern: Pattern,
-  after: [Color],
-  before: [Color],
-  goal: [Color],
-  rows: Rows,
-  x: Int,
-  whole: Int,
-  skipped: Int,
-  size: Int,
-) {
-  require 0 <= skipped <= goal.size,
-    after.size == goal.size,
-    before.size == goal.size,
-    skipped <= whole
-  require after[..skipped] == before[..skipped],
-    nears(after[skipped..], before[skipped..], goal[skipped..])
-  require pattern.shows(goal, rows, x, whole), pattern.shows(before, rows, x, skipped)
-  require pattern.shows(after[skipped..], rows, x + skipped, size)
-  claim nears(after, before, goal) and pattern.shows(after, rows, x, skipped + size)
-
-  tail_nears(after, before, goal, skipped)
-  rows_stay(pattern, after, before, goal, rows, x, skipped, whole)
-  prove every row in 0..rows.count {
-    pattern.shows_row(after, row * rows.stride, x, rows.y + row, skipped + size)
-  } by {
-    prove pattern.shows_row(after, row * rows.stride, x, rows.y + row, skipped)
-    prove pattern.shows_row(after[skipped..], row * rows.stride, x + skipped, rows.y + row, size)
-    tail_shows(pattern, after, skipped, row * rows.stride, x + skipped, rows.y + row, size)
-  }
-}
-
-proof fn tail_nears(after: [Color], before: [Color], goal: [Color], skipped: Int) {
-  require 0 <= skipped <= goal.size, after.size == goal.size, before.size == goal.size
-  require after[..skipped] == before[..skipped],
-    nears(after[skipped..], before[skipped..], goal[skipped..])
-  claim nears(after, before, goal)
-}
-
-proof fn tail_shows(
-  pattern: Pattern,
-  sheet: [Color],
-  skipped: Int,
-  at: Int,
-  x: Int,
-  y: Int,
-  size: Int,
-) {
-  require 0 <= skipped <= sheet.size, at >= 0
-  claim pattern.shows_row(sheet[skipped..], at, x, y, size)
-    == pattern.shows_row(sheet, skipped + at, x, y, size)
-}
-
 // Whether two stretches of the pattern's rows have the same colors, as far as they go.
 spec fn Pattern.is_slid(self, x: Int, y: Int, other_x: Int, other_y: Int) -> Bool {
   every step: Spot {
@@ -158,7 +62,6 @@ proof fn row_repeats(pattern: Pattern, x: Int, y: Int, periods: Int) {
 
   groups.slide_is_ignored(lattice, spot(x, y), periods, 0)
   folding.reduced_has_same_index(pattern.folding.patch.group, spot(x, y))
-  folding.reduced_has_same_index(pattern.folding.patch.group, spot(x + periods * lattice.width, y))
 }
 
 proof fn slid_rows_are_alike(
@@ -245,7 +148,6 @@ proof fn square_is_in_goal(
     index = block.run.unpacked().index_for(at + k) + signed(block.lean, down)
     prove pattern.shows_row(goal, row * rows.stride, block.run.x + at, rows.y + row, lanes)
     prove index_for(pattern.folding.patch.group, spot(block.run.x + at + k, rows.y + row)) == index
-    prove pattern.colors.get(index) == unpacked(square[down][k])
   }
 }
 
@@ -262,10 +164,4 @@ proof fn square_is_written(
   require has_square(sheet, square, skipped, rows.stride, rows.count)
   require pattern.shows(goal, rows, x, lanes)
   claim pattern.shows(sheet, rows, x, lanes)
-
-  prove every row in 0..rows.count {
-    pattern.shows_row(sheet, row * rows.stride, x, rows.y + row, lanes)
-  } by {
-    prove pattern.shows_row(goal, row * rows.stride, x, rows.y + row, lanes)
-  }
 }

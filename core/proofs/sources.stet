@@ -42,19 +42,15 @@ proof fn first_is_source(group: Group, pixel: Spot, best: Int) {
   }
 
   claim source_of(group, pixel) == image_of(group, best, pixel)
-
-  prove source_of(group, pixel) == first_image(group, pixel, group.motions.size)
 }
 
 proof fn source_is_related(group: Group, pixel: Spot) {
   claim group.pattern.relates(pixel, source_of(group, pixel))
 
-  prove source_of(group, pixel) == first_image(group, pixel, group.motions.size)
   prove every i in 0..group.motions.size {
     group.pattern.relates(pixel, image_of(group, i, pixel))
   } by {
     image = group.motions[i].image(pixel)
-    prove group.motions[i].suits(group.pattern)
     groups.reduced_is_related(group.lattice, group.pattern, image)
     tiling.relates_through(group.pattern, pixel, image, image_of(group, i, pixel))
   }
@@ -66,9 +62,7 @@ proof fn source_is_first(group: Group, pixel: Spot, other: Spot) {
 
   prove groups.reaches(group.lattice, group.motions, pixel, other)
 
-  groups.cell_is_reduced(group.lattice, other)
   prove any i in 0..group.motions.size { image_of(group, i, pixel) == other }
-  prove source_of(group, pixel) == first_image(group, pixel, group.motions.size)
 }
 
 pub proof fn related_share_a_source(group: Group, a: Spot, b: Spot) {
@@ -76,16 +70,10 @@ pub proof fn related_share_a_source(group: Group, a: Spot, b: Spot) {
 
   pattern = group.pattern
   source_is_related(group, a)
-  source_is_related(group, b)
   if pattern.relates(a, b) {
     tiling.relates_back(pattern, a, b)
-    tiling.relates_through(pattern, a, b, source_of(group, b))
     tiling.relates_through(pattern, b, a, source_of(group, a))
     source_is_first(group, a, source_of(group, b))
-    source_is_first(group, b, source_of(group, a))
-  } else if source_of(group, a) == source_of(group, b) {
-    tiling.relates_back(pattern, b, source_of(group, b))
-    tiling.relates_through(pattern, a, source_of(group, a), b)
   }
 }
 
@@ -104,12 +92,6 @@ pub spec fn along(from: Spot, direction: Vector, steps: Int) -> Spot {
 pub spec fn is_direction(step: Vector) -> Bool { step.x.abs() + step.y.abs() == 1 }
 
 spec fn rank_of(lattice: Lattice, pixel: Spot) -> Int { pixel.y * lattice.width + pixel.x }
-
-proof fn rank_is_reading_order(lattice: Lattice, a: Spot, b: Spot) {
-  require lattice.holds(a), lattice.holds(b)
-  claim (rank_of(lattice, a) < rank_of(lattice, b)) == precedes(a, b)
-  claim (rank_of(lattice, b) < rank_of(lattice, a)) == precedes(b, a)
-}
 
 // Whether the best image stays in front of another, or ties with a later one, for `size` steps.
 spec fn stays_ahead(group: Group, images: [Vector], best: Int, other: Int, size: Int) -> Bool {
@@ -134,7 +116,6 @@ proof fn image_walks_straight(group: Group, at: Int, pixel: Spot, steps: Int) {
 
   motion = group.motions[at]
   step = along(spot(0, 0), motion.right, steps)
-  prove motion.image(spot(pixel.x + steps, pixel.y)) == motion.image(pixel).plus(step)
   groups.reduced_first(group.lattice, motion.image(pixel), step)
   groups.cell_is_reduced(group.lattice, reached)
 }
@@ -158,14 +139,9 @@ proof fn stretch_has_sources(
   claim here.x < group.lattice.width
 
   prove stays_ahead(group, images, best, best, size) and stays_ahead(group, images, best, 0, size)
-  prove group.lattice.holds(source)
   image_walks_straight(group, best, pixel, k)
   prove every i in 0..group.motions.size { not precedes(image_of(group, i, here), source) } by {
-    theirs = along(images[i].spot(), group.motions[i].right, k)
-    prove stays_ahead(group, images, best, i, size)
-    prove group.lattice.holds(theirs)
     image_walks_straight(group, i, pixel, k)
-    rank_is_reading_order(group.lattice, source, theirs)
   }
 
   first_is_source(group, here, best)

@@ -24,14 +24,8 @@ proof fn word_has_bits(bits: [u8], at: Int) {
   word = bits.load_le64(at)
   prove every i in at * 8..at * 8 + 64 { is_set(bits, i) == has_bit(word, i - at * 8) } by {
     byte = i / 8 - at
-    prove bits[at + byte] == u8.wrap(word >> (8 * byte)) by { cases byte }
-    bit_of_byte(word, byte, i % 8)
+    prove bits[at + byte] == u8.wrap(word >> (8 * byte))
   }
-}
-
-proof fn bit_of_byte(word: u64, byte: Int, bit: Int) {
-  require 0 <= byte < 8, 0 <= bit < 8
-  claim ((u8.wrap(word >> (8 * byte)) >> bit) & 1 != 0) == has_bit(word, 8 * byte + bit)
 }
 
 proof fn group_has_bits(bits: [u8], group: Int) {

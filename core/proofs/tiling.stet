@@ -55,17 +55,11 @@ pub proof fn repeats_slide(tiling: Tiling) {
   prove every pixel: Spot { tiling.relates(pixel, pixel.plus(spot(tiling.width, 0))) } by {
     step_relates(tiling, pixel, pixel.plus(spot(tiling.width, 0)))
   }
-
-  prove every pixel: Spot { tiling.relates(pixel, pixel.plus(spot(0, tiling.height))) } by {
-    step_relates(tiling, pixel, pixel.plus(spot(0, tiling.height)))
-  }
 }
 
 pub proof fn slide_relates(tiling: Tiling, from: Spot, to: Spot) {
   require tiling.has_slide(to.minus(from))
   claim tiling.relates(from, to) and tiling.relates(to, from)
-
-  prove tiling.relates(from, from.plus(to.minus(from)))
 
   relates_back(tiling, from, to)
 }
@@ -83,11 +77,6 @@ pub proof fn slides_combine(tiling: Tiling, a: Spot, b: Spot, times: Int) {
     prove if times > 0 { far.minus(near) == b } else { near.minus(far) == b }
     prove every pixel: Spot { tiling.relates(pixel, pixel.plus(far)) } by {
       slide_relates(tiling, pixel, pixel.plus(near))
-      if times > 0 {
-        slide_relates(tiling, pixel.plus(near), pixel.plus(far))
-      } else {
-        slide_relates(tiling, pixel.plus(far), pixel.plus(near))
-      }
 
       relates_through(tiling, pixel, pixel.plus(near), pixel.plus(far))
     }

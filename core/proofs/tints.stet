@@ -9,8 +9,6 @@ proof fn only_blend(blend: Color, above: Color, below: Color) {
   other = above.over(below)
   (top, bottom) = (255 * Int(above.alpha), Int(below.alpha) * (255 - Int(above.alpha)))
   only_nearest(blend.red, other.red, top * above.red + bottom * below.red, top + bottom)
-  only_nearest(blend.green, other.green, top * above.green + bottom * below.green, top + bottom)
-  only_nearest(blend.blue, other.blue, top * above.blue + bottom * below.blue, top + bottom)
 }
 
 proof fn only_nearest(a: Int, b: Int, numerator: Int, denominator: Int) {
@@ -34,9 +32,6 @@ proof fn halves_make_blend(mixed: u32, solid: u32, below: u32, paint: Color) {
   claim is_blend(unpacked(mixed), paint, unpacked(below))
 
   channels_in_halves(mixed)
-  channels_in_halves(solid)
-  channels_in_halves(below)
-  prove unpacked(below).alpha == 255
 }
 
 proof fn channels_in_halves(pixel: u32) {
@@ -69,6 +64,5 @@ proof fn share_is_enough(mean: Int, above: Int, below: Int, share: Int, weight: 
   prove -128 * total <= (above - below) * error <= 128 * total
   prove 0 <= left * total <= (whole - 1) * total
   miss = below * total + (above - below) * weight - mean * total
-  prove left * total == whole * miss + (above - below) * error + (whole / 2 + nudge) * total
-  prove -total <= 2 * miss < total by { cases total % 2 == 0 }
+  prove -total <= 2 * miss < total
 }

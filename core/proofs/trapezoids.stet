@@ -66,9 +66,6 @@ proof fn span_is_in_row(patch: Patch, y: Int, slot: Int) {
   spec span = patch.span(y, slot)
   claim span.is_right(patch.group) and span.y == y and span.first == patch.start(y, slot)
   claim patch.start(y, slot + 1) == span.first + span.size
-
-  rows_are_in_order(patch, y)
-  prove span == patch.spans[patch.row_starts[y] + slot]
 }
 
 // The number of pixels in a row's first spans changes evenly too.
@@ -84,8 +81,6 @@ proof fn lengths_are_straight(patch: Patch, y: Int, slot: Int) {
   if slot > 0 {
     lengths_are_straight(patch, y, slot - 1)
     span_is_in_row(patch, y - 1, slot - 1)
-    span_is_in_row(patch, y, slot - 1)
-    span_is_in_row(patch, y + 1, slot - 1)
     prove is_midway(
       patch.span(y - 1, slot - 1),
       patch.span(y, slot - 1),
@@ -100,25 +95,11 @@ proof fn place_in_span(patch: Patch, x: Int, y: Int, slot: Int) {
   require 0 <= y < patch.group.lattice.height, 0 <= slot < count_in(patch.row_starts, y)
   require patch.span(y, slot).has_column(x)
   claim place(patch.group, x, y) == patch.start(y, slot) + x - patch.span(y, slot).x
-
-  span_is_in_row(patch, y, slot)
-  span_has_index(patch.span(y, slot), patch.group, spot(x, y))
 }
 
 proof fn straight_edges(patch: Patch, y: Int, slot: Int) {
   require is_straight(patch.spans, patch.row_starts, y), 0 <= slot < count_in(patch.row_starts, y)
   claim is_midway(patch.span(y - 1, slot), patch.span(y, slot), patch.span(y + 1, slot))
-}
-
-proof fn straight_counts(patch: Patch, y: Int) {
-  require is_straight(patch.spans, patch.row_starts, y)
-
-  spec count = count_in(patch.row_starts, y)
-  claim 0 < y < patch.group.lattice.height - 1
-  claim count_in(patch.row_starts, y - 1) == count and count_in(patch.row_starts, y + 1) == count
-  claim patch.start(y - 1, count) == patch.start(y, 0)
-  claim patch.start(y, count) == patch.start(y + 1, 0)
-  claim patch.start(y + 1, count) == patch.start(y + 2, 0)
 }
 
 proof fn four_rows_are_steady(patch: Patch, x: Int, y: Int, slot: Int) {
@@ -128,17 +109,12 @@ proof fn four_rows_are_steady(patch: Patch, x: Int, y: Int, slot: Int) {
   require every row in y..y + 4 { patch.span(row, slot).has_column(x) }
   claim is_steady_column(patch.group, x, y, 1)
 
-  straight_counts(patch, y + 1)
-  straight_counts(patch, y + 2)
   straight_edges(patch, y + 1, slot)
   straight_edges(patch, y + 2, slot)
   lengths_are_straight(patch, y + 1, count_in(patch.row_starts, y))
   lengths_are_straight(patch, y + 1, slot)
   lengths_are_straight(patch, y + 2, slot)
   place_in_span(patch, x, y, slot)
-  place_in_span(patch, x, y + 1, slot)
-  place_in_span(patch, x, y + 2, slot)
-  place_in_span(patch, x, y + 3, slot)
 }
 
 // Whether the outline is straight from one of these rows to the other.
@@ -154,10 +130,7 @@ proof fn counts_are_equal(patch: Patch, top: Int, y: Int) {
 
   decreases max(y - top, 0)
 
-  if y >= top + 2 {
-    straight_counts(patch, y - 1)
-    counts_are_equal(patch, top, y - 1)
-  }
+  if y >= top + 2 { counts_are_equal(patch, top, y - 1) }
 }
 
 proof fn edges_are_lines(patch: Patch, top: Int, bottom: Int, y: Int, slot: Int) {
@@ -178,27 +151,14 @@ proof fn edges_are_lines(patch: Patch, top: Int, bottom: Int, y: Int, slot: Int)
   }
 }
 
-proof fn line_is_between(start: Int, slope: Int, at: Int, end: Int) {
-  require 0 <= at <= end
-  claim min(start, start + end * slope) <= start + at * slope <= max(start, start + end * slope)
-}
-
 proof fn trapezoid_is_convex(patch: Patch, x: Int, top: Int, bottom: Int, y: Int, slot: Int) {
   require patch.is_trapezoid(top, bottom), top <= y <= bottom, slot >= 0
   require every row in top..bottom + 1 { slot < count_in(patch.row_starts, row) }
   require patch.span(top, slot).has_column(x), patch.span(bottom, slot).has_column(x)
   claim patch.span(y, slot).has_column(x)
 
-  (first, second) = (patch.span(top, slot), patch.span(top + 1, slot))
   edges_are_lines(patch, top, bottom, y, slot)
   edges_are_lines(patch, top, bottom, bottom, slot)
-  line_is_between(first.x, second.x - first.x, y - top, bottom - top)
-  line_is_between(
-    first.x + first.size,
-    second.x + second.size - first.x - first.size,
-    y - top,
-    bottom - top,
-  )
 }
 
 proof fn trapezoid_is_steady(patch: Patch, x: Int, top: Int, bottom: Int, y: Int, slot: Int) {

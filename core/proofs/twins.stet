@@ -54,8 +54,6 @@ proof fn done_stays(
   require nears(after, before, goal), pattern.shows_window(goal, window, stride)
   require pattern.has_done(before, window, stride, done)
   claim pattern.has_done(after, window, stride, done)
-
-  lines_stay(pattern, after, before, goal, window, stride)
 }
 
 proof fn row_is_its_own_twin(pattern: Pattern, window: Window, row: Int) {
@@ -75,8 +73,6 @@ proof fn twins_join(
   claim pattern.are_twins(window, from, to)
 
   Folding { row_motions, lattice, .. } = pattern.folding
-  prove first.suits(pattern.folding.patch.group.pattern)
-    and second.suits(pattern.folding.patch.group.pattern)
   groups.twins_of_twins(row_motions, lattice, first, second, window.y, from, to)
 }
 
@@ -87,8 +83,6 @@ proof fn twins_are_shared(pattern: Pattern, window: Window, up: Motion, row: Int
 
   (motions, lattice) = (pattern.folding.row_motions, pattern.folding.lattice)
   above = pattern.twin(up, window, row)
-  row_is_its_own_twin(pattern, window, above)
-  row_is_its_own_twin(pattern, window, other)
   twins_join(pattern, window, groups.identity, above, up, row)
   out = motions.first_where(motion => pattern.twin(motion, window, row) == lattice.row_of(other))
     else up
@@ -108,14 +102,7 @@ proof fn twin_is_done(pattern: Pattern, sheet: [Color], window: Window, stride: 
 
   up = pattern.folding.row_motions.first_where(motion => pattern.twin(motion, window, row) < row)
     else groups.identity
-  row_is_its_own_twin(pattern, window, row)
   twins_are_shared(pattern, window, up, row, row)
-  prove pattern.is_due(window, row, row)
-  prove every other in 0..window.height {
-    if pattern.are_twins(window, row, other) { pattern.is_due(window, row, other) }
-  } by {
-    twins_are_shared(pattern, window, up, row, other)
-  }
 }
 
 proof fn all_are_done(pattern: Pattern, sheet: [Color], window: Window, stride: Int, done: Int) {
@@ -128,7 +115,6 @@ proof fn all_are_done(pattern: Pattern, sheet: [Color], window: Window, stride: 
 
   prove every row in 0..window.height { pattern.is_due(window, done, row) } by {
     row_is_its_own_twin(pattern, window, lattice.row_of(row))
-    prove pattern.are_twins(window, lattice.row_of(row), row)
   }
 }
 
@@ -157,18 +143,6 @@ proof fn window_has_rows(
   } by {
     window_has_row(pattern, sheet, window, row, rows, x, size, at - row)
   }
-
-  prove every down in 0..rows.count {
-    pattern.shows_row(rest, down * rows.stride, x, rows.y + down, size) == pattern.shows_row(
-      sheet,
-      (row + down) * rows.stride,
-      window.x,
-      window.y + (row + down),
-      size,
-    )
-  } by {
-    window_has_row(pattern, sheet, window, row, rows, x, size, down)
-  }
 }
 
 proof fn window_has_row(
@@ -188,7 +162,6 @@ proof fn window_has_row(
   claim pattern.shows_row(sheet[row * rows.stride..], down * rows.stride, x, rows.y + down, size)
     == pattern.shows_row(sheet, (row + down) * rows.stride, window.x, window.y + row + down, size)
 
-  tail_shows(pattern, sheet, row * rows.stride, down * rows.stride, x, rows.y + down, size)
   slid_rows_are_alike(
     pattern,
     sheet,
@@ -292,11 +265,6 @@ proof fn next_course(lattice: Lattice, x: Int, y: Int, next_x: Int) {
   claim every row in y + 1..y + lattice.height { lattice.row_of(row) != lattice.row_of(y) }
 
   groups.slide_is_ignored(lattice, spot(x, y), if next_x == x + lattice.shift { 0 } else { -1 }, 1)
-  prove every row in y + 1..y + lattice.height { lattice.row_of(row) != lattice.row_of(y) } by {
-    if lattice.row_of(row) == lattice.row_of(y) {
-      groups.like_rows_move_alike(lattice, row, y, 1, -y)
-    }
-  }
 }
 
 // Whether each row that's after `row`, before `end` and over this row of the cell is finished.

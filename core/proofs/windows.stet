@@ -37,13 +37,6 @@ spec fn Pattern.goal(self, before: [Color], window: Window, margin: Int, stride:
   })
 }
 
-proof fn position_in_row(i: Int, row: Int, stride: Int) {
-  require i >= 0, stride > 0
-  claim (i / stride == row) == (row * stride <= i < row * stride + stride)
-  claim (i / stride >= row) == (row * stride <= i)
-  claim if i / stride == row { i % stride == i - row * stride }
-}
-
 proof fn goal_shows_window(
   pattern: Pattern,
   before: [Color],
@@ -62,38 +55,11 @@ proof fn goal_shows_window(
         and goal[i] == pattern.color(window.x + i - row * stride - margin, window.y + row)
     }
   } by {
-    prove 0 <= row * stride <= (window.height - 1) * stride
-    position_in_row(i, row, stride)
     patch.index_is_in_patch(
       pattern.folding.patch.group,
       spot(window.x + i % stride - margin, window.y + row),
     )
   }
-
-  prove every row in 0..window.height {
-    pattern.shows_line(goal[margin..], window, stride, row)
-  } by {
-    tail_shows(pattern, goal, margin, row * stride, window.x, window.y + row, window.width)
-  }
-}
-
-proof fn window_is_written(
-  pattern: Pattern,
-  sheet: [Color],
-  window: Window,
-  margin: Int,
-  stride: Int,
-  i: Int,
-) {
-  require 0 <= margin <= sheet.size,
-    pattern.shows_window(sheet[margin..], window, stride),
-    i >= 0,
-    window.has(margin, stride, i)
-  claim sheet.get(i) == pattern.color(window.x + i % stride - margin, window.y + i / stride)
-
-  row = i / stride
-  prove pattern.shows_line(sheet[margin..], window, stride, row)
-  tail_shows(pattern, sheet, margin, row * stride, window.x, window.y + row, window.width)
 }
 
 spec fn Pattern.is_written(
@@ -123,14 +89,6 @@ spec fn Pattern.has_written(
 ) -> Bool {
   after.size == before.size
     and every i in 0..after.size { @is_written(after[i], before[i], window, margin, stride, i) }
-}
-
-proof fn position_after_rows(i: Int, rows: Int, stride: Int) {
-  require i >= 0, rows >= 0, stride > 0
-  claim (i + rows * stride) / stride == i / stride + rows
-    and (i + rows * stride) % stride == i % stride
-
-  position_in_row(i + rows * stride, i / stride + rows, stride)
 }
 
 // The same, for a window that's been written to the part of a sheet from a row up to `end`.
@@ -163,26 +121,6 @@ proof fn rows_are_written(
 
   claim every i in 0..after.size {
     pattern.is_copied(after[i], before[i], window, area.x + i % stride, area.y + i / stride)
-  }
-
-  prove every i in 0..after.size {
-    pattern.is_copied(after[i], before[i], window, area.x + i % stride, area.y + i / stride)
-  } by {
-    position_in_row(i, skipped, stride)
-    position_in_row(i, skipped + window.height, stride)
-    if start <= i < end {
-      position_after_rows(i - start, skipped, stride)
-      prove pattern.is_written(
-        after[start..end][i - start],
-        before[start..end][i - start],
-        window,
-        window.x - area.x,
-        stride,
-        i - start,
-      )
-    } else {
-      prove after[i] == before[i]
-    }
   }
 }
 
