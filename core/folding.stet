@@ -234,11 +234,24 @@ pub inline fn Folding.run_from(self, x: Int, y: Int, most: Int) -> Run {
   Run { ..part, x }
 }
 
+// Returns the run that has a pixel of the cell, and the rest of that row's.
+pub inline fn Folding.runs_from(self, pixel: Vector) -> [PackedRun] {
+  require 0 <= pixel.x < @lattice.width, 0 <= pixel.y < @lattice.height
+  claim result.size > 0
+    and result[0].holds(pixel.x)
+    and end_of(result, result.size) == @lattice.width
+  claim every at in 1..result.size { result[at].x == end_of(result, at) }
+  claim every run in result { shows(run.unpacked(), @patch.group, pixel.y) }
+
+  @runs[@run_at(pixel)..@row_starts[pixel.y + 1]]
+}
+
 // Returns the position in the table of the run that holds a pixel of the cell.
 fn Folding.run_at(self, pixel: Vector) -> Int {
   proved require @lattice.holds(pixel.spot())
   claim never panics
-  claim 0 <= result < @runs.size and @runs[result].holds(pixel.x)
+  claim @row_starts[pixel.y] <= result < @row_starts[pixel.y + 1] <= @runs.size
+  claim @runs[result].holds(pixel.x)
   claim @runs[result].x + @runs[result].size <= @lattice.width
   claim shows(@runs[result].unpacked(), @patch.group, pixel.y)
 

@@ -573,15 +573,21 @@ simd fn Pattern.copy_runs(
   }
 }
 
-// Copies the pixels from (x, y) on.
+// Copies pixels of the cell from (x, y) on.
 inline fn Pattern.copy_line(self, x: Int, y: Int, edit line: [Color]) {
+  require line.size <= @folding.lattice.width - x
   claim @shows_row(line, 0, x, y, line.size)
 
+  runs = @folding.runs_from(Vector { x, y })
   var done: Size = 0
-  while done < line.size {
-    run = @folding.run_from(x + done, y, line.size - done)
+  for at, whole in runs {
+    invariant done == (if at == 0 { 0 } else { folding.end_of(runs, at) - x })
+    invariant done <= line.size and @shows_row(line, 0, x, y, done)
+
+    run = whole.unpacked().between(x, x + line.size)
     copy_run(@colors, run, edit line[done..done + run.size])
     done += run.size
+    if done == line.size { return }
   }
 }
 

@@ -7,7 +7,7 @@ pub spec fn shows(run: Run, group: Group, y: Int) -> Bool {
   every x in run.x..run.x + run.size { run.index_for(x - run.x) == index_for(group, spot(x, y)) }
 }
 
-spec fn end_of(runs: [PackedRun], count: Int) -> Int {
+pub spec fn end_of(runs: [PackedRun], count: Int) -> Int {
   if 0 < count <= runs.size { runs[count - 1].x + runs[count - 1].size } else { 0 }
 }
 
