@@ -19,4 +19,4 @@
 - A translucent fill may come out in the same color as a neighboring region. It still stops at the edge of the region that it started in.
 - `Symmetry.new` refuses a slide in a direction in which the layout doesn't repeat, a move that would turn a border on its side, and slides so fine that no repeat within the limit could hold them.
 - A patch lists the repeat's pixels in reading order, leaving out each that has to match an earlier one. Callers save patches, so that order mustn't change.
-- Paint is laid over what's there, so clear paint doesn't erase.
+- Paint is laid over what's there, so clear paint doesn't erase. Fully clear paint changes nothing, even on a clear pixel.

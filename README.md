@@ -74,7 +74,7 @@ Colors have 8-bit red, green, blue and alpha, and aren't premultiplied. Edges ar
 A repeat's side and a radius can be up to 32,768, and a coordinate within ±16,777,216. Passing a larger radius or coordinate panics, so check outside input with `Radius.of(n)` and `Coordinate.of(n)`. So does a buffer that's too small for its area.
 
 ## Speed
-A canvas takes 4 bytes and a bit for each stored pixel, one or two hundred bytes for each row of its repeat, and some scratch space once it's drawn on. A mark's time grows with its area, and not with its number of copies. These times are from bench/main.stet, for `p4m` on one core of a Xeon server.
+A canvas takes 4 bytes and a bit for each stored pixel, one or two hundred bytes for each row of its repeat, and some scratch space once it's drawn on. The package also has a 256 KB table for blending. A mark's time grows with its area, and not with its number of copies. These times are from bench/main.stet, for `p4m` on one core of a Xeon server.
 
 | Side of the repeat | Create | A disk of radius 8 | Fill it all | `expand_into` 8192 × 8192 |
 |-|-|-|-|-|
@@ -87,17 +87,25 @@ Just setting a sheet of that size to one color with `fill` takes about 45 ms.
 bench/session.stet plays a drawing app's long session with each of seven patterns: `stet build bench/session.stet -o tmp/session && tmp/session`. Its 91,000 marks and fills take about 0.6 s in all. A 1920 × 1080 view takes 0.45 to 0.9 ms, and just setting that many pixels takes 0.45.
 
 ## What's proved, and what's tested
-Proved:
-- A repeat size is accepted exactly when it meets the symmetry's size rule. Otherwise the size that's suggested meets the rule, and no other that does is nearer. Working out the rule from the moves is only tested.
-- `expand_into` never allocates.
-- With `Color.over`, laying an opaque color over another replaces it, and a fully clear one changes nothing. A blend is never less opaque than either color, and its red, green and blue lie between theirs. Its exact value is only tested. Fills call it, but disks, lines and strokes blend with vector code of their own, which is only tested to give the same colors.
+This is proved for every symmetry, size and canvas. The claims are in symmetry.stet and proved.stet.
+- **Related pixels are exactly equal,** whatever has been drawn. Two pixels are stored in one place just when the moves and the repeat relate them.
+- **The patch is as small as it can be.** It has one color for each set of related pixels, in reading order.
+- **A sheet shows the canvas.** `expand` and `expand_into` give each pixel its stored color, or clear beyond the pattern's edge. `expand_into` writes nothing else, and never allocates.
+- **A disk, a line or a stroke blends a pixel at most once.** Each pixel either stays as it was or has the paint laid over it once, even on a mirror line. Which pixels it covers is only tested.
+- **A fill paints exactly its region** and that region's copies, once each.
+- **A blend is the textbook's "source over",** rounded to the nearest value, with a half going up. The vector code that marks use gives exactly the colors of `Color.over`.
+- **A size is accepted just when the moves take pixels to pixels** and its sides are within the limit, by `Canvas.new` and `Canvas.from_patch` alike. Otherwise the size that's suggested works, none that works is nearer, and a tie goes to the larger. `from_patch` takes just as many colors as a new canvas stores, and keeps them as they are.
+- **`Symmetry.new` refuses moves only for a reason that's true,** and accepts none that slide off a layout's edge or turn a border on its side.
+- **Making or restoring a canvas, `color_at`, `patch_index` and `fill` never panic,** unless memory runs out. Making, restoring, drawing, filling and `expand_into` always come to an end.
 
-Only tested, against a plain model that keeps every pixel (tests/model.tests), on the presets and on generated sets of moves:
-- Related pixels are exactly equal, and one color is stored for each set of them.
-- A mark covers the right pixels, and blends each of them once.
-- A fill reaches all of its region and nothing else.
-- A sheet shows the right pixels, wherever it starts.
+Where the proofs stop:
+- They take "related" from core/tiling.stet, "region" from core/region.stet and "blend" from `is_blend` in core/color.stet. Read those to see what's promised.
+- What's proved of marks and sheets is about calls that return. Their indexes and sums that aren't proved safe are checked at run time, so a bug there would panic. So are a caller's radius, coordinates and buffer size.
+- `expand` itself isn't proved to end, though the copying of each of its parts is.
+- The guards and loops that `stet add` counts include those that the claims above rule out.
 
-test/largest.stet also runs a built program at the package's limits, which tries the real vector instructions and several cores.
+Only tested:
+- **That a disk, a line or a stroke covers the pixels under it and their copies, and no others.** That's core/brush.stet, edges.stet and coverage.stet, and the turning of a mark in painter.stet.
+- That each preset is the pattern that it's named for, and the words of the refusals.
 
-Indexes and sums that aren't proved safe are checked at run time.
+The tests compare marks, fills and sheets with a plain model that keeps every pixel and has its own blend (tests/model.tests). They use the presets and generated sets of up to seven moves, on repeats up to about 970 pixels wide. The marks include ones that are wider than the repeat, far from the origin, or of any radius. test/largest.stet also runs a built program at the package's limits, which tries the real vector instructions and several cores.
