@@ -2,7 +2,7 @@
 
 A Stet package for drawing patterns. It repeats every mark through a chosen set of mirrors, turns and slides, and stores only the smallest unique patch. Draw one flower, and expand it into a whole border.
 
-Add it to a program with `stet add PATH/TO/THIS/FOLDER patterns/symmetry`.
+Add it to a program with `stet add PATH/TO/THIS/FOLDER patterns/symmetry`. That program's first `stet prove` also proves what the package's inner functions ask of each other, which takes under a minute.
 
 ```stet
 import patterns/symmetry { Area, Canvas, Color, Point, Preset }
