@@ -46,6 +46,10 @@ pub fn Folding.new(symmetry: Symmetry, width: Int, height: Int) -> Folding
     fails sizes.UnworkableSize {
   claim never panics
   claim succeeds == supports(symmetry.moves, width, height)
+  claim if fails sizes.UnworkableSize(refusal) {
+    refusal.nearest == sizes.nearest(symmetry.size_rule, width, height)
+  }
+
   claim if succeeds {
     result.layout == symmetry.layout
       and result.size.width == width
