@@ -41,6 +41,43 @@ test "one mark is turned four ways, and repeated" {
   ]
 }
 
+// Returns the rows of a repeat with a dot that's on no mirror, so that each of its copies shows.
+fn copies_of_dot(preset: Preset, width: Int, height: Int) -> Text {
+  var canvas = Canvas(preset.symmetry(), width, height, white)
+  canvas.disk(Point(1, 0), 0, black)
+  rows_of(canvas, width, height).join(" ")
+}
+
+// The dots are the footprints that Conway named them for.
+test "each border is the one that it's named for" {
+  (preset, rows) = each(
+    (Preset.hop, ".#...... ........"),
+    (Preset.step, ".#...... .....#.."),
+    (Preset.sidle, ".#....#. ........"),
+    (Preset.jump, ".#...... .#......"),
+    (Preset.spinning_hop, ".#...... ......#."),
+    (Preset.spinning_sidle, ".#....#. ..#..#.."),
+    (Preset.spinning_jump, ".#....#. .#....#."),
+  )
+
+  expect preset.symmetry().layout == :border
+  expect copies_of_dot(preset, 8, 2) == rows
+}
+
+test "and so is each medallion" {
+  (preset, rows) = each(
+    (Preset.c1, ".#.. .... .... ...."),
+    (Preset.c2, ".#.. .... .... ..#."),
+    (Preset.c4, ".#.. ...# #... ..#."),
+    (Preset.d1, ".##. .... .... ...."),
+    (Preset.d2, ".##. .... .... .##."),
+    (Preset.d4, ".##. #..# #..# .##."),
+  )
+
+  expect preset.symmetry().layout == :medallion
+  expect copies_of_dot(preset, 4, 4) == rows
+}
+
 test "a translucent disk on a mirror line is blended once" {
   var canvas = Canvas(Preset.d1.symmetry(), 7, 5, white)
   canvas.disk(Point(3, 2), 2, rose)
