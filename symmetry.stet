@@ -44,6 +44,8 @@ pub const half: Fraction = moves.half
 
 // Returns the workable repeat size that's nearest to this one, which is itself if it's workable.
 pub fn nearest_size(symmetry: Symmetry, width: Int, height: Int) -> RepeatSize {
+  claim terminates
+  claim never panics
   claim moves.supports(symmetry.moves, result.width, result.height)
 
   // No size that works is nearer, and a tie goes to the larger.
@@ -180,6 +182,7 @@ pub fn Canvas.color_at(self, point: Point) -> Color? {
 // Paints the pixels whose centers are within radius + 1/2 of this one's, and all their copies.
 pub fn Canvas.disk(edit self, center: Point, radius: Radius, paint: Color) {
   claim color.is_painted_at_most_once(@patch(), (old self).patch(), paint)
+  claim terminates
 
   @stroke([center], radius, paint)
 }
@@ -187,6 +190,7 @@ pub fn Canvas.disk(edit self, center: Point, radius: Radius, paint: Color) {
 // Drags a disk from one point to the other, so the line is 2 * radius + 1 wide, with round ends.
 pub fn Canvas.line(edit self, from: Point, to: Point, radius: Radius, paint: Color) {
   claim color.is_painted_at_most_once(@patch(), (old self).patch(), paint)
+  claim terminates
 
   @stroke([from, to], radius, paint)
 }

@@ -98,6 +98,8 @@ internal spec fn Fraction.is_whole_in(self, side: Int) -> Bool {
 // The pattern also has each symmetry that follows from these moves. For example, two mirrors at
 // right angles make a half turn.
 pub fn Symmetry.new(layout: Layout, moves: [Move]) -> Symmetry fails BadSymmetry {
+  claim terminates
+  claim never panics
   claim if succeeds { result.layout == layout and result.moves == moves }
 
   // It's only refused for a reason that's true.
