@@ -71,10 +71,10 @@ fn main() {
 
 Colors have 8-bit red, green, blue and alpha, and aren't premultiplied. Edges aren't antialiased. Beyond the edge of a border or a medallion, marks are cut off and a sheet is clear.
 
-A repeat's side and a radius can be up to 32,768, and a coordinate within ±16,777,216. Passing a larger radius or coordinate panics, so check outside input with `Radius.of(n)` and `Coordinate.of(n)`. So does a buffer that's too small for its area.
+A repeat's side and a radius can be up to 32,768, and a coordinate within ±16,777,216. Passing a larger radius or coordinate panics, so check outside input with `Radius.of(n)` and `Coordinate.of(n)`. These panic too: a buffer that's too small for its area, a stride that's less than the area's width, and a number above 0xffffff in `Color.hex`, which takes its alpha separately.
 
 ## Speed
-A canvas takes 4 bytes and a bit for each stored pixel, one or two hundred bytes for each row of its repeat, and some scratch space once it's drawn on. The package also has a 256 KB table for blending. A mark's time grows with its area, and not with its number of copies. These times are from bench/main.stet, for `p4m` on one core of a Xeon server.
+A canvas takes 4 bytes and a bit for each stored pixel, one or two hundred bytes for each row of its repeat, and some scratch space once it's drawn on. The package also has a 256 KB table for blending. A mark's time grows with its area, and not with its number of copies. A stroke that goes back over the same place can pay for each pass. These times are from bench/main.stet, for `p4m` on one core of a Xeon server.
 
 | Side of the repeat | Create | A disk of radius 8 | Fill it all | `expand_into` 8192 × 8192 |
 |-|-|-|-|-|
@@ -88,21 +88,24 @@ bench/session.stet plays a drawing app's long session with each of seven pattern
 
 ## What's proved, and what's tested
 This is proved for every symmetry, size and canvas. The claims are in symmetry.stet and proved.stet.
-- **Related pixels are exactly equal,** whatever has been drawn. Two pixels are stored in one place just when the moves and the repeat relate them.
+- **Related pixels are exactly equal,** whatever has been drawn. Two pixels are related if the moves, and steps of a whole repeat, lead from one to the other. Those share a stored color, and no others do.
 - **The patch is as small as it can be.** It has one color for each set of related pixels, in reading order.
-- **A sheet shows the canvas.** `expand` and `expand_into` give each pixel its stored color, or clear beyond the pattern's edge. `expand_into` writes nothing else, and never allocates.
-- **A disk, a line or a stroke blends a pixel at most once.** Each pixel either stays as it was or has the paint laid over it once, even on a mirror line. Which pixels it covers is only tested.
+- **A sheet shows the canvas.** `expand` and `expand_into` give each pixel its stored color, or clear beyond the pattern's edge. `expand_into` writes nothing else.
+- **A disk, a line or a stroke blends a pixel at most once.** Each pixel either stays as it was or has the paint laid over it once, even on a mirror line. That it paints the right pixels, or any at all, is only tested.
 - **A fill paints exactly its region** and that region's copies, once each.
 - **A blend is the textbook's "source over",** rounded to the nearest value, with a half going up. The vector code that marks use gives exactly the colors of `Color.over`.
-- **A size is accepted just when the moves take pixels to pixels** and its sides are within the limit, by `Canvas.new` and `Canvas.from_patch` alike. Otherwise the size that's suggested works, none that works is nearer, and a tie goes to the larger. `from_patch` takes just as many colors as a new canvas stores, and keeps them as they are.
+- **A size is refused exactly when it can't work:** a side is out of range, a slide isn't a whole number of pixels, or a move needs a square. The size that's suggested works, none that works is nearer, and a tie goes to the larger.
+- **A saved patch is restored unchanged.** `from_patch` accepts the same sizes as `Canvas.new`, and just as many colors as a new canvas stores.
 - **`Symmetry.new` refuses moves only for a reason that's true,** and accepts none that slide off a layout's edge or turn a border on its side.
-- **Making or restoring a canvas, `color_at`, `patch_index` and `fill` never panic,** unless memory runs out. Making, restoring, drawing, filling and `expand_into` always come to an end.
+- **These never panic,** unless memory runs out: `Symmetry.new`, `nearest_size`, `Canvas.new`, `from_patch`, `color_at`, `patch_index` and `fill`.
+- **These always come to an end:** `Symmetry.new`, `nearest_size`, `Canvas.new`, `from_patch`, `disk`, `line`, `stroke`, `fill` and `expand_into`.
 
 Where the proofs stop:
-- They take "related" from core/tiling.stet, "region" from core/region.stet and "blend" from `is_blend` in core/color.stet. Read those to see what's promised.
-- What's proved of marks and sheets is about calls that return. Their indexes and sums that aren't proved safe are checked at run time, so a bug there would panic. So are a caller's radius, coordinates and buffer size.
+- They take "related" from core/tiling.stet, "region" from core/region.stet, "works" from `supports` in core/moves.stet and "blend" from `is_blend` in core/color.stet. Read those to see what's promised.
+- Disks, lines, strokes and sheets aren't proved never to panic. Some of their indexes and sums are checked at run time, so a bug there would panic.
 - `expand` itself isn't proved to end, though the copying of each of its parts is.
-- The guards and loops that `stet add` counts include those that the claims above rule out.
+- `expand_into` never allocates in this package's own native builds. The compiler doesn't check that again in your program, or for JavaScript.
+- `stet add` warns of guards that could panic and loops that may not end. Its count includes the ones that these proofs rule out.
 
 Only tested:
 - **That a disk, a line or a stroke covers the pixels under it and their copies, and no others.** That's core/brush.stet, edges.stet and coverage.stet, and the turning of a mark in painter.stet.
