@@ -6,8 +6,10 @@ pub module
 import ./core/blocks { Blocks }
 import ./core/brush
 import ./core/color
+import ./core/draft { Draft }
 import ./core/flood
 import ./core/folding { Folding }
+import ./core/history { History }
 import ./core/moves
 import ./core/painter { Painter }
 import ./core/patch
@@ -21,6 +23,7 @@ import ./core/tiling { Tiling, spot }
 pub type Area = plane.Area
 pub type Axis = moves.Axis
 pub type BadSymmetry = moves.BadSymmetry
+pub type Budget = history.Budget
 pub type Color = color.Color
 pub type Coordinate = plane.Coordinate
 pub type Fraction = moves.Fraction
@@ -59,7 +62,13 @@ pub fn nearest_size(symmetry: Symmetry, width: Int, height: Int) -> RepeatSize {
 }
 
 // A pattern that can be drawn on. It stores one color for each set of pixels that have to match.
-pub type Canvas { folding: Folding, blocks: Blocks, colors: List<Color>, painter: Painter }
+pub type Canvas {
+  folding: Folding,
+  blocks: Blocks,
+  colors: List<Color>,
+  painter: Painter,
+  history: History = History(),
+}
   claim @colors.size == @folding.patch.size and @colors.size == @painter.patch_size()
   claim identical(@blocks.group, @folding.patch.group)
   // Drawing only ever changes the stored colors, and not where a pixel is stored.
@@ -200,7 +209,9 @@ pub fn Canvas.stroke(edit self, points: [Point], radius: Radius, paint: Color) {
   claim color.is_painted_at_most_once(@patch(), (old self).patch(), paint)
   claim terminates
 
-  @painter.stroke(@folding, edit @colors, points, radius, paint)
+  var mark = Draft(@history.budget)
+  @painter.stroke(@folding, edit @colors, points, radius, paint, edit mark)
+  @history.add(mark)
 }
 
 // Paints the region of one color that this pixel is in, and all its copies. The region spreads
@@ -214,8 +225,29 @@ pub fn Canvas.fill(edit self, start: Point, paint: Color) {
     pixel == if region.has(i) { paint.over(region.colors[i]) } else { region.colors[i] }
   }
 
-  flood.fill(@folding, edit @colors, start, paint)
+  var mark = Draft(@history.budget)
+  flood.fill(@folding, edit @colors, start, paint, edit mark)
+  @history.add(mark)
 }
+
+// Takes back the latest step, and returns whether there was one. Each mark that changes a color is
+// a step.
+pub fn Canvas.undo(edit self) -> ignorable Bool { @history.undo(edit @colors) }
+
+// Puts back the step that was last undone, and returns whether there was one.
+pub fn Canvas.redo(edit self) -> ignorable Bool { @history.redo(edit @colors) }
+
+pub fn Canvas.undo_count(self) -> Size { @history.done }
+pub fn Canvas.redo_count(self) -> Size { @history.undone() }
+
+// Returns the total cost of the steps that can be undone or redone. A step's cost is the number of
+// stored pixels whose color it changed.
+pub fn Canvas.history_cost(self) -> Int { @history.cost }
+
+// Limits that total. Whole steps are forgotten until it fits: first those that can be undone,
+// oldest first, and then those that can be redone, furthest first. It starts at 0, which is history
+// off.
+pub fn Canvas.set_history_budget(edit self, budget: Budget) { @history.set_budget(budget) }
 
 // Returns an area's pixels, a row at a time. Any beyond the pattern's edge are clear. A large area
 // is shared among the cores.

@@ -8,6 +8,7 @@
 // proofs/flood shows that it never leaves its region, and proofs/reach that it reaches all of it.
 
 import ./color { Color }
+import ./draft { Draft }
 import ./folding { Folding, is_near }
 import ./group { Vector }
 import ./patch { Span, is_stored }
@@ -38,8 +39,8 @@ type Flood {
   claim @region.color() == @target and @filled != @target
 
 // Lays paint over the pixel at `start`, and over each of the same color that's joined to it by
-// their sides.
-pub fn fill(folding: Folding, edit colors: [Color], start: Point, paint: Color) {
+// their sides. It notes the changes in the draft.
+pub fn fill(folding: Folding, edit colors: [Color], start: Point, paint: Color, edit draft: Draft) {
   spec region = Region { folding, colors: old colors, start: spot_of(start) }
   proved require colors.size == folding.patch.size
   claim every i in 0..colors.size {
@@ -77,7 +78,7 @@ pub fn fill(folding: Folding, edit colors: [Color], start: Point, paint: Color) 
     prove region.index(spot(x, span.y)) == seed
     flood.add_probe(span.y, x, x + 1, 0)
     proof enclosure_stays(flood.progress(colors), no_gap(), before, no_gap())
-    flood.spread(edit colors)
+    flood.spread(edit colors, edit draft)
     proof fewer_are_left(region, colors, before.colors, target)
   }
 
@@ -88,7 +89,7 @@ inline fn Flood.add_probe(edit self, y: Int, left: Int, right: Int, heading: i8)
   @probes.push(Probe { y: i32(y), left: u16(left), right: u16(right), heading })
 }
 
-simd fn Flood.spread(edit self, edit colors: [Color]) {
+simd fn Flood.spread(edit self, edit colors: [Color], edit draft: Draft) {
   proved require @is_sound(colors), @progress(colors).is_enclosed(no_gap())
   claim @is_sound(colors) and @progress(colors).is_enclosed(no_gap()) and @probes.is_empty()
   claim only_fills(@region, colors, old colors)
@@ -105,7 +106,7 @@ simd fn Flood.spread(edit self, edit colors: [Color]) {
     spec before = @progress(colors)
     _ = @probes.pop()
     proof enclosure_stays(@progress(colors), probe.rest(probe.left), before, no_gap())
-    @follow(edit colors, probe)
+    @follow(edit colors, edit draft, probe)
     proof fewer_are_left(@region, colors, before.colors, @target)
   }
 }
@@ -113,7 +114,7 @@ simd fn Flood.spread(edit self, edit colors: [Color]) {
 spec fn Probe.rest(self, left: Int) -> Gap { Gap { y: @y, left, right: @right } }
 
 // Fills the probe's pixels that are stored where they are, and looks at the others.
-inline fn Flood.follow(edit self, edit colors: [Color], probe: Probe) {
+inline fn Flood.follow(edit self, edit colors: [Color], edit draft: Draft, probe: Probe) {
   proved require @is_sound(colors), @progress(colors).is_enclosed(probe.rest(probe.left))
   proved require are_fair_probes(@region, [probe]), have_come_from_filled(@region, colors, [probe])
   claim @is_sound(colors) and @progress(colors).is_enclosed(no_gap())
@@ -135,7 +136,15 @@ inline fn Flood.follow(edit self, edit colors: [Color], probe: Probe) {
       @skip_gap(colors, probe, done, start)
       done = min(span.end(), probe.right)
       proof span_is_laid_out(@region, span)
-      @fill_in_span(edit colors, span, start, done, probe.heading, proof_only(probe.rest(start)))
+      @fill_in_span(
+        edit colors,
+        edit draft,
+        span,
+        start,
+        done,
+        probe.heading,
+        proof_only(probe.rest(start)),
+      )
       proof gap_shrinks(@progress(colors), @progress(colors), probe.rest(start), done)
     }
   }
@@ -159,6 +168,7 @@ inline fn Flood.skip_gap(edit self, colors: [Color], probe: Probe, left: Int, ri
 inline fn Flood.fill_in_span(
   edit self,
   edit colors: [Color],
+  edit draft: Draft,
   span: Span,
   left: Int,
   right: Int,
@@ -187,6 +197,7 @@ inline fn Flood.fill_in_span(
     if x == right { return }
     spec before = @progress(colors)
     (start, end) = @fill_stretch(edit colors, span, x, x > left, heading)
+    draft.note(base + start, base + end, @target, @filled)
     @look_at_ends(colors, span, start, end)
     spec looked = @progress(colors)
     @probe_around(span.y, start, end, left, right, heading, proof_only(colors))

@@ -4,6 +4,7 @@
 import ./brush { Brush, Radius }
 import ./color { Color }
 import ./coverage { Coverage }
+import ./draft { Draft }
 import ./folding { Folding }
 import ./group { Motion, Vector }
 import ./pixels
@@ -33,6 +34,7 @@ pub fn Painter.stroke(
   path: [Point],
   radius: Radius,
   paint: Color,
+  edit draft: Draft,
 ) {
   proved require colors.size == @patch_size()
   claim @patch_size() == old @patch_size()
@@ -42,8 +44,8 @@ pub fn Painter.stroke(
   @brush.set_radius(radius)
   @coverage.begin_mark()
 
-  // Painting a pixel twice does no harm if the paint is opaque.
-  is_direct = paint.alpha == 255 and colors.size > small_patch
+  // Painting a pixel twice does no harm if the paint is opaque, and changes aren't noted.
+  is_direct = paint.alpha == 255 and colors.size > small_patch and not draft.is_whole()
   var motion = group.identity, rows = (Int.min_value(), Int.max_value())
   for _ in 0..2 {
     invariant is_under_way(@stencil, colors, old colors, paint, is_direct)
@@ -67,7 +69,11 @@ pub fn Painter.stroke(
     rows = turned_rows(motion, @coverage.turned_left, @coverage.turned_right)
   }
 
-  if not is_direct { @stencil.tint(edit colors, paint) }
+  if draft.is_whole() {
+    @stencil.tint_noting(edit colors, paint, edit draft)
+  } else if not is_direct {
+    @stencil.tint(edit colors, paint)
+  }
 }
 
 // A mark goes either straight to the pixels or into the stencil, and never to both.

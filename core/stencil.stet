@@ -2,8 +2,10 @@
 // added. That's what keeps a translucent mark even where it lies on a mirror, or overlaps itself or
 // one of its copies.
 
+import masks
 import ./color { Color }
-import ./pixels { Range, is_chosen, lanes }
+import ./draft { Draft }
+import ./pixels { Lanes, Range, is_chosen, lanes, packed, unpacked }
 import ./tints
 
 part proofs/stencil
@@ -271,4 +273,56 @@ fn tint_last_group(edit colors: [Color], mask: u16, paint: Color) {
   for k, edit pixel in colors {
     if (mask >> k) & 1 != 0 { pixel = paint.over(pixel) }
   }
+}
+
+// Does what `tint` does, and notes each change in the draft.
+pub simd fn Stencil.tint_noting(edit self, edit colors: [Color], paint: Color, edit draft: Draft) {
+  proved require paint.alpha > 0, colors.size == @size
+
+  count = if @has_overflowed { @size.ceil_div(lanes) } else { @count }
+  for at in 0..count {
+    group = if @has_overflowed { u32(at) } else { @groups[at] }
+    mask = take_group(edit @bits, group)
+    if mask == 0 { continue }
+    if draft.is_whole() {
+      note_group(edit colors, Int(group) * lanes, mask, paint, edit draft)
+    } else {
+      tint_group(edit colors, Int(group) * lanes, mask, paint)
+    }
+  }
+
+  (@count, @has_overflowed, @full_words) = (0, false, 0)
+}
+
+inline fn note_group(
+  edit colors: [Color],
+  start: Size,
+  mask: u16,
+  paint: Color,
+  edit draft: Draft,
+) {
+  proved require paint.alpha > 0
+
+  tinted = tinted_group(colors, start, paint)
+  var rest: u64 = mask
+  while rest != 0 {
+    k = masks.first_set_bit(rest)
+    (from, to) = (colors[start + k], unpacked(tinted[k]))
+    if not pixels.is_same(from, to) {
+      colors[start + k] = to
+      draft.note(start + k, start + k + 1, from, to)
+    }
+
+    rest = masks.clear_first_set_bit(rest)
+  }
+}
+
+// Returns what the paint would make of each pixel of a group. The patch's last may be short.
+inline fn tinted_group(colors: [Color], start: Size, paint: Color) -> Lanes {
+  proved require paint.alpha > 0
+
+  if start + lanes <= colors.size { return tints.over(paint, pixels.load(colors, start)) }
+  var row = [u32(0); lanes]
+  for k, pixel in colors[start..] { row[k] = packed(paint.over(pixel)) }
+  row
 }

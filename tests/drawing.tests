@@ -5,14 +5,14 @@ import symmetry {
 import ./model { Picture }
 import ./setups { Recipe, Setup }
 
-const white = Color.hex(0xffffff)
-const black = Color.hex(0x000000)
-const rose = Color.hex(0xff0000, 128)
+pub const white = Color.hex(0xffffff)
+pub const black = Color.hex(0x000000)
+pub const rose = Color.hex(0xff0000, 128)
 
 // Rose, laid once over white.
-const pink = Color.hex(0xff7f7f)
+pub const pink = Color.hex(0xff7f7f)
 
-fn rows_of(canvas: Canvas, width: Int, height: Int) -> List<Text> {
+pub fn rows_of(canvas: Canvas, width: Int, height: Int) -> List<Text> {
   pixels = canvas.expand(Area { width, height })
   pixels.chunks(width).map(row => row.map(symbol_for).join(""))
 }
@@ -145,19 +145,19 @@ test "a fill that changes no color, or starts beyond the edge, does nothing" {
 }
 
 type Near = Int where -25 <= it <= 25
-type Small = Int where 0 <= it <= 7
-type Spot = (Near, Near)
-type Paint = ink | wash | any_color(Color)
+pub type Small = Int where 0 <= it <= 7
+pub type Spot = (Near, Near)
+pub type Paint = ink | wash | any_color(Color)
 
-type Mark =
+pub type Mark =
   | disk(Spot, Small, Paint)
   | line(Spot, Spot, Small, Paint)
   | stroke(List<Spot>, Small, Paint)
   | fill(Spot, Paint)
 
-fn point_at(spot: Spot) -> Point { Point(spot.0, spot.1) }
+pub fn point_at(spot: Spot) -> Point { Point(spot.0, spot.1) }
 
-fn Paint.color(self) -> Color {
+pub fn Paint.color(self) -> Color {
   match self {
     :ink => black
     :wash => rose

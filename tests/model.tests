@@ -171,3 +171,62 @@ pub fn is_under_brush(from: Point, to: Point, radius: Int, x: Int, y: Int) -> Bo
 
   4 * (px * dy - py * dx) * (px * dy - py * dx) <= limit * (dx * dx + dy * dy)
 }
+
+// A picture and its history, which keeps the whole picture from before and after each step.
+pub data Session {
+  picture: Picture,
+  budget: Int = 0,
+
+  // In both, the step that would be taken next is last.
+  undos: List<Step> = [],
+  redos: List<Step> = [],
+}
+
+pub data Step { before: List<Color>, after: List<Color>, cost: Int }
+
+pub fn Session.cost(self) -> Int { (@undos + @redos).sum(step => step.cost) }
+
+pub fn Session.stroke(edit self, points: [Point], radius: Int, paint: Color) {
+  before = copy @picture.pixels
+  @picture.stroke(points, radius, paint)
+  @add_step(before)
+}
+
+pub fn Session.fill(edit self, x: Int, y: Int, paint: Color) {
+  before = copy @picture.pixels
+  @picture.fill(x, y, paint)
+  @add_step(before)
+}
+
+fn Session.add_step(edit self, before: [Color]) {
+  var changed = Set<Int>()
+  for at, class in @picture.classes {
+    if @picture.pixels[at] != before[at] { changed.add(class) }
+  }
+
+  if changed.size == 0 { return }
+  @undos.push(Step { before, after: @picture.pixels, cost: changed.size })
+  @redos.clear()
+  @set_budget(@budget)
+}
+
+pub fn Session.undo(edit self) -> Bool {
+  step = @undos.pop() else return false
+  @picture.pixels = step.before
+  @redos.push(step)
+  true
+}
+
+pub fn Session.redo(edit self) -> Bool {
+  step = @redos.pop() else return false
+  @picture.pixels = step.after
+  @undos.push(step)
+  true
+}
+
+pub fn Session.set_budget(edit self, budget: Int) {
+  @budget = budget
+  while @cost() > budget {
+    if @undos.is_empty() { @redos.remove(0) } else { @undos.remove(0) }
+  }
+}

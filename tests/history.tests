@@ -1,0 +1,148 @@
+import symmetry { Area, Canvas, Color, Point, Preset }
+import ./drawing { Mark, black, pink, point_at, rose, rows_of, white }
+import ./model { Picture, Session }
+import ./setups { Recipe, Setup }
+
+fn canvas_with_history(preset: Preset, width: Int, height: Int, budget: Size = 1000) -> Canvas {
+  var canvas = Canvas(preset.symmetry(), width, height, white)
+  canvas.set_history_budget(budget)
+  canvas
+}
+
+fn history_of(canvas: Canvas) -> (Int, Int, Int) {
+  (canvas.undo_count(), canvas.redo_count(), canvas.history_cost())
+}
+
+test "a step costs the pixels that it changed, and a mark that changes none is no step" {
+  var canvas = canvas_with_history(:p1, 10, 10)
+  canvas.disk(Point(2, 2), 1, black)
+  canvas.disk(Point(7, 7), 1, black)
+  expect canvas.undo() and history_of(canvas) == (1, 1, 18)
+  canvas.disk(Point(2, 2), 0, black)
+  canvas.fill(Point(5, 5), white)
+  expect history_of(canvas) == (1, 1, 18)
+  canvas.disk(Point(3, 2), 1, black)
+  expect history_of(canvas) == (2, 0, 12)
+}
+
+fn three_lines(budget: Size) -> Canvas {
+  var canvas = canvas_with_history(:p1, 10, 10, budget)
+  for y in 0..3 { canvas.line(Point(0, y), Point(4, y), 0, black) }
+  canvas
+}
+
+test "the oldest step is forgotten, and a mark that's over the budget leaves no history" {
+  var canvas = three_lines(10)
+  expect history_of(canvas) == (2, 0, 10)
+  expect canvas.undo() and canvas.undo() and not canvas.undo()
+  expect rows_of(canvas, 10, 3) == ["#####.....", "..........", ".........."]
+  canvas.fill(Point(5, 5), rose)
+  expect canvas.patch().count(pixel => pixel == pink) == 95 and history_of(canvas) == (0, 0, 0)
+}
+
+test "a lower budget forgets undos before redos, and the furthest redo first" {
+  var canvas = three_lines(1000)
+  expect canvas.undo() and canvas.undo()
+  canvas.set_history_budget(9)
+  expect history_of(canvas) == (0, 1, 5)
+  expect canvas.redo() and not canvas.redo()
+  expect rows_of(canvas, 10, 3) == ["#####.....", "#####.....", ".........."]
+}
+
+test "a new or a restored canvas has no steps, and history is off" {
+  var canvas = if each(true, false) {
+    Canvas(Preset.p1.symmetry(), 10, 10, white)
+  } else {
+    Canvas.from_patch(Preset.p1.symmetry(), 10, 10, copy three_lines(1000).patch())
+  }
+
+  expect history_of(canvas) == (0, 0, 0)
+  canvas.disk(Point(5, 5), 0, black)
+  expect not canvas.undo() and canvas.color_at(Point(5, 5)) == black
+}
+
+// The stencil can't list so many pixels, and the patch's last group is short.
+test "a huge mark is undone if it just fits the budget, and is drawn in full if it doesn't" {
+  (paint, expected) = each((black, black), (rose, pink))
+  size = 601 * 601
+  budget = each(size / 2, size - 1, size)
+  var canvas = canvas_with_history(:p1, 601, 601, budget)
+  canvas.disk(Point(0, 0), 500, paint)
+  expect canvas.patch().all(pixel => pixel == expected)
+  expect canvas.undo() == (budget == size)
+  expect canvas.patch().all(pixel => pixel == if budget == size { white } else { expected })
+}
+
+// A budget is often given as what the history costs now, give or take a little.
+type Limit = off | small(u8) | near_cost(Nudge) | unlimited
+type Nudge = Int where -2 <= it <= 2
+type Action = draw(Mark) | undo | redo | set_budget(Limit)
+
+fn Limit.budget(self, cost: Int) -> Int {
+  match self {
+    :off => 0
+    :small(budget) => budget
+    :near_cost(nudge) => max(cost + nudge, 0)
+    :unlimited => Int.max_value()
+  }
+}
+
+fn act_on_both(edit canvas: Canvas, edit session: Session, action: Action) {
+  match action {
+    :draw(:disk(center, radius, paint)) => {
+      canvas.disk(point_at(center), radius, paint.color())
+      session.stroke([point_at(center)], radius, paint.color())
+    }
+    :draw(:line(from, to, radius, paint)) => {
+      canvas.line(point_at(from), point_at(to), radius, paint.color())
+      session.stroke([point_at(from), point_at(to)], radius, paint.color())
+    }
+    :draw(:stroke(spots, radius, paint)) => {
+      canvas.stroke(spots.map(point_at), radius, paint.color())
+      session.stroke(spots.map(point_at), radius, paint.color())
+    }
+    :draw(:fill(start, paint)) => {
+      canvas.fill(point_at(start), paint.color())
+      session.fill(start.0, start.1, paint.color())
+    }
+    :undo => expect canvas.undo() == session.undo()
+    :redo => expect canvas.redo() == session.redo()
+    :set_budget(limit) => {
+      canvas.set_history_budget(limit.budget(session.cost()))
+      session.set_budget(limit.budget(session.cost()))
+    }
+  }
+}
+
+// It ends by going through every step that's left, in both directions.
+fn expect_session_like_model(setup: Setup, background: Color, actions: [Action]) {
+  var canvas = Canvas(setup.symmetry, setup.width, setup.height, background)
+  var session = Session {
+    picture: Picture(setup.symmetry, setup.width, setup.height, _ => background),
+  }
+
+  for action in actions { expect_action_like_model(edit canvas, edit session, action) }
+  for _ in 0..=session.undos.size { expect_action_like_model(edit canvas, edit session, :undo) }
+  for _ in 0..=session.redos.size { expect_action_like_model(edit canvas, edit session, :redo) }
+}
+
+fn expect_action_like_model(edit canvas: Canvas, edit session: Session, action: Action) {
+  act_on_both(edit canvas, edit session, action)
+  Picture { width, height, pixels, .. } = session.picture
+  expect canvas.expand(Area { width, height }) == pixels
+  expect history_of(canvas) == (session.undos.size, session.redos.size, session.cost())
+}
+
+test "any marks, undos, redos and budgets come out as they do in the model" (
+  recipe: Recipe,
+  background: Color,
+  limit: Limit,
+  actions: List<Action>,
+) {
+  expect_session_like_model(recipe.setup(), background, [Action.set_budget(limit)] + actions)
+}
+
+test "and so they do in any large repeat" (recipe: Recipe, budget: Limit, actions: [Action; 6]) {
+  set_time_limit(120s)
+  expect_session_like_model(recipe.large_setup(), white, [Action.set_budget(budget)] + actions)
+}
