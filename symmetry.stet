@@ -10,6 +10,7 @@ import ./core/draft { Draft }
 import ./core/flood
 import ./core/folding { Folding }
 import ./core/history { History }
+import ./core/live { Live, Pen }
 import ./core/moves
 import ./core/painter { Painter }
 import ./core/patch
@@ -67,6 +68,7 @@ pub type Canvas {
   blocks: Blocks,
   colors: List<Color>,
   painter: Painter,
+  live: Live = Live(),
   history: History = History(),
 }
   claim @colors.size == @folding.patch.size and @colors.size == @painter.patch_size()
@@ -209,6 +211,7 @@ pub fn Canvas.stroke(edit self, points: [Point], radius: Radius, paint: Color) {
   claim color.is_painted_at_most_once(@patch(), (old self).patch(), paint)
   claim terminates
 
+  @finish_stroke()
   var mark = Draft(@history.budget)
   @painter.stroke(@folding, edit @colors, points, radius, paint, edit mark)
   @history.add(mark)
@@ -225,17 +228,46 @@ pub fn Canvas.fill(edit self, start: Point, paint: Color) {
     pixel == if region.has(i) { paint.over(region.colors[i]) } else { region.colors[i] }
   }
 
+  @finish_stroke()
   var mark = Draft(@history.budget)
   flood.fill(@folding, edit @colors, start, paint, edit mark)
   @history.add(mark)
 }
 
+// Begins a live stroke, which always looks as `stroke` would through its points so far. Any other
+// mark, an undo or a redo finishes it first.
+pub fn Canvas.begin_stroke(edit self, start: Point, radius: Radius, paint: Color) {
+  @finish_stroke()
+  @live.begin(Pen { at: start, radius, paint }, @colors.size)
+  @add_point(start)
+}
+
+// Draws the live stroke on to a point. Like finishing and cancelling, it does nothing if there's no
+// live stroke, since touches can arrive late.
+pub fn Canvas.add_point(edit self, point: Point) {
+  @live.draw_to(point, edit @painter, @folding, edit @colors)
+}
+
+// Makes the live stroke one step of the history.
+pub fn Canvas.finish_stroke(edit self) {
+  if @live.pen is not none { @history.add(@live.finish()) }
+}
+
+// Leaves the canvas and its history as if the live stroke had never begun, even with history off.
+pub fn Canvas.cancel_stroke(edit self) { @live.cancel(edit @colors) }
+
 // Takes back the latest step, and returns whether there was one. Each mark that changes a color is
 // a step.
-pub fn Canvas.undo(edit self) -> ignorable Bool { @history.undo(edit @colors) }
+pub fn Canvas.undo(edit self) -> ignorable Bool {
+  @finish_stroke()
+  @history.undo(edit @colors)
+}
 
 // Puts back the step that was last undone, and returns whether there was one.
-pub fn Canvas.redo(edit self) -> ignorable Bool { @history.redo(edit @colors) }
+pub fn Canvas.redo(edit self) -> ignorable Bool {
+  @finish_stroke()
+  @history.redo(edit @colors)
+}
 
 pub fn Canvas.undo_count(self) -> Size { @history.done }
 pub fn Canvas.redo_count(self) -> Size { @history.undone() }

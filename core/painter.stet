@@ -27,6 +27,8 @@ pub fn Painter.new(folding: Folding) -> Painter {
   Painter { brush: Brush(), coverage: Coverage(), stencil: Stencil(folding.patch.size) }
 }
 
+// While the draft is whole, it notes each change there, and leaves alone the pixels in `spared`,
+// which has a mask for each group.
 pub fn Painter.stroke(
   edit self,
   folding: Folding,
@@ -35,6 +37,7 @@ pub fn Painter.stroke(
   radius: Radius,
   paint: Color,
   edit draft: Draft,
+  spared: [u16] = [],
 ) {
   proved require colors.size == @patch_size()
   claim @patch_size() == old @patch_size()
@@ -70,7 +73,7 @@ pub fn Painter.stroke(
   }
 
   if draft.is_whole() {
-    @stencil.tint_noting(edit colors, paint, edit draft)
+    @stencil.tint_noting(edit colors, paint, edit draft, spared)
   } else if not is_direct {
     @stencil.tint(edit colors, paint)
   }

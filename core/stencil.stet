@@ -275,14 +275,21 @@ fn tint_last_group(edit colors: [Color], mask: u16, paint: Color) {
   }
 }
 
-// Does what `tint` does, and notes each change in the draft.
-pub simd fn Stencil.tint_noting(edit self, edit colors: [Color], paint: Color, edit draft: Draft) {
+// Does what `tint` does, and notes each change in the draft. `spared` has masks of pixels to leave
+// alone, for as many groups as it likes.
+pub simd fn Stencil.tint_noting(
+  edit self,
+  edit colors: [Color],
+  paint: Color,
+  edit draft: Draft,
+  spared: [u16],
+) {
   proved require paint.alpha > 0, colors.size == @size
 
   count = if @has_overflowed { @size.ceil_div(lanes) } else { @count }
   for at in 0..count {
     group = if @has_overflowed { u32(at) } else { @groups[at] }
-    mask = take_group(edit @bits, group)
+    mask = take_group(edit @bits, group) & ~(spared.get(group) else 0)
     if mask == 0 { continue }
     if draft.is_whole() {
       note_group(edit colors, Int(group) * lanes, mask, paint, edit draft)

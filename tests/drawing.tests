@@ -244,7 +244,7 @@ test "and a wide stroke that wavers" {
 
 // Returns a stroke that sweeps to and fro over a few rows, or over a few columns, which a turn
 // makes into rows. Each sweep may meet the last, lie inside it, or wrap around the repeat.
-fn sweeps(edit rng: random.Rng, setup: Setup) -> List<Point> {
+pub fn sweeps(edit rng: random.Rng, setup: Setup) -> List<Point> {
   is_level = rng.chance(0.7)
   (x, y) = (rng.between(-20, setup.width + 20), rng.between(-3, setup.height + 3))
   List.filled_by(rng.between(2, 6), _ => {

@@ -1,15 +1,15 @@
 import symmetry { Area, Canvas, Color, Point, Preset }
-import ./drawing { Mark, black, pink, point_at, rose, rows_of, white }
+import ./drawing { Mark, Paint, Small, Spot, black, pink, point_at, rose, rows_of, white }
 import ./model { Picture, Session }
 import ./setups { Recipe, Setup }
 
-fn canvas_with_history(preset: Preset, width: Int, height: Int, budget: Size = 1000) -> Canvas {
+pub fn canvas_with_history(preset: Preset, width: Int, height: Int, budget: Size = 1000) -> Canvas {
   var canvas = Canvas(preset.symmetry(), width, height, white)
   canvas.set_history_budget(budget)
   canvas
 }
 
-fn history_of(canvas: Canvas) -> (Int, Int, Int) {
+pub fn history_of(canvas: Canvas) -> (Int, Int, Int) {
   (canvas.undo_count(), canvas.redo_count(), canvas.history_cost())
 }
 
@@ -76,7 +76,16 @@ test "a huge mark is undone if it just fits the budget, and is drawn in full if 
 // A budget is often given as what the history costs now, give or take a little.
 type Limit = off | small(u8) | near_cost(Nudge) | unlimited
 type Nudge = Int where -2 <= it <= 2
-type Action = draw(Mark) | undo | redo | set_budget(Limit)
+
+type Action =
+  | draw(Mark)
+  | undo
+  | redo
+  | set_budget(Limit)
+  | begin(Spot, Small, Paint)
+  | add(Spot)
+  | finish
+  | cancel
 
 fn Limit.budget(self, cost: Int) -> Int {
   match self {
@@ -105,6 +114,22 @@ fn act_on_both(edit canvas: Canvas, edit session: Session, action: Action) {
       canvas.fill(point_at(start), paint.color())
       session.fill(start.0, start.1, paint.color())
     }
+    :begin(start, radius, paint) => {
+      canvas.begin_stroke(point_at(start), radius, paint.color())
+      session.begin(point_at(start), radius, paint.color())
+    }
+    :add(spot) => {
+      canvas.add_point(point_at(spot))
+      session.add(point_at(spot))
+    }
+    :finish => {
+      canvas.finish_stroke()
+      session.finish()
+    }
+    :cancel => {
+      canvas.cancel_stroke()
+      session.live = none
+    }
     :undo => expect canvas.undo() == session.undo()
     :redo => expect canvas.redo() == session.redo()
     :set_budget(limit) => {
@@ -128,12 +153,12 @@ fn expect_session_like_model(setup: Setup, background: Color, actions: [Action])
 
 fn expect_action_like_model(edit canvas: Canvas, edit session: Session, action: Action) {
   act_on_both(edit canvas, edit session, action)
-  Picture { width, height, pixels, .. } = session.picture
+  Picture { width, height, pixels, .. } = session.shown()
   expect canvas.expand(Area { width, height }) == pixels
   expect history_of(canvas) == (session.undos.size, session.redos.size, session.cost())
 }
 
-test "any marks, undos, redos and budgets come out as they do in the model" (
+test "any marks, live strokes, undos, redos and budgets come out as they do in the model" (
   recipe: Recipe,
   background: Color,
   limit: Limit,
@@ -142,7 +167,7 @@ test "any marks, undos, redos and budgets come out as they do in the model" (
   expect_session_like_model(recipe.setup(), background, [Action.set_budget(limit)] + actions)
 }
 
-test "and so they do in any large repeat" (recipe: Recipe, budget: Limit, actions: [Action; 6]) {
+test "and so they do in any large repeat" (recipe: Recipe, budget: Limit, actions: [Action; 10]) {
   set_time_limit(120s)
   expect_session_like_model(recipe.large_setup(), white, [Action.set_budget(budget)] + actions)
 }

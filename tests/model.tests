@@ -180,22 +180,49 @@ pub data Session {
   // In both, the step that would be taken next is last.
   undos: List<Step> = [],
   redos: List<Step> = [],
+
+  // It isn't in the picture until it's finished.
+  live: Stroke? = none,
 }
+
+pub data Stroke { points: List<Point>, radius: Int, paint: Color }
 
 pub data Step { before: List<Color>, after: List<Color>, cost: Int }
 
 pub fn Session.cost(self) -> Int { (@undos + @redos).sum(step => step.cost) }
 
 pub fn Session.stroke(edit self, points: [Point], radius: Int, paint: Color) {
+  @finish()
   before = copy @picture.pixels
   @picture.stroke(points, radius, paint)
   @add_step(before)
 }
 
 pub fn Session.fill(edit self, x: Int, y: Int, paint: Color) {
+  @finish()
   before = copy @picture.pixels
   @picture.fill(x, y, paint)
   @add_step(before)
+}
+
+pub fn Session.begin(edit self, start: Point, radius: Int, paint: Color) {
+  @finish()
+  @live = Stroke { points: [start], radius, paint }
+}
+
+pub fn Session.add(edit self, point: Point) {
+  if edit @live is some(stroke) { stroke.points.push(point) }
+}
+
+pub fn Session.finish(edit self) {
+  if @live.take() is some(stroke) { @stroke(stroke.points, stroke.radius, stroke.paint) }
+}
+
+// Returns the picture with the live stroke drawn whole.
+pub fn Session.shown(self) -> Picture {
+  var shown = @picture
+  if @live is some(stroke) { shown.stroke(stroke.points, stroke.radius, stroke.paint) }
+  shown
 }
 
 fn Session.add_step(edit self, before: [Color]) {
@@ -211,6 +238,7 @@ fn Session.add_step(edit self, before: [Color]) {
 }
 
 pub fn Session.undo(edit self) -> Bool {
+  @finish()
   step = @undos.pop() else return false
   @picture.pixels = step.before
   @redos.push(step)
@@ -218,6 +246,7 @@ pub fn Session.undo(edit self) -> Bool {
 }
 
 pub fn Session.redo(edit self) -> Bool {
+  @finish()
   step = @redos.pop() else return false
   @picture.pixels = step.after
   @undos.push(step)
