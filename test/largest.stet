@@ -55,6 +55,36 @@ fn longest_line() {
   }
 }
 
+fn history_of_largest_repeat() {
+  var canvas = Canvas(Preset.p4m.symmetry(), max_side, max_side, white)
+  canvas.set_history_budget(30_000_000)
+  canvas.line(Point(16_384, 9000), Point(9000, 16_384), 2, black)
+  outline = canvas.history_cost()
+  canvas.fill(Point(max_side / 2, max_side / 2), rose)
+  filled = canvas.patch().count(pixel => pixel == pink)
+  check(canvas.history_cost() == outline + filled, "a fill costs its region")
+
+  canvas.begin_stroke(Point(7, 900), 300, rose)
+  for point in [Point(30_000, 200), Point(-5000, 40_000)] { canvas.add_point(point) }
+  canvas.cancel_stroke()
+  check(canvas.undo() and canvas.undo(), "both steps were kept")
+  check(canvas.patch().all(pixel => pixel == white), "cancelling and undoing leave all white")
+
+  canvas.disk(Point(0, 0), max_side, rose)
+  check(canvas.patch().all(pixel => pixel == pink), "a mark that's over the budget is drawn")
+  check(not canvas.undo() and not canvas.redo(), "it leaves no history")
+}
+
+fn longest_live_stroke() {
+  var canvas = Canvas(Preset.pgg.symmetry(), 512, 256, white)
+  far = max_coordinate
+  canvas.begin_stroke(Point(-far, -far), max_side, rose)
+  for point in [Point(far, far - 12_345), Point(-far, far)] { canvas.add_point(point) }
+  check(canvas.patch().all(pixel => pixel == pink), "the longest live stroke is blended once")
+  canvas.cancel_stroke()
+  check(canvas.patch().all(pixel => pixel == white), "it can be cancelled")
+}
+
 fn large_sheet() {
   var canvas = Canvas(Preset.p4g.symmetry(), 250, 250, white)
   canvas.stroke([Point(3, 9), Point(120, 40), Point(60, 200)], 4, rose)
@@ -88,5 +118,7 @@ fn main() {
   every_alpha()
   largest_repeat()
   longest_line()
+  history_of_largest_repeat()
+  longest_live_stroke()
   large_sheet()
 }
