@@ -73,6 +73,43 @@ Colors have 8-bit red, green, blue and alpha, and aren't premultiplied. Edges ar
 
 A repeat's side and a radius can be up to 32,768, and a coordinate within ±16,777,216. Passing a larger radius or coordinate panics, so check outside input with `Radius.of(n)` and `Coordinate.of(n)`. These panic too: a buffer that's too small for its area, a stride that's less than the area's width, and a number above 0xffffff in `Color.hex`, which takes its alpha separately.
 
+## Live strokes, undo and redo
+```stet
+import patterns/symmetry { Canvas, Color, Point, Preset }
+
+fn main() {
+  var canvas = Canvas(Preset.sidle.symmetry(), 8, 3, Color.hex(0xffffff))
+  canvas.set_history_budget(1_000_000)
+
+  // The finger comes down, moves and lifts. The canvas can be shown after each call.
+  canvas.begin_stroke(Point(1, 1), 0, Color.hex(0xff0000, alpha: 128))
+  canvas.add_point(Point(3, 1))
+  canvas.add_point(Point(6, 1))
+  canvas.finish_stroke()
+
+  if canvas.undo() { Console.print("{canvas.redo_count()} to redo") }  // 1 to redo
+  if canvas.redo() { Console.print("it costs {canvas.history_cost()}") }  // it costs 3
+}
+```
+
+| Call | What it does |
+|-|-|
+| `begin_stroke(start, radius, color)` | Begins a live stroke, which always looks as one `stroke` through its points so far would. Any other mark, an undo or a redo finishes it first. |
+| `add_point(point)` | Draws it on to a point, in a time that depends only on the new piece. |
+| `finish_stroke()` | Makes it one step of the history. |
+| `cancel_stroke()` | Leaves the canvas and its history as if it had never begun, even with history off. |
+| `undo()`, `redo()` | Take back the latest step, or put back the one last undone. Each returns whether it did. |
+| `undo_count()`, `redo_count()`, `history_cost()` | Return how many steps can be undone, how many redone, and their total cost. A live stroke doesn't count yet. |
+| `set_history_budget(budget)` | Limits that total, at any time. It doesn't finish a live stroke. A negative budget panics. |
+
+With no live stroke, adding, finishing and cancelling do nothing, since touches can arrive late.
+
+Each disk, line, stroke, fill or finished live stroke is one step, and its cost is the number of stored pixels whose color it changed. One that changes none is no step, and leaves the history alone. A new step discards all that could be redone. Whenever the total is over the budget, whole steps are forgotten until it fits: first those that can be undone, oldest first, and then those that can be redone, furthest first. So a mark that alone costs more than the budget is still drawn, and leaves no history. A new or restored canvas has no steps and a budget of 0, which is history off. A saved patch holds no history.
+
+**What a budget comes to.** The history takes 8 bytes for each unit of cost, and 30 to 110 for each step, whatever the patch's size. With the allocator's rounding, a budget of 10,000,000 that's full of ordinary marks is about 95 MB. The worst case is a history of one-pixel steps, at up to 120 bytes for each unit of the budget.
+
+While a mark is being drawn, it takes up to 24 bytes more for each pixel that it has changed, until it's over the budget. A live stroke takes that whatever the budget is, so that it can be cancelled. The first one also adds a bit for each stored pixel to the canvas's scratch space.
+
 ## Speed
 A canvas takes 4 bytes and a bit for each stored pixel, one or two hundred bytes for each row of its repeat, and some scratch space once it's drawn on. The package also has a 256 KB table for blending. A mark's time grows with its area, and not with its number of copies. A stroke that goes back over the same place can pay for each pass. These times are from bench/main.stet, for `p4m` on one core of a Xeon server.
 
