@@ -212,9 +212,9 @@ pub fn Canvas.stroke(edit self, points: [Point], radius: Radius, paint: Color) {
   claim terminates
 
   @finish_stroke()
-  var mark = Draft(@history.budget)
+  var mark = Draft(@history.budget, proof_only(@colors))
   @painter.stroke(@folding, edit @colors, points, radius, paint, edit mark)
-  @history.add(mark)
+  @history.add(mark, proof_only(@colors))
 }
 
 // Paints the region of one color that this pixel is in, and all its copies. The region spreads
@@ -229,9 +229,9 @@ pub fn Canvas.fill(edit self, start: Point, paint: Color) {
   }
 
   @finish_stroke()
-  var mark = Draft(@history.budget)
+  var mark = Draft(@history.budget, proof_only(@colors))
   flood.fill(@folding, edit @colors, start, paint, edit mark)
-  @history.add(mark)
+  @history.add(mark, proof_only(@colors))
 }
 
 // Begins a live stroke, which always looks as `stroke` would through its points so far. Any other
@@ -250,7 +250,7 @@ pub fn Canvas.add_point(edit self, point: Point) {
 
 // Makes the live stroke one step of the history.
 pub fn Canvas.finish_stroke(edit self) {
-  if @live.pen is not none { @history.add(@live.finish()) }
+  if @live.pen is not none { @history.add(@live.finish(), proof_only(@colors)) }
 }
 
 // Leaves the canvas and its history as if the live stroke had never begun, even with history off.
@@ -279,7 +279,9 @@ pub fn Canvas.history_cost(self) -> Int { @history.cost }
 // Limits that total. Whole steps are forgotten until it fits: first those that can be undone,
 // oldest first, and then those that can be redone, furthest first. It starts at 0, which is history
 // off.
-pub fn Canvas.set_history_budget(edit self, budget: Budget) { @history.set_budget(budget) }
+pub fn Canvas.set_history_budget(edit self, budget: Budget) {
+  @history.set_budget(budget, proof_only(@colors))
+}
 
 // Returns an area's pixels, a row at a time. Any beyond the pattern's edge are clear. A large area
 // is shared among the cores.

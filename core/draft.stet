@@ -1,26 +1,77 @@
 // The changes that a mark has made so far, which become a step when it's done.
 
-import ./changes { Change }
+import ./changes { Change, are_all_changes, are_some_changes }
 import ./color { Color }
+import ./pixels
 
-pub type Draft { pub readonly budget: Int, pub readonly changes: List<Change> = [] }
+part proofs/draft
 
-pub fn Draft.new(budget: Int) -> Draft { Draft { budget } }
+pub type Draft {
+  pub readonly budget: Int,
+  pub readonly changes: List<Change> = [],
+
+  // The picture from before the mark.
+  pub readonly before: ProofOnly<List<Color>>,
+}
+
+pub fn Draft.new(budget: Int, before: ProofOnly<List<Color>>) -> Draft {
+  claim result.leads_to(before)
+
+  Draft { budget, before }
+}
 
 // Whether it has every change. It stops at the first that's over the budget, since such a mark can
 // never be undone, and with a budget of 0 it doesn't start.
 pub inline fn Draft.is_whole(self) -> Bool { @budget > 0 and @changes.size <= @budget }
 
+// Whether it's right about a mark that has made this picture.
+pub spec fn Draft.leads_to(self, colors: [Color]) -> Bool {
+  opaque
+
+  are_some_changes(@changes, @before, colors)
+    and (not @is_whole() or are_all_changes(@changes, @before, colors))
+}
+
+// Whether it's a later state of another draft.
+pub spec fn Draft.continues(self, earlier: Draft) -> Bool {
+  @budget == earlier.budget and @before == earlier.before and earlier.changes.is_prefix_of(@changes)
+}
+
 // Notes that the pixels from `start` up to `end` have gone from one color to another. The mark
 // mustn't have changed them before.
 pub inline fn Draft.note(edit self, start: Int, end: Int, from: Color, to: Color) {
+  proved require 0 <= start <= end <= 1 << 32
+  claim never panics
+  claim @continues(old self) and @has_noted(old @changes.size, start, end, from, to)
+
   for index in start..end {
+    invariant @continues(old self) and @changes.size == old @changes.size + index - start
+    invariant @has_noted(old @changes.size, start, index, from, to)
+
     if not @is_whole() { break }
     @changes.push(Change(index, from, to))
   }
 }
 
+// Whether its changes after the first `known` are these pixels', as far as it's whole.
+pub spec fn Draft.has_noted(
+  self,
+  known: Int,
+  start: Int,
+  end: Int,
+  from: Color,
+  to: Color,
+) -> Bool {
+  0 <= known <= @changes.size <= known + end - start
+    and (@changes.size == known + end - start or not @is_whole())
+    and every k in known..@changes.size {
+      @changes[k].index == start + k - known and (from == to or @changes[k].joins(from, to))
+    }
+}
+
 pub fn Draft.into_changes(take self) -> List<Change> {
+  claim result == old @changes
+
   var all = take @changes
   all.shrink_to_fit()
   all

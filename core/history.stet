@@ -1,8 +1,9 @@
 // The steps that can be undone and redone, within a budget. A step's cost is its number of changes.
 
-import ./changes { Change }
+import ./changes { Change, are_all_changes }
 import ./color { Color }
 import ./draft { Draft }
+import ./timeline as timelines { Step, Timeline }
 
 pub type Budget = Int where it >= 0
 
@@ -16,52 +17,118 @@ pub type History {
 
   // The most steps that there have been since the deque was last shrunk.
   most_steps: Size = 0,
+  pictures: ProofOnly<List<Step>> = proof_only([]),
+}
+  claim @done <= @steps.size and @pictures.size == @steps.size
+  claim every k in 0..@steps.size { is_step(@steps[k], @pictures[k]) }
+  claim @cost == @pictures.sum(step => step.cost()) and 0 <= @cost <= @budget
+
+spec fn is_step(listed: [Change], step: Step) -> Bool {
+  are_all_changes(listed, step.before, step.after)
+    and listed.size == step.cost()
+    and listed.size > 0
 }
 
-pub fn History.new() -> History { History {} }
+pub spec fn History.timeline(self) -> Timeline {
+  Timeline { steps: @pictures, done: @done, budget: @budget }
+}
+
+pub fn History.new() -> History {
+  claim result.timeline() == timelines.no_history()
+
+  History {}
+}
 
 pub fn History.undone(self) -> Size { @steps.size - @done }
 
-pub fn History.set_budget(edit self, budget: Budget) {
-  @forget_down_to(budget)
+pub fn History.set_budget(edit self, budget: Budget, colors: ProofOnly<List<Color>>) {
+  proved require @timeline().is_at(colors)
+  claim @timeline() == (old self).timeline().with_budget(budget) and @timeline().is_at(colors)
+
+  @forget_down_to(budget, colors)
   @budget = budget
 }
 
 // Makes a step of a mark that's been drawn, unless it changed nothing.
-pub fn History.add(edit self, take draft: Draft) {
+pub fn History.add(edit self, take draft: Draft, colors: ProofOnly<List<Color>>) {
+  spec step = Step { before: old draft.before, after: colors }
+  proved require @timeline().is_at(draft.before), draft.leads_to(colors), draft.budget >= @budget
+  claim @timeline() == (old self).timeline().with_mark(step.before, colors)
+  claim @timeline().is_at(colors)
+  claim never panics
+
   cost = draft.changes.size
+  proof changes.changes_are_counted(draft.changes, draft.before, colors)
+  proof changes.none_changed_just_if_equal(draft.before, colors)
+  proof timelines.cost_is_positive(@timeline())
+  proof if step.cost() > 0 {
+    timelines.room_can_be_made_first(@timeline().without_redos(), step, @budget)
+  }
+
   if cost == 0 { return }
-  while @steps.size > @done { @forget_last() }
+  while @steps.size > @done {
+    invariant @timeline().without_redos() == (old self).timeline().without_redos()
+    invariant @timeline().is_at(step.before)
+    decreases @steps.size
+
+    @forget_last()
+  }
 
   // The older steps can't outlast a mark that's too large to keep, or an undo would skip it.
   if cost > @budget {
-    @forget_down_to(0)
+    @forget_down_to(0, draft.before)
+    proof timelines.cost_is_positive(@timeline())
     return
   }
 
-  @forget_down_to(@budget - cost)
+  @forget_down_to(@budget - cost, draft.before)
   @steps.push_back(draft.into_changes())
+  @pictures = proof_only(@pictures + [step])
   @done += 1
   @cost += cost
   @most_steps = max(@most_steps, @steps.size)
 }
 
 pub fn History.undo(edit self, edit colors: [Color]) -> Bool {
+  spec before = (old self).timeline()
+  proved require @timeline().is_at(colors)
+  claim result == (before.done > 0) and @timeline().is_at(colors)
+  claim @timeline() == Timeline { ..before, done: before.done - Int(result) }
+  claim colors == if result { before.steps[before.done - 1].before } else { old colors }
+  claim never panics
+
   if @done == 0 { return false }
   @done -= 1
-  changes.flip(edit colors, @steps[@done])
+  proof changes.changes_go_both_ways(@steps[@done], @pictures[@done].before, colors)
+  changes.flip(edit colors, @steps[@done], proof_only(@pictures[@done].before))
   true
 }
 
 pub fn History.redo(edit self, edit colors: [Color]) -> Bool {
+  spec before = (old self).timeline()
+  proved require @timeline().is_at(colors)
+  claim result == (before.done < before.steps.size) and @timeline().is_at(colors)
+  claim @timeline() == Timeline { ..before, done: before.done + Int(result) }
+  claim colors == if result { before.steps[before.done].after } else { old colors }
+  claim never panics
+
   if @done == @steps.size { return false }
-  changes.flip(edit colors, @steps[@done])
+  changes.flip(edit colors, @steps[@done], proof_only(@pictures[@done].after))
   @done += 1
   true
 }
 
-fn History.forget_down_to(edit self, cost: Budget) {
+fn History.forget_down_to(edit self, cost: Budget, colors: ProofOnly<List<Color>>) {
+  proved require @timeline().is_at(colors)
+  claim @timeline() == (old self).timeline().within(cost) and @timeline().is_at(colors)
+  claim @cost <= cost and @budget == old @budget and @undone() <= (old self).undone()
+  claim never panics
+
   while @cost > cost {
+    invariant @timeline().within(cost) == (old self).timeline().within(cost)
+    invariant @timeline().is_at(colors) and @undone() <= (old self).undone()
+    decreases @steps.size
+
     if @done > 0 { @forget_first() } else { @forget_last() }
   }
 
@@ -73,12 +140,22 @@ fn History.forget_down_to(edit self, cost: Budget) {
 }
 
 fn History.forget_first(edit self) {
+  proved require @done > 0
+  claim @pictures == (old @pictures)[1..] and @done == old @done - 1
+  claim never panics
+
   @cost -= @steps[0].size
   @steps.pop_front()
+  @pictures = proof_only(@pictures[1..])
   @done -= 1
 }
 
 fn History.forget_last(edit self) {
+  proved require @done < @steps.size
+  claim @pictures == (old @pictures)[..old @pictures.size - 1]
+  claim never panics
+
   @cost -= @steps[@steps.size - 1].size
   @steps.pop_back()
+  @pictures = proof_only(@pictures[..@pictures.size - 1])
 }

@@ -4,10 +4,10 @@ const ink = Color.hex(0xff8001, 200)
 fn History.counts(self) -> (Int, Int, Int) { (@done, @undone(), @cost) }
 
 fn draw(edit history: History, edit colors: [Color], start: Int, end: Int) {
-  var draft = Draft(history.budget)
+  var draft = Draft(history.budget, proof_only(colors))
   colors[start..end].fill(ink)
   draft.note(start, end, paper, ink)
-  history.add(draft)
+  history.add(draft, proof_only(colors))
 }
 
 fn inked(count: Int) -> List<Color> {
@@ -17,7 +17,7 @@ fn inked(count: Int) -> List<Color> {
 // Its steps cost 1, 2, 3 and 4, and the last two have been undone.
 fn four_steps(edit colors: [Color]) -> History {
   var history = History()
-  history.set_budget(10)
+  history.set_budget(10, proof_only(colors))
   for (start, end) in [(0, 1), (1, 3), (3, 6), (6, 10)] {
     draw(edit history, edit colors, start, end)
   }
@@ -40,7 +40,7 @@ test "a lower budget forgets the oldest undos, and then the furthest redos" {
     each((10, (2, 2, 10)), (9, (1, 2, 9)), (8, (0, 2, 7)), (6, (0, 1, 3)), (2, (0, 0, 0)))
 
   var colors = inked(0), history = four_steps(edit colors)
-  history.set_budget(budget)
+  history.set_budget(budget, proof_only(colors))
   expect history.counts() == counts and colors == inked(3)
 }
 
@@ -55,7 +55,7 @@ test "a new step discards the redos, and then as many old steps as it has to" {
 
 test "a draft stops growing once it's over the budget, and never starts with history off" {
   (budget, size) = each((0, 0), (1, 2), (99, 100), (100, 100), (Int.max_value(), 100))
-  var draft = Draft(budget)
+  var draft = Draft(budget, proof_only(List.filled(100, paper)))
   draft.note(0, 100, paper, ink)
   expect draft.changes.size == size and draft.is_whole() == (budget >= 100)
 }

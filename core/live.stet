@@ -26,7 +26,7 @@ pub type Live {
 pub fn Live.new() -> Live { Live {} }
 
 // Cancelling needs every change, whatever the history's budget is.
-fn blank_draft() -> Draft { Draft(Int.max_value()) }
+fn blank_draft() -> Draft { Draft(Int.max_value(), proof_only([])) }
 
 // Puts the pen down, and draws nothing yet.
 pub fn Live.begin(edit self, pen: Pen, patch_size: Size) {
@@ -66,4 +66,7 @@ pub fn Live.finish(edit self) -> Draft {
   replace(edit @draft, blank_draft())
 }
 
-pub fn Live.cancel(edit self, edit colors: [Color]) { changes.flip(edit colors, @finish().changes) }
+pub fn Live.cancel(edit self, edit colors: [Color]) {
+  mark = @finish()
+  changes.flip(edit colors, mark.changes, mark.before)
+}
