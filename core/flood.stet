@@ -8,7 +8,7 @@
 // proofs/flood shows that it never leaves its region, and proofs/reach that it reaches all of it.
 
 import ./color { Color }
-import ./draft { Draft }
+import ./draft as drafts { Draft }
 import ./folding { Folding, is_near }
 import ./group { Vector }
 import ./patch { Span, is_stored }
@@ -42,7 +42,8 @@ type Flood {
 // their sides. It notes the changes in the draft.
 pub fn fill(folding: Folding, edit colors: [Color], start: Point, paint: Color, edit draft: Draft) {
   spec region = Region { folding, colors: old colors, start: spot_of(start) }
-  proved require colors.size == folding.patch.size
+  proved require colors.size == folding.patch.size, draft.before == colors, draft.leads_to(colors)
+  claim draft.leads_to(colors) and draft.before == old colors and draft.budget == old draft.budget
   claim every i in 0..colors.size {
     colors[i] == if region.has(i) { paint.over((old colors)[i]) } else { (old colors)[i] }
   }
@@ -63,6 +64,7 @@ pub fn fill(folding: Folding, edit colors: [Color], start: Point, paint: Color, 
   while flood.seeds.last() is some(seed) {
     invariant identical(flood.region, region) and flood.filled == filled and flood.is_sound(colors)
     invariant flood.probes.is_empty() and flood.progress(colors).is_enclosed(no_gap())
+    invariant is_noted(region, colors, draft) and draft.budget == old draft.budget
     decreases (count_of(colors, target), flood.seeds.size)
 
     spec before = flood.progress(colors)
@@ -91,12 +93,15 @@ inline fn Flood.add_probe(edit self, y: Int, left: Int, right: Int, heading: i8)
 
 simd fn Flood.spread(edit self, edit colors: [Color], edit draft: Draft) {
   proved require @is_sound(colors), @progress(colors).is_enclosed(no_gap())
+  proved require is_noted(@region, colors, draft)
+  claim is_noted(@region, colors, draft) and draft.budget == old draft.budget
   claim @is_sound(colors) and @progress(colors).is_enclosed(no_gap()) and @probes.is_empty()
   claim only_fills(@region, colors, old colors)
   claim if (old @probes).last() is some(first) { has_filled_start(@region, colors, first) }
 
   while @probes.last() is some(probe) {
     invariant @is_sound(colors) and @progress(colors).is_enclosed(no_gap())
+    invariant is_noted(@region, colors, draft) and draft.budget == old draft.budget
     invariant if (old @probes).last() is some(first) {
       @probes == old @probes or has_filled_start(@region, colors, first)
     }
@@ -117,6 +122,8 @@ spec fn Probe.rest(self, left: Int) -> Gap { Gap { y: @y, left, right: @right } 
 inline fn Flood.follow(edit self, edit colors: [Color], edit draft: Draft, probe: Probe) {
   proved require @is_sound(colors), @progress(colors).is_enclosed(probe.rest(probe.left))
   proved require are_fair_probes(@region, [probe]), have_come_from_filled(@region, colors, [probe])
+  proved require is_noted(@region, colors, draft)
+  claim is_noted(@region, colors, draft) and draft.budget == old draft.budget
   claim @is_sound(colors) and @progress(colors).is_enclosed(no_gap())
   claim only_fills(@region, colors, old colors) and has_filled_start(@region, colors, probe)
   claim @probes == old @probes or has_filled_any(@region, colors, old colors)
@@ -129,6 +136,7 @@ inline fn Flood.follow(edit self, edit colors: [Color], edit draft: Draft, probe
       invariant probe.left <= done <= probe.right and only_fills(@region, colors, old colors)
       invariant every later in at..spans.size { done < spans[later].end() }
       invariant @probes == old @probes or has_filled_any(@region, colors, old colors)
+      invariant is_noted(@region, colors, draft) and draft.budget == old draft.budget
       invariant if at == 0 { done == probe.left } else { has_filled_start(@region, colors, probe) }
 
       if span.x >= probe.right { break }
@@ -179,6 +187,8 @@ inline fn Flood.fill_in_span(
   proved require span.x <= left <= right <= span.end(), are_fair(@region, span.y, left, right)
   proved require heading == 0
     or (heading.abs() == 1 and are_done(@region, colors, span.y - heading, left, right))
+  proved require is_noted(@region, colors, draft)
+  claim is_noted(@region, colors, draft) and draft.budget == old draft.budget
   claim @is_sound(colors) and @progress(colors).is_enclosed(gap)
   claim only_fills(@region, colors, old colors) and are_done(@region, colors, span.y, left, right)
   claim @probes == old @probes or has_filled_any(@region, colors, old colors)
@@ -191,13 +201,25 @@ inline fn Flood.fill_in_span(
     invariant left <= x <= span.end() and only_fills(@region, colors, old colors)
     invariant every i in base + left..base + x { colors[i] != @target }
     invariant @probes == old @probes or has_filled_any(@region, colors, old colors)
+    invariant is_noted(@region, colors, draft) and draft.budget == old draft.budget
     decreases max(right - x, 0)
 
     x = pixels.find_color(colors, base + x, base + right, @target) - base
     if x == right { return }
     spec before = @progress(colors)
     (start, end) = @fill_stretch(edit colors, span, x, x > left, heading)
+    spec earlier = draft
     draft.note(base + start, base + end, @target, @filled)
+    proof drafts.note_is_right(
+      draft,
+      colors,
+      earlier,
+      before.colors,
+      base + start,
+      base + end,
+      @target,
+      @filled,
+    )
     @look_at_ends(colors, span, start, end)
     spec looked = @progress(colors)
     @probe_around(span.y, start, end, left, right, heading, proof_only(colors))

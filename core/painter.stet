@@ -4,12 +4,12 @@
 import ./brush { Brush, Radius }
 import ./color { Color }
 import ./coverage { Coverage }
-import ./draft { Draft }
+import ./draft as drafts { Draft }
 import ./folding { Folding }
 import ./group { Motion, Vector }
 import ./pixels
 import ./plane { Point }
-import ./stencil { Stencil }
+import ./stencil { Stencil, is_in, spares_changed }
 
 // A mark often covers a patch of up to this size many times over.
 const small_patch = 4096
@@ -39,9 +39,13 @@ pub fn Painter.stroke(
   edit draft: Draft,
   spared: [u16] = [],
 ) {
-  proved require colors.size == @patch_size()
+  proved require colors.size == @patch_size() == folding.patch.size
+  proved require draft.leads_to(colors), spares_changed(spared, draft, colors)
+  proved require draft.is_whole() or spared.is_empty()
   claim @patch_size() == old @patch_size()
   claim color.is_painted_at_most_once(colors, old colors, paint)
+  claim every i in 0..colors.size { colors[i] == (old colors)[i] or not is_in(spared, i) }
+  claim draft.leads_to(colors) and draft.continues(old draft)
 
   if paint.alpha == 0 { return }
   @brush.set_radius(radius)
@@ -74,8 +78,9 @@ pub fn Painter.stroke(
 
   if draft.is_whole() {
     @stencil.tint_noting(edit colors, paint, edit draft, spared)
-  } else if not is_direct {
-    @stencil.tint(edit colors, paint)
+  } else {
+    if not is_direct { @stencil.tint(edit colors, paint) }
+    proof drafts.stopped_draft_stays_right(draft, colors, old colors)
   }
 }
 

@@ -2,9 +2,8 @@
 // added. That's what keeps a translucent mark even where it lies on a mirror, or overlaps itself or
 // one of its copies.
 
-import masks
 import ./color { Color }
-import ./draft { Draft }
+import ./draft as drafts { Draft }
 import ./pixels { Lanes, Range, is_chosen, lanes, packed, unpacked }
 import ./tints
 
@@ -284,21 +283,62 @@ pub simd fn Stencil.tint_noting(
   edit draft: Draft,
   spared: [u16],
 ) {
-  proved require paint.alpha > 0, colors.size == @size
+  proved require paint.alpha > 0, colors.size == @size <= 1 << 32
+  proved require draft.leads_to(colors), spares_changed(spared, draft, colors)
+  claim @size == old @size and @is_empty()
+  claim draft.leads_to(colors) and draft.continues(old draft)
+  claim every i in 0..@size {
+    is_painted = (old self).has(i) and not is_in(spared, i)
+    colors[i] == if is_painted { paint.over((old colors)[i]) } else { (old colors)[i] }
+  }
 
   count = if @has_overflowed { @size.ceil_div(lanes) } else { @count }
   for at in 0..count {
+    invariant draft.leads_to(colors) and draft.continues(old draft)
+    invariant every i in 0..@size { is_set(old @bits, i) or not is_set(@bits, i) }
+    invariant every i in 0..@size {
+      is_painted = is_set(old @bits, i) and not is_set(@bits, i) and not is_in(spared, i)
+      colors[i] == if is_painted { paint.over((old colors)[i]) } else { (old colors)[i] }
+    }
+
+    invariant every i in 0..@size {
+      if is_set(@bits, i) {
+        if @has_overflowed {
+          i / lanes >= at
+        } else {
+          every k in 0..at { @groups[k] != i / lanes }
+        }
+      }
+    }
+
     group = if @has_overflowed { u32(at) } else { @groups[at] }
-    mask = take_group(edit @bits, group) & ~(spared.get(group) else 0)
-    if mask == 0 { continue }
-    if draft.is_whole() {
+    mask = unspared(take_group(edit @bits, group), spared, group)
+    if mask != 0 {
       note_group(edit colors, Int(group) * lanes, mask, paint, edit draft)
-    } else {
-      tint_group(edit colors, Int(group) * lanes, mask, paint)
     }
   }
 
   (@count, @has_overflowed, @full_words) = (0, false, 0)
+}
+
+// Whether a pixel is in a set that's kept as a mask for each group.
+pub spec fn is_in(groups: [u16], pixel: Int) -> Bool {
+  0 <= pixel < groups.size * lanes and is_chosen(groups[pixel / lanes], pixel % lanes)
+}
+
+// Whether each pixel that a mark has changed is spared, so that none is changed twice.
+pub spec fn spares_changed(spared: [u16], draft: Draft, colors: [Color]) -> Bool {
+  draft.before.size == colors.size
+    and every i in 0..colors.size { is_in(spared, i) or colors[i] == draft.before[i] }
+}
+
+inline fn unspared(mask: u16, spared: [u16], group: u32) -> u16 {
+  claim every i in group * lanes..group * lanes + lanes {
+    is_chosen(result, i - group * lanes)
+      == (is_chosen(mask, i - group * lanes) and not is_in(spared, i))
+  }
+
+  if group < spared.size { mask & ~spared[group] } else { mask }
 }
 
 inline fn note_group(
@@ -308,25 +348,75 @@ inline fn note_group(
   paint: Color,
   edit draft: Draft,
 ) {
-  proved require paint.alpha > 0
+  proved require paint.alpha > 0,
+    draft.leads_to(colors),
+    draft.before.size == colors.size <= 1 << 32
+  proved require every i in 0..colors.size {
+    not is_chosen(mask, i - start) or colors[i] == draft.before[i]
+  }
+
+  claim draft.leads_to(colors) and draft.continues(old draft)
+  claim every i in 0..colors.size {
+    colors[i]
+      == if is_chosen(mask, i - start) { paint.over((old colors)[i]) } else { (old colors)[i] }
+  }
+
+  if not draft.is_whole() {
+    tint_group(edit colors, start, mask, paint)
+    proof drafts.stopped_draft_stays_right(draft, colors, old colors)
+    return
+  }
 
   tinted = tinted_group(colors, start, paint)
-  var rest: u64 = mask
+  var rest = mask
   while rest != 0 {
-    k = masks.first_set_bit(rest)
-    (from, to) = (colors[start + k], unpacked(tinted[k]))
-    if not pixels.is_same(from, to) {
-      colors[start + k] = to
-      draft.note(start + k, start + k + 1, from, to)
+    invariant draft.leads_to(colors) and draft.continues(old draft)
+    invariant every k in 0..lanes { is_chosen(mask, k) or not is_chosen(rest, k) }
+    invariant every i in 0..colors.size {
+      is_done = is_chosen(mask, i - start) and not is_chosen(rest, i - start)
+      colors[i] == if is_done { paint.over((old colors)[i]) } else { (old colors)[i] }
     }
 
-    rest = masks.clear_first_set_bit(rest)
+    decreases rest
+
+    lane = take_lane(edit rest)
+    set_noting(edit colors, start + lane, unpacked(tinted[lane]), edit draft)
   }
+}
+
+// Clears a mask's lowest bit, and returns its position.
+inline fn take_lane(edit mask: u16) -> Int {
+  proved require mask != 0
+  claim mask < old mask and is_chosen(old mask, result)
+  claim every k in 0..lanes {
+    is_chosen(mask, k) == (is_chosen(old mask, k) and k != result)
+  }
+
+  lane = mask.trailing_zeros()
+  mask &= mask - 1
+  lane
+}
+
+inline fn set_noting(edit colors: [Color], at: Size, color: Color, edit draft: Draft) {
+  require at < colors.size
+  proved require draft.leads_to(colors), colors.size <= 1 << 32
+  proved require at >= colors.size or draft.before.get(at) == colors[at]
+  claim draft.leads_to(colors) and draft.continues(old draft)
+  claim colors == (old colors).with_item_at(at, color)
+
+  from = colors[at]
+  if pixels.is_same(from, color) { return }
+  colors[at] = color
+  draft.note(at, at + 1, from, color)
+  proof drafts.note_is_right(draft, colors, old draft, old colors, at, at + 1, from, color)
 }
 
 // Returns what the paint would make of each pixel of a group. The patch's last may be short.
 inline fn tinted_group(colors: [Color], start: Size, paint: Color) -> Lanes {
   proved require paint.alpha > 0
+  claim every i in start..min(start + lanes, colors.size) {
+    unpacked(result[i - start]) == paint.over(colors[i])
+  }
 
   if start + lanes <= colors.size { return tints.over(paint, pixels.load(colors, start)) }
   var row = [u32(0); lanes]

@@ -18,6 +18,11 @@ spec fn Flood.stays_inside(self, colors: [Color]) -> Bool {
   }
 }
 
+// Whether the draft is right about what's been filled so far.
+spec fn is_noted(region: Region, colors: [Color], draft: Draft) -> Bool {
+  draft.before == region.colors and draft.leads_to(colors)
+}
+
 spec fn are_fair_seeds(region: Region, seeds: [u32]) -> Bool {
   every seed in seeds { seed < region.colors.size and region.has(seed) }
 }
