@@ -20,6 +20,7 @@ import ./core/region { Region }
 import ./core/sheet
 import ./core/sizes
 import ./core/tiling { Tiling, spot }
+import ./core/timeline as timelines { Timeline }
 
 pub type Area = plane.Area
 pub type Axis = moves.Axis
@@ -75,6 +76,8 @@ pub type Canvas {
   claim identical(@blocks.group, @folding.patch.group)
   // Drawing only ever changes the stored colors, and not where a pixel is stored.
   claim every method { identical(@folding, old @folding) }
+  // The history leads up to the picture that's under any live stroke, with no step missing.
+  claim @live.is_on(@colors) and @history.timeline().is_at(@live.under(@colors))
 
 // These are for claims. proved.stet has the main ones.
 internal spec fn Canvas.folded(self) -> Folding { @folding }
@@ -89,6 +92,25 @@ internal spec fn Canvas.relates(self, a: Point, b: Point) -> Bool {
 internal spec fn Canvas.seen_at(self, x: Int, y: Int) -> Color? {
   if not @folding.has(x, y) { return clear }
   @colors.get(patch.index_for(@folding.patch.group, spot(x, y)))
+}
+
+internal spec fn Canvas.timeline(self) -> Timeline { @history.timeline() }
+internal spec fn Canvas.pen(self) -> Pen? { @live.pen }
+
+// Returns the stored colors from before the live stroke, or those of now if there isn't one.
+internal spec fn Canvas.under_stroke(self) -> [Color] { @live.under(@colors) }
+
+// Returns what the history would be if the live stroke were finished now.
+internal spec fn Canvas.finished_timeline(self) -> Timeline {
+  if @pen() is none { @timeline() } else { @timeline().with_mark(@under_stroke(), @colors) }
+}
+
+spec fn Canvas.is_one_mark_after(self, earlier: Canvas) -> Bool {
+  @pen() is none and @timeline() == earlier.finished_timeline().with_mark(earlier.colors, @colors)
+}
+
+spec fn Canvas.has_no_history(self) -> Bool {
+  @pen() is none and @timeline() == timelines.no_history()
 }
 
 spec fn Canvas.is_made_for(self, symmetry: Symmetry, width: Int, height: Int) -> Bool {
@@ -115,6 +137,7 @@ pub fn Canvas.new(symmetry: Symmetry, width: Int, height: Int, background: Color
   claim succeeds == moves.supports(symmetry.moves, width, height)
   claim if succeeds {
     result.is_made_for(symmetry, width, height)
+      and result.has_no_history()
       and every color in result.patch() { color == background }
   }
 
@@ -151,7 +174,9 @@ pub fn Canvas.from_patch(
   }
 
   claim if succeeds {
-    result.is_made_for(symmetry, width, height) and result.patch() == old colors
+    result.is_made_for(symmetry, width, height)
+      and result.has_no_history()
+      and result.patch() == old colors
   }
 
   folded = Folding(symmetry, width, height)
@@ -193,6 +218,7 @@ pub fn Canvas.color_at(self, point: Point) -> Color? {
 // Paints the pixels whose centers are within radius + 1/2 of this one's, and all their copies.
 pub fn Canvas.disk(edit self, center: Point, radius: Radius, paint: Color) {
   claim color.is_painted_at_most_once(@patch(), (old self).patch(), paint)
+  claim @is_one_mark_after(old self)
   claim terminates
 
   @stroke([center], radius, paint)
@@ -201,6 +227,7 @@ pub fn Canvas.disk(edit self, center: Point, radius: Radius, paint: Color) {
 // Drags a disk from one point to the other, so the line is 2 * radius + 1 wide, with round ends.
 pub fn Canvas.line(edit self, from: Point, to: Point, radius: Radius, paint: Color) {
   claim color.is_painted_at_most_once(@patch(), (old self).patch(), paint)
+  claim @is_one_mark_after(old self)
   claim terminates
 
   @stroke([from, to], radius, paint)
@@ -209,6 +236,7 @@ pub fn Canvas.line(edit self, from: Point, to: Point, radius: Radius, paint: Col
 // Draws lines through the points as one mark, so translucent paint doesn't build up at the joints.
 pub fn Canvas.stroke(edit self, points: [Point], radius: Radius, paint: Color) {
   claim color.is_painted_at_most_once(@patch(), (old self).patch(), paint)
+  claim @is_one_mark_after(old self)
   claim terminates
 
   @finish_stroke()
@@ -224,6 +252,7 @@ pub fn Canvas.fill(edit self, start: Point, paint: Color) {
   spec region = Region { folding: old @folding, colors: old @colors, start: plane.spot_of(start) }
   claim terminates
   claim never panics
+  claim @is_one_mark_after(old self)
   claim every i, pixel in @colors {
     pixel == if region.has(i) { paint.over(region.colors[i]) } else { region.colors[i] }
   }
@@ -237,50 +266,104 @@ pub fn Canvas.fill(edit self, start: Point, paint: Color) {
 // Begins a live stroke, which always looks as `stroke` would through its points so far. Any other
 // mark, an undo or a redo finishes it first.
 pub fn Canvas.begin_stroke(edit self, start: Point, radius: Radius, paint: Color) {
+  claim @pen() == Pen { at: start, radius, paint } and @under_stroke() == (old self).patch()
+  claim @timeline() == (old self).finished_timeline()
+  claim terminates
+
   @finish_stroke()
-  @live.begin(Pen { at: start, radius, paint }, @colors.size)
+  @live.begin(Pen { at: start, radius, paint }, @colors)
   @add_point(start)
 }
 
 // Draws the live stroke on to a point. Like finishing and cancelling, it does nothing if there's no
 // live stroke, since touches can arrive late.
 pub fn Canvas.add_point(edit self, point: Point) {
+  claim @pen() == (old self).pen().map(pen => Pen { ..pen, at: point })
+  claim @under_stroke() == (old self).under_stroke() and @timeline() == (old self).timeline()
+  claim terminates
+
   @live.draw_to(point, edit @painter, @folding, edit @colors)
 }
 
 // Makes the live stroke one step of the history.
 pub fn Canvas.finish_stroke(edit self) {
-  if @live.pen is not none { @history.add(@live.finish(), proof_only(@colors)) }
+  claim @pen() is none and @timeline() == (old self).finished_timeline()
+  claim @patch() == (old self).patch()
+  claim terminates
+  claim never panics
+
+  if @live.pen is not none {
+    @history.add(@live.finish(proof_only(@colors)), proof_only(@colors))
+  }
 }
 
 // Leaves the canvas and its history as if the live stroke had never begun, even with history off.
-pub fn Canvas.cancel_stroke(edit self) { @live.cancel(edit @colors) }
+pub fn Canvas.cancel_stroke(edit self) {
+  claim @pen() is none and @timeline() == (old self).timeline()
+  claim @patch() == (old self).under_stroke()
+  claim terminates
+  claim never panics
+
+  @live.cancel(edit @colors)
+}
 
 // Takes back the latest step, and returns whether there was one. Each mark that changes a color is
 // a step.
 pub fn Canvas.undo(edit self) -> ignorable Bool {
+  spec before = (old self).finished_timeline()
+  claim result == (before.done > 0) and @pen() is none
+  claim @timeline() == Timeline { ..before, done: before.done - Int(result) }
+  claim @patch() == if result { before.steps[before.done - 1].before } else { (old self).patch() }
+  claim terminates
+  claim never panics
+
   @finish_stroke()
   @history.undo(edit @colors)
 }
 
 // Puts back the step that was last undone, and returns whether there was one.
 pub fn Canvas.redo(edit self) -> ignorable Bool {
+  spec before = (old self).finished_timeline()
+  claim result == (before.done < before.steps.size) and @pen() is none
+  claim @timeline() == Timeline { ..before, done: before.done + Int(result) }
+  claim @patch() == if result { before.steps[before.done].after } else { (old self).patch() }
+  claim terminates
+  claim never panics
+
   @finish_stroke()
   @history.redo(edit @colors)
 }
 
-pub fn Canvas.undo_count(self) -> Size { @history.done }
-pub fn Canvas.redo_count(self) -> Size { @history.undone() }
+pub fn Canvas.undo_count(self) -> Size {
+  claim result == @timeline().done
+
+  @history.done
+}
+
+pub fn Canvas.redo_count(self) -> Size {
+  claim result == @timeline().steps.size - @timeline().done
+
+  @history.undone()
+}
 
 // Returns the total cost of the steps that can be undone or redone. A step's cost is the number of
 // stored pixels whose color it changed.
-pub fn Canvas.history_cost(self) -> Int { @history.cost }
+pub fn Canvas.history_cost(self) -> Int {
+  claim result == @timeline().cost() and result <= @timeline().budget
+
+  @history.cost
+}
 
 // Limits that total. Whole steps are forgotten until it fits: first those that can be undone,
 // oldest first, and then those that can be redone, furthest first. It starts at 0, which is history
 // off.
 pub fn Canvas.set_history_budget(edit self, budget: Budget) {
-  @history.set_budget(budget, proof_only(@colors))
+  claim @timeline() == (old self).timeline().with_budget(budget)
+  claim @patch() == (old self).patch() and identical(@live, old @live)
+  claim terminates
+  claim never panics
+
+  @history.set_budget(budget, proof_only(@under_stroke()))
 }
 
 // Returns an area's pixels, a row at a time. Any beyond the pattern's edge are clear. A large area
