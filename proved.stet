@@ -1,11 +1,14 @@
 // The package's first promises, for every canvas, whatever has been drawn on it.
 // core/tiling.stet says which pixels a symmetry relates.
 
+import ./core/changes { count_changed }
+import ./core/color
 import ./core/folding
 import ./core/patch { precedes }
 import ./core/plane { spot_of }
 import ./core/tiling { Spot }
-import ./symmetry { Canvas, Point }
+import ./core/timeline
+import ./symmetry { Canvas, Color, Point, Radius }
 
 pub proof fn related_pixels_are_equal(canvas: Canvas, a: Point, b: Point) {
   require canvas.has(a), canvas.has(b), canvas.relates(a, b)
@@ -73,4 +76,72 @@ pub proof fn patch_is_in_reading_order(canvas: Canvas, earlier: Point, point: Po
   claim canvas.patch_index(earlier) is some(a) and canvas.patch_index(point) is some(b) and a < b
 
   patch.first_of_set_is_stored_later(canvas.folded().patch.group, spot_of(earlier), spot_of(point))
+}
+
+// However often it crosses itself, a mirror or its own copies.
+pub proof fn live_stroke_tints_once(canvas: Canvas) {
+  claim if canvas.pen() is some(pen) {
+    color.is_painted_at_most_once(canvas.patch(), canvas.under_stroke(), pen.paint)
+  }
+}
+
+// A touch that's cancelled loses nothing: not a pixel, and not a step to undo or redo.
+pub fn cancelled_stroke_leaves_no_trace(
+  take canvas: Canvas,
+  start: Point,
+  points: [Point],
+  radius: Radius,
+  paint: Color,
+) -> ProofOnly<Bool> {
+  claim result
+
+  canvas.finish_stroke()
+  spec before = canvas
+  canvas.begin_stroke(start, radius, paint)
+  for point in points {
+    invariant canvas.under_stroke() == before.patch() and canvas.timeline() == before.timeline()
+
+    canvas.add_point(point)
+  }
+
+  canvas.cancel_stroke()
+  proof_only(canvas.patch() == before.patch() and canvas.timeline() == before.timeline())
+}
+
+// A slip can be taken back if it fits the budget. If it doesn't, an undo never jumps past it.
+pub fn undo_takes_back_just_the_slip(
+  take canvas: Canvas,
+  points: [Point],
+  radius: Radius,
+  paint: Color,
+) -> ProofOnly<Bool> {
+  claim result
+
+  canvas.finish_stroke()
+  spec before = canvas
+  canvas.stroke(points, radius, paint)
+  spec after = canvas.patch()
+  spec fits = count_changed(before.patch(), after) <= before.timeline().budget
+  proof if after != before.patch() {
+    timeline.mark_is_kept_if_it_fits(before.timeline(), before.patch(), after)
+  }
+
+  was_undone = canvas.undo()
+  proof_only(
+    after == before.patch()
+      or (was_undone == fits and canvas.patch() == if fits { before.patch() } else { after }),
+  )
+}
+
+// An undo loses no work, since a redo brings it all back.
+pub fn redo_reverses_undo(take canvas: Canvas) -> ProofOnly<Bool> {
+  claim result
+
+  canvas.finish_stroke()
+  spec before = canvas
+  if not canvas.undo() { return proof_only(canvas.patch() == before.patch()) }
+  was_redone = canvas.redo()
+  proof_only(
+    was_redone and canvas.patch() == before.patch() and canvas.timeline() == before.timeline()
+  )
 }

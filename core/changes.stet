@@ -17,6 +17,8 @@ pub inline fn Change.new(index: Int, from: Color, to: Color) -> Change {
 pub spec fn count_changed(a: [Color], b: [Color]) -> Int {
   opaque
 
+  claim result >= 0
+
   range_list(0, a.size).count(i => a.get(i) != b.get(i))
 }
 
