@@ -98,11 +98,7 @@ pub fn cancelled_stroke_leaves_no_trace(
   canvas.finish_stroke()
   spec before = canvas
   canvas.begin_stroke(start, radius, paint)
-  for point in points {
-    invariant canvas.under_stroke() == before.patch() and canvas.timeline() == before.timeline()
-
-    canvas.add_point(point)
-  }
+  for point in points { canvas.add_point(point) }
 
   canvas.cancel_stroke()
   proof_only(canvas.patch() == before.patch() and canvas.timeline() == before.timeline())

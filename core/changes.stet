@@ -54,7 +54,6 @@ pub fn flip(edit colors: [Color], changes: [Change], other: ProofOnly<List<Color
   claim never panics
 
   for at, change in changes {
-    invariant colors.size == other.size
     invariant every k in 0..at { colors[changes[k].index] == other[changes[k].index] }
     invariant every k in at..changes.size {
       colors[changes[k].index] == (old colors)[changes[k].index]

@@ -45,9 +45,6 @@ pub inline fn Draft.note(edit self, start: Int, end: Int, from: Color, to: Color
   claim @continues(old self) and @has_noted(old @changes.size, start, end, from, to)
 
   for index in start..end {
-    invariant @continues(old self) and @changes.size == old @changes.size + index - start
-    invariant @has_noted(old @changes.size, start, index, from, to)
-
     if not @is_whole() { break }
     @changes.push(Change(index, from, to))
   }

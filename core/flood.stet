@@ -64,6 +64,8 @@ pub fn fill(folding: Folding, edit colors: [Color], start: Point, paint: Color, 
   while flood.seeds.last() is some(seed) {
     invariant identical(flood.region, region) and flood.filled == filled and flood.is_sound(colors)
     invariant flood.probes.is_empty() and flood.progress(colors).is_enclosed(no_gap())
+
+    // Here and in the loops below, the draft keeps up with each stretch that's filled.
     invariant is_noted(region, colors, draft) and draft.budget == old draft.budget
     decreases (count_of(colors, target), flood.seeds.size)
 

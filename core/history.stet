@@ -68,7 +68,6 @@ pub fn History.add(edit self, take draft: Draft, colors: ProofOnly<List<Color>>)
   if cost == 0 { return }
   while @steps.size > @done {
     invariant @timeline().without_redos() == (old self).timeline().without_redos()
-    invariant @timeline().is_at(step.before)
     decreases @steps.size
 
     @forget_last()
@@ -99,6 +98,8 @@ pub fn History.undo(edit self, edit colors: [Color]) -> Bool {
 
   if @done == 0 { return false }
   @done -= 1
+
+  // The changes that made the step also take it back.
   proof changes.changes_go_both_ways(@steps[@done], @pictures[@done].before, colors)
   changes.flip(edit colors, @steps[@done], proof_only(@pictures[@done].before))
   true

@@ -104,11 +104,7 @@ fn mark_changed(edit groups: [u16], listed: [Change], known: Size) {
   proved require known <= listed.size, marks_just(groups, listed[..known])
   claim marks_just(groups, listed)
 
-  for at in known..listed.size {
-    invariant marks_just(groups, listed[..at])
-
-    set_bit(edit groups, listed[at].index)
-  }
+  for at in known..listed.size { set_bit(edit groups, listed[at].index) }
 }
 
 inline fn set_bit(edit groups: [u16], pixel: u32) {
@@ -128,7 +124,6 @@ pub fn Live.finish(edit self, colors: ProofOnly<List<Color>>) -> Draft {
   claim never panics
 
   for at, change in @draft.changes {
-    invariant @changed.size == old @changed.size
     invariant every i in 0..@changed.size * lanes {
       not is_in(@changed, i) or lists(@draft.changes[at..], i)
     }

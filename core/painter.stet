@@ -4,7 +4,7 @@
 import ./brush { Brush, Radius }
 import ./color { Color }
 import ./coverage { Coverage }
-import ./draft as drafts { Draft }
+import ./draft { Draft }
 import ./folding { Folding }
 import ./group { Motion, Vector }
 import ./pixels
@@ -78,9 +78,8 @@ pub fn Painter.stroke(
 
   if draft.is_whole() {
     @stencil.tint_noting(edit colors, paint, edit draft, spared)
-  } else {
-    if not is_direct { @stencil.tint(edit colors, paint) }
-    proof drafts.stopped_draft_stays_right(draft, colors, old colors)
+  } else if not is_direct {
+    @stencil.tint(edit colors, paint)
   }
 }
 

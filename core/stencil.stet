@@ -370,7 +370,6 @@ inline fn note_group(
   tinted = tinted_group(colors, start, paint)
   var rest = mask
   while rest != 0 {
-    invariant draft.leads_to(colors) and draft.continues(old draft)
     invariant every k in 0..lanes { is_chosen(mask, k) or not is_chosen(rest, k) }
     invariant every i in 0..colors.size {
       is_done = is_chosen(mask, i - start) and not is_chosen(rest, i - start)

@@ -19,18 +19,10 @@ pub proof fn note_is_right(
   claim now.leads_to(colors)
 
   known = earlier.changes.size
-  prove every k in 0..known { not start <= now.changes[k].index < end } by {
-    prove now.changes[k] == earlier.changes[k]
-  }
-
-  prove are_some_changes(now.changes, now.before, colors)
   if now.is_whole() {
-    prove are_all_changes(earlier.changes, earlier.before, old_colors)
     prove every i in start..end { changes.lists(now.changes, i) } by {
       prove now.changes[known + i - start].index == i
     }
-
-    prove every i in 0..colors.size { now.before[i] == colors[i] or changes.lists(now.changes, i) }
   }
 }
 

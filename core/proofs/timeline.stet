@@ -19,8 +19,8 @@ pub proof fn room_can_be_made_first(line: Timeline, step: Step, budget: Int) {
 
   decreases line.steps.size
 
-  cost_is_positive(line)
   prove line.then(step).cost() == line.cost() + step.cost()
+
   if line.done > 0 {
     rest = Timeline { ..line, steps: line.steps[1..], done: line.done - 1 }
     room_can_be_made_first(rest, step, budget)
