@@ -123,6 +123,8 @@ Just setting a sheet of that size to one color with `fill` takes about 45 ms.
 
 bench/session.stet plays a drawing app's long session with each of seven patterns: `stet build bench/session.stet -o tmp/session && tmp/session`. Its 91,000 marks and fills take about 0.6 s in all. A 1920 × 1080 view takes 0.45 to 0.9 ms, and just setting that many pixels takes 0.45.
 
+Those times are with history off. With it on, on the 4,096 repeat, a disk of radius 8 takes about 2 µs and undoing it 1 µs, and filling it all takes 4 ms and undoing that 3 ms. Adding a point to a live stroke of radius 8, up to 10 pixels from the last, takes under 1 µs.
+
 ## What's proved, and what's tested
 This is proved for every symmetry, size and canvas. The claims are in symmetry.stet and proved.stet.
 - **Related pixels are exactly equal,** whatever has been drawn. Two pixels are related if the moves, and steps of a whole repeat, lead from one to the other. Those share a stored color, and no others do.
@@ -130,22 +132,29 @@ This is proved for every symmetry, size and canvas. The claims are in symmetry.s
 - **A sheet shows the canvas.** `expand` and `expand_into` give each pixel its stored color, or clear beyond the pattern's edge. `expand_into` writes nothing else.
 - **A disk, a line or a stroke blends a pixel at most once.** Each pixel either stays as it was or has the paint laid over it once, even on a mirror line. That it paints the right pixels, or any at all, is only tested.
 - **A fill paints exactly its region** and that region's copies, once each.
+- **A live stroke blends a pixel at most once,** over all its points, and cancelling it gives back exactly the picture from before it. Adding a point and cancelling leave the history alone.
+- **Undo gives back exactly the picture from before its step, and redo the one from after it.** Neither skips a step, and each says truly whether it did anything. A mark or a finished live stroke is one step unless it changed nothing, and a new step discards the redos.
+- **The history's total cost is never over its budget.** That total is the number of stored pixels that each step changed, added up. Steps are forgotten only until it fits, and in the order that's given above.
 - **A blend is the textbook's "source over",** rounded to the nearest value, with a half going up. The vector code that marks use gives exactly the colors of `Color.over`.
 - **A size is refused exactly when it can't work:** a side is out of range, a slide isn't a whole number of pixels, or a move needs a square. The size that's suggested works, none that works is nearer, and a tie goes to the larger.
 - **A saved patch is restored unchanged.** `from_patch` accepts the same sizes as `Canvas.new`, and just as many colors as a new canvas stores.
 - **`Symmetry.new` refuses moves only for a reason that's true,** and accepts none that slide off a layout's edge or turn a border on its side.
-- **These never panic,** unless memory runs out: `Symmetry.new`, `nearest_size`, `Canvas.new`, `from_patch`, `color_at`, `patch_index` and `fill`.
-- **These always come to an end:** `Symmetry.new`, `nearest_size`, `Canvas.new`, `from_patch`, `disk`, `line`, `stroke`, `fill` and `expand_into`.
+- **These never panic,** unless memory runs out: `Symmetry.new`, `nearest_size`, `Canvas.new`, `from_patch`, `color_at`, `patch_index`, `fill`, `finish_stroke`, `cancel_stroke`, `undo`, `redo` and `set_history_budget`.
+- **These always come to an end:** `Symmetry.new`, `nearest_size`, `Canvas.new`, `from_patch`, `disk`, `line`, `stroke`, `fill`, `expand_into`, `begin_stroke`, `add_point`, `finish_stroke`, `cancel_stroke`, `undo`, `redo` and `set_history_budget`.
 
 Where the proofs stop:
-- They take "related" from core/tiling.stet, "region" from core/region.stet, "works" from `supports` in core/moves.stet and "blend" from `is_blend` in core/color.stet. Read those to see what's promised.
-- Disks, lines, strokes and sheets aren't proved never to panic. Some of their indexes and sums are checked at run time, so a bug there would panic.
+- They take "related" from core/tiling.stet, "region" from core/region.stet, "works" from `supports` in core/moves.stet, "blend" from `is_blend` in core/color.stet and the history's rules from core/timeline.stet. Read those to see what's promised.
+- Disks, lines, strokes, `begin_stroke`, `add_point` and sheets aren't proved never to panic. Some of their indexes and sums are checked at run time, so a bug there would panic.
 - `expand` itself isn't proved to end, though the copying of each of its parts is.
 - `expand_into` never allocates in this package's own native builds. The compiler doesn't check that again in your program, or for JavaScript.
 - `stet add` warns of guards that could panic and loops that may not end. Its count includes the ones that these proofs rule out.
 
 Only tested:
 - **That a disk, a line or a stroke covers the pixels under it and their copies, and no others.** That's core/brush.stet, edges.stet and coverage.stet, and the turning of a mark in painter.stet.
+- **That a live stroke covers the same pixels as the whole stroke,** since that depends on what each covers.
+- That adding a point doesn't slow down as the stroke grows. The other times, and the history's memory, were only measured by hand.
 - That each preset is the pattern that it's named for, and the words of the refusals.
 
 The tests compare marks, fills and sheets with a plain model that keeps every pixel and has its own blend (tests/model.tests). They use the presets and generated sets of up to seven moves, on repeats up to about 970 pixels wide. The marks include ones that are wider than the repeat, far from the origin, or of any radius. test/largest.stet also runs a built program at the package's limits, which tries the real vector instructions and several cores.
+
+tests/history.tests plays generated mixes of marks, live strokes, undos, redos and budgets against a model that keeps whole pictures. tests/live.tests compares a live stroke with the whole one after each point. test/scribble.stet draws a live stroke of 20,000 points and 10,000 disks in a built program, and undoes and redoes them all.
