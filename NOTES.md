@@ -1,18 +1,19 @@
 # Notes
 
 ## Open questions
-None.
+- **Which color shows where a stamp overlaps its own copies?** On a mirror or a turn's center, or in a repeat that's smaller than the picture, several of the picture's pixels land on pixels that have to match. The ticket doesn't say what happens, and rule 3 rules out blending them all. We paint just the most opaque, so that a sticker's clear corners and soft edges never cut a hole in its copy. Of equally opaque ones, we paint the first in the picture's reading order.
 
 ## Rules that must always hold
 1. Pixels that the symmetry relates are exactly equal, on every sheet and after any drawing.
 2. Only the smallest patch is stored: one color for each set of matching pixels. No two pixels are tied together unless the symmetry says so.
 3. A translucent mark tints each pixel once, even where it lies on a mirror line or overlaps its own copies.
-4. A mark changes the pixels under it and their copies, and no others.
+4. A mark changes the pixels under it and their copies, and no others. For a stamp, those are the pixels under its picture.
 5. A fill reaches all of its region, across mirrors and the edges of the repeat, and never leaks past an outline.
 6. A repeat size is refused exactly when it can't support the symmetry, and the size that's suggested works and is the nearest that does.
 7. Undo gives back exactly the picture from before that step, and redo exactly the one from after it, in all four channels. Neither ever skips a step.
 8. A live stroke looks exactly like the same stroke drawn whole, so it tints each pixel once, even where it crosses itself, a mirror or its own copies.
 9. The history's total cost is never over its budget.
+10. A refused stamp leaves the canvas, its live stroke and its history as they were.
 
 ## Other rules
 - A symmetry "that fits a square pixel grid" is any set of mirrors (upright, level or at 45°), half and quarter turns, glides, and slides by a fraction of the repeat. Turns of a third or a sixth don't map pixels to pixels, so they can't be asked for.
@@ -22,7 +23,8 @@ None.
 - `Symmetry.new` refuses a slide in a direction in which the layout doesn't repeat, a move that would turn a border on its side, and slides so fine that no repeat within the limit could hold them.
 - A patch lists the repeat's pixels in reading order, leaving out each that has to match an earlier one. Callers save patches, so that order mustn't change.
 - Paint is laid over what's there, so clear paint doesn't erase. Fully clear paint changes nothing, even on a clear pixel.
-- A disk, line, stroke, fill, undo, redo or another begin first finishes the live stroke, even if it then changes nothing itself. So an undo takes back a live stroke only if that became a step.
+- A disk, line, stroke, fill, undo, redo, another begin or a stamp that isn't refused first finishes the live stroke, even if it then changes nothing itself, as with a picture that has no pixels. So an undo takes back a live stroke only if that became a step.
 - A mark that costs more than the budget is still drawn. Every older step is forgotten with it, since an undo would have to skip it.
 - A live stroke is held to the budget that's set when it finishes. Steps that a lower budget has forgotten in the meantime don't come back if the stroke is cancelled.
-- Programs that use neither live strokes nor history pay for neither, in time or in memory.
+- The part of a stamp that's cut off at an edge has no copies, and hides none of the rest.
+- Programs that don't use live strokes, history or stamps don't pay for them, in time or in memory.
