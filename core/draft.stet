@@ -73,3 +73,18 @@ pub fn Draft.into_changes(take self) -> List<Change> {
   all.shrink_to_fit()
   all
 }
+
+// Sets a pixel that the mark hasn't changed yet, and notes the change if there is one.
+pub inline fn set_noting(edit colors: [Color], at: Size, color: Color, edit draft: Draft) {
+  require at < colors.size
+  proved require draft.leads_to(colors), colors.size <= 1 << 32
+  proved require at >= colors.size or draft.before.get(at) == colors[at]
+  claim draft.leads_to(colors) and draft.continues(old draft)
+  claim colors == (old colors).with_item_at(at, color)
+
+  from = colors[at]
+  if pixels.is_same(from, color) { return }
+  colors[at] = color
+  draft.note(at, at + 1, from, color)
+  proof note_is_right(draft, colors, old draft, old colors, at, at + 1, from, color)
+}

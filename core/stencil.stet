@@ -379,7 +379,7 @@ inline fn note_group(
     decreases rest
 
     lane = take_lane(edit rest)
-    set_noting(edit colors, start + lane, unpacked(tinted[lane]), edit draft)
+    drafts.set_noting(edit colors, start + lane, unpacked(tinted[lane]), edit draft)
   }
 }
 
@@ -394,20 +394,6 @@ inline fn take_lane(edit mask: u16) -> Int {
   lane = mask.trailing_zeros()
   mask &= mask - 1
   lane
-}
-
-inline fn set_noting(edit colors: [Color], at: Size, color: Color, edit draft: Draft) {
-  require at < colors.size
-  proved require draft.leads_to(colors), colors.size <= 1 << 32
-  proved require at >= colors.size or draft.before.get(at) == colors[at]
-  claim draft.leads_to(colors) and draft.continues(old draft)
-  claim colors == (old colors).with_item_at(at, color)
-
-  from = colors[at]
-  if pixels.is_same(from, color) { return }
-  colors[at] = color
-  draft.note(at, at + 1, from, color)
-  proof drafts.note_is_right(draft, colors, old draft, old colors, at, at + 1, from, color)
 }
 
 // Returns what the paint would make of each pixel of a group. The patch's last may be short.
