@@ -19,6 +19,7 @@ import ./core/presets
 import ./core/region { Region }
 import ./core/sheet
 import ./core/sizes
+import ./core/stamp as stamps { Stamp, Stamper }
 import ./core/tiling { Tiling, spot }
 import ./core/timeline as timelines { Timeline }
 
@@ -32,6 +33,7 @@ pub type Fraction = moves.Fraction
 pub type Layout = moves.Layout
 pub type Move = moves.Move
 pub type Numerator = moves.Numerator
+pub type PictureSide = stamps.PictureSide
 pub type Point = plane.Point
 pub type Preset = presets.Preset
 pub type Radius = brush.Radius
@@ -69,6 +71,7 @@ pub type Canvas {
   blocks: Blocks,
   colors: List<Color>,
   painter: Painter,
+  stamper: Stamper = Stamper(),
   live: Live = Live(),
   history: History = History(),
 }
@@ -126,6 +129,15 @@ pub data WrongPatchSize { expected: Size, found: Size }
 WrongPatchSize is Shown {
   fn text(self) -> Text {
     "the patch should have {@expected} colors, but it has {@found}"
+  }
+}
+
+// A picture doesn't have as many colors as its width times its height.
+pub data WrongPictureSize { expected: Size, found: Size }
+
+WrongPictureSize is Shown {
+  fn text(self) -> Text {
+    "the picture should have {@expected} colors, but it has {@found}"
   }
 }
 
@@ -260,6 +272,27 @@ pub fn Canvas.fill(edit self, start: Point, paint: Color) {
   @finish_stroke()
   var mark = Draft(@history.budget, proof_only(@colors))
   flood.fill(@folding, edit @colors, start, paint, edit mark)
+  @history.add(mark, proof_only(@colors))
+}
+
+// Lays a picture over the pixels under it, and all their copies. Its colors go a row at a time.
+// Where it overlaps its own copies, a pixel takes just the most opaque color, and the first of
+// equals.
+pub fn Canvas.stamp(
+  edit self,
+  top_left: Point,
+  width: PictureSide,
+  height: PictureSide,
+  picture: [Color],
+) fails WrongPictureSize {
+  if picture.size != width * height {
+    fail WrongPictureSize { expected: width * height, found: picture.size }
+  }
+
+  @finish_stroke()
+  var mark = Draft(@history.budget, proof_only(@colors))
+  stamp = Stamp { top_left, width, height, paints: picture }
+  @stamper.stamp(stamp, @folding, edit @colors, edit mark)
   @history.add(mark, proof_only(@colors))
 }
 

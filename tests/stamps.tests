@@ -1,0 +1,113 @@
+import symmetry { Area, Canvas, Color, Point, Preset, WrongPictureSize, clear }
+import ./drawing { black, pink, rose, white }
+import ./history { canvas_with_history, history_of }
+
+const red = Color.hex(0xff0000)
+const green = Color.hex(0x00ff00)
+const blue = Color.hex(0x0000ff)
+const flag: List<Color> = [red, green, blue, rose]
+
+// Returns the rows of one repeat, with a space between them.
+fn drawn(canvas: Canvas) -> Text {
+  size = canvas.repeat_size()
+  pixels = canvas.expand(Area { width: size.width, height: size.height })
+  pixels.chunks(size.width).map(row => row.map(symbol_for).join("")).join(" ")
+}
+
+fn symbol_for(pixel: Color) -> Text {
+  at = [white, black, pink, red, green, blue].find(pixel) else return "?"
+  ".#oRGB"[at..at + 1]
+}
+
+test "a stamp is mirrored, and is one step" {
+  var canvas = canvas_with_history(:sidle, 8, 3)
+  canvas.stamp(Point(1, 0), 2, 2, flag)
+  expect drawn(canvas) == ".RG..GR. .Bo..oB. ........" and history_of(canvas) == (1, 0, 4)
+  expect canvas.undo() and drawn(canvas) == "........ ........ ........"
+  expect canvas.redo() and drawn(canvas) == ".RG..GR. .Bo..oB. ........"
+}
+
+test "a stamp is turned" {
+  var canvas = canvas_with_history(:p4, 6, 6)
+  canvas.stamp(Point(0, 0), 2, 2, flag)
+  expect drawn(canvas) == "RG..BR Bo..oG ...... ...... Go..oB RB..GR"
+}
+
+test "a stamp carries on past an edge where the layout repeats" {
+  var canvas = canvas_with_history(:p1, 4, 4)
+  canvas.stamp(each(Point(3, 3), Point(-1, -1), Point(16_777_215, -16_777_213)), 2, 2, flag)
+  expect drawn(canvas) == "o..B .... .... G..R"
+}
+
+test "a stamp is cut off at an edge where it doesn't" {
+  var medallion = canvas_with_history(:c1, 4, 4), border = canvas_with_history(:hop, 4, 4)
+  medallion.stamp(Point(-1, 3), 2, 2, flag)
+  expect drawn(medallion) == ".... .... .... G..." and history_of(medallion) == (1, 0, 1)
+  border.stamp(Point(3, -1), 2, 2, flag)
+  expect drawn(border) == "o..B .... .... ...." and history_of(border) == (1, 0, 2)
+}
+
+test "a clear pixel changes nothing, and neither does a picture with no pixels" {
+  background = Color { red: 10, green: 20, blue: 30, alpha: 0 }
+  var canvas = Canvas(Preset.p1.symmetry(), 4, 1, background)
+  canvas.set_history_budget(1000)
+  canvas.stamp(Point(0, 0), 3, 1, [rose, Color.hex(0xc8c8c8, 0), black])
+  expect canvas.patch() == [rose, background, black, background] and history_of(canvas) == (1, 0, 2)
+  expect canvas.undo()
+  canvas.stamp(Point(0, 0), 0, 5, [])
+  expect canvas.patch() == [background; 4] and history_of(canvas) == (0, 1, 2)
+}
+
+test "a refused stamp leaves a live stroke live, and any other finishes it first" {
+  var canvas = canvas_with_history(:p1, 10, 10)
+  canvas.begin_stroke(Point(0, 0), 0, black)
+  canvas.add_point(Point(2, 0))
+  expect canvas.stamp(Point(0, 0), 2, 2, flag[..3]) fails WrongPictureSize { expected: 4, found: 3 }
+  expect drawn(canvas) == "###......." + " ..........".repeat(9) and history_of(canvas) == (0, 0, 0)
+
+  canvas.add_point(Point(4, 0))
+  canvas.stamp(Point(0, 0), 2, 2, flag)
+  expect drawn(canvas) == "RG###..... Bo........" + " ..........".repeat(8)
+  expect history_of(canvas) == (2, 0, 9)
+  expect canvas.undo() and drawn(canvas) == "#####....." + " ..........".repeat(9)
+}
+
+test "even a picture with no pixels finishes a live stroke" {
+  var canvas = canvas_with_history(:p1, 3, 1)
+  canvas.begin_stroke(Point(0, 0), 0, black)
+  canvas.stamp(Point(0, 0), 5, 0, [])
+  canvas.cancel_stroke()
+  expect drawn(canvas) == "#.." and history_of(canvas) == (1, 0, 1)
+}
+
+test "a refusal gives both numbers" {
+  (width, height, expected) = each((1, 3, 3), (0, 4, 0), (32_768, 32_768, 1 << 30))
+  var canvas = canvas_with_history(:p1, 3, 1)
+  refusal = WrongPictureSize { expected, found: 4 }
+  expect canvas.stamp(Point(0, 0), width, height, flag) fails WrongPictureSize(e) and e == refusal
+  expect "{refusal}" == "the picture should have {expected} colors, but it has 4"
+}
+
+test "where a stamp overlaps its copy, the most opaque color is blended once, or the first of equals" {
+  (left, right, row) = each(
+    (rose, rose, ".oo."),
+    (clear, rose, ".oo."),
+    (rose, clear, ".oo."),
+    (Color.hex(0x0000ff, 127), rose, ".oo."),
+    (rose, green, ".GG."),
+    (green, rose, ".GG."),
+    (green, blue, ".GG."),
+    (white, blue, "...."),
+  )
+
+  var canvas = canvas_with_history(:sidle, 4, 1)
+  canvas.stamp(Point(1, 0), 2, 1, [left, right])
+  expect drawn(canvas) == row
+  expect canvas.undo() == (row != "....") and drawn(canvas) == "...."
+}
+
+test "a second stamp is laid over the first, however faint it is" {
+  var canvas = canvas_with_history(:p1, 1, 1)
+  for paint in [white, rose, rose] { canvas.stamp(Point(0, 0), 2, 2, [paint; 4]) }
+  expect canvas.patch() == [Color.hex(0xff3f3f)] and history_of(canvas) == (2, 0, 2)
+}
