@@ -165,6 +165,15 @@ pub fn Paint.color(self) -> Color {
   }
 }
 
+// Returns a picture's colors. Many are clear or opaque, and many others are equally translucent.
+pub fn sticker(size: Size, seed: u64) -> List<Color> {
+  var rng = random.new(seed)
+  List.filled_by(size, _ => {
+    alpha = [0, 0, 128, 128, 255, rng.below(256), rng.below(256)][rng.below(7)]
+    Color.hex(u32(rng.below(1 << 24)), u8(alpha))
+  })
+}
+
 fn draw_on_both(edit canvas: Canvas, edit picture: Picture, mark: Mark) {
   match mark {
     :disk(center, radius, paint) => {

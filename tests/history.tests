@@ -1,5 +1,5 @@
-import symmetry { Area, Canvas, Color, Point, Preset }
-import ./drawing { Mark, Paint, Small, Spot, black, pink, point_at, rose, rows_of, white }
+import symmetry { Area, Canvas, Color, Point, Preset, WrongPictureSize }
+import ./drawing { Mark, Paint, Small, Spot, black, pink, point_at, rose, rows_of, sticker, white }
 import ./model { Picture, Session }
 import ./setups { Recipe, Setup }
 
@@ -77,8 +77,12 @@ test "a huge mark is undone if it just fits the budget, and is drawn in full if 
 type Limit = off | small(u8) | near_cost(Nudge) | unlimited
 type Nudge = Int where -2 <= it <= 2
 
+// How many colors a picture comes with.
+type Count = right | off_by(Nudge)
+
 type Action =
   | draw(Mark)
+  | stamp(Spot, Small, Small, Count, u64)
   | undo
   | redo
   | set_budget(Limit)
@@ -113,6 +117,15 @@ fn act_on_both(edit canvas: Canvas, edit session: Session, action: Action) {
     :draw(:fill(start, paint)) => {
       canvas.fill(point_at(start), paint.color())
       session.fill(start.0, start.1, paint.color())
+    }
+    :stamp(spot, width, height, count, seed) => {
+      extra = if count is :off_by(nudge) { nudge } else { 0 }
+      paints = sticker(max(width * height + extra, 0), seed)
+      if session.stamp(point_at(spot), width, height, paints) {
+        canvas.stamp(point_at(spot), width, height, paints)
+      } else {
+        expect canvas.stamp(point_at(spot), width, height, paints) fails WrongPictureSize { .. }
+      }
     }
     :begin(start, radius, paint) => {
       canvas.begin_stroke(point_at(start), radius, paint.color())

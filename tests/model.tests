@@ -158,6 +158,21 @@ pub fn Picture.fill(edit self, x: Int, y: Int, paint: Color) {
   @paint(region.keys(), paint)
 }
 
+// Each set of matching pixels is blended once, with the most opaque color that lands on any of
+// them. The sort keeps equals in reading order.
+pub fn Picture.stamp(edit self, top_left: Point, width: Int, paints: [Color]) {
+  var landed = Map<Int, List<Color>>()
+  for k, paint in paints {
+    at = @locate(top_left.x + k % width, top_left.y + k / width) else continue
+    landed.get_or_insert(@classes[at], []).push(paint)
+  }
+
+  for _, edit rivals in landed { rivals.sort_by(paint => 255 - paint.alpha) }
+  for at, class in @classes {
+    if landed.get(class) is some(rivals) { @pixels[at] = blend(rivals[0], @pixels[at]) }
+  }
+}
+
 // Whether a pixel's center is within radius + 1/2 of the line between two points.
 pub fn is_under_brush(from: Point, to: Point, radius: Int, x: Int, y: Int) -> Bool {
   limit = i128(2 * radius + 1) * i128(2 * radius + 1)
@@ -203,6 +218,16 @@ pub fn Session.fill(edit self, x: Int, y: Int, paint: Color) {
   before = copy @picture.pixels
   @picture.fill(x, y, paint)
   @add_step(before)
+}
+
+// Returns false if it's refused.
+pub fn Session.stamp(edit self, top_left: Point, width: Int, height: Int, paints: [Color]) -> Bool {
+  if paints.size != width * height { return false }
+  @finish()
+  before = copy @picture.pixels
+  @picture.stamp(top_left, width, paints)
+  @add_step(before)
+  true
 }
 
 pub fn Session.begin(edit self, start: Point, radius: Int, paint: Color) {

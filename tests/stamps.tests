@@ -1,6 +1,9 @@
-import symmetry { Area, Canvas, Color, Point, Preset, WrongPictureSize, clear }
-import ./drawing { black, pink, rose, white }
+import random
+import symmetry { Area, Canvas, Color, Point, Preset, WrongPictureSize, clear, max_coordinate }
+import ./drawing { Spot, black, pink, rose, sticker, white }
 import ./history { canvas_with_history, history_of }
+import ./model { Picture }
+import ./setups { Recipe, Setup }
 
 const red = Color.hex(0xff0000)
 const green = Color.hex(0x00ff00)
@@ -110,4 +113,58 @@ test "a second stamp is laid over the first, however faint it is" {
   var canvas = canvas_with_history(:p1, 1, 1)
   for paint in [white, rose, rose] { canvas.stamp(Point(0, 0), 2, 2, [paint; 4]) }
   expect canvas.patch() == [Color.hex(0xff3f3f)] and history_of(canvas) == (2, 0, 2)
+}
+
+fn expect_stamps_like_model(setup: Setup, background: Color, seed: u64) {
+  Setup { symmetry: pattern, width, height } = setup
+  var canvas = Canvas(pattern, width, height, background), rng = random.new(seed)
+  var picture = Picture(pattern, width, height, _ => background)
+  for _ in 0..4 {
+    (across, down) = (rng.below(2 * width + 3), rng.below(2 * height + 3))
+    top_left = Point(rng.between(-across, width), rng.between(-down, height))
+    paints = sticker(across * down, u64(rng.below(1 << 32)))
+    canvas.stamp(top_left, across, down, paints)
+    picture.stamp(top_left, across, paints)
+    expect canvas.expand(Area { width, height }) == picture.pixels
+  }
+}
+
+test "stamps of up to two repeats each way come out as they do in the model" (
+  recipe: Recipe,
+  background: Color,
+  seed: u64,
+) {
+  expect_stamps_like_model(recipe.setup(), background, seed)
+}
+
+test "and so they do in any large repeat" (recipe: Recipe, seed: u64) {
+  set_time_limit(120s)
+  expect_stamps_like_model(recipe.large_setup(), white, seed)
+}
+
+test "and anywhere on the plane, even if they reach beyond the largest coordinate" (
+  recipe: Recipe,
+  anywhere: Point,
+  seed: u64,
+) {
+  Setup { symmetry: pattern, width, height } = recipe.setup()
+  var canvas = Canvas(pattern, width, height, white)
+  var picture = Picture(pattern, width, height, _ => white)
+  far = max_coordinate
+  for top_left in [anywhere, Point(far, far), Point(-far, -far), Point(far, 0), Point(0, far)] {
+    canvas.stamp(top_left, 7, 5, sticker(35, seed))
+    picture.stamp(top_left, 7, sticker(35, seed))
+    expect canvas.expand(Area { width, height }) == picture.pixels
+  }
+}
+
+test "a picture of a disk comes out as that disk does" (recipe: Recipe, spot: Spot, paint: Color) {
+  Setup { symmetry: pattern, width, height } = recipe.setup()
+  var source = Canvas(Preset.c1.symmetry(), 9, 9)
+  source.disk(Point(4, 4), 4, paint)
+
+  var stamped = Canvas(pattern, width, height, white), painted = copy stamped
+  stamped.stamp(Point(spot.0 - 4, spot.1 - 4), 9, 9, source.expand(Area { width: 9, height: 9 }))
+  painted.disk(Point(spot.0, spot.1), 4, paint)
+  expect stamped.patch() == painted.patch()
 }
