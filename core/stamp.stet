@@ -73,10 +73,15 @@ fn paint_strongest(
 fn fold_row(folding: Folding, x: Int, y: Int, edit indexes: [u32?]) {
   indexes.fill(none)
   (left, right) = folding.clip(y, x, x + indexes.size)
+  period = folding.lattice.width
+  end = min(right, left + period)
   var at = left
-  while at < right {
-    run = folding.run_from(at, y, right - at)
+  while at < end {
+    run = folding.run_from(at, y, end - at)
     for offset in 0..run.size { indexes[at - x + offset] = u32(run.index(offset)) }
     at += run.size
   }
+
+  // The rest of the row repeats that, so a tiny repeat costs no more than a large one.
+  for column in end - x..right - x { indexes[column] = indexes[column - period] }
 }
