@@ -285,6 +285,23 @@ pub fn Canvas.stamp(
   height: PictureSide,
   picture: [Color],
 ) fails WrongPictureSize {
+  claim terminates
+  claim never panics
+  claim succeeds == (picture.size == width * height)
+  claim if fails WrongPictureSize(refusal) {
+    refusal.expected == width * height and refusal.found == picture.size
+  }
+
+  claim if fails { identical(self, old self) }
+  claim if succeeds {
+    @is_one_mark_after(old self)
+      and Stamp { top_left, width, height, paints: picture }.is_laid_over(
+        @folding,
+        old @colors,
+        @colors,
+      )
+  }
+
   if picture.size != width * height {
     fail WrongPictureSize { expected: width * height, found: picture.size }
   }
