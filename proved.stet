@@ -6,9 +6,10 @@ import ./core/color
 import ./core/folding
 import ./core/patch { precedes }
 import ./core/plane { spot_of }
-import ./core/tiling { Spot }
+import ./core/stamp as stamps { Stamp }
+import ./core/tiling { Spot, spot }
 import ./core/timeline
-import ./symmetry { Canvas, Color, Point, Radius }
+import ./symmetry { Canvas, Color, PictureSide, Point, Radius }
 
 pub proof fn related_pixels_are_equal(canvas: Canvas, a: Point, b: Point) {
   require canvas.has(a), canvas.has(b), canvas.relates(a, b)
@@ -139,5 +140,78 @@ pub fn redo_reverses_undo(take canvas: Canvas) -> ProofOnly<Bool> {
   was_redone = canvas.redo()
   proof_only(
     was_redone and canvas.patch() == before.patch() and canvas.timeline() == before.timeline()
+  )
+}
+
+// A pixel only changes if it's under the picture, or is a copy of one that is. Then just that one
+// of the picture's colors is laid over it, once.
+pub fn stamp_stays_under_its_picture(
+  take canvas: Canvas,
+  top_left: Point,
+  width: PictureSide,
+  height: PictureSide,
+  picture: [Color],
+  pixel: ProofOnly<Spot>,
+) -> ProofOnly<Bool> {
+  require picture.size == width * height
+  claim result
+
+  spec before = canvas.seen_at(pixel.x, pixel.y)
+  canvas.stamp(top_left, width, height, picture) catch _ { return proof_only(false) }
+  spec after = canvas.seen_at(pixel.x, pixel.y)
+  spec stamp = Stamp { top_left, width, height, paints: picture }
+  spec group = canvas.folded().patch.group
+  proof patch.index_is_in_patch(group, pixel)
+  proof stamps.strongest_has_landed(
+    stamp,
+    canvas.folded(),
+    patch.index_for(group, pixel),
+    picture.size,
+  )
+  prove every k in 0..picture.size {
+    canvas.tiling().relates(stamp.under(k), pixel)
+      == (patch.index_for(group, stamp.under(k)) == patch.index_for(group, pixel))
+  } by {
+    patch.related_share_an_index(group, stamp.under(k), pixel)
+  }
+
+  proof_only(
+    after == before or any k,
+    paint in picture {
+      source = spot(top_left.x + k % width, top_left.y + k / width)
+      canvas.folded().has(source.x, source.y)
+        and canvas.tiling().relates(source, pixel)
+        and after == before.map(below => paint.over(below))
+    },
+  )
+}
+
+// A sticker's clear corners and soft edges never cut a hole in it, wherever its copies overlap it.
+pub fn stamp_has_no_holes(
+  take canvas: Canvas,
+  top_left: Point,
+  width: PictureSide,
+  height: PictureSide,
+  picture: [Color],
+  column: Size,
+  row: Size,
+) -> ProofOnly<Bool> {
+  spec pixel = spot(top_left.x + column, top_left.y + row)
+  require picture.size == width * height, column < width, row < height
+  claim result
+
+  canvas.stamp(top_left, width, height, picture) catch _ { return proof_only(false) }
+  spec stamp = Stamp { top_left, width, height, paints: picture }
+  spec k = row * width + column
+  spec index = patch.index_for(canvas.folded().patch.group, pixel)
+  proof stamps.pixel_in_row(stamp, row, column)
+  proof patch.index_is_in_patch(canvas.folded().patch.group, pixel)
+  proof if canvas.folded().has(pixel.x, pixel.y) {
+    stamps.strongest_is_no_fainter(stamp, canvas.folded(), index, k)
+  }
+
+  proof_only(
+    not canvas.folded().has(pixel.x, pixel.y)
+      or (canvas.seen_at(pixel.x, pixel.y) is some(seen) and seen.alpha >= picture[k].alpha),
   )
 }

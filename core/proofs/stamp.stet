@@ -54,7 +54,7 @@ proof fn row_repeats(folding: Folding, x: Int, y: Int) {
   foldings.reduced_has_same_index(group, spot(x, y))
 }
 
-proof fn pixel_in_row(stamp: Stamp, row: Int, column: Int) {
+pub proof fn pixel_in_row(stamp: Stamp, row: Int, column: Int) {
   spec k = row * stamp.width + column
 
   require 0 <= row < stamp.height, 0 <= column < stamp.width
@@ -96,4 +96,27 @@ proof fn strongest_only_grows(stamp: Stamp, folding: Folding, fewer: Int, more: 
   decreases more
 
   if fewer < more { strongest_only_grows(stamp, folding, fewer, more - 1) }
+}
+
+// A paint that shows is one of the picture's, and has landed there.
+pub proof fn strongest_has_landed(stamp: Stamp, folding: Folding, index: Int, count: Int) {
+  spec paint = stamp.strongest(folding, index, count)
+
+  require 0 <= count <= stamp.paints.size
+
+  claim paint.alpha == 0 or any k in 0..count {
+    stamp.paints[k] == paint and is_stored_at(folding, stamp.under(k), index)
+  }
+
+  decreases count
+
+  if count > 0 { strongest_has_landed(stamp, folding, index, count - 1) }
+}
+
+pub proof fn strongest_is_no_fainter(stamp: Stamp, folding: Folding, index: Int, k: Int) {
+  require 0 <= k < stamp.paints.size, 0 <= index < folding.patch.size
+  require is_stored_at(folding, stamp.under(k), index)
+  claim stamp.strongest(folding, index, stamp.paints.size).alpha >= stamp.paints[k].alpha
+
+  strongest_only_grows(stamp, folding, k + 1, stamp.paints.size)
 }
