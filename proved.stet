@@ -161,7 +161,6 @@ pub fn stamp_stays_under_its_picture(
   spec after = canvas.seen_at(pixel.x, pixel.y)
   spec stamp = Stamp { top_left, width, height, paints: picture }
   spec group = canvas.folded().patch.group
-  proof patch.index_is_in_patch(group, pixel)
   proof stamps.strongest_has_landed(
     stamp,
     canvas.folded(),
@@ -204,7 +203,6 @@ pub fn stamp_has_no_holes(
   spec stamp = Stamp { top_left, width, height, paints: picture }
   spec k = row * width + column
   spec index = patch.index_for(canvas.folded().patch.group, pixel)
-  proof stamps.pixel_in_row(stamp, row, column)
   proof patch.index_is_in_patch(canvas.folded().patch.group, pixel)
   proof if canvas.folded().has(pixel.x, pixel.y) {
     stamps.strongest_is_no_fainter(stamp, canvas.folded(), index, k)

@@ -88,13 +88,10 @@ fn find_alphas(stamp: Stamp, folding: Folding, edit alphas: [u8]) {
 
   var indexes = List<u32?>.filled(stamp.width, none)
   for row in 0..stamp.height {
-    invariant indexes.size == stamp.width and has_alphas(alphas, stamp, folding, row * stamp.width)
-
     fold_row(folding, stamp.top_left.x, stamp.top_left.y + row, edit indexes)
     for column in 0..stamp.width {
       invariant has_alphas(alphas, stamp, folding, row * stamp.width + column)
 
-      proof pixel_in_row(stamp, row, column)
       index = indexes[column] else continue
       alphas[index] = max(alphas[index], stamp.paints[row * stamp.width + column].alpha)
     }
@@ -118,19 +115,15 @@ fn paint_strongest(
 
   var indexes = List<u32?>.filled(stamp.width, none)
   for row in 0..stamp.height {
-    invariant indexes.size == stamp.width and draft.leads_to(colors) and draft.continues(old draft)
     invariant is_painted_up_to(row * stamp.width, stamp, folding, alphas, colors, old colors)
 
     fold_row(folding, stamp.top_left.x, stamp.top_left.y + row, edit indexes)
     for column in 0..stamp.width {
       spec k = row * stamp.width + column
 
-      invariant draft.leads_to(colors) and draft.continues(old draft)
       invariant is_painted_up_to(k, stamp, folding, alphas, colors, old colors)
 
-      proof pixel_in_row(stamp, row, column)
       proof strongest_only_grows(stamp, folding, k + 1, stamp.paints.size)
-      proof strongest_only_grows(stamp, folding, k, stamp.paints.size)
       index = indexes[column] else continue
       paint = stamp.paints[row * stamp.width + column]
       if paint.alpha == 0 or paint.alpha != alphas[index] { continue }

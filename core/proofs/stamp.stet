@@ -51,16 +51,6 @@ proof fn row_repeats(folding: Folding, x: Int, y: Int) {
 
   groups.slide_is_ignored(folding.lattice, earlier, 1, 0)
   foldings.reduced_has_same_index(group, earlier)
-  foldings.reduced_has_same_index(group, spot(x, y))
-}
-
-pub proof fn pixel_in_row(stamp: Stamp, row: Int, column: Int) {
-  spec k = row * stamp.width + column
-
-  require 0 <= row < stamp.height, 0 <= column < stamp.width
-
-  claim 0 <= k < stamp.paints.size
-  claim stamp.under(k) == spot(stamp.top_left.x + column, stamp.top_left.y + row)
 }
 
 spec fn has_alphas(alphas: [u8], stamp: Stamp, folding: Folding, count: Int) -> Bool {
