@@ -64,6 +64,7 @@ fn main() {
 | `line(from, to, radius, color)` | Drags that disk along a line. A radius of 0 makes a hairline. |
 | `stroke(points, radius, color)` | Draws joined lines as one mark, so that a translucent one has no darker joints. |
 | `fill(start, color)` | Paints the region of exactly one color around a pixel. It doesn't spread diagonally. |
+| `stamp(top_left, width, height, colors)` | Lays a picture over what's there, as one mark. |
 | `expand(area)` | Returns the pixels of any rectangle, a row at a time. Above about two million pixels, it uses all the cores. |
 | `expand_into(area, edit pixels, stride)` | Writes them into a buffer of yours, on one core. A huge sheet can be made in bands. |
 | `color_at(point)`, `patch_index(point)` | Return a pixel's color, and where it's stored. Pixels with the same index always match. |
@@ -71,7 +72,35 @@ fn main() {
 
 Colors have 8-bit red, green, blue and alpha, and aren't premultiplied. Edges aren't antialiased. Beyond the edge of a border or a medallion, marks are cut off and a sheet is clear.
 
-A repeat's side and a radius can be up to 32,768, and a coordinate within ±16,777,216. Passing a larger radius or coordinate panics, so check outside input with `Radius.of(n)` and `Coordinate.of(n)`. These panic too: a buffer that's too small for its area, a stride that's less than the area's width, and a number above 0xffffff in `Color.hex`, which takes its alpha separately.
+A repeat's side, a radius and a picture's side can be up to 32,768, and a coordinate within ±16,777,216. Passing a radius, a picture's side or a coordinate that's out of range panics, so check outside input with `Radius.of(n)`, `PictureSide.of(n)` and `Coordinate.of(n)`. These panic too: a buffer that's too small for its area, a stride that's less than the area's width, and a number above 0xffffff in `Color.hex`, which takes its alpha separately.
+
+## Stamps
+```stet
+import patterns/symmetry { Canvas, Color, PictureSide, Point, Preset, clear }
+
+fn main() {
+  var canvas = Canvas(Preset.sidle.symmetry(), 8, 3, Color.hex(0xffffff))
+
+  // A goldfish with a soft tail, as it might come from a file.
+  (gold, tail) = (Color.hex(0xf58a1f), Color.hex(0xf58a1f, alpha: 128))
+  (across, down, colors) = (3, 2, [tail, gold, clear, tail, gold, gold])
+
+  width = PictureSide.of(across) else return
+  height = PictureSide.of(down) else return
+  canvas.stamp(Point(0, 1), width, height, colors) catch refusal {
+    // With a color missing: the picture should have 6 colors, but it has 5
+    Console.print("{refusal}")
+  }
+
+  Console.print("{canvas.color_at(Point(5, 2)) == gold}")  // true, since its copy faces left
+}
+```
+
+The colors go a row at a time, as `expand` returns them. Each is laid over the pixel under it and that pixel's copies, so a fully clear one changes nothing. A stamp carries on past an edge where the layout repeats, and is cut off at one where it doesn't. It first finishes a live stroke, even if its width or its height is 0 and it draws nothing.
+
+Where a stamp overlaps its own copies, as it does across a mirror, each pixel is still blended only once. It takes the most opaque of the colors that land on it, and of equally opaque ones, the first in the picture.
+
+If the number of colors isn't the width times the height, `stamp` fails with `WrongPictureSize { expected, found }`. That changes nothing, and a live stroke stays live.
 
 ## Live strokes, undo and redo
 ```stet
@@ -104,7 +133,7 @@ fn main() {
 
 With no live stroke, adding, finishing and cancelling do nothing, since touches can arrive late.
 
-Each disk, line, stroke, fill or finished live stroke is one step, and its cost is the number of stored pixels whose color it changed. One that changes none is no step, and leaves the history alone. A new step discards all that could be redone. Whenever the total is over the budget, whole steps are forgotten until it fits: first those that can be undone, oldest first, and then those that can be redone, furthest first. So a mark that alone costs more than the budget is still drawn, and leaves no history. A new or restored canvas has no steps and a budget of 0, which is history off. A saved patch holds no history.
+Each disk, line, stroke, fill, stamp or finished live stroke is one step, and its cost is the number of stored pixels whose color it changed. One that changes none is no step, and leaves the history alone. A new step discards all that could be redone. Whenever the total is over the budget, whole steps are forgotten until it fits: first those that can be undone, oldest first, and then those that can be redone, furthest first. So a mark that alone costs more than the budget is still drawn, and leaves no history. A new or restored canvas has no steps and a budget of 0, which is history off. A saved patch holds no history.
 
 **What a budget comes to.** The history takes 8 bytes for each unit of cost, and 30 to 110 for each step, whatever the patch's size. With the allocator's rounding, a budget of 10,000,000 that's full of ordinary marks is about 95 MB. The worst case is a history of one-pixel steps, at up to 120 bytes for each unit of the budget.
 
@@ -125,6 +154,8 @@ bench/session.stet plays a drawing app's long session with each of seven pattern
 
 Those times are with history off. With it on, on the 4,096 repeat, a disk of radius 8 takes about 2 µs and undoing it 1 µs, and filling it all takes 4 ms and undoing that 3 ms. Adding a point to a live stroke of radius 8, up to 10 pixels from the last, takes under 1 µs.
 
+A stamp takes about 10 ns for each pixel of its picture, so one of 64 × 64 takes 45 µs, and the largest about 15 s. A canvas's first stamp also adds a byte for each stored pixel to its scratch space, which can take a few milliseconds, once.
+
 ## What's proved, and what's tested
 This is proved for every symmetry, size and canvas. The claims are in symmetry.stet and proved.stet.
 - **Related pixels are exactly equal,** whatever has been drawn. Two pixels are related if the moves, and steps of a whole repeat, lead from one to the other. Those share a stored color, and no others do.
@@ -132,6 +163,8 @@ This is proved for every symmetry, size and canvas. The claims are in symmetry.s
 - **A sheet shows the canvas.** `expand` and `expand_into` give each pixel its stored color, or clear beyond the pattern's edge. `expand_into` writes nothing else.
 - **A disk, a line or a stroke blends a pixel at most once.** Each pixel either stays as it was or has the paint laid over it once, even on a mirror line. That it paints the right pixels, or any at all, is only tested.
 - **A fill paints exactly its region** and that region's copies, once each.
+- **A stamp paints exactly the pixels under its picture and their copies,** once each, with the most opaque color that lands there, and the first of equals. So no pixel under the picture ends up more transparent than the picture is there.
+- **A stamp is refused exactly when its number of colors is wrong,** with both numbers, and that leaves the canvas, its live stroke and its history as they were.
 - **A live stroke blends a pixel at most once,** over all its points, and cancelling it gives back exactly the picture from before it. Adding a point and cancelling leave the history alone.
 - **Undo gives back exactly the picture from before its step, and redo the one from after it.** Neither skips a step, and each says truly whether it did anything. A mark or a finished live stroke is one step unless it changed nothing, and a new step discards the redos.
 - **The history's total cost is never over its budget.** That total is the number of stored pixels that each step changed, added up. Steps are forgotten only until it fits, and in the order that's given above.
@@ -139,11 +172,11 @@ This is proved for every symmetry, size and canvas. The claims are in symmetry.s
 - **A size is refused exactly when it can't work:** a side is out of range, a slide isn't a whole number of pixels, or a move needs a square. The size that's suggested works, none that works is nearer, and a tie goes to the larger.
 - **A saved patch is restored unchanged.** `from_patch` accepts the same sizes as `Canvas.new`, and just as many colors as a new canvas stores.
 - **`Symmetry.new` refuses moves only for a reason that's true,** and accepts none that slide off a layout's edge or turn a border on its side.
-- **These never panic,** unless memory runs out: `Symmetry.new`, `nearest_size`, `Canvas.new`, `from_patch`, `color_at`, `patch_index`, `fill`, `finish_stroke`, `cancel_stroke`, `undo`, `redo` and `set_history_budget`.
-- **These always come to an end:** `Symmetry.new`, `nearest_size`, `Canvas.new`, `from_patch`, `disk`, `line`, `stroke`, `fill`, `expand_into`, `begin_stroke`, `add_point`, `finish_stroke`, `cancel_stroke`, `undo`, `redo` and `set_history_budget`.
+- **These never panic,** unless memory runs out: `Symmetry.new`, `nearest_size`, `Canvas.new`, `from_patch`, `color_at`, `patch_index`, `fill`, `stamp`, `finish_stroke`, `cancel_stroke`, `undo`, `redo` and `set_history_budget`.
+- **These always come to an end:** `Symmetry.new`, `nearest_size`, `Canvas.new`, `from_patch`, `disk`, `line`, `stroke`, `fill`, `stamp`, `expand_into`, `begin_stroke`, `add_point`, `finish_stroke`, `cancel_stroke`, `undo`, `redo` and `set_history_budget`.
 
 Where the proofs stop:
-- They take "related" from core/tiling.stet, "region" from core/region.stet, "works" from `supports` in core/moves.stet, "blend" from `is_blend` in core/color.stet and the history's rules from core/timeline.stet. Read those to see what's promised.
+- They take "related" from core/tiling.stet, "region" from core/region.stet, a stamp's colors from `strongest` in core/stamp.stet, "works" from `supports` in core/moves.stet, "blend" from `is_blend` in core/color.stet and the history's rules from core/timeline.stet. Read those to see what's promised.
 - Disks, lines, strokes, `begin_stroke`, `add_point` and sheets aren't proved never to panic. Some of their indexes and sums are checked at run time, so a bug there would panic.
 - `expand` itself isn't proved to end, though the copying of each of its parts is.
 - `expand_into` never allocates in this package's own native builds. The compiler doesn't check that again in your program, or for JavaScript.
@@ -152,9 +185,9 @@ Where the proofs stop:
 Only tested:
 - **That a disk, a line or a stroke covers the pixels under it and their copies, and no others.** That's core/brush.stet, edges.stet and coverage.stet, and the turning of a mark in painter.stet.
 - **That a live stroke covers the same pixels as the whole stroke,** since that depends on what each covers.
-- That adding a point doesn't slow down as the stroke grows. The other times, and the history's memory, were only measured by hand.
+- That adding a point doesn't slow down as the stroke grows, and that a stamp's time hardly depends on the repeat's size. The other times, and the history's memory, were only measured by hand.
 - That each preset is the pattern that it's named for, and the words of the refusals.
 
-The tests compare marks, fills and sheets with a plain model that keeps every pixel and has its own blend (tests/model.tests). They use the presets and generated sets of up to seven moves, on repeats up to about 970 pixels wide. The marks include ones that are wider than the repeat, far from the origin, or of any radius. test/largest.stet also runs a built program at the package's limits, which tries the real vector instructions and several cores.
+The tests compare marks, fills, stamps and sheets with a plain model that keeps every pixel and has its own blend (tests/model.tests). They use the presets and generated sets of up to seven moves, on repeats up to about 970 pixels wide. The marks include ones that are wider than the repeat, far from the origin, or of any radius. test/largest.stet also runs a built program at the package's limits, which tries the real vector instructions and several cores.
 
-tests/history.tests plays generated mixes of marks, live strokes, undos, redos and budgets against a model that keeps whole pictures. tests/live.tests compares a live stroke with the whole one after each point. test/scribble.stet draws a live stroke of 20,000 points and 10,000 disks in a built program, and undoes and redoes them all.
+tests/history.tests plays generated mixes of marks, stamps, refused stamps, live strokes, undos, redos and budgets against a model that keeps whole pictures. tests/live.tests compares a live stroke with the whole one after each point. test/scribble.stet draws a live stroke of 20,000 points and 10,000 disks in a built program, and undoes and redoes them all. test/stamps.stet times a thousand stamps, and stamps the largest picture, which takes 4 GB.
