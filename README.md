@@ -163,20 +163,21 @@ This is proved for every symmetry, size and canvas. The claims are in symmetry.s
 - **A sheet shows the canvas.** `expand` and `expand_into` give each pixel its stored color, or clear beyond the pattern's edge. `expand_into` writes nothing else.
 - **A disk, a line or a stroke blends a pixel at most once.** Each pixel either stays as it was or has the paint laid over it once, even on a mirror line. That it paints the right pixels, or any at all, is only tested.
 - **A fill paints exactly its region** and that region's copies, once each.
-- **A stamp paints exactly the pixels under its picture and their copies,** once each, with the most opaque color that lands there, and the first of equals. So no pixel under the picture ends up more transparent than the picture is there.
-- **A stamp is refused exactly when its number of colors is wrong,** with both numbers, and that leaves the canvas, its live stroke and its history as they were.
+- **A stamp paints exactly the pixels under its picture and their copies,** once each. Where it overlaps its own copies, only one of its colors is painted: the most opaque, or in a tie the first in the picture. So a copy can hide a part of the picture, but never leaves it more transparent.
+- **A stamp is refused exactly when its number of colors is wrong,** and the refusal gives the number expected and the number found. It leaves the canvas, its live stroke and its history as they were.
 - **A live stroke blends a pixel at most once,** over all its points, and cancelling it gives back exactly the picture from before it. Adding a point and cancelling leave the history alone.
-- **Undo gives back exactly the picture from before its step, and redo the one from after it.** Neither skips a step, and each says truly whether it did anything. A mark or a finished live stroke is one step unless it changed nothing, and a new step discards the redos.
-- **The history's total cost is never over its budget.** That total is the number of stored pixels that each step changed, added up. Steps are forgotten only until it fits, and in the order that's given above.
-- **A blend is the textbook's "source over",** rounded to the nearest value, with a half going up. The vector code that marks use gives exactly the colors of `Color.over`.
+- **Undo gives back exactly the picture from before its step, and redo the one from after it.** Neither skips a step, and each says truly whether it did anything. A mark or a finished live stroke is one step unless it changed nothing, and a new step discards the redos. A step can only be undone until the budget makes the history forget it.
+- **The history's total cost is never over its budget.** That total is the number of stored pixels that each step changed, added up. Steps are forgotten only until it fits, first the oldest undos, and then the furthest redos.
+- **A blend is the textbook's "source over",** rounded to the nearest value, with a half going up. Every kind of mark blends exactly as `Color.over` does.
 - **A size is refused exactly when it can't work:** a side is out of range, a slide isn't a whole number of pixels, or a move needs a square. The size that's suggested works, none that works is nearer, and a tie goes to the larger.
-- **A saved patch is restored unchanged.** `from_patch` accepts the same sizes as `Canvas.new`, and just as many colors as a new canvas stores.
+- **A saved patch's colors are restored unchanged.** `from_patch` accepts the same sizes as `Canvas.new`, and just as many colors as a new canvas stores. It can't tell if they came from another symmetry or size, which would scramble the picture, so save those with the patch.
 - **`Symmetry.new` refuses moves only for a reason that's true,** and accepts none that slide off a layout's edge or turn a border on its side.
-- **These never panic,** unless memory runs out: `Symmetry.new`, `nearest_size`, `Canvas.new`, `from_patch`, `color_at`, `patch_index`, `fill`, `stamp`, `finish_stroke`, `cancel_stroke`, `undo`, `redo` and `set_history_budget`.
+- **These never panic on arguments that are in range,** unless memory runs out: `Symmetry.new`, `nearest_size`, `Canvas.new`, `from_patch`, `color_at`, `patch_index`, `fill`, `stamp`, `finish_stroke`, `cancel_stroke`, `undo`, `redo` and `set_history_budget`.
 - **These always come to an end:** `Symmetry.new`, `nearest_size`, `Canvas.new`, `from_patch`, `disk`, `line`, `stroke`, `fill`, `stamp`, `expand_into`, `begin_stroke`, `add_point`, `finish_stroke`, `cancel_stroke`, `undo`, `redo` and `set_history_budget`.
 
 Where the proofs stop:
 - They take "related" from core/tiling.stet, "region" from core/region.stet, a stamp's colors from `strongest` in core/stamp.stet, "works" from `supports` in core/moves.stet, "blend" from `is_blend` in core/color.stet and the history's rules from core/timeline.stet. Read those to see what's promised.
+- Any call panics if it's passed a coordinate, a radius, a picture's side or a budget that's out of range. So check a file's numbers first, as the example for stamps does.
 - Disks, lines, strokes, `begin_stroke`, `add_point` and sheets aren't proved never to panic. Some of their indexes and sums are checked at run time, so a bug there would panic.
 - `expand` itself isn't proved to end, though the copying of each of its parts is.
 - `expand_into` never allocates in this package's own native builds. The compiler doesn't check that again in your program, or for JavaScript.
@@ -184,7 +185,7 @@ Where the proofs stop:
 
 Only tested:
 - **That a disk, a line or a stroke covers the pixels under it and their copies, and no others.** That's core/brush.stet, edges.stet and coverage.stet, and the turning of a mark in painter.stet.
-- **That a live stroke covers the same pixels as the whole stroke,** since that depends on what each covers.
+- **That a live stroke covers the same pixels as the same stroke drawn whole.**
 - That adding a point doesn't slow down as the stroke grows, and that a stamp's time hardly depends on the repeat's size. The other times, and the history's memory, were only measured by hand.
 - That each preset is the pattern that it's named for, and the words of the refusals.
 
