@@ -36,3 +36,20 @@ The last review's three questions were settled by the ticket for live strokes. T
 1. **Is it right that a sticker across a mirror loses a part of itself?** This is the open question in NOTES.md. On an 8 × 1 `sidle`, four opaque colors `1234` stamped at x = 2 give `..1221..`, so a goldfish there has two tails and no head. On a `hop` that's 3 wide they give `123`. The app isn't told.
 2. **Should a picture's side that's out of range be refused, rather than panic?** Pictures come from files. With four colors, 32,768 × 1 is refused, but 32,769 × 1 or -1 × 1 ends the program, and any unsaved drawing with it. An app that checks with `PictureSide.of`, as the example does, is safe.
 3. **Should a saved patch say what it was saved from?** `from_patch` can only count the colors. The patch of a 4 × 2 `pm` with the rows `1221 3443` is accepted as a 4 × 2 `p2`, which shows `1234 4321`, and as a 2 × 4 `pm`. So an app that mixes up its settings gets a scrambled card and no error.
+
+## 2027-01-08: review of JavaScript and Wasm builds, hard fills and long use
+I found no bug in the package, at 879e728.
+
+### What I tried
+I looked where the last review didn't, from another project after `stet add`.
+- **JavaScript and Wasm,** by `stet run --js` and `--wasm`, and not in a browser. 20,000 random sessions of strokes, live strokes, cancels, fills, stamps, undos and redos matched a plain model on both, and gave a native build's checksum. Another 180,000 matched natively. They included `expand_into` with strides, into buffers with no pixel to spare. On all three, adding a point didn't slow down over 20,000 points.
+- **Fills that wind:** 210 of mazes, combs, meshes, diagonal bands and noise, on every preset at 4,096 × 4,096 and on five odd symmetries. Each matched a plain fill of the whole repeat, took under 0.5 s, and was undone exactly. A mesh on a 16,384-pixel `p1` took 2.7 s, and 580 MB beyond its 1 GB patch.
+- **Long use.** Three million mixed calls under a budget took no more memory than 100,000 did. Taps, cancels, changes of radius or budget, and tiny stamps and views took under 5 µs each, on repeats of 16 to 32,768.
+- **Saving and sharing.** Each preset came back the same from JSON, saved during a live stroke. Sixteen tasks each drew on a copy of one canvas, and expanded six million pixels correctly.
+- **Odd arguments:** the least and greatest Ints as sizes, and a symmetry of a million moves.
+- **Programs that don't use the new features.** bench/session.stet has the same checksums and memory as before live strokes (d816799), and the same time within the noise.
+- The demo's card looks right, and its PNG's checksums are valid.
+
+### For the owner to decide
+The last review's three questions are still open. This one is new.
+1. **Should README.md say that its sizes and times are for native builds, and point web apps to Wasm?** It gives 4 bytes and a bit for each stored pixel. As JavaScript, a disk, a fill and a stamp on an 8,192-pixel `p4m` took 619 MB, against 36 MB natively. At 32,768 the program ran out of memory, even as a release, while Wasm took 583 MB. A 1920 × 1080 view took 130 to 250 ms as JavaScript, and 10 to 20 ms as Wasm. The pixels were right, and the spec doesn't ask for a web build, so I don't count it as a bug.
