@@ -91,6 +91,13 @@ test "a refusal gives both numbers" {
   expect "{refusal}" == "the picture should have {expected} colors, but it has 4"
 }
 
+test "a picture with a side that's out of range is refused" {
+  (width, height) = each((32_769, 1), (1, 32_769), (-1, 1), (1, -1))
+  var canvas = canvas_with_history(:p1, 8, 8)
+  expect canvas.stamp(Point(0, 0), width, height, [black; 4]) fails _
+  expect canvas.patch() == [white; 64] and history_of(canvas) == (0, 0, 0)
+}
+
 test "where a stamp overlaps its copy, the most opaque color is blended once, or the first of equals" {
   (left, right, row) = each(
     (rose, rose, ".oo."),
