@@ -213,3 +213,25 @@ pub fn stamp_has_no_holes(
       or (canvas.seen_at(pixel.x, pixel.y) is some(seen) and seen.alpha >= picture[k].alpha),
   )
 }
+
+// A damaged file never costs an app its drawing, whatever numbers are in it, and a sound one is
+// never turned away. They're Ints here because a narrower parameter would panic in its caller,
+// where the claims of `stamp` don't reach.
+pub fn damaged_picture_loses_nothing(
+  take canvas: Canvas,
+  top_left: Point,
+  width: Int,
+  height: Int,
+  picture: [Color],
+) -> ProofOnly<Bool> {
+  claim never panics
+  claim result
+
+  spec before = canvas
+  spec is_sound = 0 <= width <= 32_768 and 0 <= height <= 32_768 and picture.size == width * height
+  canvas.stamp(top_left, width, height, picture) catch _ {
+    return proof_only(not is_sound and identical(canvas, before))
+  }
+
+  proof_only(is_sound)
+}
