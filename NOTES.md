@@ -13,7 +13,8 @@
 7. Undo gives back exactly the picture from before that step, and redo exactly the one from after it, in all four channels. Neither ever skips a step.
 8. A live stroke looks exactly like the same stroke drawn whole, so it tints each pixel once, even where it crosses itself, a mirror or its own copies.
 9. The history's total cost is never over its budget.
-10. A refused stamp leaves the canvas, its live stroke and its history as they were.
+10. A refused stamp, for either reason, leaves the canvas, its live stroke and its history as they were.
+11. No picture's width, height or number of colors ends the program. A stamp is refused exactly when a side is out of range or the number of colors is wrong, and the reason given is true.
 
 ## Other rules
 - A symmetry "that fits a square pixel grid" is any set of mirrors (upright, level or at 45°), half and quarter turns, glides, and slides by a fraction of the repeat. Turns of a third or a sixth don't map pixels to pixels, so they can't be asked for.

@@ -72,22 +72,21 @@ fn main() {
 
 Colors have 8-bit red, green, blue and alpha, and aren't premultiplied. Edges aren't antialiased. Beyond the edge of a border or a medallion, marks are cut off and a sheet is clear.
 
-A repeat's side, a radius and a picture's side can be up to 32,768, and a coordinate within ±16,777,216. Passing a radius, a picture's side or a coordinate that's out of range panics, so check outside input with `Radius.of(n)`, `PictureSide.of(n)` and `Coordinate.of(n)`. These panic too: a buffer that's too small for its area, a stride that's less than the area's width, and a number above 0xffffff in `Color.hex`, which takes its alpha separately.
+A repeat's side, a radius and a picture's side can be up to 32,768, and a coordinate within ±16,777,216. A side that's out of range is refused. Passing a radius or a coordinate that's out of range panics, so check outside input with `Radius.of(n)` and `Coordinate.of(n)`. These panic too: a buffer that's too small for its area, a stride that's less than the area's width, and a number above 0xffffff in `Color.hex`, which takes its alpha separately.
 
 ## Stamps
 ```stet
-import patterns/symmetry { Canvas, Color, PictureSide, Point, Preset, clear }
+import patterns/symmetry { Canvas, Color, Point, Preset, clear }
 
 fn main() {
   var canvas = Canvas(Preset.sidle.symmetry(), 8, 3, Color.hex(0xffffff))
 
-  // A goldfish with a soft tail, as it might come from a file.
+  // A goldfish with a soft tail, as it might come from a file. Its numbers needn't be checked.
   (gold, tail) = (Color.hex(0xf58a1f), Color.hex(0xf58a1f, alpha: 128))
-  (across, down, colors) = (3, 2, [tail, gold, clear, tail, gold, gold])
+  (width, height, colors) = (3, 2, [tail, gold, clear, tail, gold, gold])
 
-  width = PictureSide.of(across) else return
-  height = PictureSide.of(down) else return
   canvas.stamp(Point(0, 1), width, height, colors) catch refusal {
+    // With a width of -3: the picture is -3 x 2, but each side has to be from 0 to 32768 pixels
     // With a color missing: the picture should have 6 colors, but it has 5
     Console.print("{refusal}")
   }
@@ -100,7 +99,11 @@ The colors go a row at a time, as `expand` returns them. Each is laid over the p
 
 Where a stamp overlaps its own copies, as it does across a mirror, each pixel is still blended only once. It takes the most opaque of the colors that land on it, and of equally opaque ones, the first in the picture.
 
-If the number of colors isn't the width times the height, `stamp` fails with `WrongPictureSize { expected, found }`. That changes nothing, and a live stroke stays live.
+The width and the height can be any Ints. `stamp` refuses a damaged picture in one of two ways:
+- If either side is below 0 or above 32,768, it fails with `PictureSideOutOfRange { width, height }`, whatever the number of colors. Those are the sides as they were given.
+- Otherwise, if the number of colors isn't the width times the height, it fails with `WrongPictureSize { expected, found }`.
+
+A refusal changes nothing, and a live stroke stays live. To tell the two apart, write `match refusal { PictureSideOutOfRange(sides) => …; WrongPictureSize(counts) => … }`. To check a side sooner, such as before you decode a file's colors, use `PictureSide.of(n)`.
 
 ## Live strokes, undo and redo
 ```stet
@@ -164,7 +167,8 @@ This is proved for every symmetry, size and canvas. The claims are in symmetry.s
 - **A disk, a line or a stroke blends a pixel at most once.** Each pixel either stays as it was or has the paint laid over it once, even on a mirror line. That it paints the right pixels, or any at all, is only tested.
 - **A fill paints exactly its region** and that region's copies, once each.
 - **A stamp paints exactly the pixels under its picture and their copies,** once each. Where it overlaps its own copies, only one of its colors is painted: the most opaque, or in a tie the first in the picture. So a copy can hide a part of the picture, but never leaves it more transparent.
-- **A stamp is refused exactly when its number of colors is wrong,** and the refusal gives the number expected and the number found. It leaves the canvas, its live stroke and its history as they were.
+- **No picture's width, height or number of colors makes a stamp panic,** unless memory runs out.
+- **A stamp is refused exactly when a side is out of range or its number of colors is wrong.** If a side is out of range, the refusal says so and gives both sides. Otherwise it gives the number of colors expected and the number found. Either leaves the canvas, its live stroke and its history as they were.
 - **A live stroke blends a pixel at most once,** over all its points, and cancelling it gives back exactly the picture from before it. Adding a point and cancelling leave the history alone.
 - **Undo gives back exactly the picture from before its step, and redo the one from after it.** Neither skips a step, and each says truly whether it did anything. A mark or a finished live stroke is one step unless it changed nothing, and a new step discards the redos. A step can only be undone until the budget makes the history forget it.
 - **The history's total cost is never over its budget.** That total is the number of stored pixels that each step changed, added up. Steps are forgotten only until it fits, first the oldest undos, and then the furthest redos.
@@ -177,7 +181,7 @@ This is proved for every symmetry, size and canvas. The claims are in symmetry.s
 
 Where the proofs stop:
 - They take "related" from core/tiling.stet, "region" from core/region.stet, a stamp's colors from `strongest` in core/stamp.stet, "works" from `supports` in core/moves.stet, "blend" from `is_blend` in core/color.stet and the history's rules from core/timeline.stet. Read those to see what's promised.
-- Any call panics if it's passed a coordinate, a radius, a picture's side or a budget that's out of range. So check a file's numbers first, as the example for stamps does.
+- Any call panics if it's passed a coordinate, a radius or a budget that's out of range.
 - Disks, lines, strokes, `begin_stroke`, `add_point` and sheets aren't proved never to panic. Some of their indexes and sums are checked at run time, so a bug there would panic.
 - `expand` itself isn't proved to end, though the copying of each of its parts is.
 - `expand_into` never allocates in this package's own native builds. The compiler doesn't check that again in your program, or for JavaScript.

@@ -132,6 +132,15 @@ WrongPatchSize is Shown {
   }
 }
 
+// A picture has a side that isn't a `PictureSide`. These are both sides, as they were given.
+pub data PictureSideOutOfRange { width: Int, height: Int }
+
+PictureSideOutOfRange is Shown {
+  fn text(self) -> Text {
+    "the picture is {@width} x {@height}, but each side has to be from 0 to {max_side} pixels"
+  }
+}
+
 // A picture doesn't have as many colors as its width times its height.
 pub data WrongPictureSize { expected: Size, found: Size }
 
@@ -277,17 +286,18 @@ pub fn Canvas.fill(edit self, start: Point, paint: Color) {
 
 // Lays a picture over the pixels under it, and all their copies. Its colors go a row at a time.
 // Where it overlaps its own copies, a pixel takes just the most opaque color, and the first of
-// equals.
-pub fn Canvas.stamp(
-  edit self,
-  top_left: Point,
-  width: PictureSide,
-  height: PictureSide,
-  picture: [Color],
-) fails WrongPictureSize {
+// equals. The width, the height and the colors can come straight from a file.
+pub fn Canvas.stamp(edit self, top_left: Point, width: Int, height: Int, picture: [Color])
+    fails PictureSideOutOfRange | WrongPictureSize {
+  spec in_range = 0 <= width <= max_side and 0 <= height <= max_side
   claim terminates
   claim never panics
-  claim succeeds == (picture.size == width * height)
+  claim succeeds == (in_range and picture.size == width * height)
+  claim (fails PictureSideOutOfRange) == not in_range
+  claim if fails PictureSideOutOfRange(refusal) {
+    refusal.width == width and refusal.height == height
+  }
+
   claim if fails WrongPictureSize(refusal) {
     refusal.expected == width * height and refusal.found == picture.size
   }
@@ -300,6 +310,10 @@ pub fn Canvas.stamp(
         old @colors,
         @colors,
       )
+  }
+
+  if PictureSide.of(width) is none or PictureSide.of(height) is none {
+    fail PictureSideOutOfRange { width, height }
   }
 
   if picture.size != width * height {

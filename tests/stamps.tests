@@ -1,5 +1,8 @@
 import random
-import symmetry { Area, Canvas, Color, Point, Preset, WrongPictureSize, clear, max_coordinate }
+import symmetry {
+  Area, Canvas, Color, PictureSide, PictureSideOutOfRange, Point, Preset, WrongPictureSize, clear,
+  max_coordinate,
+}
 import ./drawing { Spot, black, pink, rose, sticker, white }
 import ./history { canvas_with_history, history_of }
 import ./model { Picture }
@@ -91,11 +94,68 @@ test "a refusal gives both numbers" {
   expect "{refusal}" == "the picture should have {expected} colors, but it has 4"
 }
 
+fn expect_refused_for_sides(width: Int, height: Int, count: Size) {
+  var canvas = canvas_with_history(:p1, 8, 8)
+  picture = List.filled(count, black)
+  expect canvas.stamp(Point(0, 0), width, height, picture) fails PictureSideOutOfRange(refusal)
+    and (refusal.width, refusal.height) == (width, height)
+  expect canvas.patch() == [white; 64] and history_of(canvas) == (0, 0, 0)
+}
+
 test "a picture with a side that's out of range is refused" {
   (width, height) = each((32_769, 1), (1, 32_769), (-1, 1), (1, -1))
-  var canvas = canvas_with_history(:p1, 8, 8)
-  expect canvas.stamp(Point(0, 0), width, height, [black; 4]) fails _
+  expect_refused_for_sides(width, height, 4)
+}
+
+test "even if it has as many colors as its width times its height" {
+  (width, height) = each((-2, -2), (32_769, 1), (0, 32_769), (-1, 0))
+  expect_refused_for_sides(width, height, width * height)
+}
+
+test "and even if that product would overflow" {
+  (least, greatest) = (Int.min_value(), Int.max_value())
+  expect_refused_for_sides(1 << 32, 1 << 32, 0)
+  expect_refused_for_sides(each(least, greatest), each(least, greatest), 0)
+}
+
+test "a refusal's words give its reason and its numbers" {
+  (width, height, words) = each(
+    (32_769, 1, "the picture is 32769 x 1, but each side has to be from 0 to 32768 pixels"),
+    (1, -1, "the picture is 1 x -1, but each side has to be from 0 to 32768 pixels"),
+    (32_768, 1, "the picture should have 32768 colors, but it has 4"),
+    (32_768, 32_768, "the picture should have 1073741824 colors, but it has 4"),
+  )
+
+  var canvas = canvas_with_history(:p1, 8, 8), shown = ""
+  canvas.stamp(Point(0, 0), width, height, [black; 4]) catch refusal { shown = "{refusal}" }
+  expect shown == words
   expect canvas.patch() == [white; 64] and history_of(canvas) == (0, 0, 0)
+}
+
+test "the longest side is accepted, and an app can check it first" {
+  width = PictureSide.of(32_768) else panic("it's in range")
+  var canvas = canvas_with_history(:p1, 8, 8)
+  canvas.stamp(Point(0, 0), width, 0, [])
+  expect history_of(canvas) == (0, 0, 0)
+  canvas.stamp(Point(0, 0), width, 1, List.filled(width, black))
+  expect drawn(canvas) == "########" + " ........".repeat(7) and history_of(canvas) == (1, 0, 8)
+}
+
+test "a stamp that's refused for its sides keeps a live stroke, and what can be redone" {
+  var canvas = canvas_with_history(:p1, 10, 10)
+  canvas.disk(Point(5, 5), 0, black)
+  expect canvas.undo() and history_of(canvas) == (0, 1, 1)
+  canvas.begin_stroke(Point(0, 0), 0, black)
+  canvas.add_point(Point(2, 0))
+  expect canvas.stamp(Point(0, 0), -1, 1, [black; 4]) fails PictureSideOutOfRange { .. }
+  expect history_of(canvas) == (0, 1, 1)
+
+  canvas.add_point(Point(4, 0))
+  expect drawn(canvas) == "#####....." + " ..........".repeat(9)
+  canvas.cancel_stroke()
+  expect canvas.patch() == [white; 100]
+  expect canvas.redo() and canvas.color_at(Point(5, 5)) == black
+  expect canvas.patch().count(pixel => pixel == white) == 99
 }
 
 test "where a stamp overlaps its copy, the most opaque color is blended once, or the first of equals" {
