@@ -1,4 +1,4 @@
-import symmetry { Area, Canvas, Color, Point, Preset, WrongPictureSize }
+import symmetry { Area, Canvas, Color, PictureSideOutOfRange, Point, Preset, WrongPictureSize }
 import ./drawing { Mark, Paint, Small, Spot, black, pink, point_at, rose, rows_of, sticker, white }
 import ./model { Picture, Session }
 import ./setups { Recipe, Setup }
@@ -83,6 +83,7 @@ type Count = right | off_by(Nudge)
 type Action =
   | draw(Mark)
   | stamp(Spot, Small, Small, Count, u64)
+  | stamp_any_sides(Spot, Int, Int, Small, u64)
   | undo
   | redo
   | set_budget(Limit)
@@ -121,11 +122,10 @@ fn act_on_both(edit canvas: Canvas, edit session: Session, action: Action) {
     :stamp(spot, width, height, count, seed) => {
       extra = if count is :off_by(nudge) { nudge } else { 0 }
       paints = sticker(max(width * height + extra, 0), seed)
-      if session.stamp(point_at(spot), width, height, paints) {
-        canvas.stamp(point_at(spot), width, height, paints)
-      } else {
-        expect canvas.stamp(point_at(spot), width, height, paints) fails WrongPictureSize { .. }
-      }
+      stamp_both(edit canvas, edit session, point_at(spot), width, height, paints)
+    }
+    :stamp_any_sides(spot, width, height, count, seed) => {
+      stamp_both(edit canvas, edit session, point_at(spot), width, height, sticker(count, seed))
     }
     :begin(start, radius, paint) => {
       canvas.begin_stroke(point_at(start), radius, paint.color())
@@ -150,6 +150,32 @@ fn act_on_both(edit canvas: Canvas, edit session: Session, action: Action) {
       session.set_budget(limit.budget(session.cost()))
     }
   }
+}
+
+fn stamp_both(
+  edit canvas: Canvas,
+  edit session: Session,
+  top_left: Point,
+  width: Int,
+  height: Int,
+  paints: [Color],
+) {
+  verdict = session.stamp(top_left, width, height, paints)
+  canvas.stamp(top_left, width, height, paints) catch refusal {
+    match refusal {
+      PictureSideOutOfRange(sides) => {
+        expect verdict == :bad_sides and (sides.width, sides.height) == (width, height)
+      }
+      WrongPictureSize(counts) => {
+        expect verdict == :bad_count
+          and (counts.expected, counts.found) == (width * height, paints.size)
+      }
+    }
+
+    return
+  }
+
+  expect verdict == :stamped
 }
 
 // It ends by going through every step that's left, in both directions.

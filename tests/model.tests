@@ -220,14 +220,22 @@ pub fn Session.fill(edit self, x: Int, y: Int, paint: Color) {
   @add_step(before)
 }
 
-// Returns false if it's refused.
-pub fn Session.stamp(edit self, top_left: Point, width: Int, height: Int, paints: [Color]) -> Bool {
-  if paints.size != width * height { return false }
+pub type Verdict = stamped | bad_sides | bad_count
+
+pub fn Session.stamp(
+  edit self,
+  top_left: Point,
+  width: Int,
+  height: Int,
+  paints: [Color],
+) -> Verdict {
+  if min(width, height) < 0 or max(width, height) > 32_768 { return :bad_sides }
+  if paints.size != width * height { return :bad_count }
   @finish()
   before = copy @picture.pixels
   @picture.stamp(top_left, width, paints)
   @add_step(before)
-  true
+  :stamped
 }
 
 pub fn Session.begin(edit self, start: Point, radius: Int, paint: Color) {
