@@ -1,7 +1,7 @@
 # Notes
 
 ## Open questions
-- **Which color shows where a stamp overlaps its own copies?** On a mirror or a turn's center, or in a repeat that's smaller than the picture, several of the picture's pixels land on pixels that have to match. The ticket doesn't say what happens, and rule 3 rules out blending them all. We paint just the most opaque, so that a sticker's clear corners and soft edges never cut a hole in its copy. Of equally opaque ones, we paint the first in the picture's reading order.
+None.
 
 ## Rules that must always hold
 1. Pixels that the symmetry relates are exactly equal, on every sheet and after any drawing.
@@ -15,6 +15,7 @@
 9. The history's total cost is never over its budget.
 10. A refused stamp, for either reason, leaves the canvas, its live stroke and its history as they were.
 11. No picture's width, height or number of colors ends the program. A stamp is refused exactly when a side is out of range or the number of colors is wrong, and the reason given is true.
+12. Where a stamp overlaps its own copies, the most opaque color is painted, and of equals the first in the picture.
 
 ## Other rules
 - A symmetry "that fits a square pixel grid" is any set of mirrors (upright, level or at 45°), half and quarter turns, glides, and slides by a fraction of the repeat. Turns of a third or a sixth don't map pixels to pixels, so they can't be asked for.
