@@ -4,6 +4,8 @@ A Stet package for drawing patterns. It repeats every mark through a chosen set 
 
 Add it to a program with `stet add PATH/TO/THIS/FOLDER patterns/symmetry`. That program's first `stet prove` also proves what the package's inner functions ask of each other, which takes under a minute.
 
+The times and the memory figures here are for native builds, unless they say otherwise. **A web app should choose Wasm,** and not JavaScript: see [On the web](#on-the-web).
+
 ```stet
 import patterns/symmetry { Area, Canvas, Color, Point, Preset }
 
@@ -138,11 +140,13 @@ With no live stroke, adding, finishing and cancelling do nothing, since touches 
 
 Each disk, line, stroke, fill, stamp or finished live stroke is one step, and its cost is the number of stored pixels whose color it changed. One that changes none is no step, and leaves the history alone. A new step discards all that could be redone. Whenever the total is over the budget, whole steps are forgotten until it fits: first those that can be undone, oldest first, and then those that can be redone, furthest first. So a mark that alone costs more than the budget is still drawn, and leaves no history. A new or restored canvas has no steps and a budget of 0, which is history off. A saved patch holds no history.
 
-**What a budget comes to.** The history takes 8 bytes for each unit of cost, and 30 to 110 for each step, whatever the patch's size. With the allocator's rounding, a budget of 10,000,000 that's full of ordinary marks is about 95 MB. The worst case is a history of one-pixel steps, at up to 120 bytes for each unit of the budget.
+**What a budget comes to.** In a native build, the history takes 8 bytes for each unit of cost, and 30 to 110 for each step, whatever the patch's size. With the allocator's rounding, a budget of 10,000,000 that's full of ordinary marks is about 95 MB. The worst case is a history of one-pixel steps, at up to 120 bytes for each unit of the budget.
 
 While a mark is being drawn, it takes up to 24 bytes more for each pixel that it has changed, until it's over the budget. A live stroke takes that whatever the budget is, so that it can be cancelled. The first one also adds a bit for each stored pixel to the canvas's scratch space.
 
 ## Speed
+This section's figures are all for native builds.
+
 A canvas takes 4 bytes and a bit for each stored pixel, one or two hundred bytes for each row of its repeat, and some scratch space once it's drawn on. The package also has a 256 KB table for blending. A mark's time grows with its area, and not with its number of copies. A stroke that goes back over the same place can pay for each pass. These times are from bench/main.stet, for `p4m` on one core of a Xeon server.
 
 | Side of the repeat | Create | A disk of radius 8 | Fill it all | `expand_into` 8192 × 8192 |
@@ -158,6 +162,28 @@ bench/session.stet plays a drawing app's long session with each of seven pattern
 Those times are with history off. With it on, on the 4,096 repeat, a disk of radius 8 takes about 2 µs and undoing it 1 µs, and filling it all takes 4 ms and undoing that 3 ms. Adding a point to a live stroke of radius 8, up to 10 pixels from the last, takes under 1 µs.
 
 A stamp takes about 10 ns for each pixel of its picture, so one of 64 × 64 takes 45 µs, and the largest about 15 s. A canvas's first stamp also adds a byte for each stored pixel to its scratch space, which can take a few milliseconds, once.
+
+## On the web
+Choose Wasm. A JavaScript build draws the same pixels, but takes far more memory and time, and runs out of memory on the largest repeats.
+
+bench/builds.stet draws a disk, a fill of the background and a 64 × 64 stamp on a `p4m`, and then expands four 1920 × 1080 views. These figures are from five runs of each release build on an EPYC server. Wasm and JavaScript ran in Node, whose own memory is counted. No browser was measured.
+
+| Side of the repeat | Build | Peak memory | The fill | The first view | A later view |
+|-|-|-|-|-|-|
+| 1,024 | Native | 11 MB | under 0.1 ms | 1 ms | 0.2 to 0.5 ms |
+| 1,024 | Wasm | 90 MB | 0.6 ms | 4 ms | 0.7 to 1.3 ms |
+| 1,024 | JavaScript | 270 to 650 MB | 30 ms | 140 to 230 ms | 50 to 110 ms |
+| 8,192 | Native | 44 MB | 1 ms | 1 to 5 ms | 0.4 to 0.7 ms |
+| 8,192 | Wasm | 120 MB | 3 ms | 5 ms | 0.8 to 2 ms |
+| 8,192 | JavaScript | 1,200 MB | 500 ms | 140 to 210 ms | 75 to 190 ms |
+| 32,768 | Native | 550 MB | 20 ms | 4 to 5 ms | 0.3 to 0.6 ms |
+| 32,768 | Wasm | 620 MB | 40 ms | 5 ms | 0.8 to 2 ms |
+
+At 32,768, JavaScript ran out of memory.
+
+To time one, run `stet run bench/builds.stet --release --wasm -- 8192`, or the same with `--js`, or with neither for native. Without `--release`, a view at 8,192 took 4 to 5 ms natively, 7 to 15 ms as Wasm and 120 to 180 ms as JavaScript.
+
+To use Wasm, keep the canvas in a module of your own, and mark the functions that draw on it `export`. For a JavaScript app, build that module with `--lib wasm`. A Stet page is JavaScript by default, so name the module in its `site.Config { wasm: […] }`, and hold the canvas in a private field of a `unique` type, so that each call doesn't copy it (`stet doc BROWSER.wasm`).
 
 ## What's proved, and what's tested
 This is proved for every symmetry, size and canvas. The claims are in symmetry.stet and proved.stet.
@@ -195,4 +221,4 @@ Only tested:
 
 The tests compare marks, fills, stamps and sheets with a plain model that keeps every pixel and has its own blend (tests/model.tests). They use the presets and generated sets of up to seven moves, on repeats up to about 970 pixels wide. The marks include ones that are wider than the repeat, far from the origin, or of any radius. test/largest.stet also runs a built program at the package's limits, which tries the real vector instructions and several cores.
 
-tests/history.tests plays generated mixes of marks, stamps, refused stamps, live strokes, undos, redos and budgets against a model that keeps whole pictures. tests/live.tests compares a live stroke with the whole one after each point. test/scribble.stet draws a live stroke of 20,000 points and 10,000 disks in a built program, and undoes and redoes them all. test/stamps.stet times a thousand stamps, and stamps the largest picture, which takes 4 GB.
+tests/history.tests plays generated mixes of marks, stamps, stamps with any Ints as their sides or the wrong number of colors, live strokes, undos, redos and budgets against a model that keeps whole pictures. tests/live.tests compares a live stroke with the whole one after each point. test/scribble.stet draws a live stroke of 20,000 points and 10,000 disks in a built program, and undoes and redoes them all. test/stamps.stet times a thousand stamps, and stamps the largest picture, which takes 4 GB.
