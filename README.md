@@ -159,7 +159,7 @@ Just setting a sheet of that size to one color with `fill` takes about 45 ms.
 
 bench/session.stet plays a drawing app's long session with each of seven patterns: `stet build bench/session.stet -o tmp/session && tmp/session`. Its 91,000 marks and fills take about 0.6 s in all. A 1920 × 1080 view takes 0.45 to 0.9 ms, and just setting that many pixels takes 0.45.
 
-Those times are with history off. With it on, on the 4,096 repeat, a disk of radius 8 takes about 2 µs and undoing it 1 µs, and filling it all takes 4 ms and undoing that 3 ms. Adding a point to a live stroke of radius 8, up to 10 pixels from the last, takes under 1 µs.
+A program that doesn't use live strokes, history or stamps doesn't pay for them, in time or in memory. The times above are with history off. With it on, on the 4,096 repeat, a disk of radius 8 takes about 2 µs and undoing it 1 µs, and filling it all takes 4 ms and undoing that 3 ms. Adding a point to a live stroke of radius 8, up to 10 pixels from the last, takes under 1 µs.
 
 A stamp takes about 10 ns for each pixel of its picture, so one of 64 × 64 takes 45 µs, and the largest about 15 s. A canvas's first stamp also adds a byte for each stored pixel to its scratch space, which can take a few milliseconds, once.
 
