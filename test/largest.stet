@@ -2,15 +2,8 @@
 // symmetry's moves leave the expanded pixels as they are.
 
 import symmetry { Area, Canvas, Color, Point, Preset, max_coordinate, max_side }
-
-const white = Color.hex(0xffffff)
-const black = Color.hex(0x000000)
-const rose = Color.hex(0xff0000, 128)
-const pink = Color.hex(0xff7f7f)
-
-fn check(is_true: Bool, what: Str) {
-  if not is_true { panic("it isn't so that {what}") }
-}
+import ../tests/palette { black, pink, rose, white }
+import ./checks { check }
 
 fn largest_repeat() {
   var canvas = Canvas(Preset.p4m.symmetry(), max_side, max_side, white)

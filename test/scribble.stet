@@ -2,14 +2,10 @@
 
 import random { Rng }
 import symmetry { Canvas, Color, Point, Preset }
+import ../tests/palette { rose, white }
+import ./checks { check }
 
 const side = 4096
-const white = Color.hex(0xffffff)
-const rose = Color.hex(0xff0000, 128)
-
-fn check(is_true: Bool, what: Str) {
-  if not is_true { panic("it isn't so that {what}") }
-}
 
 fn blank_canvas() -> Canvas { Canvas(Preset.p4m.symmetry(), side, side, white) }
 

@@ -1,17 +1,10 @@
 // Times many small stamps, and stamps the largest pictures. The very largest takes 4 GB.
 
 import symmetry { Area, Canvas, Color, Point, Preset, max_coordinate, max_side }
-
-const white = Color.hex(0xffffff)
-const black = Color.hex(0x000000)
-const rose = Color.hex(0xff0000, 128)
-const pink = Color.hex(0xff7f7f)
+import ../tests/palette { black, pink, rose, white }
+import ./checks { check }
 
 const sticker: List<Color> = List.filled_by(64 * 64, at => Color.hex(u32(at * 977)))
-
-fn check(is_true: Bool, what: Str) {
-  if not is_true { panic("it isn't so that {what}") }
-}
 
 // The best of several tries is taken, since the machine may be busy.
 fn time_thousand_stamps(edit canvas: Canvas) -> Duration {

@@ -2,53 +2,26 @@ import random
 import symmetry {
   Area, Canvas, Color, Fraction, Point, Preset, Radius, Symmetry, max_coordinate, max_side,
 }
+import ./canvases { is_all, rows_of }
 import ./model { Picture }
+import ./palette { black, pink, rose, white }
 import ./setups { Recipe, Setup }
-
-pub const white = Color.hex(0xffffff)
-pub const black = Color.hex(0x000000)
-pub const rose = Color.hex(0xff0000, 128)
-
-// Rose, laid once over white.
-pub const pink = Color.hex(0xff7f7f)
-
-pub fn rows_of(canvas: Canvas, width: Int, height: Int) -> List<Text> {
-  pixels = canvas.expand(Area { width, height })
-  pixels.chunks(width).map(row => row.map(symbol_for).join(""))
-}
-
-fn symbol_for(pixel: Color) -> Text {
-  if pixel == white {
-    "."
-  } else if pixel == black {
-    "#"
-  } else if pixel == pink {
-    "o"
-  } else {
-    "?"
-  }
-}
 
 test "one mark is turned four ways, and repeated" {
   var canvas = Canvas(Preset.p4.symmetry(), 5, 5, white)
   canvas.line(Point(0, 0), Point(1, 0), 0, black)
-  expect rows_of(canvas, 10, 5) == [
-    "##..###..#",
-    "....#....#",
-    "..........",
-    "#....#....",
-    "#..###..##",
-  ]
+  expect rows_of(canvas, Area { width: 10, height: 5 })
+    == [
+      "##..###..#",
+      "....#....#",
+      "..........",
+      "#....#....",
+      "#..###..##",
+    ].join(" ")
 }
 
-// Returns the rows of a repeat with a dot that's on no mirror, so that each of its copies shows.
-fn copies_of_dot(preset: Preset, width: Int, height: Int) -> Text {
-  var canvas = Canvas(preset.symmetry(), width, height, white)
-  canvas.disk(Point(1, 0), 0, black)
-  rows_of(canvas, width, height).join(" ")
-}
-
-// The dots are the footprints that Conway named them for.
+// The dot is on no mirror, so each of its copies shows. They're the footprints that Conway named
+// the borders for.
 test "each border is the one that it's named for" {
   (preset, rows) = each(
     (Preset.hop, ".#...... ........"),
@@ -61,7 +34,9 @@ test "each border is the one that it's named for" {
   )
 
   expect preset.symmetry().layout == :border
-  expect copies_of_dot(preset, 8, 2) == rows
+  var canvas = Canvas(preset.symmetry(), 8, 2, white)
+  canvas.disk(Point(1, 0), 0, black)
+  expect rows_of(canvas) == rows
 }
 
 test "and so is each medallion" {
@@ -75,13 +50,15 @@ test "and so is each medallion" {
   )
 
   expect preset.symmetry().layout == :medallion
-  expect copies_of_dot(preset, 4, 4) == rows
+  var canvas = Canvas(preset.symmetry(), 4, 4, white)
+  canvas.disk(Point(1, 0), 0, black)
+  expect rows_of(canvas) == rows
 }
 
 test "a translucent disk on a mirror line is blended once" {
   var canvas = Canvas(Preset.d1.symmetry(), 7, 5, white)
   canvas.disk(Point(3, 2), 2, rose)
-  expect rows_of(canvas, 7, 5) == ["..ooo..", ".ooooo.", ".ooooo.", ".ooooo.", "..ooo.."]
+  expect rows_of(canvas) == "..ooo.. .ooooo. .ooooo. .ooooo. ..ooo.."
 }
 
 test "a translucent stroke is blended once where it crosses mirrors, its copies and itself" {
@@ -102,21 +79,20 @@ test "a stroke with no points, or beyond a medallion's edge, changes nothing" {
   canvas.stroke([], 5, black)
   canvas.disk(Point(-3, 4), 2, black)
   canvas.line(Point(0, -max_coordinate), Point(0, -1), 0, black)
-  expect canvas.patch().all(pixel => pixel == white)
+  expect is_all(canvas, white)
 }
 
 test "the largest disk covers a small repeat once" {
   var canvas = Canvas(Preset.p4g.symmetry(), 10, 10, white)
   canvas.disk(Point(max_coordinate, -max_coordinate), max_side, rose)
-  expect canvas.patch().all(pixel => pixel == pink)
+  expect is_all(canvas, pink)
 }
 
 test "a fill stays inside an outline that only its mirror images close" {
   var canvas = Canvas(Preset.pmm.symmetry(), 7, 7, white)
   canvas.line(Point(3, 0), Point(0, 3), 0, black)
   canvas.fill(Point(4, 4), rose)
-  expect rows_of(canvas, 7, 7)
-    == ["...#...", "..#o#..", ".#ooo#.", "#ooooo#", ".#ooo#.", "..#o#..", "...#..."]
+  expect rows_of(canvas) == "...#... ..#o#.. .#ooo#. #ooooo# .#ooo#. ..#o#.. ...#..."
 }
 
 test "a fill leaves the patch by one edge, and comes back in by another" {
@@ -126,7 +102,7 @@ test "a fill leaves the patch by one edge, and comes back in by another" {
   canvas.disk(Point(0, 1), 0, black)
   canvas.disk(Point(2, 1), 0, black)
   canvas.fill(Point(2, 0), rose)
-  expect rows_of(canvas, 6, 3) == [".#oo#.", "######", "o#..#o"]
+  expect rows_of(canvas) == ".#oo#. ###### o#..#o"
 }
 
 test "a fill wraps around a wallpaper's repeat, but not around a border's edge" {
@@ -134,14 +110,14 @@ test "a fill wraps around a wallpaper's repeat, but not around a border's edge" 
   var canvas = Canvas(preset.symmetry(), 2, 3, white)
   canvas.line(Point(0, 1), Point(1, 1), 0, black)
   canvas.fill(Point(0, 0), rose)
-  expect rows_of(canvas, 2, 3) == ["oo", "##", bottom]
+  expect rows_of(canvas) == "oo ## {bottom}"
 }
 
 test "a fill that changes no color, or starts beyond the edge, does nothing" {
   var canvas = Canvas(Preset.d4.symmetry(), 9, 9, white)
   canvas.fill(Point(0, 0), each(white, symmetry.clear, Color.hex(0xfefefe, 1)))
   canvas.fill(Point(9, 0), black)
-  expect canvas.patch().all(pixel => pixel == white)
+  expect is_all(canvas, white)
 }
 
 type Near = Int where -25 <= it <= 25

@@ -1,17 +1,9 @@
 import symmetry { Area, Canvas, Color, PictureSideOutOfRange, Point, Preset, WrongPictureSize }
-import ./drawing { Mark, Paint, Small, Spot, black, pink, point_at, rose, rows_of, sticker, white }
+import ./canvases { canvas_with_history, history_of, is_all, rows_of }
+import ./drawing { Mark, Paint, Small, Spot, point_at, sticker }
 import ./model { Picture, Session }
+import ./palette { black, pink, rose, white }
 import ./setups { Recipe, Setup }
-
-pub fn canvas_with_history(preset: Preset, width: Int, height: Int, budget: Size = 1000) -> Canvas {
-  var canvas = Canvas(preset.symmetry(), width, height, white)
-  canvas.set_history_budget(budget)
-  canvas
-}
-
-pub fn history_of(canvas: Canvas) -> (Int, Int, Int) {
-  (canvas.undo_count(), canvas.redo_count(), canvas.history_cost())
-}
 
 test "a step costs the pixels that it changed, and a mark that changes none is no step" {
   var canvas = canvas_with_history(:p1, 10, 10)
@@ -35,7 +27,7 @@ test "the oldest step is forgotten, and a mark that's over the budget leaves no 
   var canvas = three_lines(10)
   expect history_of(canvas) == (2, 0, 10)
   expect canvas.undo() and canvas.undo() and not canvas.undo()
-  expect rows_of(canvas, 10, 3) == ["#####.....", "..........", ".........."]
+  expect rows_of(canvas, Area { width: 10, height: 3 }) == "#####..... .......... .........."
   canvas.fill(Point(5, 5), rose)
   expect canvas.patch().count(pixel => pixel == pink) == 95 and history_of(canvas) == (0, 0, 0)
 }
@@ -46,7 +38,7 @@ test "a lower budget forgets undos before redos, and the furthest redo first" {
   canvas.set_history_budget(9)
   expect history_of(canvas) == (0, 1, 5)
   expect canvas.redo() and not canvas.redo()
-  expect rows_of(canvas, 10, 3) == ["#####.....", "#####.....", ".........."]
+  expect rows_of(canvas, Area { width: 10, height: 3 }) == "#####..... #####..... .........."
 }
 
 test "a new or a restored canvas has no steps, and history is off" {
@@ -68,9 +60,9 @@ test "a huge mark is undone if it just fits the budget, and is drawn in full if 
   budget = each(size / 2, size - 1, size)
   var canvas = canvas_with_history(:p1, 601, 601, budget)
   canvas.disk(Point(0, 0), 500, paint)
-  expect canvas.patch().all(pixel => pixel == expected)
+  expect is_all(canvas, expected)
   expect canvas.undo() == (budget == size)
-  expect canvas.patch().all(pixel => pixel == if budget == size { white } else { expected })
+  expect is_all(canvas, if budget == size { white } else { expected })
 }
 
 // A budget is often given as what the history costs now, give or take a little.

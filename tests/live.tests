@@ -1,19 +1,18 @@
 import random
 import symmetry { Area, Canvas, Color, Point, Preset, Radius, clear }
-import ./drawing { Paint, Small, Spot, black, pink, point_at, rose, rows_of, sweeps, white }
-import ./history { canvas_with_history, history_of }
+import ./canvases { canvas_with_history, history_of, is_all, rows_of }
+import ./drawing { Paint, Small, Spot, point_at, sweeps }
+import ./palette { black, rose, white }
 import ./setups { Recipe, Setup }
 
-fn is_all(canvas: Canvas, color: Color) -> Bool { canvas.patch().all(pixel => pixel == color) }
-
 test "a live stroke tints a pixel once and is one step, and a cancelled one leaves no trace" {
-  lined: List<Text> = ["........", ".oooooo.", "........"]
+  lined = "........ .oooooo. ........"
   var canvas = canvas_with_history(:sidle, 8, 3)
   canvas.begin_stroke(Point(1, 1), 0, rose)
-  expect rows_of(canvas, 8, 3) == ["........", ".o....o.", "........"]
+  expect rows_of(canvas) == "........ .o....o. ........"
   for x in [3, 6, 1] {
     canvas.add_point(Point(x, 1))
-    expect rows_of(canvas, 8, 3) == lined and history_of(canvas) == (0, 0, 0)
+    expect rows_of(canvas) == lined and history_of(canvas) == (0, 0, 0)
   }
 
   canvas.finish_stroke()
@@ -26,7 +25,7 @@ test "a live stroke tints a pixel once and is one step, and a cancelled one leav
   canvas.cancel_stroke()
   canvas.add_point(Point(3, 0))
   expect is_all(canvas, white) and history_of(canvas) == (0, 1, 3)
-  expect canvas.redo() and rows_of(canvas, 8, 3) == lined
+  expect canvas.redo() and rows_of(canvas) == lined
 }
 
 test "a fill finishes the live stroke first" {
@@ -34,7 +33,7 @@ test "a fill finishes the live stroke first" {
   canvas.begin_stroke(Point(4, 1), 0, black)
   canvas.add_point(Point(1, 4))
   canvas.fill(Point(4, 4), rose)
-  diamond: List<Text> = [
+  diamond = [
     ".........",
     "....#....",
     "...#o#...",
@@ -44,9 +43,9 @@ test "a fill finishes the live stroke first" {
     "...#o#...",
     "....#....",
     ".........",
-  ]
-  expect rows_of(canvas, 9, 9) == diamond and history_of(canvas) == (2, 0, 10)
-  expect canvas.undo() and rows_of(canvas, 9, 9) == diamond.map(row => row.replace("o", "."))
+  ].join(" ")
+  expect rows_of(canvas) == diamond and history_of(canvas) == (2, 0, 10)
+  expect canvas.undo() and rows_of(canvas) == diamond.replace("o", ".")
 }
 
 test "so does an undo, which gives back all four channels of a clear pixel" {
@@ -81,7 +80,8 @@ test "a live stroke outlasts a change of budget, and is held to the one at its f
   canvas.add_point(Point(2, 0))
   canvas.set_history_budget(last)
   canvas.add_point(Point(4, 0))
-  expect rows_of(canvas, 10, 1) == ["#####....."] and history_of(canvas) == (0, 0, 0)
+  expect rows_of(canvas, Area { width: 10, height: 1 }) == "#####....."
+    and history_of(canvas) == (0, 0, 0)
   expect canvas.undo() == (last == 5) and is_all(canvas, white) == (last == 5)
 }
 

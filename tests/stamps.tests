@@ -3,54 +3,40 @@ import symmetry {
   Area, Canvas, Color, PictureSide, PictureSideOutOfRange, Point, Preset, WrongPictureSize, clear,
   max_coordinate,
 }
-import ./drawing { Spot, black, pink, rose, sticker, white }
-import ./history { canvas_with_history, history_of }
+import ./canvases { canvas_with_history, history_of, rows_of }
+import ./drawing { Spot, sticker }
 import ./model { Picture }
+import ./palette { black, blue, green, red, rose, white }
 import ./setups { Recipe, Setup }
 
-const red = Color.hex(0xff0000)
-const green = Color.hex(0x00ff00)
-const blue = Color.hex(0x0000ff)
 const flag: List<Color> = [red, green, blue, rose]
-
-// Returns the rows of one repeat, with a space between them.
-fn drawn(canvas: Canvas) -> Text {
-  size = canvas.repeat_size()
-  pixels = canvas.expand(Area { width: size.width, height: size.height })
-  pixels.chunks(size.width).map(row => row.map(symbol_for).join("")).join(" ")
-}
-
-fn symbol_for(pixel: Color) -> Text {
-  at = [white, black, pink, red, green, blue].find(pixel) else return "?"
-  ".#oRGB"[at..at + 1]
-}
 
 test "a stamp is mirrored, and is one step" {
   var canvas = canvas_with_history(:sidle, 8, 3)
   canvas.stamp(Point(1, 0), 2, 2, flag)
-  expect drawn(canvas) == ".RG..GR. .Bo..oB. ........" and history_of(canvas) == (1, 0, 4)
-  expect canvas.undo() and drawn(canvas) == "........ ........ ........"
-  expect canvas.redo() and drawn(canvas) == ".RG..GR. .Bo..oB. ........"
+  expect rows_of(canvas) == ".RG..GR. .Bo..oB. ........" and history_of(canvas) == (1, 0, 4)
+  expect canvas.undo() and rows_of(canvas) == "........ ........ ........"
+  expect canvas.redo() and rows_of(canvas) == ".RG..GR. .Bo..oB. ........"
 }
 
 test "a stamp is turned" {
   var canvas = canvas_with_history(:p4, 6, 6)
   canvas.stamp(Point(0, 0), 2, 2, flag)
-  expect drawn(canvas) == "RG..BR Bo..oG ...... ...... Go..oB RB..GR"
+  expect rows_of(canvas) == "RG..BR Bo..oG ...... ...... Go..oB RB..GR"
 }
 
 test "a stamp carries on past an edge where the layout repeats" {
   var canvas = canvas_with_history(:p1, 4, 4)
   canvas.stamp(each(Point(3, 3), Point(-1, -1), Point(16_777_215, -16_777_213)), 2, 2, flag)
-  expect drawn(canvas) == "o..B .... .... G..R"
+  expect rows_of(canvas) == "o..B .... .... G..R"
 }
 
 test "a stamp is cut off at an edge where it doesn't" {
   var medallion = canvas_with_history(:c1, 4, 4), border = canvas_with_history(:hop, 4, 4)
   medallion.stamp(Point(-1, 3), 2, 2, flag)
-  expect drawn(medallion) == ".... .... .... G..." and history_of(medallion) == (1, 0, 1)
+  expect rows_of(medallion) == ".... .... .... G..." and history_of(medallion) == (1, 0, 1)
   border.stamp(Point(3, -1), 2, 2, flag)
-  expect drawn(border) == "o..B .... .... ...." and history_of(border) == (1, 0, 2)
+  expect rows_of(border) == "o..B .... .... ...." and history_of(border) == (1, 0, 2)
 }
 
 test "a clear pixel changes nothing, and neither does a picture with no pixels" {
@@ -69,13 +55,14 @@ test "a refused stamp leaves a live stroke live, and any other finishes it first
   canvas.begin_stroke(Point(0, 0), 0, black)
   canvas.add_point(Point(2, 0))
   expect canvas.stamp(Point(0, 0), 2, 2, flag[..3]) fails WrongPictureSize { expected: 4, found: 3 }
-  expect drawn(canvas) == "###......." + " ..........".repeat(9) and history_of(canvas) == (0, 0, 0)
+  expect rows_of(canvas) == "###......." + " ..........".repeat(9)
+    and history_of(canvas) == (0, 0, 0)
 
   canvas.add_point(Point(4, 0))
   canvas.stamp(Point(0, 0), 2, 2, flag)
-  expect drawn(canvas) == "RG###..... Bo........" + " ..........".repeat(8)
+  expect rows_of(canvas) == "RG###..... Bo........" + " ..........".repeat(8)
   expect history_of(canvas) == (2, 0, 9)
-  expect canvas.undo() and drawn(canvas) == "#####....." + " ..........".repeat(9)
+  expect canvas.undo() and rows_of(canvas) == "#####....." + " ..........".repeat(9)
 }
 
 test "even a picture with no pixels finishes a live stroke" {
@@ -83,7 +70,7 @@ test "even a picture with no pixels finishes a live stroke" {
   canvas.begin_stroke(Point(0, 0), 0, black)
   canvas.stamp(Point(0, 0), 5, 0, [])
   canvas.cancel_stroke()
-  expect drawn(canvas) == "#.." and history_of(canvas) == (1, 0, 1)
+  expect rows_of(canvas) == "#.." and history_of(canvas) == (1, 0, 1)
 }
 
 test "a refusal gives both numbers" {
@@ -138,7 +125,7 @@ test "the longest side is accepted, and an app can check it first" {
   canvas.stamp(Point(0, 0), width, 0, [])
   expect history_of(canvas) == (0, 0, 0)
   canvas.stamp(Point(0, 0), width, 1, List.filled(width, black))
-  expect drawn(canvas) == "########" + " ........".repeat(7) and history_of(canvas) == (1, 0, 8)
+  expect rows_of(canvas) == "########" + " ........".repeat(7) and history_of(canvas) == (1, 0, 8)
 }
 
 test "a stamp that's refused for its sides keeps a live stroke, and what can be redone" {
@@ -151,7 +138,7 @@ test "a stamp that's refused for its sides keeps a live stroke, and what can be 
   expect history_of(canvas) == (0, 1, 1)
 
   canvas.add_point(Point(4, 0))
-  expect drawn(canvas) == "#####....." + " ..........".repeat(9)
+  expect rows_of(canvas) == "#####....." + " ..........".repeat(9)
   canvas.cancel_stroke()
   expect canvas.patch() == [white; 100]
   expect canvas.redo() and canvas.color_at(Point(5, 5)) == black
@@ -172,8 +159,8 @@ test "where a stamp overlaps its copy, the most opaque color is blended once, or
 
   var canvas = canvas_with_history(:sidle, 4, 1)
   canvas.stamp(Point(1, 0), 2, 1, [left, right])
-  expect drawn(canvas) == row
-  expect canvas.undo() == (row != "....") and drawn(canvas) == "...."
+  expect rows_of(canvas) == row
+  expect canvas.undo() == (row != "....") and rows_of(canvas) == "...."
 }
 
 test "a second stamp is laid over the first, however faint it is" {
