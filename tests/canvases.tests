@@ -1,12 +1,17 @@
-// Makes canvases for the tests that are worked by hand, and reads back what they hold.
+// Makes canvases for the tests, and reads back what they hold.
 
 import symmetry { Area, Canvas, Color, Preset, clear }
 import ./palette { black, blue, green, pink, red, white }
+import ./setups { Setup }
 
 pub fn canvas_with_history(preset: Preset, width: Int, height: Int, budget: Size = 1000) -> Canvas {
   var canvas = Canvas(preset.symmetry(), width, height, white)
   canvas.set_history_budget(budget)
   canvas
+}
+
+pub fn patch_size(setup: Setup) -> Size {
+  Canvas(setup.symmetry, setup.width, setup.height).patch().size
 }
 
 // Returns how many steps can be undone, how many redone, and their total cost.

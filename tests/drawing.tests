@@ -2,8 +2,9 @@ import random
 import symmetry {
   Area, Canvas, Color, Fraction, Point, Preset, Radius, Symmetry, max_coordinate, max_side,
 }
-import ./canvases { is_all, rows_of }
-import ./model { Picture }
+import ./canvases { is_all, patch_size, rows_of }
+import ./marks { Mark, Paint, Small, Spot, sweeps }
+import ./pair { Pair }
 import ./palette { black, pink, rose, white }
 import ./setups { Recipe, Setup }
 
@@ -120,64 +121,9 @@ test "a fill that changes no color, or starts beyond the edge, does nothing" {
   expect is_all(canvas, white)
 }
 
-type Near = Int where -25 <= it <= 25
-pub type Small = Int where 0 <= it <= 7
-pub type Spot = (Near, Near)
-pub type Paint = ink | wash | any_color(Color)
-
-pub type Mark =
-  | disk(Spot, Small, Paint)
-  | line(Spot, Spot, Small, Paint)
-  | stroke(List<Spot>, Small, Paint)
-  | fill(Spot, Paint)
-
-pub fn point_at(spot: Spot) -> Point { Point(spot.0, spot.1) }
-
-pub fn Paint.color(self) -> Color {
-  match self {
-    :ink => black
-    :wash => rose
-    :any_color(color) => color
-  }
-}
-
-// Returns a picture's colors. Many are clear or opaque, and many others are equally translucent.
-pub fn sticker(size: Size, seed: u64) -> List<Color> {
-  var rng = random.new(seed)
-  List.filled_by(size, _ => {
-    alpha = [0, 0, 128, 128, 255, rng.below(256), rng.below(256)][rng.below(7)]
-    Color.hex(u32(rng.below(1 << 24)), u8(alpha))
-  })
-}
-
-fn draw_on_both(edit canvas: Canvas, edit picture: Picture, mark: Mark) {
-  match mark {
-    :disk(center, radius, paint) => {
-      canvas.disk(point_at(center), radius, paint.color())
-      picture.stroke([point_at(center)], radius, paint.color())
-    }
-    :line(from, to, radius, paint) => {
-      canvas.line(point_at(from), point_at(to), radius, paint.color())
-      picture.stroke([point_at(from), point_at(to)], radius, paint.color())
-    }
-    :stroke(spots, radius, paint) => {
-      canvas.stroke(spots.map(point_at), radius, paint.color())
-      picture.stroke(spots.map(point_at), radius, paint.color())
-    }
-    :fill(start, paint) => {
-      canvas.fill(point_at(start), paint.color())
-      picture.fill(start.0, start.1, paint.color())
-    }
-  }
-}
-
 fn expect_drawing_like_model(setup: Setup, background: Color, marks: [Mark]) {
-  var canvas = Canvas(setup.symmetry, setup.width, setup.height, background)
-  var picture = Picture(setup.symmetry, setup.width, setup.height, _ => background)
-  for mark in marks {
-    draw_on_both(edit canvas, edit picture, mark)
-    expect canvas.expand(Area { width: setup.width, height: setup.height }) == picture.pixels
-  }
+  var pair = Pair(setup, background)
+  for mark in marks { pair.draw(mark) }
 }
 
 test "any marks come out as they do in the model" (
@@ -191,16 +137,13 @@ test "any marks come out as they do in the model" (
 // Generated repeats are small, so their runs seldom fill a word of the coverage or a vector.
 test "so do wide marks in a large repeat" {
   setup = Setup { symmetry: each(Preset.all).symmetry(), width: 150, height: 150 }
-  var canvas = Canvas(setup.symmetry, 150, 150, white)
-  var picture = Picture(setup.symmetry, 150, 150, _ => white)
+  var pair = Pair(setup, white)
   for (points, radius, paint) in [
     ([Point(-30, 10), Point(170, 31), Point(60, 160)], 3, black),
     ([Point(70, 20), Point(72, 21), Point(69, 24)], 45, rose),
     ([Point(0, 0), Point(5, 0), Point(149, 140)], 80, Color.hex(0x2080c0, 77)),
   ] {
-    canvas.stroke(points, radius, paint)
-    picture.stroke(points, radius, paint)
-    expect canvas.expand(Area { width: 150, height: 150 }) == picture.pixels
+    pair.stroke(points, radius, paint)
   }
 }
 
@@ -217,32 +160,17 @@ test "and a wide stroke that wavers" {
     height: 300,
   }
 
-  var canvas = Canvas(setup.symmetry, 300, 300, white)
-  var picture = Picture(setup.symmetry, 300, 300, _ => white)
+  var pair = Pair(setup, white)
   for (y, paint) in [(40, black), (170, rose)] {
     points = [Point(-20, y), Point(250, y + 1), Point(-5, y - 1), Point(270, y + 2), Point(0, y)]
-    canvas.stroke(points, 4, paint)
-    picture.stroke(points, 4, paint)
-    expect canvas.expand(Area { width: 300, height: 300 }) == picture.pixels
+    pair.stroke(points, 4, paint)
   }
-}
-
-// Returns a stroke that sweeps to and fro over a few rows, or over a few columns, which a turn
-// makes into rows. Each sweep may meet the last, lie inside it, or wrap around the repeat.
-pub fn sweeps(edit rng: random.Rng, setup: Setup) -> List<Point> {
-  is_level = rng.chance(0.7)
-  (x, y) = (rng.between(-20, setup.width + 20), rng.between(-3, setup.height + 3))
-  List.filled_by(rng.between(2, 6), _ => {
-    (long, short) = (rng.between(-setup.width / 2 - 150, setup.width / 2 + 150), rng.between(-2, 2))
-    if is_level { Point(x + long, y + short) } else { Point(x + short, y + long) }
-  })
 }
 
 test "and wide marks in any wide repeat" (recipe: Recipe, background: Color, seed: u64) {
   set_time_limit(120s)
   setup = recipe.wide_setup()
-  var canvas = Canvas(setup.symmetry, setup.width, setup.height, background), rng = random.new(seed)
-  var picture = Picture(setup.symmetry, setup.width, setup.height, _ => background)
+  var pair = Pair(setup, background), rng = random.new(seed)
   for turn in 0..4 {
     paint = Color.hex(u32(rng.below(1 << 24)), if rng.chance(0.4) { 255 } else { 90 })
     path = sweeps(edit rng, setup)
@@ -252,18 +180,8 @@ test "and wide marks in any wide repeat" (recipe: Recipe, background: Color, see
       (path[..], rng.below(5))
     }
 
-    canvas.stroke(points, radius, paint)
-    picture.stroke(points, radius, paint)
-    expect canvas.expand(Area { width: setup.width, height: setup.height }) == picture.pixels
+    pair.stroke(points, radius, paint)
   }
-}
-
-fn expect_stroke_like_model(setup: Setup, points: [Point], radius: Radius, paint: Color) {
-  var canvas = Canvas(setup.symmetry, setup.width, setup.height, white)
-  var picture = Picture(setup.symmetry, setup.width, setup.height, _ => white)
-  canvas.stroke(points, radius, paint)
-  picture.stroke(points, radius, paint)
-  expect canvas.expand(Area { width: setup.width, height: setup.height }) == picture.pixels
 }
 
 fn clamped_point(x: Int, y: Int) -> Point {
@@ -278,7 +196,8 @@ test "and a stroke anywhere on the plane" (
   paint: Paint,
 ) {
   points = spots.map(((x, y)) => clamped_point(near.x + x, near.y + y))
-  expect_stroke_like_model(recipe.large_setup(), points, radius, paint.color())
+  var pair = Pair(recipe.large_setup(), white)
+  pair.stroke(points, radius, paint.color())
 }
 
 test "and the edge of a huge one, where it crosses a medallion" (radius: Radius, seed: u64) {
@@ -294,14 +213,15 @@ test "and the edge of a huge one, where it crosses a medallion" (radius: Radius,
     clamped_point(x.to_int_clamped() + side / 4, y.to_int_clamped() + side / 4)
   })
 
-  setup = Setup { symmetry: preset.symmetry(), width: side, height: side }
-  expect_stroke_like_model(setup, points, radius, each(black, rose))
+  var pair = Pair(Setup { symmetry: preset.symmetry(), width: side, height: side }, white)
+  pair.stroke(points, radius, each(black, rose))
 }
 
 // The brush works on 1,024 rows at a time, and the cell's rows wrap around within a strip.
 test "and a thin line across many repeats" (recipe: Recipe, x: i8, height: u16, paint: Paint) {
   points = [Point(3, -700), Point(x / 4, height / 32), Point(-2, height / 64)]
-  expect_stroke_like_model(recipe.large_setup(), points, 0, paint.color())
+  var pair = Pair(recipe.large_setup(), white)
+  pair.stroke(points, 0, paint.color())
 }
 
 // This is bench/session.stet, made small enough for the model.
@@ -318,14 +238,13 @@ test "and a drawing app's session" {
   )
 
   background = each(white, symmetry.clear)
-  var canvas = Canvas(preset.symmetry(), width, height, background), rng = random.new(width)
-  var picture = Picture(preset.symmetry(), width, height, _ => background)
+  var pair = Pair(Setup { symmetry: preset.symmetry(), width, height }, background)
+  var rng = random.new(width)
   for turn in 0..24 {
     var at = Point(rng.below(width), rng.below(height))
     paint = Color.hex(u32(rng.below(1 << 24)), if rng.chance(0.5) { 255 } else { 90 })
     if turn % 4 == 0 {
-      canvas.fill(at, paint)
-      picture.fill(at.x, at.y, paint)
+      pair.fill(at, paint)
     } else {
       // These are a freehand stroke, a line and a disk.
       (count, step, largest) = [(30, 3, 12), (2, width / 2, 8), (1, 0, 40)][turn % 4 - 1]
@@ -335,11 +254,8 @@ test "and a drawing app's session" {
       })
 
       radius = rng.between(0, largest)
-      canvas.stroke(points, radius, paint)
-      picture.stroke(points, radius, paint)
+      pair.stroke(points, radius, paint)
     }
-
-    expect canvas.expand(Area { width, height }) == picture.pixels
   }
 }
 
@@ -359,15 +275,13 @@ test "a turn that slides by thousands of repeats draws as one that doesn't" {
 // With about a third of the pixels as walls, regions wind far, and split at each kind of edge.
 fn expect_maze_like_model(setup: Setup, seed: u64, wall_percent: Int) {
   var rng = random.new(seed)
-  count = Canvas(setup.symmetry, setup.width, setup.height).patch().size
-  maze = List.filled_by(count, _ => if rng.below(100) < wall_percent { black } else { white })
-  var canvas = Canvas.from_patch(setup.symmetry, setup.width, setup.height, maze)
-  var picture = Picture(setup.symmetry, setup.width, setup.height, class => maze[class])
+  maze = List.filled_by(patch_size(setup), _ => {
+    if rng.below(100) < wall_percent { black } else { white }
+  })
+
+  var pair = Pair.from_patch(setup, maze)
   for _ in 0..4 {
-    (x, y) = (rng.below(setup.width), rng.below(setup.height))
-    canvas.fill(Point(x, y), rose)
-    picture.fill(x, y, rose)
-    expect canvas.expand(Area { width: setup.width, height: setup.height }) == picture.pixels
+    pair.fill(Point(rng.below(setup.width), rng.below(setup.height)), rose)
   }
 }
 

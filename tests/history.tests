@@ -1,7 +1,7 @@
-import symmetry { Area, Canvas, Color, PictureSideOutOfRange, Point, Preset, WrongPictureSize }
+import symmetry { Area, Canvas, Color, Point, Preset }
 import ./canvases { canvas_with_history, history_of, is_all, rows_of }
-import ./drawing { Mark, Paint, Small, Spot, point_at, sticker }
-import ./model { Picture, Session }
+import ./marks { Mark, Paint, Small, Spot, point_at, sticker }
+import ./pair { Pair }
 import ./palette { black, pink, rose, white }
 import ./setups { Recipe, Setup }
 
@@ -93,100 +93,50 @@ fn Limit.budget(self, cost: Int) -> Int {
   }
 }
 
-fn act_on_both(edit canvas: Canvas, edit session: Session, action: Action) {
+fn Pair.act(edit self, action: Action) {
   match action {
-    :draw(:disk(center, radius, paint)) => {
-      canvas.disk(point_at(center), radius, paint.color())
-      session.stroke([point_at(center)], radius, paint.color())
-    }
-    :draw(:line(from, to, radius, paint)) => {
-      canvas.line(point_at(from), point_at(to), radius, paint.color())
-      session.stroke([point_at(from), point_at(to)], radius, paint.color())
-    }
-    :draw(:stroke(spots, radius, paint)) => {
-      canvas.stroke(spots.map(point_at), radius, paint.color())
-      session.stroke(spots.map(point_at), radius, paint.color())
-    }
-    :draw(:fill(start, paint)) => {
-      canvas.fill(point_at(start), paint.color())
-      session.fill(start.0, start.1, paint.color())
-    }
+    :draw(mark) => @draw(mark)
     :stamp(spot, width, height, count, seed) => {
       extra = if count is :off_by(nudge) { nudge } else { 0 }
-      paints = sticker(max(width * height + extra, 0), seed)
-      stamp_both(edit canvas, edit session, point_at(spot), width, height, paints)
+      @stamp(point_at(spot), width, height, sticker(max(width * height + extra, 0), seed))
     }
     :stamp_any_sides(spot, width, height, count, seed) => {
-      stamp_both(edit canvas, edit session, point_at(spot), width, height, sticker(count, seed))
+      @stamp(point_at(spot), width, height, sticker(count, seed))
     }
     :begin(start, radius, paint) => {
-      canvas.begin_stroke(point_at(start), radius, paint.color())
-      session.begin(point_at(start), radius, paint.color())
+      @canvas.begin_stroke(point_at(start), radius, paint.color())
+      @session.begin(point_at(start), radius, paint.color())
     }
     :add(spot) => {
-      canvas.add_point(point_at(spot))
-      session.add(point_at(spot))
+      @canvas.add_point(point_at(spot))
+      @session.add(point_at(spot))
     }
     :finish => {
-      canvas.finish_stroke()
-      session.finish()
+      @canvas.finish_stroke()
+      @session.finish()
     }
     :cancel => {
-      canvas.cancel_stroke()
-      session.live = none
+      @canvas.cancel_stroke()
+      @session.live = none
     }
-    :undo => expect canvas.undo() == session.undo()
-    :redo => expect canvas.redo() == session.redo()
+    :undo => expect @canvas.undo() == @session.undo()
+    :redo => expect @canvas.redo() == @session.redo()
     :set_budget(limit) => {
-      canvas.set_history_budget(limit.budget(session.cost()))
-      session.set_budget(limit.budget(session.cost()))
+      @canvas.set_history_budget(limit.budget(@session.cost()))
+      @session.set_budget(limit.budget(@session.cost()))
     }
   }
-}
 
-fn stamp_both(
-  edit canvas: Canvas,
-  edit session: Session,
-  top_left: Point,
-  width: Int,
-  height: Int,
-  paints: [Color],
-) {
-  verdict = session.stamp(top_left, width, height, paints)
-  canvas.stamp(top_left, width, height, paints) catch refusal {
-    match refusal {
-      PictureSideOutOfRange(sides) => {
-        expect verdict == :bad_sides and (sides.width, sides.height) == (width, height)
-      }
-      WrongPictureSize(counts) => {
-        expect verdict == :bad_count
-          and (counts.expected, counts.found) == (width * height, paints.size)
-      }
-    }
-
-    return
-  }
-
-  expect verdict == :stamped
+  // A mark has been compared already, but the other actions haven't.
+  @expect_alike()
 }
 
 // It ends by going through every step that's left, in both directions.
 fn expect_session_like_model(setup: Setup, background: Color, actions: [Action]) {
-  var canvas = Canvas(setup.symmetry, setup.width, setup.height, background)
-  var session = Session {
-    picture: Picture(setup.symmetry, setup.width, setup.height, _ => background),
-  }
-
-  for action in actions { expect_action_like_model(edit canvas, edit session, action) }
-  for _ in 0..=session.undos.size { expect_action_like_model(edit canvas, edit session, :undo) }
-  for _ in 0..=session.redos.size { expect_action_like_model(edit canvas, edit session, :redo) }
-}
-
-fn expect_action_like_model(edit canvas: Canvas, edit session: Session, action: Action) {
-  act_on_both(edit canvas, edit session, action)
-  Picture { width, height, pixels, .. } = session.shown()
-  expect canvas.expand(Area { width, height }) == pixels
-  expect history_of(canvas) == (session.undos.size, session.redos.size, session.cost())
+  var pair = Pair(setup, background)
+  for action in actions { pair.act(action) }
+  for _ in 0..=pair.session.undos.size { pair.act(:undo) }
+  for _ in 0..=pair.session.redos.size { pair.act(:redo) }
 }
 
 test "any marks, live strokes, undos, redos and budgets come out as they do in the model" (

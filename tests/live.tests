@@ -1,7 +1,7 @@
 import random
 import symmetry { Area, Canvas, Color, Point, Preset, Radius, clear }
-import ./canvases { canvas_with_history, history_of, is_all, rows_of }
-import ./drawing { Paint, Small, Spot, point_at, sweeps }
+import ./canvases { canvas_with_history, history_of, is_all, patch_size, rows_of }
+import ./marks { Paint, Small, Spot, point_at, sweeps }
 import ./palette { black, rose, white }
 import ./setups { Recipe, Setup }
 
@@ -88,11 +88,10 @@ test "a live stroke outlasts a change of budget, and is held to the one at its f
 // History is off. The stroke is drawn twice, so that the second shows anything that the first left.
 fn expect_live_like_whole(setup: Setup, points: [Point], radius: Radius, paint: Color, seed: u64) {
   var rng = random.new(seed)
-  size = Canvas(setup.symmetry, setup.width, setup.height).patch().size
 
   // The paint leaves some of these as they are.
   below = [white, clear, rose, Color { ..paint, alpha: 255 }]
-  colors = List.filled_by(size, _ => below[rng.below(below.size)])
+  colors = List.filled_by(patch_size(setup), _ => below[rng.below(below.size)])
   blank = Canvas.from_patch(setup.symmetry, setup.width, setup.height, colors)
   var canvas = copy blank
   for _ in 0..2 {

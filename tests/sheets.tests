@@ -1,18 +1,18 @@
 import symmetry { Area, Canvas, Color, Point, Preset, UnworkableSize, WrongPatchSize, clear }
-import ./model { Picture }
+import ./canvases { patch_size }
+import ./pair { Pair }
 import ./setups { Recipe, Setup }
 
 fn numbered(n: Int) -> Color { Color.hex(u32(n)) }
 
-// Returns a canvas whose stored pixels all differ.
-fn numbered_canvas(setup: Setup) -> Canvas {
-  count = Canvas(setup.symmetry, setup.width, setup.height).patch().size
-  Canvas.from_patch(setup.symmetry, setup.width, setup.height, List.filled_by(count, numbered))
+// Returns a canvas whose stored pixels all differ, and its model.
+fn numbered_pair(setup: Setup) -> Pair {
+  Pair.from_patch(setup, List.filled_by(patch_size(setup), numbered))
 }
 
 fn expect_sheet_like_model(setup: Setup, area: Area) {
-  canvas = numbered_canvas(setup)
-  picture = Picture(setup.symmetry, setup.width, setup.height, numbered)
+  pair = numbered_pair(setup)
+  (canvas, picture) = (pair.canvas, pair.session.picture)
   pixels = canvas.expand(area)
   expect pixels.size == area.width * area.height
   for at, pixel in pixels {
@@ -64,13 +64,13 @@ test "so is a patch for an unworkable size, though it has the colors for the nea
 }
 
 test "a stepping border, worked by hand" {
-  canvas = numbered_canvas(Setup { symmetry: Preset.step.symmetry(), width: 4, height: 2 })
+  canvas = numbered_pair(Setup { symmetry: Preset.step.symmetry(), width: 4, height: 2 }).canvas
   expect canvas.expand(Area { x: -1, width: 6, height: 3 })
     == [3, 0, 1, 2, 3, 0, 1, 2, 3, 0, 1, 2].map(numbered) + List.filled(6, clear)
 }
 
 test "expanding into a larger picture leaves the rest of it alone" {
-  canvas = numbered_canvas(Setup { symmetry: Preset.pm.symmetry(), width: 3, height: 2 })
+  canvas = numbered_pair(Setup { symmetry: Preset.pm.symmetry(), width: 3, height: 2 }).canvas
   var picture = List.filled(9, numbered(9))
   canvas.expand_into(Area { width: 3, height: 2 }, edit picture[1..], 5)
   expect picture == [9, 0, 1, 0, 9, 9, 2, 3, 2].map(numbered)

@@ -4,8 +4,8 @@ import symmetry {
   max_coordinate,
 }
 import ./canvases { canvas_with_history, history_of, rows_of }
-import ./drawing { Spot, sticker }
-import ./model { Picture }
+import ./marks { Spot, sticker }
+import ./pair { Pair }
 import ./palette { black, blue, green, red, rose, white }
 import ./setups { Recipe, Setup }
 
@@ -170,16 +170,13 @@ test "a second stamp is laid over the first, however faint it is" {
 }
 
 fn expect_stamps_like_model(setup: Setup, background: Color, seed: u64) {
-  Setup { symmetry: pattern, width, height } = setup
-  var canvas = Canvas(pattern, width, height, background), rng = random.new(seed)
-  var picture = Picture(pattern, width, height, _ => background)
+  Setup { width, height, .. } = setup
+  var pair = Pair(setup, background), rng = random.new(seed)
   for _ in 0..4 {
     (across, down) = (rng.below(2 * width + 3), rng.below(2 * height + 3))
     top_left = Point(rng.between(-across, width), rng.between(-down, height))
     paints = sticker(across * down, u64(rng.below(1 << 32)))
-    canvas.stamp(top_left, across, down, paints)
-    picture.stamp(top_left, across, paints)
-    expect canvas.expand(Area { width, height }) == picture.pixels
+    pair.stamp(top_left, across, down, paints)
   }
 }
 
@@ -201,14 +198,10 @@ test "and anywhere on the plane, even if they reach beyond the largest coordinat
   anywhere: Point,
   seed: u64,
 ) {
-  Setup { symmetry: pattern, width, height } = recipe.setup()
-  var canvas = Canvas(pattern, width, height, white)
-  var picture = Picture(pattern, width, height, _ => white)
+  var pair = Pair(recipe.setup(), white)
   far = max_coordinate
   for top_left in [anywhere, Point(far, far), Point(-far, -far), Point(far, 0), Point(0, far)] {
-    canvas.stamp(top_left, 7, 5, sticker(35, seed))
-    picture.stamp(top_left, 7, sticker(35, seed))
-    expect canvas.expand(Area { width, height }) == picture.pixels
+    pair.stamp(top_left, 7, 5, sticker(35, seed))
   }
 }
 
