@@ -86,7 +86,7 @@ test "every short step has exact edges" {
   }
 }
 
-test "so has a wandering chain" (seed: u64, radius: u8) {
+test "a wandering chain has exact edges" (seed: u64, radius: u8) {
   var rng = random.new(seed), at = Point(0, 0)
   path = List.filled_by(12, _ => {
     at = Point(at.x + rng.between(-9, 9), at.y + rng.below(5))
@@ -112,7 +112,7 @@ test "a line of any size has exact edges" (from: Point, to: Point, radius: Radiu
   expect_exact_line(from, to, radius)
 }
 
-test "so does one from corner to corner of the plane" {
+test "a line from corner to corner of the plane has exact edges" {
   edge = max_coordinate
   to = Point(each(edge, edge - 1, -edge), each(edge, 3, -edge))
   expect_exact_line(Point(-edge, -edge), to, each(0, max_side))

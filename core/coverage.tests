@@ -26,7 +26,7 @@ test "any two pieces of a row cover their union, whether they meet, nest or wrap
   }
 }
 
-test "so do more, and one mark's pieces are forgotten by the next" (
+test "many pieces of a row cover their union, and one mark's are forgotten by the next" (
   marks: List<List<(Start, Length)>>,
 ) {
   folding = Folding(Preset.p1.symmetry(), 9, 1)

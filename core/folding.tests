@@ -51,7 +51,7 @@ fn moves_in_steps_of(parts: Side) -> List<Move> {
   all
 }
 
-test "they do for every pair of moves by halves, thirds or quarters" {
+test "indexes are the model's for every pair of moves by halves, thirds or quarters" {
   (parts, side) = each((2, 10), (3, 9), (4, 8))
   all = moves_in_steps_of(parts)
   for i, first in all {
@@ -62,13 +62,13 @@ test "they do for every pair of moves by halves, thirds or quarters" {
 }
 
 // Such a lattice can have a long, thin cell, which cuts the patch into many pieces.
-test "and for a quarter turn on every leaning lattice of thirteenths" {
+test "indexes are the model's for a quarter turn on every leaning lattice of thirteenths" {
   slide = each(moves_in_steps_of(13).filter(move => move is :slide(_, _)))
   expect_indexes_like_model(Symmetry(:wallpaper, [:quarter_turn, slide]), 39, 39)
 }
 
 // Only a long column is found a trapezoid at a time.
-test "and in a large repeat that's turned or mirrored on its diagonal" {
+test "indexes are the model's in a large repeat that's turned or mirrored on its diagonal" {
   turn: Move = each(:quarter_turn, :mirror(:diagonal), :mirror(:antidiagonal))
   (parts, side) = each((2, 62), (3, 63), (5, 125))
   for at, move in moves_in_steps_of(parts) {

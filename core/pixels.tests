@@ -34,7 +34,7 @@ fn painted(row: [Color], start: Int, end: Int) -> List<Color> {
   List.filled_by(row.size, at => if start <= at < end { paint } else { row[at] })
 }
 
-test "a copy of any length, forward and reversed" {
+test "a row of any length is copied forward, copied reversed and set to one color" {
   row = List.filled_by(each(0..70), i => Color.hex(u32(i) * 0x010203, u8(i)))
   var out = List.filled(row.size, base)
   copy_reversed(row, edit out)

@@ -7,7 +7,7 @@ test "there are twelve wallpapers and seven borders" {
   expect Preset.all.count(preset => preset.symmetry().layout == :border) == 7
 }
 
-test "the presets that need a square or an even side" {
+test "a preset needs a square or an even side just when its moves do" {
   expect names_where(symmetry => symmetry.size_rule.is_square) == "p4 p4m p4g c4 d4"
   expect names_where(symmetry => symmetry.size_rule.width_step == 2)
     == "pg cm pmg pgg cmm p4g step spinning_sidle"

@@ -36,7 +36,7 @@ test "each pixel that's added is tinted once, and one mark's are forgotten by th
   }
 }
 
-test "that holds whether or not there are too many groups to list" {
+test "each pixel is tinted once, whether or not there are too many groups to list" {
   var stencil = Stencil(200_003), rng = random.new(1)
   for count in [100, 9000, 100] {
     expect_tinted_once(edit stencil, any_ranges(edit rng, count, 40, stencil.size))
@@ -44,7 +44,7 @@ test "that holds whether or not there are too many groups to list" {
 }
 
 // It then has more groups than its list has room for, so they're tinted in several batches.
-test "and when a mark covers nearly all of a large patch" {
+test "each pixel is tinted once when a mark covers nearly all of a large patch" {
   var stencil = Stencil(400_003)
   expect_tinted_once(edit stencil, [
     Range { start: 5, size: 399_990 },

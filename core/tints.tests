@@ -14,7 +14,7 @@ test "tinting a row is blending each of its pixels" (
 }
 
 // Each pair of alphas has its own share, and the widest gaps between channels magnify its error.
-test "so it is for every pair of alphas" {
+test "a tint is the model's blend for every pair of alphas" {
   below = List.filled_by(256, alpha => Color.hex(0x00ff80, u8(alpha)))
   for alpha in 1..256 {
     paint = Color.hex(0xff0081, u8(alpha))

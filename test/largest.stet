@@ -44,7 +44,7 @@ fn longest_line() {
     is_on_line = (x - 100).abs() <= 3 or (x - 411).abs() <= 3
     expected = if is_on_line { pink } else { white }
     check(canvas.color_at(Point(x, 7)) == expected, "a long, thin line is blended once")
-    check(canvas.color_at(Point(7, x)) == expected, "so is its turned copy")
+    check(canvas.color_at(Point(7, x)) == expected, "its turned copy is blended once")
   }
 }
 

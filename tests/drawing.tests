@@ -40,7 +40,7 @@ test "each border is the one that it's named for" {
   expect rows_of(canvas) == rows
 }
 
-test "and so is each medallion" {
+test "each medallion is the one that it's named for" {
   (preset, rows) = each(
     (Preset.c1, ".#.. .... .... ...."),
     (Preset.c2, ".#.. .... .... ..#."),
@@ -135,7 +135,7 @@ test "any marks come out as they do in the model" (
 }
 
 // Generated repeats are small, so their runs seldom fill a word of the coverage or a vector.
-test "so do wide marks in a large repeat" {
+test "wide marks in a large repeat of each preset come out as they do in the model" {
   setup = Setup { symmetry: each(Preset.all).symmetry(), width: 150, height: 150 }
   var pair = Pair(setup, white)
   for (points, radius, paint) in [
@@ -148,11 +148,14 @@ test "so do wide marks in a large repeat" {
 }
 
 // Opaque paint skips the stencil in a large patch, and only a large mark has wide rows.
-test "and marks that cross the edges of any large repeat" (recipe: Recipe, marks: [Mark; 3]) {
+test "marks that cross the edges of any large repeat come out as they do in the model" (
+  recipe: Recipe,
+  marks: [Mark; 3],
+) {
   expect_drawing_like_model(recipe.large_setup(), white, marks)
 }
 
-test "and a wide stroke that wavers" {
+test "a wide stroke that wavers comes out as it does in the model" {
   set_time_limit(120s)
   setup = Setup {
     symmetry: each(Preset.p1, Preset.p4, Preset.d4).symmetry(),
@@ -167,7 +170,11 @@ test "and a wide stroke that wavers" {
   }
 }
 
-test "and wide marks in any wide repeat" (recipe: Recipe, background: Color, seed: u64) {
+test "wide marks in any wide repeat come out as they do in the model" (
+  recipe: Recipe,
+  background: Color,
+  seed: u64,
+) {
   set_time_limit(120s)
   setup = recipe.wide_setup()
   var pair = Pair(setup, background), rng = random.new(seed)
@@ -188,7 +195,7 @@ fn clamped_point(x: Int, y: Int) -> Point {
   Point(x.clamp(-max_coordinate, max_coordinate), y.clamp(-max_coordinate, max_coordinate))
 }
 
-test "and a stroke anywhere on the plane" (
+test "a stroke anywhere on the plane comes out as it does in the model" (
   recipe: Recipe,
   near: Point,
   spots: [Spot; 3],
@@ -200,7 +207,10 @@ test "and a stroke anywhere on the plane" (
   pair.stroke(points, radius, paint.color())
 }
 
-test "and the edge of a huge one, where it crosses a medallion" (radius: Radius, seed: u64) {
+test "the edge of a huge stroke crosses a medallion as it does in the model" (
+  radius: Radius,
+  seed: u64,
+) {
   var rng = random.new(seed)
   preset = rng.choice([Preset.c1, Preset.c4, Preset.d1, Preset.d4]) else panic("there are some")
   (angle, side) = (rng.float() * 6.283, rng.between(20, 90))
@@ -218,14 +228,19 @@ test "and the edge of a huge one, where it crosses a medallion" (radius: Radius,
 }
 
 // The brush works on 1,024 rows at a time, and the cell's rows wrap around within a strip.
-test "and a thin line across many repeats" (recipe: Recipe, x: i8, height: u16, paint: Paint) {
+test "a thin line across many repeats comes out as it does in the model" (
+  recipe: Recipe,
+  x: i8,
+  height: u16,
+  paint: Paint,
+) {
   points = [Point(3, -700), Point(x / 4, height / 32), Point(-2, height / 64)]
   var pair = Pair(recipe.large_setup(), white)
   pair.stroke(points, 0, paint.color())
 }
 
 // This is bench/session.stet, made small enough for the model.
-test "and a drawing app's session" {
+test "a drawing app's session comes out as it does in the model" {
   set_time_limit(120s)
   (preset, width, height) = each(
     (Preset.p4m, 150, 150),
@@ -289,21 +304,29 @@ test "a fill finds its way through any maze as the model's does" (recipe: Recipe
   expect_maze_like_model(recipe.setup(), seed, 38)
 }
 
-test "and through a maze in any large repeat" (recipe: Recipe, seed: u64, wall_percent: u8) {
+test "a fill of a maze in any large repeat is the model's" (
+  recipe: Recipe,
+  seed: u64,
+  wall_percent: u8,
+) {
   expect_maze_like_model(recipe.large_setup(), seed, wall_percent % 45)
 }
 
-test "and in any wide one" (recipe: Recipe, seed: u64, wall_percent: u8) {
+test "a fill of a maze in any wide repeat is the model's" (
+  recipe: Recipe,
+  seed: u64,
+  wall_percent: u8,
+) {
   set_time_limit(120s)
   expect_maze_like_model(recipe.wide_setup(), seed, wall_percent % 45)
 }
 
-test "and through a large one, whether it's open or dense" {
+test "a fill of a large maze is the model's, whether the maze is open or dense" {
   setup = Setup { symmetry: each(Preset.all).symmetry(), width: 100, height: 100 }
   expect_maze_like_model(setup, 1, each(1, 38))
 }
 
-test "and through one whose patch is in many pieces" {
+test "a fill of a maze whose patch is in many pieces is the model's" {
   across = Fraction { numerator: 1, denominator: 13 }
   down = Fraction { numerator: 5, denominator: 13 }
   satin = Symmetry(:wallpaper, [:quarter_turn, :slide(across, down)])

@@ -148,7 +148,11 @@ test "any marks, live strokes, undos, redos and budgets come out as they do in t
   expect_session_like_model(recipe.setup(), background, [Action.set_budget(limit)] + actions)
 }
 
-test "and so they do in any large repeat" (recipe: Recipe, budget: Limit, actions: [Action; 10]) {
+test "a session with history in any large repeat comes out as it does in the model" (
+  recipe: Recipe,
+  budget: Limit,
+  actions: [Action; 10],
+) {
   set_time_limit(120s)
   expect_session_like_model(recipe.large_setup(), white, [Action.set_budget(budget)] + actions)
 }

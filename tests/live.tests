@@ -48,7 +48,7 @@ test "a fill finishes the live stroke first" {
   expect canvas.undo() and rows_of(canvas) == diamond.replace("o", ".")
 }
 
-test "so does an undo, which gives back all four channels of a clear pixel" {
+test "an undo finishes the live stroke first, and gives back all four channels of a clear pixel" {
   background = Color { red: 10, green: 20, blue: 30, alpha: 0 }
   var canvas = Canvas(Preset.p4m.symmetry(), 8, 8, background)
   canvas.set_history_budget(1000)
@@ -58,7 +58,7 @@ test "so does an undo, which gives back all four channels of a clear pixel" {
   expect canvas.redo() and canvas.color_at(Point(3, 3)) == rose
 }
 
-test "and so does a call that then changes nothing" {
+test "a call that changes nothing still finishes the live stroke first" {
   var canvas = canvas_with_history(:c1, 9, 9)
   canvas.begin_stroke(Point(4, 4), 1, black)
   match each(0..5) {
@@ -117,7 +117,11 @@ test "after each point, a live stroke is the whole stroke so far, and it can be 
   expect_live_like_whole(recipe.large_setup(), spots.map(point_at), radius, paint.color(), seed)
 }
 
-test "and so is a wide one in any wide repeat" (recipe: Recipe, paint: Paint, seed: u64) {
+test "a wide live stroke in any wide repeat is the whole stroke so far, and can be cancelled" (
+  recipe: Recipe,
+  paint: Paint,
+  seed: u64,
+) {
   set_time_limit(120s)
   var rng = random.new(seed)
   setup = recipe.wide_setup()

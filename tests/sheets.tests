@@ -59,11 +59,11 @@ test "a patch of the wrong size is refused" {
     == "the patch should have 2 colors, but it has 3"
 }
 
-test "so is a patch for an unworkable size, though it has the colors for the nearest" {
+test "a patch for an unworkable size is refused, though it has the colors for the nearest" {
   expect Canvas.from_patch(Preset.p4.symmetry(), 1, 2, [clear]) fails UnworkableSize { .. }
 }
 
-test "a stepping border, worked by hand" {
+test "a stepping border expands to the pixels that were worked out by hand" {
   canvas = numbered_pair(Setup { symmetry: Preset.step.symmetry(), width: 4, height: 2 }).canvas
   expect canvas.expand(Area { x: -1, width: 6, height: 3 })
     == [3, 0, 1, 2, 3, 0, 1, 2, 3, 0, 1, 2].map(numbered) + List.filled(6, clear)
@@ -96,7 +96,7 @@ test "every preset expands as the model does, near the origin and far from it" {
 type Wide = Int where 0 <= it <= 170
 
 // Only a large repeat has blocks, which are transposed.
-test "so does any area of a large repeat" (
+test "any area of a large repeat expands as the model does" (
   recipe: Recipe,
   x: i8,
   y: i8,
@@ -106,13 +106,19 @@ test "so does any area of a large repeat" (
   expect_sheet_like_model(recipe.large_setup(), Area { x, y, width, height })
 }
 
-test "and any area of a wide one" (recipe: Recipe, x: i16, y: i16, width: u8, height: Wide) {
+test "any area of a wide repeat expands as the model does" (
+  recipe: Recipe,
+  x: i16,
+  y: i16,
+  width: u8,
+  height: Wide,
+) {
   set_time_limit(120s)
   area = Area { x: x / 64, y: y / 64, width: 4 * Int(width), height }
   expect_sheet_like_model(recipe.wide_setup(), area)
 }
 
-test "a turned repeat does, whichever row of a band the area starts or ends at" {
+test "a turned repeat expands as the model does, whichever row of a band an area starts or ends at" {
   preset = each(Preset.p4, Preset.p4m, Preset.p4g, Preset.c4, Preset.d4)
   side = if preset == :p4g { 150 } else { 99 }
   setup = Setup { symmetry: preset.symmetry(), width: side, height: side }

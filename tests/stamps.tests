@@ -31,7 +31,7 @@ test "a stamp carries on past an edge where the layout repeats" {
   expect rows_of(canvas) == "o..B .... .... G..R"
 }
 
-test "a stamp is cut off at an edge where it doesn't" {
+test "a stamp is cut off at an edge where the layout doesn't repeat" {
   var medallion = canvas_with_history(:c1, 4, 4), border = canvas_with_history(:hop, 4, 4)
   medallion.stamp(Point(-1, 3), 2, 2, flag)
   expect rows_of(medallion) == ".... .... .... G..." and history_of(medallion) == (1, 0, 1)
@@ -73,12 +73,15 @@ test "even a picture with no pixels finishes a live stroke" {
   expect rows_of(canvas) == "#.." and history_of(canvas) == (1, 0, 1)
 }
 
-test "a refusal gives both numbers" {
-  (width, height, expected) = each((1, 3, 3), (0, 4, 0), (32_768, 32_768, 1 << 30))
-  var canvas = canvas_with_history(:p1, 3, 1)
+test "a refusal for the number of colors gives both numbers, in its fields and in its words" {
+  (width, height, expected) =
+    each((1, 3, 3), (0, 4, 0), (32_768, 1, 32_768), (32_768, 32_768, 1 << 30))
+
+  var canvas = canvas_with_history(:p1, 8, 8)
   refusal = WrongPictureSize { expected, found: 4 }
   expect canvas.stamp(Point(0, 0), width, height, flag) fails WrongPictureSize(e) and e == refusal
   expect "{refusal}" == "the picture should have {expected} colors, but it has 4"
+  expect canvas.patch() == [white; 64] and history_of(canvas) == (0, 0, 0)
 }
 
 fn expect_refused_for_sides(width: Int, height: Int, count: Size) {
@@ -86,37 +89,25 @@ fn expect_refused_for_sides(width: Int, height: Int, count: Size) {
   picture = List.filled(count, black)
   expect canvas.stamp(Point(0, 0), width, height, picture) fails PictureSideOutOfRange(refusal)
     and (refusal.width, refusal.height) == (width, height)
+    and "{refusal}"
+      == "the picture is {width} x {height}, but each side has to be from 0 to 32768 pixels"
   expect canvas.patch() == [white; 64] and history_of(canvas) == (0, 0, 0)
 }
 
-test "a picture with a side that's out of range is refused" {
+test "a picture with a side that's out of range is refused, in words that give both sides" {
   (width, height) = each((32_769, 1), (1, 32_769), (-1, 1), (1, -1))
   expect_refused_for_sides(width, height, 4)
 }
 
-test "even if it has as many colors as its width times its height" {
+test "a side that's out of range is refused, even with as many colors as width times height" {
   (width, height) = each((-2, -2), (32_769, 1), (0, 32_769), (-1, 0))
   expect_refused_for_sides(width, height, width * height)
 }
 
-test "and even if that product would overflow" {
+test "a side that's out of range is refused, even if width times height would overflow" {
   (least, greatest) = (Int.min_value(), Int.max_value())
   expect_refused_for_sides(1 << 32, 1 << 32, 0)
   expect_refused_for_sides(each(least, greatest), each(least, greatest), 0)
-}
-
-test "a refusal's words give its reason and its numbers" {
-  (width, height, words) = each(
-    (32_769, 1, "the picture is 32769 x 1, but each side has to be from 0 to 32768 pixels"),
-    (1, -1, "the picture is 1 x -1, but each side has to be from 0 to 32768 pixels"),
-    (32_768, 1, "the picture should have 32768 colors, but it has 4"),
-    (32_768, 32_768, "the picture should have 1073741824 colors, but it has 4"),
-  )
-
-  var canvas = canvas_with_history(:p1, 8, 8), shown = ""
-  canvas.stamp(Point(0, 0), width, height, [black; 4]) catch refusal { shown = "{refusal}" }
-  expect shown == words
-  expect canvas.patch() == [white; 64] and history_of(canvas) == (0, 0, 0)
 }
 
 test "the longest side is accepted, and an app can check it first" {
@@ -188,12 +179,12 @@ test "stamps of up to two repeats each way come out as they do in the model" (
   expect_stamps_like_model(recipe.setup(), background, seed)
 }
 
-test "and so they do in any large repeat" (recipe: Recipe, seed: u64) {
+test "stamps in any large repeat come out as they do in the model" (recipe: Recipe, seed: u64) {
   set_time_limit(120s)
   expect_stamps_like_model(recipe.large_setup(), white, seed)
 }
 
-test "and anywhere on the plane, even if they reach beyond the largest coordinate" (
+test "a stamp anywhere on the plane is the model's, even beyond the largest coordinate" (
   recipe: Recipe,
   anywhere: Point,
   seed: u64,
