@@ -8,9 +8,9 @@ import ./color { Color }
 import ./draft { Draft }
 import ./folding { Folding }
 import ./painter { Painter }
+import ./pixel_set { PixelSet, no_pixels }
 import ./pixels { lanes }
 import ./plane { Point }
-import ./stencil { is_in }
 
 pub data Pen { at: Point, radius: Radius, paint: Color }
 
@@ -19,16 +19,16 @@ pub type Live {
   pub readonly pen: Pen? = none,
   draft: Draft = blank_draft(proof_only([])),
 
-  // A bit for each stored pixel that's in the draft, as a mask for each of the stencil's groups.
-  // It's made for the first stroke, and kept so that a small one costs little in a large patch.
-  changed: List<u16> = [],
+  // The stored pixels that are in the draft. It's made for the first stroke, and kept so that a
+  // small one costs little in a large patch.
+  changed: PixelSet = no_pixels,
 }
   claim @draft.budget == Int.max_value() and (@pen is not none or @draft.changes.is_empty())
   claim marks_just(@changed, @draft.changes)
 
-spec fn marks_just(groups: [u16], listed: [Change]) -> Bool {
-  (every change in listed { is_in(groups, change.index) })
-    and every i in 0..groups.size * lanes { not is_in(groups, i) or lists(listed, i) }
+spec fn marks_just(changed: PixelSet, listed: [Change]) -> Bool {
+  (every change in listed { changed.has(change.index) })
+    and every i in 0..changed.room() { not changed.has(i) or lists(listed, i) }
 }
 
 // Whether this is the picture with the stroke so far, which has tinted each pixel at most once.
@@ -36,7 +36,7 @@ pub spec fn Live.is_on(self, colors: [Color]) -> Bool {
   opaque
 
   if @pen is some(pen) {
-    @changed.size == colors.size.ceil_div(lanes)
+    @changed.is_for(colors.size)
       and @draft.leads_to(colors)
       and color.is_painted_at_most_once(colors, @draft.before, pen.paint)
   } else {
@@ -45,7 +45,7 @@ pub spec fn Live.is_on(self, colors: [Color]) -> Bool {
 }
 
 pub spec fn Live.can_begin(self, patch_size: Int) -> Bool {
-  @pen is none and (@changed.is_empty() or @changed.size == patch_size.ceil_div(lanes))
+  @pen is none and (@changed.room() == 0 or @changed.is_for(patch_size))
 }
 
 // Returns the picture as it would be without the stroke.
@@ -67,7 +67,7 @@ pub fn Live.begin(edit self, pen: Pen, colors: [Color]) {
   proved require @can_begin(colors.size)
   claim @pen == pen and @is_on(colors) and @under(colors) == colors
 
-  if @changed.is_empty() { @changed = List.filled(colors.size.ceil_div(lanes), u16(0)) }
+  if @changed.room() == 0 { @changed = PixelSet(colors.size) }
   @draft = blank_draft(proof_only(colors))
   @pen = pen
 }
@@ -99,21 +99,12 @@ pub fn Live.draw_to(
   @pen = Pen { ..pen, at: point }
 }
 
-// Sets the bits of the changes after the first `known`.
-fn mark_changed(edit groups: [u16], listed: [Change], known: Size) {
-  proved require known <= listed.size, marks_just(groups, listed[..known])
-  claim marks_just(groups, listed)
+// Adds the pixels of the changes after the first `known`.
+fn mark_changed(edit changed: PixelSet, listed: [Change], known: Size) {
+  proved require known <= listed.size, marks_just(changed, listed[..known])
+  claim marks_just(changed, listed) and changed.room() == old changed.room()
 
-  for at in known..listed.size { set_bit(edit groups, listed[at].index) }
-}
-
-inline fn set_bit(edit groups: [u16], pixel: u32) {
-  claim pixel < groups.size * lanes
-  claim every i in 0..groups.size * lanes {
-    is_in(groups, i) == (is_in(old groups, i) or i == pixel)
-  }
-
-  groups[pixel / lanes] |= u16(1) << (pixel % lanes)
+  for at in known..listed.size { changed.add(listed[at].index) }
 }
 
 // Lifts the pen, and returns what the stroke has changed.
@@ -124,11 +115,11 @@ pub fn Live.finish(edit self, colors: ProofOnly<List<Color>>) -> Draft {
   claim never panics
 
   for at, change in @draft.changes {
-    invariant every i in 0..@changed.size * lanes {
-      not is_in(@changed, i) or lists(@draft.changes[at..], i)
+    invariant every i in 0..@changed.room() {
+      not @changed.has(i) or lists(@draft.changes[at..], i)
     }
 
-    @changed[change.index / lanes] = 0
+    _ = @changed.take_bundle(change.index / lanes)
   }
 
   @pen = none

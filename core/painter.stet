@@ -7,9 +7,10 @@ import ./coverage { Coverage }
 import ./draft { Draft }
 import ./folding { Folding }
 import ./group { Motion, Vector }
+import ./pixel_set { PixelSet, no_pixels }
 import ./pixels
 import ./plane { Point }
-import ./stencil { Stencil, is_in, spares_changed }
+import ./stencil { Stencil, spares_changed }
 
 // A mark often covers a patch of up to this size many times over.
 const small_patch = 4096
@@ -27,8 +28,7 @@ pub fn Painter.new(folding: Folding) -> Painter {
   Painter { brush: Brush(), coverage: Coverage(), stencil: Stencil(folding.patch.size) }
 }
 
-// While the draft is whole, it notes each change there, and leaves alone the pixels in `spared`,
-// which has a mask for each group.
+// While the draft is whole, it notes each change there, and leaves alone the pixels in `spared`.
 pub fn Painter.stroke(
   edit self,
   folding: Folding,
@@ -37,14 +37,14 @@ pub fn Painter.stroke(
   radius: Radius,
   paint: Color,
   edit draft: Draft,
-  spared: [u16] = [],
+  spared: PixelSet = no_pixels,
 ) {
   proved require colors.size == @patch_size() == folding.patch.size
   proved require draft.leads_to(colors), spares_changed(spared, draft, colors)
   proved require draft.is_whole() or spared.is_empty()
   claim @patch_size() == old @patch_size()
   claim color.is_painted_at_most_once(colors, old colors, paint)
-  claim every i in 0..colors.size { colors[i] == (old colors)[i] or not is_in(spared, i) }
+  claim every i in 0..colors.size { colors[i] == (old colors)[i] or not spared.has(i) }
   claim draft.leads_to(colors) and draft.continues(old draft)
 
   if paint.alpha == 0 { return }

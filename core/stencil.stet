@@ -4,38 +4,41 @@
 
 import ./color { Color }
 import ./draft as drafts { Draft }
+import ./pixel_set { PixelSet, whole_word }
 import ./pixels { Lanes, Range, is_chosen, lanes, packed, unpacked }
 import ./tints
 
-part proofs/stencil
-
-const all_bits: u64 = 0xffff_ffff_ffff_ffff
-
-// The most groups that are listed at once.
+// The most bundles that are listed at once.
 const batch = 8
 
-// It's empty between marks, and is kept so that a small mark costs little in a large patch. A
-// *group* is `lanes` pixels that are tinted together.
+// It's empty between marks, and is kept so that a small mark costs little in a large patch.
 pub type Stencil {
   pub readonly size: Size,
+  added: PixelSet,
 
-  // One bit for each pixel of the patch, and then a spare word.
-  bits: List<u8>,
-
-  // The first `count` items are the groups that have been added to, perhaps more than once. When
+  // The first `count` items are the bundles that have been added to, perhaps more than once. When
   // there are too many to list, they're found by reading all the bits.
-  groups: List<u32> = [],
+  bundles: List<u32> = [],
   count: Size = 0,
   has_overflowed: Bool = false,
 
   // Every bit is set in this many words at the start.
   full_words: Size = 0,
 }
-  claim @bits.size == (@size.ceil_div(64) + 1) * 8 and @count <= @groups.size
-  claim @has_overflowed or lists_all(@groups[..@count], @bits, 0, @size)
-  claim every i in 0..@full_words * 64 { is_set(@bits, i) }
+  claim @added.is_for(@size) and @count <= @bundles.size
+  claim @has_overflowed or lists_all(@bundles[..@count], @added, 0, @size)
+  claim every i in 0..@full_words * 64 { @added.has(i) }
 
-pub spec fn Stencil.has(self, pixel: Int) -> Bool { 0 <= pixel < @size and is_set(@bits, pixel) }
+// Whether the bundles have each of the set's pixels from `start` up to `end`.
+spec fn lists_all(bundles: [u32], added: PixelSet, start: Int, end: Int) -> Bool {
+  every i in start..end {
+    if added.has(i) {
+      any bundle in bundles { bundle == i / lanes }
+    }
+  }
+}
+
+pub spec fn Stencil.has(self, pixel: Int) -> Bool { 0 <= pixel < @size and @added.has(pixel) }
 
 pub spec fn Stencil.is_empty(self) -> Bool {
   every i in 0..@size { not @has(i) }
@@ -44,7 +47,7 @@ pub spec fn Stencil.is_empty(self) -> Bool {
 pub fn Stencil.new(size: Size) -> Stencil {
   claim result.size == size and result.is_empty()
 
-  Stencil { size, bits: List.filled((size.ceil_div(64) + 1) * 8, u8(0)) }
+  Stencil { size, added: PixelSet(size) }
 }
 
 pub simd fn Stencil.add(edit self, ranges: [Range]) {
@@ -53,7 +56,7 @@ pub simd fn Stencil.add(edit self, ranges: [Range]) {
 
   var count = @count
   for range in ranges {
-    invariant @has_overflowed or lists_all(@groups[..count], @bits, 0, @size)
+    invariant @has_overflowed or lists_all(@bundles[..count], @added, 0, @size)
 
     var at: Int = range.start
     end = at + range.size
@@ -61,12 +64,12 @@ pub simd fn Stencil.add(edit self, ranges: [Range]) {
     // Up to 64 pixels take no branches, since where they end can't be predicted.
     while at < end {
       part = min(end - at, 64)
-      set_bits(edit @bits, at, part)
-      if count + batch > @groups.size and not make_room(edit @groups, @size) {
+      @added.add_several(at, part)
+      if count + batch > @bundles.size and not make_room(edit @bundles, @size) {
         (@has_overflowed, count) = (true, 0)
       }
 
-      count = list_groups(edit @groups, count, at, part)
+      count = list_bundles(edit @bundles, count, at, part)
       at += 64
     }
   }
@@ -74,55 +77,31 @@ pub simd fn Stencil.add(edit self, ranges: [Range]) {
   @count = count
 }
 
-inline fn set_bits(edit bits: [u8], at: Int, count: Int) {
-  proved require at >= 0, 1 <= count <= 64
-  claim every i in 0..bits.size * 8 {
-    is_set(bits, i) == (is_set(old bits, i) or at <= i < at + count)
-  }
-
-  ones = all_bits >> (64 - count)
-  word = (at >> 6) * 8
-  (low, high) = (ones <<% (at & 63), (ones >> 1) >> (63 - (at & 63)))
-  edit words = bits[word..word + 16]
-  add_word(edit words, 0, low)
-  add_word(edit words, 8, high)
-}
-
-inline fn add_word(edit bits: [u8], at: Size, word: u64) {
-  claim every i in 0..bits.size * 8 {
-    is_set(bits, i) == (is_set(old bits, i) or (0 <= i - at * 8 < 64 and has_bit(word, i - at * 8)))
-  }
-
-  bits.store_le64(at, bits.load_le64(at) | word)
-  proof word_has_bits(old bits, at)
-  proof word_has_bits(bits, at)
-}
-
-// Adds the groups that have `size` pixels from `at` on to a list of `count`, and returns its new
+// Adds the bundles that have `size` pixels from `at` on to a list of `count`, and returns its new
 // count.
-inline fn list_groups(edit groups: [u32], count: Size, at: Int, size: Int) -> Size {
+inline fn list_bundles(edit bundles: [u32], count: Size, at: Int, size: Int) -> Size {
   proved require at >= 0, 1 <= size <= 64
-  claim count <= result <= groups.size and groups[..count] == (old groups)[..count]
+  claim count <= result <= bundles.size and bundles[..count] == (old bundles)[..count]
   claim every i in at..at + size {
-    any group in groups[..result] { group == i / lanes }
+    any bundle in bundles[..result] { bundle == i / lanes }
   }
 
-  edit listed = groups[count..count + batch]
+  edit listed = bundles[count..count + batch]
   first = u32(at >> 4)
   for k in 0..batch { listed[k] = first + u32(k) }
   end = count + (((at & 15) + size + 15) >> 4)
-  prove every i in at..at + size { groups[..end][count + i / lanes - first] == i / lanes }
+  prove every i in at..at + size { bundles[..end][count + i / lanes - first] == i / lanes }
   end
 }
 
 // Returns false if the list is so long that reading all the bits costs little beside the work so
 // far.
-fn make_room(edit groups: List<u32>, pixel_count: Size) -> Bool {
-  claim (old groups).is_prefix_of(groups)
+fn make_room(edit bundles: List<u32>, pixel_count: Size) -> Bool {
+  claim (old bundles).is_prefix_of(bundles)
 
   total = pixel_count / lanes
-  if groups.size >= max(total / 8, min(total, 8192)) + batch { return false }
-  groups.grow_by(groups.size / 2 + batch, 0)
+  if bundles.size >= max(total / 8, min(total, 8192)) + batch { return false }
+  bundles.grow_by(bundles.size / 2 + batch, 0)
   true
 }
 
@@ -133,15 +112,14 @@ pub fn Stencil.is_full(edit self) -> Bool {
     every i in 0..@size { @has(i) }
   }
 
-  while @bits.load_le64(@full_words * 8) == all_bits {
-    invariant every i in 0..@full_words * 64 { is_set(@bits, i) }
-    decreases @bits.size - @full_words
+  while @added.word(@full_words) == whole_word {
+    invariant every i in 0..@full_words * 64 { @added.has(i) }
+    decreases @added.room() - @full_words
 
     @full_words += 1
   }
 
-  word = @bits.load_le64(@full_words * 8)
-  proof word_has_bits(@bits, @full_words * 8)
+  word = @added.word(@full_words)
   prove every k in 0..(~word).trailing_zeros() { has_bit(word, k) }
   @full_words * 64 + (~word).trailing_zeros() == @size
 }
@@ -157,12 +135,12 @@ pub fn Stencil.tint(edit self, edit colors: [Color], paint: Color) {
   if @has_overflowed {
     // The list is used again, for a part of the patch at a time.
     var count: Size = 0
-    for word in 0..@bits.size / 8 - 1 {
-      invariant is_tinted(colors, @bits, old colors, old @bits, paint)
+    for word in 0..@size.ceil_div(64) {
+      invariant is_tinted(colors, @added, old colors, old @added, paint)
 
-      count = list_word(edit @groups, count, @bits, word)
-      if count + 4 > @groups.size {
-        tint_groups(@groups[..count], edit @bits, edit colors, paint)
+      count = list_word(edit @bundles, count, @added, word)
+      if count + 4 > @bundles.size {
+        tint_bundles(@bundles[..count], edit @added, edit colors, paint)
         count = 0
       }
     }
@@ -170,23 +148,23 @@ pub fn Stencil.tint(edit self, edit colors: [Color], paint: Color) {
     @count = count
   }
 
-  tint_groups(@groups[..@count], edit @bits, edit colors, paint)
+  tint_bundles(@bundles[..@count], edit @added, edit colors, paint)
   (@count, @has_overflowed, @full_words) = (0, false, 0)
 }
 
-// Adds those of a word's groups that have a bit set to a list of `count`, and returns its new
+// Adds those of a word's bundles that have a bit set to a list of `count`, and returns its new
 // count.
-inline fn list_word(edit groups: [u32], count: Size, bits: [u8], at: Size) -> Size {
-  proved require count <= groups.size, lists_all(groups[..count], bits, 0, at * 64)
-  claim result <= groups.size and lists_all(groups[..result], bits, 0, at * 64 + 64)
+inline fn list_word(edit bundles: [u32], count: Size, added: PixelSet, at: Size) -> Size {
+  proved require count <= bundles.size, lists_all(bundles[..count], added, 0, at * 64)
+  claim result <= bundles.size and lists_all(bundles[..result], added, 0, at * 64 + 64)
 
-  word = bits.load_le64(at * 8)
+  word = added.word(at)
   if word == 0 { return count }
   var end = count
   for k in 0..4 {
-    invariant end <= groups.size and lists_all(groups[..end], bits, 0, at * 64 + k * lanes)
+    invariant end <= bundles.size and lists_all(bundles[..end], added, 0, at * 64 + k * lanes)
 
-    groups[end] = u32(at * 4 + k)
+    bundles[end] = u32(at * 4 + k)
     is_used = u16.wrap(word >> (16 * k)) != 0
     end += Int(is_used)
   }
@@ -198,57 +176,41 @@ inline fn list_word(edit groups: [u32], count: Size, bits: [u8], at: Size) -> Si
 // bits have been cleared.
 spec fn is_tinted(
   colors: [Color],
-  bits: [u8],
+  added: PixelSet,
   old_colors: [Color],
-  old_bits: [u8],
+  old_added: PixelSet,
   paint: Color,
 ) -> Bool {
   colors.size == old_colors.size
-    and (every i in 0..bits.size * 8 { is_set(old_bits, i) or not is_set(bits, i) })
+    and (every i in 0..added.room() { old_added.has(i) or not added.has(i) })
     and every i in 0..colors.size {
-      is_done = is_set(old_bits, i) and not is_set(bits, i)
+      is_done = old_added.has(i) and not added.has(i)
       colors[i] == if is_done { paint.over(old_colors[i]) } else { old_colors[i] }
     }
 }
 
-// How many groups ahead of its turn one is asked for.
+// How many bundles ahead of its turn one is asked for.
 const prefetch_distance = 16
 
-// A group's bits are cleared as it's tinted, so nothing happens if it comes up again.
-simd fn tint_groups(groups: [u32], edit bits: [u8], edit colors: [Color], paint: Color) {
+// A bundle's bits are cleared as it's tinted, so nothing happens if it comes up again.
+simd fn tint_bundles(bundles: [u32], edit added: PixelSet, edit colors: [Color], paint: Color) {
   proved require paint.alpha > 0
-  claim is_tinted(colors, bits, old colors, old bits, paint)
-  claim every i in 0..bits.size * 8 {
-    if is_set(bits, i) {
-      every group in groups { group != i / lanes }
+  claim is_tinted(colors, added, old colors, old added, paint)
+  claim every i in 0..added.room() {
+    if added.has(i) {
+      every bundle in bundles { bundle != i / lanes }
     }
   }
 
-  for group in groups.first_items(prefetch_distance) { colors.prefetch(Int(group) * lanes) }
-  for at, group in groups {
-    colors.prefetch(Int(groups[min(at + prefetch_distance, groups.size - 1)]) * lanes + lanes - 1)
-    mask = take_group(edit bits, group)
-    tint_group(edit colors, Int(group) * lanes, mask, paint)
+  for bundle in bundles.first_items(prefetch_distance) { colors.prefetch(Int(bundle) * lanes) }
+  for at, bundle in bundles {
+    colors.prefetch(Int(bundles[min(at + prefetch_distance, bundles.size - 1)]) * lanes + lanes - 1)
+    mask = added.take_bundle(bundle)
+    tint_bundle(edit colors, Int(bundle) * lanes, mask, paint)
   }
 }
 
-// Clears a group's bits, and returns what they were.
-inline fn take_group(edit bits: [u8], group: u32) -> u16 {
-  claim every i in 0..bits.size * 8 {
-    is_set(bits, i) == (is_set(old bits, i) and i / lanes != group)
-  }
-
-  claim every i in group * lanes..group * lanes + lanes {
-    is_set(old bits, i) == is_chosen(result, i - group * lanes)
-  }
-
-  mask = bits.load_le16(Int(group) * 2)
-  proof group_has_bits(bits, group)
-  bits.store_le16(Int(group) * 2, 0)
-  mask
-}
-
-inline fn tint_group(edit colors: [Color], start: Size, mask: u16, paint: Color) {
+inline fn tint_bundle(edit colors: [Color], start: Size, mask: u16, paint: Color) {
   proved require paint.alpha > 0
   claim every i in 0..colors.size {
     colors[i]
@@ -259,11 +221,11 @@ inline fn tint_group(edit colors: [Color], start: Size, mask: u16, paint: Color)
     below = pixels.load(colors, start)
     pixels.store(edit colors, start, pixels.select(mask, tints.over(paint, below), below))
   } else {
-    tint_last_group(edit colors[start..], mask, paint)
+    tint_last_bundle(edit colors[start..], mask, paint)
   }
 }
 
-fn tint_last_group(edit colors: [Color], mask: u16, paint: Color) {
+fn tint_last_bundle(edit colors: [Color], mask: u16, paint: Color) {
   require colors.size < lanes
   claim every i in 0..colors.size {
     colors[i] == if is_chosen(mask, i) { paint.over((old colors)[i]) } else { (old colors)[i] }
@@ -274,74 +236,60 @@ fn tint_last_group(edit colors: [Color], mask: u16, paint: Color) {
   }
 }
 
-// Does what `tint` does, and notes each change in the draft. `spared` has masks of pixels to leave
-// alone, for as many groups as it likes.
+// Does what `tint` does, and notes each change in the draft. It leaves alone the pixels that are
+// spared.
 pub simd fn Stencil.tint_noting(
   edit self,
   edit colors: [Color],
   paint: Color,
   edit draft: Draft,
-  spared: [u16],
+  spared: PixelSet,
 ) {
   proved require paint.alpha > 0, colors.size == @size <= 1 << 32
   proved require draft.leads_to(colors), spares_changed(spared, draft, colors)
   claim @size == old @size and @is_empty()
   claim draft.leads_to(colors) and draft.continues(old draft)
   claim every i in 0..@size {
-    is_painted = (old self).has(i) and not is_in(spared, i)
+    is_painted = (old self).has(i) and not spared.has(i)
     colors[i] == if is_painted { paint.over((old colors)[i]) } else { (old colors)[i] }
   }
 
   count = if @has_overflowed { @size.ceil_div(lanes) } else { @count }
   for at in 0..count {
     invariant draft.leads_to(colors) and draft.continues(old draft)
-    invariant every i in 0..@size { is_set(old @bits, i) or not is_set(@bits, i) }
+    invariant every i in 0..@size { (old @added).has(i) or not @added.has(i) }
     invariant every i in 0..@size {
-      is_painted = is_set(old @bits, i) and not is_set(@bits, i) and not is_in(spared, i)
+      is_painted = (old @added).has(i) and not @added.has(i) and not spared.has(i)
       colors[i] == if is_painted { paint.over((old colors)[i]) } else { (old colors)[i] }
     }
 
     invariant every i in 0..@size {
-      if is_set(@bits, i) {
+      if @added.has(i) {
         if @has_overflowed {
           i / lanes >= at
         } else {
-          every k in 0..at { @groups[k] != i / lanes }
+          every k in 0..at { @bundles[k] != i / lanes }
         }
       }
     }
 
-    group = if @has_overflowed { u32(at) } else { @groups[at] }
-    mask = unspared(take_group(edit @bits, group), spared, group)
+    bundle = if @has_overflowed { u32(at) } else { @bundles[at] }
+    mask = spared.leave_out(bundle, @added.take_bundle(bundle))
     if mask != 0 {
-      note_group(edit colors, Int(group) * lanes, mask, paint, edit draft)
+      note_bundle(edit colors, Int(bundle) * lanes, mask, paint, edit draft)
     }
   }
 
   (@count, @has_overflowed, @full_words) = (0, false, 0)
 }
 
-// Whether a pixel is in a set that's kept as a mask for each group.
-pub spec fn is_in(groups: [u16], pixel: Int) -> Bool {
-  0 <= pixel < groups.size * lanes and is_chosen(groups[pixel / lanes], pixel % lanes)
-}
-
 // Whether each pixel that a mark has changed is spared, so that none is changed twice.
-pub spec fn spares_changed(spared: [u16], draft: Draft, colors: [Color]) -> Bool {
+pub spec fn spares_changed(spared: PixelSet, draft: Draft, colors: [Color]) -> Bool {
   draft.before.size == colors.size
-    and every i in 0..colors.size { is_in(spared, i) or colors[i] == draft.before[i] }
+    and every i in 0..colors.size { spared.has(i) or colors[i] == draft.before[i] }
 }
 
-inline fn unspared(mask: u16, spared: [u16], group: u32) -> u16 {
-  claim every i in group * lanes..group * lanes + lanes {
-    is_chosen(result, i - group * lanes)
-      == (is_chosen(mask, i - group * lanes) and not is_in(spared, i))
-  }
-
-  if group < spared.size { mask & ~spared[group] } else { mask }
-}
-
-inline fn note_group(
+inline fn note_bundle(
   edit colors: [Color],
   start: Size,
   mask: u16,
@@ -362,12 +310,12 @@ inline fn note_group(
   }
 
   if not draft.is_whole() {
-    tint_group(edit colors, start, mask, paint)
+    tint_bundle(edit colors, start, mask, paint)
     proof drafts.stopped_draft_stays_right(draft, colors, old colors)
     return
   }
 
-  tinted = tinted_group(colors, start, paint)
+  tinted = tinted_bundle(colors, start, paint)
   var rest = mask
   while rest != 0 {
     invariant every k in 0..lanes { is_chosen(mask, k) or not is_chosen(rest, k) }
@@ -396,8 +344,8 @@ inline fn take_lane(edit mask: u16) -> Int {
   lane
 }
 
-// Returns what the paint would make of each pixel of a group. The patch's last may be short.
-inline fn tinted_group(colors: [Color], start: Size, paint: Color) -> Lanes {
+// Returns what the paint would make of each pixel of a bundle. The patch's last may be short.
+inline fn tinted_bundle(colors: [Color], start: Size, paint: Color) -> Lanes {
   proved require paint.alpha > 0
   claim every i in start..min(start + lanes, colors.size) {
     unpacked(result[i - start]) == paint.over(colors[i])

@@ -36,14 +36,14 @@ test "each pixel that's added is tinted once, and one mark's are forgotten by th
   }
 }
 
-test "each pixel is tinted once, whether or not there are too many groups to list" {
+test "each pixel is tinted once, whether or not there are too many bundles to list" {
   var stencil = Stencil(200_003), rng = random.new(1)
   for count in [100, 9000, 100] {
     expect_tinted_once(edit stencil, any_ranges(edit rng, count, 40, stencil.size))
   }
 }
 
-// It then has more groups than its list has room for, so they're tinted in several batches.
+// It then has more bundles than its list has room for, so they're tinted in several batches.
 test "each pixel is tinted once when a mark covers nearly all of a large patch" {
   var stencil = Stencil(400_003)
   expect_tinted_once(edit stencil, [

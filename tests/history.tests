@@ -53,7 +53,7 @@ test "a new or a restored canvas has no steps, and history is off" {
   expect not canvas.undo() and canvas.color_at(Point(5, 5)) == black
 }
 
-// The stencil can't list so many pixels, and the patch's last group is short.
+// The stencil can't list so many pixels, and the patch's last bundle is short.
 test "a huge mark is undone if it just fits the budget, and is drawn in full if it doesn't" {
   (paint, expected) = each((black, black), (rose, pink))
   size = 601 * 601
