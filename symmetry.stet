@@ -261,7 +261,7 @@ pub fn Canvas.stroke(edit self, points: [Point], radius: Radius, paint: Color) {
   claim terminates
 
   @finish_stroke()
-  var mark = Draft(@history.budget, proof_only(@colors))
+  var mark = @history.new_draft(proof_only(@colors))
   @painter.stroke(@folding, edit @colors, points, radius, paint, edit mark)
   @history.add(mark, proof_only(@colors))
 }
@@ -279,7 +279,7 @@ pub fn Canvas.fill(edit self, start: Point, paint: Color) {
   }
 
   @finish_stroke()
-  var mark = Draft(@history.budget, proof_only(@colors))
+  var mark = @history.new_draft(proof_only(@colors))
   flood.fill(@folding, edit @colors, start, paint, edit mark)
   @history.add(mark, proof_only(@colors))
 }
@@ -321,7 +321,7 @@ pub fn Canvas.stamp(edit self, top_left: Point, width: Int, height: Int, picture
   }
 
   @finish_stroke()
-  var mark = Draft(@history.budget, proof_only(@colors))
+  var mark = @history.new_draft(proof_only(@colors))
   stamp = Stamp { top_left, width, height, paints: picture }
   @stamper.stamp(stamp, @folding, edit @colors, edit mark)
   @history.add(mark, proof_only(@colors))

@@ -6,35 +6,58 @@ import ./pixels
 
 part proofs/draft
 
+// Which changes a draft notes.
+pub type Noting =
+  // History is off.
+  | nothing
+  // It stops at the first that's over the budget, since such a mark can never be undone.
+  | up_to(Int)
+  // A live stroke needs them all, so that it can be cancelled.
+  | everything
+
+// Whether it notes all of any mark that a history with this budget would keep.
+pub spec fn Noting.suffices_for(self, budget: Int) -> Bool {
+  match self {
+    :nothing => budget == 0
+    :up_to(most) => most >= budget
+    :everything => true
+  }
+}
+
 pub type Draft {
-  pub readonly budget: Int,
+  pub readonly noting: Noting,
   pub readonly changes: List<Change> = [],
 
   // The picture from before the mark.
   pub readonly before: ProofOnly<List<Color>>,
 }
 
-pub fn Draft.new(budget: Int, before: ProofOnly<List<Color>>) -> Draft {
+pub fn Draft.new(noting: Noting, before: ProofOnly<List<Color>>) -> Draft {
   claim result.leads_to(before)
 
-  Draft { budget, before }
+  Draft { noting, before }
 }
 
-// Whether it has every change. It stops at the first that's over the budget, since such a mark can
-// never be undone, and with a budget of 0 it doesn't start.
-pub inline fn Draft.is_whole(self) -> Bool { @budget > 0 and @changes.size <= @budget }
+// Once this is false, it notes no more.
+pub inline fn Draft.has_every_change(self) -> Bool {
+  match @noting {
+    :nothing => false
+    :up_to(budget) => @changes.size <= budget
+    :everything => true
+  }
+}
 
 // Whether it's right about a mark that has made this picture.
 pub spec fn Draft.leads_to(self, colors: [Color]) -> Bool {
   opaque
 
   are_some_changes(@changes, @before, colors)
-    and (not @is_whole() or are_all_changes(@changes, @before, colors))
+    and (not @has_every_change() or are_all_changes(@changes, @before, colors))
 }
 
 // Whether it's a later state of another draft.
 pub spec fn Draft.continues(self, earlier: Draft) -> Bool {
-  @budget == earlier.budget and @before == earlier.before and earlier.changes.is_prefix_of(@changes)
+  @noting == earlier.noting and @before == earlier.before and earlier.changes.is_prefix_of(@changes)
 }
 
 // Notes that the pixels from `start` up to `end` have gone from one color to another. The mark
@@ -45,12 +68,12 @@ pub inline fn Draft.note(edit self, start: Int, end: Int, from: Color, to: Color
   claim @continues(old self) and @has_noted(old @changes.size, start, end, from, to)
 
   for index in start..end {
-    if not @is_whole() { break }
+    if not @has_every_change() { break }
     @changes.push(Change(index, from, to))
   }
 }
 
-// Whether its changes after the first `known` are these pixels', as far as it's whole.
+// Whether its changes after the first `known` are these pixels', as far as it has noted them.
 pub spec fn Draft.has_noted(
   self,
   known: Int,
@@ -60,7 +83,7 @@ pub spec fn Draft.has_noted(
   to: Color,
 ) -> Bool {
   0 <= known <= @changes.size <= known + end - start
-    and (@changes.size == known + end - start or not @is_whole())
+    and (@changes.size == known + end - start or not @has_every_change())
     and every k in known..@changes.size {
       @changes[k].index == start + k - known and (from == to or @changes[k].joins(from, to))
     }

@@ -43,7 +43,7 @@ type Flood {
 pub fn fill(folding: Folding, edit colors: [Color], start: Point, paint: Color, edit draft: Draft) {
   spec region = Region { folding, colors: old colors, start: spot_of(start) }
   proved require colors.size == folding.patch.size, draft.before == colors, draft.leads_to(colors)
-  claim draft.leads_to(colors) and draft.before == old colors and draft.budget == old draft.budget
+  claim draft.leads_to(colors) and draft.before == old colors and draft.noting == old draft.noting
   claim every i in 0..colors.size {
     colors[i] == if region.has(i) { paint.over((old colors)[i]) } else { (old colors)[i] }
   }
@@ -66,7 +66,7 @@ pub fn fill(folding: Folding, edit colors: [Color], start: Point, paint: Color, 
     invariant flood.probes.is_empty() and flood.progress(colors).is_enclosed(no_gap())
 
     // Here and in the loops below, the draft keeps up with each stretch that's filled.
-    invariant is_noted(region, colors, draft) and draft.budget == old draft.budget
+    invariant is_noted(region, colors, draft) and draft.noting == old draft.noting
     decreases (count_of(colors, target), flood.seeds.size)
 
     spec before = flood.progress(colors)
@@ -96,14 +96,14 @@ inline fn Flood.add_probe(edit self, y: Int, left: Int, right: Int, heading: i8)
 simd fn Flood.spread(edit self, edit colors: [Color], edit draft: Draft) {
   proved require @is_sound(colors), @progress(colors).is_enclosed(no_gap())
   proved require is_noted(@region, colors, draft)
-  claim is_noted(@region, colors, draft) and draft.budget == old draft.budget
+  claim is_noted(@region, colors, draft) and draft.noting == old draft.noting
   claim @is_sound(colors) and @progress(colors).is_enclosed(no_gap()) and @probes.is_empty()
   claim only_fills(@region, colors, old colors)
   claim if (old @probes).last() is some(first) { has_filled_start(@region, colors, first) }
 
   while @probes.last() is some(probe) {
     invariant @is_sound(colors) and @progress(colors).is_enclosed(no_gap())
-    invariant is_noted(@region, colors, draft) and draft.budget == old draft.budget
+    invariant is_noted(@region, colors, draft) and draft.noting == old draft.noting
     invariant if (old @probes).last() is some(first) {
       @probes == old @probes or has_filled_start(@region, colors, first)
     }
@@ -125,7 +125,7 @@ inline fn Flood.follow(edit self, edit colors: [Color], edit draft: Draft, probe
   proved require @is_sound(colors), @progress(colors).is_enclosed(probe.rest(probe.left))
   proved require are_fair_probes(@region, [probe]), have_come_from_filled(@region, colors, [probe])
   proved require is_noted(@region, colors, draft)
-  claim is_noted(@region, colors, draft) and draft.budget == old draft.budget
+  claim is_noted(@region, colors, draft) and draft.noting == old draft.noting
   claim @is_sound(colors) and @progress(colors).is_enclosed(no_gap())
   claim only_fills(@region, colors, old colors) and has_filled_start(@region, colors, probe)
   claim @probes == old @probes or has_filled_any(@region, colors, old colors)
@@ -138,7 +138,7 @@ inline fn Flood.follow(edit self, edit colors: [Color], edit draft: Draft, probe
       invariant probe.left <= done <= probe.right and only_fills(@region, colors, old colors)
       invariant every later in at..spans.size { done < spans[later].end() }
       invariant @probes == old @probes or has_filled_any(@region, colors, old colors)
-      invariant is_noted(@region, colors, draft) and draft.budget == old draft.budget
+      invariant is_noted(@region, colors, draft) and draft.noting == old draft.noting
       invariant if at == 0 { done == probe.left } else { has_filled_start(@region, colors, probe) }
 
       if span.x >= probe.right { break }
@@ -190,7 +190,7 @@ inline fn Flood.fill_in_span(
   proved require heading == 0
     or (heading.abs() == 1 and are_done(@region, colors, span.y - heading, left, right))
   proved require is_noted(@region, colors, draft)
-  claim is_noted(@region, colors, draft) and draft.budget == old draft.budget
+  claim is_noted(@region, colors, draft) and draft.noting == old draft.noting
   claim @is_sound(colors) and @progress(colors).is_enclosed(gap)
   claim only_fills(@region, colors, old colors) and are_done(@region, colors, span.y, left, right)
   claim @probes == old @probes or has_filled_any(@region, colors, old colors)
@@ -203,7 +203,7 @@ inline fn Flood.fill_in_span(
     invariant left <= x <= span.end() and only_fills(@region, colors, old colors)
     invariant every i in base + left..base + x { colors[i] != @target }
     invariant @probes == old @probes or has_filled_any(@region, colors, old colors)
-    invariant is_noted(@region, colors, draft) and draft.budget == old draft.budget
+    invariant is_noted(@region, colors, draft) and draft.noting == old draft.noting
     decreases max(right - x, 0)
 
     x = pixels.find_color(colors, base + x, base + right, @target) - base

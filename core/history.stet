@@ -13,7 +13,7 @@ pub type History {
   steps: Deque<List<Change>> = Deque(),
   pub readonly done: Size = 0,
   pub readonly cost: Int = 0,
-  pub readonly budget: Budget = 0,
+  budget: Budget = 0,
 
   // The most steps that there have been since the deque was last shrunk.
   most_steps: Size = 0,
@@ -49,10 +49,19 @@ pub fn History.set_budget(edit self, budget: Budget, colors: ProofOnly<List<Colo
   @budget = budget
 }
 
+// Returns a draft for a mark that's about to be drawn, which notes only what could be kept.
+pub fn History.new_draft(self, colors: ProofOnly<List<Color>>) -> Draft {
+  claim result.before == colors and result.leads_to(colors) and result.noting.suffices_for(@budget)
+
+  Draft(if @budget == 0 { :nothing } else { :up_to(@budget) }, colors)
+}
+
 // Makes a step of a mark that's been drawn, unless it changed nothing.
 pub fn History.add(edit self, take draft: Draft, colors: ProofOnly<List<Color>>) {
   spec step = Step { before: old draft.before, after: colors }
-  proved require @timeline().is_at(draft.before), draft.leads_to(colors), draft.budget >= @budget
+  proved require @timeline().is_at(draft.before),
+    draft.leads_to(colors),
+    draft.noting.suffices_for(@budget)
   claim @timeline() == (old self).timeline().with_mark(step.before, colors)
   claim @timeline().is_at(colors)
   claim never panics

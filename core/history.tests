@@ -4,7 +4,7 @@ const ink = Color.hex(0xff8001, 200)
 fn History.counts(self) -> (Int, Int, Int) { (@done, @undone(), @cost) }
 
 fn draw(edit history: History, edit colors: [Color], start: Int, end: Int) {
-  var draft = Draft(history.budget, proof_only(colors))
+  var draft = history.new_draft(proof_only(colors))
   colors[start..end].fill(ink)
   draft.note(start, end, paper, ink)
   history.add(draft, proof_only(colors))
@@ -55,7 +55,10 @@ test "a new step discards the redos, and then as many old steps as it has to" {
 
 test "a draft stops growing once it's over the budget, and never starts with history off" {
   (budget, size) = each((0, 0), (1, 2), (99, 100), (100, 100), (Int.max_value(), 100))
-  var draft = Draft(budget, proof_only(List.filled(100, paper)))
+  colors = List.filled(100, paper)
+  var history = History()
+  history.set_budget(budget, proof_only(colors))
+  var draft = history.new_draft(proof_only(colors))
   draft.note(0, 100, paper, ink)
-  expect draft.changes.size == size and draft.is_whole() == (budget >= 100)
+  expect draft.changes.size == size and draft.has_every_change() == (budget >= 100)
 }

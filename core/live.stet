@@ -17,13 +17,13 @@ pub data Pen { at: Point, radius: Radius, paint: Color }
 pub type Live {
   // This is none between strokes.
   pub readonly pen: Pen? = none,
-  draft: Draft = blank_draft(proof_only([])),
+  draft: Draft = Draft(:everything, proof_only([])),
 
   // The stored pixels that are in the draft. It's made for the first stroke, and kept so that a
   // small one costs little in a large patch.
   changed: PixelSet = no_pixels,
 }
-  claim @draft.budget == Int.max_value() and (@pen is not none or @draft.changes.is_empty())
+  claim @draft.noting == :everything and (@pen is not none or @draft.changes.is_empty())
   claim marks_just(@changed, @draft.changes)
 
 spec fn marks_just(changed: PixelSet, listed: [Change]) -> Bool {
@@ -59,16 +59,13 @@ pub fn Live.new() -> Live {
   Live {}
 }
 
-// Cancelling needs every change, whatever the history's budget is.
-fn blank_draft(before: ProofOnly<List<Color>>) -> Draft { Draft(Int.max_value(), before) }
-
 // Puts the pen down, and draws nothing yet.
 pub fn Live.begin(edit self, pen: Pen, colors: [Color]) {
   proved require @can_begin(colors.size)
   claim @pen == pen and @is_on(colors) and @under(colors) == colors
 
   if @changed.room() == 0 { @changed = PixelSet(colors.size) }
-  @draft = blank_draft(proof_only(colors))
+  @draft = Draft(:everything, proof_only(colors))
   @pen = pen
 }
 
@@ -110,7 +107,7 @@ fn mark_changed(edit changed: PixelSet, listed: [Change], known: Size) {
 // Lifts the pen, and returns what the stroke has changed.
 pub fn Live.finish(edit self, colors: ProofOnly<List<Color>>) -> Draft {
   proved require @pen is not none, @is_on(colors)
-  claim @can_begin(colors.size) and result.budget == Int.max_value()
+  claim @can_begin(colors.size) and result.noting == :everything
   claim result.before == (old self).under(colors) and result.leads_to(colors)
   claim never panics
 
@@ -123,7 +120,7 @@ pub fn Live.finish(edit self, colors: ProofOnly<List<Color>>) -> Draft {
   }
 
   @pen = none
-  replace(edit @draft, blank_draft(proof_only([])))
+  replace(edit @draft, Draft(:everything, proof_only([])))
 }
 
 pub fn Live.cancel(edit self, edit colors: [Color]) {

@@ -28,7 +28,8 @@ pub fn Painter.new(folding: Folding) -> Painter {
   Painter { brush: Brush(), coverage: Coverage(), stencil: Stencil(folding.patch.size) }
 }
 
-// While the draft is whole, it notes each change there, and leaves alone the pixels in `spared`.
+// While the draft has every change, it notes each one there, and leaves alone the pixels in
+// `spared`.
 pub fn Painter.stroke(
   edit self,
   folding: Folding,
@@ -41,7 +42,7 @@ pub fn Painter.stroke(
 ) {
   proved require colors.size == @patch_size() == folding.patch.size
   proved require draft.leads_to(colors), spares_changed(spared, draft, colors)
-  proved require draft.is_whole() or spared.is_empty()
+  proved require draft.has_every_change() or spared.is_empty()
   claim @patch_size() == old @patch_size()
   claim color.is_painted_at_most_once(colors, old colors, paint)
   claim every i in 0..colors.size { colors[i] == (old colors)[i] or not spared.has(i) }
@@ -52,7 +53,7 @@ pub fn Painter.stroke(
   @coverage.begin_mark()
 
   // Painting a pixel twice does no harm if the paint is opaque, and changes aren't noted.
-  is_direct = paint.alpha == 255 and colors.size > small_patch and not draft.is_whole()
+  is_direct = paint.alpha == 255 and colors.size > small_patch and not draft.has_every_change()
   var motion = group.identity, rows = (Int.min_value(), Int.max_value())
   for _ in 0..2 {
     invariant is_under_way(@stencil, colors, old colors, paint, is_direct)
@@ -76,7 +77,7 @@ pub fn Painter.stroke(
     rows = turned_rows(motion, @coverage.turned_left, @coverage.turned_right)
   }
 
-  if draft.is_whole() {
+  if draft.has_every_change() {
     @stencil.tint_noting(edit colors, paint, edit draft, spared)
   } else if not is_direct {
     @stencil.tint(edit colors, paint)

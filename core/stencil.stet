@@ -309,7 +309,7 @@ inline fn note_bundle(
       == if is_chosen(mask, i - start) { paint.over((old colors)[i]) } else { (old colors)[i] }
   }
 
-  if not draft.is_whole() {
+  if not draft.has_every_change() {
     tint_bundle(edit colors, start, mask, paint)
     proof drafts.stopped_draft_stays_right(draft, colors, old colors)
     return

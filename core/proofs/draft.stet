@@ -19,7 +19,7 @@ pub proof fn note_is_right(
   claim now.leads_to(colors)
 
   known = earlier.changes.size
-  if now.is_whole() {
+  if now.has_every_change() {
     prove every i in start..end { changes.lists(now.changes, i) } by {
       prove now.changes[known + i - start].index == i
     }
@@ -28,7 +28,7 @@ pub proof fn note_is_right(
 
 // A draft that has stopped can miss changes, so long as they're to other pixels.
 pub proof fn stopped_draft_stays_right(draft: Draft, colors: [Color], old_colors: [Color]) {
-  require draft.leads_to(old_colors), not draft.is_whole(), colors.size == old_colors.size
+  require draft.leads_to(old_colors), not draft.has_every_change(), colors.size == old_colors.size
   require every i in 0..colors.size {
     colors[i] == old_colors[i] or draft.before.get(i) == old_colors[i]
   }
