@@ -67,10 +67,25 @@ pub inline fn Draft.note(edit self, start: Int, end: Int, from: Color, to: Color
   claim never panics
   claim @continues(old self) and @has_noted(old @changes.size, start, end, from, to)
 
-  for index in start..end {
-    if not @has_every_change() { break }
-    @changes.push(Change(index, from, to))
+  if not @has_every_change() or start == end { return }
+
+  // This is worked out before the loop, since a fill would be half again as slow if it asked there.
+  count = if @noting is :up_to(budget) {
+    min(end - start - 1, budget - @changes.size) + 1
+  } else {
+    end - start
   }
+
+  for index in start..start + count { @changes.push(Change(index, from, to)) }
+}
+
+// Does the same for one pixel.
+pub inline fn Draft.note_one(edit self, at: Int, from: Color, to: Color) {
+  proved require 0 <= at < 1 << 32
+  claim never panics
+  claim @continues(old self) and @has_noted(old @changes.size, at, at + 1, from, to)
+
+  if @has_every_change() { @changes.push(Change(at, from, to)) }
 }
 
 // Whether its changes after the first `known` are these pixels', as far as it has noted them.
@@ -108,6 +123,6 @@ pub inline fn set_noting(edit colors: [Color], at: Size, color: Color, edit draf
   from = colors[at]
   if pixels.is_same(from, color) { return }
   colors[at] = color
-  draft.note(at, at + 1, from, color)
+  draft.note_one(at, from, color)
   proof note_is_right(draft, colors, old draft, old colors, at, at + 1, from, color)
 }

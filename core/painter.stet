@@ -10,7 +10,8 @@ import ./group { Motion, Vector }
 import ./pixel_set { PixelSet, no_pixels }
 import ./pixels
 import ./plane { Point }
-import ./stencil { Stencil, spares_changed }
+import ./stencil { Stencil }
+import ./stenciling { spares_changed }
 
 // A mark often covers a patch of up to this size many times over.
 const small_patch = 4096
@@ -42,7 +43,7 @@ pub fn Painter.stroke(
 ) {
   proved require colors.size == @patch_size() == folding.patch.size
   proved require draft.leads_to(colors), spares_changed(spared, draft, colors)
-  proved require draft.has_every_change() or spared.is_empty()
+  proved require draft.noting == :everything or spared.is_empty()
   claim @patch_size() == old @patch_size()
   claim color.is_painted_at_most_once(colors, old colors, paint)
   claim every i in 0..colors.size { colors[i] == (old colors)[i] or not spared.has(i) }
@@ -77,10 +78,8 @@ pub fn Painter.stroke(
     rows = turned_rows(motion, @coverage.turned_left, @coverage.turned_right)
   }
 
-  if draft.has_every_change() {
-    @stencil.tint_noting(edit colors, paint, edit draft, spared)
-  } else if not is_direct {
-    @stencil.tint(edit colors, paint)
+  if not is_direct {
+    stenciling.tint(edit @stencil, edit colors, paint, edit draft, spared)
   }
 }
 

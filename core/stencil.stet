@@ -1,12 +1,9 @@
-// A set of stored pixels that are about to be painted. Each is tinted once, however often it was
+// The stored pixels that a mark is about to paint. Each is taken out once, however often it was
 // added. That's what keeps a translucent mark even where it lies on a mirror, or overlaps itself or
 // one of its copies.
 
-import ./color { Color }
-import ./draft as drafts { Draft }
 import ./pixel_set { PixelSet, whole_word }
-import ./pixels { Lanes, Range, is_chosen, lanes, packed, unpacked }
-import ./tints
+import ./pixels { Range, is_chosen, lanes }
 
 // The most bundles that are listed at once.
 const batch = 8
@@ -16,17 +13,21 @@ pub type Stencil {
   pub readonly size: Size,
   added: PixelSet,
 
-  // The first `count` items are the bundles that have been added to, perhaps more than once. When
-  // there are too many to list, they're found by reading all the bits.
+  // The first `count` items are bundles that have been added to, perhaps more than once.
   bundles: List<u32> = [],
   count: Size = 0,
-  has_overflowed: Bool = false,
+
+  // The list has every such bundle in this many words at the start. That's all the words, unless it
+  // has overflowed. Then the rest are searched as the stencil is emptied.
+  listed_words: Size,
 
   // Every bit is set in this many words at the start.
   full_words: Size = 0,
 }
   claim @added.is_for(@size) and @count <= @bundles.size
-  claim @has_overflowed or lists_all(@bundles[..@count], @added, 0, @size)
+  claim lists_all(@bundles[..@count], @added, 0, min(@listed_words * 64, @size))
+  claim @listed_words == @size.ceil_div(64)
+    or (@listed_words < @size.ceil_div(64) and @bundles.size >= batch)
   claim every i in 0..@full_words * 64 { @added.has(i) }
 
 // Whether the bundles have each of the set's pixels from `start` up to `end`.
@@ -47,7 +48,7 @@ pub spec fn Stencil.is_empty(self) -> Bool {
 pub fn Stencil.new(size: Size) -> Stencil {
   claim result.size == size and result.is_empty()
 
-  Stencil { size, added: PixelSet(size) }
+  Stencil { size, added: PixelSet(size), listed_words: size.ceil_div(64) }
 }
 
 pub simd fn Stencil.add(edit self, ranges: [Range]) {
@@ -56,7 +57,7 @@ pub simd fn Stencil.add(edit self, ranges: [Range]) {
 
   var count = @count
   for range in ranges {
-    invariant @has_overflowed or lists_all(@bundles[..count], @added, 0, @size)
+    invariant lists_all(@bundles[..count], @added, 0, min(@listed_words * 64, @size))
 
     var at: Int = range.start
     end = at + range.size
@@ -66,7 +67,7 @@ pub simd fn Stencil.add(edit self, ranges: [Range]) {
       part = min(end - at, 64)
       @added.add_several(at, part)
       if count + batch > @bundles.size and not make_room(edit @bundles, @size) {
-        (@has_overflowed, count) = (true, 0)
+        (@listed_words, count) = (0, 0)
       }
 
       count = list_bundles(edit @bundles, count, at, part)
@@ -74,7 +75,7 @@ pub simd fn Stencil.add(edit self, ranges: [Range]) {
     }
   }
 
-  @count = count
+  @count = if @listed_words == 0 { 0 } else { count }
 }
 
 // Adds the bundles that have `size` pixels from `at` on to a list of `count`, and returns its new
@@ -97,7 +98,7 @@ inline fn list_bundles(edit bundles: [u32], count: Size, at: Int, size: Int) -> 
 // Returns false if the list is so long that reading all the bits costs little beside the work so
 // far.
 fn make_room(edit bundles: List<u32>, pixel_count: Size) -> Bool {
-  claim (old bundles).is_prefix_of(bundles)
+  claim (old bundles).is_prefix_of(bundles) and (result or bundles.size >= batch)
 
   total = pixel_count / lanes
   if bundles.size >= max(total / 8, min(total, 8192)) + batch { return false }
@@ -124,45 +125,64 @@ pub fn Stencil.is_full(edit self) -> Bool {
   @full_words * 64 + (~word).trailing_zeros() == @size
 }
 
-// Lays the paint over each pixel that's been added, and empties the stencil.
-pub fn Stencil.tint(edit self, edit colors: [Color], paint: Color) {
-  proved require paint.alpha > 0, colors.size == @size
-  claim @size == old @size and @is_empty()
+// Returns the bundles to take out next. One may come up more than once.
+pub inline fn Stencil.listed(self) -> [u32] { @bundles[..@count] }
+
+pub spec fn Stencil.unlisted_words(self) -> Int { @size.ceil_div(64) - @listed_words }
+
+// Removes a bundle's pixels, and returns which of them were there.
+pub inline fn Stencil.take_bundle(edit self, bundle: u32) -> u16 {
+  claim @size == old @size and @listed() == (old self).listed()
+  claim @unlisted_words() == (old self).unlisted_words()
+  claim every i in 0..@size { @has(i) == ((old self).has(i) and i / lanes != bundle) }
   claim every i in 0..@size {
-    colors[i] == if (old self).has(i) { paint.over((old colors)[i]) } else { (old colors)[i] }
+    is_chosen(result, i - bundle * lanes) == ((old self).has(i) and i / lanes == bundle)
   }
 
-  if @has_overflowed {
-    // The list is used again, for a part of the patch at a time.
-    var count: Size = 0
-    for word in 0..@size.ceil_div(64) {
-      invariant is_tinted(colors, @added, old colors, old @added, paint)
-
-      count = list_word(edit @bundles, count, @added, word)
-      if count + 4 > @bundles.size {
-        tint_bundles(@bundles[..count], edit @added, edit colors, paint)
-        count = 0
-      }
-    }
-
-    @count = count
-  }
-
-  tint_bundles(@bundles[..@count], edit @added, edit colors, paint)
-  (@count, @has_overflowed, @full_words) = (0, false, 0)
+  @full_words = 0
+  @added.take_bundle(bundle)
 }
 
-// Adds those of a word's bundles that have a bit set to a list of `count`, and returns its new
-// count.
+pub spec fn Stencil.has_none_in(self, bundles: [u32]) -> Bool {
+  every i in 0..@size {
+    not @has(i) or every bundle in bundles { bundle != i / lanes }
+  }
+}
+
+// Replaces the listed bundles, once they've been taken out, with some that the list had no room
+// for. It returns false if there are no more.
+pub inline fn Stencil.list_more(edit self) -> Bool {
+  proved require @has_none_in(@listed())
+  claim @size == old @size and every i in 0..@size { @has(i) == (old self).has(i) }
+  claim if result { 0 <= @unlisted_words() < (old self).unlisted_words() } else { @is_empty() }
+
+  var count: Size = 0, word = @listed_words
+  while word < @size.ceil_div(64) and count + 4 <= @bundles.size {
+    invariant count <= @bundles.size
+    invariant lists_all(@bundles[..count], @added, @listed_words * 64, word * 64)
+
+    count = list_word(edit @bundles, count, @added, word)
+    word += 1
+  }
+
+  has_more = word > @listed_words
+  (@count, @listed_words) = (count, word)
+  has_more
+}
+
+// Adds those of a word's bundles that have a pixel in the set to a list of `count`, and returns its
+// new count.
 inline fn list_word(edit bundles: [u32], count: Size, added: PixelSet, at: Size) -> Size {
-  proved require count <= bundles.size, lists_all(bundles[..count], added, 0, at * 64)
-  claim result <= bundles.size and lists_all(bundles[..result], added, 0, at * 64 + 64)
+  proved require count + 4 <= bundles.size
+  claim count <= result <= bundles.size and bundles[..count] == (old bundles)[..count]
+  claim lists_all(bundles[..result], added, at * 64, at * 64 + 64)
 
   word = added.word(at)
   if word == 0 { return count }
   var end = count
   for k in 0..4 {
-    invariant end <= bundles.size and lists_all(bundles[..end], added, 0, at * 64 + k * lanes)
+    invariant count <= end <= count + k and bundles[..count] == (old bundles)[..count]
+    invariant lists_all(bundles[..end], added, at * 64, at * 64 + k * lanes)
 
     bundles[end] = u32(at * 4 + k)
     is_used = u16.wrap(word >> (16 * k)) != 0
@@ -170,189 +190,4 @@ inline fn list_word(edit bundles: [u32], count: Size, added: PixelSet, at: Size)
   }
 
   end
-}
-
-// Whether no bit has been set, and the pixels that have been tinted, once each, are those whose
-// bits have been cleared.
-spec fn is_tinted(
-  colors: [Color],
-  added: PixelSet,
-  old_colors: [Color],
-  old_added: PixelSet,
-  paint: Color,
-) -> Bool {
-  colors.size == old_colors.size
-    and (every i in 0..added.room() { old_added.has(i) or not added.has(i) })
-    and every i in 0..colors.size {
-      is_done = old_added.has(i) and not added.has(i)
-      colors[i] == if is_done { paint.over(old_colors[i]) } else { old_colors[i] }
-    }
-}
-
-// How many bundles ahead of its turn one is asked for.
-const prefetch_distance = 16
-
-// A bundle's bits are cleared as it's tinted, so nothing happens if it comes up again.
-simd fn tint_bundles(bundles: [u32], edit added: PixelSet, edit colors: [Color], paint: Color) {
-  proved require paint.alpha > 0
-  claim is_tinted(colors, added, old colors, old added, paint)
-  claim every i in 0..added.room() {
-    if added.has(i) {
-      every bundle in bundles { bundle != i / lanes }
-    }
-  }
-
-  for bundle in bundles.first_items(prefetch_distance) { colors.prefetch(Int(bundle) * lanes) }
-  for at, bundle in bundles {
-    colors.prefetch(Int(bundles[min(at + prefetch_distance, bundles.size - 1)]) * lanes + lanes - 1)
-    mask = added.take_bundle(bundle)
-    tint_bundle(edit colors, Int(bundle) * lanes, mask, paint)
-  }
-}
-
-inline fn tint_bundle(edit colors: [Color], start: Size, mask: u16, paint: Color) {
-  proved require paint.alpha > 0
-  claim every i in 0..colors.size {
-    colors[i]
-      == if is_chosen(mask, i - start) { paint.over((old colors)[i]) } else { (old colors)[i] }
-  }
-
-  if start + lanes <= colors.size {
-    below = pixels.load(colors, start)
-    pixels.store(edit colors, start, pixels.select(mask, tints.over(paint, below), below))
-  } else {
-    tint_last_bundle(edit colors[start..], mask, paint)
-  }
-}
-
-fn tint_last_bundle(edit colors: [Color], mask: u16, paint: Color) {
-  require colors.size < lanes
-  claim every i in 0..colors.size {
-    colors[i] == if is_chosen(mask, i) { paint.over((old colors)[i]) } else { (old colors)[i] }
-  }
-
-  for k, edit pixel in colors {
-    if (mask >> k) & 1 != 0 { pixel = paint.over(pixel) }
-  }
-}
-
-// Does what `tint` does, and notes each change in the draft. It leaves alone the pixels that are
-// spared.
-pub simd fn Stencil.tint_noting(
-  edit self,
-  edit colors: [Color],
-  paint: Color,
-  edit draft: Draft,
-  spared: PixelSet,
-) {
-  proved require paint.alpha > 0, colors.size == @size <= 1 << 32
-  proved require draft.leads_to(colors), spares_changed(spared, draft, colors)
-  claim @size == old @size and @is_empty()
-  claim draft.leads_to(colors) and draft.continues(old draft)
-  claim every i in 0..@size {
-    is_painted = (old self).has(i) and not spared.has(i)
-    colors[i] == if is_painted { paint.over((old colors)[i]) } else { (old colors)[i] }
-  }
-
-  count = if @has_overflowed { @size.ceil_div(lanes) } else { @count }
-  for at in 0..count {
-    invariant draft.leads_to(colors) and draft.continues(old draft)
-    invariant every i in 0..@size { (old @added).has(i) or not @added.has(i) }
-    invariant every i in 0..@size {
-      is_painted = (old @added).has(i) and not @added.has(i) and not spared.has(i)
-      colors[i] == if is_painted { paint.over((old colors)[i]) } else { (old colors)[i] }
-    }
-
-    invariant every i in 0..@size {
-      if @added.has(i) {
-        if @has_overflowed {
-          i / lanes >= at
-        } else {
-          every k in 0..at { @bundles[k] != i / lanes }
-        }
-      }
-    }
-
-    bundle = if @has_overflowed { u32(at) } else { @bundles[at] }
-    mask = spared.leave_out(bundle, @added.take_bundle(bundle))
-    if mask != 0 {
-      note_bundle(edit colors, Int(bundle) * lanes, mask, paint, edit draft)
-    }
-  }
-
-  (@count, @has_overflowed, @full_words) = (0, false, 0)
-}
-
-// Whether each pixel that a mark has changed is spared, so that none is changed twice.
-pub spec fn spares_changed(spared: PixelSet, draft: Draft, colors: [Color]) -> Bool {
-  draft.before.size == colors.size
-    and every i in 0..colors.size { spared.has(i) or colors[i] == draft.before[i] }
-}
-
-inline fn note_bundle(
-  edit colors: [Color],
-  start: Size,
-  mask: u16,
-  paint: Color,
-  edit draft: Draft,
-) {
-  proved require paint.alpha > 0,
-    draft.leads_to(colors),
-    draft.before.size == colors.size <= 1 << 32
-  proved require every i in 0..colors.size {
-    not is_chosen(mask, i - start) or colors[i] == draft.before[i]
-  }
-
-  claim draft.leads_to(colors) and draft.continues(old draft)
-  claim every i in 0..colors.size {
-    colors[i]
-      == if is_chosen(mask, i - start) { paint.over((old colors)[i]) } else { (old colors)[i] }
-  }
-
-  if not draft.has_every_change() {
-    tint_bundle(edit colors, start, mask, paint)
-    proof drafts.stopped_draft_stays_right(draft, colors, old colors)
-    return
-  }
-
-  tinted = tinted_bundle(colors, start, paint)
-  var rest = mask
-  while rest != 0 {
-    invariant every k in 0..lanes { is_chosen(mask, k) or not is_chosen(rest, k) }
-    invariant every i in 0..colors.size {
-      is_done = is_chosen(mask, i - start) and not is_chosen(rest, i - start)
-      colors[i] == if is_done { paint.over((old colors)[i]) } else { (old colors)[i] }
-    }
-
-    decreases rest
-
-    lane = take_lane(edit rest)
-    drafts.set_noting(edit colors, start + lane, unpacked(tinted[lane]), edit draft)
-  }
-}
-
-// Clears a mask's lowest bit, and returns its position.
-inline fn take_lane(edit mask: u16) -> Int {
-  proved require mask != 0
-  claim mask < old mask and is_chosen(old mask, result)
-  claim every k in 0..lanes {
-    is_chosen(mask, k) == (is_chosen(old mask, k) and k != result)
-  }
-
-  lane = mask.trailing_zeros()
-  mask &= mask - 1
-  lane
-}
-
-// Returns what the paint would make of each pixel of a bundle. The patch's last may be short.
-inline fn tinted_bundle(colors: [Color], start: Size, paint: Color) -> Lanes {
-  proved require paint.alpha > 0
-  claim every i in start..min(start + lanes, colors.size) {
-    unpacked(result[i - start]) == paint.over(colors[i])
-  }
-
-  if start + lanes <= colors.size { return tints.over(paint, pixels.load(colors, start)) }
-  var row = [u32(0); lanes]
-  for k, pixel in colors[start..] { row[k] = packed(paint.over(pixel)) }
-  row
 }

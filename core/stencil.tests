@@ -1,9 +1,13 @@
 import random
+import ./color { Color }
+import ./draft { Draft, Noting }
+import ./pixel_set { no_pixels }
+import ./stenciling
 
 const wash = Color.hex(0x336699, 100)
 const paper = Color.hex(0xffffff)
 
-fn expect_tinted_once(edit stencil: Stencil, ranges: [Range]) {
+fn expect_tinted_once(edit stencil: Stencil, ranges: [Range], noting: Noting = :nothing) {
   var expected = List.filled(stencil.size, paper), colors = List.filled(stencil.size, paper)
   for range in ranges {
     stencil.add([range])
@@ -11,8 +15,12 @@ fn expect_tinted_once(edit stencil: Stencil, ranges: [Range]) {
   }
 
   expect stencil.is_full() == not expected.has(paper)
-  stencil.tint(edit colors, wash)
+  var draft = Draft(noting, proof_only(colors))
+  stenciling.tint(edit stencil, edit colors, wash, edit draft, no_pixels)
   expect colors == expected
+  if noting == :everything {
+    expect draft.changes.size == expected.count(pixel => pixel != paper)
+  }
 }
 
 fn any_ranges(edit rng: random.Rng, count: Int, longest: Int, size: Int) -> List<Range> {
@@ -37,9 +45,10 @@ test "each pixel that's added is tinted once, and one mark's are forgotten by th
 }
 
 test "each pixel is tinted once, whether or not there are too many bundles to list" {
+  noting: Noting = each(:nothing, :up_to(5000), :everything)
   var stencil = Stencil(200_003), rng = random.new(1)
   for count in [100, 9000, 100] {
-    expect_tinted_once(edit stencil, any_ranges(edit rng, count, 40, stencil.size))
+    expect_tinted_once(edit stencil, any_ranges(edit rng, count, 40, stencil.size), noting)
   }
 }
 
