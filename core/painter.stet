@@ -8,7 +8,7 @@ import ./draft { Draft }
 import ./folding { Folding }
 import ./group { Motion, Vector }
 import ./pixel_set { PixelSet, no_pixels }
-import ./pixels
+import ./pixels { Range }
 import ./plane { Point }
 import ./stencil { Stencil }
 import ./stenciling { spares_changed }
@@ -17,7 +17,7 @@ import ./stenciling { spares_changed }
 const small_patch = 4096
 
 // This is all scratch space, which is kept so that a mark seldom allocates.
-pub type Painter { brush: Brush, coverage: Coverage, stencil: Stencil }
+pub type Painter { tracer: Tracer, stencil: Stencil }
   // Nothing of one mark is left for the next to paint.
   claim @stencil.is_empty()
 
@@ -26,11 +26,12 @@ pub spec fn Painter.patch_size(self) -> Int { @stencil.size }
 pub fn Painter.new(folding: Folding) -> Painter {
   claim result.patch_size() == folding.patch.size
 
-  Painter { brush: Brush(), coverage: Coverage(), stencil: Stencil(folding.patch.size) }
+  tracer = Tracer { brush: Brush(), coverage: Coverage() }
+  Painter { tracer, stencil: Stencil(folding.patch.size) }
 }
 
-// While the draft has every change, it notes each one there, and leaves alone the pixels in
-// `spared`.
+// Paints the pixels under a brush that's dragged along a path, apart from any that are spared. It
+// notes the changes in the draft.
 pub fn Painter.stroke(
   edit self,
   folding: Folding,
@@ -50,53 +51,71 @@ pub fn Painter.stroke(
   claim draft.leads_to(colors) and draft.continues(old draft)
 
   if paint.alpha == 0 { return }
-  @brush.set_radius(radius)
-  @coverage.begin_mark()
 
-  // Painting a pixel twice does no harm if the paint is opaque, and changes aren't noted.
-  is_direct = paint.alpha == 255 and colors.size > small_patch and not draft.has_every_change()
-  var motion = group.identity, rows = (Int.min_value(), Int.max_value())
-  for _ in 0..2 {
-    invariant is_under_way(@stencil, colors, old colors, paint, is_direct)
+  // Painting a pixel twice does no harm if the paint is opaque, and changes aren't noted. Any other
+  // mark is gathered in the stencil, so that each pixel is tinted once.
+  if paint.alpha == 255 and colors.size > small_patch and not draft.has_every_change() {
+    @tracer.trace(folding, path, radius, ranges => {
+      invariant color.is_painted_at_most_once(colors, old colors, paint)
 
-    (top, bottom) = folding.clip_rows(rows.0, rows.1)
-    @brush.each_strip(path, motion, top, bottom, strip => {
-      invariant is_under_way(@stencil, colors, old colors, paint, is_direct)
+      pixels.set_ranges(edit colors, ranges, paint)
+      true
+    })
+  } else {
+    @tracer.trace(folding, path, radius, ranges => {
+      invariant @stencil.size == colors.size
 
-      @coverage.fold_strip(folding, strip)
-      if is_direct {
-        pixels.set_ranges(edit colors, @coverage.ranges, paint)
-        return true
-      }
-
-      @stencil.add(@coverage.ranges)
+      @stencil.add(ranges)
       not @stencil.is_full()
     })
 
-    if @coverage.turned_left > @coverage.turned_right or @stencil.is_full() { break }
-    motion = folding.turn else panic("only a turn makes a run along a column")
-    rows = turned_rows(motion, @coverage.turned_left, @coverage.turned_right)
-  }
-
-  if not is_direct {
     stenciling.tint(edit @stencil, edit colors, paint, edit draft, spared)
   }
 }
 
-// A mark goes either straight to the pixels or into the stencil, and never to both.
-spec fn is_under_way(
-  stencil: Stencil,
-  colors: [Color],
-  before: [Color],
-  paint: Color,
-  is_direct: Bool,
+// Finds the stored pixels that a mark covers.
+type Tracer { brush: Brush, coverage: Coverage }
+
+// Visits ranges that together cover a mark, and may overlap. It stops if `visit` returns false.
+inline fn Tracer.trace(
+  edit self,
+  folding: Folding,
+  path: [Point],
+  radius: Radius,
+  visit: fn([Range]) -> Bool,
+) {
+  @brush.set_radius(radius)
+  @coverage.begin_mark()
+  wants_more = @trace_image(folding, path, group.identity, Int.min_value(), Int.max_value(), visit)
+
+  // That left out whatever fell on runs that go along columns, which a turned copy covers.
+  if wants_more and @coverage.turned_left <= @coverage.turned_right {
+    turn = folding.turn else panic("only a turn makes a run along a column")
+    (top, bottom) = turned_rows(turn, @coverage.turned_left, @coverage.turned_right)
+    _ = @trace_image(folding, path, turn, top, bottom, visit)
+  }
+}
+
+// Does that for the path's image under a motion, in the rows from `top` up to `bottom`. It returns
+// false if it was stopped.
+inline fn Tracer.trace_image(
+  edit self,
+  folding: Folding,
+  path: [Point],
+  motion: Motion,
+  top: Int,
+  bottom: Int,
+  visit: fn([Range]) -> Bool,
 ) -> Bool {
-  stencil.size == colors.size
-    and if is_direct {
-      stencil.is_empty() and color.is_painted_at_most_once(colors, before, paint)
-    } else {
-      colors == before
-    }
+  var wants_more = true
+  (start, end) = folding.clip_rows(top, bottom)
+  @brush.each_strip(path, motion, start, end, strip => {
+    @coverage.fold_strip(folding, strip)
+    wants_more = visit(@coverage.ranges)
+    wants_more
+  })
+
+  wants_more
 }
 
 // Returns the rows, from one up to the other, that a turn takes these columns to.
