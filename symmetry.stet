@@ -437,7 +437,7 @@ pub fn Canvas.expand(self, area: Area) -> List<Color> {
     pixel == @seen_at(area.x + i % area.width, area.y + i / area.width)
   }
 
-  @pattern().expand(area)
+  @expander().expand(area)
 }
 
 // Writes the same into a buffer whose rows begin `stride` pixels apart, such as a part of a larger
@@ -454,9 +454,9 @@ pub fn Canvas.expand_into(self, area: Area, edit pixels: [Color], stride: Size) 
     }
   }
 
-  @pattern().expand_into(area, edit pixels, stride)
+  @expander().expand_into(area, edit pixels, stride)
 }
 
-fn Canvas.pattern(self) -> sheet.Pattern {
-  sheet.Pattern { folding: @folding, blocks: @blocks, colors: @colors }
+fn Canvas.expander(self) -> sheet.Expander {
+  sheet.Expander { folding: @folding, blocks: @blocks, colors: @colors }
 }

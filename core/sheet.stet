@@ -23,20 +23,20 @@ pub fn has_room(size: Size, area: Area, stride: Size) -> Bool {
 }
 
 // All that a sheet is made from.
-pub data Pattern { folding: read Folding, blocks: read Blocks, colors: [Color] }
+pub data Expander { folding: read Folding, blocks: read Blocks, colors: [Color] }
 
-// Whether the blocks are those of this folding.
-pub spec fn Pattern.is_whole(self) -> Bool {
+// Whether the blocks and the colors are those of this folding.
+pub spec fn Expander.is_consistent(self) -> Bool {
   identical(@blocks.group, @folding.patch.group) and @colors.size == @folding.patch.size
 }
 
 // Returns what a sheet shows at any pixel of the plane.
-pub spec fn Pattern.seen_at(self, x: Int, y: Int) -> Color? {
+pub spec fn Expander.seen_at(self, x: Int, y: Int) -> Color? {
   if @folding.has(x, y) { @color(x, y) } else { clear }
 }
 
 // Whether each of the area's pixels has been written where it goes, and nothing else has changed.
-pub spec fn Pattern.is_expanded(
+pub spec fn Expander.is_expanded(
   self,
   after: [Color],
   before: [Color],
@@ -52,9 +52,9 @@ pub spec fn Pattern.is_expanded(
   }
 }
 
-pub fn Pattern.expand_into(self, area: Area, edit sheet: [Color], stride: Size) {
+pub fn Expander.expand_into(self, area: Area, edit sheet: [Color], stride: Size) {
   require has_room(sheet.size, area, stride)
-  proved require @is_whole()
+  proved require @is_consistent()
   claim @is_expanded(sheet, old sheet, area, stride)
 
   if area.width == 0 or area.height == 0 { return }
@@ -65,7 +65,7 @@ pub fn Pattern.expand_into(self, area: Area, edit sheet: [Color], stride: Size) 
 
   if inside.height == 0 { return }
   skipped = inside.y - area.y
-  @copy_window(inside, inside.x - area.x, edit sheet[skipped * stride..], stride)
+  @write_window(inside, inside.x - area.x, edit sheet[skipped * stride..], stride)
 }
 
 // Clears those of an area's pixels that aren't in a window.
@@ -84,10 +84,11 @@ fn clear_margins(area: Area, inside: Window, edit sheet: [Color], stride: Size) 
   }
 }
 
-// Makes a new sheet, in parts of about `part_size` pixels that can be done on different cores. Most
-// of its time goes on the first write to each page, so what's to stay clear isn't written at all.
-pub fn Pattern.expand(self, area: Area, part_size: Size = 1 << 21) -> List<Color> {
-  proved require @is_whole()
+// Makes a new sheet, in shares of about `share_size` pixels that can be done on different cores.
+// Most of its time goes on the first write to each page, so what's to stay clear isn't written at
+// all.
+pub fn Expander.expand(self, area: Area, share_size: Size = 1 << 21) -> List<Color> {
+  proved require @is_consistent()
   claim result.size == area.width * area.height and every i, pixel in result {
     pixel == @seen_at(area.x + i % area.width, area.y + i / area.width)
   }
@@ -99,59 +100,60 @@ pub fn Pattern.expand(self, area: Area, part_size: Size = 1 << 21) -> List<Color
   spec cleared = sheet
   skipped = inside.y - area.y
   (start, end) = (skipped * area.width, (skipped + inside.height) * area.width)
-  @copy_in_parts(inside, inside.x - area.x, edit sheet[start..end], area.width, part_size)
+  @write_on_cores(inside, inside.x - area.x, edit sheet[start..end], area.width, share_size)
   proof rows_are_written(self, sheet, cleared, inside, area, skipped, end, area.width)
 
   sheet
 }
 
-inline fn Pattern.copy_in_parts(
+// Does what `write_window` does, on several cores if there's more than one share.
+inline fn Expander.write_on_cores(
   self,
   window: Window,
   margin: Int,
   edit sheet: [Color],
   stride: Size,
-  part_size: Size,
+  share_size: Size,
 ) {
-  proved require @is_whole(), window.fits(margin, stride), sheet.size == window.height * stride
+  proved require @is_consistent(), window.fits(margin, stride), sheet.size == window.height * stride
   claim @has_written(sheet, old sheet, window, margin, stride)
 
-  if sheet.size <= part_size {
-    @copy_window(window, margin, edit sheet, stride)
+  if sheet.size <= share_size {
+    @write_window(window, margin, edit sheet, stride)
     return
   }
 
-  sheet.parallel_chunks(part_size.round_up(stride), (start, edit chunk) => {
-    @copy_chunk(window, margin, start, edit chunk, stride)
+  sheet.parallel_chunks(share_size.round_up(stride), (start, edit share) => {
+    @write_share(window, margin, start, edit share, stride)
   })
 }
 
-// Writes the whole rows of a sheet that are from position `start` on.
-fn Pattern.copy_chunk(
+// Writes one core's share, which is whole rows of a sheet from position `start` on.
+fn Expander.write_share(
   self,
   window: Window,
   margin: Int,
   start: Int,
-  edit chunk: [Color],
+  edit share: [Color],
   stride: Size,
 ) {
-  proved require @is_whole(), window.fits(margin, stride), start >= 0, chunk.size > 0
+  proved require @is_consistent(), window.fits(margin, stride), start >= 0, share.size > 0
   proved require start % stride == 0,
-    chunk.size % stride == 0,
-    start + chunk.size <= window.height * stride
-  claim every i in start..start + chunk.size {
-    @is_written(chunk[i - start], (old chunk)[i - start], window, margin, stride, i)
+    share.size % stride == 0,
+    start + share.size <= window.height * stride
+  claim every i in start..start + share.size {
+    @is_written(share[i - start], (old share)[i - start], window, margin, stride, i)
   }
 
-  rows = Window { ..window, y: window.y + start / stride, height: chunk.size / stride }
-  @copy_window(rows, margin, edit chunk, stride)
+  rows = Window { ..window, y: window.y + start / stride, height: share.size / stride }
+  @write_window(rows, margin, edit share, stride)
 }
 
 // A rectangle of the plane. Unlike an Area, it may start beyond the largest coordinate.
 data Window { x: Int, y: Int, width: Int, height: Int }
 
 // Returns the part of an area that isn't beyond the pattern's edge.
-fn Pattern.inside(self, area: Area) -> Window {
+fn Expander.inside(self, area: Area) -> Window {
   claim result.width >= 0 and area.x <= result.x <= area.x + area.width - result.width
   claim result.height == 0
     or (result.width > 0
@@ -172,33 +174,33 @@ fn Pattern.inside(self, area: Area) -> Window {
 }
 
 // Writes a window, whose rows begin `margin` pixels into the sheet's.
-inline fn Pattern.copy_window(
+inline fn Expander.write_window(
   self,
   window: Window,
   margin: Int,
   edit sheet: [Color],
   stride: Size,
 ) {
-  proved require @is_whole(), window.fits(margin, stride)
+  proved require @is_consistent(), window.fits(margin, stride)
   proved require (window.height - 1) * stride + margin + window.width <= sheet.size
   claim terminates
   claim @has_written(sheet, old sheet, window, margin, stride)
 
   spec goal = @goal(sheet, window, margin, stride)
   proof goal_shows_window(self, sheet, window, margin, stride)
-  @copy_rows(window, edit sheet[margin..], stride, proof_only(goal[margin..]))
+  @write_rows(window, edit sheet[margin..], stride, proof_only(goal[margin..]))
 }
 
 // Reading the patch costs more than copying a row that's still in the cache. So if the window holds
 // a whole period of each row, the first of each set of twins is copied to the others at once.
-fn Pattern.copy_rows(
+fn Expander.write_rows(
   self,
   window: Window,
   edit sheet: [Color],
   stride: Size,
   goal: ProofOnly<Goal>,
 ) {
-  proved require @is_whole(),
+  proved require @is_consistent(),
     window.width > 0,
     sheet.size == goal.size,
     @shows_window(goal, window, stride)
@@ -219,7 +221,7 @@ fn Pattern.copy_rows(
     }
 
     spec before = sheet
-    end = @start_rows(window, row, height, edit sheet, stride, goal)
+    end = @read_first_periods(window, row, height, edit sheet, stride, goal)
     proof done_stays(self, sheet, before, goal, window, stride, row)
     spec started = sheet
     for at in row..end {
@@ -239,7 +241,7 @@ fn Pattern.copy_rows(
 
 // Reads the first period of a row from the patch, along with those of the next rows before `end`
 // that are in its band and have no twin above. It returns the row after those.
-inline fn Pattern.start_rows(
+inline fn Expander.read_first_periods(
   self,
   window: Window,
   row: Int,
@@ -248,7 +250,7 @@ inline fn Pattern.start_rows(
   stride: Size,
   goal: ProofOnly<Goal>,
 ) -> Int {
-  proved require @is_whole(), window.width > 0, 0 <= row < end <= window.height
+  proved require @is_consistent(), window.width > 0, 0 <= row < end <= window.height
   proved require sheet.size == goal.size, @shows_window(goal, window, stride)
   claim row < result <= end and nears(sheet, old sheet, goal)
   claim every at in row..result {
@@ -275,13 +277,13 @@ inline fn Pattern.start_rows(
   proof reduced_is_slid(self, start.spot(), spot(window.x, window.y + row))
 
   proof window_has_rows(self, goal, window, row, rows, start.x, period)
-  @copy_period(band, rows, start.x, period, edit rest, proof_only(goal[row * stride..]))
+  @read_period(band, rows, start.x, period, edit rest, proof_only(goal[row * stride..]))
   proof window_has_rows(self, sheet, window, row, rows, start.x, period)
   row + count
 }
 
 // Repeats a row's first period along it, and copies it to its twins.
-inline fn Pattern.finish_row(
+inline fn Expander.finish_row(
   self,
   window: Window,
   row: Int,
@@ -320,7 +322,7 @@ inline fn Window.image(self, motion: Motion, row: Int) -> Vector {
 }
 
 // It's only asked of the rows in the window's first period, so the identity needn't be tried.
-fn Pattern.has_twin_above(self, window: Window, row: Int) -> Bool {
+fn Expander.has_twin_above(self, window: Window, row: Int) -> Bool {
   claim if result {
     any motion in @folding.row_motions { @twin(motion, window, row) < row }
   }
@@ -335,7 +337,7 @@ fn Pattern.has_twin_above(self, window: Window, row: Int) -> Bool {
   false
 }
 
-simd fn Pattern.copy_to_twins(
+simd fn Expander.copy_to_twins(
   self,
   window: Window,
   row: Int,
@@ -377,7 +379,7 @@ simd fn Pattern.copy_to_twins(
 }
 
 // Copies a row to the one that a motion takes it to, at `first`, and to that one's later periods.
-inline fn Pattern.copy_to_courses(
+inline fn Expander.copy_to_courses(
   self,
   window: Window,
   row: Int,
@@ -405,7 +407,7 @@ inline fn Pattern.copy_to_courses(
       and @shows_courses(sheet, window, stride, row, y, first.y)
 
     if y > row {
-      @copy_twin(window, row, motion, x, y, edit sheet, stride, goal)
+      @copy_to_row(window, row, motion, x, y, edit sheet, stride, goal)
     }
 
     slid = x + lattice.shift
@@ -417,7 +419,7 @@ inline fn Pattern.copy_to_courses(
 }
 
 // Copies a row to row y, where the motion takes its first pixel to column x.
-inline fn Pattern.copy_twin(
+inline fn Expander.copy_to_row(
   self,
   window: Window,
   row: Int,
@@ -484,8 +486,8 @@ inline fn copy_slid(from: [Color], edit to: [Color], x: Int, direction: Int, per
 // Rows of the cell from `y` on, which go `stride` pixels apart in the sheet.
 data Rows { y: Int, count: Int, stride: Size }
 
-// Copies `size` pixels of each row, from `x` on. They may wrap around the cell's right edge.
-fn Pattern.copy_period(
+// Reads `size` pixels of each row, from `x` on. They may wrap around the cell's right edge.
+fn Expander.read_period(
   self,
   band: Band,
   rows: Rows,
@@ -499,25 +501,26 @@ fn Pattern.copy_period(
   claim nears(sheet, old sheet, goal) and @shows(sheet, rows, x, size)
 
   first_part = min(size, @folding.lattice.width - x)
-  @copy_part(band, rows, x, x + first_part, edit sheet, goal)
+  @read_columns(band, rows, x, x + first_part, edit sheet, goal)
   if first_part < size {
     edit rest = sheet[first_part..]
     proof next_period_is_alike(self, goal[first_part..], rows, size - first_part)
-    @copy_part(band, rows, 0, size - first_part, edit rest, proof_only(goal[first_part..]))
+    @read_columns(band, rows, 0, size - first_part, edit rest, proof_only(goal[first_part..]))
   }
 }
 
 // Whether the band's blocks, if it has any, have all these rows.
-spec fn Pattern.has_band(self, band: Band, rows: Rows) -> Bool {
+spec fn Expander.has_band(self, band: Band, rows: Rows) -> Bool {
   every block in band.blocks { @has_block(block, band.top, rows) }
 }
 
-spec fn Pattern.has_block(self, block: Block, top: Int, rows: Rows) -> Bool {
+spec fn Expander.has_block(self, block: Block, top: Int, rows: Rows) -> Bool {
   block.is_right(@folding.patch.group, top) and top <= rows.y and rows.y + rows.count <= top + lanes
 }
 
-// Transposes what's in the band's blocks, and copies the rest by runs.
-fn Pattern.copy_part(
+// Reads the cell's columns from `left` up to `right`: by squares where they're in the band's
+// blocks, and elsewhere by runs.
+fn Expander.read_columns(
   self,
   band: Band,
   rows: Rows,
@@ -536,18 +539,18 @@ fn Pattern.copy_part(
   for block in band.blocks {
     run = block.run.unpacked().between(left, right)
     if run.size < lanes or rows.count < 3 { continue }
-    @copy_runs(rows, left, done, run.x, edit sheet, goal)
+    @read_by_runs(rows, left, done, run.x, edit sheet, goal)
     part = Block { ..block, run: run.packed() }
     prove @has_block(part, band.top, rows)
     done = run.x + run.size
-    @transpose(part, band.top, rows, left, edit sheet, goal)
+    @read_by_squares(part, band.top, rows, left, edit sheet, goal)
   }
 
-  @copy_runs(rows, left, done, right, edit sheet, goal)
+  @read_by_runs(rows, left, done, right, edit sheet, goal)
 }
 
-// Copies the columns from `start` up to `end` to a sheet that begins at `left`.
-simd fn Pattern.copy_runs(
+// Reads the columns from `start` up to `end` into a sheet that begins at `left`.
+simd fn Expander.read_by_runs(
   self,
   rows: Rows,
   left: Int,
@@ -569,12 +572,12 @@ simd fn Pattern.copy_runs(
     }
 
     at = row * rows.stride + start - left
-    @copy_line(start, rows.y + row, edit sheet[at..at + end - start])
+    @read_row_by_runs(start, rows.y + row, edit sheet[at..at + end - start])
   }
 }
 
-// Copies pixels of the cell from (x, y) on.
-inline fn Pattern.copy_line(self, x: Int, y: Int, edit line: [Color]) {
+// Reads pixels of the cell from (x, y) on.
+inline fn Expander.read_row_by_runs(self, x: Int, y: Int, edit line: [Color]) {
   require line.size <= @folding.lattice.width - x
   claim @shows_row(line, 0, x, y, line.size)
 
@@ -585,13 +588,13 @@ inline fn Pattern.copy_line(self, x: Int, y: Int, edit line: [Color]) {
     invariant done <= line.size and @shows_row(line, 0, x, y, done)
 
     run = whole.unpacked().between(x, x + line.size)
-    copy_run(@colors, run, edit line[done..done + run.size])
+    read_run(@colors, run, edit line[done..done + run.size])
     done += run.size
     if done == line.size { return }
   }
 }
 
-inline fn copy_run(colors: [Color], run: Run, edit out: [Color]) {
+inline fn read_run(colors: [Color], run: Run, edit out: [Color]) {
   proved require out.size == run.size
   claim every k in 0..out.size { colors.get(run.index_for(k)) == out[k] }
 
@@ -615,9 +618,8 @@ inline fn copy_run(colors: [Color], run: Run, edit out: [Color]) {
   }
 }
 
-// Copies some rows of a block whose first is `top`, a square at a time, to a sheet that begins at
-// `left`.
-simd fn Pattern.transpose(
+// Reads some rows of a block whose first is `top` into a sheet that begins at `left`.
+simd fn Expander.read_by_squares(
   self,
   block: Block,
   top: Int,

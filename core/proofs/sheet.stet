@@ -12,41 +12,41 @@ spec fn nears(after: [Color], before: [Color], goal: [Color]) -> Bool {
     and every i in 0..after.size { after[i] == before[i] or after[i] == goal[i] }
 }
 
-spec fn Pattern.color(self, x: Int, y: Int) -> Color? {
+spec fn Expander.color(self, x: Int, y: Int) -> Color? {
   @colors.get(index_for(@folding.patch.group, spot(x, y)))
 }
 
 // Whether `size` pixels from position `at` on are those of the pattern from (x, y) on.
-spec fn Pattern.shows_row(self, sheet: [Color], at: Int, x: Int, y: Int, size: Int) -> Bool {
+spec fn Expander.shows_row(self, sheet: [Color], at: Int, x: Int, y: Int, size: Int) -> Bool {
   every i in at..at + size { 0 <= i < sheet.size and sheet[i] == @color(x + i - at, y) }
 }
 
 // Whether the sheet starts with `size` pixels of each of these rows, from column x on.
-spec fn Pattern.shows(self, sheet: [Color], rows: Rows, x: Int, size: Int) -> Bool {
+spec fn Expander.shows(self, sheet: [Color], rows: Rows, x: Int, size: Int) -> Bool {
   every row in 0..rows.count { @shows_row(sheet, row * rows.stride, x, rows.y + row, size) }
 }
 
-spec fn Pattern.shows_line(self, sheet: [Color], window: Window, stride: Int, row: Int) -> Bool {
+spec fn Expander.shows_line(self, sheet: [Color], window: Window, stride: Int, row: Int) -> Bool {
   @shows_row(sheet, row * stride, window.x, window.y + row, window.width)
 }
 
-spec fn Pattern.shows_window(self, sheet: [Color], window: Window, stride: Int) -> Bool {
+spec fn Expander.shows_window(self, sheet: [Color], window: Window, stride: Int) -> Bool {
   every row in 0..window.height { @shows_line(sheet, window, stride, row) }
 }
 
 // Whether two stretches of the pattern's rows have the same colors, as far as they go.
-spec fn Pattern.is_slid(self, x: Int, y: Int, other_x: Int, other_y: Int) -> Bool {
+spec fn Expander.is_slid(self, x: Int, y: Int, other_x: Int, other_y: Int) -> Bool {
   every step: Spot {
     @color(x + step.x, y + step.y) == @color(other_x + step.x, other_y + step.y)
   }
 }
 
-proof fn reduced_is_slid(pattern: Pattern, a: Spot, b: Spot) {
-  spec group = pattern.folding.patch.group
+proof fn reduced_is_slid(expander: Expander, a: Spot, b: Spot) {
+  spec group = expander.folding.patch.group
 
   require group.lattice.reduced(a) == group.lattice.reduced(b)
 
-  claim pattern.is_slid(a.x, a.y, b.x, b.y)
+  claim expander.is_slid(a.x, a.y, b.x, b.y)
 
   prove every step: Spot {
     index_for(group, a.plus(step)) == index_for(group, b.plus(step))
@@ -56,16 +56,16 @@ proof fn reduced_is_slid(pattern: Pattern, a: Spot, b: Spot) {
   }
 }
 
-proof fn row_repeats(pattern: Pattern, x: Int, y: Int, periods: Int) {
-  spec lattice = pattern.folding.lattice
-  claim pattern.color(x + periods * lattice.width, y) == pattern.color(x, y)
+proof fn row_repeats(expander: Expander, x: Int, y: Int, periods: Int) {
+  spec lattice = expander.folding.lattice
+  claim expander.color(x + periods * lattice.width, y) == expander.color(x, y)
 
   groups.slide_is_ignored(lattice, spot(x, y), periods, 0)
-  folding.reduced_has_same_index(pattern.folding.patch.group, spot(x, y))
+  folding.reduced_has_same_index(expander.folding.patch.group, spot(x, y))
 }
 
 proof fn slid_rows_are_alike(
-  pattern: Pattern,
+  expander: Expander,
   sheet: [Color],
   at: Int,
   x: Int,
@@ -75,29 +75,30 @@ proof fn slid_rows_are_alike(
   row: Int,
   size: Int,
 ) {
-  require pattern.is_slid(x, y, other_x, other_y)
-  claim pattern.shows_row(sheet, at, x, y + row, size)
-    == pattern.shows_row(sheet, at, other_x, other_y + row, size)
+  require expander.is_slid(x, y, other_x, other_y)
+  claim expander.shows_row(sheet, at, x, y + row, size)
+    == expander.shows_row(sheet, at, other_x, other_y + row, size)
 
   prove every i in at..at + size {
-    pattern.color(x + i - at, y + row) == pattern.color(other_x + i - at, other_y + row)
+    expander.color(x + i - at, y + row) == expander.color(other_x + i - at, other_y + row)
   } by {
     step = spot(i - at, row)
-    prove pattern.color(x + step.x, y + step.y) == pattern.color(other_x + step.x, other_y + step.y)
+    prove expander.color(x + step.x, y + step.y)
+      == expander.color(other_x + step.x, other_y + step.y)
   }
 }
 
-proof fn next_period_is_alike(pattern: Pattern, sheet: [Color], rows: Rows, size: Int) {
-  spec width = pattern.folding.lattice.width
-  claim pattern.shows(sheet, rows, 0, size) == pattern.shows(sheet, rows, width, size)
+proof fn next_period_is_alike(expander: Expander, sheet: [Color], rows: Rows, size: Int) {
+  spec width = expander.folding.lattice.width
+  claim expander.shows(sheet, rows, 0, size) == expander.shows(sheet, rows, width, size)
 
-  groups.slide_is_ignored(pattern.folding.lattice, spot(0, rows.y), 1, 0)
-  reduced_is_slid(pattern, spot(0, rows.y), spot(width, rows.y))
+  groups.slide_is_ignored(expander.folding.lattice, spot(0, rows.y), 1, 0)
+  reduced_is_slid(expander, spot(0, rows.y), spot(width, rows.y))
   prove every row in 0..rows.count {
-    pattern.shows_row(sheet, row * rows.stride, 0, rows.y + row, size)
-      == pattern.shows_row(sheet, row * rows.stride, width, rows.y + row, size)
+    expander.shows_row(sheet, row * rows.stride, 0, rows.y + row, size)
+      == expander.shows_row(sheet, row * rows.stride, width, rows.y + row, size)
   } by {
-    slid_rows_are_alike(pattern, sheet, row * rows.stride, 0, rows.y, width, rows.y, row, size)
+    slid_rows_are_alike(expander, sheet, row * rows.stride, 0, rows.y, width, rows.y, row, size)
   }
 }
 
@@ -126,7 +127,7 @@ spec fn is_square(square: [Lanes; lanes], colors: [Color], block: Block, at: Int
 }
 
 proof fn square_is_in_goal(
-  pattern: Pattern,
+  expander: Expander,
   goal: [Color],
   square: [Lanes; lanes],
   block: Block,
@@ -134,9 +135,9 @@ proof fn square_is_in_goal(
   rows: Rows,
   at: Int,
 ) {
-  require pattern.has_block(block, top, rows), 0 <= at <= block.run.size - lanes
-  require is_square(square, pattern.colors, block, at),
-    pattern.shows(goal, rows, block.run.x + at, lanes)
+  require expander.has_block(block, top, rows), 0 <= at <= block.run.size - lanes
+  require is_square(square, expander.colors, block, at),
+    expander.shows(goal, rows, block.run.x + at, lanes)
   claim has_square(goal, square, rows.y - top, rows.stride, rows.count)
 
   prove every row in 0..rows.count {
@@ -146,13 +147,13 @@ proof fn square_is_in_goal(
   } by {
     (k, down) = (i - row * rows.stride, rows.y - top + row)
     index = block.run.unpacked().index_for(at + k) + signed(block.lean, down)
-    prove pattern.shows_row(goal, row * rows.stride, block.run.x + at, rows.y + row, lanes)
-    prove index_for(pattern.folding.patch.group, spot(block.run.x + at + k, rows.y + row)) == index
+    prove expander.shows_row(goal, row * rows.stride, block.run.x + at, rows.y + row, lanes)
+    prove index_for(expander.folding.patch.group, spot(block.run.x + at + k, rows.y + row)) == index
   }
 }
 
 proof fn square_is_written(
-  pattern: Pattern,
+  expander: Expander,
   sheet: [Color],
   goal: [Color],
   square: [Lanes; lanes],
@@ -162,6 +163,6 @@ proof fn square_is_written(
 ) {
   require has_square(goal, square, skipped, rows.stride, rows.count)
   require has_square(sheet, square, skipped, rows.stride, rows.count)
-  require pattern.shows(goal, rows, x, lanes)
-  claim pattern.shows(sheet, rows, x, lanes)
+  require expander.shows(goal, rows, x, lanes)
+  claim expander.shows(sheet, rows, x, lanes)
 }

@@ -2,24 +2,24 @@
 
 part of sheet
 
-spec fn Pattern.twin(self, motion: Motion, window: Window, row: Int) -> Int {
+spec fn Expander.twin(self, motion: Motion, window: Window, row: Int) -> Int {
   groups.twin_row(motion, @folding.lattice, window.y, row)
 }
 
-spec fn Pattern.are_twins(self, window: Window, row: Int, other: Int) -> Bool {
+spec fn Expander.are_twins(self, window: Window, row: Int, other: Int) -> Bool {
   any motion in @folding.row_motions {
     @twin(motion, window, row) == @folding.lattice.row_of(other)
   }
 }
 
 // Whether a row has to be finished once the first `done` have been dealt with.
-spec fn Pattern.is_due(self, window: Window, done: Int, row: Int) -> Bool {
+spec fn Expander.is_due(self, window: Window, done: Int, row: Int) -> Bool {
   row < done
     or (window.width >= @folding.lattice.width
       and any above in 0..done { @are_twins(window, above, row) })
 }
 
-spec fn Pattern.has_done(self, sheet: [Color], window: Window, stride: Int, done: Int) -> Bool {
+spec fn Expander.has_done(self, sheet: [Color], window: Window, stride: Int, done: Int) -> Bool {
   opaque
 
   every row in 0..window.height {
@@ -28,22 +28,22 @@ spec fn Pattern.has_done(self, sheet: [Color], window: Window, stride: Int, done
 }
 
 proof fn lines_stay(
-  pattern: Pattern,
+  expander: Expander,
   after: [Color],
   before: [Color],
   goal: [Color],
   window: Window,
   stride: Int,
 ) {
-  require nears(after, before, goal), pattern.shows_window(goal, window, stride)
+  require nears(after, before, goal), expander.shows_window(goal, window, stride)
   claim every row in 0..window.height {
-    pattern.shows_line(after, window, stride, row)
-      or not pattern.shows_line(before, window, stride, row)
+    expander.shows_line(after, window, stride, row)
+      or not expander.shows_line(before, window, stride, row)
   }
 }
 
 proof fn done_stays(
-  pattern: Pattern,
+  expander: Expander,
   after: [Color],
   before: [Color],
   goal: [Color],
@@ -51,76 +51,77 @@ proof fn done_stays(
   stride: Int,
   done: Int,
 ) {
-  require nears(after, before, goal), pattern.shows_window(goal, window, stride)
-  require pattern.has_done(before, window, stride, done)
-  claim pattern.has_done(after, window, stride, done)
+  require nears(after, before, goal), expander.shows_window(goal, window, stride)
+  require expander.has_done(before, window, stride, done)
+  claim expander.has_done(after, window, stride, done)
 }
 
-proof fn row_is_its_own_twin(pattern: Pattern, window: Window, row: Int) {
-  claim pattern.twin(groups.identity, window, row) == pattern.folding.lattice.row_of(row)
+proof fn row_is_its_own_twin(expander: Expander, window: Window, row: Int) {
+  claim expander.twin(groups.identity, window, row) == expander.folding.lattice.row_of(row)
 }
 
 proof fn twins_join(
-  pattern: Pattern,
+  expander: Expander,
   window: Window,
   first: Motion,
   from: Int,
   second: Motion,
   to: Int,
 ) {
-  require pattern.folding.row_motions.has(first), pattern.folding.row_motions.has(second)
-  require pattern.twin(first, window, from) == pattern.twin(second, window, to)
-  claim pattern.are_twins(window, from, to)
+  require expander.folding.row_motions.has(first), expander.folding.row_motions.has(second)
+  require expander.twin(first, window, from) == expander.twin(second, window, to)
+  claim expander.are_twins(window, from, to)
 
-  Folding { row_motions, lattice, .. } = pattern.folding
+  Folding { row_motions, lattice, .. } = expander.folding
   groups.twins_of_twins(row_motions, lattice, first, second, window.y, from, to)
 }
 
 // The twins of a row are also those of any twin of it.
-proof fn twins_are_shared(pattern: Pattern, window: Window, up: Motion, row: Int, other: Int) {
-  require pattern.folding.row_motions.has(up), pattern.are_twins(window, row, other)
-  claim pattern.are_twins(window, pattern.twin(up, window, row), other)
+proof fn twins_are_shared(expander: Expander, window: Window, up: Motion, row: Int, other: Int) {
+  require expander.folding.row_motions.has(up), expander.are_twins(window, row, other)
+  claim expander.are_twins(window, expander.twin(up, window, row), other)
 
-  (motions, lattice) = (pattern.folding.row_motions, pattern.folding.lattice)
-  above = pattern.twin(up, window, row)
-  twins_join(pattern, window, groups.identity, above, up, row)
-  out = motions.first_where(motion => pattern.twin(motion, window, row) == lattice.row_of(other))
+  (motions, lattice) = (expander.folding.row_motions, expander.folding.lattice)
+  above = expander.twin(up, window, row)
+  twins_join(expander, window, groups.identity, above, up, row)
+  out = motions.first_where(motion => expander.twin(motion, window, row) == lattice.row_of(other))
     else up
-  twins_join(pattern, window, groups.identity, other, out, row)
-  first = motions.first_where(motion => pattern.twin(motion, window, above) == lattice.row_of(row))
+  twins_join(expander, window, groups.identity, other, out, row)
+  first = motions.first_where(motion => expander.twin(motion, window, above) == lattice.row_of(row))
     else up
-  second = motions.first_where(motion => pattern.twin(motion, window, other) == lattice.row_of(row))
-    else up
-  twins_join(pattern, window, first, above, second, other)
+  second = motions.first_where(
+    motion => expander.twin(motion, window, other) == lattice.row_of(row)
+  ) else up
+  twins_join(expander, window, first, above, second, other)
 }
 
-proof fn twin_is_done(pattern: Pattern, sheet: [Color], window: Window, stride: Int, row: Int) {
-  require pattern.has_done(sheet, window, stride, row),
-    window.width >= pattern.folding.lattice.width
-  require any motion in pattern.folding.row_motions { pattern.twin(motion, window, row) < row }
-  claim pattern.has_done(sheet, window, stride, row + 1)
+proof fn twin_is_done(expander: Expander, sheet: [Color], window: Window, stride: Int, row: Int) {
+  require expander.has_done(sheet, window, stride, row),
+    window.width >= expander.folding.lattice.width
+  require any motion in expander.folding.row_motions { expander.twin(motion, window, row) < row }
+  claim expander.has_done(sheet, window, stride, row + 1)
 
-  up = pattern.folding.row_motions.first_where(motion => pattern.twin(motion, window, row) < row)
+  up = expander.folding.row_motions.first_where(motion => expander.twin(motion, window, row) < row)
     else groups.identity
-  twins_are_shared(pattern, window, up, row, row)
+  twins_are_shared(expander, window, up, row, row)
 }
 
-proof fn all_are_done(pattern: Pattern, sheet: [Color], window: Window, stride: Int, done: Int) {
-  spec lattice = pattern.folding.lattice
+proof fn all_are_done(expander: Expander, sheet: [Color], window: Window, stride: Int, done: Int) {
+  spec lattice = expander.folding.lattice
 
-  require pattern.has_done(sheet, window, stride, done)
+  require expander.has_done(sheet, window, stride, done)
   require done >= window.height or (done >= lattice.height and window.width >= lattice.width)
 
-  claim pattern.shows_window(sheet, window, stride)
+  claim expander.shows_window(sheet, window, stride)
 
-  prove every row in 0..window.height { pattern.is_due(window, done, row) } by {
-    row_is_its_own_twin(pattern, window, lattice.row_of(row))
+  prove every row in 0..window.height { expander.is_due(window, done, row) } by {
+    row_is_its_own_twin(expander, window, lattice.row_of(row))
   }
 }
 
 // The rows of a window from `row` on are rows of the cell, from where the first one starts.
 proof fn window_has_rows(
-  pattern: Pattern,
+  expander: Expander,
   sheet: [Color],
   window: Window,
   row: Int,
@@ -128,25 +129,25 @@ proof fn window_has_rows(
   x: Int,
   size: Int,
 ) {
-  require pattern.is_slid(x, rows.y, window.x, window.y + row),
+  require expander.is_slid(x, rows.y, window.x, window.y + row),
     0 <= row,
     row * rows.stride <= sheet.size
-  claim pattern.shows(sheet[row * rows.stride..], rows, x, size)
+  claim expander.shows(sheet[row * rows.stride..], rows, x, size)
     == every at in row..row + rows.count {
-      pattern.shows_row(sheet, at * rows.stride, window.x, window.y + at, size)
+      expander.shows_row(sheet, at * rows.stride, window.x, window.y + at, size)
     }
 
   rest = sheet[row * rows.stride..]
   prove every at in row..row + rows.count {
-    pattern.shows_row(rest, (at - row) * rows.stride, x, rows.y + (at - row), size)
-      == pattern.shows_row(sheet, at * rows.stride, window.x, window.y + at, size)
+    expander.shows_row(rest, (at - row) * rows.stride, x, rows.y + (at - row), size)
+      == expander.shows_row(sheet, at * rows.stride, window.x, window.y + at, size)
   } by {
-    window_has_row(pattern, sheet, window, row, rows, x, size, at - row)
+    window_has_row(expander, sheet, window, row, rows, x, size, at - row)
   }
 }
 
 proof fn window_has_row(
-  pattern: Pattern,
+  expander: Expander,
   sheet: [Color],
   window: Window,
   row: Int,
@@ -155,15 +156,15 @@ proof fn window_has_row(
   size: Int,
   down: Int,
 ) {
-  require pattern.is_slid(x, rows.y, window.x, window.y + row),
+  require expander.is_slid(x, rows.y, window.x, window.y + row),
     0 <= row,
     row * rows.stride <= sheet.size,
     down >= 0
-  claim pattern.shows_row(sheet[row * rows.stride..], down * rows.stride, x, rows.y + down, size)
-    == pattern.shows_row(sheet, (row + down) * rows.stride, window.x, window.y + row + down, size)
+  claim expander.shows_row(sheet[row * rows.stride..], down * rows.stride, x, rows.y + down, size)
+    == expander.shows_row(sheet, (row + down) * rows.stride, window.x, window.y + row + down, size)
 
   slid_rows_are_alike(
-    pattern,
+    expander,
     sheet,
     (row + down) * rows.stride,
     x,
@@ -179,15 +180,15 @@ spec fn has_period(line: [Color], period: Int) -> Bool {
   period > 0 and every i in period..line.size { line[i] == line[i - period] }
 }
 
-proof fn line_has_period(pattern: Pattern, line: [Color], x: Int, y: Int) {
-  spec width = pattern.folding.lattice.width
+proof fn line_has_period(expander: Expander, line: [Color], x: Int, y: Int) {
+  spec width = expander.folding.lattice.width
 
-  require pattern.shows_row(line, 0, x, y, line.size)
+  require expander.shows_row(line, 0, x, y, line.size)
 
   claim has_period(line, width)
 
   prove every i in width..line.size { line[i] == line[i - width] } by {
-    row_repeats(pattern, x + i - width, y, 1)
+    row_repeats(expander, x + i - width, y, 1)
   }
 }
 
@@ -201,7 +202,7 @@ spec fn is_slid_copy(to: [Color], from: [Color], x: Int, direction: Int, period:
 }
 
 proof fn twin_is_slid_copy(
-  pattern: Pattern,
+  expander: Expander,
   to: [Color],
   from: [Color],
   window: Window,
@@ -210,12 +211,12 @@ proof fn twin_is_slid_copy(
   x: Int,
   y: Int,
 ) {
-  spec lattice = pattern.folding.lattice
+  spec lattice = expander.folding.lattice
   spec image = motion.image(spot(window.x, window.y + row))
 
-  require pattern.folding.row_motions.has(motion)
-  require pattern.shows_row(from, 0, window.x, window.y + row, from.size)
-  require pattern.shows_row(to, 0, window.x, window.y + y, to.size)
+  require expander.folding.row_motions.has(motion)
+  require expander.shows_row(from, 0, window.x, window.y + row, from.size)
+  require expander.shows_row(to, 0, window.x, window.y + y, to.size)
   require lattice.reduced(spot(x, y)) == lattice.reduced(image.minus(spot(window.x, window.y)))
 
   claim is_slid_copy(to, from, x, motion.right.x, lattice.width)
@@ -226,13 +227,13 @@ proof fn twin_is_slid_copy(
     }
   } by {
     steps = signed(motion.right.x, i - x)
-    row_repeats(pattern, window.x + steps, window.y + row, (k - steps) / lattice.width)
-    twin_has_color(pattern, window, motion, row, x, y, i)
+    row_repeats(expander, window.x + steps, window.y + row, (k - steps) / lattice.width)
+    twin_has_color(expander, window, motion, row, x, y, i)
   }
 }
 
 proof fn twin_has_color(
-  pattern: Pattern,
+  expander: Expander,
   window: Window,
   motion: Motion,
   row: Int,
@@ -240,17 +241,17 @@ proof fn twin_has_color(
   y: Int,
   i: Int,
 ) {
-  spec lattice = pattern.folding.lattice
+  spec lattice = expander.folding.lattice
   spec corner = spot(window.x, window.y)
   spec offset = motion.image(spot(window.x, window.y + row)).minus(corner)
   spec source = spot(window.x + signed(motion.right.x, i - x), window.y + row)
 
-  require pattern.folding.row_motions.has(motion),
+  require expander.folding.row_motions.has(motion),
     lattice.reduced(spot(x, y)) == lattice.reduced(offset)
 
-  claim pattern.color(window.x + i, window.y + y) == pattern.color(source.x, source.y)
+  claim expander.color(window.x + i, window.y + y) == expander.color(source.x, source.y)
 
-  group = pattern.folding.patch.group
+  group = expander.folding.patch.group
   step = corner.plus(spot(i - x, 0))
   prove motion.suits(group.pattern) and motion.right.y == 0
   prove motion.image(source) == offset.plus(step)
@@ -268,7 +269,7 @@ proof fn next_course(lattice: Lattice, x: Int, y: Int, next_x: Int) {
 }
 
 // Whether each row that's after `row`, before `end` and over this row of the cell is finished.
-spec fn Pattern.shows_courses(
+spec fn Expander.shows_courses(
   self,
   sheet: [Color],
   window: Window,

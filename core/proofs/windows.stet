@@ -17,7 +17,7 @@ spec fn Window.has(self, margin: Int, stride: Int, i: Int) -> Bool {
 }
 
 // Returns the sheet as it should be once the window has been written.
-spec fn Pattern.goal(self, before: [Color], window: Window, margin: Int, stride: Int) -> [Color] {
+spec fn Expander.goal(self, before: [Color], window: Window, margin: Int, stride: Int) -> [Color] {
   require stride > 0
   claim result.size == before.size and every i in 0..before.size {
     result[i]
@@ -38,31 +38,35 @@ spec fn Pattern.goal(self, before: [Color], window: Window, margin: Int, stride:
 }
 
 proof fn goal_shows_window(
-  pattern: Pattern,
+  expander: Expander,
   before: [Color],
   window: Window,
   margin: Int,
   stride: Int,
 ) {
-  require pattern.is_whole(), window.fits(margin, stride)
+  require expander.is_consistent(), window.fits(margin, stride)
   require (window.height - 1) * stride + margin + window.width <= before.size
-  claim pattern.shows_window(pattern.goal(before, window, margin, stride)[margin..], window, stride)
+  claim expander.shows_window(
+    expander.goal(before, window, margin, stride)[margin..],
+    window,
+    stride,
+  )
 
-  goal = pattern.goal(before, window, margin, stride)
+  goal = expander.goal(before, window, margin, stride)
   prove every row in 0..window.height {
     every i in row * stride + margin..row * stride + margin + window.width {
       0 <= i < goal.size
-        and goal[i] == pattern.color(window.x + i - row * stride - margin, window.y + row)
+        and goal[i] == expander.color(window.x + i - row * stride - margin, window.y + row)
     }
   } by {
     patch.index_is_in_patch(
-      pattern.folding.patch.group,
+      expander.folding.patch.group,
       spot(window.x + i % stride - margin, window.y + row),
     )
   }
 }
 
-spec fn Pattern.is_written(
+spec fn Expander.is_written(
   self,
   after: Color,
   before: Color,
@@ -79,7 +83,7 @@ spec fn Pattern.is_written(
 }
 
 // Whether the window has been written, and nothing else has changed.
-spec fn Pattern.has_written(
+spec fn Expander.has_written(
   self,
   after: [Color],
   before: [Color],
@@ -93,7 +97,7 @@ spec fn Pattern.has_written(
 
 // The same, for a window that's been written to the part of a sheet from a row up to `end`.
 proof fn rows_are_written(
-  pattern: Pattern,
+  expander: Expander,
   after: [Color],
   before: [Color],
   window: Window,
@@ -111,7 +115,7 @@ proof fn rows_are_written(
     before.size == after.size
   require end == after.size or end == (skipped + window.height) * stride
   require after[..start] == before[..start], after[end..] == before[end..]
-  require pattern.has_written(
+  require expander.has_written(
     after[start..end],
     before[start..end],
     window,
@@ -120,11 +124,11 @@ proof fn rows_are_written(
   )
 
   claim every i in 0..after.size {
-    pattern.is_copied(after[i], before[i], window, area.x + i % stride, area.y + i / stride)
+    expander.is_copied(after[i], before[i], window, area.x + i % stride, area.y + i / stride)
   }
 }
 
-spec fn Pattern.is_copied(
+spec fn Expander.is_copied(
   self,
   after: Color,
   before: Color,
