@@ -4,17 +4,14 @@
 // it. Where a mark meets a run that goes along a column, it has to be turned by a symmetry and
 // folded again. Its copy has the same stored pixels, and there they lie along rows.
 
-import ./brush { Strip }
+import ./brush { Strip, far }
 import ./folding { Folding }
 import ./group { Vector }
 import ./pixels { Range }
-import ./runs { PackedRun }
+import ./runs { PackedRun, slot_of }
 
 // From this size on, it pays to look at what a row has had already.
 const wide = 256
-
-// This is further than any mark reaches.
-const far = 1 << 30
 
 pub type Coverage {
   // The stored pixels that the latest strip covered.
@@ -59,10 +56,9 @@ pub fn Coverage.fold_strip(edit self, folding: Folding, strip: Strip) {
     runs = folding.row(y)
     x = left + slide
     var needs_turn = false
-    if slot < runs.size
-        and runs[slot].x <= x
-        and x + right - left <= Int(runs[slot].x) + runs[slot].size
-        and 0 < right - left < wide {
+
+    // This is a shortcut for most rows of a narrow mark, which need no wrapping and no search.
+    if is_narrow_piece_of(runs, slot, x, right - left) {
       needs_turn = @fold_run(runs[slot], u16(x - runs[slot].x), u16(right - left))
     } else if left < right {
       start = if 0 <= x < lattice.width { x } else { x.floor_mod(lattice.width) }
@@ -87,7 +83,10 @@ pub fn Coverage.fold_strip(edit self, folding: Folding, strip: Strip) {
   }
 }
 
-fn slot_of(runs: [PackedRun], x: Int) -> Size { runs[1..].partition_point(run => run.x <= x) }
+// Whether `size` pixels from x on are fewer than `wide`, and are all in the run at `slot`.
+inline fn is_narrow_piece_of(runs: [PackedRun], slot: Size, x: Int, size: Int) -> Bool {
+  slot < runs.size and runs[slot].holds_all(x, size) and 0 < size < wide
+}
 
 // A stroke that wavers covers the same rows again and again. So if these pixels meet the row's
 // latest piece, only those that stick out of it are folded, and the piece grows.
@@ -145,9 +144,7 @@ inline fn Coverage.fold(edit self, runs: [PackedRun], slot: Size, x: Int, size: 
 }
 
 inline fn Coverage.fold_run(edit self, run: PackedRun, skipped: u16, size: u16) -> Bool {
-  if run.bend != 0 or Int(run.step).abs() != 1 { return true }
-  first: Int = run.first
-  start = if run.step > 0 { first + skipped } else { first - skipped - size + 1 }
+  start = run.unpacked().lowest_index_in(skipped, size) else return true
   @ranges.push(Range { start: u32(start), size: u32(size) })
   false
 }

@@ -377,17 +377,18 @@ inline fn Flood.add_seeds_along(edit self, colors: [Color], run: Run, y: Int) {
   claim never panics
   claim @progress(colors).has_seen_row(y, run.x, run.x + run.size)
 
-  var index = run.first, step = run.step
+  var walk = run.walk_from(0)
   for x in run.x..run.x + run.size {
-    invariant index == run.index_for(x - run.x) and step == run.step + (x - run.x) * run.bend
+    invariant walk.is_at(run, x - run.x)
     invariant every seen in run.x..x { @progress(colors).is_seeded(@region.index(spot(seen, y))) }
 
+    index = walk.index
     prove @region.shows(spot(x, y))
       and @region.index(spot(x, y)) == index
       and is_fair(@region, spot(x, y))
     proof patch.index_is_in_patch(@folding.patch.group, spot(x, y))
     if is_same(colors[index], @target) { @seeds.push(u32(index)) }
-    (index, step) = (index + step, step + run.bend)
+    walk.advance()
   }
 }
 

@@ -4,7 +4,7 @@
 import ./group as groups { Group, Lattice, Motion, Vector, signed }
 import ./moves { Layout, Symmetry, supports }
 import ./patch { Patch, Stretch, along, index_for, is_steady_column, is_stored, place }
-import ./runs { PackedRun, Run }
+import ./runs { PackedRun, Run, slot_of }
 import ./sizes { RepeatSize }
 import ./tiling { Spot, Tiling, spot }
 
@@ -259,6 +259,5 @@ fn Folding.run_at(self, pixel: Vector) -> Int {
   claim @runs[result].x + @runs[result].size <= @lattice.width
   claim shows(@runs[result].unpacked(), @patch.group, pixel.y)
 
-  first: Int = @row_starts[pixel.y]
-  first + @runs[first + 1..@row_starts[pixel.y + 1]].partition_point(run => run.x <= pixel.x)
+  @row_starts[pixel.y] + slot_of(@row(pixel.y), pixel.x)
 }

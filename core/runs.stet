@@ -48,11 +48,29 @@ pub proof fn run_is_steady(run: Run, k: Int) {
     == 3 * run.index_for(k - 1) - 3 * run.index_for(k - 2) + run.index_for(k - 3)
 }
 
+// Steps along a run by adding, where `Run.index` would multiply at each pixel.
+pub data Walk { index: Int, step: Int, bend: Int }
+
+pub spec fn Walk.is_at(self, run: Run, offset: Int) -> Bool {
+  @index == run.index_for(offset) and @step == run.step + offset * run.bend and @bend == run.bend
+}
+
+pub inline fn Run.walk_from(self, offset: Int) -> Walk {
+  claim result.is_at(self, offset)
+
+  Walk { index: @index(offset), step: @step + offset * @bend, bend: @bend }
+}
+
+pub inline fn Walk.advance(edit self) { (@index, @step) = (@index + @step, @step + @bend) }
+
 // If the run goes along a row of the patch, either way, returns the index at which that part of the
 // row begins.
-pub fn Run.lowest_index(self) -> Int? {
+pub fn Run.lowest_index(self) -> Int? { @lowest_index_in(0, @size) }
+
+// Does the same for `size` of its pixels, after the first `skipped`.
+pub inline fn Run.lowest_index_in(self, skipped: Int, size: Int) -> Int? {
   if @bend != 0 or @step.abs() != 1 { return none }
-  if @step > 0 { @first } else { @first + 1 - @size }
+  if @step > 0 { @first + skipped } else { @first - skipped - size + 1 }
 }
 
 // Returns the part of the run that's from `left` up to `right`.
@@ -105,3 +123,13 @@ pub inline fn PackedRun.unpacked(self) -> Run {
 }
 
 pub inline fn PackedRun.holds(self, x: Int) -> Bool { @x <= x < Int(@x) + @size }
+
+// Whether it has all of the `size` pixels from x on.
+pub inline fn PackedRun.holds_all(self, x: Int, size: Int) -> Bool {
+  @x <= x and x + size <= Int(@x) + @size
+}
+
+// Returns which of a row's runs holds column x.
+pub inline fn slot_of(row: [PackedRun], x: Int) -> Size {
+  row[1..].partition_point(run => run.x <= x)
+}

@@ -13,3 +13,13 @@ test "a part of a run has the same indexes" (step: i8, bend: i8) {
   expect (part.x, part.x + part.size) == (max(left, 3), min(right, 8))
   for x in part.x..part.x + part.size { expect part.index(x - part.x) == run.index(x - 3) }
 }
+
+test "a walk from any pixel of a run meets the run's indexes" (step: i8, bend: i8) {
+  run = Run { x: 3, size: 5, first: 100, step, bend }
+  start = each(0..5)
+  var walk = run.walk_from(start)
+  for offset in start..5 {
+    expect walk.index == run.index(offset)
+    walk.advance()
+  }
+}

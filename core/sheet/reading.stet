@@ -132,11 +132,11 @@ inline fn read_run(colors: [Color], run: Run, edit out: [Color]) {
     return
   }
 
-  var index = run.first, step = run.step
+  var walk = run.walk_from(0)
   for at in 0..out.size {
-    invariant index == run.index_for(at) and step == run.step + at * run.bend
+    invariant walk.is_at(run, at)
 
-    out[at] = colors[index]
-    (index, step) = (index + step, step + run.bend)
+    out[at] = colors[walk.index]
+    walk.advance()
   }
 }

@@ -107,18 +107,18 @@ inline fn columns_at(colors: [Color], run: Run, at: u16, lean: Int) -> [Lanes; l
   proved require lean.abs() == 1
   claim every k in 0..lanes { is_column(result[k], colors, run.index_for(at + k), lean) }
 
-  var index = run.index(at), step = run.step + at * run.bend
+  var walk = run.walk_from(at)
   var columns = [[u32(0); lanes]; lanes]
   for i in 0..lanes {
-    invariant index == run.index_for(at + i) and step == run.step + (at + i) * run.bend
+    invariant walk.is_at(run, at + i)
 
     columns[i] = if lean > 0 {
-      pixels.load(colors, index)
+      pixels.load(colors, walk.index)
     } else {
-      pixels.load_reversed(colors, index + 1 - lanes)
+      pixels.load_reversed(colors, walk.index + 1 - lanes)
     }
 
-    (index, step) = (index + step, step + run.bend)
+    walk.advance()
   }
 
   columns
