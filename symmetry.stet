@@ -6,7 +6,6 @@ pub module
 import ./core/blocks { Blocks }
 import ./core/brush
 import ./core/color
-import ./core/draft { Draft }
 import ./core/flood
 import ./core/folding { Folding }
 import ./core/history { History }
@@ -167,12 +166,8 @@ pub fn Canvas.new(symmetry: Symmetry, width: Int, height: Int, background: Color
   }
 
   folded = Folding(symmetry, width, height)
-  Canvas {
-    colors: List.filled(folded.patch.size, background),
-    blocks: Blocks(folded),
-    painter: Painter(folded),
-    folding: folded,
-  }
+  colors = List.filled(folded.patch.size, background)
+  Canvas.assemble(folded, colors)
 }
 
 // Restores a canvas from what `patch` returned, given the same symmetry and size.
@@ -204,6 +199,12 @@ pub fn Canvas.from_patch(
   if colors.size != folded.patch.size {
     fail WrongPatchSize { expected: folded.patch.size, found: colors.size }
   }
+
+  Canvas.assemble(folded, colors)
+}
+
+fn Canvas.assemble(take folded: Folding, take colors: List<Color>) -> Canvas {
+  proved require colors.size == folded.patch.size
 
   Canvas { colors, blocks: Blocks(folded), painter: Painter(folded), folding: folded }
 }
@@ -260,10 +261,7 @@ pub fn Canvas.stroke(edit self, points: [Point], radius: Radius, paint: Color) {
   claim @is_one_mark_after(old self)
   claim terminates
 
-  @finish_stroke()
-  var mark = @history.new_draft(proof_only(@colors))
-  @painter.stroke(@folding, edit @colors, points, radius, paint, edit mark)
-  @history.add(mark, proof_only(@colors))
+  @draw(:stroke(points, radius, paint))
 }
 
 // Paints the region of one color that this pixel is in, and all its copies. The region spreads
@@ -278,10 +276,7 @@ pub fn Canvas.fill(edit self, start: Point, paint: Color) {
     pixel == if region.has(i) { paint.over(region.colors[i]) } else { region.colors[i] }
   }
 
-  @finish_stroke()
-  var mark = @history.new_draft(proof_only(@colors))
-  flood.fill(@folding, edit @colors, start, paint, edit mark)
-  @history.add(mark, proof_only(@colors))
+  @draw(:fill(start, paint))
 }
 
 // Lays a picture over the pixels under it, and all their copies. Its colors go a row at a time.
@@ -320,11 +315,25 @@ pub fn Canvas.stamp(edit self, top_left: Point, width: Int, height: Int, picture
     fail WrongPictureSize { expected: width * height, found: picture.size }
   }
 
+  @draw(:stamp(Stamp { top_left, width, height, paints: picture }))
+}
+
+// What can be drawn in one call.
+type Mark = stroke([Point], Radius, Color) | fill(Point, Color) | stamp(Stamp)
+
+// Every mark is drawn through this, so that it finishes the live stroke first, and is one step.
+inline fn Canvas.draw(edit self, mark: Mark) {
   @finish_stroke()
-  var mark = @history.new_draft(proof_only(@colors))
-  stamp = Stamp { top_left, width, height, paints: picture }
-  @stamper.stamp(stamp, @folding, edit @colors, edit mark)
-  @history.add(mark, proof_only(@colors))
+  var draft = @history.new_draft(proof_only(@colors))
+  match mark {
+    :stroke(points, radius, paint) => {
+      @painter.stroke(@folding, edit @colors, points, radius, paint, edit draft)
+    }
+    :fill(start, paint) => flood.fill(@folding, edit @colors, start, paint, edit draft)
+    :stamp(stamp) => @stamper.stamp(stamp, @folding, edit @colors, edit draft)
+  }
+
+  @history.add(draft, proof_only(@colors))
 }
 
 // Begins a live stroke, which always looks as `stroke` would through its points so far. Any other
