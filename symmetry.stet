@@ -48,6 +48,33 @@ pub const max_side = moves.max_side
 pub const zero: Fraction = moves.zero
 pub const half: Fraction = moves.half
 
+// A saved patch doesn't have as many colors as its symmetry and size call for.
+pub data WrongPatchSize { expected: Size, found: Size }
+
+WrongPatchSize is Shown {
+  fn text(self) -> Text {
+    "the patch should have {@expected} colors, but it has {@found}"
+  }
+}
+
+// A picture has a side that isn't a `PictureSide`. These are both sides, as they were given.
+pub data PictureSideOutOfRange { width: Int, height: Int }
+
+PictureSideOutOfRange is Shown {
+  fn text(self) -> Text {
+    "the picture is {@width} x {@height}, but each side has to be from 0 to {max_side} pixels"
+  }
+}
+
+// A picture doesn't have as many colors as its width times its height.
+pub data WrongPictureSize { expected: Size, found: Size }
+
+WrongPictureSize is Shown {
+  fn text(self) -> Text {
+    "the picture should have {@expected} colors, but it has {@found}"
+  }
+}
+
 // Returns the workable repeat size that's nearest to this one, which is itself if it's workable.
 pub fn nearest_size(symmetry: Symmetry, width: Int, height: Int) -> RepeatSize {
   claim terminates
@@ -80,74 +107,6 @@ pub type Canvas {
   claim every method { identical(@folding, old @folding) }
   // The history leads up to the picture that's under any live stroke, with no step missing.
   claim @live.is_on(@colors) and @history.timeline().is_at(@live.under(@colors))
-
-// These are for claims. proved.stet has the main ones.
-internal spec fn Canvas.folded(self) -> Folding { @folding }
-internal spec fn Canvas.tiling(self) -> Tiling { @folding.patch.group.pattern }
-internal spec fn Canvas.has(self, point: Point) -> Bool { @folding.has(point.x, point.y) }
-
-internal spec fn Canvas.relates(self, a: Point, b: Point) -> Bool {
-  @tiling().relates(plane.spot_of(a), plane.spot_of(b))
-}
-
-// Returns what a sheet shows at any pixel, even one that's beyond the largest coordinate.
-internal spec fn Canvas.seen_at(self, x: Int, y: Int) -> Color? {
-  if not @folding.has(x, y) { return clear }
-  @colors.get(patch.index_for(@folding.patch.group, spot(x, y)))
-}
-
-internal spec fn Canvas.timeline(self) -> Timeline { @history.timeline() }
-internal spec fn Canvas.pen(self) -> Pen? { @live.pen }
-
-// Returns the stored colors from before the live stroke, or those of now if there isn't one.
-internal spec fn Canvas.under_stroke(self) -> [Color] { @live.under(@colors) }
-
-// Returns what the history would be if the live stroke were finished now.
-internal spec fn Canvas.finished_timeline(self) -> Timeline {
-  if @pen() is none { @timeline() } else { @timeline().with_mark(@under_stroke(), @colors) }
-}
-
-spec fn Canvas.is_one_mark_after(self, earlier: Canvas) -> Bool {
-  @pen() is none and @timeline() == earlier.finished_timeline().with_mark(earlier.colors, @colors)
-}
-
-spec fn Canvas.has_no_history(self) -> Bool {
-  @pen() is none and @timeline() == timelines.no_history()
-}
-
-spec fn Canvas.is_made_for(self, symmetry: Symmetry, width: Int, height: Int) -> Bool {
-  @folding.layout == symmetry.layout
-    and @tiling().moves == symmetry.moves
-    and @tiling().width == width
-    and @tiling().height == height
-}
-
-// A saved patch doesn't have as many colors as its symmetry and size call for.
-pub data WrongPatchSize { expected: Size, found: Size }
-
-WrongPatchSize is Shown {
-  fn text(self) -> Text {
-    "the patch should have {@expected} colors, but it has {@found}"
-  }
-}
-
-// A picture has a side that isn't a `PictureSide`. These are both sides, as they were given.
-pub data PictureSideOutOfRange { width: Int, height: Int }
-
-PictureSideOutOfRange is Shown {
-  fn text(self) -> Text {
-    "the picture is {@width} x {@height}, but each side has to be from 0 to {max_side} pixels"
-  }
-}
-
-// A picture doesn't have as many colors as its width times its height.
-pub data WrongPictureSize { expected: Size, found: Size }
-
-WrongPictureSize is Shown {
-  fn text(self) -> Text {
-    "the picture should have {@expected} colors, but it has {@found}"
-  }
-}
 
 // The width and the height are those of one repeat.
 pub fn Canvas.new(symmetry: Symmetry, width: Int, height: Int, background: Color = clear) -> Canvas
@@ -468,4 +427,45 @@ pub fn Canvas.expand_into(self, area: Area, edit pixels: [Color], stride: Size) 
 
 fn Canvas.expander(self) -> sheet.Expander {
   sheet.Expander { folding: @folding, blocks: @blocks, colors: @colors }
+}
+
+// The rest are for claims. proved.stet has the main ones.
+internal spec fn Canvas.folded(self) -> Folding { @folding }
+internal spec fn Canvas.tiling(self) -> Tiling { @folding.patch.group.pattern }
+internal spec fn Canvas.has(self, point: Point) -> Bool { @folding.has(point.x, point.y) }
+
+internal spec fn Canvas.relates(self, a: Point, b: Point) -> Bool {
+  @tiling().relates(plane.spot_of(a), plane.spot_of(b))
+}
+
+// Returns what a sheet shows at any pixel, even one that's beyond the largest coordinate.
+internal spec fn Canvas.seen_at(self, x: Int, y: Int) -> Color? {
+  if not @folding.has(x, y) { return clear }
+  @colors.get(patch.index_for(@folding.patch.group, spot(x, y)))
+}
+
+internal spec fn Canvas.timeline(self) -> Timeline { @history.timeline() }
+internal spec fn Canvas.pen(self) -> Pen? { @live.pen }
+
+// Returns the stored colors from before the live stroke, or those of now if there isn't one.
+internal spec fn Canvas.under_stroke(self) -> [Color] { @live.under(@colors) }
+
+// Returns what the history would be if the live stroke were finished now.
+internal spec fn Canvas.finished_timeline(self) -> Timeline {
+  if @pen() is none { @timeline() } else { @timeline().with_mark(@under_stroke(), @colors) }
+}
+
+spec fn Canvas.is_one_mark_after(self, earlier: Canvas) -> Bool {
+  @pen() is none and @timeline() == earlier.finished_timeline().with_mark(earlier.colors, @colors)
+}
+
+spec fn Canvas.has_no_history(self) -> Bool {
+  @pen() is none and @timeline() == timelines.no_history()
+}
+
+spec fn Canvas.is_made_for(self, symmetry: Symmetry, width: Int, height: Int) -> Bool {
+  @folding.layout == symmetry.layout
+    and @tiling().moves == symmetry.moves
+    and @tiling().width == width
+    and @tiling().height == height
 }
