@@ -1,5 +1,6 @@
-// The package's first promises, for every canvas, whatever has been drawn on it.
-// core/tiling.stet says which pixels a symmetry relates.
+// What holds for every canvas, whatever has been drawn on it, and what holds across several calls.
+// The claims about a single call are in symmetry.stet. core/tiling.stet says which pixels a
+// symmetry relates.
 
 import ./core/changes { count_changed }
 import ./core/color
@@ -7,7 +8,7 @@ import ./core/folding
 import ./core/patch { precedes }
 import ./core/plane { spot_of }
 import ./core/stamp as stamps { Stamp }
-import ./core/tiling { Spot, spot }
+import ./core/tiling as tilings { Spot, spot }
 import ./core/timeline
 import ./symmetry { Canvas, Color, PictureSide, Point, Radius }
 
@@ -30,14 +31,13 @@ pub proof fn related_pixels_are_equal_on_sheets(canvas: Canvas, a: Spot, b: Spot
 
 // Each of the chosen moves takes a pixel to one of the same color, and never over the edge.
 pub proof fn each_move_keeps_colors(canvas: Canvas, at: Int, from: Point, to: Point) {
-  spec pattern = canvas.tiling()
+  spec tiling = canvas.tiling()
 
-  require 0 <= at < pattern.moves.size,
-    spot_of(to) == pattern.moved(pattern.moves[at], spot_of(from))
+  require 0 <= at < tiling.moves.size, spot_of(to) == tiling.moved(tiling.moves[at], spot_of(from))
 
   claim canvas.color_at(from) == canvas.color_at(to)
 
-  tiling.step_relates(pattern, spot_of(from), spot_of(to))
+  tilings.step_relates(tiling, spot_of(from), spot_of(to))
 
   // Either both pixels are on the sheet, or neither is and both colors are none.
   folding.move_stays_inside(canvas.folded(), at, spot_of(from))
@@ -64,13 +64,13 @@ pub proof fn every_stored_color_is_shown(canvas: Canvas, index: Int) {
 
 // A pixel of the repeat that needn't match an earlier one is stored after all the earlier ones.
 pub proof fn patch_is_in_reading_order(canvas: Canvas, earlier: Point, point: Point) {
-  spec pattern = canvas.tiling()
+  spec tiling = canvas.tiling()
 
-  require pattern.holds(spot_of(earlier)), pattern.holds(spot_of(point))
+  require tiling.holds(spot_of(earlier)), tiling.holds(spot_of(point))
   require precedes(spot_of(earlier), spot_of(point))
   require every other: Spot {
-    if pattern.holds(other) and precedes(other, spot_of(point)) {
-      not pattern.relates(spot_of(point), other)
+    if tiling.holds(other) and precedes(other, spot_of(point)) {
+      not tiling.relates(spot_of(point), other)
     }
   }
 

@@ -431,7 +431,7 @@ fn Canvas.expander(self) -> sheet.Expander {
 
 // The rest are for claims. proved.stet has the main ones.
 internal spec fn Canvas.folded(self) -> Folding { @folding }
-internal spec fn Canvas.tiling(self) -> Tiling { @folding.patch.group.pattern }
+internal spec fn Canvas.tiling(self) -> Tiling { @folding.patch.group.tiling }
 internal spec fn Canvas.has(self, point: Point) -> Bool { @folding.has(point.x, point.y) }
 
 internal spec fn Canvas.relates(self, a: Point, b: Point) -> Bool {

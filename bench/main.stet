@@ -30,10 +30,10 @@ fn scribble(side: Side) -> List<Point> {
 }
 
 fn timings(preset: Preset, side: Side, edit sheet: [Color]) -> List<Text> {
-  pattern = preset.symmetry()
-  var canvas = Canvas(pattern, side, side, paper)
+  chosen = preset.symmetry()
+  var canvas = Canvas(chosen, side, side, paper)
   create = time(() => {
-    canvas = Canvas(pattern, side, side, paper) catch _ { panic("it worked before") }
+    canvas = Canvas(chosen, side, side, paper) catch _ { panic("it worked before") }
   })
 
   var shade: u32 = 0

@@ -27,11 +27,11 @@ pub type Folding {
   row_starts: List<u32>,
 }
   claim @lattice == @patch.group.lattice
-  claim every motion in @row_motions { motion.right.y == 0 and motion.suits(@patch.group.pattern) }
+  claim every motion in @row_motions { motion.right.y == 0 and motion.suits(@patch.group.tiling) }
   claim @row_motions.has(groups.identity) and groups.are_rows_closed(@row_motions, @lattice)
-  claim @size.width == @patch.group.pattern.width and @size.height == @patch.group.pattern.height
-  claim supports(@patch.group.pattern.moves, @size.width, @size.height)
-  claim every move in @patch.group.pattern.moves {
+  claim @size.width == @patch.group.tiling.width and @size.height == @patch.group.tiling.height
+  claim supports(@patch.group.tiling.moves, @size.width, @size.height)
+  claim every move in @patch.group.tiling.moves {
     not move.leaves(@layout) and not move.upends(@layout)
   }
   claim @row_starts.size == @lattice.height + 1 and are_rows(@runs, @row_starts, @patch.group)
@@ -54,31 +54,31 @@ pub fn Folding.new(symmetry: Symmetry, width: Int, height: Int) -> Folding
     result.layout == symmetry.layout
       and result.size.width == width
       and result.size.height == height
-      and result.patch.group.pattern == Tiling { moves: symmetry.moves, width, height }
+      and result.patch.group.tiling == Tiling { moves: symmetry.moves, width, height }
   }
 
   size = sizes.check(symmetry.size_rule, width, height)
-  motions = Group(symmetry.moves, size)
-  stored = Patch(motions)
+  group = Group(symmetry.moves, size)
+  stored = Patch(group)
   var table = List<PackedRun>(), row_starts: List<u32> = [0]
-  for y in 0..motions.lattice.height {
+  for y in 0..group.lattice.height {
     invariant row_starts.size == y + 1 and row_starts[y] == table.size and table.size <= y << 15
-    invariant are_rows(table, row_starts, motions)
+    invariant are_rows(table, row_starts, group)
 
-    add_row(edit table, motions, stored, y)
+    add_row(edit table, group, stored, y)
 
     row_starts.push(u32(table.size))
   }
 
-  row_motions = motions.motions.filter(motion => motion.keeps_rows())
-  proof groups.same_rows_are_closed(row_motions, motions.motions, motions.lattice)
+  row_motions = group.motions.filter(motion => motion.keeps_rows())
+  proof groups.same_rows_are_closed(row_motions, group.motions, group.lattice)
   Folding {
     layout: symmetry.layout,
     size,
-    lattice: motions.lattice,
+    lattice: group.lattice,
     patch: stored,
     row_motions,
-    turn: motions.motions.first_where(motion => not motion.keeps_rows()),
+    turn: group.motions.first_where(motion => not motion.keeps_rows()),
     runs: table,
     row_starts,
   }

@@ -7,7 +7,7 @@
 import ./moves { Axis, Fraction, Move, Side, supports }
 import ./proofs/divisors
 import ./sizes { RepeatSize }
-import ./tiling { Chain, Spot, Tiling, spot }
+import ./tiling as tilings { Chain, Spot, Tiling, spot }
 
 part proofs/closure, proofs/group, proofs/lattice, proofs/rows
 
@@ -67,28 +67,28 @@ pub inline fn Lattice.reduce(self, pixel: Vector) -> Vector {
 }
 
 // Returns the lattice that also has this slide. It's Euclid's algorithm, on the slides' heights.
-fn Lattice.including(self, slide: Vector, pattern: ProofOnly<Tiling>) -> Lattice {
-  proved require @suits(pattern) and pattern.has_slide(slide.spot()), slide.is_within(1 << 40)
+fn Lattice.including(self, slide: Vector, tiling: ProofOnly<Tiling>) -> Lattice {
+  proved require @suits(tiling) and tiling.has_slide(slide.spot()), slide.is_within(1 << 40)
   claim never panics
-  claim result.includes(self) and result.has(slide.spot()) and result.suits(pattern)
+  claim result.includes(self) and result.has(slide.spot()) and result.suits(tiling)
 
   var tall = Vector { x: @shift, y: @height }, short = @reduce(slide)
-  proof euclid_starts(self, slide.spot(), pattern)
+  proof euclid_starts(self, slide.spot(), tiling)
   while short.y != 0 {
     invariant 0 <= tall.x < @width and 0 <= short.x < @width and 0 <= short.y < tall.y <= @height
     invariant still_give(tall.spot(), short.spot(), self, slide.spot())
-    invariant pattern.has_slide(tall.spot()) and pattern.has_slide(short.spot())
+    invariant tiling.has_slide(tall.spot()) and tiling.has_slide(short.spot())
     decreases short.y
 
     rest = tall.minus(short.times(tall.y / short.y))
     next = Vector { x: rest.x.floor_mod(@width), y: rest.y }
-    proof euclid_steps(tall.spot(), short.spot(), next.spot(), self, slide.spot(), pattern)
+    proof euclid_steps(tall.spot(), short.spot(), next.spot(), self, slide.spot(), tiling)
     (tall, short) = (short, next)
   }
 
   width = @width.gcd(short.x)
   finer = Lattice { width, height: tall.y, shift: tall.x.floor_mod(width) }
-  proof euclid_ends(tall.spot(), short.spot(), finer, self, slide.spot(), pattern)
+  proof euclid_ends(tall.spot(), short.spot(), finer, self, slide.spot(), tiling)
   finer
 }
 
@@ -98,66 +98,66 @@ fn Lattice.including(self, slide: Vector, pattern: ProofOnly<Tiling>) -> Lattice
 pub type Group {
   pub readonly lattice: Lattice,
   pub readonly motions: List<Motion>,
-  pub readonly pattern: ProofOnly<Tiling>,
+  pub readonly tiling: ProofOnly<Tiling>,
 }
-  claim @lattice.suits(@pattern) and every motion in @motions { motion.suits(@pattern) }
-  claim is_complete(@motions, @lattice, @pattern) and are_rows_closed(@motions, @lattice)
+  claim @lattice.suits(@tiling) and every motion in @motions { motion.suits(@tiling) }
+  claim is_complete(@motions, @lattice, @tiling) and are_rows_closed(@motions, @lattice)
   claim every motion in @motions { @lattice.holds(motion.origin.spot()) }
   claim 1 <= @motions.size <= 8 and @motions[0] == identity
-  claim @lattice.width <= @pattern.width and @lattice.height <= @pattern.height
+  claim @lattice.width <= @tiling.width and @lattice.height <= @tiling.height
 
 pub fn Group.new(moves: [Move], size: RepeatSize) -> Group {
-  spec pattern = Tiling { moves, width: size.width, height: size.height }
+  spec tiling = Tiling { moves, width: size.width, height: size.height }
   proved require supports(moves, size.width, size.height)
   claim never panics
-  claim result.pattern == pattern
+  claim result.tiling == tiling
 
   var lattice = Lattice { width: size.width, height: size.height, shift: 0 }
   var motions: List<Motion> = [identity]
-  proof tiling.repeats_slide(pattern)
-  proof identity_suits(pattern)
+  proof tilings.repeats_slide(tiling)
+  proof identity_suits(tiling)
   proof includes_itself(lattice)
   for done in 0..8 {
-    invariant lattice.suits(pattern) and every motion in motions { motion.suits(pattern) }
-    invariant are_distinct(motions) and are_products(motions, pattern) and done <= motions.size
-    invariant is_closed_up_to(done, 0, motions, lattice, pattern) and are_near(motions)
+    invariant lattice.suits(tiling) and every motion in motions { motion.suits(tiling) }
+    invariant are_distinct(motions) and are_products(motions, tiling) and done <= motions.size
+    invariant is_closed_up_to(done, 0, motions, lattice, tiling) and are_near(motions)
 
     if done == motions.size { break }
     for tried, move in moves {
-      invariant lattice.suits(pattern) and every motion in motions { motion.suits(pattern) }
-      invariant are_distinct(motions) and are_products(motions, pattern) and done < motions.size
-      invariant is_closed_up_to(done, tried, motions, lattice, pattern) and are_near(motions)
+      invariant lattice.suits(tiling) and every motion in motions { motion.suits(tiling) }
+      invariant are_distinct(motions) and are_products(motions, tiling) and done < motions.size
+      invariant is_closed_up_to(done, tried, motions, lattice, tiling) and are_near(motions)
 
       proof at_most_eight(motions)
-      first = motion_of(move, size, proof_only(pattern))
+      first = motion_of(move, size, proof_only(tiling))
       next = motions[done].after(first)
-      proof product_suits(next, motions[done], first, pattern, move)
-      proof product_is_after(next, motions[done], first, move, pattern)
+      proof product_suits(next, motions[done], first, tiling, move)
+      proof product_is_after(next, motions[done], first, move, tiling)
       spec fewer = motions
       spec coarser = lattice
-      include(edit lattice, edit motions, next, proof_only(pattern))
-      proof closure_grows(done, tried, motions, lattice, fewer, coarser, next, first, pattern)
+      include(edit lattice, edit motions, next, proof_only(tiling))
+      proof closure_grows(done, tried, motions, lattice, fewer, coarser, next, first, tiling)
     }
   }
 
   proof at_most_eight(motions)
   proof cell_is_no_larger(lattice, size.width, size.height)
-  proof closed_is_complete(motions, lattice, pattern)
-  proof closed_has_closed_rows(motions, lattice, pattern)
+  proof closed_is_complete(motions, lattice, tiling)
+  proof closed_has_closed_rows(motions, lattice, tiling)
   spec unsorted = motions
   put_rows_first(edit motions)
   spec found = motions
   proof same_rows_are_closed(found, unsorted, lattice)
-  prove is_complete(found, lattice, pattern)
+  prove is_complete(found, lattice, tiling)
   reduce_origins(edit motions, lattice)
-  proof reduced_is_complete(motions, found, lattice, pattern)
+  proof reduced_is_complete(motions, found, lattice, tiling)
   proof reduced_rows_are_closed(motions, found, lattice)
   proof cell_is_reduced(lattice, spot(0, 0))
-  prove every i in 0..motions.size { motions[i].suits(pattern) } by {
-    reduced_motion_suits(motions[i], found[i], lattice, pattern)
+  prove every i in 0..motions.size { motions[i].suits(tiling) } by {
+    reduced_motion_suits(motions[i], found[i], lattice, tiling)
   }
 
-  Group { lattice, motions, pattern: proof_only(pattern) }
+  Group { lattice, motions, tiling: proof_only(tiling) }
 }
 
 fn put_rows_first(edit motions: [Motion]) {
@@ -175,16 +175,16 @@ fn include(
   edit lattice: Lattice,
   edit motions: List<Motion>,
   next: Motion,
-  pattern: ProofOnly<Tiling>,
+  tiling: ProofOnly<Tiling>,
 ) {
-  proved require lattice.suits(pattern), next.suits(pattern)
-  proved require every motion in motions { motion.suits(pattern) }
+  proved require lattice.suits(tiling), next.suits(tiling)
+  proved require every motion in motions { motion.suits(tiling) }
   proved require are_distinct(motions),
     motions.size <= 8,
     are_near(motions),
     next.origin.is_within(8 << 31)
   claim never panics
-  claim lattice.suits(pattern) and every motion in motions { motion.suits(pattern) }
+  claim lattice.suits(tiling) and every motion in motions { motion.suits(tiling) }
   claim are_distinct(motions)
     and (old motions).is_prefix_of(motions)
     and lattice.includes(old lattice)
@@ -195,8 +195,8 @@ fn include(
 
   if motions.first_where(seen => seen.right == next.right and seen.down == next.down)
       is some(twin) {
-    proof twins_differ_by_slide(next, twin, pattern)
-    lattice = lattice.including(next.origin.minus(twin.origin), pattern)
+    proof twins_differ_by_slide(next, twin, tiling)
+    lattice = lattice.including(next.origin.minus(twin.origin), tiling)
   } else {
     motions.push(next)
     proof includes_itself(lattice)
@@ -211,11 +211,11 @@ fn reduce_origins(edit motions: [Motion], lattice: Lattice) {
   for edit motion in motions { motion.origin = lattice.reduce(motion.origin) }
 }
 
-fn motion_of(move: Move, size: RepeatSize, pattern: ProofOnly<Tiling>) -> Motion {
-  proved require pattern.width == size.width, pattern.height == size.height
+fn motion_of(move: Move, size: RepeatSize, tiling: ProofOnly<Tiling>) -> Motion {
+  proved require tiling.width == size.width, tiling.height == size.height
   proved require move.fits(size.width, size.height)
   claim never panics
-  claim result.is_move(pattern, move) and result.origin.is_within(1 << 31)
+  claim result.is_move(tiling, move) and result.origin.is_within(1 << 31)
 
   turned = match move {
     :mirror(axis) | :glide(axis, _, _) => mirror_in(axis, size)

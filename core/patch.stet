@@ -2,7 +2,7 @@
 // order, and its index in the patch is its rank among those.
 
 import ./group as groups { Group, Lattice, Vector, signed }
-import ./tiling { Spot, spot }
+import ./tiling as tilings { Spot, spot }
 
 part proofs/places, proofs/sources, proofs/trapezoids
 
@@ -50,7 +50,7 @@ pub fn stretch_at(group: Group, pixel: Vector) -> Stretch {
   for i, motion in group.motions {
     invariant size >= 1 and every j in 0..i { stays_ahead(group, images, best, j, size) }
 
-    prove motion.suits(group.pattern)
+    prove motion.suits(group.tiling)
     size =
       min(size, steps_ahead(lattice, images[best], direction, images[i], motion.right, i < best))
   }

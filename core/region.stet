@@ -5,7 +5,7 @@ import ./folding { Folding }
 import ./moves { Move }
 import ./patch { index_for }
 import ./proofs/divisors
-import ./tiling { Chain, Spot, Tiling, spot }
+import ./tiling as tilings { Chain, Spot, Tiling, spot }
 
 part proofs/region
 

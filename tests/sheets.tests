@@ -38,10 +38,10 @@ test "a new canvas is all background, and stores only its patch" {
 }
 
 test "a canvas of an unworkable size is refused, and one of the suggested size isn't" {
-  pattern = Preset.p4g.symmetry()
-  nearest = symmetry.nearest_size(pattern, 31, 35)
-  expect Canvas(pattern, 31, 35) fails UnworkableSize { width: 31, height: 35, .. }
-  expect Canvas(pattern, nearest.width, nearest.height).repeat_size().width == 34
+  p4g = Preset.p4g.symmetry()
+  nearest = symmetry.nearest_size(p4g, 31, 35)
+  expect Canvas(p4g, 31, 35) fails UnworkableSize { width: 31, height: 35, .. }
+  expect Canvas(p4g, nearest.width, nearest.height).repeat_size().width == 34
 }
 
 test "a patch of the wrong size is refused" {

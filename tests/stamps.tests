@@ -197,11 +197,11 @@ test "a stamp anywhere on the plane is the model's, even beyond the largest coor
 }
 
 test "a picture of a disk comes out as that disk does" (recipe: Recipe, spot: Spot, paint: Color) {
-  Setup { symmetry: pattern, width, height } = recipe.setup()
+  setup = recipe.setup()
   var source = Canvas(Preset.c1.symmetry(), 9, 9)
   source.disk(Point(4, 4), 4, paint)
 
-  var stamped = Canvas(pattern, width, height, white), painted = copy stamped
+  var stamped = Canvas(setup.symmetry, setup.width, setup.height, white), painted = copy stamped
   stamped.stamp(Point(spot.0 - 4, spot.1 - 4), 9, 9, source.expand(Area { width: 9, height: 9 }))
   painted.disk(Point(spot.0, spot.1), 4, paint)
   expect stamped.patch() == painted.patch()

@@ -31,10 +31,10 @@ spec fn is_twin(
   motion: Motion,
   move: Move,
   lattice: Lattice,
-  pattern: Tiling,
+  tiling: Tiling,
 ) -> Bool {
   twin.faces_after(motion, move)
-    and lattice.has(motion.image(pattern.moved(move, spot(0, 0))).minus(twin.origin.spot()))
+    and lattice.has(motion.image(tiling.moved(move, spot(0, 0))).minus(twin.origin.spot()))
 }
 
 spec fn has_twin(
@@ -42,11 +42,11 @@ spec fn has_twin(
   motion: Motion,
   move: Move,
   lattice: Lattice,
-  pattern: Tiling,
+  tiling: Tiling,
 ) -> Bool {
   opaque
 
-  any twin in motions { is_twin(twin, motion, move, lattice, pattern) }
+  any twin in motions { is_twin(twin, motion, move, lattice, tiling) }
 }
 
 // Numbers the eight ways in which a rigid motion can face.
@@ -78,14 +78,14 @@ spec fn is_closed_up_to(
   tried: Int,
   motions: [Motion],
   lattice: Lattice,
-  pattern: Tiling,
+  tiling: Tiling,
 ) -> Bool {
-  lattice.has(spot(pattern.width, 0))
-    and lattice.has(spot(0, pattern.height))
+  lattice.has(spot(tiling.width, 0))
+    and lattice.has(spot(0, tiling.height))
     and every i in 0..motions.size {
-      every k in 0..pattern.moves.size {
+      every k in 0..tiling.moves.size {
         if i < done or (i == done and k < tried) {
-          has_twin(motions, motions[i], pattern.moves[k], lattice, pattern)
+          has_twin(motions, motions[i], tiling.moves[k], lattice, tiling)
         }
       }
     }
@@ -100,51 +100,51 @@ proof fn closure_grows(
   coarser: Lattice,
   next: Motion,
   first: Motion,
-  pattern: Tiling,
+  tiling: Tiling,
 ) {
-  require 0 <= done < fewer.size, 0 <= tried < pattern.moves.size
-  require is_closed_up_to(done, tried, fewer, coarser, pattern)
+  require 0 <= done < fewer.size, 0 <= tried < tiling.moves.size
+  require is_closed_up_to(done, tried, fewer, coarser, tiling)
   require fewer.is_prefix_of(motions), lattice.includes(coarser)
-  require first.is_move(pattern, pattern.moves[tried]), next.is_product(fewer[done], first)
+  require first.is_move(tiling, tiling.moves[tried]), next.is_product(fewer[done], first)
   require any twin in motions {
     twin.faces_as(next) and lattice.has(next.origin.spot().minus(twin.origin.spot()))
   }
 
-  claim is_closed_up_to(done, tried + 1, motions, lattice, pattern)
+  claim is_closed_up_to(done, tried + 1, motions, lattice, tiling)
 
-  finer_has_slide(lattice, coarser, spot(pattern.width, 0))
+  finer_has_slide(lattice, coarser, spot(tiling.width, 0))
   prove every motion: Motion, move: Move {
-    if has_twin(fewer, motion, move, coarser, pattern) {
-      has_twin(motions, motion, move, lattice, pattern)
+    if has_twin(fewer, motion, move, coarser, tiling) {
+      has_twin(motions, motion, move, lattice, tiling)
     }
   }
 
-  move = pattern.moves[tried]
-  product_is_after(next, fewer[done], first, move, pattern)
-  prove has_twin(motions, fewer[done], move, lattice, pattern)
+  move = tiling.moves[tried]
+  product_is_after(next, fewer[done], first, move, tiling)
+  prove has_twin(motions, fewer[done], move, lattice, tiling)
 }
 
-proof fn move_turns(motion: Motion, move: Move, pattern: Tiling) {
-  require motion.is_move(pattern, move)
+proof fn move_turns(motion: Motion, move: Move, tiling: Tiling) {
+  require motion.is_move(tiling, move)
   claim motion.right.spot() == turned_by(move, spot(1, 0))
   claim motion.down.spot() == turned_by(move, spot(0, 1))
 
-  prove motion.image(spot(0, 0)) == pattern.moved(move, spot(0, 0))
-  prove motion.image(spot(1, 0)) == pattern.moved(move, spot(1, 0))
-  prove motion.image(spot(0, 1)) == pattern.moved(move, spot(0, 1))
+  prove motion.image(spot(0, 0)) == tiling.moved(move, spot(0, 0))
+  prove motion.image(spot(1, 0)) == tiling.moved(move, spot(1, 0))
+  prove motion.image(spot(0, 1)) == tiling.moved(move, spot(0, 1))
 }
 
-spec fn is_closed(motions: [Motion], lattice: Lattice, pattern: Tiling) -> Bool {
+spec fn is_closed(motions: [Motion], lattice: Lattice, tiling: Tiling) -> Bool {
   are_distinct(motions)
-    and is_closed_up_to(motions.size, 0, motions, lattice, pattern)
-    and every motion in motions { motion.right.y == 0 or pattern.width == pattern.height }
+    and is_closed_up_to(motions.size, 0, motions, lattice, tiling)
+    and every motion in motions { motion.right.y == 0 or tiling.width == tiling.height }
 }
 
 // Returns the position of a motion's twin after move k.
-spec fn twin_of(at: Int, k: Int, motions: [Motion], lattice: Lattice, pattern: Tiling) -> Int {
-  require 0 <= at < motions.size, 0 <= k < pattern.moves.size
+spec fn twin_of(at: Int, k: Int, motions: [Motion], lattice: Lattice, tiling: Tiling) -> Int {
+  require 0 <= at < motions.size, 0 <= k < tiling.moves.size
 
-  motions.find_where(twin => is_twin(twin, motions[at], pattern.moves[k], lattice, pattern)) else 0
+  motions.find_where(twin => is_twin(twin, motions[at], tiling.moves[k], lattice, tiling)) else 0
 }
 
 proof fn twin_agrees(
@@ -153,29 +153,29 @@ proof fn twin_agrees(
   pixel: Spot,
   motions: [Motion],
   lattice: Lattice,
-  pattern: Tiling,
+  tiling: Tiling,
 ) {
-  require 0 <= at < motions.size, 0 <= k < pattern.moves.size, is_closed(motions, lattice, pattern)
+  require 0 <= at < motions.size, 0 <= k < tiling.moves.size, is_closed(motions, lattice, tiling)
 
-  spec twin = twin_of(at, k, motions, lattice, pattern)
-  spec moved = motions[at].image(pattern.moved(pattern.moves[k], pixel))
-  claim 0 <= twin < motions.size and motions[twin].faces_after(motions[at], pattern.moves[k])
+  spec twin = twin_of(at, k, motions, lattice, tiling)
+  spec moved = motions[at].image(tiling.moved(tiling.moves[k], pixel))
+  claim 0 <= twin < motions.size and motions[twin].faces_after(motions[at], tiling.moves[k])
   claim lattice.reduced(moved) == lattice.reduced(motions[twin].image(pixel))
 
-  move = pattern.moves[k]
-  slide = motions[at].image(pattern.moved(move, spot(0, 0))).minus(motions[twin].origin.spot())
-  twin_is_slid(motions[twin], motions[at], move, pixel, pattern)
+  move = tiling.moves[k]
+  slide = motions[at].image(tiling.moved(move, spot(0, 0))).minus(motions[twin].origin.spot())
+  twin_is_slid(motions[twin], motions[at], move, pixel, tiling)
   slides_are_ignored(lattice, motions[twin].image(pixel), slide, 1)
 }
 
-proof fn twin_is_slid(twin: Motion, motion: Motion, move: Move, pixel: Spot, pattern: Tiling) {
+proof fn twin_is_slid(twin: Motion, motion: Motion, move: Move, pixel: Spot, tiling: Tiling) {
   require twin.faces_after(motion, move), motion.is_rigid()
 
-  spec start = pattern.moved(move, spot(0, 0))
-  claim motion.image(pattern.moved(move, pixel))
+  spec start = tiling.moved(move, spot(0, 0))
+  claim motion.image(tiling.moved(move, pixel))
     == twin.image(pixel).plus(motion.image(start).minus(twin.origin.spot()))
 
-  prove pattern.moved(move, pixel) == start.plus(turned_by(move, pixel))
+  prove tiling.moved(move, pixel) == start.plus(turned_by(move, pixel))
   prove twin.turned(pixel) == motion.turned(turned_by(move, pixel))
 }
 
@@ -192,11 +192,11 @@ proof fn move_keeps_reach(
   to: Spot,
   motions: [Motion],
   lattice: Lattice,
-  pattern: Tiling,
+  tiling: Tiling,
 ) {
-  require 0 <= k < pattern.moves.size, is_closed(motions, lattice, pattern)
+  require 0 <= k < tiling.moves.size, is_closed(motions, lattice, tiling)
 
-  spec moved = pattern.moved(pattern.moves[k], from)
+  spec moved = tiling.moved(tiling.moves[k], from)
   claim reaches(lattice, motions, moved, to) == reaches(lattice, motions, from, to)
 
   prove every a in 0..motions.size {
@@ -204,7 +204,7 @@ proof fn move_keeps_reach(
       reaches(lattice, motions, from, to)
     }
   } by {
-    twin_agrees(a, k, from, motions, lattice, pattern)
+    twin_agrees(a, k, from, motions, lattice, tiling)
   }
 
   // Each motion is the twin of another: the one that's three more of these moves away.
@@ -213,37 +213,37 @@ proof fn move_keeps_reach(
       reaches(lattice, motions, moved, to)
     }
   } by {
-    b = twin_of(a, k, motions, lattice, pattern)
-    twin_agrees(a, k, from, motions, lattice, pattern)
-    c = twin_of(b, k, motions, lattice, pattern)
-    twin_agrees(b, k, from, motions, lattice, pattern)
-    d = twin_of(c, k, motions, lattice, pattern)
-    twin_agrees(c, k, from, motions, lattice, pattern)
-    e = twin_of(d, k, motions, lattice, pattern)
-    twin_agrees(d, k, from, motions, lattice, pattern)
+    b = twin_of(a, k, motions, lattice, tiling)
+    twin_agrees(a, k, from, motions, lattice, tiling)
+    c = twin_of(b, k, motions, lattice, tiling)
+    twin_agrees(b, k, from, motions, lattice, tiling)
+    d = twin_of(c, k, motions, lattice, tiling)
+    twin_agrees(c, k, from, motions, lattice, tiling)
+    e = twin_of(d, k, motions, lattice, tiling)
+    twin_agrees(d, k, from, motions, lattice, tiling)
     four_moves_face_back(
       motions[a],
       motions[b],
       motions[c],
       motions[d],
       motions[e],
-      pattern.moves[k],
+      tiling.moves[k],
     )
   }
 }
 
-proof fn repeat_is_ignored(motion: Motion, pixel: Spot, lattice: Lattice, pattern: Tiling) {
-  require motion.is_rigid(), motion.right.y == 0 or pattern.width == pattern.height
-  require lattice.has(spot(pattern.width, 0)), lattice.has(spot(0, pattern.height))
+proof fn repeat_is_ignored(motion: Motion, pixel: Spot, lattice: Lattice, tiling: Tiling) {
+  require motion.is_rigid(), motion.right.y == 0 or tiling.width == tiling.height
+  require lattice.has(spot(tiling.width, 0)), lattice.has(spot(0, tiling.height))
 
   spec image = lattice.reduced(motion.image(pixel))
-  claim lattice.reduced(motion.image(spot(pixel.x + pattern.width, pixel.y))) == image
-  claim lattice.reduced(motion.image(spot(pixel.x, pixel.y + pattern.height))) == image
+  claim lattice.reduced(motion.image(spot(pixel.x + tiling.width, pixel.y))) == image
+  claim lattice.reduced(motion.image(spot(pixel.x, pixel.y + tiling.height))) == image
 
-  slides_are_ignored(lattice, motion.image(pixel), spot(pattern.width, 0), 1)
-  slides_are_ignored(lattice, motion.image(pixel), spot(pattern.width, 0), -1)
-  slides_are_ignored(lattice, motion.image(pixel), spot(0, pattern.height), 1)
-  slides_are_ignored(lattice, motion.image(pixel), spot(0, pattern.height), -1)
+  slides_are_ignored(lattice, motion.image(pixel), spot(tiling.width, 0), 1)
+  slides_are_ignored(lattice, motion.image(pixel), spot(tiling.width, 0), -1)
+  slides_are_ignored(lattice, motion.image(pixel), spot(0, tiling.height), 1)
+  slides_are_ignored(lattice, motion.image(pixel), spot(0, tiling.height), -1)
 }
 
 proof fn step_keeps_reach(
@@ -252,18 +252,18 @@ proof fn step_keeps_reach(
   to: Spot,
   motions: [Motion],
   lattice: Lattice,
-  pattern: Tiling,
+  tiling: Tiling,
 ) {
-  require pattern.is_step(a, b), is_closed(motions, lattice, pattern)
+  require tiling.is_step(a, b), is_closed(motions, lattice, tiling)
   claim reaches(lattice, motions, a, to) == reaches(lattice, motions, b, to)
 
-  if pattern.moves.find_where(move => b == pattern.moved(move, a)) is some(k) {
-    move_keeps_reach(k, a, to, motions, lattice, pattern)
+  if tiling.moves.find_where(move => b == tiling.moved(move, a)) is some(k) {
+    move_keeps_reach(k, a, to, motions, lattice, tiling)
   } else {
     prove every motion in motions {
       lattice.reduced(motion.image(a)) == lattice.reduced(motion.image(b))
     } by {
-      repeat_is_ignored(motion, a, lattice, pattern)
+      repeat_is_ignored(motion, a, lattice, tiling)
     }
   }
 }
@@ -274,38 +274,38 @@ proof fn chain_is_reached(
   to: Spot,
   motions: [Motion],
   lattice: Lattice,
-  pattern: Tiling,
+  tiling: Tiling,
 ) {
-  require pattern.is_chain(chain, from, to), is_closed(motions, lattice, pattern)
+  require tiling.is_chain(chain, from, to), is_closed(motions, lattice, tiling)
   claim reaches(lattice, motions, from, to)
   decreases chain.pixels.size
 
   if chain.pixels.size > 1 {
     next = chain.pixels[1]
-    chain_is_reached(Chain { pixels: chain.pixels[1..] }, next, to, motions, lattice, pattern)
-    if pattern.is_step(from, next) {
-      step_keeps_reach(from, next, to, motions, lattice, pattern)
+    chain_is_reached(Chain { pixels: chain.pixels[1..] }, next, to, motions, lattice, tiling)
+    if tiling.is_step(from, next) {
+      step_keeps_reach(from, next, to, motions, lattice, tiling)
     } else {
-      step_keeps_reach(next, from, to, motions, lattice, pattern)
+      step_keeps_reach(next, from, to, motions, lattice, tiling)
     }
   }
 }
 
 // Whether these reach each pixel that's related to another.
-spec fn is_complete(motions: [Motion], lattice: Lattice, pattern: Tiling) -> Bool {
+spec fn is_complete(motions: [Motion], lattice: Lattice, tiling: Tiling) -> Bool {
   every from: Spot, to: Spot {
-    if pattern.relates(from, to) { reaches(lattice, motions, from, to) }
+    if tiling.relates(from, to) { reaches(lattice, motions, from, to) }
   }
 }
 
-proof fn closed_is_complete(motions: [Motion], lattice: Lattice, pattern: Tiling) {
-  require is_closed(motions, lattice, pattern)
-  claim is_complete(motions, lattice, pattern)
+proof fn closed_is_complete(motions: [Motion], lattice: Lattice, tiling: Tiling) {
+  require is_closed(motions, lattice, tiling)
+  claim is_complete(motions, lattice, tiling)
 
   prove every chain: Chain, from: Spot, to: Spot {
-    if pattern.is_chain(chain, from, to) { reaches(lattice, motions, from, to) }
+    if tiling.is_chain(chain, from, to) { reaches(lattice, motions, from, to) }
   } by {
-    chain_is_reached(chain, from, to, motions, lattice, pattern)
+    chain_is_reached(chain, from, to, motions, lattice, tiling)
   }
 }
 
@@ -313,11 +313,11 @@ proof fn reduced_is_complete(
   reduced: [Motion],
   motions: [Motion],
   lattice: Lattice,
-  pattern: Tiling,
+  tiling: Tiling,
 ) {
-  require is_complete(motions, lattice, pattern), reduced.size == motions.size
+  require is_complete(motions, lattice, tiling), reduced.size == motions.size
   require every i in 0..motions.size { reduced[i].is_reduced_from(motions[i], lattice) }
-  claim is_complete(reduced, lattice, pattern)
+  claim is_complete(reduced, lattice, tiling)
 
   prove every from: Spot {
     every i in 0..motions.size {

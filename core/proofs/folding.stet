@@ -116,7 +116,7 @@ proof fn column_is_steady(stretch: Stretch, group: Group, y: Int, k: Int) {
 pub proof fn reduced_has_same_index(group: Group, pixel: Spot) {
   claim index_for(group, group.lattice.reduced(pixel)) == index_for(group, pixel)
 
-  groups.reduced_is_related(group.lattice, group.pattern, pixel)
+  groups.reduced_is_related(group.lattice, group.tiling, pixel)
   patch.related_share_an_index(group, pixel, group.lattice.reduced(pixel))
 }
 
@@ -139,10 +139,10 @@ pub proof fn shown_run_fits(run: Run, folding: Folding, y: Int) {
 }
 
 pub proof fn move_stays_inside(folding: Folding, at: Int, pixel: Spot) {
-  spec pattern = folding.patch.group.pattern
+  spec tiling = folding.patch.group.tiling
 
-  require 0 <= at < pattern.moves.size
+  require 0 <= at < tiling.moves.size
 
-  spec moved = pattern.moved(pattern.moves[at], pixel)
+  spec moved = tiling.moved(tiling.moves[at], pixel)
   claim folding.has(moved.x, moved.y) == folding.has(pixel.x, pixel.y)
 }

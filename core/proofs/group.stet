@@ -27,16 +27,16 @@ spec fn Motion.faces_as(self, other: Motion) -> Bool {
 }
 
 // Whether the motion leaves the pattern as it is. Only a square repeat has one that turns rows.
-pub spec fn Motion.suits(self, pattern: Tiling) -> Bool {
+pub spec fn Motion.suits(self, tiling: Tiling) -> Bool {
   @is_rigid()
-    and (@right.y == 0 or pattern.width == pattern.height)
-    and every pixel: Spot { pattern.relates(pixel, @image(pixel)) }
+    and (@right.y == 0 or tiling.width == tiling.height)
+    and every pixel: Spot { tiling.relates(pixel, @image(pixel)) }
 }
 
-spec fn Motion.is_move(self, pattern: Tiling, move: Move) -> Bool {
+spec fn Motion.is_move(self, tiling: Tiling, move: Move) -> Bool {
   @is_rigid()
-    and (@right.y == 0 or pattern.width == pattern.height)
-    and every pixel: Spot { @image(pixel) == pattern.moved(move, pixel) }
+    and (@right.y == 0 or tiling.width == tiling.height)
+    and every pixel: Spot { @image(pixel) == tiling.moved(move, pixel) }
 }
 
 spec fn Motion.is_product(self, second: Motion, first: Motion) -> Bool {
@@ -51,45 +51,39 @@ spec fn are_near(motions: [Motion]) -> Bool {
   every at, motion in motions { motion.origin.is_within(at << 31) }
 }
 
-proof fn identity_suits(pattern: Tiling) {
-  claim identity.suits(pattern)
+proof fn identity_suits(tiling: Tiling) {
+  claim identity.suits(tiling)
 
-  prove every pixel: Spot { pattern.relates(pixel, identity.image(pixel)) } by {
-    tiling.relates_itself(pattern, pixel)
+  prove every pixel: Spot { tiling.relates(pixel, identity.image(pixel)) } by {
+    tilings.relates_itself(tiling, pixel)
   }
 }
 
-proof fn product_suits(
-  product: Motion,
-  second: Motion,
-  first: Motion,
-  pattern: Tiling,
-  move: Move,
-) {
-  require product.is_product(second, first), second.suits(pattern)
-  require first.is_move(pattern, move), pattern.moves.has(move)
-  claim product.suits(pattern)
+proof fn product_suits(product: Motion, second: Motion, first: Motion, tiling: Tiling, move: Move) {
+  require product.is_product(second, first), second.suits(tiling)
+  require first.is_move(tiling, move), tiling.moves.has(move)
+  claim product.suits(tiling)
 
-  prove every pixel: Spot { pattern.relates(pixel, product.image(pixel)) } by {
-    tiling.step_relates(pattern, pixel, first.image(pixel))
-    tiling.relates_through(pattern, pixel, first.image(pixel), product.image(pixel))
+  prove every pixel: Spot { tiling.relates(pixel, product.image(pixel)) } by {
+    tilings.step_relates(tiling, pixel, first.image(pixel))
+    tilings.relates_through(tiling, pixel, first.image(pixel), product.image(pixel))
   }
 }
 
-proof fn twins_differ_by_slide(a: Motion, b: Motion, pattern: Tiling) {
-  require a.suits(pattern), b.suits(pattern), a.faces_as(b)
-  claim pattern.has_slide(a.origin.spot().minus(b.origin.spot()))
+proof fn twins_differ_by_slide(a: Motion, b: Motion, tiling: Tiling) {
+  require a.suits(tiling), b.suits(tiling), a.faces_as(b)
+  claim tiling.has_slide(a.origin.spot().minus(b.origin.spot()))
 
   slide = a.origin.spot().minus(b.origin.spot())
-  prove every pixel: Spot { pattern.relates(pixel, pixel.plus(slide)) } by {
+  prove every pixel: Spot { tiling.relates(pixel, pixel.plus(slide)) } by {
     offset = pixel.minus(b.origin.spot())
     start = spot(
       signed(b.right.x, offset.x) + signed(b.right.y, offset.y),
       signed(b.down.x, offset.x) + signed(b.down.y, offset.y),
     )
 
-    tiling.relates_back(pattern, start, pixel)
-    tiling.relates_through(pattern, pixel, start, pixel.plus(slide))
+    tilings.relates_back(tiling, start, pixel)
+    tilings.relates_through(tiling, pixel, start, pixel.plus(slide))
   }
 }
 
@@ -98,13 +92,13 @@ spec fn Motion.is_reduced_from(self, other: Motion, lattice: Lattice) -> Bool {
   @faces_as(other) and @origin.spot() == lattice.reduced(other.origin.spot())
 }
 
-proof fn reduced_motion_suits(reduced: Motion, motion: Motion, lattice: Lattice, pattern: Tiling) {
-  require reduced.is_reduced_from(motion, lattice), motion.suits(pattern), lattice.suits(pattern)
-  claim reduced.suits(pattern)
+proof fn reduced_motion_suits(reduced: Motion, motion: Motion, lattice: Lattice, tiling: Tiling) {
+  require reduced.is_reduced_from(motion, lattice), motion.suits(tiling), lattice.suits(tiling)
+  claim reduced.suits(tiling)
 
-  tiling.slides_combine(pattern, lattice.across(), lattice.across(), -1)
-  reduced_slide_suits(lattice, pattern, spot(0, 0), motion.origin.spot())
-  prove every pixel: Spot { pattern.relates(pixel, reduced.image(pixel)) } by {
-    tiling.relates_through(pattern, pixel, motion.image(pixel), reduced.image(pixel))
+  tilings.slides_combine(tiling, lattice.across(), lattice.across(), -1)
+  reduced_slide_suits(lattice, tiling, spot(0, 0), motion.origin.spot())
+  prove every pixel: Spot { tiling.relates(pixel, reduced.image(pixel)) } by {
+    tilings.relates_through(tiling, pixel, motion.image(pixel), reduced.image(pixel))
   }
 }

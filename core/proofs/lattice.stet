@@ -103,38 +103,30 @@ proof fn cell_is_no_larger(lattice: Lattice, width: Int, height: Int) {
   claim lattice.width <= width and lattice.height <= height
 }
 
-// Reducing a pixel that's below and to the right of the origin never makes it later.
-pub proof fn reduced_is_no_later(lattice: Lattice, pixel: Spot) {
-  require pixel.x >= 0, pixel.y >= 0
-
-  spec reduced = lattice.reduced(pixel)
-  claim reduced.y < pixel.y or (reduced.y == pixel.y and reduced.x <= pixel.x)
-}
-
 // Whether each of the lattice's slides leaves the pattern as it is.
-pub spec fn Lattice.suits(self, pattern: Tiling) -> Bool {
-  pattern.has_slide(@across()) and pattern.has_slide(@down())
+pub spec fn Lattice.suits(self, tiling: Tiling) -> Bool {
+  tiling.has_slide(@across()) and tiling.has_slide(@down())
 }
 
-proof fn reduced_slide_suits(lattice: Lattice, pattern: Tiling, slide: Spot, pixel: Spot) {
-  require lattice.suits(pattern), pattern.has_slide(slide)
-  claim pattern.has_slide(slide.plus(lattice.reduced(pixel).minus(pixel)))
+proof fn reduced_slide_suits(lattice: Lattice, tiling: Tiling, slide: Spot, pixel: Spot) {
+  require lattice.suits(tiling), tiling.has_slide(slide)
+  claim tiling.has_slide(slide.plus(lattice.reduced(pixel).minus(pixel)))
 
   (cells, courses) = (lattice.cells_to(pixel), lattice.courses_to(pixel))
   between = slide.plus(lattice.across().times(-cells))
   prove slide.plus(lattice.reduced(pixel).minus(pixel))
     == between.plus(lattice.down().times(-courses))
-  tiling.slides_combine(pattern, slide, lattice.across(), -cells)
+  tilings.slides_combine(tiling, slide, lattice.across(), -cells)
 }
 
-pub proof fn reduced_is_related(lattice: Lattice, pattern: Tiling, pixel: Spot) {
-  require lattice.suits(pattern)
-  claim pattern.relates(pixel, lattice.reduced(pixel))
-  claim pattern.relates(lattice.reduced(pixel), pixel)
+pub proof fn reduced_is_related(lattice: Lattice, tiling: Tiling, pixel: Spot) {
+  require lattice.suits(tiling)
+  claim tiling.relates(pixel, lattice.reduced(pixel))
+  claim tiling.relates(lattice.reduced(pixel), pixel)
 
-  tiling.slides_combine(pattern, lattice.across(), lattice.across(), -1)
-  reduced_slide_suits(lattice, pattern, spot(0, 0), pixel)
-  tiling.slide_relates(pattern, pixel, lattice.reduced(pixel))
+  tilings.slides_combine(tiling, lattice.across(), lattice.across(), -1)
+  reduced_slide_suits(lattice, tiling, spot(0, 0), pixel)
+  tilings.slide_relates(tiling, pixel, lattice.reduced(pixel))
 }
 
 // Whether any lattice that has the first's width and these two slides has the rest of the first,
@@ -147,12 +139,12 @@ spec fn still_give(tall: Spot, short: Spot, first: Lattice, added: Spot) -> Bool
   }
 }
 
-proof fn euclid_starts(first: Lattice, added: Spot, pattern: Tiling) {
-  require first.suits(pattern), pattern.has_slide(added)
+proof fn euclid_starts(first: Lattice, added: Spot, tiling: Tiling) {
+  require first.suits(tiling), tiling.has_slide(added)
   claim still_give(first.down(), first.reduced(added), first, added)
-  claim pattern.has_slide(first.reduced(added))
+  claim tiling.has_slide(first.reduced(added))
 
-  reduced_slide_suits(first, pattern, added, added)
+  reduced_slide_suits(first, tiling, added, added)
   prove every other: Lattice {
     if other.includes(first) and other.has(first.reduced(added)) { other.has(added) }
   } by {
@@ -166,7 +158,7 @@ proof fn euclid_steps(
   next: Spot,
   first: Lattice,
   added: Spot,
-  pattern: Tiling,
+  tiling: Tiling,
 ) {
   require short.y > 0
 
@@ -175,11 +167,11 @@ proof fn euclid_steps(
 
   require next == rest.plus(first.across().times(-cells))
   require still_give(tall, short, first, added)
-  require first.suits(pattern), pattern.has_slide(tall), pattern.has_slide(short)
+  require first.suits(tiling), tiling.has_slide(tall), tiling.has_slide(short)
 
-  claim still_give(short, next, first, added) and pattern.has_slide(next)
+  claim still_give(short, next, first, added) and tiling.has_slide(next)
 
-  tiling.slides_combine(pattern, tall, short, -(tall.y / short.y))
+  tilings.slides_combine(tiling, tall, short, -(tall.y / short.y))
   prove every other: Lattice {
     if other.has(first.across()) and other.has(short) and other.has(next) { other.has(tall) }
   } by {
@@ -193,7 +185,7 @@ proof fn euclid_ends(
   last: Lattice,
   first: Lattice,
   added: Spot,
-  pattern: Tiling,
+  tiling: Tiling,
 ) {
   require short.y == 0, 0 <= short.x < first.width, last.width == first.width.gcd(short.x)
 
@@ -201,9 +193,9 @@ proof fn euclid_ends(
 
   require last.down() == tall.plus(last.across().times(-cells))
   require still_give(tall, short, first, added)
-  require first.suits(pattern), pattern.has_slide(tall), pattern.has_slide(short)
+  require first.suits(tiling), tiling.has_slide(tall), tiling.has_slide(short)
 
-  claim last.includes(first) and last.has(added) and last.suits(pattern)
+  claim last.includes(first) and last.has(added) and last.suits(tiling)
 
   reduced_by(last, first.across(), first.width / last.width, 0)
   reduced_by(last, short, short.x / last.width, 0)
@@ -213,6 +205,6 @@ proof fn euclid_ends(
   divisors.is_combination(first.width, short.x)
   most = first.across().plus(first.across().times(a - 1))
   prove last.across() == most.plus(short.times(b))
-  tiling.slides_combine(pattern, first.across(), first.across(), a - 1)
-  tiling.slides_combine(pattern, tall, last.across(), -cells)
+  tilings.slides_combine(tiling, first.across(), first.across(), a - 1)
+  tilings.slides_combine(tiling, tall, last.across(), -cells)
 }

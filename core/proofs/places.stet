@@ -35,7 +35,7 @@ proof fn stored_is_passed(group: Group, pixel: Spot, x: Int, y: Int) {
 }
 
 pub proof fn related_share_an_index(group: Group, a: Spot, b: Spot) {
-  claim group.pattern.relates(a, b) == (index_for(group, a) == index_for(group, b))
+  claim group.tiling.relates(a, b) == (index_for(group, a) == index_for(group, b))
 
   (first, second) = (source_of(group, a), source_of(group, b))
   related_share_a_source(group, a, b)
@@ -77,11 +77,11 @@ pub proof fn place_is_used(group: Group, index: Int, x: Int, y: Int) {
 }
 
 pub proof fn first_of_set_is_stored_later(group: Group, earlier: Spot, pixel: Spot) {
-  spec pattern = group.pattern
+  spec tiling = group.tiling
 
-  require pattern.holds(earlier), pattern.holds(pixel), precedes(earlier, pixel)
+  require tiling.holds(earlier), tiling.holds(pixel), precedes(earlier, pixel)
   require every other: Spot {
-    if pattern.holds(other) and precedes(other, pixel) { not pattern.relates(pixel, other) }
+    if tiling.holds(other) and precedes(other, pixel) { not tiling.relates(pixel, other) }
   }
 
   claim index_for(group, earlier) < index_for(group, pixel)
@@ -96,7 +96,7 @@ proof fn source_is_no_later(group: Group, pixel: Spot) {
   require pixel.x >= 0, pixel.y >= 0
   claim not precedes(pixel, source_of(group, pixel))
 
-  groups.reduced_is_related(group.lattice, group.pattern, pixel)
+  groups.reduced_is_related(group.lattice, group.tiling, pixel)
 }
 
 pub spec fn Span.holds(self, pixel: Spot) -> Bool { pixel.y == @y and @x <= pixel.x < @x + @size }

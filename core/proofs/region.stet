@@ -15,7 +15,7 @@ spec fn is_wall(folding: Folding, a: Spot, b: Spot) -> Bool {
 spec fn has_like_neighbor(folding: Folding, from: Spot, beside: Spot, to: Spot) -> Bool {
   any other: Spot {
     are_neighbors(to, other)
-      and folding.patch.group.pattern.relates(beside, other)
+      and folding.patch.group.tiling.relates(beside, other)
       and is_wall(folding, to, other) == is_wall(folding, from, beside)
   }
 }
@@ -26,73 +26,73 @@ proof fn mirrored_multiple(n: Int, side: Int) {
 }
 
 proof fn move_keeps_walls(folding: Folding, at: Int, a: Spot, b: Spot) {
-  spec pattern = folding.patch.group.pattern
+  spec tiling = folding.patch.group.tiling
 
-  require 0 <= at < pattern.moves.size
+  require 0 <= at < tiling.moves.size
 
-  spec move = pattern.moves[at]
-  claim are_neighbors(pattern.moved(move, a), pattern.moved(move, b)) == are_neighbors(a, b)
+  spec move = tiling.moves[at]
+  claim are_neighbors(tiling.moved(move, a), tiling.moved(move, b)) == are_neighbors(a, b)
   claim if are_neighbors(a, b) {
-    is_wall(folding, pattern.moved(move, a), pattern.moved(move, b)) == is_wall(folding, a, b)
+    is_wall(folding, tiling.moved(move, a), tiling.moved(move, b)) == is_wall(folding, a, b)
   }
 
-  prove move.fits(pattern.width, pattern.height)
+  prove move.fits(tiling.width, tiling.height)
   prove not move.leaves(folding.layout) and not move.upends(folding.layout)
-  mirrored_multiple(max(a.x, b.x), pattern.width)
-  mirrored_multiple(max(a.y, b.y), pattern.height)
+  mirrored_multiple(max(a.x, b.x), tiling.width)
+  mirrored_multiple(max(a.y, b.y), tiling.height)
 }
 
 // Returns the neighbor of `from` that a move takes to `to`, if there is one.
-spec fn neighbor_moved_to(pattern: Tiling, move: Move, from: Spot, to: Spot) -> Spot {
+spec fn neighbor_moved_to(tiling: Tiling, move: Move, from: Spot, to: Spot) -> Spot {
   claim are_neighbors(from, result)
-  claim if are_neighbors(pattern.moved(move, from), to) { pattern.moved(move, result) == to }
+  claim if are_neighbors(tiling.moved(move, from), to) { tiling.moved(move, result) == to }
 
-  if pattern.moved(move, spot(from.x + 1, from.y)) == to { return spot(from.x + 1, from.y) }
-  if pattern.moved(move, spot(from.x - 1, from.y)) == to { return spot(from.x - 1, from.y) }
-  if pattern.moved(move, spot(from.x, from.y + 1)) == to { return spot(from.x, from.y + 1) }
+  if tiling.moved(move, spot(from.x + 1, from.y)) == to { return spot(from.x + 1, from.y) }
+  if tiling.moved(move, spot(from.x - 1, from.y)) == to { return spot(from.x - 1, from.y) }
+  if tiling.moved(move, spot(from.x, from.y + 1)) == to { return spot(from.x, from.y + 1) }
   spot(from.x, from.y - 1)
 }
 
 proof fn like_neighbor(folding: Folding, from: Spot, beside: Spot, to: Spot, other: Spot) {
-  spec pattern = folding.patch.group.pattern
+  spec tiling = folding.patch.group.tiling
 
   require are_neighbors(to, other), is_wall(folding, to, other) == is_wall(folding, from, beside)
-  require pattern.is_step(beside, other) or pattern.is_step(other, beside)
+  require tiling.is_step(beside, other) or tiling.is_step(other, beside)
 
   claim has_like_neighbor(folding, from, beside, to)
 
-  if pattern.is_step(beside, other) {
-    tiling.step_relates(pattern, beside, other)
+  if tiling.is_step(beside, other) {
+    tilings.step_relates(tiling, beside, other)
   } else {
-    tiling.relates_back(pattern, other, beside)
+    tilings.relates_back(tiling, other, beside)
   }
 }
 
 proof fn step_keeps_neighbors(folding: Folding, from: Spot, beside: Spot, to: Spot) {
-  spec pattern = folding.patch.group.pattern
+  spec tiling = folding.patch.group.tiling
 
-  require are_neighbors(from, beside), pattern.is_step(from, to) or pattern.is_step(to, from)
+  require are_neighbors(from, beside), tiling.is_step(from, to) or tiling.is_step(to, from)
 
   claim has_like_neighbor(folding, from, beside, to)
 
-  if pattern.moves.find_where(move => to == pattern.moved(move, from)) is some(at) {
+  if tiling.moves.find_where(move => to == tiling.moved(move, from)) is some(at) {
     move_keeps_walls(folding, at, from, beside)
-  } else if pattern.moves.find_where(move => from == pattern.moved(move, to)) is some(at) {
-    other = neighbor_moved_to(pattern, pattern.moves[at], to, beside)
+  } else if tiling.moves.find_where(move => from == tiling.moved(move, to)) is some(at) {
+    other = neighbor_moved_to(tiling, tiling.moves[at], to, beside)
     move_keeps_walls(folding, at, to, other)
     like_neighbor(folding, from, beside, to, other)
   } else {
     other = beside.plus(to.minus(from))
-    mirrored_multiple(min(max(from.x, beside.x), max(to.x, other.x)), pattern.width)
-    mirrored_multiple(min(max(from.y, beside.y), max(to.y, other.y)), pattern.height)
+    mirrored_multiple(min(max(from.x, beside.x), max(to.x, other.x)), tiling.width)
+    mirrored_multiple(min(max(from.y, beside.y), max(to.y, other.y)), tiling.height)
     like_neighbor(folding, from, beside, to, other)
   }
 }
 
 proof fn chain_keeps_neighbors(folding: Folding, chain: Chain, from: Spot, beside: Spot, to: Spot) {
-  spec pattern = folding.patch.group.pattern
+  spec tiling = folding.patch.group.tiling
 
-  require pattern.is_chain(chain, from, to), are_neighbors(from, beside)
+  require tiling.is_chain(chain, from, to), are_neighbors(from, beside)
 
   claim has_like_neighbor(folding, from, beside, to)
 
@@ -104,16 +104,16 @@ proof fn chain_keeps_neighbors(folding: Folding, chain: Chain, from: Spot, besid
     chain_keeps_neighbors(folding, Chain { pixels: chain.pixels[..count - 1] }, from, beside, last)
     prove every near: Spot {
       if are_neighbors(last, near)
-          and pattern.relates(beside, near)
+          and tiling.relates(beside, near)
           and is_wall(folding, last, near) == is_wall(folding, from, beside) {
         has_like_neighbor(folding, from, beside, to)
       }
     } by {
       step_keeps_neighbors(folding, last, near, to)
       prove every other: Spot {
-        if pattern.relates(near, other) { pattern.relates(beside, other) }
+        if tiling.relates(near, other) { tiling.relates(beside, other) }
       } by {
-        tiling.relates_through(pattern, beside, near, other)
+        tilings.relates_through(tiling, beside, near, other)
       }
     }
   }
@@ -140,9 +140,7 @@ pub proof fn copies_have_same_neighbors(region: Region, pixel: Spot, beside: Spo
   patch.related_share_an_index(group, pixel, twin)
   only_walls_end_the_sheet(folding, pixel, beside)
   prove every chain: Chain {
-    if group.pattern.is_chain(chain, pixel, twin) {
-      has_like_neighbor(folding, pixel, beside, twin)
-    }
+    if group.tiling.is_chain(chain, pixel, twin) { has_like_neighbor(folding, pixel, beside, twin) }
   } by {
     chain_keeps_neighbors(folding, chain, pixel, beside, twin)
   }

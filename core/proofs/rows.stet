@@ -57,18 +57,18 @@ pub spec fn are_rows_closed(motions: [Motion], lattice: Lattice) -> Bool {
 }
 
 // Whether each motion but the first is an earlier one after a move.
-spec fn are_products(motions: [Motion], pattern: Tiling) -> Bool {
+spec fn are_products(motions: [Motion], tiling: Tiling) -> Bool {
   every j in 1..motions.size {
     any i in 0..j {
-      any k in 0..pattern.moves.size { motions[j].is_after(motions[i], pattern.moves[k], pattern) }
+      any k in 0..tiling.moves.size { motions[j].is_after(motions[i], tiling.moves[k], tiling) }
     }
   }
 }
 
-spec fn Motion.is_after(self, earlier: Motion, move: Move, pattern: Tiling) -> Bool {
+spec fn Motion.is_after(self, earlier: Motion, move: Move, tiling: Tiling) -> Bool {
   opaque
 
-  @faces_after(earlier, move) and @origin.spot() == earlier.image(pattern.moved(move, spot(0, 0)))
+  @faces_after(earlier, move) and @origin.spot() == earlier.image(tiling.moved(move, spot(0, 0)))
 }
 
 proof fn product_is_after(
@@ -76,12 +76,12 @@ proof fn product_is_after(
   earlier: Motion,
   first: Motion,
   move: Move,
-  pattern: Tiling,
+  tiling: Tiling,
 ) {
-  require first.is_move(pattern, move), next.is_product(earlier, first)
-  claim next.is_after(earlier, move, pattern)
+  require first.is_move(tiling, move), next.is_product(earlier, first)
+  claim next.is_after(earlier, move, tiling)
 
-  move_turns(first, move, pattern)
+  move_turns(first, move, tiling)
   prove next.origin.spot() == next.image(spot(0, 0))
 }
 
@@ -94,29 +94,23 @@ spec fn Motion.stands_for(self, second: Motion, first: Motion, lattice: Lattice)
     }
 }
 
-proof fn has_product(
-  second: Int,
-  first: Int,
-  motions: [Motion],
-  lattice: Lattice,
-  pattern: Tiling,
-) {
+proof fn has_product(second: Int, first: Int, motions: [Motion], lattice: Lattice, tiling: Tiling) {
   require 0 <= second < motions.size, 0 <= first < motions.size
-  require is_closed(motions, lattice, pattern), are_products(motions, pattern)
+  require is_closed(motions, lattice, tiling), are_products(motions, tiling)
   claim any both in motions { both.stands_for(motions[second], motions[first], lattice) }
   decreases first
 
   if first > 0 {
     prove every i in 0..first {
-      every k in 0..pattern.moves.size {
-        if motions[first].is_after(motions[i], pattern.moves[k], pattern) {
+      every k in 0..tiling.moves.size {
+        if motions[first].is_after(motions[i], tiling.moves[k], tiling) {
           any both in motions { both.stands_for(motions[second], motions[first], lattice) }
         }
       }
     } by {
-      has_product(second, i, motions, lattice, pattern)
+      has_product(second, i, motions, lattice, tiling)
       at = motions.find_where(both => both.stands_for(motions[second], motions[i], lattice)) else 0
-      twin_stands_for(at, k, motions[second], motions[first], motions[i], motions, lattice, pattern)
+      twin_stands_for(at, k, motions[second], motions[first], motions[i], motions, lattice, tiling)
     }
   }
 }
@@ -129,24 +123,24 @@ proof fn twin_stands_for(
   earlier: Motion,
   motions: [Motion],
   lattice: Lattice,
-  pattern: Tiling,
+  tiling: Tiling,
 ) {
-  require 0 <= at < motions.size, 0 <= k < pattern.moves.size, is_closed(motions, lattice, pattern)
-  require second.is_rigid(), earlier.is_rigid(), first.is_after(earlier, pattern.moves[k], pattern)
+  require 0 <= at < motions.size, 0 <= k < tiling.moves.size, is_closed(motions, lattice, tiling)
+  require second.is_rigid(), earlier.is_rigid(), first.is_after(earlier, tiling.moves[k], tiling)
   require motions[at].stands_for(second, earlier, lattice)
   claim any both in motions { both.stands_for(second, first, lattice) }
 
-  move = pattern.moves[k]
-  twin = motions[twin_of(at, k, motions, lattice, pattern)]
+  move = tiling.moves[k]
+  twin = motions[twin_of(at, k, motions, lattice, tiling)]
   prove first.faces_after(earlier, move)
   turns_compose(motions[at], second, earlier, turned_by(move, spot(1, 0)))
   turns_compose(motions[at], second, earlier, turned_by(move, spot(0, 1)))
   prove every pixel: Spot {
     lattice.reduced(twin.image(pixel)) == lattice.reduced(second.image(first.image(pixel)))
   } by {
-    twin_agrees(at, k, pixel, motions, lattice, pattern)
-    twin_is_slid(first, earlier, move, pixel, pattern)
-    prove first.image(pixel) == earlier.image(pattern.moved(move, pixel))
+    twin_agrees(at, k, pixel, motions, lattice, tiling)
+    twin_is_slid(first, earlier, move, pixel, tiling)
+    prove first.image(pixel) == earlier.image(tiling.moved(move, pixel))
   }
 }
 
@@ -171,23 +165,23 @@ proof fn rows_have_product(
   first: Int,
   motions: [Motion],
   lattice: Lattice,
-  pattern: Tiling,
+  tiling: Tiling,
 ) {
   require 0 <= second < motions.size, 0 <= first < motions.size
-  require is_closed(motions, lattice, pattern), are_products(motions, pattern)
+  require is_closed(motions, lattice, tiling), are_products(motions, tiling)
   require motions[second].right.y == 0, motions[first].right.y == 0
   claim any both in motions { both.moves_rows_as(motions[second], motions[first], lattice) }
   claim if second == first {
     lattice.row_of(motions[first].row(motions[first].origin.y)) == 0
   }
 
-  has_product(second, first, motions, lattice, pattern)
+  has_product(second, first, motions, lattice, tiling)
   at = motions.find_where(both => both.stands_for(motions[second], motions[first], lattice)) else 0
   product_moves_rows(motions[at], motions[second], motions[first], lattice)
 }
 
-proof fn closed_has_closed_rows(motions: [Motion], lattice: Lattice, pattern: Tiling) {
-  require is_closed(motions, lattice, pattern), are_products(motions, pattern)
+proof fn closed_has_closed_rows(motions: [Motion], lattice: Lattice, tiling: Tiling) {
+  require is_closed(motions, lattice, tiling), are_products(motions, tiling)
   claim are_rows_closed(motions, lattice)
 
   prove every i, first in motions {
@@ -197,13 +191,13 @@ proof fn closed_has_closed_rows(motions: [Motion], lattice: Lattice, pattern: Ti
       }
     }
   } by {
-    rows_have_product(j, i, motions, lattice, pattern)
+    rows_have_product(j, i, motions, lattice, tiling)
   }
 
   prove every i, motion in motions {
     if motion.right.y == 0 { lattice.row_of(motion.row(motion.origin.y)) == 0 }
   } by {
-    rows_have_product(i, i, motions, lattice, pattern)
+    rows_have_product(i, i, motions, lattice, tiling)
   }
 }
 

@@ -45,19 +45,19 @@ proof fn first_is_source(group: Group, pixel: Spot, best: Int) {
 }
 
 proof fn source_is_related(group: Group, pixel: Spot) {
-  claim group.pattern.relates(pixel, source_of(group, pixel))
+  claim group.tiling.relates(pixel, source_of(group, pixel))
 
   prove every i in 0..group.motions.size {
-    group.pattern.relates(pixel, image_of(group, i, pixel))
+    group.tiling.relates(pixel, image_of(group, i, pixel))
   } by {
     image = group.motions[i].image(pixel)
-    groups.reduced_is_related(group.lattice, group.pattern, image)
-    tiling.relates_through(group.pattern, pixel, image, image_of(group, i, pixel))
+    groups.reduced_is_related(group.lattice, group.tiling, image)
+    tilings.relates_through(group.tiling, pixel, image, image_of(group, i, pixel))
   }
 }
 
 proof fn source_is_first(group: Group, pixel: Spot, other: Spot) {
-  require group.pattern.relates(pixel, other), group.lattice.holds(other)
+  require group.tiling.relates(pixel, other), group.lattice.holds(other)
   claim not precedes(other, source_of(group, pixel))
 
   prove groups.reaches(group.lattice, group.motions, pixel, other)
@@ -66,13 +66,13 @@ proof fn source_is_first(group: Group, pixel: Spot, other: Spot) {
 }
 
 pub proof fn related_share_a_source(group: Group, a: Spot, b: Spot) {
-  claim group.pattern.relates(a, b) == (source_of(group, a) == source_of(group, b))
+  claim group.tiling.relates(a, b) == (source_of(group, a) == source_of(group, b))
 
-  pattern = group.pattern
+  tiling = group.tiling
   source_is_related(group, a)
-  if pattern.relates(a, b) {
-    tiling.relates_back(pattern, a, b)
-    tiling.relates_through(pattern, b, a, source_of(group, a))
+  if tiling.relates(a, b) {
+    tilings.relates_back(tiling, a, b)
+    tilings.relates_through(tiling, b, a, source_of(group, a))
     source_is_first(group, a, source_of(group, b))
   }
 }

@@ -253,7 +253,7 @@ proof fn twin_has_color(
 
   group = expander.folding.patch.group
   step = corner.plus(spot(i - x, 0))
-  prove motion.suits(group.pattern) and motion.right.y == 0
+  prove motion.suits(group.tiling) and motion.right.y == 0
   prove motion.image(source) == offset.plus(step)
   patch.related_share_an_index(group, source, motion.image(source))
   folding.slid_has_same_index(group, offset, step)

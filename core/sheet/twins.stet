@@ -256,7 +256,7 @@ inline fn Expander.copy_to_row(
   claim nears(sheet, old sheet, goal) and @shows_line(sheet, window, stride, y)
 
   (start, at) = (row * stride, y * stride)
-  prove @shows_line(goal, window, stride, y) and motion.suits(@folding.patch.group.pattern)
+  prove @shows_line(goal, window, stride, y) and motion.suits(@folding.patch.group.tiling)
   spec wanted = goal[at..at + window.width]
   proof twin_is_slid_copy(
     self,
