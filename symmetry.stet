@@ -105,7 +105,7 @@ pub type Canvas {
   claim identical(@blocks.group, @folding.patch.group)
   // Drawing only ever changes the stored colors, and not where a pixel is stored.
   claim every method { identical(@folding, old @folding) }
-  // The history leads up to the picture that's under any live stroke, with no step missing.
+  // The history leads up to the colors that are under any live stroke, with no step missing.
   claim @live.is_on(@colors) and @history.timeline().is_at(@live.under(@colors))
 
 // The width and the height are those of one repeat.
@@ -409,7 +409,7 @@ pub fn Canvas.expand(self, area: Area) -> List<Color> {
 }
 
 // Writes the same into a buffer whose rows begin `stride` pixels apart, such as a part of a larger
-// picture. It allocates nothing, and leaves alone whatever is between the rows.
+// image. It allocates nothing, and leaves alone whatever is between the rows.
 pub fn Canvas.expand_into(self, area: Area, edit pixels: [Color], stride: Size) {
   require sheet.has_room(pixels.size, area, stride)
   claim never allocates

@@ -157,8 +157,9 @@ simd fn Brush.trace_chain(edit self, top: Int, size: Size) {
   }
 }
 
-// The rows are taken in aligned groups, since a load that straddled the last disk's stores would
-// have to wait for them. Every disk takes as many groups, so that the loop's end is predicted.
+// The rows are taken `lanes` at a time, and aligned, since a load that straddled the last disk's
+// stores would have to wait for them. Every disk takes as many, so that the loop's end is
+// predicted.
 inline fn add_disk(disk: [Inset], x: Moved, top: Int, edit lefts: [i32], edit rights: [i32]) {
   require lefts.size == rights.size
 

@@ -1,4 +1,5 @@
-// How one picture differs from another, a stored pixel at a time.
+// How one snapshot differs from another, a stored pixel at a time. A *snapshot* is all the stored
+// colors at one moment.
 
 import ./color { Color }
 import ./pixels { packed, unpacked }
@@ -13,7 +14,7 @@ pub inline fn Change.new(index: Int, from: Color, to: Color) -> Change {
   Change { index: u32(index), bits: packed(from) ^ packed(to) }
 }
 
-// Returns how many pixels have different colors in two pictures.
+// Returns how many pixels have different colors in two snapshots.
 pub spec fn count_changed(a: [Color], b: [Color]) -> Int {
   opaque
 
@@ -28,7 +29,7 @@ pub spec fn Change.joins(self, a: Color, b: Color) -> Bool {
   a != b and @bits == packed(a) ^ packed(b)
 }
 
-// Whether these are changes between two pictures, with no pixel listed twice.
+// Whether these are changes between two snapshots, with no pixel listed twice.
 pub spec fn are_some_changes(changes: [Change], a: [Color], b: [Color]) -> Bool {
   a.size == b.size
     and (every change in changes {
@@ -47,7 +48,7 @@ pub spec fn are_all_changes(changes: [Change], a: [Color], b: [Color]) -> Bool {
   are_some_changes(changes, a, b) and every i in 0..a.size { a[i] == b[i] or lists(changes, i) }
 }
 
-// Turns a picture into the one that it differs from by these changes.
+// Turns a snapshot into the one that it differs from by these changes.
 pub fn flip(edit colors: [Color], changes: [Change], other: ProofOnly<List<Color>>) {
   proved require are_all_changes(changes, colors, other)
   claim colors == other

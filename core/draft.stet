@@ -28,7 +28,7 @@ pub type Draft {
   pub readonly noting: Noting,
   pub readonly changes: List<Change> = [],
 
-  // The picture from before the mark.
+  // The stored colors from before the mark.
   pub readonly before: ProofOnly<List<Color>>,
 }
 
@@ -47,7 +47,7 @@ pub inline fn Draft.has_every_change(self) -> Bool {
   }
 }
 
-// Whether it's right about a mark that has made this picture.
+// Whether it's right about a mark that has made these colors.
 pub spec fn Draft.leads_to(self, colors: [Color]) -> Bool {
   opaque
 

@@ -392,7 +392,7 @@ inline fn Flood.add_seeds_along(edit self, colors: [Color], run: Run, y: Int) {
   }
 }
 
-// One seed is enough for each unbroken group, since the fill spreads from it to the rest.
+// One seed is enough for each unbroken streak, since the fill spreads from it to the rest.
 simd fn Flood.add_seeds_between(edit self, colors: [Color], start: Int, end: Int) {
   proved require @stays_inside(colors),
     are_fair_seeds(@region, @seeds),
@@ -413,9 +413,9 @@ simd fn Flood.add_seeds_between(edit self, colors: [Color], start: Int, end: Int
 
     spec before = @progress(colors)
     @seeds.push(u32(at))
-    group_end = pixels.skip_color(colors, at, end, @target)
+    streak_end = pixels.skip_color(colors, at, end, @target)
     proof trails_stay(@progress(colors), before)
-    proof group_is_seen(@progress(colors), at, group_end)
-    at = pixels.find_color(colors, group_end, end, @target)
+    proof streak_is_seen(@progress(colors), at, streak_end)
+    at = pixels.find_color(colors, streak_end, end, @target)
   }
 }

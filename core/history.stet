@@ -7,7 +7,7 @@ import ./timeline as timelines { Step, Timeline }
 
 pub type Budget = Int where it >= 0
 
-// The steps are in the order in which they were made. The first `done` of them are in the picture,
+// The steps are in the order in which they were made. The first `done` of them are on the canvas,
 // and the rest have been undone.
 pub type History {
   steps: Deque<List<Change>> = Deque(),
@@ -17,11 +17,11 @@ pub type History {
 
   // The most steps that there have been since the deque was last shrunk.
   most_steps: Size = 0,
-  pictures: ProofOnly<List<Step>> = proof_only([]),
+  snapshots: ProofOnly<List<Step>> = proof_only([]),
 }
-  claim @done <= @steps.size and @pictures.size == @steps.size
-  claim every k in 0..@steps.size { is_step(@steps[k], @pictures[k]) }
-  claim @cost == @pictures.sum(step => step.cost()) and 0 <= @cost <= @budget
+  claim @done <= @steps.size and @snapshots.size == @steps.size
+  claim every k in 0..@steps.size { is_step(@steps[k], @snapshots[k]) }
+  claim @cost == @snapshots.sum(step => step.cost()) and 0 <= @cost <= @budget
 
 spec fn is_step(listed: [Change], step: Step) -> Bool {
   are_all_changes(listed, step.before, step.after)
@@ -30,7 +30,7 @@ spec fn is_step(listed: [Change], step: Step) -> Bool {
 }
 
 pub spec fn History.timeline(self) -> Timeline {
-  Timeline { steps: @pictures, done: @done, budget: @budget }
+  Timeline { steps: @snapshots, done: @done, budget: @budget }
 }
 
 pub fn History.new() -> History {
@@ -91,7 +91,7 @@ pub fn History.add(edit self, take draft: Draft, colors: ProofOnly<List<Color>>)
 
   @forget_down_to(@budget - cost, draft.before)
   @steps.push_back(draft.into_changes())
-  @pictures = proof_only(@pictures + [step])
+  @snapshots = proof_only(@snapshots + [step])
   @done += 1
   @cost += cost
   @most_steps = max(@most_steps, @steps.size)
@@ -109,8 +109,8 @@ pub fn History.undo(edit self, edit colors: [Color]) -> Bool {
   @done -= 1
 
   // The changes that made the step also take it back.
-  proof changes.changes_go_both_ways(@steps[@done], @pictures[@done].before, colors)
-  changes.flip(edit colors, @steps[@done], proof_only(@pictures[@done].before))
+  proof changes.changes_go_both_ways(@steps[@done], @snapshots[@done].before, colors)
+  changes.flip(edit colors, @steps[@done], proof_only(@snapshots[@done].before))
   true
 }
 
@@ -123,7 +123,7 @@ pub fn History.redo(edit self, edit colors: [Color]) -> Bool {
   claim never panics
 
   if @done == @steps.size { return false }
-  changes.flip(edit colors, @steps[@done], proof_only(@pictures[@done].after))
+  changes.flip(edit colors, @steps[@done], proof_only(@snapshots[@done].after))
   @done += 1
   true
 }
@@ -151,21 +151,21 @@ fn History.forget_down_to(edit self, cost: Budget, colors: ProofOnly<List<Color>
 
 fn History.forget_first(edit self) {
   proved require @done > 0
-  claim @pictures == (old @pictures)[1..] and @done == old @done - 1
+  claim @snapshots == (old @snapshots)[1..] and @done == old @done - 1
   claim never panics
 
   @cost -= @steps[0].size
   @steps.pop_front()
-  @pictures = proof_only(@pictures[1..])
+  @snapshots = proof_only(@snapshots[1..])
   @done -= 1
 }
 
 fn History.forget_last(edit self) {
   proved require @done < @steps.size
-  claim @pictures == (old @pictures)[..old @pictures.size - 1]
+  claim @snapshots == (old @snapshots)[..old @snapshots.size - 1]
   claim never panics
 
   @cost -= @steps[@steps.size - 1].size
   @steps.pop_back()
-  @pictures = proof_only(@pictures[..@pictures.size - 1])
+  @snapshots = proof_only(@snapshots[..@snapshots.size - 1])
 }

@@ -26,7 +26,7 @@ fn four_steps(edit colors: [Color]) -> History {
   history
 }
 
-test "undo and redo go through each picture in turn, and stop at the ends" {
+test "undo and redo go through each snapshot in turn, and stop at the ends" {
   var colors = inked(0), history = four_steps(edit colors)
   expect colors == inked(3)
   for count in [1, 0] { expect history.undo(edit colors) and colors == inked(count) }

@@ -31,7 +31,7 @@ spec fn marks_just(changed: PixelSet, listed: [Change]) -> Bool {
     and every i in 0..changed.room() { not changed.has(i) or lists(listed, i) }
 }
 
-// Whether this is the picture with the stroke so far, which has tinted each pixel at most once.
+// Whether these are the colors with the stroke so far, which has tinted each pixel at most once.
 pub spec fn Live.is_on(self, colors: [Color]) -> Bool {
   opaque
 
@@ -48,7 +48,7 @@ pub spec fn Live.can_begin(self, patch_size: Int) -> Bool {
   @pen is none and (@changed.room() == 0 or @changed.is_for(patch_size))
 }
 
-// Returns the picture as it would be without the stroke.
+// Returns the colors as they would be without the stroke.
 pub spec fn Live.under(self, colors: [Color]) -> [Color] {
   if @pen is none { colors } else { @draft.before }
 }

@@ -1,4 +1,4 @@
-// Says what a history has to hold, in whole pictures. It's only for claims.
+// Says what a history has to hold, in whole snapshots. It's only for claims.
 
 import ./changes { count_changed }
 import ./color { Color }
@@ -16,13 +16,13 @@ pub spec fn no_history() -> Timeline { Timeline { steps: [], done: 0, budget: 0 
 
 pub spec fn Timeline.cost(self) -> Int { @steps.sum(step => step.cost()) }
 
-// Whether each step starts where the last one ended, and this picture is between those that are
+// Whether each step starts where the last one ended, and this snapshot is between those that are
 // done and those that aren't. So no step is ever skipped.
-pub spec fn Timeline.is_at(self, picture: [Color]) -> Bool {
+pub spec fn Timeline.is_at(self, snapshot: [Color]) -> Bool {
   0 <= @done <= @steps.size
     and (every k in 1..@steps.size { @steps[k].before == @steps[k - 1].after })
-    and (@done == 0 or @steps[@done - 1].after == picture)
-    and (@done == @steps.size or @steps[@done].before == picture)
+    and (@done == 0 or @steps[@done - 1].after == snapshot)
+    and (@done == @steps.size or @steps[@done].before == snapshot)
 }
 
 // Forgets steps until the rest fit a cost: first the oldest that can be undone, and then the
@@ -42,7 +42,7 @@ pub spec fn Timeline.with_budget(self, budget: Int) -> Timeline {
   Timeline { ..@within(budget), budget }
 }
 
-// A mark that changes the picture is a new step, in place of all that could be redone.
+// A mark that changes the snapshot is a new step, in place of all that could be redone.
 pub spec fn Timeline.with_mark(self, before: [Color], after: [Color]) -> Timeline {
   opaque
 

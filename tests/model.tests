@@ -70,33 +70,23 @@ pub fn classes(moves: [Move], width: Int, height: Int) -> List<Int> {
   found
 }
 
-pub data Picture {
-  layout: Layout,
-  width: Int,
-  height: Int,
-  classes: List<Int>,
-  pixels: List<Color>,
-}
+// Every pixel of one repeat.
+pub data Grid { layout: Layout, width: Int, height: Int, classes: List<Int>, pixels: List<Color> }
 
 // Gives each set of matching pixels the color that's chosen for its number.
-pub fn Picture.new(
-  symmetry: Symmetry,
-  width: Int,
-  height: Int,
-  choose: fn(Int) -> Color,
-) -> Picture {
+pub fn Grid.new(symmetry: Symmetry, width: Int, height: Int, choose: fn(Int) -> Color) -> Grid {
   found = classes(symmetry.moves, width, height)
-  Picture { layout: symmetry.layout, width, height, pixels: found.map(choose), classes: found }
+  Grid { layout: symmetry.layout, width, height, pixels: found.map(choose), classes: found }
 }
 
 // Returns which pixel of the repeat is shown at a place, if any.
-fn Picture.locate(self, x: Int, y: Int) -> Int? {
+fn Grid.locate(self, x: Int, y: Int) -> Int? {
   if @layout is :upright_border | :medallion and not 0 <= x < @width { return none }
   if @layout is :border | :medallion and not 0 <= y < @height { return none }
   y.floor_mod(@height) * @width + x.floor_mod(@width)
 }
 
-pub fn Picture.color_at(self, x: Int, y: Int) -> Color? { @pixels[try @locate(x, y)] }
+pub fn Grid.color_at(self, x: Int, y: Int) -> Color? { @pixels[try @locate(x, y)] }
 
 // Lays one color over another. The paint takes its share of a pixel's 255 * 255 parts, and what's
 // below shows through the rest.
@@ -115,14 +105,14 @@ pub fn blend(paint: Color, below: Color) -> Color {
 fn rounded(above: Int, below: Int) -> u8 { u8(above / below + Int(2 * (above % below) >= below)) }
 
 // Lays paint over these pixels of the repeat, and over all that have to match them.
-fn Picture.paint(edit self, places: [Int], paint: Color) {
+fn Grid.paint(edit self, places: [Int], paint: Color) {
   reached = Set.of(places.map(at => @classes[at]))
   for at, class in @classes {
     if reached.has(class) { @pixels[at] = blend(paint, @pixels[at]) }
   }
 }
 
-pub fn Picture.stroke(edit self, points: [Point], radius: Int, paint: Color) {
+pub fn Grid.stroke(edit self, points: [Point], radius: Int, paint: Color) {
   var places = List<Int>()
   for i, to in points {
     from = points[max(i - 1, 0)]
@@ -145,7 +135,7 @@ pub fn Picture.stroke(edit self, points: [Point], radius: Int, paint: Color) {
   @paint(places, paint)
 }
 
-pub fn Picture.fill(edit self, x: Int, y: Int, paint: Color) {
+pub fn Grid.fill(edit self, x: Int, y: Int, paint: Color) {
   target = @color_at(x, y) else return
   var region = Set<Int>(), pending: List<(Int, Int)> = [(x, y)]
   while pending.pop() is some((a, b)) {
@@ -160,7 +150,7 @@ pub fn Picture.fill(edit self, x: Int, y: Int, paint: Color) {
 
 // Each set of matching pixels is blended once, with the most opaque color that lands on any of
 // them. The sort keeps equals in reading order.
-pub fn Picture.stamp(edit self, top_left: Point, width: Int, paints: [Color]) {
+pub fn Grid.stamp(edit self, top_left: Point, width: Int, paints: [Color]) {
   var landed = Map<Int, List<Color>>()
   for k, paint in paints {
     at = @locate(top_left.x + k % width, top_left.y + k / width) else continue
@@ -187,16 +177,16 @@ pub fn is_under_brush(from: Point, to: Point, radius: Int, x: Int, y: Int) -> Bo
   4 * (px * dy - py * dx) * (px * dy - py * dx) <= limit * (dx * dx + dy * dy)
 }
 
-// A picture and its history, which keeps the whole picture from before and after each step.
+// A grid and its history, which keeps the whole grid from before and after each step.
 pub data Session {
-  picture: Picture,
+  grid: Grid,
   budget: Int = 0,
 
   // In both, the step that would be taken next is last.
   undos: List<Step> = [],
   redos: List<Step> = [],
 
-  // It isn't in the picture until it's finished.
+  // It isn't in the grid until it's finished.
   live: Stroke? = none,
 }
 
@@ -208,15 +198,15 @@ pub fn Session.cost(self) -> Int { (@undos + @redos).sum(step => step.cost) }
 
 pub fn Session.stroke(edit self, points: [Point], radius: Int, paint: Color) {
   @finish()
-  before = copy @picture.pixels
-  @picture.stroke(points, radius, paint)
+  before = copy @grid.pixels
+  @grid.stroke(points, radius, paint)
   @add_step(before)
 }
 
 pub fn Session.fill(edit self, x: Int, y: Int, paint: Color) {
   @finish()
-  before = copy @picture.pixels
-  @picture.fill(x, y, paint)
+  before = copy @grid.pixels
+  @grid.fill(x, y, paint)
   @add_step(before)
 }
 
@@ -232,8 +222,8 @@ pub fn Session.stamp(
   if min(width, height) < 0 or max(width, height) > 32_768 { return :bad_sides }
   if paints.size != width * height { return :bad_count }
   @finish()
-  before = copy @picture.pixels
-  @picture.stamp(top_left, width, paints)
+  before = copy @grid.pixels
+  @grid.stamp(top_left, width, paints)
   @add_step(before)
   :stamped
 }
@@ -251,21 +241,21 @@ pub fn Session.finish(edit self) {
   if @live.take() is some(stroke) { @stroke(stroke.points, stroke.radius, stroke.paint) }
 }
 
-// Returns the picture with the live stroke drawn whole.
-pub fn Session.shown(self) -> Picture {
-  var shown = @picture
+// Returns the grid with the live stroke drawn whole.
+pub fn Session.shown(self) -> Grid {
+  var shown = @grid
   if @live is some(stroke) { shown.stroke(stroke.points, stroke.radius, stroke.paint) }
   shown
 }
 
 fn Session.add_step(edit self, before: [Color]) {
   var changed = Set<Int>()
-  for at, class in @picture.classes {
-    if @picture.pixels[at] != before[at] { changed.add(class) }
+  for at, class in @grid.classes {
+    if @grid.pixels[at] != before[at] { changed.add(class) }
   }
 
   if changed.size == 0 { return }
-  @undos.push(Step { before, after: @picture.pixels, cost: changed.size })
+  @undos.push(Step { before, after: @grid.pixels, cost: changed.size })
   @redos.clear()
   @set_budget(@budget)
 }
@@ -273,7 +263,7 @@ fn Session.add_step(edit self, before: [Color]) {
 pub fn Session.undo(edit self) -> Bool {
   @finish()
   step = @undos.pop() else return false
-  @picture.pixels = step.before
+  @grid.pixels = step.before
   @redos.push(step)
   true
 }
@@ -281,7 +271,7 @@ pub fn Session.undo(edit self) -> Bool {
 pub fn Session.redo(edit self) -> Bool {
   @finish()
   step = @redos.pop() else return false
-  @picture.pixels = step.after
+  @grid.pixels = step.after
   @undos.push(step)
   true
 }

@@ -3,7 +3,7 @@
 import symmetry { Area, Canvas, Color, PictureSideOutOfRange, Point, Radius, WrongPictureSize }
 import ./canvases { history_of }
 import ./marks { Mark, point_at }
-import ./model { Picture, Session }
+import ./model { Grid, Session }
 import ./setups { Setup }
 
 pub data Pair { canvas: Canvas, session: Session }
@@ -18,12 +18,12 @@ pub fn Pair.from_patch(setup: Setup, colors: List<Color>) -> Pair {
 }
 
 fn Pair.beside(take canvas: Canvas, setup: Setup, choose: fn(Int) -> Color) -> Pair {
-  picture = Picture(setup.symmetry, setup.width, setup.height, choose)
-  Pair { canvas, session: Session { picture } }
+  grid = Grid(setup.symmetry, setup.width, setup.height, choose)
+  Pair { canvas, session: Session { grid } }
 }
 
 pub fn Pair.expect_alike(self) {
-  Picture { width, height, pixels, .. } = @session.shown()
+  Grid { width, height, pixels, .. } = @session.shown()
   expect @canvas.expand(Area { width, height }) == pixels
   expect history_of(@canvas) == (@session.undos.size, @session.redos.size, @session.cost())
 }

@@ -12,12 +12,11 @@ fn numbered_pair(setup: Setup) -> Pair {
 
 fn expect_sheet_like_model(setup: Setup, area: Area) {
   pair = numbered_pair(setup)
-  (canvas, picture) = (pair.canvas, pair.session.picture)
+  (canvas, grid) = (pair.canvas, pair.session.grid)
   pixels = canvas.expand(area)
   expect pixels.size == area.width * area.height
   for at, pixel in pixels {
-    expect pixel
-      == (picture.color_at(area.x + at % area.width, area.y + at / area.width) else clear)
+    expect pixel == (grid.color_at(area.x + at % area.width, area.y + at / area.width) else clear)
   }
 
   // A buffer gets the same pixels, whatever it held, and the gaps between its rows are left alone.
@@ -28,7 +27,7 @@ fn expect_sheet_like_model(setup: Setup, area: Area) {
     expect buffer.chunk(row, stride) == pixels[row * area.width..][..area.width] + [stale; 3]
   }
 
-  expect canvas.color_at(Point(area.x, area.y)) == picture.color_at(area.x, area.y)
+  expect canvas.color_at(Point(area.x, area.y)) == grid.color_at(area.x, area.y)
 }
 
 test "a new canvas is all background, and stores only its patch" {
@@ -69,11 +68,11 @@ test "a stepping border expands to the pixels that were worked out by hand" {
     == [3, 0, 1, 2, 3, 0, 1, 2, 3, 0, 1, 2].map(numbered) + List.filled(6, clear)
 }
 
-test "expanding into a larger picture leaves the rest of it alone" {
+test "expanding into a larger buffer leaves the rest of it alone" {
   canvas = numbered_pair(Setup { symmetry: Preset.pm.symmetry(), width: 3, height: 2 }).canvas
-  var picture = List.filled(9, numbered(9))
-  canvas.expand_into(Area { width: 3, height: 2 }, edit picture[1..], 5)
-  expect picture == [9, 0, 1, 0, 9, 9, 2, 3, 2].map(numbered)
+  var buffer = List.filled(9, numbered(9))
+  canvas.expand_into(Area { width: 3, height: 2 }, edit buffer[1..], 5)
+  expect buffer == [9, 0, 1, 0, 9, 9, 2, 3, 2].map(numbered)
 }
 
 test "an empty area takes no time, however long it is" {

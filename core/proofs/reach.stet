@@ -53,7 +53,7 @@ spec fn Progress.is_seeded(self, index: Int) -> Bool {
   is_done(@region, @colors, index) or any seed in @seeds { seed == index }
 }
 
-// Whether an index is further along an unbroken group than that group's seed.
+// Whether an index is further along an unbroken streak than that streak's seed.
 spec fn Progress.trails(self, index: Int) -> Bool {
   opaque
 
@@ -83,7 +83,7 @@ spec fn Progress.is_edge(self, pixel: Spot, beside: Spot) -> Bool {
     and @region.shows(beside)
 }
 
-// An index can't be left to its group once the one before it is filled, or nothing would reach it.
+// An index can't be left to its streak once the one before it is filled, or nothing would reach it.
 spec fn Progress.will_cross(self, from: Int, to: Int) -> Bool {
   @is_seeded(to) or (from != to - 1 and @trails(to))
 }
@@ -252,7 +252,7 @@ proof fn level_run_is_unbroken(region: Region, run: Run, y: Int, start: Int) {
   }
 }
 
-proof fn group_is_seen(now: Progress, seed: Int, end: Int) {
+proof fn streak_is_seen(now: Progress, seed: Int, end: Int) {
   require now.is_seeded(seed), seed >= 0, are_linked(now.region, seed, end - 1)
   require every i in seed..end { not is_done(now.region, now.colors, i) }
   claim every i in seed..end { now.has_seen(i) }
@@ -276,7 +276,7 @@ proof fn edge_is_crossed(now: Progress, pixel: Spot, beside: Spot) {
   regions.copies_have_same_neighbors(region, pixel, beside, stored)
 }
 
-proof fn group_is_done(now: Progress, seed: Int, index: Int) {
+proof fn streak_is_done(now: Progress, seed: Int, index: Int) {
   spec region = now.region
 
   require now.is_finished(), now.is_seeded(seed), seed <= index, are_linked(region, seed, index)
@@ -286,7 +286,7 @@ proof fn group_is_done(now: Progress, seed: Int, index: Int) {
   decreases index - seed
 
   if seed < index {
-    group_is_done(now, seed, index - 1)
+    streak_is_done(now, seed, index - 1)
     prove is_linked(region, index - 1) and now.is_filled(index - 1)
     prove every pixel: Spot, beside: Spot {
       if region.shows(pixel)
@@ -321,7 +321,7 @@ proof fn path_is_done(now: Progress, path: Chain, pixel: Spot) {
         is_done(region, now.colors, index)
       }
     } by {
-      group_is_done(now, seed, index)
+      streak_is_done(now, seed, index)
     }
   }
 }
