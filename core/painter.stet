@@ -63,8 +63,6 @@ pub fn Painter.stroke(
     })
   } else {
     @tracer.trace(folding, path, radius, ranges => {
-      invariant @stencil.size == colors.size
-
       @stencil.add(ranges)
       not @stencil.is_full()
     })

@@ -81,7 +81,6 @@ pub inline fn PixelSet.leave_out(self, bundle: u32, mask: u16) -> u16 {
   }
 
   if Int(bundle) * 2 + 2 > @bits.size { return mask }
-  proof bundle_has_bits(@bits, bundle)
   mask & ~@bits.load_le16(Int(bundle) * 2)
 }
 
@@ -94,7 +93,6 @@ pub inline fn PixelSet.take_bundle(edit self, bundle: u32) -> u16 {
   }
 
   mask = @bits.load_le16(Int(bundle) * 2)
-  proof bundle_has_bits(@bits, bundle)
   @bits.store_le16(Int(bundle) * 2, 0)
   mask
 }

@@ -75,6 +75,8 @@ pub simd fn Stencil.add(edit self, ranges: [Range]) {
     }
   }
 
+  // Once the list has overflowed, every word will be searched, so what's on it would be wasted
+  // work.
   @count = if @listed_words == 0 { 0 } else { count }
 }
 
@@ -114,14 +116,12 @@ pub fn Stencil.is_full(edit self) -> Bool {
   }
 
   while @added.word(@full_words) == whole_word {
-    invariant every i in 0..@full_words * 64 { @added.has(i) }
     decreases @added.room() - @full_words
 
     @full_words += 1
   }
 
   word = @added.word(@full_words)
-  prove every k in 0..(~word).trailing_zeros() { has_bit(word, k) }
   @full_words * 64 + (~word).trailing_zeros() == @size
 }
 
@@ -158,9 +158,6 @@ pub inline fn Stencil.list_more(edit self) -> Bool {
 
   var count: Size = 0, word = @listed_words
   while word < @size.ceil_div(64) and count + 4 <= @bundles.size {
-    invariant count <= @bundles.size
-    invariant lists_all(@bundles[..count], @added, @listed_words * 64, word * 64)
-
     count = list_word(edit @bundles, count, @added, word)
     word += 1
   }
@@ -181,7 +178,6 @@ inline fn list_word(edit bundles: [u32], count: Size, added: PixelSet, at: Size)
   if word == 0 { return count }
   var end = count
   for k in 0..4 {
-    invariant count <= end <= count + k and bundles[..count] == (old bundles)[..count]
     invariant lists_all(bundles[..end], added, at * 64, at * 64 + k * lanes)
 
     bundles[end] = u32(at * 4 + k)

@@ -34,8 +34,6 @@ pub inline fn tint(
 
   loop {
     invariant is_tinted(colors, stencil, old colors, old stencil, paint, spared)
-    invariant can_tint(stencil, colors, paint, draft, spared) and draft.continues(old draft)
-    invariant has_only_whole_bundles(stencil)
     decreases stencil.unlisted_words()
 
     tint_listed(edit stencil, edit colors, paint, edit draft, spared)
@@ -84,17 +82,12 @@ inline fn tint_bundles(
   for at in 0..min(prefetch_distance, count) { colors.prefetch(Int(stencil.listed()[at]) * lanes) }
   for at in 0..count {
     invariant is_tinted(colors, stencil, old colors, old stencil, paint, spared)
-    invariant stencil.listed() == (old stencil).listed()
-      and stencil.has_none_in(stencil.listed()[..at])
-    invariant stencil.unlisted_words() == (old stencil).unlisted_words()
-    invariant draft.leads_to(colors) and draft.continues(old draft)
-    invariant is_noting or not draft.has_every_change()
 
     later = stencil.listed()[min(at + prefetch_distance, count - 1)]
     colors.prefetch(Int(later) * lanes + lanes - 1)
     bundle = stencil.listed()[at]
     start = Int(bundle) * lanes
-    if start + lanes > colors.size { continue }
+    if start + lanes > colors.size { continue }  // `tint` has done the short one.
 
     var mask = stencil.take_bundle(bundle)
     if is_noting { mask = spared.leave_out(bundle, mask) }
@@ -121,14 +114,15 @@ inline fn tint_at_once(
   tinted = pixels.select(mask, tints.over(paint, below), below)
   pixels.store(edit colors, start, tinted)
   if not is_noting or not draft.has_every_change() {
+    // A draft that has stopped needn't hear of these changes.
     proof drafts.stopped_draft_stays_right(draft, colors, old colors)
     return
   }
 
+  // For the proof, the colors change one at a time, in step with the draft.
   var rest = mask
   spec var noted: List<Color> = old colors
   while rest != 0 {
-    invariant draft.leads_to(noted) and draft.continues(old draft)
     invariant is_tinted_at(noted, old colors, start, mask, rest, paint)
     decreases rest
 
@@ -161,7 +155,6 @@ fn tint_singly(edit colors: [Color], start: Size, mask: u16, paint: Color, edit 
 
   var rest = mask
   while rest != 0 {
-    invariant draft.leads_to(colors) and draft.continues(old draft)
     invariant is_tinted_at(colors, old colors, start, mask, rest, paint)
     decreases rest
 

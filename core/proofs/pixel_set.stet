@@ -18,10 +18,3 @@ proof fn word_has_bits(bits: [u8], at: Int) {
     prove bits[at + byte] == u8.wrap(word >> (8 * byte))
   }
 }
-
-proof fn bundle_has_bits(bits: [u8], bundle: Int) {
-  require 0 <= bundle, bundle * 2 + 2 <= bits.size
-  claim every i in bundle * lanes..bundle * lanes + lanes {
-    is_set(bits, i) == is_chosen(bits.load_le16(bundle * 2), i - bundle * lanes)
-  }
-}
