@@ -1,31 +1,53 @@
 # symmetry
 
-A Stet package for drawing patterns. It repeats every mark through a chosen set of mirrors, turns and slides, and stores only the smallest unique patch. Draw one flower, and expand it into a whole border.
+This is a Stet package for apps that draw patterns, such as borders, wallpapers and medallions. You choose a set of mirrors, turns and slides, and every mark that you draw is repeated through them, so one flower becomes a whole border.
 
-Add it to a program with `stet add PATH/TO/THIS/FOLDER patterns/symmetry`. That program's first `stet prove` also proves what the package's inner functions ask of each other, which takes under a minute.
+Three words are used throughout:
+- The **repeat** is the rectangle that's tiled to make the pattern. You choose its width and height.
+- The **patch** is what a canvas stores. It has just one color for each set of pixels that have to match, so it's often a small part of the repeat.
+- A **sheet** is any rectangle of the finished pattern, which is expanded from the patch when you ask for it.
 
-The times and the memory figures here are for native builds, unless they say otherwise. **A web app should choose Wasm,** and not JavaScript: see [On the web](#on-the-web).
+## Drawing a pattern and expanding it
+Add the package to your program with `stet add PATH/TO/THIS/FOLDER patterns/symmetry`. This example draws half a diamond and a dot, and expands them into a sheet that's three repeats wide.
 
 ```stet
 import patterns/symmetry { Area, Canvas, Color, Point, Preset }
 
 fn main() {
+  (paper, ink) = (Color.hex(0xfdf4dc), Color.hex(0x16305c))
+
   // A border that repeats every 24 pixels, with a mirror down the middle of each repeat.
-  paper = Color.hex(0xfdf4dc)
   var canvas = Canvas(Preset.sidle.symmetry(), 24, 9, paper)
 
-  // Half an outline is enough, since the mirror closes it.
-  canvas.stroke([Point(11, 0), Point(4, 4), Point(11, 8)], 0, Color.hex(0x16305c))
+  // Half an outline is enough to hold a fill, since the mirror closes it.
+  canvas.stroke([Point(11, 0), Point(4, 4), Point(11, 8)], 0, ink)
   canvas.fill(Point(11, 4), Color.hex(0xd23455, alpha: 128))
-  canvas.disk(Point(0, 4), 1, Color.hex(0xf5b62e))
+  canvas.disk(Point(0, 4), 1, ink)
 
   for row in canvas.expand(Area { width: 72, height: 9 }).chunks(72) {
-    Console.print(row.map(pixel => if pixel == paper { " " } else { "#" }).join(""))
+    symbols = row.map(pixel => if pixel == paper { "." } else if pixel == ink { "#" } else { "o" })
+    Console.print(symbols.join(""))
   }
 }
 ```
 
-demo/main.stet makes a whole Nowruz card, and saves it as card.png: `stet build demo/main.stet -o tmp/demo && tmp/demo`.
+It prints:
+
+```text
+..........####....................####....................####..........
+.........##oo##..................##oo##..................##oo##.........
+.......##oooooo##..............##oooooo##..............##oooooo##.......
+##...##oooooooooo##...####...##oooooooooo##...####...##oooooooooo##...##
+##..##oooooooooooo##..####..##oooooooooooo##..####..##oooooooooooo##..##
+##...##oooooooooo##...####...##oooooooooo##...####...##oooooooooo##...##
+.......##oooooo##..............##oooooo##..............##oooooo##.......
+.........##oo##..................##oo##..................##oo##.........
+..........####....................####....................####..........
+```
+
+demo/main.stet is a larger example. It makes a whole Nowruz card, and saves it as card.png: `stet build demo/main.stet -o tmp/demo && tmp/demo`.
+
+If your app is for the web, **build it as Wasm,** and not as JavaScript. [On the web](#on-the-web) says why and how.
 
 ## Choosing a symmetry
 `Preset.NAME.symmetry()` gives one of the classics.
@@ -71,6 +93,8 @@ fn main() {
 | `expand_into(area, edit pixels, stride)` | Writes them into a buffer of yours, on one core. A huge sheet can be made in bands. |
 | `color_at(point)`, `patch_index(point)` | Return a pixel's color, and where it's stored. Pixels with the same index always match. |
 | `patch()`, `Canvas.from_patch(…)` | Return the stored colors, and make a canvas from them again. |
+
+Save the symmetry and the size along with a patch. `from_patch` can only count its colors, so it can't tell if they came from another symmetry or size, which would scramble the pattern.
 
 Colors have 8-bit red, green, blue and alpha, and aren't premultiplied. Edges aren't antialiased. Beyond the edge of a border or a medallion, marks are cut off and a sheet is clear.
 
@@ -145,7 +169,7 @@ Each disk, line, stroke, fill, stamp or finished live stroke is one step, and it
 While a mark is being drawn, it takes up to 24 bytes more for each pixel that it has changed, until it's over the budget. A live stroke takes that whatever the budget is, so that it can be cancelled. The first one also adds a bit for each stored pixel to the canvas's scratch space.
 
 ## Speed
-This section's figures are all for native builds.
+This section's figures are all for native builds. [On the web](#on-the-web) has the others.
 
 A canvas takes 4 bytes and a bit for each stored pixel, one or two hundred bytes for each row of its repeat, and some scratch space once it's drawn on. The package also has a 256 KB table for blending. A mark's time grows with its area, and not with its number of copies. A stroke that goes back over the same place can pay for each pass. These times are from bench/main.stet, for `p4m` on one core of a Xeon server.
 
@@ -185,40 +209,44 @@ To time one, run `stet run bench/builds.stet --release --wasm -- 8192`, or the s
 
 To use Wasm, keep the canvas in a module of your own, and mark the functions that draw on it `export`. For a JavaScript app, build that module with `--lib wasm`. A Stet page is JavaScript by default, so name the module in its `site.Config { wasm: […] }`, and hold the canvas in a private field of a `unique` type, so that each call doesn't copy it (`stet doc BROWSER.wasm`).
 
-## What's proved, and what's tested
-This is proved for every symmetry, size and canvas. The claims are in symmetry.stet and proved.stet.
-- **Related pixels are exactly equal,** whatever has been drawn. Two pixels are related if the moves, and steps of a whole repeat, lead from one to the other. Those share a stored color, and no others do.
-- **The patch is as small as it can be.** It has one color for each set of related pixels, in reading order.
-- **A sheet shows the canvas.** `expand` and `expand_into` give each pixel its stored color, or clear beyond the pattern's edge. `expand_into` writes nothing else.
-- **A disk, a line or a stroke blends a pixel at most once.** Each pixel either stays as it was or has the paint laid over it once, even on a mirror line. That it paints the right pixels, or any at all, is only tested.
-- **A fill paints exactly its region** and that region's copies, once each.
-- **A stamp paints exactly the pixels under its picture and their copies,** once each. Where it overlaps its own copies, only one of its colors is painted: the most opaque, or in a tie the first in the picture. So a copy can hide a part of the picture, but never leaves it more transparent.
-- **No picture's width, height or number of colors makes a stamp panic,** unless memory runs out.
-- **A stamp is refused exactly when a side is out of range or its number of colors is wrong.** If a side is out of range, the refusal says so and gives both sides. Otherwise it gives the number of colors expected and the number found. Either leaves the canvas, its live stroke and its history as they were.
-- **A live stroke blends a pixel at most once,** over all its points, and cancelling it gives back exactly the picture from before it. Adding a point and cancelling leave the history alone.
-- **Undo gives back exactly the picture from before its step, and redo the one from after it.** Neither skips a step, and each says truly whether it did anything. A mark or a finished live stroke is one step unless it changed nothing, and a new step discards the redos. A step can only be undone until the budget makes the history forget it.
-- **The history's total cost is never over its budget.** That total is the number of stored pixels that each step changed, added up. Steps are forgotten only until it fits, first the oldest undos, and then the furthest redos.
-- **A blend is the textbook's "source over",** rounded to the nearest value, with a half going up. Every kind of mark blends exactly as `Color.over` does.
-- **A size is refused exactly when it can't work:** a side is out of range, a slide isn't a whole number of pixels, or a move needs a square. The size that's suggested works, none that works is nearer, and a tie goes to the larger.
-- **A saved patch's colors are restored unchanged.** `from_patch` accepts the same sizes as `Canvas.new`, and just as many colors as a new canvas stores. It can't tell if they came from another symmetry or size, which would scramble the picture, so save those with the patch.
-- **`Symmetry.new` refuses moves only for a reason that's true,** and accepts none that slide off a layout's edge or turn a border on its side.
-- **These never panic on arguments that are in range,** unless memory runs out: `Symmetry.new`, `nearest_size`, `Canvas.new`, `from_patch`, `color_at`, `patch_index`, `fill`, `stamp`, `finish_stroke`, `cancel_stroke`, `undo`, `redo` and `set_history_budget`.
-- **These always come to an end:** `Symmetry.new`, `nearest_size`, `Canvas.new`, `from_patch`, `disk`, `line`, `stroke`, `fill`, `stamp`, `expand_into`, `begin_stroke`, `add_point`, `finish_stroke`, `cancel_stroke`, `undo`, `redo` and `set_history_budget`.
+## What's proved, and what's only tested
+Stet's prover checks the package's claims for every symmetry, size and canvas. They're in symmetry.stet and proved.stet. Your program's first `stet prove` also proves what the package's inner functions ask of each other, which takes under a minute.
 
-Where the proofs stop:
-- They take "related" from core/tiling.stet, "region" from core/region.stet, a stamp's colors from `strongest` in core/stamp.stet, "works" from `supports` in core/moves.stet, "blend" from `is_blend` in core/color.stet and the history's rules from core/timeline.stet. Read those to see what's promised.
-- Any call panics if it's passed a coordinate, a radius or a budget that's out of range.
-- Disks, lines, strokes, `begin_stroke`, `add_point` and sheets aren't proved never to panic. Some of their indexes and sums are checked at run time, so a bug there would panic.
-- `expand` itself isn't proved to end, though the copying of each of its parts is.
-- `expand_into` never allocates in this package's own native builds. The compiler doesn't check that again in your program, or for JavaScript.
-- `stet add` warns of guards that could panic and loops that may not end. Its count includes the ones that these proofs rule out.
-
-Only tested:
-- **That a disk, a line or a stroke covers the pixels under it and their copies, and no others.** That's core/brush.stet, edges.stet and coverage.stet, and the turning of a mark in painter.stet.
+### Only tested
+- **Which pixels a disk, a line or a stroke covers.** The proofs would still hold if one painted the wrong pixels, or none at all.
 - **That a live stroke covers the same pixels as the same stroke drawn whole.**
-- That adding a point doesn't slow down as the stroke grows, and that a stamp's time hardly depends on the repeat's size. The other times, and the history's memory, were only measured by hand.
+- **That marks and sheets don't panic.** Disks, lines, strokes, `begin_stroke`, `add_point`, `expand` and `expand_into` check some of their indexes and sums as they run, so a bug there would panic.
 - That each preset is the pattern that it's named for, and the words of the refusals.
+- That adding a point doesn't slow down as a stroke grows, and that a stamp's time hardly depends on the repeat's size. The other times, and the figures for memory, were only measured by hand.
 
-The tests compare marks, fills, stamps and sheets with a plain model that keeps every pixel and has its own blend (tests/model.tests). They use the presets and generated sets of up to seven moves, on repeats up to about 970 pixels wide. The marks include ones that are wider than the repeat, far from the origin, or of any radius. test/largest.stet also runs a built program at the package's limits, which tries the real vector instructions and several cores.
+The tests compare marks, fills, stamps, sheets and history with a plain model that keeps every pixel and has its own blend. They use the presets and generated sets of up to seven moves, on repeats up to about 970 pixels wide. Scripts also run built programs at the package's limits.
 
-tests/history.tests plays generated mixes of marks, stamps, stamps with any Ints as their sides or the wrong number of colors, live strokes, undos, redos and budgets against a model that keeps whole pictures. tests/live.tests compares a live stroke with the whole one after each point. test/scribble.stet draws a live stroke of 20,000 points and 10,000 disks in a built program, and undoes and redoes them all. test/stamps.stet times a thousand stamps, and stamps the largest picture, which takes 4 GB.
+### Proved
+- **Related pixels are exactly equal, and the patch is as small as it can be.** Two pixels are related if the moves, and steps of a whole repeat, lead from one to the other. Those share a stored color, and no others do. A sheet gives each pixel its stored color, or clear beyond the pattern's edge, and `expand_into` writes nothing else.
+- **No mark blends a pixel twice,** even on a mirror line, or over all the points of a live stroke. Every blend is the textbook's "source over", rounded to the nearest value, with a half going up.
+- **A fill paints exactly its region, and a stamp exactly the pixels under its picture,** along with their copies. Where a stamp overlaps its own copies, the most opaque color is painted, or in a tie the first in the picture.
+- **Undo, redo and cancel give back exactly the right colors,** and never skip a step. Steps are made, counted and forgotten as [described above](#live-strokes-undo-and-redo), so the history's total cost is never over its budget.
+- **Every refusal is for a true reason.** A size is refused exactly when it can't work, and the size that's suggested works, with none nearer and a tie going to the larger. A stamp is refused exactly as [described above](#stamps), and the refusal changes nothing. `Symmetry.new` accepts no move that slides off a layout's edge or turns a border on its side.
+- **A saved patch is restored unchanged.** It's in reading order, and `from_patch` accepts the same sizes as `Canvas.new`, with just as many colors as a new canvas stores.
+- **Many calls never panic** on arguments that are in range, unless memory runs out. They are `Symmetry.new`, `nearest_size`, `Canvas.new`, `from_patch`, `color_at`, `patch_index`, `fill`, `finish_stroke`, `cancel_stroke`, `undo`, `redo`, `set_history_budget`, and `stamp` with any width, height and number of colors.
+- **Making a symmetry or a canvas, drawing, undoing and redoing always come to an end,** and so do `nearest_size`, `set_history_budget` and `expand_into`. `expand` itself isn't proved to end, though each core's share of its work is.
+
+The proofs take "related" from core/tiling.stet, "region" from core/region.stet, a stamp's colors from `strongest` in core/stamp.stet, "work" from `supports` in core/moves.stet, "blend" from `is_blend` in core/color.stet and the history's rules from core/timeline.stet. Read those to see exactly what's promised.
+
+`expand_into` never allocates in this package's own native builds, but the compiler doesn't check that again in your program, or for JavaScript. `stet add` warns of guards that could panic and loops that may not end, and its count includes the ones that these proofs rule out.
+
+## A guide to the source
+Start with symmetry.stet, which has everything that a caller can use. It hands each job to the files in core/.
+
+| Job | Files in core/ |
+|-|-|
+| The types that callers pass in | color, plane, moves and presets. sizes refuses a size, and suggests another. |
+| Working out which pixels match | group finds all that follows from the moves, and patch chooses the pixels to store. folding maps each row of the plane to runs of stored pixels, which are defined in runs. |
+| Disks, lines and strokes | painter leads. brush and edges find a mark's rows, and coverage folds them onto the patch. stencil gathers those pixels in a pixel_set, and stenciling tints each once. |
+| Fills and stamps | flood fills a region, and stamp lays a picture. |
+| Live strokes and history | A draft notes a mark's changes, history keeps them as steps, and live draws a stroke a piece at a time. |
+| Sheets | sheet and its parts in sheet/ expand the patch. blocks finds the parts that can be transposed. |
+| Inner loops | pixels copies, sets and searches sixteen pixels at a time, and tints blends them. |
+| Proofs | tiling, region and timeline define terms for the claims. The lemmas are in proofs/. |
+
+A module's own tests are beside it, and those of the whole package are in tests/. There, model.tests is the plain model, and pair.tests draws on it and on a canvas together. test/ has the scripts, one of which takes 4 GB to stamp the largest picture, and bench/ has the benchmarks. NOTES.md lists the rules that a change has to keep, and .ci/run checks them.
