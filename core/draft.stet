@@ -79,15 +79,6 @@ pub inline fn Draft.note(edit self, start: Int, end: Int, from: Color, to: Color
   for index in start..start + count { @changes.push(Change(index, from, to)) }
 }
 
-// Does the same for one pixel.
-pub inline fn Draft.note_one(edit self, at: Int, from: Color, to: Color) {
-  proved require 0 <= at < 1 << 32
-  claim never panics
-  claim @continues(old self) and @has_noted(old @changes.size, at, at + 1, from, to)
-
-  if @has_every_change() { @changes.push(Change(at, from, to)) }
-}
-
 // Whether its changes after the first `known` are these pixels', as far as it has noted them.
 pub spec fn Draft.has_noted(
   self,
@@ -112,17 +103,24 @@ pub fn Draft.into_changes(take self) -> List<Change> {
   all
 }
 
-// Sets a pixel that the mark hasn't changed yet, and notes the change if there is one.
-pub inline fn set_noting(edit colors: [Color], at: Size, color: Color, edit draft: Draft) {
-  require at < colors.size
-  proved require draft.leads_to(colors), colors.size <= 1 << 32
-  proved require at >= colors.size or draft.before.get(at) == colors[at]
+// Sets a pixel that the mark hasn't changed yet, and notes the change if there is one. Its callers
+// have `from` at hand, which saves reading it again.
+pub inline fn set_noting(
+  edit colors: [Color],
+  at: Size,
+  from: Color,
+  to: Color,
+  edit draft: Draft,
+) {
+  proved require at < colors.size <= 1 << 32, colors[at] == from
+  proved require draft.leads_to(colors), draft.before.get(at) == from
   claim draft.leads_to(colors) and draft.continues(old draft)
-  claim colors == (old colors).with_item_at(at, color)
+  claim colors == (old colors).with_item_at(at, to)
 
-  from = colors[at]
-  if pixels.is_same(from, color) { return }
-  colors[at] = color
-  draft.note_one(at, from, color)
-  proof note_is_right(draft, colors, old draft, old colors, at, at + 1, from, color)
+  if pixels.is_same(from, to) { return }
+  colors[at] = to
+
+  // This is `note` for one pixel, without the sums that it does for many.
+  if draft.has_every_change() { draft.changes.push(Change(at, from, to)) }
+  proof note_is_right(draft, colors, old draft, old colors, at, at + 1, from, to)
 }

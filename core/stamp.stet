@@ -81,7 +81,7 @@ pub fn Stamper.stamp(
   paint_strongest(stamp, folding, edit @alphas, edit colors, edit draft)
 }
 
-fn find_alphas(stamp: Stamp, folding: Folding, edit alphas: [u8]) {
+inline fn find_alphas(stamp: Stamp, folding: Folding, edit alphas: [u8]) {
   proved require alphas.size == folding.patch.size, every alpha in alphas { alpha == 0 }
   claim has_alphas(alphas, stamp, folding, stamp.paints.size)
   claim never panics
@@ -99,7 +99,7 @@ fn find_alphas(stamp: Stamp, folding: Folding, edit alphas: [u8]) {
 }
 
 // A pixel's alpha is cleared as it's painted, so nothing happens if it comes up again.
-fn paint_strongest(
+inline fn paint_strongest(
   stamp: Stamp,
   folding: Folding,
   edit alphas: [u8],
@@ -128,7 +128,8 @@ fn paint_strongest(
       paint = stamp.paints[row * stamp.width + column]
       if paint.alpha == 0 or paint.alpha != alphas[index] { continue }
       alphas[index] = 0
-      drafts.set_noting(edit colors, index, paint.over(colors[index]), edit draft)
+      below = colors[index]
+      drafts.set_noting(edit colors, index, below, paint.over(below), edit draft)
     }
   }
 }

@@ -111,40 +111,24 @@ inline fn tint_at_once(
   claim is_tinted_at(colors, old colors, start, mask, 0, paint)
 
   below = pixels.load(colors, start)
-  tinted = pixels.select(mask, tints.over(paint, below), below)
-  pixels.store(edit colors, start, tinted)
+  tinted = tints.over(paint, below)
   if not is_noting or not draft.has_every_change() {
+    pixels.store(edit colors, start, pixels.select(mask, tinted, below))
+
     // A draft that has stopped needn't hear of these changes.
     proof drafts.stopped_draft_stays_right(draft, colors, old colors)
     return
   }
 
-  // For the proof, the colors change one at a time, in step with the draft.
   var rest = mask
-  spec var noted: List<Color> = old colors
   while rest != 0 {
-    invariant is_tinted_at(noted, old colors, start, mask, rest, paint)
+    invariant is_tinted_at(colors, old colors, start, mask, rest, paint)
     decreases rest
 
     lane = take_lane(edit rest)
-    (at, from, to) = (start + lane, unpacked(below[lane]), unpacked(tinted[lane]))
-    if pixels.is_same(from, to) { continue }
-    spec earlier = draft
-    draft.note_one(at, from, to)
-    proof drafts.note_is_right(
-      draft,
-      noted.with_item_at(at, to),
-      earlier,
-      noted,
-      at,
-      at + 1,
-      from,
-      to,
-    )
-    spec noted = noted.with_item_at(at, to)
+    (from, to) = (unpacked(below[lane]), unpacked(tinted[lane]))
+    drafts.set_noting(edit colors, start + lane, from, to, edit draft)
   }
-
-  prove noted == colors
 }
 
 // Does the same for a bundle of any length.
@@ -159,7 +143,8 @@ fn tint_singly(edit colors: [Color], start: Size, mask: u16, paint: Color, edit 
     decreases rest
 
     at = start + take_lane(edit rest)
-    drafts.set_noting(edit colors, at, paint.over(colors[at]), edit draft)
+    below = colors[at]
+    drafts.set_noting(edit colors, at, below, paint.over(below), edit draft)
   }
 }
 
