@@ -215,7 +215,7 @@ Stet's prover checks the package's claims for every symmetry, size and canvas. T
 ### Only tested
 - **Which pixels a disk, a line or a stroke covers.** The proofs would still hold if one painted the wrong pixels, or none at all.
 - **That a live stroke covers the same pixels as the same stroke drawn whole.**
-- **That marks and sheets don't panic.** Disks, lines, strokes, `begin_stroke`, `add_point`, `expand` and `expand_into` check some of their indexes and sums as they run, so a bug there would panic.
+- **That drawing with a brush and expanding don't panic.** Disks, lines, strokes, `begin_stroke`, `add_point`, `expand` and `expand_into` check some of their indexes and sums as they run, so a bug there would panic.
 - That each preset is the pattern that it's named for, and the words of the refusals.
 - That adding a point doesn't slow down as a stroke grows, and that a stamp's time hardly depends on the repeat's size. The other times, and the figures for memory, were only measured by hand.
 
@@ -226,7 +226,7 @@ The tests compare marks, fills, stamps, sheets and history with a plain model th
 - **No mark blends a pixel twice,** even on a mirror line, or over all the points of a live stroke. Every blend is the textbook's "source over", rounded to the nearest value, with a half going up.
 - **A fill paints exactly its region, and a stamp exactly the pixels under its picture,** along with their copies. Where a stamp overlaps its own copies, the most opaque color is painted, or in a tie the first in the picture.
 - **Undo, redo and cancel give back exactly the right colors,** and never skip a step. Steps are made, counted and forgotten as [described above](#live-strokes-undo-and-redo), so the history's total cost is never over its budget.
-- **Every refusal is for a true reason.** A size is refused exactly when it can't work, and the size that's suggested works, with none nearer and a tie going to the larger. A stamp is refused exactly as [described above](#stamps), and the refusal changes nothing. `Symmetry.new` accepts no move that slides off a layout's edge or turns a border on its side.
+- **Sizes, stamps and moves are refused only when they should be.** A size is refused exactly when it can't work, and the size that's suggested works, with none nearer and a tie going to the larger. A stamp is refused exactly as [described above](#stamps), and the refusal changes nothing. `Symmetry.new` refuses moves only for a reason that's true, and accepts none that slides off a layout's edge or turns a border on its side.
 - **A saved patch is restored unchanged.** It's in reading order, and `from_patch` accepts the same sizes as `Canvas.new`, with just as many colors as a new canvas stores.
 - **Many calls never panic** on arguments that are in range, unless memory runs out. They are `Symmetry.new`, `nearest_size`, `Canvas.new`, `from_patch`, `color_at`, `patch_index`, `fill`, `finish_stroke`, `cancel_stroke`, `undo`, `redo`, `set_history_budget`, and `stamp` with any width, height and number of colors.
 - **Making a symmetry or a canvas, drawing, undoing and redoing always come to an end,** and so do `nearest_size`, `set_history_budget` and `expand_into`. `expand` itself isn't proved to end, though each core's share of its work is.
